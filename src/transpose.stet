@@ -98,6 +98,19 @@ pub fn from_planes(planes: [u8], count: Size, depth: Depth) -> List<u32> {
   offsets
 }
 
+// Returns what `from_planes` would for one sample.
+pub fn offset_at(planes: [u8], count: Size, depth: Depth, index: Size) -> u32 {
+  require planes.size == depth * plane_size(count), index < count
+
+  size = plane_size(count)
+  var offset: u32 = 0
+  for bit in 0..depth {
+    offset |= u32((planes[bit * size + index % size] >> (index / size)) & 1) << bit
+  }
+
+  offset
+}
+
 // Stores the byte that starts at `bit` of each sample's distance above `lowest`.
 simd fn take_bytes<T: Sample>(samples: [T], lowest: u32, bit: Bit, edit bytes: [u8]) {
   require bytes.size == samples.size

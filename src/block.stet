@@ -1,0 +1,119 @@
+// What both ends of the link know about a block of samples, and what its planes say about each one.
+
+import ./transpose { Bit, Depth }
+
+pub type InstrumentId = u8
+
+// A sample's position in its instrument's stream.
+pub const sample_number_limit = 1 << 62
+pub type SampleNumber = Int where 0 <= it <= sample_number_limit
+
+// The sample numbers from `start` up to, but not including, `end`. By default, it's all of them.
+pub data Span { start: SampleNumber = 0, end: SampleNumber = sample_number_limit }
+  where start <= end
+
+// The number of samples in a block.
+pub type BlockSize = Int where 1 <= it <= 1 << 20
+
+// Any i32 or u32.
+pub type Value = Int where -(1 << 31) <= it < 1 << 32
+
+// A set of a block's planes, with a bit for each.
+pub type PlaneSet = u32
+
+// The values that a sample could have, with both ends included.
+pub data Range { low: Int, high: Int }
+
+// Describes a block. Every plane is sent with one, so that it can be used whatever else is lost.
+// The planes hold each sample's offset, which is its distance above `lowest`, and `spread` is the
+// largest of those.
+pub data Header {
+  instrument: InstrumentId,
+  first: SampleNumber,
+  count: BlockSize,
+  lowest: Value,
+  spread: u32,
+} where first + count <= sample_number_limit
+
+pub fn Range.has(self, value: Int) -> Bool { @low <= value <= @high }
+
+pub fn Range.is_exact(self) -> Bool { @low == @high }
+
+// The best single guess, rounded down.
+pub fn Range.middle(self) -> Int { @low + (@high - @low) / 2 }
+
+// Says whether some sample number is in both spans.
+pub fn Span.overlaps(self, other: Span) -> Bool { max(@start, other.start) < min(@end, other.end) }
+
+pub fn Header.span(self) -> Span { Span { start: @first, end: @first + @count } }
+
+// The number of bits in an offset.
+pub fn Header.depth(self) -> Depth { @spread.bit_width() }
+
+// A block of equal samples has no bits to send, but the ground still needs its header. So it counts
+// as having one plane, which is empty.
+pub fn Header.top_bit(self) -> Bit { max(@depth() - 1, 0) }
+
+pub fn Header.all_planes(self) -> PlaneSet { u32.max_value() >> (31 - @top_bit()) }
+
+pub fn Header.plane_size(self) -> Size {
+  if @spread == 0 { 0 } else { transpose.plane_size(@count) }
+}
+
+// The range of a sample whose offset has the bits `known` in the planes that have arrived, and
+// could have any in those that are `missing`.
+pub fn Header.range(self, known: u32, missing: PlaneSet) -> Range {
+  Range { low: @lowest + known, high: @lowest + min(known | missing, @spread) }
+}
+
+pub fn only_plane(bit: Bit) -> PlaneSet { u32(1) << bit }
+
+pub fn has_plane(planes: PlaneSet, bit: Bit) -> Bool { (planes >> bit) & 1 == 1 }
+
+// A block with its planes end to end, bit 0 first.
+pub data Block { header: Header, planes: List<u8> }
+  where planes.size == header.depth() * transpose.plane_size(header.count)
+
+// Slices samples into planes.
+pub fn Block.of<T: transpose.Sample>(
+  instrument: InstrumentId,
+  first: SampleNumber,
+  samples: [T],
+) -> Block {
+  require samples.size > 0
+
+  (lowest, highest) = transpose.extremes(samples)
+  spread = u32(highest.value() - lowest.value())
+  header = Header { instrument, first, count: samples.size, lowest: lowest.value(), spread }
+  Block { header, planes: transpose.to_planes(samples, lowest, header.depth()) }
+}
+
+// A block whose planes are all zeros, for the ground to fill in.
+pub fn Block.blank(header: Header) -> Block {
+  Block { header, planes: List.filled(header.depth() * header.plane_size(), u8(0)) }
+}
+
+pub fn Block.plane(self, bit: Bit) -> [u8] {
+  require bit <= @header.top_bit()
+
+  size = @header.plane_size()
+  @planes[bit * size..][..size]
+}
+
+pub fn Block.set_plane(edit self, bit: Bit, plane: [u8]) {
+  require bit <= @header.top_bit(), plane.size == @header.plane_size()
+
+  @planes[bit * plane.size..][..plane.size].copy_from(plane)
+}
+
+// Puts every sample's offset back together.
+pub fn Block.offsets(self) -> List<u32> {
+  transpose.from_planes(@planes, @header.count, @header.depth())
+}
+
+// Puts one sample's offset back together.
+pub fn Block.offset(self, index: Size) -> u32 {
+  require index < @header.count
+
+  transpose.offset_at(@planes, @header.count, @header.depth(), index)
+}
