@@ -1,0 +1,64 @@
+import ./block { Block }
+
+fn sealed(body: [u8]) -> List<u8> {
+  var packet = copy body
+  add_checksum(edit packet)
+  packet
+}
+
+fn example_packet() -> List<u8> {
+  block = Block.of(7, 300, [i16(-3), 2, 0])
+  write_plane(Plane { header: block.header, bit: 2, bytes: block.plane(2) })
+}
+
+expect sealed("123456789")[9..] == [0x83, 0x92, 0x06, 0xe3]  // CRC-32C's published check value
+
+test "a plane's packet has the documented layout" {
+  expect example_packet() == sealed([2, 7, 0xac, 0x02, 3, 5, 5, 0b010])
+}
+
+test "a plane reads back, and has the size that was planned for" (first: u32, samples: List<i32>) {
+  if samples.is_empty() { return }
+  block = Block.of(255, Int(first) << 29, samples)
+  for bit in 0..=block.header.top_bit() {
+    plane = Plane { header: block.header, bit, bytes: block.plane(bit) }
+    packet = write_plane(plane)
+    expect read_plane(packet) == plane
+    expect packet.size == plane_packet_size(block.header)
+  }
+}
+
+test "a flipped bit or a short packet is noticed" {
+  packet = example_packet()
+  for at in 0..8 * packet.size {
+    var flipped = copy packet
+    flipped[at / 8] ^= u8(1) << (at % 8)
+    expect read_plane(flipped) fails :damaged
+  }
+
+  for size in 0..packet.size { expect read_plane(packet[..size]) fails :damaged }
+}
+
+test "an intact packet that makes no sense is refused" {
+  expect read_plane(sealed([])) fails :invalid
+  expect read_plane(sealed([32, 7, 0, 3, 5, 5, 0])) fails :invalid    // It's not a plane.
+  expect read_plane(sealed([3, 7, 0, 3, 5, 5, 0])) fails :invalid     // The block has no such bit.
+  expect read_plane(sealed([2, 7, 0, 0, 5, 5])) fails :invalid        // It has no samples.
+  expect read_plane(sealed([2, 7, 0, 3, 5, 5])) fails :invalid        // The plane is missing.
+  expect read_plane(sealed([2, 7, 0, 3, 5, 5, 0, 0])) fails :invalid  // The plane is too long.
+
+  // Its samples run past the last number.
+  past_the_end = concat([[2, 7], List.filled(8, u8(0x80)), [0x40, 3, 5, 5, 0]])
+  expect read_plane(sealed(past_the_end)) fails :invalid
+}
+
+test "a packet that was altered before its checksum is read or refused" (changes: List<(u8, u8)>) {
+  var body = copy example_packet()[..8]
+  for (at, byte) in changes { body[at % 8] = byte }
+  plane = read_plane(sealed(body)) catch e {
+    expect e == :invalid
+    return
+  }
+
+  expect read_plane(write_plane(plane)) == plane
+}
