@@ -9,14 +9,16 @@ import ./transpose { Bit }
 
 // Why a packet was refused. A packet that's refused changes nothing.
 pub type PacketError =
-  | damaged  // Its checksum is wrong.
-  | invalid  // It's intact, but isn't a packet that this end of the link takes.
+  | damaged   // Its checksum is wrong.
+  | invalid   // It's intact, but isn't a packet that this end of the link takes.
+  | conflict  // It contradicts a packet that came earlier.
 
 PacketError is Shown {
   fn text(self) -> Text {
     match self {
       :damaged => "the packet is damaged"
       :invalid => "the packet isn't one that this end of the link takes"
+      :conflict => "the packet contradicts an earlier one"
     }
   }
 }

@@ -1,0 +1,87 @@
+// The ground's end of the link.
+
+import sorted { SortedMap }
+import ./block { Block, Header, InstrumentId, PlaneSet, Range, SampleNumber, Span }
+import ./block { has_plane, only_plane }
+import ./wire { PacketError }
+
+// A block that has at least one of its planes. The missing ones are all zeros.
+data Partial { block: Block, missing: PlaneSet }
+
+// Collects planes, in any order, and rebuilds each sample as a range.
+pub type Receiver {
+  // Blocks never overlap. Each is stored under its instrument and the end of its span, so the first
+  // key after a sample's number leads to the only block that could hold it.
+  blocks: SortedMap<(InstrumentId, SampleNumber), Partial>,
+}
+
+pub fn Receiver.new() -> Receiver { Receiver { blocks: SortedMap.new() } }
+
+// Takes a packet from a pass. A repeat is harmless. It fails with `conflict` if different data has
+// already arrived for the same sample numbers.
+pub fn Receiver.receive(edit self, packet: [u8]) fails PacketError {
+  plane = wire.read_plane(packet)
+  header = plane.header
+  key = (header.instrument, header.span().end)
+  if edit @blocks.get(key) is some(partial) {
+    partial.add(plane)
+    return
+  }
+
+  if @blocks_after(header.instrument, header.first).next() is some(next)
+      and next.value.block.header.first < header.span().end {
+    fail :conflict
+  }
+
+  var partial = Partial { block: Block.blank(header), missing: header.all_planes() }
+  partial.add(plane)
+  _ = @blocks.put(key, partial)
+}
+
+fn Partial.add(edit self, plane: wire.Plane) fails PacketError {
+  if plane.header != @block.header { fail :conflict }
+  if has_plane(@missing, plane.bit) {
+    @block.set_plane(plane.bit, plane.bytes)
+    @missing &= ~only_plane(plane.bit)
+  } else if plane.bytes != @block.plane(plane.bit) {
+    fail :conflict
+  }
+}
+
+// Returns a sample's range, or none if nothing has arrived about it.
+pub fn Receiver.range(self, instrument: InstrumentId, number: SampleNumber) -> Range? {
+  partial = (try @blocks_after(instrument, number).next()).value
+  header = partial.block.header
+  if number < header.first { return none }
+  header.range(partial.block.offset(number - header.first), partial.missing)
+}
+
+// Calls `visit` with the number and the range of each sample in `span`, in order, apart from those
+// that nothing has arrived about. For many samples, it's much faster than `range`.
+pub fn Receiver.each_range<E>(
+  self,
+  instrument: InstrumentId,
+  span: Span,
+  visit: fn(SampleNumber, Range) fails E,
+) fails E {
+  for entry in @blocks_after(instrument, span.start) {
+    partial = entry.value
+    header = partial.block.header
+    if header.first >= span.end { break }
+    offsets = partial.block.offsets()
+    for number in max(span.start, header.first)..min(span.end, header.span().end) {
+      visit(number, header.range(offsets[number - header.first], partial.missing))
+    }
+  }
+}
+
+// An instrument's blocks that hold this sample or later ones, in order.
+fn Receiver.blocks_after(
+  self,
+  instrument: InstrumentId,
+  number: SampleNumber,
+) -> sorted.Iter<(InstrumentId, SampleNumber), Partial> {
+  from self
+
+  @blocks.iter().greater_than((instrument, number)).at_most((instrument, block.sample_number_limit))
+}

@@ -1,0 +1,77 @@
+import ./transpose { Bit }
+
+fn packet_for(block: Block, bit: Bit) -> List<u8> {
+  wire.write_plane(wire.Plane { header: block.header, bit, bytes: block.plane(bit) })
+}
+
+fn Receiver.listed(self, instrument: InstrumentId, span: Span) -> List<(Int, Range)> {
+  var ranges = List<(Int, Range)>()
+  @each_range(instrument, span, (number, range) => ranges.push((number, range)))
+  ranges
+}
+
+test "a range narrows as planes arrive" {
+  block = Block.of(1, 50, [u16(100), 111, 113])
+  var ground = Receiver.new()
+  expect ground.range(1, 51) is none
+  for (bit, low, high) in [(3, 108, 113), (2, 108, 111), (1, 110, 111), (0, 111, 111)] {
+    ground.receive(packet_for(block, bit))
+    expect ground.range(1, 51) == Range { low, high }
+  }
+
+  expect ground.range(1, 49) is none and ground.range(1, 53) is none
+  expect ground.range(0, 51) is none and ground.range(2, 51) is none
+}
+
+test "ranges hold their samples in any order of arrival" (samples: List<i32>, order: List<Bit>) {
+  if samples.is_empty() { return }
+  block = Block.of(0, 0, samples)
+  planes = block.header.top_bit() + 1
+  var ground = Receiver.new(), before = List<(Int, Range)>()
+  for bit in order + List.filled_by(planes, bit => Bit(bit)) {
+    ground.receive(packet_for(block, bit % planes))
+    after = ground.listed(0, Span {})
+    expect after.size == samples.size
+    for (i, range) in after { expect range.has(samples[i]) and ground.range(0, i) == range }
+    for (i, range) in before {
+      expect range.has(after[i].1.low) and range.has(after[i].1.high)
+    }
+
+    before = after
+  }
+
+  expect before.all(((_, range)) => range.is_exact())
+}
+
+test "a span may cut through blocks, and skips the gaps between them" {
+  var ground = Receiver.new()
+  for first in [20, 10, 13] {
+    ground.receive(packet_for(Block.of(1, first, [u8(0), 1, 0]), 0))
+  }
+
+  for other in [u8(0), 2] { ground.receive(packet_for(Block.of(other, 16, [u8(9)]), 0)) }
+
+  listed = ground.listed(1, Span { start: 12, end: 22 })
+  expect listed.map(((number, range)) => (number, range.low))
+    == [(12, 0), (13, 0), (14, 1), (15, 0), (20, 0), (21, 1)]
+
+  expect ground.listed(1, Span { start: 16, end: 20 }).is_empty()
+  expect ground.listed(1, Span { start: 11, end: 11 }).is_empty()
+}
+
+test "different data for the same numbers is refused, and changes nothing" {
+  var ground = Receiver.new()
+  ground.receive(packet_for(Block.of(1, 10, [u8(0), 3, 1]), 1))
+  before = ground.listed(1, Span {})
+
+  other = each(
+    Block.of(1, 10, [u8(3), 0, 1]),  // It has the same header.
+    Block.of(1, 10, [u8(1), 4, 2]),
+    Block.of(1, 8, [u8(0), 3, 1]),
+    Block.of(1, 12, [u8(0), 3, 1]),
+    Block.of(1, 9, [u8(0), 3, 1, 1, 1]),
+  )
+
+  expect ground.receive(packet_for(other, 1)) fails :conflict
+  expect ground.listed(1, Span {}) == before
+}
