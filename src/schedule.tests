@@ -1,0 +1,90 @@
+import ./block { BlockSize }
+
+// A block of 8-bit samples that uses all of its planes. Each packet has 12 bytes.
+fn backlog_of(serial: Size, priority: Weight = 1, count: BlockSize = 8) -> Backlog {
+  header = Header { instrument: 0, first: 0, count, lowest: 0, spread: 255 }
+  Backlog { header, unsent: 0xff, sample_bits: 8, priority, boost: 1, serial }
+}
+
+fn order(backlogs: [Backlog], budget: Size, overhead: u32 = 0) -> List<(Int, Int)> {
+  choose(backlogs, budget, overhead).map(pick => (Int(pick.block), Int(pick.bit)))
+}
+
+test "high planes go first, and the older block wins a tie" {
+  expect order([backlog_of(1), backlog_of(0)], 48) == [(1, 7), (0, 7), (1, 6), (0, 6)]
+}
+
+test "four times the weight is worth two bits" {
+  urgent = each(backlog_of(1, priority: 4), Backlog { ..backlog_of(1, priority: 2), boost: 2 })
+  expect order([backlog_of(0), urgent], 60) == [(1, 7), (1, 6), (0, 7), (1, 5), (0, 6)]
+}
+
+test "a quiet block is announced early, and refined when the others have caught up" {
+  header = Header { instrument: 0, first: 0, count: 8, lowest: 0, spread: 63 }
+  quiet = Backlog { ..backlog_of(0), header, unsent: 0x3f }
+  expect order([quiet, backlog_of(1)], 70) == [(0, 5), (1, 7), (1, 6), (1, 5), (0, 4), (1, 4)]
+}
+
+test "the budget is used to its last byte, and counts the overhead" {
+  backlogs = [backlog_of(0)]
+  expect order(backlogs, 0).is_empty() and order(backlogs, 11).is_empty()
+  expect order(backlogs, 23).size == 1 and order(backlogs, 24).size == 2
+  expect order(backlogs, 29, 3).size == 1 and order(backlogs, 30, 3).size == 2
+  expect order(backlogs, 1 << 56).size == 8 and order([], 100).is_empty()
+}
+
+test "a block that doesn't fit leaves its room to a smaller one" {
+  expect order([backlog_of(0, priority: 99, count: 800), backlog_of(1)], 124) == [(0, 7), (1, 7)]
+}
+
+test "the largest weights don't overflow" {
+  heaviest = Backlog { ..backlog_of(1, priority: 65_535), boost: 65_535 }
+  expect order([backlog_of(0), heaviest], 12) == [(1, 7)]
+}
+
+// The plain version looks at every block for each pick.
+fn plain_choose(backlogs: [Backlog], budget: Int, overhead: Int) -> List<Pick> {
+  var picks = List<Pick>(), room = budget
+  loop {
+    var best: (Pick, F64, Int)? = none
+    for block, backlog in backlogs {
+      cost = wire.plane_packet_size(backlog.header) + overhead
+      waiting = List
+        .filled_by(32, bit => Pick { block, bit })
+        .filter(pick => (backlog.unsent >> pick.bit) % 2 == 1 and not picks.has(pick))
+
+      pick = waiting.last() else continue
+      is_top = backlog.header.spread >> pick.bit <= 1
+      share = if is_top { 0.5 } else { F64(1 << pick.bit) / F64(1 << backlog.sample_bits) }
+      value = F64(backlog.priority) * F64(backlog.boost) * share
+      if cost <= room and (best is none or (best is some((_, most, _)) and value > most)) {
+        best = (pick, value, cost)
+      }
+    }
+
+    (chosen, _, spent) = best else return picks
+    picks.push(chosen)
+    room -= spent
+  }
+}
+
+data Sketch { count: u8, spread: u32, sent: u32, spare_bits: u8, priority: Weight, boost: Weight }
+type Sketches = List<Sketch> where it.size <= 6
+
+test "the scheduler agrees with the plain version" (sketches: Sketches, budget: u16, overhead: u8) {
+  var backlogs = List<Backlog>()
+  for serial, sketch in sketches {
+    count = Int(sketch.count) + 1
+    header = Header { instrument: 0, first: 0, count, lowest: 0, spread: sketch.spread }
+    backlogs.push(Backlog {
+      header,
+      unsent: header.all_planes() & ~sketch.sent,
+      sample_bits: min(header.top_bit() + 1 + sketch.spare_bits % 8, 32),
+      priority: sketch.priority,
+      boost: sketch.boost,
+      serial,
+    })
+  }
+
+  expect choose(backlogs, budget, overhead) == plain_choose(backlogs, budget, overhead)
+}
