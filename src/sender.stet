@@ -1,0 +1,129 @@
+// The satellite's end of the link.
+
+import sorted { SortedMap }
+import ./block { Block, BlockSize, InstrumentId, PlaneSet, SampleNumber, only_plane }
+import ./block { sample_number_limit }
+import ./schedule { Backlog, SampleBits, Weight }
+import ./transpose { Sample }
+import ./wire
+
+pub data Instrument {
+  id: InstrumentId,
+  bits: SampleBits,
+  is_signed: Bool = false,
+  priority: Weight = 1,
+
+  // A packet has a bit for each sample of a block, and at most 27 other bytes. So by default it
+  // fits in a radio frame of 256.
+  block_size: BlockSize = 1792,
+}
+
+pub type SenderError =
+  | duplicate_instrument(InstrumentId)
+  | unknown_instrument(InstrumentId)
+  | number_already_used(next_free: SampleNumber)
+  | out_of_numbers
+  | sample_out_of_range(Int)
+
+SenderError is Shown {
+  fn text(self) -> Text {
+    match self {
+      :duplicate_instrument(id) => "instrument {id} is listed twice"
+      :unknown_instrument(id) => "there's no instrument {id}"
+      :number_already_used(next_free) => "sample numbers below {next_free} have been used"
+      :out_of_numbers => "sample numbers have to be below 2^62"
+      :sample_out_of_range(value) => "the sample {value} doesn't fit in its instrument's bits"
+    }
+  }
+}
+
+data Stream { instrument: Instrument, next_number: SampleNumber = 0 }
+
+// A block that the ground doesn't yet have all of.
+data Stored { block: Block, serial: Size, unsent: PlaneSet }
+
+// Stores samples as planes, and fills each pass with the most valuable ones.
+pub type Sender {
+  streams: Map<InstrumentId, Stream>,
+  blocks: SortedMap<(InstrumentId, SampleNumber), Stored>,  // A block is under its first number.
+  blocks_recorded: Size = 0,
+}
+
+pub fn Sender.new(instruments: [Instrument]) -> Sender fails SenderError {
+  var streams = Map<InstrumentId, Stream>()
+  for instrument in instruments {
+    if streams.has(instrument.id) { fail :duplicate_instrument(instrument.id) }
+    streams[instrument.id] = Stream { instrument }
+  }
+
+  Sender { streams, blocks: SortedMap.new() }
+}
+
+// Stores samples, which are numbered from `first` on. An instrument's numbers have to rise from one
+// call to the next, but may leave gaps. Each call starts a new block, so record a block's worth at
+// a time where you can. A call that fails stores nothing.
+pub fn Sender.record<T: Sample>(edit self, id: InstrumentId, first: SampleNumber, samples: [T])
+    fails SenderError {
+  edit stream = @streams.get(id) else fail :unknown_instrument(id)
+  if first < stream.next_number { fail :number_already_used(stream.next_number) }
+  if samples.size > sample_number_limit - first { fail :out_of_numbers }
+
+  blocks = stream.instrument.slice(first, samples)
+  stream.next_number = first + samples.size
+  for block in take blocks {
+    header = block.header
+    stored = Stored { block, serial: @blocks_recorded, unsent: header.all_planes() }
+    _ = @blocks.put((id, header.first), stored)
+    @blocks_recorded += 1
+  }
+}
+
+fn Instrument.slice<T: Sample>(self, first: SampleNumber, samples: [T]) -> List<Block>
+    fails SenderError {
+  var blocks = List<Block>()
+  for at in 0..samples.size by @block_size {
+    block = Block.of(@id, first + at, samples[at..].first_items(@block_size))
+    for value in [Int(block.header.lowest), block.header.lowest + block.header.spread] {
+      if not @can_measure(value) { fail :sample_out_of_range(value) }
+    }
+
+    blocks.push(block)
+  }
+
+  blocks
+}
+
+fn Instrument.can_measure(self, value: Int) -> Bool {
+  lowest = if @is_signed { -(1 << (@bits - 1)) } else { 0 }
+  lowest <= value < lowest + (1 << @bits)
+}
+
+// Returns the packets for a pass, most valuable first, and counts them as sent. Together they take
+// at most `budget` bytes, where each counts as its size plus `overhead`, which is for what the
+// radio adds to it.
+pub fn Sender.plan_pass(edit self, budget: Size, overhead: u32 = 0) -> List<List<u8>> {
+  backlogs = @blocks.iter().map((_, stored) => @backlog(stored))
+  var packets = List<List<u8>>()
+  for pick in schedule.choose(backlogs, budget, overhead) {
+    header = backlogs[pick.block].header
+    edit stored = @blocks.get((header.instrument, header.first)) else panic("the block is stored")
+    stored.unsent &= ~only_plane(pick.bit)
+    plane = wire.Plane { header, bit: pick.bit, bytes: stored.block.plane(pick.bit) }
+    packets.push(wire.write_plane(plane))
+  }
+
+  packets
+}
+
+fn Sender.backlog(self, stored: Stored) -> Backlog {
+  header = stored.block.header
+  stream = @streams.get(header.instrument) else panic("a stored block's instrument is known")
+  Backlog {
+    header,
+    unsent: stored.unsent,
+    sample_bits: stream.instrument.bits,
+    priority: stream.instrument.priority,
+    boost: 1,
+    serial: stored.serial,
+  }
+}

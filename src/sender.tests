@@ -1,0 +1,57 @@
+// The instrument, the first sample number and the bit of each packet.
+fn contents(packets: [List<u8>]) -> List<(Int, Int, Int)> {
+  packets.map(packet => {
+    plane = wire.read_plane(packet)
+    (Int(plane.header.instrument), Int(plane.header.first), Int(plane.bit))
+  })
+}
+
+test "samples are cut into blocks, and each pass goes on from the last" {
+  var satellite = Sender.new([Instrument { id: 1, bits: 2, block_size: 2 }])
+  satellite.record(1, 10, [u8(0), 3, 3, 1, 2])
+  expect contents(satellite.plan_pass(22)) == [(1, 10, 1), (1, 12, 1)]
+  expect contents(satellite.plan_pass(999)) == [(1, 14, 0), (1, 10, 0), (1, 12, 0)]
+  expect satellite.plan_pass(999).is_empty()
+}
+
+test "instruments are compared by priority and full scale, and not by raw counts" {
+  var satellite =
+    Sender.new([Instrument { id: 1, bits: 32 }, Instrument { id: 2, bits: 3, priority: 3 }])
+
+  satellite.record(1, 0, [u32(0), 0xffff_ffff])
+  satellite.record(2, 0, [u8(0), 7])
+  expect contents(satellite.plan_pass(999))[..5]
+    == [(2, 0, 2), (2, 0, 1), (1, 0, 31), (2, 0, 0), (1, 0, 30)]
+}
+
+test "a default block's packet fits in 256 bytes" {
+  var satellite = Sender.new([Instrument { id: 1, bits: 32, is_signed: true }])
+  samples = List.filled_by(1792, i => if i == 0 { i32.min_value() } else { i32.max_value() })
+  satellite.record(1, sample_number_limit - 1792, samples)
+  expect satellite.plan_pass(256).map(packet => packet.size) == [251]
+}
+
+test "a recording that's refused stores nothing" {
+  var satellite = Sender.new([
+    Instrument { id: 1, bits: 4, block_size: 1 },
+    Instrument { id: 2, bits: 4, is_signed: true },
+  ])
+
+  expect satellite.record(3, 0, [u8(0)]) fails :unknown_instrument(3)
+  expect satellite.record(1, 0, [i8(15), 16]) fails :sample_out_of_range(16)
+  expect satellite.record(1, 0, [i8(0), -1]) fails :sample_out_of_range(-1)
+  expect satellite.record(2, 0, [i8(-8), 8]) fails :sample_out_of_range(8)
+  expect satellite.record(2, 0, [i8(-9), 7]) fails :sample_out_of_range(-9)
+  expect satellite.record(1, sample_number_limit - 1, [u8(0), 0]) fails :out_of_numbers
+  expect satellite.plan_pass(999).is_empty()
+
+  satellite.record(2, 0, [i8(-8), 7])
+  expect satellite.record(2, 1, [i8(0)]) fails :number_already_used(2)
+  satellite.record(2, 2, List<i8>())
+  expect satellite.plan_pass(999).size == 4
+}
+
+expect Sender.new([
+  Instrument { id: 1, bits: 8 },
+  Instrument { id: 1, bits: 9 },
+]) fails :duplicate_instrument(1)
