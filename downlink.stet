@@ -8,6 +8,8 @@ import ./src/schedule
 import ./src/sender
 import ./src/wire
 
+pub type ReceiptSize = wire.ReceiptSize
+
 pub type Sender = sender.Sender
 pub type Receiver = receiver.Receiver
 

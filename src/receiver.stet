@@ -3,7 +3,7 @@
 import sorted { SortedMap }
 import ./block { Block, Header, InstrumentId, PlaneSet, Range, SampleNumber, Span }
 import ./block { has_plane, only_plane }
-import ./wire { PacketError }
+import ./wire { PacketError, ReceiptSize, Run, every_plane }
 
 // A block that has at least one of its planes. The missing ones are all zeros.
 data Partial { block: Block, missing: PlaneSet }
@@ -72,6 +72,40 @@ pub fn Receiver.each_range<E>(
     for number in max(span.start, header.first)..min(span.end, header.span().end) {
       visit(number, header.range(offsets[number - header.first], partial.missing))
     }
+  }
+}
+
+// Returns packets that tell the satellite which planes have arrived, for an instrument's blocks
+// that start in `span`. Each has at most `max_size` bytes, and is useful even if the others are
+// lost.
+pub fn Receiver.receipts(
+  self,
+  instrument: InstrumentId,
+  span: Span = Span {},
+  max_size: ReceiptSize = 256,
+) -> List<List<u8>> {
+  var runs = List<Run>(), covered = span.start
+  for entry in @blocks_after(instrument, span.start) {
+    held = entry.value.block.header.span()
+    if held.start >= span.end { break }
+    start = max(held.start, span.start)
+    add_run(edit runs, Span { start: covered, end: start }, every_plane)
+    covered = min(held.end, span.end)
+    add_run(edit runs, Span { start, end: covered }, entry.value.missing)
+  }
+
+  // This reports the blocks that were sent last, if all of their packets were lost.
+  add_run(edit runs, Span { start: covered, end: span.end }, every_plane)
+  wire.write_receipts(instrument, runs, max_size)
+}
+
+// Neighbors that lack the same planes share a run, so any number of whole blocks takes a few bytes.
+fn add_run(edit runs: List<Run>, span: Span, missing: PlaneSet) {
+  if span.start == span.end { return }
+  if edit runs.last() is some(last) and last.missing == missing {
+    last.span.end = span.end
+  } else {
+    runs.push(Run { span, missing })
   }
 }
 

@@ -75,3 +75,32 @@ test "different data for the same numbers is refused, and changes nothing" {
   expect ground.receive(packet_for(other, 1)) fails :conflict
   expect ground.listed(1, Span {}) == before
 }
+
+fn Receiver.runs(self, instrument: InstrumentId, span: Span) -> List<(Int, Int, u32)> {
+  @receipts(instrument, span).flat_map(packet => {
+    :receipt(_, runs) = wire.read_uplink(packet) else panic("it's a receipt")
+    runs.map(run => (Int(run.span.start), Int(run.span.end), run.missing))
+  })
+}
+
+test "receipts cover their whole span, and merge blocks that lack the same planes" {
+  var ground = Receiver.new()
+  for first in [10, 12, 14, 20] {
+    ground.receive(packet_for(Block.of(1, first, [u8(0), 3]), 1))
+  }
+
+  ground.receive(packet_for(Block.of(1, 14, [u8(0), 3]), 0))
+
+  expect ground.runs(1, Span { end: 99 }) == [
+    (0, 10, every_plane),
+    (10, 14, 1),
+    (14, 16, 0),
+    (16, 20, every_plane),
+    (20, 22, 1),
+    (22, 99, every_plane),
+  ]
+
+  expect ground.runs(1, Span { start: 11, end: 15 }) == [(11, 14, 1), (14, 15, 0)]
+  expect ground.runs(1, Span { start: 11, end: 11 }).is_empty()
+  expect ground.runs(2, Span {}) == [(0, 1 << 62, every_plane)]
+}

@@ -4,7 +4,8 @@
 import crc
 import cursor { Cursor }
 import leb128
-import ./block { BlockSize, Header, SampleNumber, Value, sample_number_limit }
+import ./block { BlockSize, Header, InstrumentId, PlaneSet, SampleNumber, Span, Value }
+import ./block { sample_number_limit }
 import ./transpose { Bit }
 
 // Why a packet was refused. A packet that's refused changes nothing.
@@ -24,6 +25,7 @@ PacketError is Shown {
 }
 
 const checksum_size = 4
+const receipt_tag = 32
 
 // One plane of one block. The packet's first byte is the plane's bit.
 pub data Plane { header: Header, bit: Bit, bytes: [u8] }
@@ -65,12 +67,84 @@ pub fn read_plane(packet: [u8]) -> Plane fails PacketError {
 
 fn read_header(edit fields: Cursor) -> Header fails PacketError {
   instrument = read_byte(edit fields)
-  first = SampleNumber.of(read_varint(edit fields)) else fail :invalid
+  first = read_sample_number(edit fields)
   count = BlockSize.of(read_varint(edit fields)) else fail :invalid
   lowest = Value.of(leb128.from_zigzag(read_varint(edit fields))) else fail :invalid
   spread = u32.of(read_varint(edit fields)) else fail :invalid
   if first + count > sample_number_limit { fail :invalid }
   Header { instrument, first, count, lowest, spread }
+}
+
+// Says that the ground lacks just the `missing` planes of each block that starts in `span`.
+pub data Run { span: Span, missing: PlaneSet }
+
+// What's missing where the ground has had nothing at all.
+pub const every_plane: PlaneSet = 0xffff_ffff
+
+// The smallest of these has room for any one run.
+pub type ReceiptSize = Int where it >= 29
+
+// A packet from the ground.
+pub type Uplink = receipt(instrument: InstrumentId, runs: List<Run>)
+
+// Writes runs that follow one another with no gaps, in packets that each stand alone.
+pub fn write_receipts(
+  instrument: InstrumentId,
+  runs: [Run],
+  max_size: ReceiptSize,
+) -> List<List<u8>> {
+  var packets = List<List<u8>>(), next: Size = 0
+  while next < runs.size {
+    var packet: List<u8> = [receipt_tag, instrument]
+    leb128.put(edit packet, u64(runs[next].span.start))
+    while runs.get(next) is some(run) {
+      length = u64(run.span.end - run.span.start)
+      state = run.missing +% 1  // This makes `every_plane` 0, which takes one byte and not five.
+      if packet.size + varint_size(length) + varint_size(state) + checksum_size > max_size { break }
+      leb128.put(edit packet, length)
+      leb128.put(edit packet, state)
+      next += 1
+    }
+
+    add_checksum(edit packet)
+    packets.push(packet)
+  }
+
+  packets
+}
+
+pub fn read_uplink(packet: [u8]) -> Uplink fails PacketError {
+  var fields = cursor.new(without_checksum(packet) else fail :damaged)
+  match read_byte(edit fields) {
+    wire.receipt_tag => read_receipt(edit fields)
+    else => fail :invalid
+  }
+}
+
+fn read_receipt(edit fields: Cursor) -> Uplink fails PacketError {
+  instrument = read_byte(edit fields)
+  var start = read_sample_number(edit fields), runs = List<Run>()
+  while not fields.is_at_end() {
+    decreases fields.remaining()
+
+    span = read_length(edit fields, start)
+    state = u32.of(read_varint(edit fields)) else fail :invalid
+    runs.push(Run { span, missing: state -% 1 })
+    start = span.end
+  }
+
+  :receipt(instrument, runs)
+}
+
+// Reads the length of a span whose start is known.
+fn read_length(edit fields: Cursor, start: SampleNumber) -> Span fails PacketError {
+  length = read_sample_number(edit fields)
+  if length > sample_number_limit - start { fail :invalid }
+  Span { start, end: start + length }
+}
+
+fn read_sample_number(edit fields: Cursor) -> SampleNumber fails PacketError {
+  SampleNumber.of(read_varint(edit fields)) else fail :invalid
 }
 
 fn read_byte(edit fields: Cursor) -> u8 fails PacketError {

@@ -62,3 +62,46 @@ test "a packet that was altered before its checksum is read or refused" (changes
 
   expect read_plane(write_plane(plane)) == plane
 }
+
+test "a receipt has the documented layout" {
+  runs = [
+    Run { span: Span { start: 5, end: 10 }, missing: 0 },
+    Run { span: Span { start: 10, end: 12 }, missing: every_plane },
+    Run { span: Span { start: 12, end: 15 }, missing: 0b101 },
+  ]
+
+  packet = sealed([32, 7, 5, 5, 1, 2, 0, 3, 6])
+  expect write_receipts(7, runs, 256) == [packet]
+  expect read_uplink(packet) == :receipt(7, runs.list())
+}
+
+test "runs are split among packets that fit" (steps: List<(SampleNumber, u32)>, spare: u8) {
+  var runs = List<Run>(), start: SampleNumber = 0
+  for (end, missing) in steps.sorted() {
+    runs.push(Run { span: Span { start, end }, missing })
+    start = end
+  }
+
+  var read_back = List<Run>()
+  for packet in write_receipts(7, runs, 29 + Int(spare)) {
+    expect packet.size <= 29 + Int(spare)
+    :receipt(7, part) = read_uplink(packet) else panic("it's a receipt")
+    read_back.extend(part)
+  }
+
+  expect read_back == runs
+}
+
+test "the longest run fits in the smallest receipt" {
+  run = Run { span: Span { start: 1 << 61 }, missing: 0xffff_fffe }
+  expect write_receipts(7, [run], 29).map(packet => packet.size) == [29]
+}
+
+test "a receipt that makes no sense is refused" {
+  expect read_uplink(example_packet()) fails :invalid
+  expect read_uplink([32, 7, 5, 5, 1, 0, 0, 0, 0]) fails :damaged
+  expect read_uplink(sealed([32, 7, 5, 5])) fails :invalid
+
+  past_the_end = concat([[32, 7, 1], List.filled(8, u8(0x80)), [0x40, 1]])
+  expect read_uplink(sealed(past_the_end)) fails :invalid
+}
