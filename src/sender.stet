@@ -1,11 +1,11 @@
 // The satellite's end of the link.
 
 import sorted { SortedMap }
-import ./block { Block, BlockSize, InstrumentId, PlaneSet, SampleNumber, only_plane }
-import ./block { sample_number_limit }
+import ./block { Block, BlockSize, InstrumentId, SampleNumber, Span, sample_number_limit }
+import ./delivery { Delivery }
 import ./schedule { Backlog, SampleBits, Weight }
 import ./transpose { Sample }
-import ./wire
+import ./wire { PacketError, Run }
 
 pub data Instrument {
   id: InstrumentId,
@@ -40,7 +40,7 @@ SenderError is Shown {
 data Stream { instrument: Instrument, next_number: SampleNumber = 0 }
 
 // A block that the ground doesn't yet have all of.
-data Stored { block: Block, serial: Size, unsent: PlaneSet }
+data Stored { block: Block, serial: Size, delivery: Delivery }
 
 // Stores samples as planes, and fills each pass with the most valuable ones.
 pub type Sender {
@@ -72,7 +72,7 @@ pub fn Sender.record<T: Sample>(edit self, id: InstrumentId, first: SampleNumber
   stream.next_number = first + samples.size
   for block in take blocks {
     header = block.header
-    stored = Stored { block, serial: @blocks_recorded, unsent: header.all_planes() }
+    stored = Stored { block, serial: @blocks_recorded, delivery: Delivery.new(header.all_planes()) }
     _ = @blocks.put((id, header.first), stored)
     @blocks_recorded += 1
   }
@@ -107,7 +107,7 @@ pub fn Sender.plan_pass(edit self, budget: Size, overhead: u32 = 0) -> List<List
   for pick in schedule.choose(backlogs, budget, overhead) {
     header = backlogs[pick.block].header
     edit stored = @blocks.get((header.instrument, header.first)) else panic("the block is stored")
-    stored.unsent &= ~only_plane(pick.bit)
+    stored.delivery.mark_sent(pick.bit)
     plane = wire.Plane { header, bit: pick.bit, bytes: stored.block.plane(pick.bit) }
     packets.push(wire.write_plane(plane))
   }
@@ -120,10 +120,54 @@ fn Sender.backlog(self, stored: Stored) -> Backlog {
   stream = @streams.get(header.instrument) else panic("a stored block's instrument is known")
   Backlog {
     header,
-    unsent: stored.unsent,
+    unsent: stored.delivery.unsent,
     sample_bits: stream.instrument.bits,
     priority: stream.instrument.priority,
     boost: 1,
     serial: stored.serial,
   }
+}
+
+// Takes a packet from the ground. A receipt frees the blocks that have fully arrived, and queues
+// again the planes that it leaves out.
+pub fn Sender.receive(edit self, packet: [u8]) fails PacketError {
+  match wire.read_uplink(packet) {
+    :receipt(id, runs) => {
+      if not @streams.has(id) { fail :invalid }
+      for run in runs { @acknowledge(id, run) }
+    }
+  }
+}
+
+fn Sender.acknowledge(edit self, id: InstrumentId, run: Run) {
+  var complete = List<(InstrumentId, SampleNumber)>()
+  @blocks.update_range((id, run.span.start), (id, run.span.end), (key, edit stored) => {
+    stored.delivery.apply_receipt(run.missing)
+    if stored.delivery.is_complete() { complete.push(key) }
+  })
+
+  for key in complete { _ = @blocks.remove(key) }
+}
+
+// Gives up on an instrument's blocks that lie wholly inside `span`, to make room for new ones. The
+// ground keeps what it has of them.
+pub fn Sender.discard(edit self, id: InstrumentId, span: Span) fails SenderError {
+  if not @streams.has(id) { fail :unknown_instrument(id) }
+
+  starting_inside = @blocks.iter().at_least((id, span.start)).less_than((id, span.end))
+  inside = starting_inside.filter_map((key, stored) => {
+    if stored.block.header.span().end <= span.end { key } else { none }
+  })
+
+  for key in inside { _ = @blocks.remove(key) }
+}
+
+// Says whether every block has been acknowledged or discarded.
+pub fn Sender.is_empty(self) -> Bool { @blocks.is_empty() }
+
+// The size of the planes that are held. It visits every block.
+pub fn Sender.stored_bytes(self) -> Int {
+  var total = 0
+  for entry in @blocks.iter() { total += entry.value.block.planes.size }
+  total
 }

@@ -55,3 +55,62 @@ expect Sender.new([
   Instrument { id: 1, bits: 8 },
   Instrument { id: 1, bits: 9 },
 ]) fails :duplicate_instrument(1)
+
+fn receipt(start: SampleNumber, end: SampleNumber, missing: u32) -> List<u8> {
+  wire.write_receipts(1, [Run { span: Span { start, end }, missing }], 256)[0]
+}
+
+// It has two blocks, at 0 and 2, with three planes each.
+fn loaded_sender() -> Sender {
+  var satellite = Sender.new([Instrument { id: 1, bits: 3, block_size: 2 }])
+  satellite.record(1, 0, [u8(0), 7, 7, 0])
+  satellite
+}
+
+test "only the planes that a receipt leaves out are sent again" {
+  var satellite = loaded_sender()
+  expect satellite.plan_pass(44).size == 4
+  satellite.receive(receipt(0, 2, 0b101))
+  expect contents(satellite.plan_pass(999)) == [(1, 0, 2), (1, 0, 0), (1, 2, 0)]
+}
+
+test "a block is held until all of it is acknowledged" {
+  var satellite = loaded_sender()
+  expect satellite.plan_pass(999).size == 6 and satellite.stored_bytes() == 6
+  satellite.receive(receipt(0, 4, 0b001))
+  expect satellite.stored_bytes() == 6
+  satellite.receive(receipt(0, 2, 0))
+  expect satellite.stored_bytes() == 3 and not satellite.is_empty()
+  satellite.receive(receipt(2, 4, 0))
+  expect satellite.is_empty()
+}
+
+test "an old receipt doesn't undo a newer one, whichever comes first" {
+  var satellite = loaded_sender()
+  _ = satellite.plan_pass(999)
+  for missing in each([wire.every_plane, 0b001], [u32(0b001), wire.every_plane]) {
+    satellite.receive(receipt(0, 4, missing))
+  }
+
+  expect contents(satellite.plan_pass(999)) == [(1, 0, 0), (1, 2, 0)]
+}
+
+test "a plane that was never sent can't be acknowledged" {
+  var satellite = loaded_sender()
+  satellite.receive(receipt(0, 4, 0))
+  expect satellite.plan_pass(999).size == 6
+}
+
+test "a receipt for an unknown instrument is refused" {
+  var satellite = Sender.new([])
+  expect satellite.receive(receipt(0, 4, 0)) fails :invalid
+}
+
+test "discarding spares a block that's partly outside the span" {
+  var satellite = loaded_sender()
+  expect satellite.discard(2, Span {}) fails :unknown_instrument(2)
+  satellite.discard(1, Span { start: 1, end: 3 })
+  expect satellite.stored_bytes() == 6
+  satellite.discard(1, Span { end: 2 })
+  expect contents(satellite.plan_pass(999)) == [(1, 2, 2), (1, 2, 1), (1, 2, 0)]
+}

@@ -1,0 +1,29 @@
+// How far each of a block's planes has got on its way to the ground.
+
+import ./block { PlaneSet, only_plane }
+import ./transpose { Bit }
+
+pub type Delivery {
+  pub readonly unacknowledged: PlaneSet,
+  pub readonly unsent: PlaneSet,  // These wait for a pass, for the first time or after a loss.
+  pub readonly never_sent: PlaneSet,
+}
+
+pub fn Delivery.new(planes: PlaneSet) -> Delivery {
+  Delivery { unacknowledged: planes, unsent: planes, never_sent: planes }
+}
+
+pub fn Delivery.mark_sent(edit self, bit: Bit) {
+  @unsent &= ~only_plane(bit)
+  @never_sent &= ~only_plane(bit)
+}
+
+// Takes the ground's word that it lacks just these planes, and queues them again. An old receipt
+// can't undo what a newer one acknowledged. Nor can a receipt acknowledge a plane that was never
+// sent, as one would if it was about other data with the same numbers.
+pub fn Delivery.apply_receipt(edit self, missing: PlaneSet) {
+  @unacknowledged &= missing | @never_sent
+  @unsent = @unacknowledged
+}
+
+pub fn Delivery.is_complete(self) -> Bool { @unacknowledged == 0 }
