@@ -17,7 +17,8 @@ pub type Instrument = sender.Instrument
 pub type InstrumentId = block.InstrumentId
 pub type SampleBits = schedule.SampleBits
 pub type BlockSize = block.BlockSize
-pub type Weight = schedule.Weight
+pub type Weight = block.Weight
+pub type Request = wire.Request
 
 pub type SampleNumber = block.SampleNumber
 pub type Span = block.Span
@@ -25,3 +26,9 @@ pub type Range = block.Range
 
 pub type SenderError = sender.SenderError
 pub type PacketError = wire.PacketError
+
+// Returns a packet that replaces all of the satellite's requests, so an empty list cancels them.
+// Give each new list a higher revision, such as the time, so that a late packet can't undo it.
+pub fn request_packet(revision: u64, requests: [Request]) -> List<u8> {
+  wire.write_requests(revision, requests)
+}

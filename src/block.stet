@@ -15,6 +15,9 @@ pub data Span { start: SampleNumber = 0, end: SampleNumber = sample_number_limit
 // The number of samples in a block.
 pub type BlockSize = Int where 1 <= it <= 1 << 20
 
+// An instrument's priority or a request's boost. Doubling one is worth one bit of precision.
+pub type Weight = u16 where it >= 1
+
 // Any i32 or u32.
 pub type Value = Int where -(1 << 31) <= it < 1 << 32
 

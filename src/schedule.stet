@@ -1,14 +1,11 @@
 // Decides which planes go in a pass, and in what order.
 
-import ./block { Header, PlaneSet, has_plane, only_plane }
+import ./block { Header, PlaneSet, Weight, only_plane }
 import ./transpose { Bit }
 import ./wire
 
 // The width of an instrument's samples.
 pub type SampleBits = Int where 1 <= it <= 32
-
-// An instrument's priority or a request's boost. Doubling one is worth one bit of precision.
-pub type Weight = u16 where it >= 1
 
 // What the scheduler needs to know about a block.
 pub data Backlog {

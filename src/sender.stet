@@ -1,11 +1,13 @@
 // The satellite's end of the link.
 
 import sorted { SortedMap }
-import ./block { Block, BlockSize, InstrumentId, SampleNumber, Span, sample_number_limit }
+import ./block {
+  Block, BlockSize, Header, InstrumentId, SampleNumber, Span, Weight, sample_number_limit,
+}
 import ./delivery { Delivery }
-import ./schedule { Backlog, SampleBits, Weight }
+import ./schedule { Backlog, SampleBits }
 import ./transpose { Sample }
-import ./wire { PacketError, Run }
+import ./wire { PacketError, Request, Run }
 
 pub data Instrument {
   id: InstrumentId,
@@ -47,6 +49,8 @@ pub type Sender {
   streams: Map<InstrumentId, Stream>,
   blocks: SortedMap<(InstrumentId, SampleNumber), Stored>,  // A block is under its first number.
   blocks_recorded: Size = 0,
+  requests: List<Request> = [],
+  revision: u64? = none,  // This is the revision that the requests came with.
 }
 
 pub fn Sender.new(instruments: [Instrument]) -> Sender fails SenderError {
@@ -123,20 +127,43 @@ fn Sender.backlog(self, stored: Stored) -> Backlog {
     unsent: stored.delivery.unsent,
     sample_bits: stream.instrument.bits,
     priority: stream.instrument.priority,
-    boost: 1,
+    boost: @boost(header),
     serial: stored.serial,
   }
 }
 
+fn Sender.boost(self, header: Header) -> Weight {
+  var boost: Weight = 1
+  for request in @requests {
+    if request.instrument == header.instrument and request.span.overlaps(header.span()) {
+      boost = max(boost, request.boost)
+    }
+  }
+
+  boost
+}
+
 // Takes a packet from the ground. A receipt frees the blocks that have fully arrived, and queues
-// again the planes that it leaves out.
+// again the planes that it leaves out. A list of requests replaces the one before it.
 pub fn Sender.receive(edit self, packet: [u8]) fails PacketError {
   match wire.read_uplink(packet) {
     :receipt(id, runs) => {
       if not @streams.has(id) { fail :invalid }
       for run in runs { @acknowledge(id, run) }
     }
+    :requests(revision, requests) => @replace_requests(revision, requests)
   }
+}
+
+fn Sender.replace_requests(edit self, revision: u64, requests: [Request]) fails PacketError {
+  if not requests.all(request => @streams.has(request.instrument)) { fail :invalid }
+  if @revision is some(current) {
+    if revision < current { fail :outdated }
+    if revision == current and requests != @requests { fail :conflict }
+  }
+
+  @revision = revision
+  @requests = requests
 }
 
 fn Sender.acknowledge(edit self, id: InstrumentId, run: Run) {

@@ -114,3 +114,34 @@ test "discarding spares a block that's partly outside the span" {
   satellite.discard(1, Span { end: 2 })
   expect contents(satellite.plan_pass(999)) == [(1, 2, 2), (1, 2, 1), (1, 2, 0)]
 }
+
+fn request_for(number: SampleNumber, boost: Weight) -> Request {
+  Request { instrument: 1, span: Span { start: number, end: number + 1 }, boost }
+}
+
+test "a request boosts the blocks that it touches, and the largest one wins" {
+  var satellite = Sender.new([Instrument { id: 1, bits: 3, block_size: 2 }])
+  satellite.receive(wire.write_requests(0, [request_for(3, 3), request_for(2, 2)]))
+  satellite.record(1, 0, [u8(0), 7, 7, 0])
+  expect contents(satellite.plan_pass(44)) == [(1, 2, 2), (1, 2, 1), (1, 0, 2), (1, 2, 0)]
+}
+
+test "a later revision cancels a request, and an earlier one can't bring it back" {
+  var satellite = loaded_sender()
+  first = wire.write_requests(1, [request_for(2, 100)])
+  satellite.receive(first)
+  satellite.receive(first)
+  expect satellite.receive(wire.write_requests(1, [])) fails :conflict
+  expect contents(satellite.plan_pass(11)) == [(1, 2, 2)]
+
+  satellite.receive(wire.write_requests(2, []))
+  expect satellite.receive(first) fails :outdated
+  expect contents(satellite.plan_pass(11)) == [(1, 0, 2)]
+}
+
+test "a list that names an unknown instrument is refused whole" {
+  var satellite = loaded_sender()
+  packet = wire.write_requests(1, [request_for(2, 100), Request { instrument: 9, boost: 2 }])
+  expect satellite.receive(packet) fails :invalid
+  expect contents(satellite.plan_pass(11)) == [(1, 0, 2)]
+}

@@ -5,7 +5,7 @@ import crc
 import cursor { Cursor }
 import leb128
 import ./block { BlockSize, Header, InstrumentId, PlaneSet, SampleNumber, Span, Value }
-import ./block { sample_number_limit }
+import ./block { Weight, sample_number_limit }
 import ./transpose { Bit }
 
 // Why a packet was refused. A packet that's refused changes nothing.
@@ -13,6 +13,7 @@ pub type PacketError =
   | damaged   // Its checksum is wrong.
   | invalid   // It's intact, but isn't a packet that this end of the link takes.
   | conflict  // It contradicts a packet that came earlier.
+  | outdated  // It has requests that a later revision has already replaced.
 
 PacketError is Shown {
   fn text(self) -> Text {
@@ -20,12 +21,14 @@ PacketError is Shown {
       :damaged => "the packet is damaged"
       :invalid => "the packet isn't one that this end of the link takes"
       :conflict => "the packet contradicts an earlier one"
+      :outdated => "the packet's requests have been replaced by a later revision"
     }
   }
 }
 
 const checksum_size = 4
 const receipt_tag = 32
+const requests_tag = 33
 
 // One plane of one block. The packet's first byte is the plane's bit.
 pub data Plane { header: Header, bit: Bit, bytes: [u8] }
@@ -84,8 +87,14 @@ pub const every_plane: PlaneSet = 0xffff_ffff
 // The smallest of these has room for any one run.
 pub type ReceiptSize = Int where it >= 29
 
+// Asks for the planes of an instrument's blocks that overlap `span` to count `boost` times as much.
+// The samples needn't have been recorded yet. If requests overlap, the largest boost applies.
+pub data Request { instrument: InstrumentId, span: Span = Span {}, boost: Weight }
+
 // A packet from the ground.
-pub type Uplink = receipt(instrument: InstrumentId, runs: List<Run>)
+pub type Uplink =
+  | receipt(instrument: InstrumentId, runs: List<Run>)
+  | requests(revision: u64, requests: List<Request>)
 
 // Writes runs that follow one another with no gaps, in packets that each stand alone.
 pub fn write_receipts(
@@ -113,10 +122,25 @@ pub fn write_receipts(
   packets
 }
 
+pub fn write_requests(revision: u64, requests: [Request]) -> List<u8> {
+  var packet: List<u8> = [requests_tag]
+  leb128.put(edit packet, revision)
+  for request in requests {
+    packet.push(request.instrument)
+    leb128.put(edit packet, u64(request.span.start))
+    leb128.put(edit packet, u64(request.span.end - request.span.start))
+    leb128.put(edit packet, request.boost)
+  }
+
+  add_checksum(edit packet)
+  packet
+}
+
 pub fn read_uplink(packet: [u8]) -> Uplink fails PacketError {
   var fields = cursor.new(without_checksum(packet) else fail :damaged)
   match read_byte(edit fields) {
     wire.receipt_tag => read_receipt(edit fields)
+    wire.requests_tag => read_requests(edit fields)
     else => fail :invalid
   }
 }
@@ -134,6 +158,22 @@ fn read_receipt(edit fields: Cursor) -> Uplink fails PacketError {
   }
 
   :receipt(instrument, runs)
+}
+
+fn read_requests(edit fields: Cursor) -> Uplink fails PacketError {
+  revision = read_varint(edit fields)
+  var requests = List<Request>()
+  while not fields.is_at_end() {
+    decreases fields.remaining()
+
+    instrument = read_byte(edit fields)
+    start = read_sample_number(edit fields)
+    span = read_length(edit fields, start)
+    boost = Weight.of(read_varint(edit fields)) else fail :invalid
+    requests.push(Request { instrument, span, boost })
+  }
+
+  :requests(revision, requests)
 }
 
 // Reads the length of a span whose start is known.

@@ -105,3 +105,14 @@ test "a receipt that makes no sense is refused" {
   past_the_end = concat([[32, 7, 1], List.filled(8, u8(0x80)), [0x40, 1]])
   expect read_uplink(sealed(past_the_end)) fails :invalid
 }
+
+test "requests have the documented layout" {
+  request = Request { instrument: 7, span: Span { start: 5, end: 8 }, boost: 4 }
+  expect write_requests(9, [request]) == sealed([33, 9, 7, 5, 3, 4])
+  expect read_uplink(sealed([33, 9, 7, 5, 3, 0])) fails :invalid  // A boost is at least 1.
+  expect read_uplink(sealed([33, 9, 7, 5, 3])) fails :invalid
+}
+
+test "requests read back" (revision: u64, requests: List<Request>) {
+  expect read_uplink(write_requests(revision, requests)) == :requests(revision, requests)
+}
