@@ -1,0 +1,187 @@
+// Runs both ends through an unreliable link, and checks the rules in NOTES.md after every step. The
+// model knows only the true samples and the packets that it has seen go by.
+
+import random
+
+const instruments = [
+  Instrument { id: 0, bits: 6, block_size: 5 },
+  Instrument { id: 1, bits: 32, is_signed: true, priority: 3, block_size: 9 },
+]
+
+type Channel = Int where 0 <= it <= 1
+type Count = Int where 0 <= it <= 20
+type Budget = Int where 0 <= it <= 400
+
+type Step =
+  | record(Channel, gap: Bool, Count)
+  | pass(Budget, overhead: Count)
+  | send_receipts(Channel)
+  | request(Channel, start: Count, Weight)
+  | replay_downlink
+  | replay_uplink
+
+type Steps = List<Step> where it.size <= 24
+
+// A plane's instrument, first sample number and bit.
+type PlaneId = (Int, Int, Int)
+
+data Mission {
+  satellite: Sender,
+  ground: Receiver = Receiver.new(),
+  rng: random.Rng,
+  truth: List<List<Int?>> = [[], []],  // A none is a number that was skipped.
+  ranges: Map<(Int, Int), Range> = Map(),
+  sent: Set<PlaneId> = Set(),
+  arrived: Set<PlaneId> = Set(),
+  acknowledged: Set<PlaneId> = Set(),
+  downlinked: List<List<u8>> = [],
+  uplinked: List<List<u8>> = [],
+  revision: u64 = 0,
+}
+
+fn id_of(packet: [u8]) -> PlaneId {
+  plane = wire.read_plane(packet) catch _ { panic("the satellite wrote it") }
+  (Int(plane.header.instrument), Int(plane.header.first), Int(plane.bit))
+}
+
+fn Mission.record(edit self, channel: Channel, gap: Bool, count: Count) {
+  if gap { @truth[channel].push(none) }
+  full_scale = 1 << instruments[channel].bits
+  spread = 1 << @rng.below(instruments[channel].bits + 1)
+  base = @rng.below(full_scale - spread + 1) - if channel == 1 { full_scale / 2 } else { 0 }
+  samples = List.filled_by(count, _ => i32(base + @rng.below(spread)))
+  @satellite.record(u8(channel), @truth[channel].size, samples)
+  for sample in samples { @truth[channel].push(Int(sample)) }
+}
+
+// Plans a pass, and checks its size and its order.
+fn Mission.plan(edit self, budget: Size, overhead: u32) -> List<List<u8>> {
+  packets = @satellite.plan_pass(budget, overhead)
+  expect packets.sum(packet => packet.size + overhead) <= budget
+  for packet in packets {
+    (instrument, first, bit) = id_of(packet)
+    depth = wire.read_plane(packet).header.spread.bit_width()
+    for higher in bit + 1..depth { expect @sent.has((instrument, first, higher)) }
+    expect not @sent.has(id_of(packet)) and not @acknowledged.has(id_of(packet))
+    @sent.add(id_of(packet))
+    @downlinked.push(packet)
+  }
+
+  packets
+}
+
+fn Mission.deliver(edit self, packet: [u8]) {
+  @ground.receive(packet)
+  @arrived.add(id_of(packet))
+}
+
+fn Mission.lossy_pass(edit self, budget: Size, overhead: u32) {
+  var packets = @plan(budget, overhead)
+  @rng.shuffle(edit packets)
+  for edit packet in packets {
+    match @rng.below(5) {
+      0 => {}  // It's lost.
+      1 => {
+        packet[@rng.below(packet.size)] ^= u8(1 + @rng.below(255))
+        expect @ground.receive(packet) fails :damaged
+      }
+      else => @deliver(packet)
+    }
+  }
+}
+
+// A plane that a receipt leaves out counts as unsent again.
+fn Mission.deliver_receipt(edit self, packet: [u8]) {
+  @satellite.receive(packet)
+  :receipt(channel, runs) = wire.read_uplink(packet) else panic("it's a receipt")
+  for id in @downlinked.map(id_of) {
+    (instrument, first, bit) = id
+    run = runs.first_where(run => run.span.start <= first < run.span.end) else continue
+    if instrument != channel { continue }
+    if (run.missing >> bit) % 2 == 0 {
+      expect @arrived.has(id)
+      @acknowledged.add(id)
+      @sent.add(id)
+    } else if not @acknowledged.has(id) {
+      _ = @sent.swap_remove(id)
+    }
+  }
+}
+
+fn Mission.step(edit self, step: Step) {
+  match step {
+    :record(channel, gap, count) => @record(channel, gap, count)
+    :pass(budget, overhead) => @lossy_pass(budget, u32(overhead))
+    :send_receipts(channel) => for packet in @ground.receipts(u8(channel), max_size: 29) {
+      @uplinked.push(packet)
+      if @rng.chance(0.7) { @deliver_receipt(packet) }
+    }
+    :request(channel, start, boost) => {
+      @revision += 1
+      request = Request { instrument: u8(channel), span: Span { start, end: start + 7 }, boost }
+      @satellite.receive(request_packet(@revision, [request]))
+    }
+    :replay_downlink => if @rng.choice(@downlinked) is some(packet) { @deliver(packet) }
+    :replay_uplink => if @rng.choice(@uplinked) is some(packet) { @deliver_receipt(packet) }
+  }
+}
+
+// Every range holds its true sample, and lies inside the range that was last reported for it.
+fn Mission.check_ranges(edit self) {
+  var ranges = Map<(Int, Int), Range>()
+  for channel, truth in @truth {
+    @ground.each_range(u8(channel), Span {}, (number, range) => {
+      expect truth[number] is some(sample) and range.low <= sample <= range.high
+      ranges[(channel, Int(number))] = range
+    })
+  }
+
+  for key, before in @ranges {
+    expect ranges.get(key) is some(now) and before.low <= now.low and now.high <= before.high
+  }
+
+  @ranges = ranges
+}
+
+fn Mission.exchange_receipts(edit self) {
+  for instrument in instruments {
+    for packet in @ground.receipts(instrument.id) { @deliver_receipt(packet) }
+  }
+}
+
+// Once the link clears, one pass makes every sample exact, and the satellite can forget them.
+fn Mission.finish(edit self) {
+  @exchange_receipts()
+  for packet in @plan(1 << 30, 0) {
+    expect not @arrived.has(id_of(packet))
+    @deliver(packet)
+  }
+
+  @exchange_receipts()
+  expect @satellite.is_empty()
+  for channel, truth in @truth {
+    for number, sample in truth {
+      expect @ground.range(u8(channel), number) == sample.map(low => Range { low, high: low })
+    }
+  }
+}
+
+test "the rules hold over a link that loses, damages and repeats" (seed: u32, steps: Steps) {
+  var mission = Mission { satellite: Sender.new(instruments), rng: random.new(seed) }
+  for channel in 0..2 { mission.record(channel, false, 12) }
+  for step in steps {
+    mission.step(step)
+    mission.check_ranges()
+  }
+
+  mission.finish()
+}
+
+test "a plane is still acknowledged after an old receipt has queued it again" {
+  var mission = Mission { satellite: Sender.new(instruments), rng: random.new(0) }
+  mission.record(1, false, 12)
+  old_receipt = mission.ground.receipts(1)[0]
+  for packet in mission.plan(40, 0) { mission.deliver(packet) }
+  mission.deliver_receipt(old_receipt)
+  mission.finish()
+}
