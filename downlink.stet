@@ -8,8 +8,6 @@ import ./src/schedule
 import ./src/sender
 import ./src/wire
 
-pub type ReceiptSize = wire.ReceiptSize
-
 pub type Sender = sender.Sender
 pub type Receiver = receiver.Receiver
 
@@ -19,6 +17,7 @@ pub type SampleBits = schedule.SampleBits
 pub type BlockSize = block.BlockSize
 pub type Weight = block.Weight
 pub type Request = wire.Request
+pub type ReceiptSize = wire.ReceiptSize
 
 pub type SampleNumber = block.SampleNumber
 pub type Span = block.Span
@@ -26,6 +25,7 @@ pub type Range = block.Range
 
 pub type SenderError = sender.SenderError
 pub type PacketError = wire.PacketError
+pub type RestoreError = wire.RestoreError
 
 // Returns a packet that replaces all of the satellite's requests, so an empty list cancels them.
 // Give each new list a higher revision, such as the time, so that a late packet can't undo it.

@@ -19,6 +19,7 @@ type Step =
   | request(Channel, start: Count, Weight)
   | replay_downlink
   | replay_uplink
+  | restart
 
 type Steps = List<Step> where it.size <= 24
 
@@ -123,6 +124,10 @@ fn Mission.step(edit self, step: Step) {
     }
     :replay_downlink => if @rng.choice(@downlinked) is some(packet) { @deliver(packet) }
     :replay_uplink => if @rng.choice(@uplinked) is some(packet) { @deliver_receipt(packet) }
+    :restart => {
+      @satellite = Sender.restore(@satellite.save())
+      @ground = Receiver.restore(@ground.save())
+    }
   }
 }
 
@@ -184,4 +189,26 @@ test "a plane is still acknowledged after an old receipt has queued it again" {
   for packet in mission.plan(40, 0) { mission.deliver(packet) }
   mission.deliver_receipt(old_receipt)
   mission.finish()
+}
+
+test "a restored sender goes on as the saved one would" {
+  var satellite = Sender.new(instruments)
+  satellite.record(0, 0, List.filled_by(12, i => u8(5 * i)))
+  request = Request { instrument: 0, span: Span { start: 5 }, boost: 9 }
+  satellite.receive(request_packet(5, [request]))
+  _ = satellite.plan_pass(30)
+
+  var restored = Sender.restore(satellite.save())
+  expect restored.plan_pass(999) == satellite.plan_pass(999)
+  expect restored.record(0, 11, [u8(0)]) fails :number_already_used(12)
+  expect restored.receive(request_packet(4, [])) fails :outdated
+}
+
+test "saved state that's damaged, or is the other end's, is refused" {
+  sender_state = Sender.new(instruments).save()
+  receiver_state = Receiver.new().save()
+  expect Sender.restore(sender_state[1..]) fails :damaged
+  expect Receiver.restore(receiver_state[1..]) fails :damaged
+  expect Sender.restore(receiver_state) fails :unreadable
+  expect Receiver.restore(sender_state) fails :unreadable
 }

@@ -1,5 +1,6 @@
 // How far each of a block's planes has got on its way to the ground.
 
+import bytes { Bytes }
 import ./block { PlaneSet, only_plane }
 import ./transpose { Bit }
 
@@ -8,6 +9,8 @@ pub type Delivery {
   pub readonly unsent: PlaneSet,  // These wait for a pass, for the first time or after a loss.
   pub readonly never_sent: PlaneSet,
 }
+
+pub Delivery is Bytes
 
 pub fn Delivery.new(planes: PlaneSet) -> Delivery {
   Delivery { unacknowledged: planes, unsent: planes, never_sent: planes }

@@ -1,9 +1,10 @@
 // The ground's end of the link.
 
+import bytes { Bytes }
 import sorted { SortedMap }
 import ./block { Block, Header, InstrumentId, PlaneSet, Range, SampleNumber, Span }
 import ./block { has_plane, only_plane }
-import ./wire { PacketError, ReceiptSize, Run, every_plane }
+import ./wire { PacketError, ReceiptSize, RestoreError, Run, every_plane }
 
 // A block that has at least one of its planes. The missing ones are all zeros.
 data Partial { block: Block, missing: PlaneSet }
@@ -14,6 +15,8 @@ pub type Receiver {
   // key after a sample's number leads to the only block that could hold it.
   blocks: SortedMap<(InstrumentId, SampleNumber), Partial>,
 }
+
+Receiver is Bytes
 
 pub fn Receiver.new() -> Receiver { Receiver { blocks: SortedMap.new() } }
 
@@ -118,4 +121,17 @@ fn Receiver.blocks_after(
   from self
 
   @blocks.iter().greater_than((instrument, number)).at_most((instrument, block.sample_number_limit))
+}
+
+// Returns everything that the receiver holds, with a checksum. Store it before you send receipts,
+// since they let the satellite erase its copy.
+pub fn Receiver.save(self) -> List<u8> {
+  var saved = bytes.encode(self)
+  wire.add_checksum(edit saved)
+  saved
+}
+
+pub fn Receiver.restore(saved: [u8]) -> Receiver fails RestoreError {
+  body = wire.without_checksum(saved) else fail :damaged
+  bytes.try_decode<Receiver>(body) else fail :unreadable
 }

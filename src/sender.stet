@@ -1,5 +1,6 @@
 // The satellite's end of the link.
 
+import bytes { Bytes }
 import sorted { SortedMap }
 import ./block {
   Block, BlockSize, Header, InstrumentId, SampleNumber, Span, Weight, sample_number_limit,
@@ -7,7 +8,7 @@ import ./block {
 import ./delivery { Delivery }
 import ./schedule { Backlog, SampleBits }
 import ./transpose { Sample }
-import ./wire { PacketError, Request, Run }
+import ./wire { PacketError, Request, RestoreError, Run }
 
 pub data Instrument {
   id: InstrumentId,
@@ -52,6 +53,8 @@ pub type Sender {
   requests: List<Request> = [],
   revision: u64? = none,  // This is the revision that the requests came with.
 }
+
+Sender is Bytes
 
 pub fn Sender.new(instruments: [Instrument]) -> Sender fails SenderError {
   var streams = Map<InstrumentId, Stream>()
@@ -197,4 +200,16 @@ pub fn Sender.stored_bytes(self) -> Int {
   var total = 0
   for entry in @blocks.iter() { total += entry.value.block.planes.size }
   total
+}
+
+// Returns everything that the sender holds, with a checksum, for `restore` to read after a restart.
+pub fn Sender.save(self) -> List<u8> {
+  var saved = bytes.encode(self)
+  wire.add_checksum(edit saved)
+  saved
+}
+
+pub fn Sender.restore(saved: [u8]) -> Sender fails RestoreError {
+  body = wire.without_checksum(saved) else fail :damaged
+  bytes.try_decode<Sender>(body) else fail :unreadable
 }

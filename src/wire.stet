@@ -26,6 +26,18 @@ PacketError is Shown {
   }
 }
 
+// Why saved state was refused. It ends with the same checksum as a packet.
+pub type RestoreError = damaged | unreadable
+
+RestoreError is Shown {
+  fn text(self) -> Text {
+    match self {
+      :damaged => "the saved state is damaged"
+      :unreadable => "the saved state is from the other end of the link, or from a later version"
+    }
+  }
+}
+
 const checksum_size = 4
 const receipt_tag = 32
 const requests_tag = 33
