@@ -135,6 +135,16 @@ simd fn transpose_rows(edit rows: [u8], size: Size) {
     at += lanes
   }
 
+  if at + 16 <= size {
+    transpose_columns<16>(edit rows, size, at)
+    at += 16
+  }
+
+  if at + 8 <= size {
+    transpose_columns<8>(edit rows, size, at)
+    at += 8
+  }
+
   for column in at..size { transpose_columns<1>(edit rows, size, column) }
 }
 
@@ -160,9 +170,13 @@ inline fn transpose_columns<width>(edit rows: [u8], size: Size, at: Size) {
 inline fn swap_bits<width>(edit square: [[u8; width]; 8], r: Size, gap: Size, mask: u8) {
   require r + gap < 8
 
+  var upper = square[r], lower = square[r + gap]
   for k in 0..width {
-    difference = ((square[r][k] >> gap) ^ square[r + gap][k]) & mask
-    square[r + gap][k] ^= difference
-    square[r][k] ^= difference <<% gap
+    difference = ((upper[k] >> gap) ^ lower[k]) & mask
+    lower[k] ^= difference
+    upper[k] ^= difference <<% gap
   }
+
+  square[r] = upper
+  square[r + gap] = lower
 }

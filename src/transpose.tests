@@ -50,7 +50,7 @@ test "the ends of each type survive" {
 }
 
 test "every depth matches the plain version, on each side of a whole vector" {
-  count = each(7, 9, 248, 249, 256, 257, 777)
+  count = each(7, 9, 64, 128, 248, 249, 256, 257, 777)
   var rng = random.new(count)
   for depth in 0..=32 {
     check_both_ways(List.filled_by(count, _ => u32(rng.below(1 << depth))))
