@@ -69,6 +69,30 @@ pub fn Header.range(self, known: u32, missing: PlaneSet) -> Range {
   Range { low: @lowest + known, high: @lowest + min(known | missing, @spread) }
 }
 
+// Whichever planes are missing, a sample lies inside its range. With none missing, it's exact.
+pub proof fn range_holds_sample(header: Header, offset: u32, missing: PlaneSet) {
+  require offset <= header.spread
+
+  spec range = header.range(offset & ~missing, missing)
+  claim range.low <= header.lowest + offset <= range.high
+  claim if missing == 0 { range.low == range.high }
+}
+
+// More planes never widen a range.
+pub proof fn range_narrows(header: Header, offset: u32, missing: PlaneSet, arrived: PlaneSet) {
+  spec still_missing = missing & ~arrived
+  spec before = header.range(offset & ~missing, missing)
+  spec after = header.range(offset & ~still_missing, still_missing)
+  claim before.low <= after.low and after.high <= before.high
+}
+
+// A block's planes cover every bit of every offset.
+pub proof fn planes_cover_offset(header: Header, offset: u32) {
+  require offset <= header.spread
+
+  claim offset & ~header.all_planes() == 0
+}
+
 pub fn only_plane(bit: Bit) -> PlaneSet { u32(1) << bit }
 
 pub fn has_plane(planes: PlaneSet, bit: Bit) -> Bool { (planes >> bit) & 1 == 1 }

@@ -1,7 +1,7 @@
 // How far each of a block's planes has got on its way to the ground.
 
 import bytes { Bytes }
-import ./block { PlaneSet, only_plane }
+import ./block { PlaneSet, has_plane, only_plane }
 import ./transpose { Bit }
 
 pub type Delivery {
@@ -9,6 +9,8 @@ pub type Delivery {
   pub readonly unsent: PlaneSet,  // These wait for a pass, for the first time or after a loss.
   pub readonly never_sent: PlaneSet,
 }
+  // An acknowledged plane doesn't wait for a pass, and one that has never been sent does.
+  claim @unsent & ~@unacknowledged == 0 and @never_sent & ~@unsent == 0
 
 pub Delivery is Bytes
 
@@ -17,6 +19,8 @@ pub fn Delivery.new(planes: PlaneSet) -> Delivery {
 }
 
 pub fn Delivery.mark_sent(edit self, bit: Bit) {
+  claim @unacknowledged == old @unacknowledged
+
   @unsent &= ~only_plane(bit)
   @never_sent &= ~only_plane(bit)
 }
@@ -25,6 +29,14 @@ pub fn Delivery.mark_sent(edit self, bit: Bit) {
 // can't undo what a newer one acknowledged. Nor can a receipt acknowledge a plane that was never
 // sent, as one would if it was about other data with the same numbers.
 pub fn Delivery.apply_receipt(edit self, missing: PlaneSet) {
+  claim every bit in 0..32 {
+    has_plane(@unacknowledged, bit)
+      == (has_plane(old @unacknowledged, bit)
+        and (has_plane(missing, bit) or has_plane(old @never_sent, bit)))
+  }
+
+  claim @unsent == @unacknowledged
+
   @unacknowledged &= missing | @never_sent
   @unsent = @unacknowledged
 }

@@ -1,6 +1,6 @@
 // Decides which planes go in a pass, and in what order.
 
-import ./block { Header, PlaneSet, Weight, only_plane }
+import ./block { Header, PlaneSet, Weight, has_plane, only_plane }
 import ./transpose { Bit }
 import ./wire
 
@@ -26,10 +26,25 @@ data Offer { value: Int, serial: Size, block: Size }
 // Repeatedly picks the most valuable plane that fits in what's left of the budget, out of each
 // block's highest unsent one. A packet costs its size plus `overhead`.
 pub fn choose(backlogs: [Backlog], budget: Size, overhead: u32) -> List<Pick> {
+  claim every pick in result { is_waiting(backlogs, pick) }
+  claim total_cost(backlogs, result, overhead) <= budget
+  claim is_top_down(backlogs, result)
+
   var unsent = backlogs.map(backlog => backlog.unsent)
   var offers = Heap.of(first_offers(backlogs), goes_before)
   var picks = List<Pick>(), room = budget
   while offers.peek() is some(best) {
+    invariant unsent.size == backlogs.size
+    invariant every pick in picks { is_waiting(backlogs, pick) }
+    invariant total_cost(backlogs, picks, overhead) + room == budget
+    invariant is_top_down(backlogs, picks)
+    invariant every b in 0..backlogs.size {
+      every bit in 0..32 {
+        has_plane(backlogs[b].unsent, bit)
+          == (has_plane(unsent[b], bit) or picks.has(Pick { block: b, bit }))
+      }
+    }
+
     block = best.block
     backlog = backlogs[block]
     cost = packet_cost(backlog, overhead)
@@ -51,6 +66,31 @@ pub fn choose(backlogs: [Backlog], budget: Size, overhead: u32) -> List<Pick> {
   }
 
   picks
+}
+
+pub spec fn total_cost(backlogs: [Backlog], picks: [Pick], overhead: u32) -> Int {
+  picks.sum(pick => {
+    if pick.block < backlogs.size {
+      wire.plane_packet_size(backlogs[pick.block].header) + overhead
+    } else {
+      0
+    }
+  })
+}
+
+pub spec fn is_waiting(backlogs: [Backlog], pick: Pick) -> Bool {
+  pick.block < backlogs.size and has_plane(backlogs[pick.block].unsent, pick.bit)
+}
+
+// Every pick comes after all of its block's higher planes that were unsent.
+spec fn is_top_down(backlogs: [Backlog], picks: [Pick]) -> Bool {
+  every at, pick in picks {
+    pick.block < backlogs.size and every higher in pick.bit + 1..32 {
+      if has_plane(backlogs[pick.block].unsent, higher) {
+        picks[..at].has(Pick { block: pick.block, bit: higher })
+      }
+    }
+  }
 }
 
 fn packet_cost(backlog: Backlog, overhead: u32) -> Size {
@@ -76,6 +116,10 @@ fn goes_before(a: Offer, b: Offer) -> Bool {
 
 fn highest_plane(planes: PlaneSet) -> Bit {
   require planes != 0
+  claim has_plane(planes, result)
+  claim every higher in 0..32 {
+    if higher > result { not has_plane(planes, higher) }
+  }
 
   planes.bit_width() - 1
 }

@@ -109,9 +109,15 @@ fn Instrument.can_measure(self, value: Int) -> Bool {
 // at most `budget` bytes, where each counts as its size plus `overhead`, which is for what the
 // radio adds to it.
 pub fn Sender.plan_pass(edit self, budget: Size, overhead: u32 = 0) -> List<List<u8>> {
+  claim result.sum(packet => packet.size + overhead) <= budget
+
   backlogs = @blocks.iter().map((_, stored) => @backlog(stored))
   var packets = List<List<u8>>()
-  for pick in schedule.choose(backlogs, budget, overhead) {
+  picks = schedule.choose(backlogs, budget, overhead)
+  for at, pick in picks {
+    invariant packets.sum(packet => packet.size + overhead)
+      == schedule.total_cost(backlogs, picks[..at], overhead)
+
     header = backlogs[pick.block].header
     edit stored = @blocks.get((header.instrument, header.first)) else panic("the block is stored")
     stored.delivery.mark_sent(pick.bit)

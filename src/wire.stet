@@ -58,6 +58,8 @@ pub fn plane_packet_size(header: Header) -> Size {
 }
 
 pub fn write_plane(plane: Plane) -> List<u8> {
+  claim result.size == plane_packet_size(plane.header)
+
   header = plane.header
   var packet = List<u8>()
   packet.reserve(plane_packet_size(header))
@@ -73,6 +75,8 @@ pub fn write_plane(plane: Plane) -> List<u8> {
 }
 
 pub fn read_plane(packet: [u8]) -> Plane fails PacketError {
+  claim never panics
+
   var fields = cursor.new(without_checksum(packet) else fail :damaged)
   bit = Bit.of(read_byte(edit fields)) else fail :invalid
   header = read_header(edit fields)
@@ -149,6 +153,8 @@ pub fn write_requests(revision: u64, requests: [Request]) -> List<u8> {
 }
 
 pub fn read_uplink(packet: [u8]) -> Uplink fails PacketError {
+  claim never panics
+
   var fields = cursor.new(without_checksum(packet) else fail :damaged)
   match read_byte(edit fields) {
     wire.receipt_tag => read_receipt(edit fields)
@@ -207,7 +213,13 @@ fn read_varint(edit fields: Cursor) -> u64 fails PacketError {
   fields.varint() catch _ { fail :invalid }
 }
 
-fn varint_size(n: u64) -> Size { (max(n.bit_width(), 1) + 6) / 7 }
+fn varint_size(n: u64) -> Size {
+  claim result == leb128.encoding(Int(n)).size and result <= leb128.max_size by {
+    unfold leb128.encoding(Int(n)) 10
+  }
+
+  (max(n.bit_width(), 1) + 6) / 7
+}
 
 pub fn add_checksum(edit bytes: List<u8>) { bytes.put_le32(crc.crc32c(0, bytes)) }
 
