@@ -112,6 +112,17 @@ fn add_run(edit runs: List<Run>, span: Span, missing: PlaneSet) {
   }
 }
 
+// Drops an instrument's blocks that lie wholly inside `span`, once they've been used. Later
+// receipts report them as missing, so the satellite would send again any that it still holds.
+pub fn Receiver.discard(edit self, instrument: InstrumentId, span: Span) {
+  ending_inside = @blocks_after(instrument, span.start).at_most((instrument, span.end))
+  inside = ending_inside.filter_map((key, partial) => {
+    if partial.block.header.first >= span.start { key } else { none }
+  })
+
+  for key in inside { _ = @blocks.remove(key) }
+}
+
 // An instrument's blocks that hold this sample or later ones, in order.
 fn Receiver.blocks_after(
   self,

@@ -104,3 +104,16 @@ test "receipts cover their whole span, and merge blocks that lack the same plane
   expect ground.runs(1, Span { start: 11, end: 11 }).is_empty()
   expect ground.runs(2, Span {}) == [(0, 1 << 62, every_plane)]
 }
+
+test "discarding spares other instruments, and blocks that are partly outside the span" {
+  var ground = Receiver.new()
+  for first in 0..8 by 2 {
+    for id in [u8(1), 2] {
+      ground.receive(packet_for(Block.of(id, first, [u8(0), 1]), 0))
+    }
+  }
+
+  ground.discard(1, each(Span { start: 1, end: 5 }, Span { start: 2, end: 4 }))
+  expect ground.listed(1, Span {}).map(((number, _)) => number) == [0, 1, 4, 5, 6, 7]
+  expect ground.listed(2, Span {}).size == 8
+}
