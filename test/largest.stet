@@ -1,0 +1,33 @@
+// Sends the largest blocks, with the widest samples and the last sample numbers, through optimized
+// code. The second block's size leaves work for every vector width.
+
+import downlink { Instrument, Range, Receiver, Sender, Span }
+import random
+
+const block_size = 1 << 20
+const count = 2 * block_size - 13
+const first = (1 << 62) - count
+
+fn main() {
+  var rng = random.new(1)
+  samples = List.filled_by(count, _ => i32.wrap(rng.next()))
+  var satellite = Sender.new([Instrument { id: 255, bits: 32, is_signed: true, block_size }])
+  var ground = Receiver.new()
+  satellite.record(255, first, samples)
+
+  var exact = 0
+  for _ in 0..8 {
+    packets = satellite.plan_pass(1_100_000)
+    if packets.size != 8 { panic("a pass should hold 8 planes, and not {packets.size}") }
+    for packet in packets { ground.receive(packet) }
+    for receipt in ground.receipts(255) { satellite.receive(receipt) }
+
+    exact = 0
+    ground.each_range(255, Span {}, (number, range) => {
+      if not range.has(samples[number - first]) { panic("sample {number} is outside its range") }
+      exact += Int(range.is_exact())
+    })
+  }
+
+  if exact != count or not satellite.is_empty() { panic("only {exact} samples came down exactly") }
+}
