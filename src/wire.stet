@@ -76,6 +76,7 @@ pub fn write_plane(plane: Plane) -> List<u8> {
 
 pub fn read_plane(packet: [u8]) -> Plane fails PacketError {
   claim never panics
+  claim terminates
 
   var fields = cursor.new(without_checksum(packet) else fail :damaged)
   bit = Bit.of(read_byte(edit fields)) else fail :invalid
@@ -154,6 +155,7 @@ pub fn write_requests(revision: u64, requests: [Request]) -> List<u8> {
 
 pub fn read_uplink(packet: [u8]) -> Uplink fails PacketError {
   claim never panics
+  claim terminates
 
   var fields = cursor.new(without_checksum(packet) else fail :damaged)
   match read_byte(edit fields) {
