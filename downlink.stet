@@ -1,4 +1,6 @@
-// Sends a spacecraft's measurements with their most important bits first.
+// Sends a spacecraft's measurements with their most important bits first. A Sender slices samples
+// into bit planes and fills each radio pass with the most valuable ones. A Receiver rebuilds each
+// sample as a range, which narrows as planes arrive.
 
 pub module
 
