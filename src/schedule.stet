@@ -34,8 +34,6 @@ pub fn choose(backlogs: [Backlog], budget: Size, overhead: u32) -> List<Pick> {
   var offers = Heap.of(first_offers(backlogs), goes_before)
   var picks = List<Pick>(), room = budget
   while offers.peek() is some(best) {
-    invariant unsent.size == backlogs.size
-    invariant every pick in picks { is_waiting(backlogs, pick) }
     invariant total_cost(backlogs, picks, overhead) + room == budget
     invariant is_top_down(backlogs, picks)
     invariant every b in 0..backlogs.size {

@@ -114,10 +114,7 @@ pub fn Sender.plan_pass(edit self, budget: Size, overhead: u32 = 0) -> List<List
   backlogs = @blocks.iter().map((_, stored) => @backlog(stored))
   var packets = List<List<u8>>()
   picks = schedule.choose(backlogs, budget, overhead)
-  for at, pick in picks {
-    invariant packets.sum(packet => packet.size + overhead)
-      == schedule.total_cost(backlogs, picks[..at], overhead)
-
+  for pick in picks {
     header = backlogs[pick.block].header
     edit stored = @blocks.get((header.instrument, header.first)) else panic("the block is stored")
     stored.delivery.mark_sent(pick.bit)

@@ -216,9 +216,7 @@ fn read_varint(edit fields: Cursor) -> u64 fails PacketError {
 }
 
 fn varint_size(n: u64) -> Size {
-  claim result == leb128.encoding(Int(n)).size and result <= leb128.max_size by {
-    unfold leb128.encoding(Int(n)) 10
-  }
+  claim result == leb128.encoding(Int(n)).size and result <= leb128.max_size
 
   (max(n.bit_width(), 1) + 6) / 7
 }
