@@ -22,8 +22,9 @@ fn main() {
 }
 ```
 ```text
-2148 to 2403
-2340 to 2355
+2148 to 2659
+2340 to 2403
+2340 to 2347
 2345 to 2345
 ```
 For a mission with three instruments, lost packets and a request, which draws a solar flare as it comes into focus, run `stet run demo/main.stet`.
