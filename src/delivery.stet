@@ -15,11 +15,17 @@ pub type Delivery {
 pub Delivery is Bytes
 
 pub fn Delivery.new(planes: PlaneSet) -> Delivery {
+  claim result.unacknowledged == planes and result.never_sent == planes
+
   Delivery { unacknowledged: planes, unsent: planes, never_sent: planes }
 }
 
 pub fn Delivery.mark_sent(edit self, bit: Bit) {
   claim @unacknowledged == old @unacknowledged
+  claim every other in 0..32 {
+    has_plane(@unsent, other) == (has_plane(old @unsent, other) and other != bit)
+      and has_plane(@never_sent, other) == (has_plane(old @never_sent, other) and other != bit)
+  }
 
   @unsent &= ~only_plane(bit)
   @never_sent &= ~only_plane(bit)
