@@ -27,7 +27,7 @@ fn main() {
 2340 to 2347
 2345 to 2345
 ```
-For a mission with three instruments, lost packets and a request, which draws a solar flare as it comes into focus, run `stet run demo/main.stet`.
+For a mission with three instruments, lost packets and a request, which draws a solar flare as it comes into focus, run `stet build demo/main.stet -o tmp/demo && tmp/demo`.
 
 ## Calls
 | On the satellite | What it does |
