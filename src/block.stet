@@ -112,7 +112,9 @@ pub fn Block.of<T: transpose.Sample>(
   (lowest, highest) = transpose.extremes(samples)
   spread = u32(highest.value() - lowest.value())
   header = Header { instrument, first, count: samples.size, lowest: lowest.value(), spread }
-  Block { header, planes: transpose.to_planes(samples, lowest, header.depth()) }
+  var planes = List<u8>()
+  transpose.to_planes(samples, lowest.low_bits(), header.depth(), edit planes)
+  Block { header, planes: planes[..header.depth() * header.plane_size()] }
 }
 
 // A block whose planes are all zeros, for the ground to fill in.
@@ -131,16 +133,4 @@ pub fn Block.set_plane(edit self, bit: Bit, plane: [u8]) {
   require bit <= @header.top_bit(), plane.size == @header.plane_size()
 
   @planes[bit * plane.size..][..plane.size].copy_from(plane)
-}
-
-// Puts every sample's offset back together.
-pub fn Block.offsets(self) -> List<u32> {
-  transpose.from_planes(@planes, @header.count, @header.depth())
-}
-
-// Puts one sample's offset back together.
-pub fn Block.offset(self, index: Size) -> u32 {
-  require index < @header.count
-
-  transpose.offset_at(@planes, @header.count, @header.depth(), index)
 }

@@ -1,3 +1,5 @@
+import ./rebuild
+
 test "a block only has planes for the bits that vary" {
   block = Block.of(7, 100, [i16(-3), 2, 0])
   expect block.header == Header { instrument: 7, first: 100, count: 3, lowest: -3, spread: 5 }
@@ -8,7 +10,8 @@ test "a block only has planes for the bits that vary" {
 test "a block of equal samples has one empty plane, and is exact" {
   block = Block.of(0, 0, [u16(900); 20])
   expect block.header.all_planes() == 1 and block.plane(0).is_empty()
-  expect block.header.range(block.offset(19), 0) == Range { low: 900, high: 900 }
+  expect rebuild.range(block.header, 0, 19, bit => block.plane(bit))
+    == Range { low: 900, high: 900 }
 }
 
 test "each plane halves a range, from the top down" {
@@ -17,22 +20,6 @@ test "each plane halves a range, from the top down" {
   expect header.range(0b1000, 0b0011) == Range { low: 108, high: 111 }
   expect header.range(0b1010, 0b0001) == Range { low: 110, high: 111 }
   expect header.range(0b1011, 0b0000) == Range { low: 111, high: 111 }
-}
-
-test "any set of planes gives ranges that hold the samples" (samples: List<i32>, lost: u32) {
-  if samples.is_empty() { return }
-  sent = Block.of(0, 0, samples)
-  header = sent.header
-  var received = Block.blank(header)
-  for bit in 0..=header.top_bit() {
-    if not has_plane(lost, bit) { received.set_plane(bit, sent.plane(bit)) }
-  }
-
-  for i, offset in received.offsets() {
-    expect received.offset(i) == offset
-    expect header.range(offset, lost & header.all_planes()).has(samples[i])
-    expect header.range(sent.offset(i), 0) == Range { low: samples[i], high: samples[i] }
-  }
 }
 
 test "spans that only touch don't overlap, and nor does an empty one" {

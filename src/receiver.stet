@@ -4,6 +4,7 @@ import bytes { Bytes }
 import sorted { SortedMap }
 import ./block { Block, Header, InstrumentId, PlaneSet, Range, SampleNumber, Span }
 import ./block { has_plane, only_plane }
+import ./rebuild
 import ./wire { PacketError, ReceiptSize, RestoreError, Run, every_plane }
 
 // A block that has at least one of its planes. The missing ones are all zeros.
@@ -56,7 +57,7 @@ pub fn Receiver.range(self, instrument: InstrumentId, number: SampleNumber) -> R
   partial = (try @blocks_after(instrument, number).next()).value
   header = partial.block.header
   if number < header.first { return none }
-  header.range(partial.block.offset(number - header.first), partial.missing)
+  rebuild.range(header, partial.missing, number - header.first, bit => partial.block.plane(bit))
 }
 
 // Calls `visit` with the number and the range of each sample in `span`, in order, apart from those
@@ -67,14 +68,12 @@ pub fn Receiver.each_range<E>(
   span: Span,
   visit: fn(SampleNumber, Range) fails E,
 ) fails E {
+  var rebuilder = rebuild.Rebuilder.new()
   for entry in @blocks_after(instrument, span.start) {
     partial = entry.value
     header = partial.block.header
     if header.first >= span.end { break }
-    offsets = partial.block.offsets()
-    for number in max(span.start, header.first)..min(span.end, header.span().end) {
-      visit(number, header.range(offsets[number - header.first], partial.missing))
-    }
+    rebuilder.each_range(header, partial.missing, span, bit => partial.block.plane(bit), visit)
   }
 }
 

@@ -5,6 +5,9 @@
 // work is shifts and masks on whole vectors, with no shuffles and no instruction that only some
 // processors have.
 
+import arrays
+import cpu/simd512
+
 // The integer types that samples may have.
 pub trait Sample: Plain + Ordered {
   value(self) -> Int
@@ -47,7 +50,8 @@ i32 is Sample {
 pub type Depth = Int where 0 <= it <= 32
 pub type Bit = Int where 0 <= it < 32
 
-const lanes = 32
+// The columns that are transposed at once. That's one vector with AVX-512, and two with AVX2.
+const lanes = 64
 
 // The bytes in each plane of `count` samples.
 pub fn plane_size(count: Size) -> Size { (count + 7) / 8 }
@@ -56,6 +60,7 @@ pub fn plane_size(count: Size) -> Size { (count + 7) / 8 }
 pub simd fn extremes<T: Sample>(samples: [T]) -> (T, T) {
   require samples.size > 0
 
+  simd512.enable()
   var lowest = samples[0], highest = samples[0]
   for sample in samples {
     lowest = if sample < lowest { sample } else { lowest }
@@ -65,105 +70,119 @@ pub simd fn extremes<T: Sample>(samples: [T]) -> (T, T) {
   (lowest, highest)
 }
 
-// Returns the low `depth` planes of each sample's distance above `lowest`, end to end, with the
-// plane of bit 0 first.
-pub fn to_planes<T: Sample>(samples: [T], lowest: T, depth: Depth) -> List<u8> {
+// Puts the low `depth` planes of each sample's distance above `lowest` at the start of `planes`,
+// end to end, with the plane of bit 0 first. That list is scratch space, and grows if it has to.
+pub fn to_planes<T: Sample>(samples: [T], lowest: u32, depth: Depth, edit planes: List<u8>) {
   size = plane_size(samples.size)
-  var planes = List<u8>(), rows = List.filled(8 * size, u8(0))
-  planes.reserve(depth * size)
+  area = 8 * size
+  end = depth.ceil_div(8) * area
+  if size >= lanes and samples.size == area {
+    planes.grow_to(end, 0)
+    if depth > 0 { slice_byte<T, 0>(samples, lowest, edit planes[..area]) }
+    if depth > 8 {
+      slice_byte<T, 8>(samples, lowest, edit planes[area..][..area])
+    }
+
+    if depth > 16 {
+      slice_byte<T, 16>(samples, lowest, edit planes[2 * area..][..area])
+    }
+
+    if depth > 24 {
+      slice_byte<T, 24>(samples, lowest, edit planes[3 * area..][..area])
+    }
+
+    return
+  }
+
+  // Other blocks go by way of eight full rows of bytes, which are kept after the planes.
+  planes.grow_to(end + area, 0)
+  planes[end + samples.size..end + area].fill(0)
   for bit in 0..depth by 8 {
-    take_bytes(samples, lowest.low_bits(), bit, edit rows[..samples.size])
-    rows[samples.size..].fill(0)
-    transpose_rows(edit rows, size)
-    planes.extend(rows[..min(depth - bit, 8) * size])
+    take_bytes(samples, lowest, bit, edit planes[end..][..samples.size])
+    planes.edit_split(end, (edit done, edit bytes) => {
+      rows = arrays.filled_by<8, [u8]>(r => bytes[r * size..][..size])
+      transpose_rows(rows, edit done[bit * size..][..area])
+    })
   }
-
-  planes
 }
 
-// Undoes `to_planes`, and returns each of the `count` samples' distance above the lowest.
-pub fn from_planes(planes: [u8], count: Size, depth: Depth) -> List<u32> {
-  require planes.size == depth * plane_size(count)
+// Makes the eight planes from `bit` up, straight from the samples.
+simd fn slice_byte<T: Sample, bit>(samples: [T], lowest: u32, edit planes: [u8]) {
+  require planes.size == samples.size, samples.size >= 8 * lanes
 
-  size = plane_size(count)
-  var offsets = List.filled(count, u32(0)), rows = List.filled(8 * size, u8(0))
-  for bit in 0..depth by 8 {
-    used = min(depth - bit, 8) * size
-    rows[..used].copy_from(planes[bit * size..][..used])
-    rows[used..].fill(0)
-    transpose_rows(edit rows, size)
-    put_bytes(rows[..count], bit, edit offsets)
+  size = samples.size / 8
+  for step in 0..size by lanes {
+    at = min(step, size - lanes)  // The last columns overlap the ones before them.
+    var square = [[u8(0); lanes]; 8]
+    for r in 0..8 {
+      row = samples[r * size + at..][..lanes]
+      for k in 0..lanes { square[r][k] = offset_byte(row[k], lowest, bit) }
+    }
+
+    transpose_square(edit square)
+    store_square(square, edit planes, size, at)
   }
-
-  offsets
 }
 
-// Returns what `from_planes` would for one sample.
-pub fn offset_at(planes: [u8], count: Size, depth: Depth, index: Size) -> u32 {
-  require planes.size == depth * plane_size(count), index < count
-
-  size = plane_size(count)
-  var offset: u32 = 0
-  for bit in 0..depth {
-    offset |= u32((planes[bit * size + index % size] >> (index / size)) & 1) << bit
+// The byte that starts at `bit` of a sample's distance above `lowest`. The low bytes only need
+// narrow lanes.
+inline fn offset_byte<T: Sample>(sample: T, lowest: u32, bit: Bit) -> u8 {
+  if bit <= 8 {
+    u8.wrap((u16.wrap(sample.low_bits()) -% u16.wrap(lowest)) >> bit)
+  } else {
+    u8.wrap((sample.low_bits() -% lowest) >> bit)
   }
-
-  offset
 }
 
-// Stores the byte that starts at `bit` of each sample's distance above `lowest`.
 simd fn take_bytes<T: Sample>(samples: [T], lowest: u32, bit: Bit, edit bytes: [u8]) {
   require bytes.size == samples.size
 
+  simd512.enable()
   for i, sample in samples { bytes[i] = u8.wrap((sample.low_bits() -% lowest) >> bit) }
 }
 
-simd fn put_bytes(bytes: [u8], bit: Bit, edit offsets: [u32]) {
-  require offsets.size == bytes.size
-
-  for i, byte in bytes { offsets[i] |= u32(byte) <<% bit }
-}
-
 // Treats each column of eight rows as a square of bits, and transposes it: bit `b` of row `r`
-// trades places with bit `r` of row `b`. So it's its own inverse.
-simd fn transpose_rows(edit rows: [u8], size: Size) {
-  require rows.size == 8 * size
-
-  var at: Size = 0
-  while at + lanes <= size {
-    transpose_columns<lanes>(edit rows, size, at)
-    at += lanes
+// becomes bit `r` of row `b` in `out`. So eight planes become a byte of each sample, and the other
+// way around.
+pub simd fn transpose_rows(rows: [[u8]; 8], edit out: [u8]) {
+  size = out.size / 8
+  if size >= lanes {
+    transpose_columns<lanes>(rows, edit out, size)
+  } else if size >= 16 {
+    transpose_columns<16>(rows, edit out, size)
+  } else if size >= 8 {
+    transpose_columns<8>(rows, edit out, size)
+  } else {
+    transpose_columns<1>(rows, edit out, size)
   }
-
-  if at + 16 <= size {
-    transpose_columns<16>(edit rows, size, at)
-    at += 16
-  }
-
-  if at + 8 <= size {
-    transpose_columns<8>(edit rows, size, at)
-    at += 8
-  }
-
-  for column in at..size { transpose_columns<1>(edit rows, size, column) }
 }
 
-inline fn transpose_columns<width>(edit rows: [u8], size: Size, at: Size) {
-  require rows.size == 8 * size, at + width <= size
+inline fn transpose_columns<width>(rows: [[u8]; 8], edit out: [u8], size: Size) {
+  for step in 0..size by width {
+    at = min(step, size - width)
+    var square = [[u8(0); width]; 8]
+    for r in 0..8 {
+      row = rows[r][at..][..width]
+      for k in 0..width { square[r][k] = row[k] }
+    }
 
-  var square = [[u8(0); width]; 8]
-  for r in 0..8 {
-    for k in 0..width { square[r][k] = rows[r * size + at + k] }
+    transpose_square(edit square)
+    store_square(square, edit out, size, at)
   }
+}
 
-  // Swap the square's two off-diagonal quarters, then those of each quarter, and so on.
+inline fn store_square<width>(square: [[u8; width]; 8], edit out: [u8], size: Size, at: Size) {
+  for r in 0..8 {
+    edit row = out[r * size + at..][..width]
+    for k in 0..width { row[k] = square[r][k] }
+  }
+}
+
+// Swaps the square's two off-diagonal quarters, then those of each quarter, and so on.
+inline fn transpose_square<width>(edit square: [[u8; width]; 8]) {
   for r in 0..4 { swap_bits(edit square, r, 4, 0x0f) }
   for r in 0..4 { swap_bits(edit square, r / 2 * 4 + r % 2, 2, 0x33) }
   for r in 0..4 { swap_bits(edit square, r * 2, 1, 0x55) }
-
-  for r in 0..8 {
-    for k in 0..width { rows[r * size + at + k] = square[r][k] }
-  }
 }
 
 // Swaps the bits outside `mask` in row `r` with the bits inside it in the row `gap` further on.

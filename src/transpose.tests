@@ -13,6 +13,25 @@ fn plain_planes(offsets: [Int], depth: Int) -> List<u8> {
   planes
 }
 
+fn planes_of<T: Sample>(samples: [T], lowest: T, depth: Depth) -> List<u8> {
+  var planes = List.filled(40, u8(0xff))  // What an earlier block left behind mustn't matter.
+  to_planes(samples, lowest.low_bits(), depth, edit planes)
+  planes[..depth * plane_size(samples.size)]
+}
+
+// Transposes each eight planes back into a byte of every sample.
+fn offsets_of(planes: [u8], count: Size) -> List<Int> {
+  size = plane_size(count)
+  var offsets = List.filled(count, 0), bytes = List.filled(8 * size, u8(0))
+  for at in 0..planes.size by 8 * size {
+    padded = concat([planes[at..], List.filled(8 * size, u8(0))])
+    transpose_rows(arrays.filled_by<8, [u8]>(r => padded[r * size..][..size]), edit bytes)
+    for i, edit offset in offsets { offset += Int(bytes[i]) << (at / size) }
+  }
+
+  offsets
+}
+
 fn check_both_ways<T: Sample>(samples: [T]) {
   if samples.is_empty() { return }
   (lowest, highest) = extremes(samples)
@@ -20,14 +39,14 @@ fn check_both_ways<T: Sample>(samples: [T]) {
 
   depth = (highest.value() - lowest.value()).bit_width()
   offsets = samples.map(sample => sample.value() - lowest.value())
-  planes = to_planes(samples, lowest, depth)
+  planes = planes_of(samples, lowest, depth)
   expect planes == plain_planes(offsets, depth)
-  expect from_planes(planes, samples.size, depth).map(offset => Int(offset)) == offsets
+  expect offsets_of(planes, samples.size) == offsets
 }
 
 test "each plane holds one bit of every sample" {
   samples: List<u8> = [10, 11, 12, 13, 14, 15, 16, 17]
-  expect to_planes(samples, 10, 3) == [0b1010_1010, 0b1100_1100, 0b1111_0000]
+  expect planes_of(samples, 10, 3) == [0b1010_1010, 0b1100_1100, 0b1111_0000]
 }
 
 test "narrow samples match the plain version" (a: List<u8>, b: List<i8>, c: List<u16>) {
@@ -50,9 +69,20 @@ test "the ends of each type survive" {
 }
 
 test "every depth matches the plain version, on each side of a whole vector" {
-  count = each(7, 9, 64, 128, 248, 249, 256, 257, 777)
+  count = each(7, 9, 64, 128, 248, 249, 256, 257, 504, 505, 512, 520, 777)
   var rng = random.new(count)
   for depth in 0..=32 {
     check_both_ways(List.filled_by(count, _ => u32(rng.below(1 << depth))))
   }
+}
+
+test "whole vectors of each type match the plain version" {
+  var rng = random.new(1)
+  numbers = List.filled_by(each(512, 1096), _ => rng.next())
+  check_both_ways(numbers.map(n => u8.wrap(n)))
+  check_both_ways(numbers.map(n => i8.wrap(n)))
+  check_both_ways(numbers.map(n => u16.wrap(n)))
+  check_both_ways(numbers.map(n => i16.wrap(n)))
+  check_both_ways(numbers.map(n => i32.wrap(n)))
+  check_both_ways(numbers.map(n => i32(u16.wrap(n)) - 70_000))
 }
