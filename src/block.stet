@@ -48,7 +48,9 @@ pub fn Range.middle(self) -> Int { @low + (@high - @low) / 2 }
 // Says whether some sample number is in both spans.
 pub fn Span.overlaps(self, other: Span) -> Bool { max(@start, other.start) < min(@end, other.end) }
 
-pub fn Header.span(self) -> Span { Span { start: @first, end: @first + @count } }
+pub fn Header.end(self) -> SampleNumber { @first + @count }
+
+pub fn Header.span(self) -> Span { Span { start: @first, end: @end() } }
 
 // The number of bits in an offset.
 pub fn Header.depth(self) -> Depth { @spread.bit_width() }
@@ -97,6 +99,15 @@ pub fn only_plane(bit: Bit) -> PlaneSet { u32(1) << bit }
 
 pub fn has_plane(planes: PlaneSet, bit: Bit) -> Bool { (planes >> bit) & 1 == 1 }
 
+// Visits the bit of each plane in a set, lowest first.
+pub inline fn each_plane<E>(planes: PlaneSet, visit: fn(Bit) fails E) fails E {
+  var left = planes
+  while left != 0 {
+    visit(left.trailing_zeros())
+    left &= left - 1
+  }
+}
+
 // A block with its planes end to end, bit 0 first.
 pub data Block { header: Header, planes: List<u8> }
   where planes.size == header.depth() * transpose.plane_size(header.count)
@@ -117,20 +128,9 @@ pub fn Block.of<T: transpose.Sample>(
   Block { header, planes: planes[..header.depth() * header.plane_size()] }
 }
 
-// A block whose planes are all zeros, for the ground to fill in.
-pub fn Block.blank(header: Header) -> Block {
-  Block { header, planes: List.filled(header.depth() * header.plane_size(), u8(0)) }
-}
-
 pub fn Block.plane(self, bit: Bit) -> [u8] {
   require bit <= @header.top_bit()
 
   size = @header.plane_size()
   @planes[bit * size..][..size]
-}
-
-pub fn Block.set_plane(edit self, bit: Bit, plane: [u8]) {
-  require bit <= @header.top_bit(), plane.size == @header.plane_size()
-
-  @planes[bit * plane.size..][..plane.size].copy_from(plane)
 }

@@ -1,3 +1,4 @@
+import ./block { Block }
 import ./transpose { Bit }
 
 fn packet_for(block: Block, bit: Bit) -> List<u8> {

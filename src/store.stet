@@ -1,6 +1,7 @@
 // Holds planes end to end in pages, so that one costs no allocation of its own, and a plane that
 // hasn't arrived, or is no longer needed, takes no room.
 
+import ./block { PlaneSet }
 import ./transpose { Bit }
 
 // A place for one plane. A block has one for each of its bits, in a row.
@@ -86,7 +87,7 @@ pub inline fn Store.get(self, slot: Slot, size: Size) -> [u8] {
 }
 
 // Empties a slot, whose plane has `size` bytes.
-pub fn Store.release(edit self, slot: Slot, size: Size) {
+fn Store.release(edit self, slot: Slot, size: Size) {
   if size == 0 { return }
   number = @places[slot].page
   edit page = @pages[number]
@@ -99,6 +100,11 @@ pub fn Store.release(edit self, slot: Slot, size: Size) {
   if @open_pages[page.shelf] == number { @open_pages[page.shelf] = 0 }
   page = Page {}
   @freed_pages.push(number)
+}
+
+// Empties the slots of some of a block's planes, given the block's first slot.
+pub fn Store.release_planes(edit self, first: Slot, planes: PlaneSet, size: Size) {
+  block.each_plane(planes, bit => @release(first + bit, size))
 }
 
 // Notes that some empty slots won't be used again.

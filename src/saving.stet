@@ -1,0 +1,89 @@
+// The bytes that each end saves. They're a tag, then what that end has to say, and then the same
+// checksum as a packet has. Nearly all of it is blocks, with just the planes that are held.
+
+import crc
+import cursor { Cursor }
+import ./block { BlockSize, Header, PlaneSet, SampleNumber, Value }
+import ./store { Slot, Store }
+import ./transpose { Bit }
+import ./wire { RestoreError }
+
+// No state in the first format begins with one of these.
+pub const satellite_tag: u8 = 0xf2
+pub const ground_tag: u8 = 0xf3
+
+// Returns saved state whose parts have the given sizes. `write_part` fills in one of them.
+pub fn write(tag: u8, sizes: [Size], write_part: fn(Size, edit [u8])) -> List<u8> {
+  var saved = List.filled(1 + sizes.sum() + 4, u8(0))
+  saved[0] = tag
+  var at = 1, checksum = crc.crc32c(0, [tag])
+  for number, size in sizes {
+    edit part = saved[at..][..size]
+    write_part(number, edit part)
+    checksum = crc.crc32c(checksum, part)  // It's still in the cache.
+    at += size
+  }
+
+  saved.store_le32(at, checksum)
+  saved
+}
+
+// A block is saved as its header, the set of planes that are held, and those planes, lowest first.
+// Numbers have fixed widths, low byte first.
+const description_size = 29
+
+pub fn block_size(header: Header, held: PlaneSet) -> Size {
+  description_size + held.count_ones() * header.plane_size()
+}
+
+// Writes a block at the start of `out`, and returns its size.
+pub fn write_block(
+  edit out: [u8],
+  header: Header,
+  held: PlaneSet,
+  store: Store,
+  slot: Slot,
+) -> Size {
+  edit description = out[..description_size]
+  description[0] = header.instrument
+  description.store_le64(1, u64(header.first))
+  description.store_le32(9, u32(header.count))
+  description.store_le64(13, u64.wrap(header.lowest))
+  description.store_le32(21, header.spread)
+  description.store_le32(25, held)
+
+  size = header.plane_size()
+  var at: Size = description_size
+  block.each_plane(held, bit => {
+    out[at..][..size].copy_from(store.get(slot + bit, size))
+    at += size
+  })
+
+  at
+}
+
+// A block as it was saved. It holds at least one plane.
+pub data Block { header: Header, held: PlaneSet, planes: [u8] }
+
+pub fn Block.plane(self, bit: Bit) -> [u8] {
+  size = @header.plane_size()
+  @planes[(@held & (block.only_plane(bit) - 1)).count_ones() * size..][..size]
+}
+
+pub fn read_block(edit fields: Cursor) -> Block fails RestoreError {
+  description = read_bytes(edit fields, description_size)
+  first = SampleNumber.of(description.load_le64(1)) else fail :unreadable
+  count = BlockSize.of(description.load_le32(9)) else fail :unreadable
+  lowest = Value.of(Int.wrap(description.load_le64(13))) else fail :unreadable
+  if first + count > block.sample_number_limit { fail :unreadable }
+  spread = description.load_le32(21)
+  header = Header { instrument: description[0], first, count, lowest, spread }
+
+  held = description.load_le32(25)
+  if held == 0 or held > header.all_planes() { fail :unreadable }
+  Block { header, held, planes: read_bytes(edit fields, held.count_ones() * header.plane_size()) }
+}
+
+pub fn read_bytes(edit fields: Cursor, count: Size) -> [u8] fails RestoreError {
+  fields.bytes(count) catch _ { fail :unreadable }
+}
