@@ -4,9 +4,9 @@
 
 pub module
 
+import ./src/backlog
 import ./src/block
 import ./src/receiver
-import ./src/schedule
 import ./src/sender
 import ./src/wire
 
@@ -15,7 +15,7 @@ pub type Receiver = receiver.Receiver
 
 pub type Instrument = sender.Instrument
 pub type InstrumentId = block.InstrumentId
-pub type SampleBits = schedule.SampleBits
+pub type SampleBits = backlog.SampleBits
 pub type BlockSize = block.BlockSize
 pub type Weight = block.Weight
 pub type Request = wire.Request

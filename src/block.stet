@@ -38,6 +38,19 @@ pub data Header {
   spread: u32,
 } where first + count <= sample_number_limit
 
+// Describes samples that are to be a block.
+pub fn Header.of<T: transpose.Sample>(
+  instrument: InstrumentId,
+  first: SampleNumber,
+  samples: [T],
+) -> Header {
+  require samples.size > 0
+
+  (lowest, highest) = transpose.extremes(samples)
+  spread = u32(highest.value() - lowest.value())
+  Header { instrument, first, count: samples.size, lowest: lowest.value(), spread }
+}
+
 pub fn Range.has(self, value: Int) -> Bool { @low <= value <= @high }
 
 pub fn Range.is_exact(self) -> Bool { @low == @high }
@@ -106,31 +119,4 @@ pub inline fn each_plane<E>(planes: PlaneSet, visit: fn(Bit) fails E) fails E {
     visit(left.trailing_zeros())
     left &= left - 1
   }
-}
-
-// A block with its planes end to end, bit 0 first.
-pub data Block { header: Header, planes: List<u8> }
-  where planes.size == header.depth() * transpose.plane_size(header.count)
-
-// Slices samples into planes.
-pub fn Block.of<T: transpose.Sample>(
-  instrument: InstrumentId,
-  first: SampleNumber,
-  samples: [T],
-) -> Block {
-  require samples.size > 0
-
-  (lowest, highest) = transpose.extremes(samples)
-  spread = u32(highest.value() - lowest.value())
-  header = Header { instrument, first, count: samples.size, lowest: lowest.value(), spread }
-  var planes = List<u8>()
-  transpose.to_planes(samples, lowest.low_bits(), header.depth(), edit planes)
-  Block { header, planes: planes[..header.depth() * header.plane_size()] }
-}
-
-pub fn Block.plane(self, bit: Bit) -> [u8] {
-  require bit <= @header.top_bit()
-
-  size = @header.plane_size()
-  @planes[bit * size..][..size]
 }

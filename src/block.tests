@@ -1,14 +1,15 @@
 import ./rebuild
+import ./sliced { block_of }
 
 test "a block only has planes for the bits that vary" {
-  block = Block.of(7, 100, [i16(-3), 2, 0])
+  block = block_of(7, 100, [i16(-3), 2, 0])
   expect block.header == Header { instrument: 7, first: 100, count: 3, lowest: -3, spread: 5 }
   expect block.header.all_planes() == 0b111
   expect block.plane(2) == [0b010] and block.plane(1) == [0b100] and block.plane(0) == [0b110]
 }
 
 test "a block of equal samples has one empty plane, and is exact" {
-  block = Block.of(0, 0, [u16(900); 20])
+  block = block_of(0, 0, [u16(900); 20])
   expect block.header.all_planes() == 1 and block.plane(0).is_empty()
   expect rebuild.range(block.header, 0, 19, bit => block.plane(bit))
     == Range { low: 900, high: 900 }

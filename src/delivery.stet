@@ -20,6 +20,12 @@ pub fn Delivery.new(planes: PlaneSet) -> Delivery {
   Delivery { unacknowledged: planes, unsent: planes, never_sent: planes }
 }
 
+// Returns none if no delivery could have these sets.
+pub fn Delivery.of(unacknowledged: PlaneSet, unsent: PlaneSet, never_sent: PlaneSet) -> Delivery? {
+  if unsent & ~unacknowledged != 0 or never_sent & ~unsent != 0 { return none }
+  Delivery { unacknowledged, unsent, never_sent }
+}
+
 pub fn Delivery.mark_sent(edit self, bit: Bit) {
   claim @unacknowledged == old @unacknowledged
   claim every other in 0..32 {
@@ -42,9 +48,14 @@ pub fn Delivery.apply_receipt(edit self, missing: PlaneSet) {
   }
 
   claim @unsent == @unacknowledged
+  claim if not (old self).is_in_doubt() { identical(self, old self) }
 
   @unacknowledged &= missing | @never_sent
   @unsent = @unacknowledged
 }
 
 pub fn Delivery.is_complete(self) -> Bool { @unacknowledged == 0 }
+
+// Says whether a plane has been sent but not acknowledged. If none has, no receipt changes
+// anything.
+pub fn Delivery.is_in_doubt(self) -> Bool { @unacknowledged != @never_sent }

@@ -100,7 +100,7 @@ pub fn Receiver.save(self) -> List<u8> {
     Size(part.sum(partial => saving.block_size(partial.header, partial.held())))
   })
 
-  saving.write(saving.ground_tag, sizes, (number, edit out) => {
+  saving.write([saving.ground_tag], sizes, (number, edit out) => {
     var at = 0
     for partial in parts[number] {
       store = @archives[partial.header.instrument].store

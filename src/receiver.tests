@@ -1,4 +1,5 @@
-import ./block { Block }
+import ./first_format { Block }
+import ./sliced { block_of }
 import ./transpose { Bit }
 
 fn packet_for(block: Block, bit: Bit) -> List<u8> {
@@ -12,7 +13,7 @@ fn Receiver.listed(self, instrument: InstrumentId, span: Span) -> List<(Int, Ran
 }
 
 test "a range narrows as planes arrive" {
-  block = Block.of(1, 50, [u16(100), 111, 113])
+  block = block_of(1, 50, [u16(100), 111, 113])
   var ground = Receiver.new()
   expect ground.range(1, 51) is none
   for (bit, low, high) in [(3, 108, 113), (2, 108, 111), (1, 110, 111), (0, 111, 111)] {
@@ -26,7 +27,7 @@ test "a range narrows as planes arrive" {
 
 test "ranges hold their samples in any order of arrival" (samples: List<i32>, order: List<Bit>) {
   if samples.is_empty() { return }
-  block = Block.of(0, 0, samples)
+  block = block_of(0, 0, samples)
   planes = block.header.top_bit() + 1
   var ground = Receiver.new(), before = List<(Int, Range)>()
   for bit in order + List.filled_by(planes, bit => Bit(bit)) {
@@ -47,10 +48,10 @@ test "ranges hold their samples in any order of arrival" (samples: List<i32>, or
 test "a span may cut through blocks, and skips the gaps between them" {
   var ground = Receiver.new()
   for first in [20, 10, 13] {
-    ground.receive(packet_for(Block.of(1, first, [u8(0), 1, 0]), 0))
+    ground.receive(packet_for(block_of(1, first, [u8(0), 1, 0]), 0))
   }
 
-  for other in [u8(0), 2] { ground.receive(packet_for(Block.of(other, 16, [u8(9)]), 0)) }
+  for other in [u8(0), 2] { ground.receive(packet_for(block_of(other, 16, [u8(9)]), 0)) }
 
   listed = ground.listed(1, Span { start: 12, end: 22 })
   expect listed.map(((number, range)) => (number, range.low))
@@ -62,15 +63,15 @@ test "a span may cut through blocks, and skips the gaps between them" {
 
 test "different data for the same numbers is refused, and changes nothing" {
   var ground = Receiver.new()
-  ground.receive(packet_for(Block.of(1, 10, [u8(0), 3, 1]), 1))
+  ground.receive(packet_for(block_of(1, 10, [u8(0), 3, 1]), 1))
   before = ground.listed(1, Span {})
 
   other = each(
-    Block.of(1, 10, [u8(3), 0, 1]),  // It has the same header.
-    Block.of(1, 10, [u8(1), 4, 2]),
-    Block.of(1, 8, [u8(0), 3, 1]),
-    Block.of(1, 12, [u8(0), 3, 1]),
-    Block.of(1, 9, [u8(0), 3, 1, 1, 1]),
+    block_of(1, 10, [u8(3), 0, 1]),  // It has the same header.
+    block_of(1, 10, [u8(1), 4, 2]),
+    block_of(1, 8, [u8(0), 3, 1]),
+    block_of(1, 12, [u8(0), 3, 1]),
+    block_of(1, 9, [u8(0), 3, 1, 1, 1]),
   )
 
   expect ground.receive(packet_for(other, 1)) fails :conflict
@@ -87,10 +88,10 @@ fn Receiver.runs(self, instrument: InstrumentId, span: Span) -> List<(Int, Int, 
 test "receipts cover their whole span, and merge blocks that lack the same planes" {
   var ground = Receiver.new()
   for first in [10, 12, 14, 20] {
-    ground.receive(packet_for(Block.of(1, first, [u8(0), 3]), 1))
+    ground.receive(packet_for(block_of(1, first, [u8(0), 3]), 1))
   }
 
-  ground.receive(packet_for(Block.of(1, 14, [u8(0), 3]), 0))
+  ground.receive(packet_for(block_of(1, 14, [u8(0), 3]), 0))
 
   expect ground.runs(1, Span { end: 99 }) == [
     (0, 10, every_plane),
@@ -110,7 +111,7 @@ test "discarding spares other instruments, and blocks that are partly outside th
   var ground = Receiver.new()
   for first in 0..8 by 2 {
     for id in [u8(1), 2] {
-      ground.receive(packet_for(Block.of(id, first, [u8(0), 1]), 0))
+      ground.receive(packet_for(block_of(id, first, [u8(0), 1]), 0))
     }
   }
 

@@ -12,11 +12,12 @@ import ./wire { RestoreError }
 pub const satellite_tag: u8 = 0xf2
 pub const ground_tag: u8 = 0xf3
 
-// Returns saved state whose parts have the given sizes. `write_part` fills in one of them.
-pub fn write(tag: u8, sizes: [Size], write_part: fn(Size, edit [u8])) -> List<u8> {
-  var saved = List.filled(1 + sizes.sum() + 4, u8(0))
-  saved[0] = tag
-  var at = 1, checksum = crc.crc32c(0, [tag])
+// Returns saved state that has `head`, and then parts of the given sizes. `write_part` fills in one
+// of those.
+pub fn write(head: [u8], sizes: [Size], write_part: fn(Size, edit [u8])) -> List<u8> {
+  var saved = List.filled(head.size + sizes.sum() + 4, u8(0))
+  saved[..head.size].copy_from(head)
+  var at = head.size, checksum = crc.crc32c(0, head)
   for number, size in sizes {
     edit part = saved[at..][..size]
     write_part(number, edit part)

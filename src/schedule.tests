@@ -1,13 +1,42 @@
-import ./block { BlockSize }
+import ./backlog { SampleBits }
+import ./block { BlockSize, Header, PlaneSet }
+import ./delivery { Delivery }
+import ./wire
 
-// A block of 8-bit samples that uses all of its planes. Each packet has 12 bytes.
-fn backlog_of(serial: Size, priority: Weight = 1, count: BlockSize = 8) -> Backlog {
-  header = Header { instrument: 0, first: 0, count, lowest: 0, spread: 255 }
-  Backlog { header, unsent: 0xff, sample_bits: 8, priority, boost: 1, serial }
+// The only block of its instrument.
+data Lone {
+  header: Header,
+  unsent: PlaneSet,
+  sample_bits: SampleBits,
+  priority: Weight,
+  boost: Weight,
+  serial: Size,
 }
 
-fn order(backlogs: [Backlog], budget: Size, overhead: u32 = 0) -> List<(Int, Int)> {
-  choose(backlogs, budget, overhead).map(pick => (Int(pick.block), Int(pick.bit)))
+fn Lone.backlog(self) -> Backlog {
+  var backlog = Backlog.new(@sample_bits, @priority)
+  delivery = Delivery.of(@header.all_planes(), @unsent, @unsent) else panic("it has those planes")
+  plane = List.filled(@header.plane_size(), u8(0))
+  backlog.push(@header, @serial, delivery, _ => plane)
+  backlog
+}
+
+fn choose_among(blocks: [Lone], budget: Size, overhead: u32) -> List<Pick> {
+  boosts = List.filled_by(blocks.size, i => {
+    Boost { backlog: u8(i), span: Span {}, factor: blocks[i].boost }
+  })
+
+  choose(blocks.map(lone => lone.backlog()), boosts, budget, overhead)
+}
+
+// A block of 8-bit samples that uses all of its planes. Each packet has 12 bytes.
+fn backlog_of(serial: Size, priority: Weight = 1, count: BlockSize = 8) -> Lone {
+  header = Header { instrument: 0, first: 0, count, lowest: 0, spread: 255 }
+  Lone { header, unsent: 0xff, sample_bits: 8, priority, boost: 1, serial }
+}
+
+fn order(backlogs: [Lone], budget: Size, overhead: u32 = 0) -> List<(Int, Int)> {
+  choose_among(backlogs, budget, overhead).map(pick => (Int(pick.backlog), Int(pick.bit)))
 }
 
 test "high planes go first, and the older block wins a tie" {
@@ -15,13 +44,13 @@ test "high planes go first, and the older block wins a tie" {
 }
 
 test "four times the weight is worth two bits" {
-  urgent = each(backlog_of(1, priority: 4), Backlog { ..backlog_of(1, priority: 2), boost: 2 })
+  urgent = each(backlog_of(1, priority: 4), Lone { ..backlog_of(1, priority: 2), boost: 2 })
   expect order([backlog_of(0), urgent], 60) == [(1, 7), (1, 6), (0, 7), (1, 5), (0, 6)]
 }
 
 test "a quiet block is announced early, and refined when the others have caught up" {
   header = Header { instrument: 0, first: 0, count: 8, lowest: 0, spread: 63 }
-  quiet = Backlog { ..backlog_of(0), header, unsent: 0x3f }
+  quiet = Lone { ..backlog_of(0), header, unsent: 0x3f }
   expect order([quiet, backlog_of(1)], 70) == [(0, 5), (1, 7), (1, 6), (1, 5), (0, 4), (1, 4)]
 }
 
@@ -38,24 +67,24 @@ test "a block that doesn't fit leaves its room to a smaller one" {
 }
 
 test "the largest weights don't overflow" {
-  heaviest = Backlog { ..backlog_of(1, priority: 65_535), boost: 65_535 }
+  heaviest = Lone { ..backlog_of(1, priority: 65_535), boost: 65_535 }
   expect order([backlog_of(0), heaviest], 12) == [(1, 7)]
 }
 
 // The plain version looks at every block for each pick.
-fn plain_choose(backlogs: [Backlog], budget: Int, overhead: Int) -> List<Pick> {
+fn plain_choose(backlogs: [Lone], budget: Int, overhead: Int) -> List<Pick> {
   var picks = List<Pick>(), room = budget
   loop {
     var best: (Pick, F64, Int)? = none
     for block, backlog in backlogs {
       cost = wire.plane_packet_size(backlog.header) + overhead
       waiting = List
-        .filled_by(32, bit => Pick { block, bit })
-        .filter(pick => (backlog.unsent >> pick.bit) % 2 == 1 and not picks.has(pick))
+        .filled_by(32, bit => Pick { backlog: u8(block), block: 0, bit: u8(bit) })
+        .filter(pick => (backlog.unsent >> Int(pick.bit)) % 2 == 1 and not picks.has(pick))
 
       pick = waiting.last() else continue
-      is_top = backlog.header.spread >> pick.bit <= 1
-      share = if is_top { 0.5 } else { F64(1 << pick.bit) / F64(1 << backlog.sample_bits) }
+      is_top = backlog.header.spread >> Int(pick.bit) <= 1
+      share = if is_top { 0.5 } else { F64(1 << Int(pick.bit)) / F64(1 << backlog.sample_bits) }
       value = F64(backlog.priority) * F64(backlog.boost) * share
       if cost <= room and (best is none or (best is some((_, most, _)) and value > most)) {
         best = (pick, value, cost)
@@ -72,11 +101,11 @@ data Sketch { count: u8, spread: u32, sent: u32, spare_bits: u8, priority: Weigh
 type Sketches = List<Sketch> where it.size <= 6
 
 test "the scheduler agrees with the plain version" (sketches: Sketches, budget: u16, overhead: u8) {
-  var backlogs = List<Backlog>()
+  var backlogs = List<Lone>()
   for serial, sketch in sketches {
     count = Int(sketch.count) + 1
     header = Header { instrument: 0, first: 0, count, lowest: 0, spread: sketch.spread }
-    backlogs.push(Backlog {
+    backlogs.push(Lone {
       header,
       unsent: header.all_planes() & ~sketch.sent,
       sample_bits: min(header.top_bit() + 1 + sketch.spare_bits % 8, 32),
@@ -86,5 +115,5 @@ test "the scheduler agrees with the plain version" (sketches: Sketches, budget: 
     })
   }
 
-  expect choose(backlogs, budget, overhead) == plain_choose(backlogs, budget, overhead)
+  expect choose_among(backlogs, budget, overhead) == plain_choose(backlogs, budget, overhead)
 }

@@ -1,14 +1,15 @@
 // The satellite's end of the link.
 
 import bytes { Bytes }
-import sorted { SortedMap }
-import ./block {
-  Block, BlockSize, Header, InstrumentId, SampleNumber, Span, Weight, sample_number_limit,
-}
+import cursor { Cursor }
+import ./backlog { Backlog, SampleBits, Stored }
+import ./block { BlockSize, Header, InstrumentId, SampleNumber, Span, Weight, sample_number_limit }
 import ./delivery { Delivery }
-import ./schedule { Backlog, SampleBits }
-import ./transpose { Sample }
-import ./wire { PacketError, Request, RestoreError, Run }
+import ./first_format
+import ./saving
+import ./schedule { Boost }
+import ./transpose { Bit, Sample }
+import ./wire { PacketError, Request, RestoreError }
 
 pub data Instrument {
   id: InstrumentId,
@@ -40,30 +41,39 @@ SenderError is Shown {
   }
 }
 
-data Stream { instrument: Instrument, next_number: SampleNumber = 0 }
+pub data Stream { instrument: Instrument, next_number: SampleNumber = 0 }
 
-// A block that the ground doesn't yet have all of.
-data Stored { block: Block, serial: Size, delivery: Delivery }
-
-// Stores samples as planes, and fills each pass with the most valuable ones.
-pub type Sender {
-  streams: Map<InstrumentId, Stream>,
-  blocks: SortedMap<(InstrumentId, SampleNumber), Stored>,  // A block is under its first number.
+// All that the satellite knows, apart from its blocks.
+data Ledger {
+  streams: List<Stream>,
   blocks_recorded: Size = 0,
   requests: List<Request> = [],
   revision: u64? = none,  // This is the revision that the requests came with.
 }
 
-Sender is Bytes
+Ledger is Bytes
+
+// Stores samples as planes, and fills each pass with the most valuable ones.
+pub type Sender {
+  ledger: Ledger,
+  backlogs: List<Backlog>,           // There's one for each stream.
+  positions: Map<InstrumentId, u8>,  // This says where each instrument is in those two lists.
+}
 
 pub fn Sender.new(instruments: [Instrument]) -> Sender fails SenderError {
-  var streams = Map<InstrumentId, Stream>()
-  for instrument in instruments {
-    if streams.has(instrument.id) { fail :duplicate_instrument(instrument.id) }
-    streams[instrument.id] = Stream { instrument }
+  without_blocks(Ledger { streams: instruments.map(instrument => Stream { instrument }) })
+}
+
+fn without_blocks(take ledger: Ledger) -> Sender fails SenderError {
+  var positions = Map<InstrumentId, u8>(), backlogs = List<Backlog>()
+  for position, stream in ledger.streams {
+    instrument = stream.instrument
+    if positions.has(instrument.id) { fail :duplicate_instrument(instrument.id) }
+    positions[instrument.id] = u8(position)
+    backlogs.push(Backlog.new(instrument.bits, instrument.priority))
   }
 
-  Sender { streams, blocks: SortedMap.new() }
+  Sender { ledger, backlogs, positions }
 }
 
 // Stores samples, which are numbered from `first` on. An instrument's numbers have to rise from one
@@ -71,33 +81,38 @@ pub fn Sender.new(instruments: [Instrument]) -> Sender fails SenderError {
 // a time where you can. A call that fails stores nothing.
 pub fn Sender.record<T: Sample>(edit self, id: InstrumentId, first: SampleNumber, samples: [T])
     fails SenderError {
-  edit stream = @streams.get(id) else fail :unknown_instrument(id)
+  position = @positions.get(id) else fail :unknown_instrument(id)
+  edit stream = @ledger.streams[position]
   if first < stream.next_number { fail :number_already_used(stream.next_number) }
   if samples.size > sample_number_limit - first { fail :out_of_numbers }
 
-  blocks = stream.instrument.slice(first, samples)
+  headers = stream.instrument.describe(first, samples)
   stream.next_number = first + samples.size
-  for block in take blocks {
-    header = block.header
-    stored = Stored { block, serial: @blocks_recorded, delivery: Delivery.new(header.all_planes()) }
-    _ = @blocks.put((id, header.first), stored)
-    @blocks_recorded += 1
+  edit backlog = @backlogs[position]
+  backlog.tidy()
+  var planes = List<u8>()
+  for header in headers {
+    part = samples[header.first - first..][..header.count]
+    transpose.to_planes(part, u32.wrap(header.lowest), header.depth(), edit planes)
+    size = header.plane_size()
+    delivery = Delivery.new(header.all_planes())
+    backlog.push(header, @ledger.blocks_recorded, delivery, bit => planes[bit * size..][..size])
+    @ledger.blocks_recorded += 1
   }
 }
 
-fn Instrument.slice<T: Sample>(self, first: SampleNumber, samples: [T]) -> List<Block>
+// Returns the headers of the blocks that samples are cut into.
+fn Instrument.describe<T: Sample>(self, first: SampleNumber, samples: [T]) -> List<Header>
     fails SenderError {
-  var blocks = List<Block>()
-  for at in 0..samples.size by @block_size {
-    block = Block.of(@id, first + at, samples[at..].first_items(@block_size))
-    for value in [Int(block.header.lowest), block.header.lowest + block.header.spread] {
-      if not @can_measure(value) { fail :sample_out_of_range(value) }
+  List.filled_by(samples.size.ceil_div(@block_size), number => {
+    at = number * @block_size
+    header = Header.of(@id, first + at, samples[at..].first_items(@block_size))
+    for value in [Int(header.lowest), header.lowest + header.spread] {
+      if not @can_measure(value) { fail SenderError.sample_out_of_range(value) }
     }
 
-    blocks.push(block)
-  }
-
-  blocks
+    header
+  })
 }
 
 fn Instrument.can_measure(self, value: Int) -> Bool {
@@ -109,110 +124,166 @@ fn Instrument.can_measure(self, value: Int) -> Bool {
 // at most `budget` bytes, where each counts as its size plus `overhead`, which is for what the
 // radio adds to it.
 pub fn Sender.plan_pass(edit self, budget: Size, overhead: u32 = 0) -> List<List<u8>> {
-  claim result.sum(packet => packet.size + overhead) <= budget
+  tested claim result.sum(packet => packet.size + overhead) <= budget
 
-  backlogs = @blocks.iter().map((_, stored) => @backlog(stored))
-  var packets = List<List<u8>>()
-  picks = schedule.choose(backlogs, budget, overhead)
-  for pick in picks {
-    header = backlogs[pick.block].header
-    edit stored = @blocks.get((header.instrument, header.first)) else panic("the block is stored")
-    stored.delivery.mark_sent(pick.bit)
-    plane = wire.Plane { header, bit: pick.bit, bytes: stored.block.plane(pick.bit) }
-    packets.push(wire.write_plane(plane))
-  }
+  boosts = @ledger.requests.map(request => {
+    backlog = @positions.get(request.instrument) else panic("a request's instrument is known")
+    Boost { backlog, span: request.span, factor: request.boost }
+  })
 
-  packets
+  schedule.choose(@backlogs, boosts, budget, overhead).map(pick => {
+    edit backlog = @backlogs[pick.backlog]
+    backlog.mark_sent(pick.block, pick.bit)
+    stored = backlog.blocks[pick.block]
+    plane = backlog.plane(stored, pick.bit)
+    wire.write_plane(wire.Plane { header: stored.header, bit: pick.bit, bytes: plane })
+  })
 }
 
-fn Sender.backlog(self, stored: Stored) -> Backlog {
-  header = stored.block.header
-  stream = @streams.get(header.instrument) else panic("a stored block's instrument is known")
-  Backlog {
-    header,
-    unsent: stored.delivery.unsent,
-    sample_bits: stream.instrument.bits,
-    priority: stream.instrument.priority,
-    boost: @boost(header),
-    serial: stored.serial,
-  }
-}
-
-fn Sender.boost(self, header: Header) -> Weight {
-  var boost: Weight = 1
-  for request in @requests {
-    if request.instrument == header.instrument and request.span.overlaps(header.span()) {
-      boost = max(boost, request.boost)
-    }
-  }
-
-  boost
-}
-
-// Takes a packet from the ground. A receipt frees the blocks that have fully arrived, and queues
-// again the planes that it leaves out. A list of requests replaces the one before it.
+// Takes a packet from the ground. A receipt frees the planes that have arrived, and queues again
+// those that it leaves out. A list of requests replaces the one before it.
 pub fn Sender.receive(edit self, packet: [u8]) fails PacketError {
   match wire.read_uplink(packet) {
-    :receipt(id, runs) => {
-      if not @streams.has(id) { fail :invalid }
-      for run in runs { @acknowledge(id, run) }
-    }
+    :receipt(id, runs) => @backlogs[@positions.get(id) else fail :invalid].acknowledge(runs)
     :requests(revision, requests) => @replace_requests(revision, requests)
   }
 }
 
-fn Sender.replace_requests(edit self, revision: u64, requests: [Request]) fails PacketError {
-  if not requests.all(request => @streams.has(request.instrument)) { fail :invalid }
-  if @revision is some(current) {
-    if revision < current { fail :outdated }
-    if revision == current and requests != @requests { fail :conflict }
-  }
-
-  @revision = revision
-  @requests = requests
+fn Sender.knows_instruments(self, requests: [Request]) -> Bool {
+  requests.all(request => @positions.has(request.instrument))
 }
 
-fn Sender.acknowledge(edit self, id: InstrumentId, run: Run) {
-  var complete = List<(InstrumentId, SampleNumber)>()
-  @blocks.update_range((id, run.span.start), (id, run.span.end), (key, edit stored) => {
-    stored.delivery.apply_receipt(run.missing)
-    if stored.delivery.is_complete() { complete.push(key) }
-  })
+fn Sender.replace_requests(edit self, revision: u64, requests: [Request]) fails PacketError {
+  if not @knows_instruments(requests) { fail :invalid }
+  if @ledger.revision is some(current) {
+    if revision < current { fail :outdated }
+    if revision == current and requests != @ledger.requests { fail :conflict }
+  }
 
-  for key in complete { _ = @blocks.remove(key) }
+  @ledger.revision = revision
+  @ledger.requests = requests
 }
 
 // Gives up on an instrument's blocks that lie wholly inside `span`, to make room for new ones. The
 // ground keeps what it has of them.
 pub fn Sender.discard(edit self, id: InstrumentId, span: Span) fails SenderError {
-  if not @streams.has(id) { fail :unknown_instrument(id) }
-
-  starting_inside = @blocks.iter().at_least((id, span.start)).less_than((id, span.end))
-  inside = starting_inside.filter_map((key, stored) => {
-    if stored.block.header.span().end <= span.end { key } else { none }
-  })
-
-  for key in inside { _ = @blocks.remove(key) }
+  @backlogs[@positions.get(id) else fail :unknown_instrument(id)].discard(span)
 }
 
 // Says whether every block has been acknowledged or discarded.
-pub fn Sender.is_empty(self) -> Bool { @blocks.is_empty() }
+pub fn Sender.is_empty(self) -> Bool { @backlogs.all(backlog => backlog.is_empty()) }
 
-// The size of the planes that are held. It visits every block.
-pub fn Sender.stored_bytes(self) -> Int {
-  var total = 0
-  for entry in @blocks.iter() { total += entry.value.block.planes.size }
-  total
-}
+// The size of all the planes of the blocks that haven't been wholly acknowledged or discarded.
+pub fn Sender.stored_bytes(self) -> Int { @backlogs.sum(backlog => backlog.stored_bytes) }
+
+// Saved state has the ledger, and then the blocks. Each has its unacknowledged planes, and is
+// followed by its serial and the sets of planes that are unsent and never sent.
+const progress_size = 16
+
+// The blocks are saved this many at a time.
+const blocks_per_part = 256
 
 // Returns everything that the sender holds, with a checksum, for `restore` to read after a restart.
 pub fn Sender.save(self) -> List<u8> {
-  var saved = bytes.encode(self)
-  wire.add_checksum(edit saved)
-  saved
+  var parts = List<(Size, [Stored])>()
+  for position, backlog in @backlogs {
+    for part in backlog.blocks.chunks(blocks_per_part) { parts.push((position, part)) }
+  }
+
+  sizes = parts.map(((_, part)) => Size(part.sum(saved_size)))
+  saving.write(
+    concat([[saving.satellite_tag], bytes.encode(@ledger)]),
+    sizes,
+    (number, edit out) => {
+      (position, part) = parts[number]
+      write_blocks(part, @backlogs[position], edit out)
+    },
+  )
+}
+
+fn saved_size(stored: Stored) -> Size {
+  if stored.delivery.is_complete() { return 0 }
+  saving.block_size(stored.header, stored.delivery.unacknowledged) + progress_size
+}
+
+fn write_blocks(blocks: [Stored], backlog: Backlog, edit out: [u8]) {
+  var at = 0
+  for stored in blocks {
+    if stored.delivery.is_complete() { continue }
+    held = stored.delivery.unacknowledged
+    at += saving.write_block(edit out[at..], stored.header, held, backlog.store, stored.slot)
+    out.store_le64(at, u64(stored.serial))
+    out.store_le32(at + 8, stored.delivery.unsent)
+    out.store_le32(at + 12, stored.delivery.never_sent)
+    at += progress_size
+  }
 }
 
 pub fn Sender.restore(saved: [u8]) -> Sender fails RestoreError {
   body = wire.without_checksum(saved) else fail :damaged
-  bytes.try_decode<Sender>(body) else fail :unreadable
+  if body.first() != saving.satellite_tag { return from_first_format(body) }
+
+  var at = 1
+  var sender = from_ledger(bytes.try_decode_at<Ledger>(body, edit at) else fail :unreadable)
+  var fields = cursor.new(body[at..])
+  while not fields.is_at_end() {
+    found = saving.read_block(edit fields)
+    progress = saving.read_bytes(edit fields, progress_size)
+    serial = Size.of(progress.load_le64(0)) else fail :unreadable
+    delivery =
+      Delivery.of(found.held, progress.load_le32(8), progress.load_le32(12)) else fail :unreadable
+
+    sender.restore_block(found.header, serial, delivery, bit => found.plane(bit))
+  }
+
+  sender
+}
+
+fn from_first_format(body: [u8]) -> Sender fails RestoreError {
+  found = bytes.try_decode<first_format.Sender>(body) else fail :unreadable
+  var sender = from_ledger(Ledger {
+    streams: found.streams.values(),
+    blocks_recorded: found.blocks_recorded,
+    requests: found.requests,
+    revision: found.revision,
+  })
+
+  for entry in found.blocks.iter() {
+    stored = entry.value
+    whole = stored.block
+    sender.restore_block(whole.header, stored.serial, stored.delivery, bit => whole.plane(bit))
+  }
+
+  sender
+}
+
+fn from_ledger(take ledger: Ledger) -> Sender fails RestoreError {
+  sender = without_blocks(ledger) catch _ { fail :unreadable }
+  if not sender.knows_instruments(sender.ledger.requests) { fail :unreadable }
+  sender
+}
+
+// Adds a saved block, unless `record` couldn't have put it after the ones before it.
+fn Sender.restore_block(
+  edit self,
+  header: Header,
+  serial: Size,
+  delivery: Delivery,
+  plane: fn(Bit) -> [u8],
+) fails RestoreError {
+  position = @positions.get(header.instrument) else fail :unreadable
+  edit backlog = @backlogs[position]
+  if header.top_bit() >= backlog.sample_bits
+      or not (0 < delivery.unacknowledged <= header.all_planes())
+      or header.end() > @ledger.streams[position].next_number
+      or serial >= @ledger.blocks_recorded {
+    fail :unreadable
+  }
+
+  if backlog.blocks.last() is some(last)
+      and (last.header.end() > header.first or last.serial >= serial) {
+    fail :unreadable
+  }
+
+  backlog.push(header, serial, delivery, plane)
 }

@@ -1,3 +1,5 @@
+import ./wire { Run }
+
 // The instrument, the first sample number and the bit of each packet.
 fn contents(packets: [List<u8>]) -> List<(Int, Int, Int)> {
   packets.map(packet => {

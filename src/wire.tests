@@ -1,4 +1,4 @@
-import ./block { Block }
+import ./sliced { block_of }
 
 fn sealed(body: [u8]) -> List<u8> {
   var packet = copy body
@@ -7,7 +7,7 @@ fn sealed(body: [u8]) -> List<u8> {
 }
 
 fn example_packet() -> List<u8> {
-  block = Block.of(7, 300, [i16(-3), 2, 0])
+  block = block_of(7, 300, [i16(-3), 2, 0])
   write_plane(Plane { header: block.header, bit: 2, bytes: block.plane(2) })
 }
 
@@ -19,7 +19,7 @@ test "a plane's packet has the documented layout" {
 
 test "a plane reads back, and has the size that was planned for" (first: u32, samples: List<i32>) {
   if samples.is_empty() { return }
-  block = Block.of(255, Int(first) << 29, samples)
+  block = block_of(255, Int(first) << 29, samples)
   for bit in 0..=block.header.top_bit() {
     plane = Plane { header: block.header, bit, bytes: block.plane(bit) }
     packet = write_plane(plane)
