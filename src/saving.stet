@@ -1,8 +1,9 @@
 // The bytes that each end saves. They're a tag, then what that end has to say, and then the same
 // checksum as a packet has. Nearly all of it is blocks, with just the planes that are held.
 
-import crc
 import cursor { Cursor }
+import parallel
+import ./checksum
 import ./block { BlockSize, Header, PlaneSet, SampleNumber, Value }
 import ./store { Slot, Store }
 import ./transpose { Bit }
@@ -13,19 +14,24 @@ pub const satellite_tag: u8 = 0xf2
 pub const ground_tag: u8 = 0xf3
 
 // Returns saved state that has `head`, and then parts of the given sizes. `write_part` fills in one
-// of those.
-pub fn write(head: [u8], sizes: [Size], write_part: fn(Size, edit [u8])) -> List<u8> {
-  var saved = List.filled(head.size + sizes.sum() + 4, u8(0))
-  saved[..head.size].copy_from(head)
-  var at = head.size, checksum = crc.crc32c(0, head)
-  for number, size in sizes {
-    edit part = saved[at..][..size]
-    write_part(number, edit part)
-    checksum = crc.crc32c(checksum, part)  // It's still in the cache.
-    at += size
+// of those. Most of the time goes on waiting for memory, so the parts are written on all cores.
+pub fn write(head: [u8], sizes: [Size], write_part: pure fn(Size, edit [u8])) -> List<u8> {
+  var bounds: List<Int> = [head.size], end = head.size
+  for size in sizes {
+    end += size
+    bounds.push(end)
   }
 
-  saved.store_le32(at, checksum)
+  var saved = List.filled(end + 4, u8(0))
+  saved[..head.size].copy_from(head)
+  shares = parallel.map_parts(edit saved, bounds, (number, edit part) => {
+    write_part(number, edit part)
+    checksum.share(part, end - bounds[number + 1])  // The part is still in the cache.
+  })
+
+  var whole = checksum.share(head, end - head.size)
+  for share in shares { whole ^= share }
+  saved.store_le32(end, whole)
   saved
 }
 

@@ -7,8 +7,9 @@ import ./transpose { Bit }
 // A place for one plane. A block has one for each of its bits, in a row.
 pub type Slot = Size
 
-// That's 36 planes of the default size. Larger pages are slower to get from some allocators.
-const page_size = 8064
+// That's 32 planes of the default size. The allocator has no waste at this size, and gives huge
+// pages for it.
+const page_size = 7168
 
 // A plane that's larger than this has a page to itself, since it could waste much of a shared one.
 const largest_shared = page_size / 8
