@@ -1,6 +1,7 @@
 // The blocks of one instrument that the ground has planes of.
 
-import ./block { Header, PlaneSet, SampleNumber, Span, has_plane, only_plane }
+import ./block { Header, InstrumentId, PlaneSet, SampleNumber, Span, Value, has_plane, only_plane }
+import ./search
 import ./store { Slot, Store }
 import ./transpose { Bit }
 import ./wire { PacketError, Plane, every_plane }
@@ -14,24 +15,37 @@ const chunk_limit = 256
 // Blocks that arrive in order leave room in each chunk for those whose first packet was lost.
 const chunk_fill = 224
 
+// A block is kept in two halves. Searches and receipts only read this one, so it's small.
+data Extent { first: SampleNumber, count: u32, missing: PlaneSet }
+data Detail { lowest: Value, spread: u32, slot: Slot }
+
 // Blocks in order. `run_starts` has a bit for each one that doesn't just carry on from the one
 // before it, with no gap and the same planes missing. A receipt only has to look at those.
-data Chunk { blocks: List<Partial> = [], run_starts: [u64; 4] = [0; 4] }
+data Chunk { extents: List<Extent> = [], details: List<Detail> = [], run_starts: [u64; 4] = [0; 4] }
 
 // Where a block is. The position after the last block is the start of a chunk that doesn't exist.
 data Position { chunk: Size = 0, index: Size = 0 }
 
 // Blocks never overlap, and no chunk is empty.
 pub type Archive {
+  instrument: InstrumentId,
   chunks: List<Chunk> = [],
   ends: List<SampleNumber> = [],  // Each chunk's last block ends here.
   pub readonly store: Store = Store.new(),
   recent: Position = Position {},  // The last plane's block was here, so the next is likely near.
 }
 
-pub fn Archive.new() -> Archive { Archive {} }
+pub fn Archive.new(instrument: InstrumentId) -> Archive { Archive { instrument } }
 
 pub fn Partial.held(self) -> PlaneSet { @header.all_planes() & ~@missing }
+
+fn Extent.end(self) -> SampleNumber { @first + @count }
+
+inline fn Chunk.block(self, index: Size, instrument: InstrumentId) -> Partial {
+  Extent { first, count, missing } = @extents[index]
+  Detail { lowest, spread, slot } = @details[index]
+  Partial { header: Header { instrument, first, count, lowest, spread }, missing, slot }
+}
 
 pub inline fn Archive.plane(self, partial: Partial, bit: Bit) -> [u8] {
   from self
@@ -41,19 +55,22 @@ pub inline fn Archive.plane(self, partial: Partial, bit: Bit) -> [u8] {
 
 // Returns the position of the first block that holds this sample or later ones.
 fn Archive.find(self, number: SampleNumber) -> Position {
-  chunk = @ends.partition_point(end => end <= number)
-  if chunk == @chunks.size { return Position { chunk } }
-  index = @chunks[chunk].blocks.partition_point(partial => partial.header.end() <= number)
-  Position { chunk, index }
+  at = @ends.partition_point(end => end <= number)
+  chunk = @chunks.get(at) else return Position { chunk: at }
+  near = search.guess(number, @ends.get(at - 1) else 0, @ends[at], chunk.extents.size)
+  chunk.details.prefetch(near)
+  index = search.partition_point_near(chunk.extents, near, extent => extent.end() <= number)
+  Position { chunk: at, index }
 }
 
 // Does what `find` does. A pass goes through blocks in order, so it tries the next few first.
 inline fn Archive.find_near_recent(self, number: SampleNumber) -> Position {
   if number >= (@ends.last() else 0) { return Position { chunk: @chunks.size } }
-  blocks = @chunks[@recent.chunk].blocks
-  if blocks[@recent.index].header.first <= number {
-    for index in @recent.index..min(@recent.index + 16, blocks.size) {
-      if number < blocks[index].header.end() { return Position { chunk: @recent.chunk, index } }
+  extents = @chunks[@recent.chunk].extents
+  end = min(@recent.index + 16, extents.size)
+  if extents[@recent.index].first <= number <= extents[end - 1].first {
+    for index in @recent.index..end {
+      if number < extents[index].end() { return Position { chunk: @recent.chunk, index } }
     }
   }
 
@@ -63,40 +80,56 @@ inline fn Archive.find_near_recent(self, number: SampleNumber) -> Position {
 // Returns the block that holds a sample.
 pub fn Archive.block_of(self, number: SampleNumber) -> Partial? {
   at = @find(number)
-  partial = (try @chunks.get(at.chunk)).blocks[at.index]
+  partial = (try @chunks.get(at.chunk)).block(at.index, @instrument)
   if partial.header.first <= number { partial } else { none }
 }
 
-// Visits the blocks that have samples in `span`, in order.
+// Visits the blocks that have samples in `span`, in order, for a caller that reads their planes.
 pub fn Archive.each_block<E>(self, span: Span, visit: fn(Partial) fails E) fails E {
   start = @find(span.start)
   for number in start.chunk..@chunks.size {
-    for partial in @chunks[number].blocks[if number == start.chunk { start.index } else { 0 }..] {
-      if partial.header.first >= span.end { return }
-      visit(partial)
+    chunk = @chunks[number]
+    for index in (if number == start.chunk { start.index } else { 0 })..chunk.extents.size {
+      if chunk.extents[index].first >= span.end { return }
+      if index + 2 < chunk.extents.size and chunk.extents[index + 2].first < span.end {
+        ahead = chunk.block(index + 2, @instrument)
+        @store.prefetch_planes(ahead.slot, ahead.held())
+      }
+
+      visit(chunk.block(index, @instrument))
     }
   }
 }
 
-// Returns all of the blocks in order, a few hundred at a time.
-pub fn Archive.parts(self) -> List<[Partial]> { @chunks.map(chunk => chunk.blocks[..]) }
+// Cuts the blocks into spans of a few hundred, and visits each span with the total of its blocks'
+// sizes.
+pub fn Archive.each_part(self, size_of: fn(Partial) -> Size, visit: fn(Span, Size)) {
+  for number, chunk in @chunks {
+    var size: Size = 0
+    for index in 0..chunk.extents.size { size += size_of(chunk.block(index, @instrument)) }
+    visit(Span { start: chunk.extents[0].first, end: @ends[number] }, size)
+  }
+}
 
 // Stores a plane, unless it's a repeat or contradicts what has arrived.
-pub fn Archive.add(edit self, plane: Plane) fails PacketError {
+pub inline fn Archive.add(edit self, plane: Plane) fails PacketError {
   header = plane.header
   var at = @find_near_recent(header.first)
-  if at.chunk == @chunks.size or @chunks[at.chunk].blocks[at.index].header.first >= header.end() {
+  if at.chunk == @chunks.size or @chunks[at.chunk].extents[at.index].first >= header.end() {
     at = @insert(at, header)
   }
 
   edit chunk = @chunks[at.chunk]
-  edit partial = chunk.blocks[at.index]
+  chunk.extents.prefetch(at.index + 20)
+  chunk.details.prefetch(at.index + 8)
+  partial = chunk.block(at.index, @instrument)
+  @store.prefetch_later_slots(partial.slot)
   if partial.header != header { fail :conflict }
   if has_plane(partial.missing, plane.bit) {
     @store.put(partial.slot + plane.bit, 0, plane.bytes)
-    partial.missing &= ~only_plane(plane.bit)
+    chunk.extents[at.index].missing = partial.missing & ~only_plane(plane.bit)
     chunk.mark_run_start(at.index)
-    if at.index + 1 < chunk.blocks.size { chunk.mark_run_start(at.index + 1) }
+    if at.index + 1 < chunk.extents.size { chunk.mark_run_start(at.index + 1) }
   } else if plane.bytes != @store.get(partial.slot + plane.bit, plane.bytes.size) {
     fail :conflict
   }
@@ -109,34 +142,38 @@ pub fn Archive.add(edit self, plane: Plane) fails PacketError {
 fn Archive.insert(edit self, next: Position, header: Header) -> Position {
   var at = next
   if at.chunk == @chunks.size {
-    if not (@chunks.last() is some(last) and last.blocks.size < chunk_fill) {
+    if not (@chunks.last() is some(last) and last.extents.size < chunk_fill) {
       @chunks.push(Chunk {})
       @ends.push(0)
     }
 
-    at = Position { chunk: @chunks.size - 1, index: @chunks[@chunks.size - 1].blocks.size }
+    at = Position { chunk: @chunks.size - 1, index: @chunks[@chunks.size - 1].extents.size }
     @ends[at.chunk] = header.end()
-  } else if @chunks[at.chunk].blocks.size == chunk_limit {
+  } else if @chunks[at.chunk].extents.size == chunk_limit {
     @split(at.chunk)
     at = @find(header.first)
   }
 
-  slot = @store.add_slots(header.top_bit() + 1)
-  @chunks[at.chunk].insert(at.index, Partial { header, missing: header.all_planes(), slot })
+  @chunks[at.chunk].insert(at.index, header, @store.add_slots(header.top_bit() + 1))
   at
 }
 
 fn Archive.split(edit self, number: Size) {
   edit lower = @chunks[number]
-  var upper = Chunk { blocks: lower.blocks.split_off(chunk_limit / 2) }
+  half = chunk_limit / 2
+  var upper = Chunk {
+    extents: lower.extents.split_off(half),
+    details: lower.details.split_off(half),
+  }
+
   lower.mark_run_starts()
   upper.mark_run_starts()
-  @ends.insert(number, lower.blocks[lower.blocks.size - 1].header.end())
+  @ends.insert(number, lower.extents[half - 1].end())
   @chunks.insert(number + 1, upper)
 }
 
-fn Chunk.insert(edit self, index: Size, partial: Partial) {
-  if index < @blocks.size {
+fn Chunk.insert(edit self, index: Size, header: Header, slot: Slot) {
+  if index < @extents.size {
     // The later blocks' bits move up with them.
     for word in reverse index / 64 + 1..4 {
       @run_starts[word] = (@run_starts[word] <<% 1) | (@run_starts[word - 1] >> 63)
@@ -147,13 +184,15 @@ fn Chunk.insert(edit self, index: Size, partial: Partial) {
     word = (word & below) | ((word & ~below) <<% 1)
   }
 
-  @blocks.insert(index, partial)
+  missing = header.all_planes()
+  @extents.insert(index, Extent { first: header.first, count: u32(header.count), missing })
+  @details.insert(index, Detail { lowest: header.lowest, spread: header.spread, slot })
 }
 
 inline fn Chunk.mark_run_start(edit self, index: Size) {
   carries_on = index > 0
-    and (@blocks[index - 1].missing == @blocks[index].missing)
-      & (@blocks[index - 1].header.end() == @blocks[index].header.first)
+    and (@extents[index - 1].missing == @extents[index].missing)
+      & (@extents[index - 1].end() == @extents[index].first)
 
   edit word = @run_starts[index / 64]
   word = (word | (u64(1) << (index % 64))) ^ (u64(Int(carries_on)) << (index % 64))
@@ -161,7 +200,7 @@ inline fn Chunk.mark_run_start(edit self, index: Size) {
 
 fn Chunk.mark_run_starts(edit self) {
   @run_starts = [0; 4]
-  for index in 0..@blocks.size { @mark_run_start(index) }
+  for index in 0..@extents.size { @mark_run_start(index) }
 }
 
 // Calls `change` in order, with each sample number where what's missing may change, and what's
@@ -172,18 +211,20 @@ pub inline fn Archive.each_change(self, span: Span, change: fn(SampleNumber, Pla
   var covered: SampleNumber = 0
   for number in start.chunk..@chunks.size {
     chunk = @chunks[number]
+    ahead = @chunks[min(number + 1, @chunks.size - 1)].extents
     first = if number == start.chunk { start.index } else { 0 }
     for word in first / 64..4 {
+      for index in 0..64 by 4 { ahead.prefetch(64 * word + index) }
       var starts = chunk.run_starts[word]
       if word == first / 64 { starts = ((starts >> (first % 64)) | 1) <<% (first % 64) }
       while starts != 0 {
         index = 64 * word + starts.trailing_zeros()
         starts &= starts - 1
-        partial = chunk.blocks[index]
-        if index > first { covered = chunk.blocks[index - 1].header.end() }
-        if covered < partial.header.first { change(covered, every_plane) }
-        if partial.header.first >= span.end { return }
-        change(partial.header.first, partial.missing)
+        extent = chunk.extents[index]
+        if index > first { covered = chunk.extents[index - 1].end() }
+        if covered < extent.first { change(covered, every_plane) }
+        if extent.first >= span.end { return }
+        change(extent.first, extent.missing)
       }
     }
 
@@ -197,25 +238,27 @@ pub inline fn Archive.each_change(self, span: Span, change: fn(SampleNumber, Pla
 pub fn Archive.discard(edit self, span: Span) {
   first = @find(span.start).chunk
   var end = first
-  while end < @chunks.size and @chunks[end].blocks[0].header.first < span.end {
-    edit blocks = @chunks[end].blocks
-    low = blocks.partition_point(partial => partial.header.first < span.start)
-    high = max(blocks.partition_point(partial => partial.header.end() <= span.end), low)
-    for partial in blocks[low..high] {
+  while end < @chunks.size and @chunks[end].extents[0].first < span.end {
+    edit chunk = @chunks[end]
+    low = chunk.extents.partition_point(extent => extent.first < span.start)
+    high = max(chunk.extents.partition_point(extent => extent.end() <= span.end), low)
+    for index in low..high {
+      partial = chunk.block(index, @instrument)
       @store.release_planes(partial.slot, partial.held(), partial.header.plane_size())
       @store.retire_slots(partial.header.top_bit() + 1)
     }
 
-    blocks.remove_range(low, high)
-    @chunks[end].mark_run_starts()
+    chunk.extents.remove_range(low, high)
+    chunk.details.remove_range(low, high)
+    chunk.mark_run_starts()
     end += 1
   }
 
   // Only the chunks at the two ends can have blocks left.
   var kept = first
   for number in first..end {
-    if @chunks[number].blocks.last() is some(last) {
-      @ends[kept] = last.header.end()
+    if @chunks[number].extents.last() is some(last) {
+      @ends[kept] = last.end()
       @chunks.swap(kept, number)
       kept += 1
     }
@@ -224,21 +267,18 @@ pub fn Archive.discard(edit self, span: Span) {
   @chunks.remove_range(kept, end)
   @ends.remove_range(kept, end)
   @recent = Position {}
-  if @store.is_wasteful() { @move_to_new_store() }
+  if @store.is_wasteful() { self = @repacked() }
 }
 
-fn Archive.move_to_new_store(edit self) {
-  old_store = replace(edit @store, Store.new())
-  for edit chunk in @chunks {
-    if chunk.blocks.size < chunk_limit / 4 { chunk.blocks.shrink_to_fit() }
-    for edit partial in chunk.blocks {
-      slot = @store.add_slots(partial.header.top_bit() + 1)
-      size = partial.header.plane_size()
-      block.each_plane(partial.held(), bit => {
-        @store.put(slot + bit, 0, old_store.get(partial.slot + bit, size))
-      })
+// Returns the same blocks, with no room left over from those that were discarded.
+fn Archive.repacked(self) -> Archive {
+  var packed = Archive.new(@instrument)
+  @each_block(Span {}, partial => {
+    block.each_plane(partial.held(), bit => {
+      plane = Plane { header: partial.header, bit, bytes: @plane(partial, bit) }
+      packed.add(plane) catch _ { panic("these planes went together before") }
+    })
+  })
 
-      partial.slot = slot
-    }
-  }
+  packed
 }

@@ -3,6 +3,7 @@
 
 import ./block { Header, PlaneSet, SampleNumber, Span, Weight }
 import ./delivery { Delivery }
+import ./search
 import ./store { Slot, Store }
 import ./transpose { Bit }
 import ./wire { Run }
@@ -106,7 +107,10 @@ fn Backlog.count_before(self, number: SampleNumber) -> Size {
   groups = @groups.partition_point(group => group.first < number)
   if groups == 0 { return 0 }
   start = 64 * (groups - 1)
-  start + @blocks[start..].first_items(64).partition_point(stored => stored.header.first < number)
+  blocks = @blocks[start..].first_items(64)
+  end = @groups.get(groups)?.first else blocks[blocks.size - 1].header.end()
+  near = search.guess(number, @groups[groups - 1].first, end, blocks.size)
+  start + search.partition_point_near(blocks, near, stored => stored.header.first < number)
 }
 
 // Returns where the blocks that overlap `span` start and end.
@@ -126,18 +130,27 @@ pub inline fn Backlog.find_waiting(
   end: Size,
   max_size: Int,
 ) -> Size? {
-  words = @waiting[rank]
-  var wanted = u64.max_value() <<% (start % 64)
-  for number in start / 64..end.ceil_div(64) {
-    var flags = words[number] & wanted
-    wanted = u64.max_value()
-    if flags == 0 or @groups[number].smallest_packet > max_size { continue }
+  words = @waiting[rank][..end.ceil_div(64)]
+  var number = start / 64
+  var flags = (try words.get(number)) & (u64.max_value() <<% (start % 64))
+  loop {
+    if @groups[number].smallest_packet > max_size { flags = 0 }
     while flags != 0 {
       index = 64 * number + flags.trailing_zeros()
       if index >= end { return none }
+      @blocks.prefetch(index + 12)
       if @blocks[index].packet_size <= max_size { return index }
       flags &= flags - 1
     }
+
+    number += 1 + try first_nonzero(words[number + 1..])
+    flags = words[number]
+  }
+}
+
+simd fn first_nonzero(words: [u64]) -> Size? {
+  for i, word in words {
+    if word != 0 { return i }
   }
 
   none
@@ -154,27 +167,47 @@ pub inline fn Backlog.mark_sent(edit self, index: Size, bit: Bit) {
 pub fn Backlog.acknowledge(edit self, runs: [Run]) {
   start = (runs.first() else return).span.start
   end = runs[runs.size - 1].span.end
-  var number = max(@groups.partition_point(group => group.first <= start) - 1, 0), run = 0
-  while number < @groups.size and @groups[number].first < end {
+  var run = 0
+  for index in @fetch_doubtful(Span { start, end }) {
+    first = @blocks[index].header.first
+    if first < start { continue }
+    if first >= end { break }
+    while runs[run].span.end <= first { run += 1 }
+
+    var delivery = copy @blocks[index].delivery
+    delivery.apply_receipt(runs[run].missing)
+    if delivery != @blocks[index].delivery { @set_delivery(index, delivery) }
+  }
+
+  // More receipts are probably on their way, so it's too soon to move any planes.
+  if @is_empty() { @tidy() }
+}
+
+// Returns the blocks in doubt in the groups that touch `span`. They're scattered in memory, so it
+// asks for all of them before any is read, and then for where their planes are.
+fn Backlog.fetch_doubtful(self, span: Span) -> List<Size> {
+  var doubtful = List<Size>()
+  doubtful.reserve(128)
+  var number = max(@groups.partition_point(group => group.first <= span.start) - 1, 0)
+  while number < @groups.size and @groups[number].first < span.end {
     var flags = @groups[number].in_doubt
     while flags != 0 {
       index = 64 * number + flags.trailing_zeros()
+      @blocks.prefetch(index)
+      doubtful.push(index)
       flags &= flags - 1
-      first = @blocks[index].header.first
-      if first < start { continue }
-      if first >= end { break }
-      while runs[run].span.end <= first { run += 1 }
-
-      var delivery = copy @blocks[index].delivery
-      delivery.apply_receipt(runs[run].missing)
-      @set_delivery(index, delivery)
     }
 
     number += 1
   }
 
-  // More receipts are probably on their way, so it's too soon to move any planes.
-  if @is_empty() { @tidy() }
+  for index in doubtful {
+    stored = @blocks[index]
+    sent = stored.delivery.unacknowledged ^ stored.delivery.never_sent
+    @store.prefetch_slot(stored.slot + sent.trailing_zeros())
+  }
+
+  doubtful
 }
 
 // Gives up on the blocks that lie wholly inside `span`.

@@ -2,7 +2,7 @@
 
 import bytes
 import cursor
-import ./archive { Archive }
+import ./archive { Archive, Partial }
 import ./block { InstrumentId, Range, SampleNumber, Span }
 import ./first_format
 import ./rebuild { Rebuilder }
@@ -20,8 +20,11 @@ pub fn Receiver.new() -> Receiver { Receiver { archives: [] } }
 // already arrived for the same sample numbers.
 pub fn Receiver.receive(edit self, packet: [u8]) fails PacketError { @add(wire.read_plane(packet)) }
 
-inline fn Receiver.add(edit self, plane: Plane) fails PacketError {
-  while @archives.size <= plane.header.instrument { @archives.push(Archive.new()) }
+fn Receiver.add(edit self, plane: Plane) fails PacketError {
+  while @archives.size <= plane.header.instrument {
+    @archives.push(Archive.new(u8(@archives.size)))
+  }
+
   @archives[plane.header.instrument].add(plane)
 }
 
@@ -95,17 +98,27 @@ pub fn Receiver.discard(edit self, instrument: InstrumentId, span: Span) {
 // Returns everything that the receiver holds, with a checksum. Store it before you send receipts,
 // since they let the satellite erase its copy.
 pub fn Receiver.save(self) -> List<u8> {
-  parts = @archives.flat_map(archive => archive.parts())
-  sizes = parts.map(part => {
-    Size(part.sum(partial => saving.block_size(partial.header, partial.held())))
-  })
+  var parts = List<(Size, Span)>(), sizes = List<Size>()
+  for instrument, archive in @archives {
+    archive.each_part(saved_size, (span, size) => {
+      parts.push((instrument, span))
+      sizes.push(size)
+    })
+  }
 
   saving.write([saving.ground_tag], sizes, (number, edit out) => {
-    var at = 0
-    for partial in parts[number] {
-      store = @archives[partial.header.instrument].store
-      at += saving.write_block(edit out[at..], partial.header, partial.held(), store, partial.slot)
-    }
+    (instrument, span) = parts[number]
+    write_blocks(@archives[instrument], span, edit out)
+  })
+}
+
+fn saved_size(partial: Partial) -> Size { saving.block_size(partial.header, partial.held()) }
+
+fn write_blocks(archive: Archive, span: Span, edit out: [u8]) {
+  var at = 0
+  archive.each_block(span, partial => {
+    held = partial.held()
+    at += saving.write_block(edit out[at..], partial.header, held, archive.store, partial.slot)
   })
 }
 

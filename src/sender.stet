@@ -1,11 +1,12 @@
 // The satellite's end of the link.
 
 import bytes { Bytes }
-import cursor { Cursor }
+import cursor
 import ./backlog { Backlog, SampleBits, Stored }
 import ./block { BlockSize, Header, InstrumentId, SampleNumber, Span, Weight, sample_number_limit }
 import ./delivery { Delivery }
 import ./first_format
+import ./packets
 import ./saving
 import ./schedule { Boost }
 import ./transpose { Bit, Sample }
@@ -131,13 +132,9 @@ pub fn Sender.plan_pass(edit self, budget: Size, overhead: u32 = 0) -> List<List
     Boost { backlog, span: request.span, factor: request.boost }
   })
 
-  schedule.choose(@backlogs, boosts, budget, overhead).map(pick => {
-    edit backlog = @backlogs[pick.backlog]
-    backlog.mark_sent(pick.block, pick.bit)
-    stored = backlog.blocks[pick.block]
-    plane = backlog.plane(stored, pick.bit)
-    wire.write_plane(wire.Plane { header: stored.header, bit: pick.bit, bytes: plane })
-  })
+  picks = schedule.choose(@backlogs, boosts, budget, overhead)
+  for pick in picks { @backlogs[pick.backlog].mark_sent(pick.block, pick.bit) }
+  packets.write(@backlogs, picks)
 }
 
 // Takes a packet from the ground. A receipt frees the planes that have arrived, and queues again
@@ -208,7 +205,11 @@ fn saved_size(stored: Stored) -> Size {
 
 fn write_blocks(blocks: [Stored], backlog: Backlog, edit out: [u8]) {
   var at = 0
-  for stored in blocks {
+  for index, stored in blocks {
+    if blocks.get(index + 2) is some(ahead) {
+      backlog.store.prefetch_planes(ahead.slot, ahead.delivery.unacknowledged)
+    }
+
     if stored.delivery.is_complete() { continue }
     held = stored.delivery.unacknowledged
     at += saving.write_block(edit out[at..], stored.header, held, backlog.store, stored.slot)

@@ -57,6 +57,7 @@ pub inline fn Store.put(edit self, slot: Slot, shelf: Shelf, plane: [u8]) {
   page.held += u32(plane.size)
   page.room = u16(max(page.room - plane.size, 0))
   @held += plane.size
+  for line in 1..=4 { page.bytes.prefetch(page.bytes.size + 64 * line) }  // The next goes there.
 }
 
 // Returns the number of a new page for a plane of `size` bytes.
@@ -86,6 +87,22 @@ pub inline fn Store.get(self, slot: Slot, size: Size) -> [u8] {
   place = @places[slot]
   @pages[place.page].bytes[place.offset..][..size]
 }
+
+// Starts to load a plane into the cache. A long one only needs a start, as it's read in order.
+pub inline fn prefetch(plane: [u8]) {
+  for line in 0..4 { plane.prefetch(64 * line) }
+}
+
+// Starts to load some of a block's planes, given the block's first slot.
+pub inline fn Store.prefetch_planes(self, first: Slot, planes: PlaneSet) {
+  block.each_plane(planes, bit => prefetch(@get(first + bit, 0)))
+}
+
+// Starts to load where a slot's plane is.
+pub inline fn Store.prefetch_slot(self, slot: Slot) { @places.prefetch(slot) }
+
+// Starts to load where the planes of a block some way after this one are.
+pub inline fn Store.prefetch_later_slots(self, slot: Slot) { @places.prefetch(slot + 96) }
 
 // Empties a slot, whose plane has `size` bytes.
 fn Store.release(edit self, slot: Slot, size: Size) {

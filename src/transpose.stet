@@ -145,6 +145,7 @@ simd fn take_bytes<T: Sample>(samples: [T], lowest: u32, bit: Bit, edit bytes: [
 // becomes bit `r` of row `b` in `out`. So eight planes become a byte of each sample, and the other
 // way around.
 pub simd fn transpose_rows(rows: [[u8]; 8], edit out: [u8]) {
+  simd512.enable()
   size = out.size / 8
   if size >= lanes {
     transpose_columns<lanes>(rows, edit out, size)

@@ -62,7 +62,7 @@ pub fn write_plane(plane: Plane) -> List<u8> {
 
   header = plane.header
   var packet = List<u8>()
-  packet.reserve(plane_packet_size(header))
+  packet.reserve_exact(plane_packet_size(header))
   packet.push(u8(plane.bit))
   packet.push(header.instrument)
   leb128.put(edit packet, u64(header.first))
