@@ -7,6 +7,7 @@ import leb128
 import ./block { BlockSize, Header, InstrumentId, PlaneSet, SampleNumber, Span, Value }
 import ./block { Weight, sample_number_limit }
 import ./transpose { Bit }
+import ./varint
 
 // Why a packet was refused. A packet that's refused changes nothing.
 pub type PacketError =
@@ -49,10 +50,10 @@ pub data Plane { header: Header, bit: Bit, bytes: [u8] }
 // The size of the packet for any of a block's planes.
 pub fn plane_packet_size(header: Header) -> Size {
   2
-    + varint_size(u64(header.first))
-    + varint_size(u64(header.count))
-    + varint_size(leb128.zigzag(header.lowest))
-    + varint_size(header.spread)
+    + varint.size_of(u64(header.first))
+    + varint.size_of(u64(header.count))
+    + varint.size_of(leb128.zigzag(header.lowest))
+    + varint.size_of(header.spread)
     + header.plane_size()
     + checksum_size
 }
@@ -104,6 +105,8 @@ pub const every_plane: PlaneSet = 0xffff_ffff
 // The smallest of these has room for any one run.
 pub type ReceiptSize = Int where it >= 29
 
+const max_run_size = 2 * leb128.max_size
+
 // Asks for the planes of an instrument's blocks that overlap `span` to count `boost` times as much.
 // The samples needn't have been recorded yet. If requests overlap, the largest boost applies.
 pub data Request { instrument: InstrumentId, span: Span = Span {}, boost: Weight }
@@ -119,21 +122,23 @@ pub fn write_receipts(
   runs: [Run],
   max_size: ReceiptSize,
 ) -> List<List<u8>> {
+  // A run is written before it's known to fit, so the draft has room for one too many.
+  var draft = List.filled(min(max_size, (runs.size + 1) * max_run_size) + max_run_size, u8(0))
+  (draft[0], draft[1]) = (receipt_tag, instrument)
   var packets = List<List<u8>>(), next: Size = 0
   while next < runs.size {
-    var packet: List<u8> = [receipt_tag, instrument]
-    leb128.put(edit packet, u64(runs[next].span.start))
+    var size = varint.store(edit draft, 2, u64(runs[next].span.start))
     while runs.get(next) is some(run) {
-      length = u64(run.span.end - run.span.start)
       state = run.missing +% 1  // This makes `every_plane` 0, which takes one byte and not five.
-      if packet.size + varint_size(length) + varint_size(state) + checksum_size > max_size { break }
-      leb128.put(edit packet, length)
-      leb128.put(edit packet, state)
+      middle = varint.store(edit draft, size, u64(run.span.end - run.span.start))
+      end = varint.store(edit draft, middle, state)
+      if end + checksum_size > max_size { break }
+      size = end
       next += 1
     }
 
-    add_checksum(edit packet)
-    packets.push(packet)
+    draft.store_le32(size, crc.crc32c(0, draft[..size]))
+    packets.push(draft[..size + checksum_size])
   }
 
   packets
@@ -168,12 +173,13 @@ pub fn read_uplink(packet: [u8]) -> Uplink fails PacketError {
 fn read_receipt(edit fields: Cursor) -> Uplink fails PacketError {
   instrument = read_byte(edit fields)
   var start = read_sample_number(edit fields), runs = List<Run>()
+  runs.reserve(fields.remaining() / 2)
   while not fields.is_at_end() {
     decreases fields.remaining()
 
-    span = read_length(edit fields, start)
-    state = u32.of(read_varint(edit fields)) else fail :invalid
-    runs.push(Run { span, missing: state -% 1 })
+    (length, state) = varint.read_pair(edit fields) else fail :invalid
+    span = span_of(start, length)
+    runs.push(Run { span, missing: (u32.of(state) else fail :invalid) -% 1 })
     start = span.end
   }
 
@@ -188,7 +194,7 @@ fn read_requests(edit fields: Cursor) -> Uplink fails PacketError {
 
     instrument = read_byte(edit fields)
     start = read_sample_number(edit fields)
-    span = read_length(edit fields, start)
+    span = span_of(start, read_varint(edit fields))
     boost = Weight.of(read_varint(edit fields)) else fail :invalid
     requests.push(Request { instrument, span, boost })
   }
@@ -196,11 +202,9 @@ fn read_requests(edit fields: Cursor) -> Uplink fails PacketError {
   :requests(revision, requests)
 }
 
-// Reads the length of a span whose start is known.
-fn read_length(edit fields: Cursor, start: SampleNumber) -> Span fails PacketError {
-  length = read_sample_number(edit fields)
-  if length > sample_number_limit - start { fail :invalid }
-  Span { start, end: start + length }
+fn span_of(start: SampleNumber, length: u64) -> Span fails PacketError {
+  if length > u64(sample_number_limit - start) { fail :invalid }
+  Span { start, end: start + Int(length) }
 }
 
 fn read_sample_number(edit fields: Cursor) -> SampleNumber fails PacketError {
@@ -213,12 +217,6 @@ fn read_byte(edit fields: Cursor) -> u8 fails PacketError {
 
 fn read_varint(edit fields: Cursor) -> u64 fails PacketError {
   fields.varint() catch _ { fail :invalid }
-}
-
-fn varint_size(n: u64) -> Size {
-  claim result == leb128.encoding(Int(n)).size and result <= leb128.max_size
-
-  (max(n.bit_width(), 1) + 6) / 7
 }
 
 pub fn add_checksum(edit bytes: List<u8>) { bytes.put_le32(crc.crc32c(0, bytes)) }
