@@ -28,7 +28,7 @@ data Position { chunk: Size = 0, index: Size = 0 }
 
 // Blocks never overlap, and no chunk is empty.
 pub type Archive {
-  instrument: InstrumentId,
+  pub readonly instrument: InstrumentId,
   chunks: List<Chunk> = [],
   ends: List<SampleNumber> = [],  // Each chunk's last block ends here.
   pub readonly store: Store = Store.new(),

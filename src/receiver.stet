@@ -11,26 +11,35 @@ import ./wire { PacketError, Plane, ReceiptSize, RestoreError, Run, every_plane 
 
 // Collects planes, in any order, and rebuilds each sample as a range.
 pub type Receiver {
-  archives: List<Archive>,  // An instrument's id is its position.
+  archives: List<Archive> = [],
+  positions: [u8; 256] = [0; 256],  // An instrument's archive is here, if it has one.
 }
 
-pub fn Receiver.new() -> Receiver { Receiver { archives: [] } }
+pub fn Receiver.new() -> Receiver { Receiver {} }
+
+inline fn Receiver.archive(self, instrument: InstrumentId) -> edit Archive? {
+  position = @positions[instrument]
+  if @archives.get(position)?.instrument != instrument { return none }
+  @archives.get(position)
+}
 
 // Takes a packet from a pass. A repeat is harmless. It fails with `conflict` if different data has
 // already arrived for the same sample numbers.
 pub fn Receiver.receive(edit self, packet: [u8]) fails PacketError { @add(wire.read_plane(packet)) }
 
 fn Receiver.add(edit self, plane: Plane) fails PacketError {
-  while @archives.size <= plane.header.instrument {
-    @archives.push(Archive.new(u8(@archives.size)))
+  instrument = plane.header.instrument
+  if @archive(instrument) is none {
+    @positions[instrument] = u8(@archives.size)
+    @archives.push(Archive.new(instrument))
   }
 
-  @archives[plane.header.instrument].add(plane)
+  @archives[@positions[instrument]].add(plane)
 }
 
 // Returns a sample's range, or none if nothing has arrived about it.
 pub fn Receiver.range(self, instrument: InstrumentId, number: SampleNumber) -> Range? {
-  archive = try @archives.get(instrument)
+  archive = try @archive(instrument)
   partial = try archive.block_of(number)
   index = number - partial.header.first
   rebuild.range(partial.header, partial.missing, index, bit => archive.plane(partial, bit))
@@ -44,7 +53,7 @@ pub fn Receiver.each_range<E>(
   span: Span,
   visit: fn(SampleNumber, Range) fails E,
 ) fails E {
-  archive = @archives.get(instrument) else return
+  archive = @archive(instrument) else return
   var rebuilder = Rebuilder.new()
   archive.each_block(span, partial => {
     rebuilder.each_range(
@@ -69,7 +78,7 @@ pub fn Receiver.receipts(
   // Neighbors that lack the same planes share a run, so any number of whole blocks takes a few
   // bytes.
   var runs = List<Run>(), start = span.start, missing = every_plane
-  if @archives.get(instrument) is some(archive) {
+  if @archive(instrument) is some(archive) {
     archive.each_change(span, (number, now_missing) => {
       if now_missing == missing or number >= span.end { return }
       if number > start {
@@ -92,23 +101,23 @@ pub fn Receiver.receipts(
 // Drops an instrument's blocks that lie wholly inside `span`, once they've been used. Later
 // receipts report them as missing, so the satellite would send again any that it still holds.
 pub fn Receiver.discard(edit self, instrument: InstrumentId, span: Span) {
-  if edit @archives.get(instrument) is some(archive) { archive.discard(span) }
+  if edit @archive(instrument) is some(archive) { archive.discard(span) }
 }
 
 // Returns everything that the receiver holds, with a checksum. Store it before you send receipts,
 // since they let the satellite erase its copy.
 pub fn Receiver.save(self) -> List<u8> {
   var parts = List<(Size, Span)>(), sizes = List<Size>()
-  for instrument, archive in @archives {
+  for position, archive in @archives {
     archive.each_part(saved_size, (span, size) => {
-      parts.push((instrument, span))
+      parts.push((position, span))
       sizes.push(size)
     })
   }
 
   saving.write([saving.ground_tag], sizes, (number, edit out) => {
-    (instrument, span) = parts[number]
-    write_blocks(@archives[instrument], span, edit out)
+    (position, span) = parts[number]
+    write_blocks(@archives[position], span, edit out)
   })
 }
 

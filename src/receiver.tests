@@ -119,3 +119,16 @@ test "discarding spares other instruments, and blocks that are partly outside th
   expect ground.listed(1, Span {}).map(((number, _)) => number) == [0, 1, 4, 5, 6, 7]
   expect ground.listed(2, Span {}).size == 8
 }
+
+test "all 256 instruments are kept apart" {
+  var ground = Receiver.new()
+  for id in reverse 0..256 {
+    expect ground.range(u8(id), 0) is none
+    ground.receive(packet_for(block_of(u8(id), 0, [u8(id)]), 0))
+  }
+
+  restored = Receiver.restore(ground.save())
+  for id in 0..256 {
+    expect restored.range(u8(id), 0) == Range { low: id, high: id }
+  }
+}
