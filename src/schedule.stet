@@ -23,7 +23,7 @@ data Offer { value: Int, serial: Size, lane: Size }
 // block's highest unsent one. A packet costs its size plus `overhead`.
 pub fn choose(backlogs: [Backlog], boosts: [Boost], budget: Size, overhead: u32) -> List<Pick> {
   tested claim every pick in result { is_waiting(backlogs, pick) }
-  tested claim total_cost(backlogs, result, overhead) <= budget
+  claim total_cost(backlogs, result, overhead) <= budget
   tested claim is_top_down(backlogs, result)
 
   var lanes = lanes_of(backlogs, boosts), offers = Heap<Offer>()
@@ -36,11 +36,15 @@ pub fn choose(backlogs: [Backlog], boosts: [Boost], budget: Size, overhead: u32)
 
   var picks = List<Pick>(), room = budget
   while offers.pop(goes_before) is some(best) {
+    invariant total_cost(backlogs, picks, overhead) + room == budget
+
     // Stay with this lane until another has a better offer.
     rival = offers.peek() else Offer { value: 0, serial: 0, lane: 0 }
     var lane = lanes[best.lane]
     backlog = backlogs[lane.backlog]
     loop {
+      invariant total_cost(backlogs, picks, overhead) + room == budget
+
       stored = backlog.blocks[lane.at]
       cost = Int(stored.packet_size) + overhead
       if cost <= room {
