@@ -212,3 +212,62 @@ test "saved state that's damaged, or is the other end's, is refused" {
   expect Sender.restore(receiver_state) fails :unreadable
   expect Receiver.restore(sender_state) fails :unreadable
 }
+
+// Changes some of the bytes, and mends the checksum.
+fn altered(saved: [u8], changes: [(u16, u8)]) -> List<u8> {
+  var body = copy saved[..saved.size - 4]
+  for (at, byte) in changes.first_items(3) { body[at % body.size] = byte }
+  wire.add_checksum(edit body)
+  body
+}
+
+fn busy_mission() -> Mission {
+  var mission = Mission { satellite: Sender.new(instruments), rng: random.new(3) }
+  for channel in 0..2 { mission.record(channel, false, 12) }
+  mission.lossy_pass(150, 0)
+  mission.exchange_receipts()
+  mission
+}
+
+test "a sender's altered state is refused, or still works" (changes: List<(u16, u8)>) {
+  saved = altered(busy_mission().satellite.save(), changes)
+  var satellite = Sender.restore(saved) catch e {
+    expect e == :unreadable
+    return
+  }
+
+  var ground = Receiver.new()
+  for _ in 0..2 {
+    for packet in satellite.plan_pass(1 << 30) { ground.receive(packet) }
+    for id in 0..256 {
+      for receipt in ground.receipts(u8(id)) {
+        satellite.receive(receipt) catch :invalid {}
+      }
+    }
+  }
+
+  expect satellite.plan_pass(1 << 30).is_empty()
+}
+
+test "a receiver's altered state is refused, or still works" (changes: List<(u16, u8)>) {
+  saved = altered(busy_mission().ground.save(), changes)
+  ground = Receiver.restore(saved) catch e {
+    expect e == :unreadable
+    return
+  }
+
+  expect Receiver.restore(ground.save()).save() == ground.save()
+  for instrument in instruments {
+    ground.each_range(instrument.id, Span { end: 99 }, (number, range) => {
+      expect ground.range(instrument.id, number) == range
+    })
+  }
+}
+
+test "saved state that's cut inside a block is refused" {
+  mission = busy_mission()
+  sender_state = mission.satellite.save()
+  receiver_state = mission.ground.save()
+  expect Sender.restore(altered(sender_state[..sender_state.size - 1], [])) fails :unreadable
+  expect Receiver.restore(altered(receiver_state[..receiver_state.size - 1], [])) fails :unreadable
+}

@@ -45,6 +45,29 @@ pub type Backlog {
   unfinished: Size = 0,
   pub readonly stored_bytes: Size = 0,  // It counts all of the planes of each unfinished block.
 }
+  tested claim @groups.size == @blocks.size.ceil_div(64) and @waiting.size == @sample_bits
+  tested claim every words in @waiting { words.size == @groups.size }
+  tested claim every index, stored in @blocks {
+    is_indexed(stored, index, @groups, @waiting)
+      and stored.packet_size == wire.plane_packet_size(stored.header)
+      and stored.packet_size >= @smallest_packet
+  }
+
+// Says whether a block's group and its bits in `waiting` are true to it.
+spec fn is_indexed(stored: Stored, index: Size, groups: [Group], waiting: [List<u64>]) -> Bool {
+  index / 64 < groups.size
+    and groups[index / 64].smallest_packet <= stored.packet_size
+    and (groups[index / 64].in_doubt & flag_of(index) != 0) == stored.delivery.is_in_doubt()
+    and stored.header.top_bit() < waiting.size
+    and stored.delivery.unacknowledged <= stored.header.all_planes()
+    and every rank, words in waiting {
+      has_rank = rank < stored.header.top_bit() or rank == waiting.size - 1
+      bit = min(rank, stored.header.top_bit())
+      index / 64 < words.size
+        and (words[index / 64] & flag_of(index) != 0)
+          == (has_rank and block.has_plane(stored.delivery.unsent, bit))
+    }
+}
 
 pub fn Backlog.new(sample_bits: SampleBits, priority: Weight) -> Backlog {
   Backlog { sample_bits, priority, waiting: List.filled(sample_bits, []) }
