@@ -1,6 +1,5 @@
 // Works out samples' ranges from the planes that have arrived.
 
-import arrays
 import cpu/simd512
 import ./block { Header, PlaneSet, Range, SampleNumber, Span, has_plane }
 import ./transpose { Bit }
@@ -44,7 +43,7 @@ pub fn Rebuilder.each_range<E>(
   visit: fn(SampleNumber, Range) fails E,
 ) fails E {
   first = max(span.start, header.first)
-  count = min(span.end, header.span().end) - first
+  count = min(span.end, header.end()) - first
   if count <= 0 { return }
 
   // Low planes that haven't arrived needn't be transposed.
@@ -54,17 +53,18 @@ pub fn Rebuilder.each_range<E>(
   @zeros.grow_to(size, 0)
   @bytes.grow_to(width * 8 * size, 0)
   for k in 0..width {
-    rows = arrays.filled_by<8, [u8]>(r => {
+    var rows = [@zeros[..size]; 8]
+    for r in 0..8 {
       bit = shift + 8 * k + r
-      if bit < header.depth() and not has_plane(missing, bit) { plane(bit) } else { @zeros[..size] }
-    })
+      if bit < header.depth() and not has_plane(missing, bit) { rows[r] = plane(bit) }
+    }
 
     transpose.transpose_rows(rows, edit @bytes[k * 8 * size..][..8 * size])
   }
 
-  bytes = arrays.filled_by<4, [u8]>(k => {
-    @bytes[min(k, width - 1) * 8 * size + first - header.first..][..count]
-  })
+  start = first - header.first
+  var bytes = [@bytes[start..][..count]; 4]
+  for k in 1..width { bytes[k] = @bytes[k * 8 * size + start..][..count] }
 
   known = Known { bytes, width, shift }
   if not has_narrow_ranges(header) {

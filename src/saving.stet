@@ -3,8 +3,8 @@
 
 import cursor { Cursor }
 import parallel
-import ./checksum
 import ./block { BlockSize, Header, PlaneSet, SampleNumber, Value }
+import ./checksum
 import ./store { Slot, Store }
 import ./transpose { Bit }
 import ./wire { RestoreError }

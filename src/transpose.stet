@@ -5,7 +5,6 @@
 // work is shifts and masks on whole vectors, with no shuffles and no instruction that only some
 // processors have.
 
-import arrays
 import cpu/simd512
 
 // The integer types that samples may have.
@@ -100,10 +99,17 @@ pub fn to_planes<T: Sample>(samples: [T], lowest: u32, depth: Depth, edit planes
   for bit in 0..depth by 8 {
     take_bytes(samples, lowest, bit, edit planes[end..][..samples.size])
     planes.edit_split(end, (edit done, edit bytes) => {
-      rows = arrays.filled_by<8, [u8]>(r => bytes[r * size..][..size])
-      transpose_rows(rows, edit done[bit * size..][..area])
+      transpose_rows(rows_of(bytes[..area]), edit done[bit * size..][..area])
     })
   }
+}
+
+// Cuts bytes into eight rows of equal size.
+fn rows_of(bytes: [u8]) -> [[u8]; 8] {
+  size = bytes.size / 8
+  var rows = [bytes; 8]
+  for r in 0..8 { rows[r] = bytes[r * size..][..size] }
+  rows
 }
 
 // Makes the eight planes from `bit` up, straight from the samples.

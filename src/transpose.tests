@@ -25,7 +25,7 @@ fn offsets_of(planes: [u8], count: Size) -> List<Int> {
   var offsets = List.filled(count, 0), bytes = List.filled(8 * size, u8(0))
   for at in 0..planes.size by 8 * size {
     padded = concat([planes[at..], List.filled(8 * size, u8(0))])
-    transpose_rows(arrays.filled_by<8, [u8]>(r => padded[r * size..][..size]), edit bytes)
+    transpose_rows(rows_of(padded[..8 * size]), edit bytes)
     for i, edit offset in offsets { offset += Int(bytes[i]) << (at / size) }
   }
 
