@@ -23,3 +23,4 @@ SPEC.md is a brief, so these were decided here. The owner may want them otherwis
 - A packet that's refused changes nothing. That includes one from the ground that names an unknown instrument.
 - Neither end drops data by itself to make room. `discard` spares a block that's partly outside its span.
 - A restored sender keeps the instruments that it was saved with.
+- Saved state whose checksum is right, but whose blocks contradict one another or their instrument, is refused as `unreadable`.

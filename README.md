@@ -47,7 +47,7 @@ For a mission with three instruments, lost packets and a request, which draws a 
 | `downlink.request_packet(revision, requests)` | Returns a packet that boosts spans of samples. It replaces the last list, so its revision has to be higher. |
 | `discard(id, span)` | Drops samples that you've finished with. |
 
-Both ends have `save()`, which returns bytes, and `restore(saved)`.
+Both ends have `save()`, which returns bytes, and `restore(saved)`. State that the first release saved still opens, but that release can't open what's saved now.
 
 - **Never use a sample number twice,** even after a restart that loses state. Numbers taken from the clock suit this. The ground refuses a second block for the same numbers with `conflict`, but its receipts can't tell the two apart.
 - **Store the ground's state before you send receipts,** since they let the satellite erase its copy.
@@ -69,27 +69,34 @@ Numbers are LEB128 varints, apart from the first byte and an instrument, which i
 
 ## What's proved, and what's tested
 Proved, for every input:
-- The packets of a pass, with their overhead, never exceed its budget.
-- The scheduler only picks unsent planes, and never picks one ahead of an unsent higher plane from the same block. The sender's job of telling it what's unsent, and turning its picks into packets, is only tested.
-- Given a sample's true bits from any set of planes, the range worked out from them holds the sample, never widens with more planes, and is exact with all of them. Getting those bits from the samples to the ground is only tested.
+- The planes that the scheduler picks never exceed the budget, counting their overhead and the packet size that was noted for each block. That the pass's real packets have those sizes is only tested.
+- Given a sample's true bits from any set of planes, the range worked out from them holds the sample, never widens with more planes, and is exact with all of them. The 32-bit arithmetic that `each_range` uses where it fits gives the same range. Getting those bits from the samples to the ground is only tested.
 - In a block's record of deliveries, a receipt acknowledges exactly the planes that it doesn't list as missing and that have been sent, and an acknowledged plane never waits for a pass again. Writing receipts and matching them to blocks are only tested.
 - No bytes can make the parsing of a packet panic or hang.
 
 Only tested:
+- That the scheduler only picks unsent planes, and never picks one ahead of an unsent higher plane from the same block.
+- That every packet, receipt and range is the same as from a plain version of both ends (src/plain.tests), through generated missions. That covers whether a pass is filled, and with the most valuable planes.
 - The vector transposition, against a version that moves one bit at a time.
-- That a pass is filled, and with the most valuable planes, against a plain scheduler.
 - Both ends together, through generated missions that lose, damage, reorder and repeat packets, and save and restore. These check the ranges, the budget and the order at every step, and that every sample ends up exact.
+- That the first release's saved state still opens, and that altered state is refused or still works.
 
 The remaining indexes and sums are checked at run time.
 
 ## Speed
-These times are for 500 million 12-bit samples (1 GB), on one core of a Xeon with AVX2. To repeat them, run `stet build bench/main.stet -o tmp/bench && tmp/bench 500`.
+These times are for a mission of 300 short passes and some long ones, which brings down 518 million samples from six instruments. They're from four cores of an EPYC with AVX-512. To repeat them, run `stet build bench/mission.stet -o tmp/mission && tmp/mission 300`. bench/main.stet times one large backlog.
 
 | Job | Time |
 |-|-|
-| Recording them | 1 s |
-| Planning a pass of 375 MB, in 1.6 million packets | 0.6 to 1.1 s |
-| Receiving that pass | 0.3 s |
-| Rebuilding every range | 0.6 s |
+| Recording | 0.14 s |
+| Planning 3.2 million packets | 0.20 s |
+| Receiving them | 0.23 s |
+| Writing and applying receipts and requests | 0.18 s |
+| Reading every range twice | 0.16 s |
+| Saving both ends six times, 2.4 GB in all | 0.12 s |
+| The whole mission | 1.0 s |
 
-Each call of `plan_pass` looks at every stored block once for each request.
+It takes 1.2 s with only AVX2, and 1.3 s on one core. It peaks at 1.2 GB, holding both ends and a saved copy of one.
+
+- **`save` and passes of 16,384 packets or more use all cores.** Set `STET_CORES=1` to stop that. Linking the threads adds about 1 MB to a program that had none.
+- **Each end only holds the planes that it needs.** The satellite frees acknowledged planes a few dozen at a time, and doesn't save them. `stored_bytes` still counts all of a block's planes until the last is acknowledged.
