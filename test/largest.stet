@@ -3,6 +3,7 @@
 
 import downlink { Instrument, Range, Receiver, Sender, Span }
 import random
+import ./support/monitor { Monitor }
 
 const block_size = 1 << 20
 const count = 2 * block_size - 13
@@ -11,13 +12,13 @@ const first = (1 << 62) - count
 fn main() {
   var rng = random.new(1)
   samples = List.filled_by(count, _ => i32.wrap(rng.next()))
-  var satellite = Sender.new([Instrument { id: 255, bits: 32, is_signed: true, block_size }])
-  var ground = Receiver.new()
+  instruments = [Instrument { id: 255, bits: 32, is_signed: true, block_size }]
+  var satellite = Sender.new(instruments), ground = Receiver.new()
   satellite.record(255, first, samples)
 
-  var exact = 0
+  var monitor = Monitor.new(instruments), exact = 0
   for _ in 0..8 {
-    packets = satellite.plan_pass(1_100_000)
+    packets = monitor.plan_pass(edit satellite, 1_100_000, overhead: 0)
     if packets.size != 8 { panic("a pass should hold 8 planes, and not {packets.size}") }
     for packet in packets { ground.receive(packet) }
     for receipt in ground.receipts(255) { satellite.receive(receipt) }

@@ -3,6 +3,7 @@
 
 import downlink { Instrument, Receiver, Sender, Span }
 import random
+import ./support/monitor { Monitor }
 
 const count = 1_000_003
 
@@ -42,12 +43,14 @@ fn main() {
   satellite.record(4, 0, truth[4].map(n => u32(n)))
   satellite.record(5, 0, truth[5].map(n => i32(n)))
 
-  var exact = 0, longest = 0
+  var monitor = Monitor.new(instruments), exact = 0, longest = 0
   for _ in 0..30 {
-    packets = satellite.plan_pass(3_000_000)
+    packets = monitor.plan_pass(edit satellite, 3_200_000, overhead: 7)
     longest = max(longest, packets.size)
     for packet in packets {
-      if rng.below(20) != 0 { ground.receive(packet) }
+      if rng.below(20) == 0 { continue }
+      ground.receive(packet)
+      monitor.note_arrival(packet)
     }
 
     satellite = Sender.restore(satellite.save())
@@ -58,6 +61,7 @@ fn main() {
       exact += check_ranges(ground, instrument.id, truth[instrument.id])
     }
 
+    monitor.note_receipts()
     if satellite.is_empty() { break }
   }
 
