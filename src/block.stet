@@ -112,11 +112,28 @@ pub fn only_plane(bit: Bit) -> PlaneSet { u32(1) << bit }
 
 pub fn has_plane(planes: PlaneSet, bit: Bit) -> Bool { (planes >> bit) & 1 == 1 }
 
-// Visits the bit of each plane in a set, lowest first.
-pub inline fn each_plane<E>(planes: PlaneSet, visit: fn(Bit) fails E) fails E {
+// Visits the bit of each plane in a set, lowest first. It's passed as an Int, so that an invariant
+// in `visit` can name it.
+pub inline fn each_plane<E>(planes: PlaneSet, visit: fn(Int) fails E) fails E {
   var left = planes
   while left != 0 {
+    invariant every bit in 0..32 {
+      has_plane(left, bit) == (has_plane(planes, bit) and bit >= left.trailing_zeros())
+    }
+
+    proof takes_lowest_plane(left)
     visit(left.trailing_zeros())
     left &= left - 1
+  }
+}
+
+// Each step of such a loop takes one plane of the set, and leaves the others.
+proof fn takes_lowest_plane(left: PlaneSet) {
+  require left != 0
+
+  claim left.trailing_zeros() < 32 and has_plane(left, left.trailing_zeros())
+  claim (left & (left - 1)).trailing_zeros() > left.trailing_zeros()
+  claim every bit in 0..32 {
+    has_plane(left & (left - 1), bit) == (has_plane(left, bit) and bit != left.trailing_zeros())
   }
 }

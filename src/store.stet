@@ -1,7 +1,7 @@
 // Holds planes end to end in pages, so that one costs no allocation of its own, and a plane that
 // hasn't arrived, or is no longer needed, takes no room.
 
-import ./block { PlaneSet }
+import ./block { PlaneSet, has_plane }
 import ./transpose { Bit }
 
 // A place for one plane. A block has one for each of its bits, in a row.
@@ -26,6 +26,9 @@ data Page { bytes: List<u8> = [], held: u32 = 0, room: u16 = 0, shelf: u8 = 0 }
 
 data Place { page: u32 = 0, offset: u16 = 0 }
 
+// What was put in a slot, and the page that it went to.
+spec data Entry { page: Int = 0, bytes: List<u8> = [] }
+
 pub type Store {
   pages: List<Page> = [Page {}],  // The first is always empty. It has the planes that are too.
   freed_pages: List<u32> = [],
@@ -34,19 +37,54 @@ pub type Store {
   held: Size = 0,
   stranded: Size = 0,  // These bytes were released, but share a page with some that weren't.
   retired_slots: Size = 0,
+  entries: ProofOnly<List<Entry>> = proof_only([]),
+}
+  // Each plane is where its place says, and counts toward what its page holds.
+  claim @entries.size == @places.size
+  claim every slot, entry in @entries { is_at(entry, @places[slot], @pages) }
+  claim every number, page in @pages { page.held >= bytes_on(@entries, number) }
+
+spec fn is_at(entry: Entry, place: Place, pages: [Page]) -> Bool {
+  end = place.offset + entry.bytes.size
+  entry.bytes.size == 0
+    or (entry.page == place.page
+      and place.page < pages.size
+      and end <= pages[place.page].bytes.size
+      and pages[place.page].bytes[place.offset..end] == entry.bytes)
+}
+
+spec fn bytes_on(entries: [Entry], page: Int) -> Int {
+  entries.sum(entry => if entry.page == page { entry.bytes.size } else { 0 })
+}
+
+pub spec fn Store.slot_count(self) -> Int { @entries.size }
+
+// The plane that was put in a slot, or no bytes if the slot is empty.
+pub spec fn Store.contents(self, slot: Int) -> [u8] {
+  if 0 <= slot < @entries.size { @entries[slot].bytes } else { [] }
 }
 
 pub fn Store.new() -> Store { Store {} }
 
 // Adds empty slots, and returns the first.
 pub fn Store.add_slots(edit self, count: Size) -> Slot {
+  claim result == (old self).slot_count() and @slot_count() == result + count
+  claim every slot: Int { @contents(slot) == (old self).contents(slot) }
+
   first = @places.size
   @places.grow_by(count, Place {})
+  @entries = proof_only(@entries + range_list(0, count).map(_ => Entry {}))
   first
 }
 
 // Fills a slot that's empty.
 pub inline fn Store.put(edit self, slot: Slot, shelf: Shelf, plane: [u8]) {
+  claim @slot_count() == (old self).slot_count()
+  claim if (old self).contents(slot).size == 0 { @contents(slot) == plane }
+  claim every other: Int {
+    other == slot or @contents(other) == (old self).contents(other)
+  }
+
   if plane.is_empty() { return }
   var number = @open_pages[shelf]
   if plane.size > @pages[number].room { number = @add_page(shelf, plane.size) }
@@ -58,10 +96,13 @@ pub inline fn Store.put(edit self, slot: Slot, shelf: Shelf, plane: [u8]) {
   page.room = u16(max(page.room - plane.size, 0))
   @held += plane.size
   for line in 1..=4 { page.bytes.prefetch(page.bytes.size + 64 * line) }  // The next goes there.
+  @entries = proof_only(@entries.with_item_at(slot, Entry { page: number, bytes: plane }))
 }
 
 // Returns the number of a new page for a plane of `size` bytes.
 fn Store.add_page(edit self, shelf: Shelf, size: Size) -> u32 {
+  claim @entries == old @entries
+
   if @freed_pages.is_empty() {
     @freed_pages.push(u32(@pages.size))
     @pages.push(Page {})
@@ -84,6 +125,8 @@ fn Store.add_page(edit self, shelf: Shelf, size: Size) -> u32 {
 
 // Returns the plane in a slot. The caller has to know its size.
 pub inline fn Store.get(self, slot: Slot, size: Size) -> [u8] {
+  claim if size == @contents(slot).size { result == @contents(slot) }
+
   place = @places[slot]
   @pages[place.page].bytes[place.offset..][..size]
 }
@@ -106,8 +149,25 @@ pub inline fn Store.prefetch_later_slots(self, slot: Slot) { @places.prefetch(sl
 
 // Empties a slot, whose plane has `size` bytes.
 fn Store.release(edit self, slot: Slot, size: Size) {
+  claim @slot_count() == (old self).slot_count()
+  claim if (old self).contents(slot).size == size {
+    every other: Int {
+      other == slot or @contents(other) == (old self).contents(other)
+    }
+  }
+
   if size == 0 { return }
   number = @places[slot].page
+
+  // With the wrong size, a page could be freed too soon, so no plane could be relied on.
+  @entries = proof_only(
+    if @entries[slot].bytes.size == size {
+      @entries.with_item_at(slot, Entry {})
+    } else {
+      @entries.map(_ => Entry {})
+    }
+  )
+
   edit page = @pages[number]
   page.held -= u32(size)
   @held -= size
@@ -122,11 +182,41 @@ fn Store.release(edit self, slot: Slot, size: Size) {
 
 // Empties the slots of some of a block's planes, given the block's first slot.
 pub fn Store.release_planes(edit self, first: Slot, planes: PlaneSet, size: Size) {
-  block.each_plane(planes, bit => @release(first + bit, size))
+  spec is_right_size = every bit in 0..32 {
+    if has_plane(planes, bit) { (old self).contents(first + bit).size == size }
+  }
+
+  claim @slot_count() == (old self).slot_count()
+  claim if is_right_size { @keeps_others(old self, first, planes) }
+
+  block.each_plane(planes, bit => {
+    invariant @slot_count() == (old self).slot_count()
+    invariant if is_right_size { @keeps_others(old self, first, planes) }
+    invariant if is_right_size {
+      every later in bit..32 {
+        @contents(first + later) == (old self).contents(first + later)
+      }
+    }
+
+    @release(first + bit, size)
+  })
+}
+
+// Every slot is as it was, apart from those of some of one block's planes.
+pub spec fn Store.keeps_others(self, before: Store, first: Int, planes: PlaneSet) -> Bool {
+  every slot: Int {
+    (first <= slot < first + 32 and has_plane(planes, slot - first))
+      or @contents(slot) == before.contents(slot)
+  }
 }
 
 // Notes that some empty slots won't be used again.
-pub fn Store.retire_slots(edit self, count: Size) { @retired_slots += count }
+pub fn Store.retire_slots(edit self, count: Size) {
+  claim @slot_count() == (old self).slot_count()
+  claim every slot: Int { @contents(slot) == (old self).contents(slot) }
+
+  @retired_slots += count
+}
 
 // Says whether most of the memory would be freed by moving the planes to a new store. Moving them
 // only then takes constant time for each byte that was released.
