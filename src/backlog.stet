@@ -1,7 +1,7 @@
 // The blocks of one instrument that the satellite holds, indexed so that neither a pass nor a
 // receipt has to look at the ones that it doesn't change.
 
-import ./block { Header, PlaneSet, SampleNumber, Span, Weight }
+import ./block { Header, PlaneSet, SampleNumber, Span, Weight, has_plane }
 import ./delivery { Delivery }
 import ./search
 import ./store { Slot, Store }
@@ -45,28 +45,81 @@ pub type Backlog {
   unfinished: Size = 0,
   pub readonly stored_bytes: Size = 0,  // It counts all of the planes of each unfinished block.
 }
-  tested claim @groups.size == @blocks.size.ceil_div(64) and @waiting.size == @sample_bits
-  tested claim every words in @waiting { words.size == @groups.size }
-  tested claim every index, stored in @blocks {
-    is_indexed(stored, index, @groups, @waiting)
+  claim @groups.size == @blocks.size.ceil_div(64) and @waiting.size == @sample_bits
+  claim every words in @waiting { words.size == @groups.size }
+  claim every stored in @blocks {
+    stored.fits(@sample_bits)
       and stored.packet_size == wire.plane_packet_size(stored.header)
       and stored.packet_size >= @smallest_packet
   }
-
-// Says whether a block's group and its bits in `waiting` are true to it.
-spec fn is_indexed(stored: Stored, index: Size, groups: [Group], waiting: [List<u64>]) -> Bool {
-  index / 64 < groups.size
-    and groups[index / 64].smallest_packet <= stored.packet_size
-    and (groups[index / 64].in_doubt & flag_of(index) != 0) == stored.delivery.is_in_doubt()
-    and stored.header.top_bit() < waiting.size
-    and stored.delivery.unacknowledged <= stored.header.all_planes()
-    and every rank, words in waiting {
-      has_rank = rank < stored.header.top_bit() or rank == waiting.size - 1
-      bit = min(rank, stored.header.top_bit())
-      index / 64 < words.size
-        and (words[index / 64] & flag_of(index) != 0)
-          == (has_rank and block.has_plane(stored.delivery.unsent, bit))
+  claim are_in_order(@blocks)
+  claim are_grouped(@blocks, @groups)
+  claim every number, group in @groups {
+    every k in 0..64 {
+      if has_bit(group.in_doubt, k) { 64 * number + k < @blocks.size }
     }
+  }
+  claim are_flagged(@blocks, @waiting)
+  claim are_stored(@blocks, @store)
+
+pub spec fn Stored.fits(self, sample_bits: Int) -> Bool {
+  @header.top_bit() < sample_bits and @delivery.unacknowledged <= @header.all_planes()
+}
+
+// Says whether one of these planes of a block has this rank.
+pub spec fn has_rank(header: Header, planes: PlaneSet, rank: Int, sample_bits: Int) -> Bool {
+  0 <= rank
+    and (rank < header.top_bit() or rank == sample_bits - 1)
+    and has_plane(planes, min(rank, header.top_bit()))
+}
+
+pub spec fn Stored.waits_at(self, rank: Int, sample_bits: Int) -> Bool {
+  has_rank(@header, @delivery.unsent, rank, sample_bits)
+}
+
+pub spec fn are_in_order(blocks: [Stored]) -> Bool {
+  every j in 0..blocks.size {
+    every i in 0..j {
+      blocks[i].header.end() <= blocks[j].header.first
+        and blocks[i].serial < blocks[j].serial
+        and blocks[i].slot + blocks[i].header.top_bit() < blocks[j].slot
+    }
+  }
+}
+
+// Each block's group is true to it.
+spec fn are_grouped(blocks: [Stored], groups: [Group]) -> Bool {
+  every index, stored in blocks {
+    index / 64 < groups.size
+      and (index % 64 != 0 or groups[index / 64].first == stored.header.first)
+      and groups[index / 64].smallest_packet <= stored.packet_size
+      and has_bit(groups[index / 64].in_doubt, index % 64) == stored.delivery.is_in_doubt()
+  }
+}
+
+// `waiting` has a bit for each unsent plane, and no others.
+spec fn are_flagged(blocks: [Stored], waiting: [List<u64>]) -> Bool {
+  every rank, words in waiting {
+    every index: Size {
+      has_flag(words, index) == (index < blocks.size and blocks[index].waits_at(rank, waiting.size))
+    }
+  }
+}
+
+spec fn has_flag(words: [u64], index: Int) -> Bool {
+  0 <= index and index / 64 < words.size and has_bit(words[index / 64], index % 64)
+}
+
+// The store has each unacknowledged plane.
+spec fn are_stored(blocks: [Stored], store: Store) -> Bool {
+  every stored in blocks {
+    stored.slot + stored.header.top_bit() < store.slot_count() and every bit in 0..32 {
+      if has_plane(stored.delivery.unacknowledged, bit) {
+        bit <= stored.header.top_bit()
+          and store.contents(stored.slot + bit).size == stored.header.plane_size()
+      }
+    }
+  }
 }
 
 pub fn Backlog.new(sample_bits: SampleBits, priority: Weight) -> Backlog {
@@ -75,7 +128,7 @@ pub fn Backlog.new(sample_bits: SampleBits, priority: Weight) -> Backlog {
 
 pub fn Backlog.is_empty(self) -> Bool { @unfinished == 0 }
 
-inline fn rank_of(header: Header, bit: Bit, sample_bits: SampleBits) -> Rank {
+pub inline fn rank_of(header: Header, bit: Bit, sample_bits: SampleBits) -> Rank {
   if bit == header.top_bit() { sample_bits - 1 } else { bit }
 }
 
@@ -83,6 +136,26 @@ inline fn rank_of(header: Header, bit: Bit, sample_bits: SampleBits) -> Rank {
 pub fn Stored.bit_of(self, rank: Rank) -> Bit { min(rank, @header.top_bit()) }
 
 fn flag_of(index: Size) -> u64 { u64(1) << (index % 64) }
+
+inline fn set_flag(edit words: [u64], index: Size, is_set: Bool) {
+  claim every other: Size {
+    has_flag(words, other) == if other == index { is_set } else { has_flag(old words, other) }
+  }
+
+  edit word = words[index / 64]
+  proof flag_is_alone(word, index)
+  word = if is_set { word | flag_of(index) } else { word & ~flag_of(index) }
+}
+
+proof fn flag_is_alone(word: u64, index: Size) {
+  claim every k in 0..64 {
+    has_bit(word | flag_of(index), k) == (has_bit(word, k) or k == index % 64)
+  }
+
+  claim every k in 0..64 {
+    has_bit(word & ~flag_of(index), k) == (has_bit(word, k) and k != index % 64)
+  }
+}
 
 // Adds a block after the others. `plane` gives each of its unacknowledged planes.
 pub fn Backlog.push(
@@ -93,6 +166,24 @@ pub fn Backlog.push(
   plane: fn(Bit) -> [u8],
 ) {
   require header.top_bit() < @sample_bits, not delivery.is_complete()
+  require delivery.unacknowledged <= header.all_planes()
+  require if @blocks.last() is some(last) {
+    last.header.end() <= header.first and last.serial < serial
+  }
+
+  claim @sample_bits == old @sample_bits and @priority == old @priority
+  claim @blocks.size == old @blocks.size + 1 and @blocks[..old @blocks.size] == old @blocks
+  claim @blocks.last() is some(added)
+    and added.header == header
+    and added.serial == serial
+    and added.delivery == delivery
+    and every bit in 0..32 {
+      if has_plane(delivery.unacknowledged, bit) { @store.contents(added.slot + bit) == plane(bit) }
+    }
+
+  claim every slot in 0..(old @store).slot_count() {
+    @store.contents(slot) == (old @store).contents(slot)
+  }
 
   index = @blocks.size
   packet_size = u32(wire.plane_packet_size(header))
@@ -103,24 +194,88 @@ pub fn Backlog.push(
 
   edit group = @groups[index / 64]
   group.smallest_packet = min(group.smallest_packet, packet_size)
+  proof flag_is_alone(group.in_doubt, index)
   if delivery.is_in_doubt() { group.in_doubt |= flag_of(index) }
 
+  proof block.planes_end_at_top(header, delivery.unacknowledged)
   slot = @store.add_slots(header.top_bit() + 1)
   block.each_plane(delivery.unacknowledged, bit => {
+    invariant @store.slot_count() == slot + header.top_bit() + 1
+    invariant every other in 0..slot { @store.contents(other) == (old @store).contents(other) }
+    invariant every other in 0..32 {
+      if other >= bit {
+        @store.contents(slot + other).size == 0
+      } else if has_plane(delivery.unacknowledged, other) {
+        @store.contents(slot + other) == plane(other)
+          and @store.contents(slot + other).size == header.plane_size()
+      }
+    }
+
     // Planes of one rank are sent together, and so are acknowledged together.
-    rank = rank_of(header, bit, @sample_bits)
-    @store.put(slot + bit, rank, plane(bit))
-    if block.has_plane(delivery.unsent, bit) { @waiting[rank][index / 64] |= flag_of(index) }
+    bytes = plane(bit)
+    if bytes.size != header.plane_size() { panic("a plane has its block's size") }
+    @store.put(slot + bit, rank_of(header, bit, @sample_bits), bytes)
   })
 
+  update_flags(edit @waiting, index, header, 0, delivery.unsent)
   @blocks.push(Stored { header, serial, delivery, packet_size, slot })
   @smallest_packet = min(@smallest_packet, packet_size)
   @unfinished += 1
   @stored_bytes += header.depth() * header.plane_size()
 }
 
+// Changes the planes of a block that are flagged as unsent.
+inline fn update_flags(
+  edit waiting: [List<u64>],
+  index: Size,
+  header: Header,
+  was: PlaneSet,
+  unsent: PlaneSet,
+) {
+  proved require header.top_bit() < waiting.size <= 32, was | unsent <= header.all_planes()
+  proved require every rank, words in waiting {
+    has_flag(words, index) == has_rank(header, was, rank, waiting.size)
+  }
+
+  claim every rank, words in waiting {
+    has_flag(words, index) == has_rank(header, unsent, rank, waiting.size)
+  }
+
+  claim differ_only_at(waiting, old waiting, index)
+
+  prove every bit in 0..32 {
+    has_plane(was ^ unsent, bit) == (has_plane(was, bit) != has_plane(unsent, bit))
+  }
+
+  proof block.planes_end_at_top(header, was ^ unsent)
+  block.each_plane(was ^ unsent, bit => {
+    invariant differ_only_at(waiting, old waiting, index)
+    invariant every rank, words in waiting {
+      has_flag(words, index)
+        == if min(rank, header.top_bit()) < bit {
+          has_rank(header, unsent, rank, waiting.size)
+        } else {
+          has_rank(header, was, rank, waiting.size)
+        }
+    }
+
+    set_flag(edit waiting[rank_of(header, bit, waiting.size)], index, has_plane(unsent, bit))
+  })
+}
+
+spec fn differ_only_at(waiting: [List<u64>], before: [List<u64>], index: Int) -> Bool {
+  waiting.size == before.size and every rank, words in waiting {
+    words.size == before[rank].size and every other: Size {
+      other == index or has_flag(words, other) == has_flag(before[rank], other)
+    }
+  }
+}
+
 pub inline fn Backlog.plane(self, stored: Stored, bit: Bit) -> [u8] {
   from self
+  claim if @store.contents(stored.slot + bit).size == stored.header.plane_size() {
+    result == @store.contents(stored.slot + bit)
+  }
 
   @store.get(stored.slot + bit, stored.header.plane_size())
 }
@@ -180,9 +335,12 @@ simd fn first_nonzero(words: [u64]) -> Size? {
 }
 
 pub inline fn Backlog.mark_sent(edit self, index: Size, bit: Bit) {
+  require index < @blocks.size, has_plane(@blocks[index].delivery.unsent, bit)
+
   edit stored = @blocks[index]
   stored.delivery.mark_sent(bit)
-  @waiting[rank_of(stored.header, bit, @sample_bits)][index / 64] &= ~flag_of(index)
+  set_flag(edit @waiting[rank_of(stored.header, bit, @sample_bits)], index, false)
+  proof flag_is_alone(@groups[index / 64].in_doubt, index)
   @groups[index / 64].in_doubt |= flag_of(index)
 }
 
@@ -246,20 +404,37 @@ pub fn Backlog.discard(edit self, span: Span) {
 
 // Changes an unfinished block's delivery, and frees the planes that it no longer needs.
 inline fn Backlog.set_delivery(edit self, index: Size, delivery: Delivery) {
+  proved require index < @blocks.size
+  proved require delivery.unacknowledged & ~@blocks[index].delivery.unacknowledged == 0
+  proved require @blocks[index].delivery.is_in_doubt() or not delivery.is_in_doubt()
+  claim @sample_bits == old @sample_bits and @priority == old @priority
+  claim @blocks == (old @blocks).with_item_at(index, Stored { ..(old @blocks)[index], delivery })
+  claim are_intact(@blocks, @store, old @store)
+
   edit stored = @blocks[index]
   header = stored.header
   freed: PlaneSet = stored.delivery.unacknowledged & ~delivery.unacknowledged
   @store.release_planes(stored.slot, freed, header.plane_size())
-  block.each_plane(stored.delivery.unsent ^ delivery.unsent, bit => {
-    @waiting[rank_of(header, bit, @sample_bits)][index / 64] ^= flag_of(index)
-  })
+  update_flags(edit @waiting, index, header, stored.delivery.unsent, delivery.unsent)
 
   stored.delivery = delivery
+  proof flag_is_alone(@groups[index / 64].in_doubt, index)
   if not delivery.is_in_doubt() { @groups[index / 64].in_doubt &= ~flag_of(index) }
   if delivery.is_complete() {
     @store.retire_slots(header.top_bit() + 1)
     @unfinished -= 1
     @stored_bytes -= header.depth() * header.plane_size()
+  }
+}
+
+// The blocks' unacknowledged planes are as they were.
+spec fn are_intact(blocks: [Stored], store: Store, before: Store) -> Bool {
+  every stored in blocks {
+    every bit in 0..32 {
+      if has_plane(stored.delivery.unacknowledged, bit) {
+        store.contents(stored.slot + bit) == before.contents(stored.slot + bit)
+      }
+    }
   }
 }
 

@@ -112,6 +112,15 @@ pub fn only_plane(bit: Bit) -> PlaneSet { u32(1) << bit }
 
 pub fn has_plane(planes: PlaneSet, bit: Bit) -> Bool { (planes >> bit) & 1 == 1 }
 
+// A block has no plane above its top bit.
+pub proof fn planes_end_at_top(header: Header, planes: PlaneSet) {
+  require planes <= header.all_planes()
+
+  claim every bit in 0..32 {
+    if has_plane(planes, bit) { bit <= header.top_bit() }
+  }
+}
+
 // Visits the bit of each plane in a set, lowest first. It's passed as an Int, so that an invariant
 // in `visit` can name it.
 pub inline fn each_plane<E>(planes: PlaneSet, visit: fn(Int) fails E) fails E {
