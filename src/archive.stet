@@ -17,6 +17,8 @@ const chunk_fill = 224
 
 // A block is kept in two halves. Searches and receipts only read this one, so it's small.
 data Extent { first: SampleNumber, count: u32, missing: PlaneSet }
+  where 1 <= count <= 1 << 20 and first + count <= block.sample_number_limit
+
 data Detail { lowest: Value, spread: u32, slot: Slot }
 
 // Blocks in order. `run_starts` has a bit for each one that doesn't just carry on from the one

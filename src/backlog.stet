@@ -282,17 +282,28 @@ pub inline fn Backlog.plane(self, stored: Stored, bit: Bit) -> [u8] {
 
 // Counts the blocks that start before a sample.
 fn Backlog.count_before(self, number: SampleNumber) -> Size {
+  claim result <= @blocks.size
+  claim every index, stored in @blocks { (stored.header.first < number) == (index < result) }
+
   groups = @groups.partition_point(group => group.first < number)
+  prove groups == @groups.size or @blocks[64 * groups].header.first >= number
   if groups == 0 { return 0 }
   start = 64 * (groups - 1)
+  prove @blocks[start].header.first < number
   blocks = @blocks[start..].first_items(64)
   end = @groups.get(groups)?.first else blocks[blocks.size - 1].header.end()
   near = search.guess(number, @groups[groups - 1].first, end, blocks.size)
+  prove blocks.is_partitioned(stored => stored.header.first < number)
   start + search.partition_point_near(blocks, near, stored => stored.header.first < number)
 }
 
 // Returns where the blocks that overlap `span` start and end.
 pub fn Backlog.overlapping(self, span: Span) -> (Size, Size) {
+  claim result.1 <= @blocks.size
+  claim every index, stored in @blocks {
+    stored.header.span().overlaps(span) == (result.0 <= index < result.1)
+  }
+
   if span.start == span.end { return (0, 0) }
   start = @count_before(span.start)
   is_cut = start > 0 and @blocks[start - 1].header.end() > span.start
@@ -308,12 +319,42 @@ pub inline fn Backlog.find_waiting(
   end: Size,
   max_size: Int,
 ) -> Size? {
+  claim if result is some(index) { start <= index < end and @can_send(index, rank, max_size) }
+  claim every index in start..(result else end) { not @can_send(index, rank, max_size) }
+
   words = @waiting[rank][..end.ceil_div(64)]
+  prove every index in 0..end {
+    has_bit(words[index / 64], index % 64)
+      == (index < @blocks.size and @blocks[index].waits_at(rank, @sample_bits))
+  } by {
+    prove has_flag(words, index) == has_flag(@waiting[rank], index)
+  }
+
   var number = start / 64
   var flags = (try words.get(number)) & (u64.max_value() <<% (start % 64))
+  proof drops_flags_below(words[number], start % 64)
   loop {
+    invariant number < words.size
+    invariant every k in 0..64 {
+      if has_bit(flags, k) { has_bit(words[number], k) and start <= 64 * number + k }
+    }
+
+    invariant start / 64 <= number
+    invariant every index in start..end {
+      if @can_send(index, rank, max_size) { is_to_come(index, number, flags) }
+    }
+
     if @groups[number].smallest_packet > max_size { flags = 0 }
     while flags != 0 {
+      invariant every k in 0..64 {
+        if has_bit(flags, k) { has_bit(words[number], k) and start <= 64 * number + k }
+      }
+
+      invariant every index in start..end {
+        if @can_send(index, rank, max_size) { is_to_come(index, number, flags) }
+      }
+
+      proof takes_lowest_flag(flags)
       index = 64 * number + flags.trailing_zeros()
       if index >= end { return none }
       @blocks.prefetch(index + 12)
@@ -321,12 +362,50 @@ pub inline fn Backlog.find_waiting(
       flags &= flags - 1
     }
 
+    proof zero_has_no_bits()
     number += 1 + try first_nonzero(words[number + 1..])
     flags = words[number]
   }
 }
 
+// Says whether a block has an unsent plane of this rank, whose packet has at most `max_size` bytes.
+pub spec fn Backlog.can_send(self, index: Int, rank: Int, max_size: Int) -> Bool {
+  0 <= index < @blocks.size
+    and @blocks[index].waits_at(rank, @sample_bits)
+    and @blocks[index].packet_size <= max_size
+}
+
+// Says whether a scan has yet to reach `index`, if it has just `flags` left of word `number`.
+spec fn is_to_come(index: Int, number: Int, flags: u64) -> Bool {
+  index / 64 > number or (index / 64 == number and has_bit(flags, index % 64))
+}
+
+proof fn drops_flags_below(word: u64, first: Int) {
+  require 0 <= first < 64
+
+  claim every k in 0..64 {
+    has_bit(word & (u64.max_value() <<% first), k) == (has_bit(word, k) and k >= first)
+  }
+}
+
+proof fn takes_lowest_flag(flags: u64) {
+  require flags != 0
+
+  spec lowest = flags.trailing_zeros()
+  claim lowest < 64 and has_bit(flags, lowest)
+  claim every k in 0..64 {
+    if has_bit(flags, k) { k >= lowest }
+  }
+
+  claim every k in 0..64 {
+    has_bit(flags & (flags - 1), k) == (has_bit(flags, k) and k != lowest)
+  }
+}
+
 simd fn first_nonzero(words: [u64]) -> Size? {
+  claim if result is some(i) { i < words.size }
+  claim every i in 0..(result else words.size) { words[i] == 0 }
+
   for i, word in words {
     if word != 0 { return i }
   }
@@ -336,6 +415,12 @@ simd fn first_nonzero(words: [u64]) -> Size? {
 
 pub inline fn Backlog.mark_sent(edit self, index: Size, bit: Bit) {
   require index < @blocks.size, has_plane(@blocks[index].delivery.unsent, bit)
+  claim @sample_bits == old @sample_bits and @priority == old @priority
+  claim identical(@store, old @store)
+  claim @blocks == (old @blocks).with_item_at(index, Stored {
+    ..(old @blocks)[index],
+    delivery: (old @blocks)[index].delivery.after_sending(bit),
+  })
 
   edit stored = @blocks[index]
   stored.delivery.mark_sent(bit)

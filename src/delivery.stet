@@ -37,6 +37,12 @@ pub fn Delivery.mark_sent(edit self, bit: Bit) {
   @never_sent &= ~only_plane(bit)
 }
 
+pub spec fn Delivery.after_sending(self, bit: Bit) -> Delivery {
+  var delivery = self
+  delivery.mark_sent(bit)
+  delivery
+}
+
 // Takes the ground's word that it lacks just these planes, and queues them again. An old receipt
 // can't undo what a newer one acknowledged. Nor can a receipt acknowledge a plane that was never
 // sent, as one would if it was about other data with the same numbers.

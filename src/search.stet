@@ -13,11 +13,23 @@ pub fn guess(number: SampleNumber, start: SampleNumber, end: SampleNumber, count
 // Does what `partition_point` does, and is quickest if the answer is within 2 of `near`.
 pub inline fn partition_point_near<T>(items: [T], near: Size, is_before: fn(T) -> Bool) -> Size {
   require near < items.size
+  claim result <= items.size
+  claim if items.is_partitioned(is_before) {
+    every i, item in items { is_before(item) == (i < result) }
+  }
 
   low = max(near - 2, 0)
   high = min(near + 3, items.size)
   var before = 0
-  for item in items[low..high] { before += Int(is_before(item)) }
+  for at, item in items[low..high] {
+    invariant 0 <= before <= at
+    invariant if items.is_partitioned(is_before) {
+      every i in low..low + at { is_before(items[i]) == (i < low + before) }
+    }
+
+    before += Int(is_before(item))
+  }
+
   if before == 0 { return items[..low].partition_point(is_before) }
   if before == high - low { return high + items[high..].partition_point(is_before) }
   low + before
