@@ -4,8 +4,11 @@
 // blocks are split into a few lanes that each have one weight. A lane offers its planes a rank at a
 // time, oldest first, and the pass merges the lanes.
 
+part proofs/schedule
+
 import ./backlog { Backlog, Rank }
 import ./block { Span, Weight, has_plane }
+import ./pass { boost_of, touches }
 
 // A request, for the backlog at some position in the list.
 pub data Boost { backlog: u8, span: Span, factor: Weight }
@@ -130,46 +133,120 @@ data Cover { backlog: u8, start: Size, end: Size, factor: Weight }
 
 fn is_stronger(a: Cover, b: Cover) -> Bool { a.factor > b.factor }
 
-// Splits the backlogs wherever the largest boost may change.
-fn lanes_of(backlogs: [Backlog], boosts: [Boost]) -> List<Lane> {
-  var covers = boosts.filter_map(boost => {
+// Returns a cover for each boost that touches a block, in order of where they start.
+fn covers_of(backlogs: [Backlog], boosts: [Boost]) -> List<Cover> {
+  claim are_covers(result, boosts, backlogs)
+  claim every cover in result {
+    cover.backlog < backlogs.size and cover.start < cover.end <= backlogs[cover.backlog].blocks.size
+  }
+
+  claim are_sorted(result)
+
+  var covers = List<Cover>()
+  for at, boost in boosts {
+    invariant are_covers(covers, boosts[..at], backlogs)
+
     (start, end) = backlogs[boost.backlog].overlapping(boost.span)
-    if start < end {
-      Cover { backlog: boost.backlog, start, end, factor: boost.factor }
-    } else {
-      none
-    }
-  })
+    cover = Cover { backlog: boost.backlog, start, end, factor: boost.factor }
+    prove if start < end { cover.is_for(boost, backlogs) } else { touches_nothing(boost, backlogs) }
+    if start < end { covers.push(cover) }
+  }
 
   covers.sort_by(cover => (cover.backlog, cover.start))
-  var lanes = List<Lane>(), begun = Heap<Cover>(), next = 0
+  covers
+}
+
+// Splits the backlogs wherever the largest boost may change.
+fn lanes_of(backlogs: [Backlog], boosts: [Boost]) -> List<Lane> {
+  claim are_lanes(result, backlogs, boosts)
+  claim every lane in result { lane.is_at_start(backlogs) }
+
+  var sweep = Sweep { covers: covers_of(backlogs, boosts) }, lanes = List<Lane>()
+  spec covers = sweep.covers
   for number, backlog in backlogs {
-    begun.clear()
+    invariant sweep.covers == covers
+    invariant every i, cover in covers {
+      if i < sweep.next { cover.backlog < number } else { cover.backlog >= number }
+    }
+
+    invariant every lane in lanes {
+      lane.is_weighted(backlogs, boosts) and lane.is_at_start(backlogs) and lane.backlog < number
+    }
+
+    invariant are_apart(lanes)
+    invariant every done in 0..number {
+      every index in 0..backlogs[done].blocks.size { is_in_a_lane(lanes, done, index) }
+    }
+
+    sweep.begun.clear()
     var start: Size = 0
     while start < backlog.blocks.size {
-      var end = backlog.blocks.size
-      while covers.get(next) is some(cover) and cover.backlog == number {
-        if cover.start > start {
-          end = cover.start
-          break
-        }
-
-        begun.push(cover, is_stronger)
-        next += 1
+      invariant sweep.covers == covers and sweep.is_at(number, start)
+      invariant every lane in lanes {
+        lane.is_weighted(backlogs, boosts) and lane.is_at_start(backlogs)
       }
 
-      while begun.peek() is some(cover) and cover.end <= start { begun.pop(is_stronger) }
-      var weight = u32(backlog.priority)
-      if begun.peek() is some(strongest) {
-        end = min(end, strongest.end)
-        weight *= strongest.factor
+      invariant every lane in lanes {
+        lane.backlog < number or (lane.backlog == number and lane.end <= start)
       }
 
+      invariant are_apart(lanes)
+      invariant every done in 0..number {
+        every index in 0..backlogs[done].blocks.size { is_in_a_lane(lanes, done, index) }
+      }
+
+      invariant every index in 0..start { is_in_a_lane(lanes, number, index) }
+
+      (end, factor) = sweep.advance(u8(number), start, backlog.blocks.size)
+      prove every index in start..end {
+        factor == boost_of(boosts, number, backlog.blocks[index].header)
+      } by {
+        strongest_is_boost(factor, covers, boosts, backlogs, number, index)
+      }
+
+      weight = u32(backlog.priority) * factor
       rank = backlog.sample_bits - 1
-      lanes.push(Lane { backlog: u8(number), start, end, weight, rank, at: start })
+      lane = Lane { backlog: u8(number), start, end, weight, rank, at: start }
+      prove lane.is_weighted(backlogs, boosts)
+      lanes.push(lane)
       start = end
     }
   }
 
   lanes
+}
+
+// Goes through the covers in order. Those before `next` have begun, and may have ended since.
+data Sweep { covers: List<Cover>, next: Size = 0, begun: Heap<Cover> = Heap() }
+
+// Passes some blocks from `start` on that have the same largest boost, and returns where they end
+// and that boost. The backlog has `count` blocks.
+inline fn Sweep.advance(edit self, backlog: u8, start: Size, count: Size) -> (Size, Weight) {
+  proved require start < count, @is_at(backlog, start), are_sorted(@covers)
+  claim @covers == old @covers and start < result.0 <= count and @is_at(backlog, result.0)
+  claim every index in start..result.0 { is_strongest(result.1, @covers, backlog, index) }
+
+  var end = count
+  while @covers.get(@next) is some(cover) and cover.backlog == backlog {
+    invariant @is_at(backlog, start) and end == count
+
+    if cover.start > start {
+      end = min(end, cover.start)
+      break
+    }
+
+    @begun.push(cover, is_stronger)
+    @next += 1
+  }
+
+  prove every i in @next..@covers.size { @covers[i].backlog > backlog or @covers[i].start >= end }
+  while @begun.peek() is some(cover) and cover.end <= start {
+    invariant @is_at(backlog, start)
+
+    @begun.pop(is_stronger)
+  }
+
+  strongest = @begun.peek() else return (end, 1)
+  proof heap_root_is_minimum(@begun.items(), is_stronger)
+  (min(end, strongest.end), strongest.factor)
 }
