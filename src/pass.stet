@@ -47,3 +47,82 @@ pub spec fn touches(boost: Boost, backlog: Int, header: Header) -> Bool {
   boost.backlog == backlog
     and max(boost.span.start, header.first) < min(boost.span.end, header.first + header.count)
 }
+
+// A plane's value is its instrument's priority, times its block's boost, times the share of the
+// instrument's full scale that its bit stands for, in units of 2^-32. A block's top plane counts as
+// the instrument's top bit.
+pub spec fn Pass.value(self, pick: Pick) -> Int {
+  require @is_waiting(pick)
+
+  backlog = @backlogs[pick.backlog]
+  header = @block_of(pick).header
+  place = if pick.bit == header.top_bit() { 31 } else { 32 - backlog.sample_bits + pick.bit }
+  (backlog.priority * boost_of(@boosts, pick.backlog, header)) << place
+}
+
+// The older block wins a tie.
+pub spec fn Pass.is_better(self, a: Pick, b: Pick) -> Bool {
+  require @is_waiting(a), @is_waiting(b)
+
+  @value(a) > @value(b) or (@value(a) == @value(b) and @block_of(a).serial < @block_of(b).serial)
+}
+
+// Says whether a plane is still unsent after these picks, and fits in the room that they leave.
+pub spec fn Pass.can_follow(self, earlier: [Pick], pick: Pick) -> Bool {
+  @is_waiting(pick) and not earlier.has(pick) and @total_cost(earlier) + @cost(pick) <= @budget
+}
+
+pub spec fn Pass.is_best_next(self, earlier: [Pick], pick: Pick) -> Bool {
+  @can_follow(earlier, pick) and every other: Pick {
+    if @can_follow(earlier, other) { not @is_better(other, pick) }
+  }
+}
+
+// The most valuable plane that fits always goes next.
+pub spec fn Pass.is_best_first(self, picks: [Pick]) -> Bool {
+  every at, pick in picks { @is_best_next(picks[..at], pick) }
+}
+
+// No unsent plane fits in the room that's left.
+pub spec fn Pass.is_full(self, picks: [Pick]) -> Bool {
+  every other: Pick { not @can_follow(picks, other) }
+}
+
+// Every pick comes after all of its block's higher planes that were unsent.
+pub spec fn Pass.is_top_down(self, picks: [Pick]) -> Bool {
+  every at, pick in picks {
+    every bit in Int(pick.bit) + 1..32 {
+      higher = Pick { ..pick, bit: u8(bit) }
+      if @is_waiting(higher) { picks[..at].has(higher) }
+    }
+  }
+}
+
+pub spec fn has_no_repeats<T: Exact>(items: [T]) -> Bool {
+  every j in 0..items.size {
+    every i in 0..j { not identical(items[i], items[j]) }
+  }
+}
+
+// A higher plane costs the same and is worth more, so it's always picked first.
+pub proof fn best_first_is_top_down(pass: Pass, picks: [Pick]) {
+  require pass.is_best_first(picks)
+
+  claim pass.is_top_down(picks)
+
+  prove every at, pick in picks {
+    every bit in Int(pick.bit) + 1..32 {
+      higher = Pick { ..pick, bit: u8(bit) }
+      if pass.is_waiting(higher) { picks[..at].has(higher) }
+    }
+  } by {
+    higher_is_better(pass, pick, Pick { ..pick, bit: u8(bit) })
+  }
+}
+
+proof fn higher_is_better(pass: Pass, pick: Pick, higher: Pick) {
+  require pass.is_waiting(pick), pass.is_waiting(higher)
+  require higher.backlog == pick.backlog, higher.block == pick.block, higher.bit > pick.bit
+
+  claim pass.value(higher) > pass.value(pick) and pass.cost(higher) == pass.cost(pick)
+}

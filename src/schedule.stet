@@ -6,9 +6,9 @@
 
 part proofs/schedule
 
-import ./backlog { Backlog, Rank }
+import ./backlog { Backlog, Rank, rank_of }
 import ./block { Span, Weight, has_plane }
-import ./pass { boost_of, touches }
+import ./pass { Pass, best_first_is_top_down, boost_of, has_no_repeats, touches }
 
 // A request, for the backlog at some position in the list.
 pub data Boost { backlog: u8, span: Span, factor: Weight }
@@ -25,87 +25,109 @@ data Offer { value: Int, serial: Size, lane: Size }
 // Repeatedly picks the most valuable plane that fits in what's left of the budget, out of each
 // block's highest unsent one. A packet costs its size plus `overhead`.
 pub fn choose(backlogs: [Backlog], boosts: [Boost], budget: Size, overhead: u32) -> List<Pick> {
-  tested claim every pick in result { is_waiting(backlogs, pick) }
-  claim total_cost(backlogs, result, overhead) <= budget
-  tested claim is_top_down(backlogs, result)
+  spec plan = Pass { backlogs, boosts, budget, overhead }
+  claim every pick in result { plan.is_waiting(pick) }
+  claim plan.total_cost(result) <= budget
+  claim plan.is_top_down(result) and has_no_repeats(result)
+  claim plan.is_best_first(result) and plan.is_full(result)
 
   var lanes = lanes_of(backlogs, boosts), offers = Heap<Offer>()
+  spec layout = lanes
   for number, edit lane in lanes {
+    invariant have_layout(lanes, layout) and lanes[number..] == layout[number..]
+    invariant is_heap(offers.items(), goes_before)
+    invariant every offer in offers.items() { offer.lane < number }
+    invariant every n in 0..number { is_offered(plan, [], lanes[n], n, offers.items()) }
+
     backlog = backlogs[lane.backlog]
-    if lane.seek(backlog, budget - overhead) {
+    spec before = lane
+    spec others = offers.items()
+    proof starts_current(plan, lane)
+    is_found = lane.seek(backlog, budget - overhead)
+    proof seek_keeps_current(plan, [], before, lane, is_found)
+    if is_found {
       offers.push(lane.offer(backlog, number), goes_before)
+      proof adds_one_offer(others, lane.next_offer(plan, number), offers.items())
     }
   }
 
   var picks = List<Pick>(), room = budget
-  while offers.pop(goes_before) is some(best) {
-    invariant total_cost(backlogs, picks, overhead) + room == budget
+  loop {
+    invariant plan.total_cost(picks) + room == budget and plan.is_best_first(picks)
+    invariant have_layout(lanes, layout) and is_heap(offers.items(), goes_before)
+    invariant every n, lane in lanes { is_offered(plan, picks, lane, n, offers.items()) }
+
+    spec all = offers.items()
+    best = offers.pop(goes_before) else break
+    proof adds_one_offer(offers.items(), best, all)
 
     // Stay with this lane until another has a better offer.
     rival = offers.peek() else Offer { value: 0, serial: 0, lane: 0 }
+    proof heap_root_is_minimum(offers.items(), goes_before)
     var lane = lanes[best.lane]
     backlog = backlogs[lane.backlog]
+    spec others = offers.items()
+    spec resting = lanes
     loop {
-      invariant total_cost(backlogs, picks, overhead) + room == budget
+      invariant offers.items() == others and lanes == resting
+      invariant plan.total_cost(picks) + room == budget and plan.is_best_first(picks)
+      invariant lane.has_layout(layout[best.lane])
+        and lane.is_ready(plan)
+        and lane.is_current(plan, picks)
+      invariant every n, other in lanes {
+        n == best.lane or is_offered(plan, picks, other, n, others)
+      }
+
+      invariant is_minimum(lane.next_offer(plan, best.lane), others, goes_before)
 
       stored = backlog.blocks[lane.at]
       cost = Int(stored.packet_size) + overhead
+      pick = Pick { backlog: lane.backlog, block: lane.at, bit: u8(stored.bit_of(lane.rank)) }
+      spec earlier = picks
+      prove pick == lane.next_pick(plan) and cost == plan.cost(pick)
       if cost <= room {
-        picks.push(Pick {
-          backlog: lane.backlog,
-          block: lane.at,
-          bit: u8(stored.bit_of(lane.rank)),
-        })
-
+        proof next_is_best(plan, picks, layout, lanes, others, lane, best.lane)
+        proof stays_best_first(plan, picks, pick)
+        picks.push(pick)
         room -= cost
+        prove every n, other in lanes {
+          if n != best.lane { is_offered(plan, picks, other, n, others) }
+        } by {
+          stays_offered(plan, earlier, pick, other, n, others)
+        }
       }
 
+      proof step_keeps_current(plan, earlier, picks, lane)
       lane.at += 1
-      if not lane.seek(backlog, room - overhead) { break }
+      spec before = lane
+      is_found = lane.seek(backlog, room - overhead)
+      proof seek_keeps_current(plan, picks, before, lane, is_found)
+      if not is_found { break }
       offer = lane.offer(backlog, best.lane)
       if goes_before(rival, offer) {
         lanes[best.lane] = lane
         offers.push(offer, goes_before)
+        proof adds_one_offer(others, offer, offers.items())
         break
       }
     }
   }
 
+  proof no_offers_means_full(plan, picks, layout, lanes, offers.items())
+  proof best_first_is_top_down(plan, picks)
   picks
-}
-
-pub spec fn total_cost(backlogs: [Backlog], picks: [Pick], overhead: u32) -> Int {
-  picks.sum(pick => {
-    if pick.backlog < backlogs.size and pick.block < backlogs[pick.backlog].blocks.size {
-      Int(backlogs[pick.backlog].blocks[pick.block].packet_size) + overhead
-    } else {
-      0
-    }
-  })
-}
-
-pub spec fn is_waiting(backlogs: [Backlog], pick: Pick) -> Bool {
-  pick.backlog < backlogs.size
-    and pick.block < backlogs[pick.backlog].blocks.size
-    and has_plane(backlogs[pick.backlog].blocks[pick.block].delivery.unsent, pick.bit)
-}
-
-// Every pick comes after all of its block's higher planes that were unsent.
-spec fn is_top_down(backlogs: [Backlog], picks: [Pick]) -> Bool {
-  every at, pick in picks {
-    every bit in Int(pick.bit) + 1..32 {
-      higher = Pick { ..pick, bit: u8(bit) }
-      if is_waiting(backlogs, higher) { picks[..at].has(higher) }
-    }
-  }
 }
 
 // Moves on to the first unsent plane from here whose packet has at most `max_size` bytes, and says
 // whether there is one. A block's packets all have the same size, and the room only shrinks, so one
 // that's passed over is done for this pass.
 inline fn Lane.seek(edit self, backlog: Backlog, max_size: Int) -> Bool {
+  claim @is_sought(old self, backlog, max_size, result)
+
   if max_size < backlog.smallest_packet { return false }
   loop {
+    invariant @has_skipped(old self, backlog, max_size)
+
     if backlog.find_waiting(@rank, @at, @end, max_size) is some(index) {
       @at = index
       return true
