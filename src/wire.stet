@@ -1,6 +1,8 @@
 // The packets that cross the link. Each begins with a byte that says what it is, and ends with the
 // CRC-32C of all that came before. Numbers in between are LEB128 varints.
 
+part proofs/wire
+
 import crc
 import cursor { Cursor }
 import leb128
@@ -58,8 +60,28 @@ pub fn plane_packet_size(header: Header) -> Size {
     + checksum_size
 }
 
+// The packet that carries a plane.
+pub spec fn Plane.packet(self) -> [u8] {
+  opaque
+
+  claim result.size == plane_packet_size(@header)
+
+  with_checksum([u8(@bit)] + header_bytes(@header) + @bytes)
+}
+
+spec fn header_bytes(header: Header) -> [u8] {
+  [header.instrument]
+    + leb128.encoding(header.first)
+    + leb128.encoding(header.count)
+    + leb128.encoding(Int(leb128.zigzag(header.lowest)))
+    + leb128.encoding(header.spread)
+}
+
+spec fn with_checksum(body: [u8]) -> [u8] { body + crc.crc32c_of(0, body).le_bytes() }
+
 pub fn write_plane(plane: Plane) -> List<u8> {
   claim result.size == plane_packet_size(plane.header)
+  claim result == plane.packet() by { unfold plane.packet() }
 
   header = plane.header
   var packet = List<u8>()
@@ -86,7 +108,26 @@ pub fn read_plane(packet: [u8]) -> Plane fails PacketError {
   Plane { header, bit, bytes: fields.rest }
 }
 
+// The ground reads just the plane that the satellite wrote.
+pub proof fn plane_reads_back(plane: Plane) {
+  claim read_plane(plane.packet()) == plane
+
+  body = [u8(plane.bit)] + header_bytes(plane.header) + plane.bytes
+  prove plane.packet() == with_checksum(body) by { unfold plane.packet() }
+  checksum_comes_off(body)
+  prove body[1..] == header_bytes(plane.header) + plane.bytes
+  prove starts_with_header(body[1..], plane.header)
+}
+
 fn read_header(edit fields: Cursor) -> Header fails PacketError {
+  claim every header: Header {
+    if starts_with_header(old fields.rest, header) {
+      succeeds
+        and result == header
+        and fields.rest == (old fields.rest)[header_bytes(header).size..]
+    }
+  }
+
   instrument = read_byte(edit fields)
   first = read_sample_number(edit fields)
   count = BlockSize.of(read_varint(edit fields)) else fail :invalid
@@ -216,6 +257,14 @@ fn read_byte(edit fields: Cursor) -> u8 fails PacketError {
 }
 
 fn read_varint(edit fields: Cursor) -> u64 fails PacketError {
+  claim every n: u64 {
+    if starts_with_varint(old fields.rest, n) {
+      succeeds and result == n and fields.rest == after_varint(old fields.rest, n)
+    }
+  } by {
+    if starts_with_varint(old fields.rest, n) { leb128.reads_back(old fields.rest, n) }
+  }
+
   fields.varint() catch _ { fail :invalid }
 }
 
