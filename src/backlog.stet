@@ -2,11 +2,11 @@
 // receipt has to look at the ones that it doesn't change.
 
 import ./block { Header, PlaneSet, SampleNumber, Span, Weight, has_plane }
-import ./delivery { Delivery }
+import ./delivery { Delivery, Status }
 import ./search
 import ./store { Slot, Store }
 import ./transpose { Bit }
-import ./wire { Run }
+import ./wire { Plane, Run }
 
 // The width of an instrument's samples.
 pub type SampleBits = Int where 1 <= it <= 32
@@ -122,6 +122,28 @@ spec fn are_stored(blocks: [Stored], store: Store) -> Bool {
   }
 }
 
+// How far a plane with these very bytes has got.
+pub spec fn Backlog.status(self, plane: Plane) -> Status {
+  opaque
+
+  claim every stored in @blocks {
+    if stored.header == plane.header { result == @status_in(stored, plane) }
+  }
+
+  claim result == :absent or any stored in @blocks { stored.header == plane.header }
+
+  index = @blocks.find_where(stored => stored.header == plane.header) else return :absent
+  @status_in(@blocks[index], plane)
+}
+
+pub spec fn Backlog.status_in(self, stored: Stored, plane: Plane) -> Status {
+  if @store.contents(stored.slot + plane.bit) == plane.bytes {
+    stored.delivery.status(plane.bit)
+  } else {
+    :absent
+  }
+}
+
 pub fn Backlog.new(sample_bits: SampleBits, priority: Weight) -> Backlog {
   Backlog { sample_bits, priority, waiting: List.filled(sample_bits, []) }
 }
@@ -173,16 +195,16 @@ pub fn Backlog.push(
 
   claim @sample_bits == old @sample_bits and @priority == old @priority
   claim @blocks.size == old @blocks.size + 1 and @blocks[..old @blocks.size] == old @blocks
-  claim @blocks.last() is some(added)
-    and added.header == header
-    and added.serial == serial
-    and added.delivery == delivery
-    and every bit in 0..32 {
-      if has_plane(delivery.unacknowledged, bit) { @store.contents(added.slot + bit) == plane(bit) }
-    }
-
-  claim every slot in 0..(old @store).slot_count() {
-    @store.contents(slot) == (old @store).contents(slot)
+  claim @blocks[old @blocks.size].header == header
+  claim every other: Plane {
+    @status(other)
+      == if other.header != header {
+        (old self).status(other)
+      } else if has_plane(delivery.unacknowledged, other.bit) and other.bytes == plane(other.bit) {
+        delivery.status(other.bit)
+      } else {
+        :absent
+      }
   }
 
   index = @blocks.size
@@ -222,6 +244,7 @@ pub fn Backlog.push(
   @smallest_packet = min(@smallest_packet, packet_size)
   @unfinished += 1
   @stored_bytes += header.depth() * header.plane_size()
+  prove are_intact(old @blocks, @store, old @store)
 }
 
 // Changes the planes of a block that are flagged as unsent.
@@ -393,6 +416,7 @@ proof fn takes_lowest_flag(flags: u64) {
 
   spec lowest = flags.trailing_zeros()
   claim lowest < 64 and has_bit(flags, lowest)
+  claim (flags & (flags - 1)).trailing_zeros() > lowest
   claim every k in 0..64 {
     if has_bit(flags, k) { k >= lowest }
   }
@@ -429,35 +453,133 @@ pub inline fn Backlog.mark_sent(edit self, index: Size, bit: Bit) {
   @groups[index / 64].in_doubt |= flag_of(index)
 }
 
-// Applies a receipt's runs, which follow one another with no gaps.
+// Applies a receipt's runs. Each is about the blocks that start in its span.
 pub fn Backlog.acknowledge(edit self, runs: [Run]) {
-  start = (runs.first() else return).span.start
-  end = runs[runs.size - 1].span.end
-  var run = 0
-  for index in @fetch_doubtful(Span { start, end }) {
-    first = @blocks[index].header.first
-    if first < start { continue }
-    if first >= end { break }
-    while runs[run].span.end <= first { run += 1 }
+  proved require wire.have_no_gaps(runs)
+  claim @is_part_of(old self)
+  claim every plane: Plane { obeys(runs, plane, (old self).status(plane), @status(plane)) }
 
-    var delivery = copy @blocks[index].delivery
-    delivery.apply_receipt(runs[run].missing)
-    if delivery != @blocks[index].delivery { @set_delivery(index, delivery) }
-  }
+  @apply_runs(runs)
+  prove @is_part_of(old self)
+  prove every plane: Plane { obeys(runs, plane, (old self).status(plane), @status(plane)) }
 
   // More receipts are probably on their way, so it's too soon to move any planes.
   if @is_empty() { @tidy() }
 }
 
+// A plane's status changes as the run that covers its block says, and not at all if none does.
+pub spec fn obeys(runs: [Run], plane: Plane, before: Status, after: Status) -> Bool {
+  (every run in runs {
+    if run.covers(plane.header.first) {
+      after == before.after_receipt(has_plane(run.missing, plane.bit))
+    }
+  }) and (after == before or any run in runs { run.covers(plane.header.first) })
+}
+
+spec fn is_applied(runs: [Run], before: Stored, after: Stored) -> Bool {
+  (every run in runs {
+    if run.covers(before.header.first) {
+      after.delivery == before.delivery.after_receipt(run.missing)
+    }
+  }) and (after.delivery == before.delivery or any run in runs { run.covers(before.header.first) })
+}
+
+// It's for the same instrument, and has no new blocks.
+pub spec fn Backlog.is_part_of(self, before: Backlog) -> Bool {
+  @sample_bits == before.sample_bits and @priority == before.priority and every stored in @blocks {
+    any was in before.blocks { was.header == stored.header }
+  }
+}
+
+// Nothing has changed but the deliveries, and the planes that those no longer need.
+pub spec fn Backlog.has_blocks_of(self, before: Backlog) -> Bool {
+  @sample_bits == before.sample_bits
+    and @priority == before.priority
+    and @blocks.size == before.blocks.size
+    and (every index, stored in @blocks {
+      stored == Stored { ..before.blocks[index], delivery: stored.delivery }
+    })
+    and are_intact(@blocks, @store, before.store)
+}
+
+fn Backlog.apply_runs(edit self, runs: [Run]) {
+  proved require wire.have_no_gaps(runs)
+  claim @has_blocks_of(old self)
+  claim every index, stored in @blocks { is_applied(runs, (old @blocks)[index], stored) }
+
+  start = (runs.first() else return).span.start
+  end = runs[runs.size - 1].span.end
+  doubtful = @fetch_doubtful(Span { start, end })
+  spec before = @blocks
+  proof wire.runs_are_in_order(runs)
+  prove every each in runs { start <= each.span.start and each.span.end <= end }
+  prove every index, stored in before { doubtful.has(index) or is_applied(runs, stored, stored) }
+  var run = 0
+  for done, index in doubtful {
+    invariant @has_blocks_of(old self)
+    invariant 0 <= run < runs.size
+    invariant every k in done..doubtful.size {
+      @blocks[doubtful[k]] == before[doubtful[k]]
+        and (run == 0 or runs[run].span.start <= before[doubtful[k]].header.first)
+    }
+
+    invariant every other, stored in @blocks {
+      is_applied(runs, before[other], stored)
+        or any k in done..doubtful.size { doubtful[k] == other }
+    }
+
+    first = @blocks[index].header.first
+    if first < start { continue }
+    if first >= end { break }
+    while runs[run].span.end <= first {
+      invariant 0 <= run < runs.size and runs[run].span.start <= first
+
+      run += 1
+    }
+
+    var delivery = copy @blocks[index].delivery
+    delivery.apply_receipt(runs[run].missing)
+    if delivery != @blocks[index].delivery { @set_delivery(index, delivery) }
+    prove is_applied(runs, before[index], @blocks[index])
+  }
+}
+
 // Returns the blocks in doubt in the groups that touch `span`. They're scattered in memory, so it
 // asks for all of them before any is read, and then for where their planes are.
 fn Backlog.fetch_doubtful(self, span: Span) -> List<Size> {
+  claim are_rising(result, @blocks.size)
+  claim every index, stored in @blocks {
+    if stored.delivery.is_in_doubt() and span.start <= stored.header.first < span.end {
+      result.has(index)
+    }
+  }
+
   var doubtful = List<Size>()
   doubtful.reserve(128)
   var number = max(@groups.partition_point(group => group.first <= span.start) - 1, 0)
+  spec start = 64 * number
+  prove every n, group in @groups { group.first == @blocks[64 * n].header.first }
+  prove every index in 0..start { @blocks[index].header.first < span.start }
   while number < @groups.size and @groups[number].first < span.end {
+    invariant number >= 0 and are_rising(doubtful, min(64 * number, @blocks.size))
+    invariant every index in start..min(64 * number, @blocks.size) {
+      if @blocks[index].delivery.is_in_doubt() { doubtful.has(index) }
+    }
+
     var flags = @groups[number].in_doubt
     while flags != 0 {
+      invariant are_rising(doubtful, min(64 * number + flags.trailing_zeros(), @blocks.size))
+      invariant every k in 0..64 {
+        if has_bit(flags, k) { 64 * number + k < @blocks.size }
+      }
+
+      invariant every index in start..@blocks.size {
+        if @blocks[index].delivery.is_in_doubt() {
+          doubtful.has(index) or is_to_come(index, number, flags)
+        }
+      }
+
+      proof takes_lowest_flag(flags)
       index = 64 * number + flags.trailing_zeros()
       @blocks.prefetch(index)
       doubtful.push(index)
@@ -476,12 +598,38 @@ fn Backlog.fetch_doubtful(self, span: Span) -> List<Size> {
   doubtful
 }
 
+spec fn are_rising(indexes: [Size], limit: Int) -> Bool {
+  every j in 0..indexes.size {
+    indexes[j] < limit and every i in 0..j { indexes[i] < indexes[j] }
+  }
+}
+
 // Gives up on the blocks that lie wholly inside `span`.
 pub fn Backlog.discard(edit self, span: Span) {
-  for index in @count_before(span.start)..@count_before(span.end) {
+  claim @is_part_of(old self)
+  claim every plane: Plane {
+    @status(plane) == if plane.header.is_inside(span) { :absent } else { (old self).status(plane) }
+  }
+
+  start = @count_before(span.start)
+  for index in start..@count_before(span.end) {
+    invariant @has_blocks_of(old self)
+    invariant every other, stored in @blocks {
+      if other < index and stored.header.is_inside(span) {
+        stored.delivery.is_complete()
+      } else {
+        stored == (old @blocks)[other]
+      }
+    }
+
     if @blocks[index].header.end() <= span.end and not @blocks[index].delivery.is_complete() {
       @set_delivery(index, Delivery.new(0))
     }
+  }
+
+  prove @is_part_of(old self)
+  prove every plane: Plane {
+    @status(plane) == if plane.header.is_inside(span) { :absent } else { (old self).status(plane) }
   }
 
   @tidy()
@@ -525,9 +673,22 @@ spec fn are_intact(blocks: [Stored], store: Store, before: Store) -> Bool {
 
 // Drops the finished blocks, if they take up most of the memory.
 pub fn Backlog.tidy(edit self) {
+  claim @is_part_of(old self)
+  claim every plane: Plane { @status(plane) == (old self).status(plane) }
+
   if not @store.is_wasteful() { return }
   var tidied = Backlog.new(@sample_bits, @priority)
-  for stored in @blocks {
+  for index, stored in @blocks {
+    invariant tidied.is_part_of(self)
+    invariant every plane: Plane {
+      tidied.status(plane)
+        == if any done in 0..index { @blocks[done].header == plane.header } {
+          @status(plane)
+        } else {
+          :absent
+        }
+    }
+
     if stored.delivery.is_complete() { continue }
     tidied.push(stored.header, stored.serial, stored.delivery, bit => @plane(stored, bit))
   }

@@ -65,6 +65,10 @@ pub fn Header.end(self) -> SampleNumber { @first + @count }
 
 pub fn Header.span(self) -> Span { Span { start: @first, end: @end() } }
 
+pub spec fn Header.is_inside(self, span: Span) -> Bool {
+  span.start <= @first and @first + @count <= span.end
+}
+
 // The number of bits in an offset.
 pub fn Header.depth(self) -> Depth { @spread.bit_width() }
 

@@ -14,6 +14,28 @@ pub type Delivery {
 
 pub Delivery is Bytes
 
+// How far one plane has got. One that's absent was acknowledged or discarded, or never recorded.
+pub spec type Status = never_sent | sent | queued_again | absent
+
+pub spec fn Delivery.status(self, bit: Bit) -> Status {
+  claim (result != :absent) == has_plane(@unacknowledged, bit)
+  claim result.is_unsent() == has_plane(@unsent, bit)
+
+  if has_plane(@never_sent, bit) { return :never_sent }
+  if has_plane(@unsent, bit) { return :queued_again }
+  if has_plane(@unacknowledged, bit) { :sent } else { :absent }
+}
+
+pub spec fn Status.is_unsent(self) -> Bool { self is :never_sent | :queued_again }
+
+// A receipt only acknowledges a plane that has been sent, and that it doesn't list as missing.
+pub spec fn Status.after_receipt(self, is_missing: Bool) -> Status {
+  match self {
+    :sent | :queued_again => if is_missing { :queued_again } else { :absent }
+    :never_sent | :absent => self
+  }
+}
+
 pub fn Delivery.new(planes: PlaneSet) -> Delivery {
   claim result.unacknowledged == planes and result.never_sent == planes
 
@@ -38,6 +60,11 @@ pub fn Delivery.mark_sent(edit self, bit: Bit) {
 }
 
 pub spec fn Delivery.after_sending(self, bit: Bit) -> Delivery {
+  claim every other in 0..32 {
+    result.status(other)
+      == if other == bit and @status(bit) != :absent { :sent } else { @status(other) }
+  }
+
   var delivery = self
   delivery.mark_sent(bit)
   delivery
@@ -58,6 +85,16 @@ pub fn Delivery.apply_receipt(edit self, missing: PlaneSet) {
 
   @unacknowledged &= missing | @never_sent
   @unsent = @unacknowledged
+}
+
+pub spec fn Delivery.after_receipt(self, missing: PlaneSet) -> Delivery {
+  claim every bit in 0..32 {
+    result.status(bit) == @status(bit).after_receipt(has_plane(missing, bit))
+  }
+
+  var delivery = self
+  delivery.apply_receipt(missing)
+  delivery
 }
 
 pub fn Delivery.is_complete(self) -> Bool { @unacknowledged == 0 }

@@ -2,15 +2,15 @@
 
 import bytes { Bytes }
 import cursor
-import ./backlog { Backlog, SampleBits, Stored }
+import ./backlog { Backlog, SampleBits, Stored, obeys }
 import ./block { BlockSize, Header, InstrumentId, SampleNumber, Span, Weight, sample_number_limit }
-import ./delivery { Delivery }
+import ./delivery { Delivery, Status }
 import ./first_format
 import ./packets
 import ./saving
 import ./schedule { Boost }
 import ./transpose { Bit, Sample }
-import ./wire { PacketError, Request, RestoreError }
+import ./wire { PacketError, Plane, Request, RestoreError }
 
 pub data Instrument {
   id: InstrumentId,
@@ -60,6 +60,32 @@ pub type Sender {
   backlogs: List<Backlog>,           // There's one for each stream.
   positions: Map<InstrumentId, u8>,  // This says where each instrument is in those two lists.
 }
+  claim are_matched(@ledger.streams, @backlogs, @positions)
+
+// Each instrument has one position, and the backlog there has only that instrument's blocks.
+spec fn are_matched(
+  streams: [Stream],
+  backlogs: [Backlog],
+  positions: Map<InstrumentId, u8>,
+) -> Bool {
+  backlogs.size == streams.size
+    and (every id, position in positions {
+      position < streams.size and streams[position].instrument.id == id
+    })
+    and every position, backlog in backlogs {
+      instrument = streams[position].instrument
+      (positions.get(instrument.id) is some(found) and found == position)
+        and backlog.sample_bits == instrument.bits
+        and backlog.priority == instrument.priority
+        and every stored in backlog.blocks { stored.header.instrument == instrument.id }
+    }
+}
+
+// How far a plane with these very bytes has got.
+internal spec fn Sender.status(self, plane: Plane) -> Status {
+  position = @positions.get(plane.header.instrument) else return :absent
+  @backlogs[position].status(plane)
+}
 
 pub fn Sender.new(instruments: [Instrument]) -> Sender fails SenderError {
   without_blocks(Ledger { streams: instruments.map(instrument => Stream { instrument }) })
@@ -68,6 +94,8 @@ pub fn Sender.new(instruments: [Instrument]) -> Sender fails SenderError {
 fn without_blocks(take ledger: Ledger) -> Sender fails SenderError {
   var positions = Map<InstrumentId, u8>(), backlogs = List<Backlog>()
   for position, stream in ledger.streams {
+    invariant are_matched(ledger.streams[..position], backlogs, positions)
+
     instrument = stream.instrument
     if positions.has(instrument.id) { fail :duplicate_instrument(instrument.id) }
     positions[instrument.id] = u8(position)
@@ -93,6 +121,10 @@ pub fn Sender.record<T: Sample>(edit self, id: InstrumentId, first: SampleNumber
   backlog.tidy()
   var planes = List<u8>()
   for header in headers {
+    invariant backlog.sample_bits == stream.instrument.bits
+      and backlog.priority == stream.instrument.priority
+    invariant every stored in backlog.blocks { stored.header.instrument == id }
+
     part = samples[header.first - first..][..header.count]
     transpose.to_planes(part, u32.wrap(header.lowest), header.depth(), edit planes)
     size = header.plane_size()
@@ -105,6 +137,10 @@ pub fn Sender.record<T: Sample>(edit self, id: InstrumentId, first: SampleNumber
 // Returns the headers of the blocks that samples are cut into.
 fn Instrument.describe<T: Sample>(self, first: SampleNumber, samples: [T]) -> List<Header>
     fails SenderError {
+  claim if succeeds {
+    every header in result { header.instrument == @id }
+  }
+
   List.filled_by(samples.size.ceil_div(@block_size), number => {
     at = number * @block_size
     header = Header.of(@id, first + at, samples[at..].first_items(@block_size))
@@ -140,11 +176,27 @@ pub fn Sender.plan_pass(edit self, budget: Size, overhead: u32 = 0) -> List<List
 // Takes a packet from the ground. A receipt frees the planes that have arrived, and queues again
 // those that it leaves out. A list of requests replaces the one before it.
 pub fn Sender.receive(edit self, packet: [u8]) fails PacketError {
+  claim if fails { identical(self, old self) }
+  claim if wire.read_uplink(packet) returns :receipt(id, _) { succeeds == @has_instrument(id) }
+
+  // Only a receipt changes a plane, and only as it says.
+  claim if succeeds {
+    every plane: Plane {
+      if wire.read_uplink(packet) is :receipt(id, runs) and id == plane.header.instrument {
+        obeys(runs, plane, (old self).status(plane), @status(plane))
+      } else {
+        @status(plane) == (old self).status(plane)
+      }
+    }
+  }
+
   match wire.read_uplink(packet) {
     :receipt(id, runs) => @backlogs[@positions.get(id) else fail :invalid].acknowledge(runs)
     :requests(revision, requests) => @replace_requests(revision, requests)
   }
 }
+
+spec fn Sender.has_instrument(self, id: InstrumentId) -> Bool { @positions.has(id) }
 
 fn Sender.knows_instruments(self, requests: [Request]) -> Bool {
   requests.all(request => @positions.has(request.instrument))
@@ -164,6 +216,11 @@ fn Sender.replace_requests(edit self, revision: u64, requests: [Request]) fails 
 // Gives up on an instrument's blocks that lie wholly inside `span`, to make room for new ones. The
 // ground keeps what it has of them.
 pub fn Sender.discard(edit self, id: InstrumentId, span: Span) fails SenderError {
+  claim every plane: Plane {
+    is_discarded = plane.header.instrument == id and plane.header.is_inside(span)
+    @status(plane) == if is_discarded { :absent } else { (old self).status(plane) }
+  }
+
   @backlogs[@positions.get(id) else fail :unknown_instrument(id)].discard(span)
 }
 

@@ -140,6 +140,21 @@ fn read_header(edit fields: Cursor) -> Header fails PacketError {
 // Says that the ground lacks just the `missing` planes of each block that starts in `span`.
 pub data Run { span: Span, missing: PlaneSet }
 
+pub spec fn Run.covers(self, number: Int) -> Bool { @span.start <= number < @span.end }
+
+// Each run starts where the one before it ends.
+pub spec fn have_no_gaps(runs: [Run]) -> Bool {
+  every i in 1..runs.size { runs[i - 1].span.end == runs[i].span.start }
+}
+
+pub proof fn runs_are_in_order(runs: [Run]) {
+  require have_no_gaps(runs)
+
+  claim every j in 0..runs.size {
+    every i in 0..j { runs[i].span.end <= runs[j].span.start }
+  }
+}
+
 // What's missing where the ground has had nothing at all.
 pub const every_plane: PlaneSet = 0xffff_ffff
 
@@ -202,6 +217,7 @@ pub fn write_requests(revision: u64, requests: [Request]) -> List<u8> {
 pub fn read_uplink(packet: [u8]) -> Uplink fails PacketError {
   claim never panics
   claim terminates
+  claim if succeeds and result is :receipt(_, runs) { have_no_gaps(runs) }
 
   var fields = cursor.new(without_checksum(packet) else fail :damaged)
   match read_byte(edit fields) {
@@ -217,6 +233,7 @@ fn read_receipt(edit fields: Cursor) -> Uplink fails PacketError {
   runs.reserve(fields.remaining() / 2)
   while not fields.is_at_end() {
     decreases fields.remaining()
+    invariant have_no_gaps(runs) and (runs.is_empty() or runs[runs.size - 1].span.end == start)
 
     (length, state) = varint.read_pair(edit fields) else fail :invalid
     span = span_of(start, length)
