@@ -144,6 +144,16 @@ pub spec fn Backlog.status_in(self, stored: Stored, plane: Plane) -> Status {
   }
 }
 
+pub spec fn Backlog.holds(self, index: Int, bit: Bit) -> Bool {
+  0 <= index < @blocks.size and has_plane(@blocks[index].delivery.unacknowledged, bit)
+}
+
+pub spec fn Backlog.plane_at(self, index: Int, bit: Bit) -> Plane {
+  require @holds(index, bit)
+
+  Plane { header: @blocks[index].header, bit, bytes: @store.contents(@blocks[index].slot + bit) }
+}
+
 pub fn Backlog.new(sample_bits: SampleBits, priority: Weight) -> Backlog {
   Backlog { sample_bits, priority, waiting: List.filled(sample_bits, []) }
 }

@@ -4,7 +4,7 @@
 import ./backlog { Backlog, Stored }
 import ./block { Header, has_plane }
 import ./schedule { Boost, Pick }
-import ./wire
+import ./wire { Plane }
 
 // All that a pass is planned from.
 pub spec data Pass { backlogs: List<Backlog>, boosts: List<Boost>, budget: Size, overhead: u32 }
@@ -20,6 +20,12 @@ pub spec fn Pass.block_of(self, pick: Pick) -> Stored {
   require @is_waiting(pick)
 
   @backlogs[pick.backlog].blocks[pick.block]
+}
+
+pub spec fn Pass.plane_of(self, pick: Pick) -> Plane {
+  require @is_waiting(pick)
+
+  @backlogs[pick.backlog].plane_at(pick.block, pick.bit)
 }
 
 pub spec fn Pass.cost(self, pick: Pick) -> Int {

@@ -1,5 +1,7 @@
 // The satellite's end of the link.
 
+part proofs/sender
+
 import bytes { Bytes }
 import cursor
 import ./backlog { Backlog, SampleBits, Stored, obeys }
@@ -7,8 +9,9 @@ import ./block { BlockSize, Header, InstrumentId, SampleNumber, Span, Weight, sa
 import ./delivery { Delivery, Status }
 import ./first_format
 import ./packets
+import ./pass { Pass, has_no_repeats }
 import ./saving
-import ./schedule { Boost }
+import ./schedule { Boost, Pick }
 import ./transpose { Bit, Sample }
 import ./wire { PacketError, Plane, Request, RestoreError }
 
@@ -161,16 +164,110 @@ fn Instrument.can_measure(self, value: Int) -> Bool {
 // at most `budget` bytes, where each counts as its size plus `overhead`, which is for what the
 // radio adds to it.
 pub fn Sender.plan_pass(edit self, budget: Size, overhead: u32 = 0) -> List<List<u8>> {
-  tested claim result.sum(packet => packet.size + overhead) <= budget
+  claim result.sum(packet => packet.size + overhead) <= budget
+  claim (old self).is_top_down(result) and has_no_repeats(result)
+  claim (old self).is_best_first(result, budget, overhead)
 
-  boosts = @ledger.requests.map(request => {
+  // It only stops when no unsent plane fits.
+  claim every plane: Plane { not (old self).can_follow(result, plane, budget, overhead) }
+
+  // Just the pass's planes now count as sent, and none is erased.
+  claim every plane: Plane {
+    @status(plane) == if result.has(plane.packet()) { :sent } else { (old self).status(plane) }
+  }
+
+  boosts = @boosts()
+  picks = schedule.choose(@backlogs, boosts, budget, overhead)
+  written = packets.write(@backlogs, picks)
+  spec plan = Pass { backlogs: @backlogs, boosts, budget, overhead }
+  proof packets_keep_rules(self, plan, picks, written)
+  @mark_sent(picks)
+  proof packets_count_as_sent(old self, self, plan, picks, written)
+  written
+}
+
+// Every packet comes after those of all of its block's higher planes that were unsent.
+spec fn Sender.is_top_down(self, sent: [List<u8>]) -> Bool {
+  every at, packet in sent {
+    every plane: Plane {
+      every higher: Plane {
+        if packet == plane.packet()
+            and higher.header == plane.header
+            and higher.bit > plane.bit
+            and @status(higher).is_unsent() {
+          sent[..at].has(higher.packet())
+        }
+      }
+    }
+  }
+}
+
+// Each packet has an unsent plane, and no other that would have fit there is more valuable.
+spec fn Sender.is_best_first(self, sent: [List<u8>], budget: Int, overhead: Int) -> Bool {
+  every at, packet in sent {
+    any plane: Plane {
+      packet == plane.packet() and @is_best_next(sent[..at], plane, budget, overhead)
+    }
+  }
+}
+
+spec fn Sender.is_best_next(
+  self,
+  earlier: [List<u8>],
+  plane: Plane,
+  budget: Int,
+  overhead: Int,
+) -> Bool {
+  @can_follow(earlier, plane, budget, overhead) and every other: Plane {
+    if @can_follow(earlier, other, budget, overhead) { @value(other) <= @value(plane) }
+  }
+}
+
+// Says whether a plane is still unsent after these packets, and fits in the room that they leave.
+spec fn Sender.can_follow(
+  self,
+  earlier: [List<u8>],
+  plane: Plane,
+  budget: Int,
+  overhead: Int,
+) -> Bool {
+  @status(plane).is_unsent()
+    and not earlier.has(plane.packet())
+    and earlier.sum(packet => packet.size + overhead) + plane.packet().size + overhead <= budget
+}
+
+// A plane's value as README.md gives it, in units of 2^-32.
+spec fn Sender.value(self, plane: Plane) -> Int {
+  position = @positions.get(plane.header.instrument) else return 0
+  instrument = @ledger.streams[position].instrument
+  place = if plane.bit == plane.header.top_bit() { 31 } else { 32 - instrument.bits + plane.bit }
+  (instrument.priority * largest_boost(@ledger.requests, plane.header)) << place
+}
+
+spec fn largest_boost(requests: [Request], header: Header) -> Int {
+  last = requests.last() else return 1
+  others = largest_boost(requests[..requests.size - 1], header)
+  is_for_block = last.instrument == header.instrument and last.span.overlaps(header.span())
+  if is_for_block { max(others, Int(last.boost)) } else { others }
+}
+
+fn Sender.boosts(self) -> List<Boost> {
+  claim @are_boosts(result, @ledger.requests)
+
+  @ledger.requests.map(request => {
     backlog = @positions.get(request.instrument) else panic("a request's instrument is known")
     Boost { backlog, span: request.span, factor: request.boost }
   })
+}
 
-  picks = schedule.choose(@backlogs, boosts, budget, overhead)
-  for pick in picks { @backlogs[pick.backlog].mark_sent(pick.block, pick.bit) }
-  packets.write(@backlogs, picks)
+fn Sender.mark_sent(edit self, picks: [Pick]) {
+  claim identical(@positions, old @positions) and are_marked(@backlogs, old @backlogs, picks)
+
+  for done, pick in picks {
+    invariant are_marked(@backlogs, old @backlogs, picks[..done])
+
+    @backlogs[pick.backlog].mark_sent(pick.block, pick.bit)
+  }
 }
 
 // Takes a packet from the ground. A receipt frees the planes that have arrived, and queues again

@@ -119,6 +119,13 @@ pub proof fn plane_reads_back(plane: Plane) {
   prove starts_with_header(body[1..], plane.header)
 }
 
+pub proof fn packets_differ(a: Plane, b: Plane) {
+  claim a == b or a.packet() != b.packet()
+
+  plane_reads_back(a)
+  plane_reads_back(b)
+}
+
 fn read_header(edit fields: Cursor) -> Header fails PacketError {
   claim every header: Header {
     if starts_with_header(old fields.rest, header) {

@@ -1,0 +1,247 @@
+// Carries what's proved of the scheduler's picks over to the packets that leave the satellite.
+
+part of sender
+
+spec fn Sender.are_boosts(self, boosts: [Boost], requests: [Request]) -> Bool {
+  boosts.size == requests.size and every i, request in requests {
+    @positions.get(request.instrument) == boosts[i].backlog
+      and boosts[i].span == request.span
+      and boosts[i].factor == request.boost
+  }
+}
+
+spec fn Sender.is_planning(self, plan: Pass) -> Bool {
+  identical(plan.backlogs, @backlogs) and @are_boosts(plan.boosts, @ledger.requests)
+}
+
+proof fn boosts_agree(
+  sender: Sender,
+  boosts: [Boost],
+  requests: [Request],
+  position: u8,
+  header: Header,
+) {
+  require sender.are_boosts(boosts, requests), sender.positions.get(header.instrument) == position
+
+  claim pass.boost_of(boosts, position, header) == largest_boost(requests, header)
+
+  if requests.size > 0 {
+    boosts_agree(sender, boosts[..boosts.size - 1], requests[..requests.size - 1], position, header)
+  }
+}
+
+// The pick that would send a plane.
+spec fn Sender.pick_for(self, plane: Plane) -> Pick {
+  position = @positions.get(plane.header.instrument)
+    else return Pick { backlog: 0, block: 0, bit: 0 }
+  index = @backlogs[position].blocks.find_where(stored => stored.header == plane.header) else 0
+  Pick { backlog: position, block: index, bit: u8(plane.bit) }
+}
+
+// These two say that the waiting picks and the unsent planes match one to one.
+proof fn pick_has_plane(sender: Sender, plan: Pass, pick: Pick) {
+  require sender.is_planning(plan), plan.is_waiting(pick)
+
+  spec plane = plan.plane_of(pick)
+  claim sender.status(plane).is_unsent() and sender.pick_for(plane) == pick
+  claim sender.value(plane) == plan.value(pick)
+  claim plane.packet().size + plan.overhead == plan.cost(pick)
+
+  boosts_agree(sender, plan.boosts, sender.ledger.requests, pick.backlog, plane.header)
+}
+
+proof fn plane_has_pick(sender: Sender, plan: Pass, plane: Plane) {
+  require sender.is_planning(plan), sender.status(plane).is_unsent()
+
+  claim plan.is_waiting(sender.pick_for(plane)) and plan.plane_of(sender.pick_for(plane)) == plane
+}
+
+spec fn are_packets_for(sent: [List<u8>], picks: [Pick], plan: Pass) -> Bool {
+  sent.size == picks.size and every i, pick in picks {
+    plan.is_waiting(pick) and sent[i] == plan.plane_of(pick).packet()
+  }
+}
+
+proof fn costs_agree(plan: Pass, picks: [Pick], sent: [List<u8>]) {
+  require are_packets_for(sent, picks, plan)
+
+  claim sent.sum(packet => packet.size + plan.overhead) == plan.total_cost(picks)
+
+  if picks.size > 0 {
+    costs_agree(plan, picks[..picks.size - 1], sent[..picks.size - 1])
+  }
+}
+
+proof fn packet_was_picked(
+  sender: Sender,
+  plan: Pass,
+  picks: [Pick],
+  sent: [List<u8>],
+  plane: Plane,
+) {
+  require sender.is_planning(plan), are_packets_for(sent, picks, plan)
+
+  claim sent.has(plane.packet())
+    == (sender.status(plane).is_unsent() and picks.has(sender.pick_for(plane)))
+
+  if sender.status(plane).is_unsent() { plane_has_pick(sender, plan, plane) }
+  if sent.find_where(packet => packet == plane.packet()) is some(i) {
+    wire.packets_differ(plane, plan.plane_of(picks[i]))
+    pick_has_plane(sender, plan, picks[i])
+  }
+}
+
+proof fn followers_agree(
+  sender: Sender,
+  plan: Pass,
+  picks: [Pick],
+  sent: [List<u8>],
+  plane: Plane,
+) {
+  require sender.is_planning(plan),
+    are_packets_for(sent, picks, plan),
+    sender.status(plane).is_unsent()
+
+  spec pick = sender.pick_for(plane)
+  claim sender.can_follow(sent, plane, plan.budget, plan.overhead) == plan.can_follow(picks, pick)
+  claim plan.is_waiting(pick) and sender.value(plane) == plan.value(pick)
+
+  plane_has_pick(sender, plan, plane)
+  pick_has_plane(sender, plan, pick)
+  packet_was_picked(sender, plan, picks, sent, plane)
+  costs_agree(plan, picks, sent)
+}
+
+proof fn best_pick_is_best_plane(
+  sender: Sender,
+  plan: Pass,
+  picks: [Pick],
+  sent: [List<u8>],
+  next: Pick,
+) {
+  require sender.is_planning(plan),
+    are_packets_for(sent, picks, plan),
+    plan.is_best_next(picks, next)
+
+  claim sender.is_best_next(sent, plan.plane_of(next), plan.budget, plan.overhead)
+
+  pick_has_plane(sender, plan, next)
+  followers_agree(sender, plan, picks, sent, plan.plane_of(next))
+  prove every other: Plane {
+    if sender.can_follow(sent, other, plan.budget, plan.overhead) {
+      sender.value(other) <= plan.value(next)
+    }
+  } by {
+    followers_agree(sender, plan, picks, sent, other)
+  }
+}
+
+proof fn higher_packet_is_earlier(
+  sender: Sender,
+  plan: Pass,
+  picks: [Pick],
+  sent: [List<u8>],
+  at: Int,
+  plane: Plane,
+  higher: Plane,
+) {
+  require sender.is_planning(plan), are_packets_for(sent, picks, plan), plan.is_top_down(picks)
+  require 0 <= at < sent.size, sent[at] == plane.packet(), sender.status(higher).is_unsent()
+  require higher.header == plane.header, higher.bit > plane.bit
+
+  claim sent[..at].has(higher.packet())
+
+  wire.packets_differ(plane, plan.plane_of(picks[at]))
+  pick_has_plane(sender, plan, picks[at])
+  plane_has_pick(sender, plan, higher)
+  prove sender.pick_for(higher) == Pick { ..picks[at], bit: u8(higher.bit) }
+  prove picks[..at].has(sender.pick_for(higher))
+  packet_was_picked(sender, plan, picks[..at], sent[..at], higher)
+}
+
+proof fn packets_keep_rules(sender: Sender, plan: Pass, picks: [Pick], sent: [List<u8>]) {
+  require sender.is_planning(plan), are_packets_for(sent, picks, plan)
+  require plan.is_top_down(picks),
+    has_no_repeats(picks),
+    plan.is_best_first(picks),
+    plan.is_full(picks)
+
+  claim sent.sum(packet => packet.size + plan.overhead) == plan.total_cost(picks)
+  claim sender.is_top_down(sent) and has_no_repeats(sent)
+  claim sender.is_best_first(sent, plan.budget, plan.overhead)
+  claim every plane: Plane {
+    not sender.can_follow(sent, plane, plan.budget, plan.overhead)
+  }
+
+  costs_agree(plan, picks, sent)
+  prove every at, packet in sent {
+    every plane: Plane {
+      every higher: Plane {
+        if packet == plane.packet()
+            and higher.header == plane.header
+            and higher.bit > plane.bit
+            and sender.status(higher).is_unsent() {
+          sent[..at].has(higher.packet())
+        }
+      }
+    }
+  } by {
+    higher_packet_is_earlier(sender, plan, picks, sent, at, plane, higher)
+  }
+
+  prove every j in 0..sent.size {
+    every i in 0..j { sent[i] != sent[j] }
+  } by {
+    wire.packets_differ(plan.plane_of(picks[i]), plan.plane_of(picks[j]))
+    pick_has_plane(sender, plan, picks[i])
+    pick_has_plane(sender, plan, picks[j])
+  }
+
+  prove every at, pick in picks {
+    sender.is_best_next(sent[..at], plan.plane_of(pick), plan.budget, plan.overhead)
+  } by {
+    best_pick_is_best_plane(sender, plan, picks[..at], sent[..at], pick)
+  }
+
+  prove every plane: Plane {
+    if sender.status(plane).is_unsent() {
+      not sender.can_follow(sent, plane, plan.budget, plan.overhead)
+    }
+  } by {
+    followers_agree(sender, plan, picks, sent, plane)
+  }
+}
+
+// The picks' planes now count as sent, and nothing else has changed.
+spec fn are_marked(backlogs: [Backlog], before: [Backlog], picks: [Pick]) -> Bool {
+  backlogs.size == before.size
+    and (every n, backlog in backlogs {
+      backlog.has_blocks_of(before[n]) and identical(backlog.store, before[n].store)
+    })
+    and every pick: Pick {
+      if pick.backlog < before.size and pick.block < before[pick.backlog].blocks.size {
+        was = before[pick.backlog].blocks[pick.block].delivery.status(pick.bit)
+        now = backlogs[pick.backlog].blocks[pick.block].delivery.status(pick.bit)
+        now == if picks.has(pick) { :sent } else { was }
+      }
+    }
+}
+
+proof fn packets_count_as_sent(
+  before: Sender,
+  after: Sender,
+  plan: Pass,
+  picks: [Pick],
+  sent: [List<u8>],
+) {
+  require before.is_planning(plan), are_packets_for(sent, picks, plan)
+  require identical(after.positions, before.positions),
+    are_marked(after.backlogs, before.backlogs, picks)
+
+  claim every plane: Plane {
+    after.status(plane) == if sent.has(plane.packet()) { :sent } else { before.status(plane) }
+  } by {
+    packet_was_picked(before, plan, picks, sent, plane)
+    if before.status(plane).is_unsent() { plane_has_pick(before, plan, plane) }
+  }
+}
