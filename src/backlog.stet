@@ -1,6 +1,8 @@
 // The blocks of one instrument that the satellite holds, indexed so that neither a pass nor a
 // receipt has to look at the ones that it doesn't change.
 
+part proofs/backlog
+
 import ./block { Header, PlaneSet, SampleNumber, Span, Weight, has_plane }
 import ./delivery { Delivery, Status }
 import ./search
@@ -179,16 +181,6 @@ inline fn set_flag(edit words: [u64], index: Size, is_set: Bool) {
   word = if is_set { word | flag_of(index) } else { word & ~flag_of(index) }
 }
 
-proof fn flag_is_alone(word: u64, index: Size) {
-  claim every k in 0..64 {
-    has_bit(word | flag_of(index), k) == (has_bit(word, k) or k == index % 64)
-  }
-
-  claim every k in 0..64 {
-    has_bit(word & ~flag_of(index), k) == (has_bit(word, k) and k != index % 64)
-  }
-}
-
 // Adds a block after the others. `plane` gives each of its unacknowledged planes.
 pub fn Backlog.push(
   edit self,
@@ -205,7 +197,10 @@ pub fn Backlog.push(
 
   claim @sample_bits == old @sample_bits and @priority == old @priority
   claim @blocks.size == old @blocks.size + 1 and @blocks[..old @blocks.size] == old @blocks
-  claim @blocks[old @blocks.size].header == header
+  claim @blocks.last() is some(added)
+    and added.header == header
+    and added.serial == serial
+    and added.delivery == delivery
   claim every other: Plane {
     @status(other)
       == if other.header != header {
@@ -294,14 +289,6 @@ inline fn update_flags(
 
     set_flag(edit waiting[rank_of(header, bit, waiting.size)], index, has_plane(unsent, bit))
   })
-}
-
-spec fn differ_only_at(waiting: [List<u64>], before: [List<u64>], index: Int) -> Bool {
-  waiting.size == before.size and every rank, words in waiting {
-    words.size == before[rank].size and every other: Size {
-      other == index or has_flag(words, other) == has_flag(before[rank], other)
-    }
-  }
 }
 
 pub inline fn Backlog.plane(self, stored: Stored, bit: Bit) -> [u8] {
@@ -408,34 +395,6 @@ pub spec fn Backlog.can_send(self, index: Int, rank: Int, max_size: Int) -> Bool
     and @blocks[index].packet_size <= max_size
 }
 
-// Says whether a scan has yet to reach `index`, if it has just `flags` left of word `number`.
-spec fn is_to_come(index: Int, number: Int, flags: u64) -> Bool {
-  index / 64 > number or (index / 64 == number and has_bit(flags, index % 64))
-}
-
-proof fn drops_flags_below(word: u64, first: Int) {
-  require 0 <= first < 64
-
-  claim every k in 0..64 {
-    has_bit(word & (u64.max_value() <<% first), k) == (has_bit(word, k) and k >= first)
-  }
-}
-
-proof fn takes_lowest_flag(flags: u64) {
-  require flags != 0
-
-  spec lowest = flags.trailing_zeros()
-  claim lowest < 64 and has_bit(flags, lowest)
-  claim (flags & (flags - 1)).trailing_zeros() > lowest
-  claim every k in 0..64 {
-    if has_bit(flags, k) { k >= lowest }
-  }
-
-  claim every k in 0..64 {
-    has_bit(flags & (flags - 1), k) == (has_bit(flags, k) and k != lowest)
-  }
-}
-
 simd fn first_nonzero(words: [u64]) -> Size? {
   claim if result is some(i) { i < words.size }
   claim every i in 0..(result else words.size) { words[i] == 0 }
@@ -484,14 +443,6 @@ pub spec fn obeys(runs: [Run], plane: Plane, before: Status, after: Status) -> B
       after == before.after_receipt(has_plane(run.missing, plane.bit))
     }
   }) and (after == before or any run in runs { run.covers(plane.header.first) })
-}
-
-spec fn is_applied(runs: [Run], before: Stored, after: Stored) -> Bool {
-  (every run in runs {
-    if run.covers(before.header.first) {
-      after.delivery == before.delivery.after_receipt(run.missing)
-    }
-  }) and (after.delivery == before.delivery or any run in runs { run.covers(before.header.first) })
 }
 
 // It's for the same instrument, and has no new blocks.
@@ -606,12 +557,6 @@ fn Backlog.fetch_doubtful(self, span: Span) -> List<Size> {
   }
 
   doubtful
-}
-
-spec fn are_rising(indexes: [Size], limit: Int) -> Bool {
-  every j in 0..indexes.size {
-    indexes[j] < limit and every i in 0..j { indexes[i] < indexes[j] }
-  }
 }
 
 // Gives up on the blocks that lie wholly inside `span`.

@@ -45,11 +45,19 @@ pub fn Header.of<T: transpose.Sample>(
   samples: [T],
 ) -> Header {
   require samples.size > 0
+  claim result.instrument == instrument and result.first == first and result.describes(samples)
 
   (lowest, highest) = transpose.extremes(samples)
   spread = u32(highest.value() - lowest.value())
   Header { instrument, first, count: samples.size, lowest: lowest.value(), spread }
 }
+
+pub spec fn Header.describes<T: transpose.Sample>(self, samples: [T]) -> Bool {
+  @count == samples.size
+    and every sample in samples { @lowest <= sample.value() <= @lowest + @spread }
+}
+
+pub spec fn Header.covers(self, number: Int) -> Bool { @first <= number < @first + @count }
 
 pub fn Range.has(self, value: Int) -> Bool { @low <= value <= @high }
 

@@ -113,6 +113,24 @@ fn without_blocks(take ledger: Ledger) -> Sender fails SenderError {
 // a time where you can. A call that fails stores nothing.
 pub fn Sender.record<T: Sample>(edit self, id: InstrumentId, first: SampleNumber, samples: [T])
     fails SenderError {
+  claim if fails { identical(self, old self) }
+
+  // No plane is lost, and each new one is true to the samples.
+  claim every plane: Plane {
+    @status(plane) == (old self).status(plane)
+      or ((old self).status(plane) == :absent
+        and @status(plane) == :never_sent
+        and plane.header.instrument == id
+        and plane.is_cut_from(first, samples))
+  }
+
+  // Each sample is in a block, all of whose planes wait to be sent.
+  claim if succeeds {
+    @positions.get(id) is some(position) and every number in first..first + samples.size {
+      is_in_new_block(@backlogs[position], number)
+    }
+  }
+
   position = @positions.get(id) else fail :unknown_instrument(id)
   edit stream = @ledger.streams[position]
   if first < stream.next_number { fail :number_already_used(stream.next_number) }
@@ -122,37 +140,65 @@ pub fn Sender.record<T: Sample>(edit self, id: InstrumentId, first: SampleNumber
   stream.next_number = first + samples.size
   edit backlog = @backlogs[position]
   backlog.tidy()
+  add_blocks(edit backlog, headers, @ledger.blocks_recorded, first, samples)
+  @ledger.blocks_recorded += headers.size
+}
+
+spec fn is_in_new_block(backlog: Backlog, number: Int) -> Bool {
+  any stored in backlog.blocks {
+    stored.header.covers(number) and stored.delivery.never_sent == stored.header.all_planes()
+  }
+}
+
+// Slices a block for each header, and gives them serials from `serial` on.
+fn add_blocks<T: Sample>(
+  edit backlog: Backlog,
+  headers: [Header],
+  serial: Size,
+  first: SampleNumber,
+  samples: [T],
+) {
+  proved require every header in headers { describes_part(header, first, samples) }
+  claim has_added(backlog, old backlog, headers, first, samples)
+
   var planes = List<u8>()
-  for header in headers {
-    invariant backlog.sample_bits == stream.instrument.bits
-      and backlog.priority == stream.instrument.priority
-    invariant every stored in backlog.blocks { stored.header.instrument == id }
+  for done, header in headers {
+    invariant has_added(backlog, old backlog, headers[..done], first, samples)
 
     part = samples[header.first - first..][..header.count]
     transpose.to_planes(part, u32.wrap(header.lowest), header.depth(), edit planes)
     size = header.plane_size()
+    prove every plane: Plane {
+      if plane.header == header and is_slice_of(plane, planes) { plane.is_cut_from(first, samples) }
+    } by {
+      slice_is_true(plane, planes, first, samples)
+    }
+
     delivery = Delivery.new(header.all_planes())
-    backlog.push(header, @ledger.blocks_recorded, delivery, bit => planes[bit * size..][..size])
-    @ledger.blocks_recorded += 1
+    backlog.push(header, serial + done, delivery, bit => planes[bit * size..][..size])
   }
 }
 
 // Returns the headers of the blocks that samples are cut into.
 fn Instrument.describe<T: Sample>(self, first: SampleNumber, samples: [T]) -> List<Header>
     fails SenderError {
-  claim if succeeds {
-    every header in result { header.instrument == @id }
-  }
+  claim if succeeds { are_headers(result, @id, first, samples, samples.size) }
 
-  List.filled_by(samples.size.ceil_div(@block_size), number => {
-    at = number * @block_size
+  var headers = List<Header>(), at: Size = 0
+  headers.reserve_exact(samples.size.ceil_div(@block_size))
+  while at < samples.size {
+    invariant at <= samples.size and are_headers(headers, @id, first, samples, at)
+
     header = Header.of(@id, first + at, samples[at..].first_items(@block_size))
     for value in [Int(header.lowest), header.lowest + header.spread] {
-      if not @can_measure(value) { fail SenderError.sample_out_of_range(value) }
+      if not @can_measure(value) { fail :sample_out_of_range(value) }
     }
 
-    header
-  })
+    headers.push(header)
+    at += header.count
+  }
+
+  headers
 }
 
 fn Instrument.can_measure(self, value: Int) -> Bool {

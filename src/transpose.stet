@@ -98,7 +98,7 @@ spec fn is_column<T: Sample>(
 }
 
 // Says whether `planes` starts with the planes of `count` bits, from `first` up.
-spec fn are_planes<T: Sample>(
+pub spec fn are_planes<T: Sample>(
   planes: [u8],
   samples: [T],
   lowest: u32,
@@ -111,6 +111,27 @@ spec fn are_planes<T: Sample>(
       is_column(cell(planes, size, row, column), samples, lowest, first + row, size, column)
     }
   }
+}
+
+// So each of those planes has one bit of each sample.
+pub proof fn plane_has_bit<T: Sample>(
+  planes: [u8],
+  samples: [T],
+  lowest: u32,
+  depth: Depth,
+  bit: Bit,
+  index: Size,
+) {
+  require are_planes(planes, samples, lowest, 0, depth), bit < depth, index < samples.size
+
+  spec size = (samples.size + 7) / 8
+  claim bit * size + size <= planes.size
+  claim bit_at(planes[bit * size..][..size], index)
+    == has_bit(offset_at(samples, lowest, index), bit)
+
+  prove bit * size + size <= planes.size
+  prove index / size < 8 and index / size * size + index % size == index
+  prove is_column(cell(planes, size, bit, index % size), samples, lowest, bit, size, index % size)
 }
 
 // Returns the lowest and the highest sample.

@@ -49,6 +49,20 @@ const requests_tag = 33
 pub data Plane { header: Header, bit: Bit, bytes: [u8] }
   where bit <= header.top_bit() and bytes.size == header.plane_size()
 
+// Says whether a plane and its header are right about one of its block's samples.
+pub spec fn Plane.is_true_to(self, number: Int, sample: Int) -> Bool {
+  offset = sample - @header.lowest
+  0 <= offset <= @header.spread
+    and transpose.bit_at(@bytes, number - @header.first) == block.has_plane(u32(offset), @bit)
+}
+
+// Says whether it's right about all of them, given samples that are numbered from `first` on.
+pub spec fn Plane.is_cut_from<T: transpose.Sample>(self, first: Int, samples: [T]) -> Bool {
+  every number in @header.first..@header.end() {
+    first <= number < first + samples.size and @is_true_to(number, samples[number - first].value())
+  }
+}
+
 // The size of the packet for any of a block's planes.
 pub fn plane_packet_size(header: Header) -> Size {
   2

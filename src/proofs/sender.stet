@@ -1,6 +1,90 @@
-// Carries what's proved of the scheduler's picks over to the packets that leave the satellite.
+// Carries what's proved of the transposition over to the stored planes, and what's proved of the
+// scheduler's picks over to the packets that leave the satellite.
 
 part of sender
+
+spec fn describes_part<T: Sample>(header: Header, first: Int, samples: [T]) -> Bool {
+  first <= header.first
+    and header.end() <= first + samples.size
+    and header.describes(samples[header.first - first..][..header.count])
+}
+
+// The headers are right about their samples, and cover the first `count`.
+spec fn are_headers<T: Sample>(
+  headers: [Header],
+  id: InstrumentId,
+  first: Int,
+  samples: [T],
+  count: Int,
+) -> Bool {
+  (every header in headers {
+    header.instrument == id and describes_part(header, first, samples)
+  })
+    and every number in first..first + count {
+      any header in headers { header.covers(number) }
+    }
+}
+
+// The backlog has gained a block for each header, whose planes are true to the samples.
+spec fn has_added<T: Sample>(
+  backlog: Backlog,
+  before: Backlog,
+  headers: [Header],
+  first: Int,
+  samples: [T],
+) -> Bool {
+  backlog.sample_bits == before.sample_bits
+    and backlog.priority == before.priority
+    and backlog.blocks.size == before.blocks.size + headers.size
+    and backlog.blocks[..before.blocks.size] == before.blocks
+    and (every i, header in headers {
+      added = backlog.blocks[before.blocks.size + i]
+      added.header == header and added.delivery.never_sent == header.all_planes()
+    })
+    and every plane: Plane {
+      backlog.status(plane) == before.status(plane)
+        or (before.status(plane) == :absent
+          and backlog.status(plane) == :never_sent
+          and plane.is_cut_from(first, samples))
+    }
+}
+
+spec fn is_slice_of(plane: Plane, planes: [u8]) -> Bool {
+  size = plane.header.plane_size()
+  plane.bit * size + size <= planes.size and plane.bytes == planes[plane.bit * size..][..size]
+}
+
+proof fn slice_is_true<T: Sample>(plane: Plane, planes: [u8], first: Int, samples: [T]) {
+  spec header = plane.header
+
+  require describes_part(header, first, samples)
+
+  spec part = samples[header.first - first..][..header.count]
+
+  require transpose.are_planes(planes, part, u32.wrap(header.lowest), 0, header.depth())
+  require is_slice_of(plane, planes)
+
+  claim plane.is_cut_from(first, samples)
+
+  prove every number in header.first..header.end() {
+    plane.is_true_to(number, samples[number - first].value())
+  } by {
+    index = number - header.first
+    prove part[index].value() == samples[number - first].value()
+    prove transpose.offset_at(part, u32.wrap(header.lowest), index)
+      == part[index].value() - header.lowest
+    if header.spread > 0 {
+      transpose.plane_has_bit(
+        planes,
+        part,
+        u32.wrap(header.lowest),
+        header.depth(),
+        plane.bit,
+        index,
+      )
+    }
+  }
+}
 
 spec fn Sender.are_boosts(self, boosts: [Boost], requests: [Request]) -> Bool {
   boosts.size == requests.size and every i, request in requests {
