@@ -3,6 +3,8 @@
 
 part proofs/backlog
 
+import ./bit_set { drops_flags_below, flag_is_alone, flag_of, has_flag, is_to_come, set_flag }
+import ./bit_set { takes_lowest_flag }
 import ./block { Header, PlaneSet, SampleNumber, Span, Weight, has_plane }
 import ./delivery { Delivery, Status }
 import ./search
@@ -108,10 +110,6 @@ spec fn are_flagged(blocks: [Stored], waiting: [List<u64>]) -> Bool {
   }
 }
 
-spec fn has_flag(words: [u64], index: Int) -> Bool {
-  0 <= index and index / 64 < words.size and has_bit(words[index / 64], index % 64)
-}
-
 // The store has each unacknowledged plane.
 spec fn are_stored(blocks: [Stored], store: Store) -> Bool {
   every stored in blocks {
@@ -168,18 +166,6 @@ pub inline fn rank_of(header: Header, bit: Bit, sample_bits: SampleBits) -> Rank
 
 // Returns the bit of a block's plane of some rank.
 pub fn Stored.bit_of(self, rank: Rank) -> Bit { min(rank, @header.top_bit()) }
-
-fn flag_of(index: Size) -> u64 { u64(1) << (index % 64) }
-
-inline fn set_flag(edit words: [u64], index: Size, is_set: Bool) {
-  claim every other: Size {
-    has_flag(words, other) == if other == index { is_set } else { has_flag(old words, other) }
-  }
-
-  edit word = words[index / 64]
-  proof flag_is_alone(word, index)
-  word = if is_set { word | flag_of(index) } else { word & ~flag_of(index) }
-}
 
 // Adds a block after the others. `plane` gives each of its unacknowledged planes.
 pub fn Backlog.push(

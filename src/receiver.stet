@@ -2,12 +2,13 @@
 
 import bytes
 import cursor
-import ./archive { Archive, Partial }
+import ./archive { Archive }
 import ./block { InstrumentId, Range, SampleNumber, Span }
+import ./catalog { Catalog, Partial }
 import ./first_format
 import ./rebuild { Rebuilder }
 import ./saving
-import ./wire { PacketError, Plane, ReceiptSize, RestoreError, Run, every_plane }
+import ./wire { PacketError, Plane, ReceiptSize, RestoreError }
 
 // Collects planes, in any order, and rebuilds each sample as a range.
 pub type Receiver {
@@ -19,7 +20,7 @@ pub fn Receiver.new() -> Receiver { Receiver {} }
 
 inline fn Receiver.archive(self, instrument: InstrumentId) -> edit Archive? {
   position = @positions[instrument]
-  if @archives.get(position)?.instrument != instrument { return none }
+  if @archives.get(position)?.catalog.instrument != instrument { return none }
   @archives.get(position)
 }
 
@@ -40,7 +41,7 @@ fn Receiver.add(edit self, plane: Plane) fails PacketError {
 // Returns a sample's range, or none if nothing has arrived about it.
 pub fn Receiver.range(self, instrument: InstrumentId, number: SampleNumber) -> Range? {
   archive = try @archive(instrument)
-  partial = try archive.block_of(number)
+  partial = try archive.catalog.block_of(number)
   index = number - partial.header.first
   rebuild.range(partial.header, partial.missing, index, bit => archive.plane(partial, bit))
 }
@@ -75,24 +76,9 @@ pub fn Receiver.receipts(
   span: Span = Span {},
   max_size: ReceiptSize = 256,
 ) -> List<List<u8>> {
-  // Neighbors that lack the same planes share a run, so any number of whole blocks takes a few
-  // bytes.
-  var runs = List<Run>(), start = span.start, missing = every_plane
-  if @archive(instrument) is some(archive) {
-    archive.each_change(span, (number, now_missing) => {
-      if now_missing == missing or number >= span.end { return }
-      if number > start {
-        runs.push(Run { span: Span { start, end: number }, missing })
-        start = number
-      }
-
-      missing = now_missing
-    })
-  }
-
-  // This also reports the blocks that were sent last, if all of their packets were lost.
-  if start < span.end {
-    runs.push(Run { span: Span { start, end: span.end }, missing })
+  runs = match @archive(instrument) {
+    some(archive) => archive.catalog.runs(span)
+    none => Catalog.new(instrument).runs(span)
   }
 
   wire.write_receipts(instrument, runs, max_size)
@@ -109,7 +95,7 @@ pub fn Receiver.discard(edit self, instrument: InstrumentId, span: Span) {
 pub fn Receiver.save(self) -> List<u8> {
   var parts = List<(Size, Span)>(), sizes = List<Size>()
   for position, archive in @archives {
-    archive.each_part(saved_size, (span, size) => {
+    archive.catalog.each_part(saved_size, (span, size) => {
       parts.push((position, span))
       sizes.push(size)
     })

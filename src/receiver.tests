@@ -1,6 +1,7 @@
 import ./first_format { Block }
 import ./sliced { block_of }
 import ./transpose { Bit }
+import ./wire { every_plane }
 
 fn packet_for(block: Block, bit: Bit) -> List<u8> {
   wire.write_plane(wire.Plane { header: block.header, bit, bytes: block.plane(bit) })

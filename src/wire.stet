@@ -168,6 +168,12 @@ pub spec fn have_no_gaps(runs: [Run]) -> Bool {
   every i in 1..runs.size { runs[i - 1].span.end == runs[i].span.start }
 }
 
+// The runs go from `start` to `end`, with no gaps.
+pub spec fn fill(runs: [Run], start: Int, end: Int) -> Bool {
+  if runs.size == 0 { return start == end }
+  have_no_gaps(runs) and runs[0].span.start == start and runs[runs.size - 1].span.end == end
+}
+
 pub proof fn runs_are_in_order(runs: [Run]) {
   require have_no_gaps(runs)
 
