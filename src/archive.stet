@@ -11,13 +11,67 @@ pub type Archive {
   pub readonly store: Store = Store.new(),
   recent: Position = Position {},  // The last plane's block was here, so the next is likely near.
 }
+  claim every partial: Partial {
+    if @catalog.has(partial) { is_stored(partial, @store) }
+  }
+  claim every a: Partial {
+    every b: Partial {
+      if @catalog.has(a) and @catalog.has(b) and a != b {
+        a.slot + a.header.top_bit() < b.slot or b.slot + b.header.top_bit() < a.slot
+      }
+    }
+  }
+
+// The store has just the block's planes that aren't missing, and that's at least one.
+pub spec fn is_stored(partial: Partial, store: Store) -> Bool {
+  header = partial.header
+  partial.missing < header.all_planes()
+    and partial.slot + header.top_bit() < store.slot_count()
+    and every bit in 0..header.top_bit() + 1 {
+      store.contents(partial.slot + bit).size
+        == if has_plane(partial.missing, bit) { 0 } else { header.plane_size() }
+    }
+}
+
+// Says whether a plane with these very bytes has arrived.
+pub spec fn Archive.has(self, plane: Plane) -> Bool {
+  any partial: Partial { @catalog.has(partial) and @is_plane_of(partial, plane) }
+}
+
+pub spec fn Archive.is_plane_of(self, partial: Partial, plane: Plane) -> Bool {
+  partial.header == plane.header
+    and not has_plane(partial.missing, plane.bit)
+    and @store.contents(partial.slot + plane.bit) == plane.bytes
+}
+
+pub spec fn Archive.plane_at(self, partial: Partial, bit: Bit) -> Plane {
+  require @catalog.has(partial),
+    bit <= partial.header.top_bit(),
+    not has_plane(partial.missing, bit)
+  claim @has(result)
+
+  Plane { header: partial.header, bit, bytes: @store.contents(partial.slot + bit) }
+}
+
+// One of the planes that a block has.
+pub spec fn Archive.some_plane(self, partial: Partial) -> Plane {
+  require @catalog.has(partial)
+  claim @has(result) and result.header == partial.header
+
+  @plane_at(partial, partial.held().trailing_zeros())
+}
 
 pub fn Archive.new(instrument: InstrumentId) -> Archive {
+  claim result.catalog.instrument == instrument and every plane: Plane { not result.has(plane) }
+
   Archive { catalog: Catalog.new(instrument) }
 }
 
 pub inline fn Archive.plane(self, partial: Partial, bit: Bit) -> [u8] {
   from self
+  claim if @store.contents(partial.slot + bit).size == partial.header.plane_size() {
+    result == @store.contents(partial.slot + bit)
+  }
 
   @store.get(partial.slot + bit, partial.header.plane_size())
 }
@@ -44,9 +98,17 @@ inline fn Archive.prefetch_after(self, at: Position, span: Span) {
 // Stores a plane, unless it's a repeat or contradicts what has arrived.
 pub inline fn Archive.add(edit self, plane: Plane) fails PacketError {
   require plane.header.instrument == @catalog.instrument
+  claim @catalog.instrument == old @catalog.instrument
+  claim every other: Plane {
+    @has(other) == ((old self).has(other) or (succeeds and other == plane))
+  }
+
+  claim fails == any other: Plane { (old self).has(other) and other.contradicts(plane) }
 
   header = plane.header
   var at = @catalog.find_near(header.first, @recent)
+  proof catalog.none_is_skipped(@catalog, at, header.first)
+  proof catalog.blocks_are_apart(@catalog)
   if not @catalog.starts_before(at, header.end()) {
     at = @catalog.insert(at, header, @store.add_slots(header.top_bit() + 1))
   }
@@ -54,47 +116,128 @@ pub inline fn Archive.add(edit self, plane: Plane) fails PacketError {
   @catalog.prefetch_after(at)
   partial = @catalog.block_at(at)
   @store.prefetch_later_slots(partial.slot)
-  if partial.header != header { fail :conflict }
+  prove @catalog.has(partial)
+  if partial.header != header {
+    prove (old self).some_plane(partial).contradicts(plane)
+    fail :conflict
+  }
+
   if has_plane(partial.missing, plane.bit) {
+    missing = partial.missing & ~only_plane(plane.bit)
+    prove every bit in 0..32 {
+      has_plane(missing, bit) == (has_plane(partial.missing, bit) and bit != plane.bit)
+    }
+
     @store.put(partial.slot + plane.bit, 0, plane.bytes)
-    @catalog.set_missing(at, partial.missing & ~only_plane(plane.bit))
+    @catalog.set_missing(at, missing)
+    spec filled = Partial { ..partial, missing }
+    prove @catalog.has(filled) and is_stored(filled, @store)
+    prove every other: Partial {
+      if (old @catalog).has(other) and other != partial {
+        @catalog.has(other) and is_intact(other, @store, old @store)
+      }
+    }
   } else if plane.bytes != @store.get(partial.slot + plane.bit, plane.bytes.size) {
+    prove (old self).plane_at(partial, plane.bit).contradicts(plane)
     fail :conflict
   }
 
   @recent = at
 }
 
+// A block's planes are as they were.
+spec fn is_intact(partial: Partial, store: Store, before: Store) -> Bool {
+  every bit in 0..partial.header.top_bit() + 1 {
+    store.contents(partial.slot + bit) == before.contents(partial.slot + bit)
+  }
+}
+
 // Drops the blocks that lie wholly inside `span`.
 pub fn Archive.discard(edit self, span: Span) {
+  claim @catalog.instrument == old @catalog.instrument
+  claim every plane: Plane {
+    @has(plane) == ((old self).has(plane) and not plane.header.is_inside(span))
+  }
+
   var at = @catalog.find(span.start)
+  spec var done: Int = span.start
+  proof catalog.blocks_are_apart(@catalog)
   while @catalog.starts_before(at, span.end) {
+    invariant @catalog.is_first_from(at, done) and @store.slot_count() == (old @store).slot_count()
+    invariant every other: Partial {
+      if @catalog.has(other) and (other.header.end() > done or not other.header.is_inside(span)) {
+        is_intact(other, @store, old @store)
+      }
+    }
+
+    proof catalog.none_is_skipped(@catalog, at, done)
     partial = @catalog.block_at(at)
+    proof held_planes(partial)
     if span.start <= partial.header.first and partial.header.end() <= span.end {
       @store.release_planes(partial.slot, partial.held(), partial.header.plane_size())
       @store.retire_slots(partial.header.top_bit() + 1)
     }
 
     at = @catalog.next(at)
+    spec done = partial.header.end()
   }
 
   @catalog.discard(span)
   @recent = Position {}
+  prove every plane: Plane {
+    @has(plane) == ((old self).has(plane) and not plane.header.is_inside(span))
+  }
+
   if @store.is_wasteful() { self = @repacked() }
+}
+
+proof fn held_planes(partial: Partial) {
+  claim every bit in 0..32 {
+    has_plane(partial.held(), bit)
+      == (bit <= partial.header.top_bit() and not has_plane(partial.missing, bit))
+  }
 }
 
 // Returns the same blocks, with no room left over from those that were discarded.
 fn Archive.repacked(self) -> Archive {
-  var packed = Archive.new(@catalog.instrument), at = Position {}
-  while @catalog.starts_before(at, block.sample_number_limit) {
-    partial = @catalog.block_at(at)
-    block.each_plane(partial.held(), bit => {
-      plane = Plane { header: partial.header, bit, bytes: @plane(partial, bit) }
-      packed.add(plane) catch _ { panic("these planes went together before") }
-    })
+  claim result.catalog.instrument == @catalog.instrument
+  claim every plane: Plane { result.has(plane) == @has(plane) }
 
+  var packed = Archive.new(@catalog.instrument), at = @catalog.find(0)
+  spec var done: Int = 0
+  while @catalog.starts_before(at, block.sample_number_limit) {
+    invariant @catalog.is_first_from(at, done) and packed.catalog.instrument == @catalog.instrument
+    invariant every plane: Plane {
+      packed.has(plane) == (@has(plane) and plane.header.end() <= done)
+    }
+
+    proof catalog.none_is_skipped(@catalog, at, done)
+    partial = @catalog.block_at(at)
+    packed.copy_block(self, partial)
     at = @catalog.next(at)
+    spec done = partial.header.end()
   }
 
+  proof catalog.none_is_skipped(@catalog, at, done)
   packed
+}
+
+fn Archive.copy_block(edit self, source: Archive, partial: Partial) {
+  proved require source.catalog.has(partial)
+  claim @catalog.instrument == old @catalog.instrument
+  claim every plane: Plane {
+    @has(plane) == ((old self).has(plane) or source.is_plane_of(partial, plane))
+  }
+
+  proof held_planes(partial)
+  block.each_plane(partial.held(), bit => {
+    invariant @catalog.instrument == old @catalog.instrument
+    invariant every other: Plane {
+      @has(other)
+        == ((old self).has(other) or (other.bit < bit and source.is_plane_of(partial, other)))
+    }
+
+    plane = Plane { header: partial.header, bit, bytes: source.plane(partial, bit) }
+    @add(plane) catch _ { panic("these planes went together before") }
+  })
 }

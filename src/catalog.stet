@@ -78,6 +78,8 @@ pub spec fn Catalog.is_block(self, at: Position) -> Bool {
 pub spec fn Catalog.has(self, partial: Partial) -> Bool {
   opaque
 
+  claim if result { partial.header.instrument == @instrument }
+
   partial.header.instrument == @instrument and any_has(@chunks, partial)
 }
 
@@ -100,7 +102,11 @@ pub spec fn Catalog.is_first_from(self, at: Position, number: Int) -> Bool {
   }
 }
 
-pub fn Catalog.new(instrument: InstrumentId) -> Catalog { Catalog { instrument } }
+pub fn Catalog.new(instrument: InstrumentId) -> Catalog {
+  claim result.instrument == instrument and every partial: Partial { not result.has(partial) }
+
+  Catalog { instrument }
+}
 
 pub fn Partial.held(self) -> PlaneSet { @header.all_planes() & ~@missing }
 

@@ -15,8 +15,18 @@ pub type Receiver {
   archives: List<Archive> = [],
   positions: [u8; 256] = [0; 256],  // An instrument's archive is here, if it has one.
 }
+  claim every position, archive in @archives { @positions[archive.catalog.instrument] == position }
 
-pub fn Receiver.new() -> Receiver { Receiver {} }
+// Says whether a plane with these very bytes has arrived, and hasn't been discarded.
+internal spec fn Receiver.has(self, plane: Plane) -> Bool {
+  @archives.get(@positions[plane.header.instrument]) is some(archive) and archive.has(plane)
+}
+
+pub fn Receiver.new() -> Receiver {
+  claim every plane: Plane { not result.has(plane) }
+
+  Receiver {}
+}
 
 inline fn Receiver.archive(self, instrument: InstrumentId) -> edit Archive? {
   position = @positions[instrument]
@@ -26,9 +36,25 @@ inline fn Receiver.archive(self, instrument: InstrumentId) -> edit Archive? {
 
 // Takes a packet from a pass. A repeat is harmless. It fails with `conflict` if different data has
 // already arrived for the same sample numbers.
-pub fn Receiver.receive(edit self, packet: [u8]) fails PacketError { @add(wire.read_plane(packet)) }
+pub fn Receiver.receive(edit self, packet: [u8]) fails PacketError {
+  claim every plane: Plane {
+    @has(plane) == ((old self).has(plane) or (succeeds and wire.read_plane(packet) == plane))
+  }
+
+  claim if wire.read_plane(packet) returns plane {
+    fails == any other: Plane { (old self).has(other) and other.contradicts(plane) }
+  }
+
+  @add(wire.read_plane(packet))
+}
 
 fn Receiver.add(edit self, plane: Plane) fails PacketError {
+  claim every other: Plane {
+    @has(other) == ((old self).has(other) or (succeeds and other == plane))
+  }
+
+  claim fails == any other: Plane { (old self).has(other) and other.contradicts(plane) }
+
   instrument = plane.header.instrument
   if @archive(instrument) is none {
     @positions[instrument] = u8(@archives.size)
@@ -87,6 +113,11 @@ pub fn Receiver.receipts(
 // Drops an instrument's blocks that lie wholly inside `span`, once they've been used. Later
 // receipts report them as missing, so the satellite would send again any that it still holds.
 pub fn Receiver.discard(edit self, instrument: InstrumentId, span: Span) {
+  claim every plane: Plane {
+    is_discarded = plane.header.instrument == instrument and plane.header.is_inside(span)
+    @has(plane) == ((old self).has(plane) and not is_discarded)
+  }
+
   if edit @archive(instrument) is some(archive) { archive.discard(span) }
 }
 

@@ -63,6 +63,13 @@ pub spec fn Plane.is_cut_from<T: transpose.Sample>(self, first: Int, samples: [T
   }
 }
 
+// Says whether two planes tell of different data for the same sample numbers.
+pub spec fn Plane.contradicts(self, other: Plane) -> Bool {
+  @header.instrument == other.header.instrument
+    and @header.span().overlaps(other.header.span())
+    and (@header != other.header or (@bit == other.bit and @bytes != other.bytes))
+}
+
 // The size of the packet for any of a block's planes.
 pub fn plane_packet_size(header: Header) -> Size {
   2

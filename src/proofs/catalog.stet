@@ -10,6 +10,18 @@ proof fn ends_bound_chunks(catalog: Catalog) {
   }
 }
 
+pub proof fn blocks_are_apart(catalog: Catalog) {
+  claim every a: Partial {
+    every b: Partial {
+      if catalog.has(a) and catalog.has(b) {
+        a == b or a.header.end() <= b.header.first or b.header.end() <= a.header.first
+      }
+    }
+  }
+
+  ends_bound_chunks(catalog)
+}
+
 // Any other block that holds this sample or later ones comes after the one that was found.
 pub proof fn none_is_skipped(catalog: Catalog, at: Position, number: Int) {
   require catalog.is_first_from(at, number)
