@@ -21,6 +21,7 @@ SPEC.md is a brief, so these were decided here. The owner may want them otherwis
 - A receipt can't acknowledge a plane that the sender doesn't remember sending. So a sender that's restored from an older save sends such planes once more.
 - A request boosts whole blocks, including those recorded later. A repeat of the current list is accepted. A lower revision fails with `outdated`, and a different list with the same revision fails with `conflict`.
 - A packet that's refused changes nothing. That includes one from the ground that names an unknown instrument.
+- If planes of different data share a header, the ground can't tell. Where together they put a sample above its block's highest, its range is empty: `low` is above `high`.
 - Neither end drops data by itself to make room. `discard` spares a block that's partly outside its span.
 - A restored sender keeps the instruments that it was saved with.
 - Saved state whose checksum is right, but whose blocks contradict one another or their instrument, is refused as `unreadable`.

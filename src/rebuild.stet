@@ -83,7 +83,8 @@ pub fn Rebuilder.each_range<E>(
     else => fill_ranges<4>(header, missing, known, edit lows, edit highs)
   }
 
-  visit_ranges(first, lows, if missing == 0 { lows } else { highs }, visit)
+  highest = i32(header.lowest + header.spread)
+  visit_ranges(first, lows, if missing == 0 { lows } else { highs }, highest, visit)
 }
 
 inline fn Known.at(self, i: Size, width: Int) -> u32 {
@@ -143,10 +144,13 @@ simd fn visit_ranges<E>(
   first: SampleNumber,
   lows: [i32],
   highs: [i32],
+  highest: i32,
   visit: fn(SampleNumber, Range) fails E,
 ) fails E {
   require highs.size == lows.size, first + lows.size <= block.sample_number_limit
 
   simd512.enable()
-  for i, low in lows { visit(first + i, Range { low, high: highs[i] }) }
+  for i, low in lows {
+    visit(first + i, Range { low, high: min(highs[i], highest) })
+  }
 }

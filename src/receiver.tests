@@ -79,6 +79,15 @@ test "different data for the same numbers is refused, and changes nothing" {
   expect ground.listed(1, Span {}) == before
 }
 
+test "planes that no sample could have give an empty range, however it's read" {
+  // The blocks have the same header, so the ground can't tell that their planes don't go together.
+  var ground = Receiver.new()
+  ground.receive(packet_for(block_of(1, 0, [u8(0), 2, 1]), 1))
+  ground.receive(packet_for(block_of(1, 0, [u8(0), 1, 2]), 0))
+  expect ground.range(1, 1) == Range { low: 3, high: 2 }
+  expect ground.listed(1, Span { start: 1, end: 2 }) == [(1, Range { low: 3, high: 2 })]
+}
+
 fn Receiver.runs(self, instrument: InstrumentId, span: Span) -> List<(Int, Int, u32)> {
   @receipts(instrument, span).flat_map(packet => {
     :receipt(_, runs) = wire.read_uplink(packet) else panic("it's a receipt")
