@@ -1,7 +1,10 @@
 // The planes that the ground has of one instrument.
 
-import ./block { InstrumentId, Span, has_plane, only_plane }
+part proofs/archive
+
+import ./block { Header, InstrumentId, Range, SampleNumber, Span, has_plane, only_plane }
 import ./catalog { Catalog, Partial, Position }
+import ./rebuild { Rebuilder }
 import ./store { Store }
 import ./transpose { Bit }
 import ./wire { PacketError, Plane }
@@ -76,6 +79,52 @@ pub inline fn Archive.plane(self, partial: Partial, bit: Bit) -> [u8] {
   @store.get(partial.slot + bit, partial.header.plane_size())
 }
 
+// Says whether a range is the one that the planes which have arrived give for a sample.
+pub spec fn Archive.gives(self, number: Int, found: Range) -> Bool {
+  opaque
+
+  any partial: Partial {
+    @catalog.has(partial) and @block_gives(partial, number, found)
+  }
+}
+
+spec fn Archive.block_gives(self, partial: Partial, number: Int, found: Range) -> Bool {
+  index = number - partial.header.first
+  partial.header.covers(number)
+    and rebuild.is_range(
+      found,
+      partial.header,
+      partial.missing,
+      index,
+      bit => @store.contents(partial.slot + bit),
+    )
+}
+
+// Returns a sample's range, or none if nothing has arrived about it.
+pub fn Archive.range(self, number: SampleNumber) -> Range? {
+  claim if result is some(found) { @gives(number, found) }
+  claim if result is none {
+    every plane: Plane { not (@has(plane) and plane.header.covers(number)) }
+  }
+
+  partial = try @catalog.block_of(number)
+  index = number - partial.header.first
+  found = rebuild.range(partial.header, partial.missing, index, bit => @plane(partial, bit))
+  prove @block_gives(partial, number, found)
+  found
+}
+
+pub fn Archive.each_range<E>(self, span: Span, visit: fn(SampleNumber, Range) fails E) fails E {
+  claim before rebuild.report(number, found, _) {
+    span.start <= number < span.end and @gives(number, found)
+  } except [visit]
+
+  var rebuilder = Rebuilder.new()
+  @each_block(span, partial => {
+    rebuilder.each_range(partial.header, partial.missing, span, bit => @plane(partial, bit), visit)
+  })
+}
+
 // Visits the blocks that have samples in `span`, in order, for a caller that reads their planes.
 pub fn Archive.each_block<E>(self, span: Span, visit: fn(Partial) fails E) fails E {
   var at = @catalog.find(span.start)
@@ -145,13 +194,6 @@ pub inline fn Archive.add(edit self, plane: Plane) fails PacketError {
   @recent = at
 }
 
-// A block's planes are as they were.
-spec fn is_intact(partial: Partial, store: Store, before: Store) -> Bool {
-  every bit in 0..partial.header.top_bit() + 1 {
-    store.contents(partial.slot + bit) == before.contents(partial.slot + bit)
-  }
-}
-
 // Drops the blocks that lie wholly inside `span`.
 pub fn Archive.discard(edit self, span: Span) {
   claim @catalog.instrument == old @catalog.instrument
@@ -189,13 +231,6 @@ pub fn Archive.discard(edit self, span: Span) {
   }
 
   if @store.is_wasteful() { self = @repacked() }
-}
-
-proof fn held_planes(partial: Partial) {
-  claim every bit in 0..32 {
-    has_plane(partial.held(), bit)
-      == (bit <= partial.header.top_bit() and not has_plane(partial.missing, bit))
-  }
 }
 
 // Returns the same blocks, with no room left over from those that were discarded.

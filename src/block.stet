@@ -124,6 +124,12 @@ pub fn only_plane(bit: Bit) -> PlaneSet { u32(1) << bit }
 
 pub fn has_plane(planes: PlaneSet, bit: Bit) -> Bool { (planes >> bit) & 1 == 1 }
 
+pub proof fn same_planes(a: PlaneSet, b: PlaneSet) {
+  require every bit in 0..32 { has_plane(a, bit) == has_plane(b, bit) }
+
+  claim a == b
+}
+
 // A block has no plane above its top bit.
 pub proof fn planes_end_at_top(header: Header, planes: PlaneSet) {
   require planes <= header.all_planes()

@@ -1,22 +1,79 @@
 // Works out samples' ranges from the planes that have arrived.
 
+part proofs/rebuild
+
 import cpu/simd512
 import ./block { Header, PlaneSet, Range, SampleNumber, Span, has_plane }
 import ./transpose { Bit }
 
+// Says whether `known` has the bits that have arrived of the sample at `index`, and no others.
+pub spec fn is_known(
+  known: u32,
+  header: Header,
+  missing: PlaneSet,
+  index: Int,
+  plane: fn(Bit) -> [u8],
+) -> Bool {
+  every bit in 0..32 {
+    has_plane(known, bit) == is_known_one(header, missing, index, bit, plane)
+  }
+}
+
+pub spec fn is_known_one(
+  header: Header,
+  missing: PlaneSet,
+  index: Int,
+  bit: Int,
+  plane: fn(Bit) -> [u8],
+) -> Bool {
+  0 <= bit < header.depth() and not has_plane(missing, bit) and transpose.bit_at(plane(bit), index)
+}
+
+// Says whether a range is the one that those bits give.
+pub spec fn is_range(
+  found: Range,
+  header: Header,
+  missing: PlaneSet,
+  index: Int,
+  plane: fn(Bit) -> [u8],
+) -> Bool {
+  known = u32.of(found.low - header.lowest) else return false
+  is_known(known, header, missing, index, plane) and found == header.range(known, missing)
+}
+
 // Returns the range of a block's sample at `index`. `plane` gives any plane that isn't missing.
 pub fn range(header: Header, missing: PlaneSet, index: Size, plane: fn(Bit) -> [u8]) -> Range {
   require index < header.count
+  spec are_whole = every bit in 0..header.depth() {
+    has_plane(missing, bit) or plane(bit).size == header.plane_size()
+  }
+
+  claim if are_whole { is_range(result, header, missing, index, plane) }
 
   size = transpose.plane_size(header.count)
   column = index % size
   row = index / size
   var known: u32 = 0
   for bit in 0..header.depth() {
-    if not has_plane(missing, bit) { known |= u32((plane(bit)[column] >> row) & 1) << bit }
+    invariant if are_whole {
+      every b in 0..32 {
+        has_plane(known, b) == (b < bit and is_known_one(header, missing, index, b, plane))
+      }
+    }
+
+    if not has_plane(missing, bit) { known = with_bit(known, bit, plane(bit)[column], row) }
   }
 
   header.range(known, missing)
+}
+
+// Sets a bit of `known` if `byte` has the bit `row`.
+inline fn with_bit(known: u32, bit: Bit, byte: u8, row: Size) -> u32 {
+  claim every b in 0..32 {
+    has_plane(result, b) == (has_plane(known, b) or (b == bit and has_bit(byte, row)))
+  }
+
+  known | (u32((byte >> row) & 1) << bit)
 }
 
 // Scratch space for rebuilding whole blocks, which is kept from one to the next.
@@ -26,6 +83,7 @@ pub type Rebuilder {
   lows: List<i32> = [],
   highs: List<i32> = [],
 }
+  claim every byte in @zeros { byte == 0 }
 
 pub fn Rebuilder.new() -> Rebuilder { Rebuilder {} }
 
@@ -42,33 +100,68 @@ pub fn Rebuilder.each_range<E>(
   plane: fn(Bit) -> [u8],
   visit: fn(SampleNumber, Range) fails E,
 ) fails E {
+  claim before report(number, found, _) {
+    span.start <= number < span.end
+      and header.covers(number)
+      and is_range(found, header, missing, number - header.first, plane)
+  } except [visit]
+
   first = max(span.start, header.first)
   count = min(span.end, header.end()) - first
   if count <= 0 { return }
 
   // Low planes that haven't arrived needn't be transposed.
   shift = min((~missing).trailing_zeros(), header.top_bit())
+  prove every bit in 0..shift { has_plane(missing, bit) }
   width = (header.top_bit() - shift) / 8 + 1
   size = transpose.plane_size(header.count)
+  area = 8 * size
   @zeros.grow_to(size, 0)
-  @bytes.grow_to(width * 8 * size, 0)
+  @bytes.grow_to(width * area, 0)
   for k in 0..width {
-    var rows = [@zeros[..size]; 8]
-    for r in 0..8 {
-      bit = shift + 8 * k + r
-      if bit < header.depth() and not has_plane(missing, bit) { rows[r] = plane(bit) }
+    invariant width * area <= @bytes.size
+    invariant every j in 0..k {
+      are_known_bytes(@bytes[j * area..][..area], header, missing, 0, shift + 8 * j, plane)
     }
 
-    transpose.transpose_rows(rows, edit @bytes[k * 8 * size..][..8 * size])
+    spec earlier = @bytes
+    gather_bytes(
+      header,
+      missing,
+      shift + 8 * k,
+      plane,
+      @zeros[..size],
+      edit @bytes[k * area..][..area],
+    )
+    prove every j in 0..k { @bytes[j * area..][..area] == earlier[j * area..][..area] }
   }
 
   start = first - header.first
   var bytes = [@bytes[start..][..count]; 4]
-  for k in 1..width { bytes[k] = @bytes[k * 8 * size + start..][..count] }
+  for k in 1..width {
+    invariant every j in 0..k { bytes[j] == @bytes[j * area..][..area][start..][..count] }
+
+    bytes[k] = @bytes[k * area + start..][..count]
+  }
 
   known = Known { bytes, width, shift }
+  prove every k in 0..width {
+    bytes[k].size == count
+      and are_known_bytes(bytes[k], header, missing, start, shift + 8 * k, plane)
+  }
+
+  prove every i in 0..count {
+    is_known(known.bits(i, width), header, missing, start + i, plane)
+      and known.bits(i, width) & ~header.all_planes() == 0
+  } by {
+    bytes_join(known, header, missing, start, i, plane)
+  }
+
   if not has_narrow_ranges(header) {
-    for i in 0..count { visit(first + i, header.range(known.at(i, width), missing)) }
+    for i in 0..count {
+      report(first + i, header.range(known.at(i, width), missing), visit)
+    }
+
     return
   }
 
@@ -87,7 +180,61 @@ pub fn Rebuilder.each_range<E>(
   visit_ranges(first, lows, if missing == 0 { lows } else { highs }, highest, visit)
 }
 
+// `visit` is only called through this, so that claims can speak of its calls.
+inline fn report<E>(number: SampleNumber, found: Range, visit: fn(SampleNumber, Range) fails E)
+    fails E {
+  visit(number, found)
+}
+
+// Turns the eight planes from `low` up into a byte of each sample.
+inline fn gather_bytes(
+  header: Header,
+  missing: PlaneSet,
+  low: Size,
+  plane: fn(Bit) -> [u8],
+  zeros: [u8],
+  edit out: [u8],
+) {
+  proved require out.size == 8 * zeros.size, every byte in zeros { byte == 0 }
+  claim are_known_bytes(out, header, missing, 0, low, plane)
+
+  var rows = [zeros; 8]
+  for r in 0..8 {
+    invariant every j in 0..8 {
+      rows[j].size == zeros.size
+        and rows[j]
+          == if j < r and low + j < header.depth() and not has_plane(missing, low + j) {
+            plane(low + j)
+          } else {
+            zeros
+          }
+    }
+
+    bit = low + r
+    if bit < header.depth() and not has_plane(missing, bit) {
+      rows[r] = plane(bit)
+      if rows[r].size != zeros.size { panic("a plane has its block's size") }
+    }
+  }
+
+  transpose.transpose_rows(rows, edit out)
+  prove every i, byte in out {
+    every r in 0..8 { has_bit(byte, r) == transpose.bit_at(rows[r], i) }
+  } by {
+    size = zeros.size
+    prove i / size < 8 and i / size * size + i % size == i
+    prove transpose.has_bit_of_each(
+      transpose.cell(out, size, i / size, i % size),
+      rows,
+      i / size,
+      i % size,
+    )
+  }
+}
+
 inline fn Known.at(self, i: Size, width: Int) -> u32 {
+  claim result == @bits(i, width)
+
   var bits = u32(@bytes[0][i])
   if width > 1 { bits |= u32(@bytes[1][i]) << 8 }
   if width > 2 { bits |= u32(@bytes[2][i]) << 16 }
@@ -124,6 +271,16 @@ simd fn fill_ranges<width>(
   require known.bytes[0].size == lows.size, known.bytes[1].size == lows.size
   require known.bytes[2].size == lows.size, known.bytes[3].size == lows.size
   require missing == 0 or highs.size == lows.size
+  proved require has_narrow_ranges(header)
+  proved require every i in 0..lows.size { known.bits(i, width) & ~header.all_planes() == 0 }
+  claim every i, low in lows {
+    header.range(known.bits(i, width), missing) == Range {
+      low,
+      high: min(Int(if missing == 0 { low } else { highs[i] }), header.lowest + header.spread),
+    }
+  } by {
+    narrow_range_is_range(header, known.bits(i, width), missing)
+  }
 
   simd512.enable()
   lowest = u32.wrap(header.lowest)
@@ -151,6 +308,6 @@ simd fn visit_ranges<E>(
 
   simd512.enable()
   for i, low in lows {
-    visit(first + i, Range { low, high: min(highs[i], highest) })
+    report(first + i, Range { low, high: min(highs[i], highest) }, visit)
   }
 }

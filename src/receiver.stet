@@ -3,10 +3,10 @@
 import bytes
 import cursor
 import ./archive { Archive }
-import ./block { InstrumentId, Range, SampleNumber, Span }
+import ./block { Header, InstrumentId, Range, SampleNumber, Span }
 import ./catalog { Catalog, Partial }
 import ./first_format
-import ./rebuild { Rebuilder }
+import ./rebuild
 import ./saving
 import ./wire { PacketError, Plane, ReceiptSize, RestoreError }
 
@@ -20,6 +20,13 @@ pub type Receiver {
 // Says whether a plane with these very bytes has arrived, and hasn't been discarded.
 internal spec fn Receiver.has(self, plane: Plane) -> Bool {
   @archives.get(@positions[plane.header.instrument]) is some(archive) and archive.has(plane)
+}
+
+// Says whether a range is the one that the planes which have arrived give for a sample.
+internal spec fn Receiver.gives(self, instrument: InstrumentId, number: Int, found: Range) -> Bool {
+  @archives.get(@positions[instrument]) is some(archive)
+    and archive.catalog.instrument == instrument
+    and archive.gives(number, found)
 }
 
 pub fn Receiver.new() -> Receiver {
@@ -66,10 +73,12 @@ fn Receiver.add(edit self, plane: Plane) fails PacketError {
 
 // Returns a sample's range, or none if nothing has arrived about it.
 pub fn Receiver.range(self, instrument: InstrumentId, number: SampleNumber) -> Range? {
-  archive = try @archive(instrument)
-  partial = try archive.catalog.block_of(number)
-  index = number - partial.header.first
-  rebuild.range(partial.header, partial.missing, index, bit => archive.plane(partial, bit))
+  claim if result is some(found) { @gives(instrument, number, found) }
+  claim if result is none {
+    every plane: Plane { not (@has(plane) and plane.is_about(instrument, number)) }
+  }
+
+  (try @archive(instrument)).range(number)
 }
 
 // Calls `visit` with the number and the range of each sample in `span`, in order, apart from those
@@ -80,17 +89,94 @@ pub fn Receiver.each_range<E>(
   span: Span,
   visit: fn(SampleNumber, Range) fails E,
 ) fails E {
-  archive = @archive(instrument) else return
-  var rebuilder = Rebuilder.new()
-  archive.each_block(span, partial => {
-    rebuilder.each_range(
-      partial.header,
-      partial.missing,
-      span,
-      bit => archive.plane(partial, bit),
-      visit,
-    )
-  })
+  claim before rebuild.report(number, found, _) {
+    span.start <= number < span.end and @gives(instrument, number, found)
+  } except [visit]
+
+  if @archive(instrument) is some(archive) { archive.each_range(span, visit) }
+}
+
+// Says whether each plane that has arrived about a sample is right about it.
+internal spec fn Receiver.is_true_to(
+  self,
+  instrument: InstrumentId,
+  number: Int,
+  sample: Int,
+) -> Bool {
+  every plane: Plane {
+    if @has(plane) and plane.is_about(instrument, number) { plane.is_true_to(number, sample) }
+  }
+}
+
+// A sample lies inside its range, whichever of its planes have arrived. At least one has.
+pub proof fn range_holds_sample(
+  ground: Receiver,
+  instrument: InstrumentId,
+  number: SampleNumber,
+  found: Range,
+) {
+  require ground.gives(instrument, number, found)
+
+  claim any plane: Plane { ground.has(plane) and plane.is_about(instrument, number) }
+  claim every sample: Int {
+    if ground.is_true_to(instrument, number, sample) { found.low <= sample <= found.high }
+  }
+
+  source = ground.archives[ground.positions[instrument]]
+  archive.range_has_a_plane(source, number, found)
+  prove every sample: Int {
+    if ground.is_true_to(instrument, number, sample) { found.low <= sample <= found.high }
+  } by {
+    archive.range_holds_sample(source, number, found, sample)
+  }
+}
+
+// With all of its block's planes, a range is exact.
+pub proof fn range_is_exact(
+  ground: Receiver,
+  header: Header,
+  number: SampleNumber,
+  found: Range,
+  sample: Int,
+) {
+  require ground.gives(header.instrument, number, found), header.covers(number)
+  require ground.is_true_to(header.instrument, number, sample)
+  require every bit in 0..header.top_bit() + 1 {
+    any plane: Plane {
+      ground.has(plane) and plane.header == header and plane.bit == bit
+    }
+  }
+
+  claim found.low == sample and found.high == sample
+
+  range_holds_sample(ground, header.instrument, number, found)
+  archive.range_is_exact(
+    ground.archives[ground.positions[header.instrument]],
+    number,
+    found,
+    header,
+  )
+}
+
+// More planes never widen a range. So the same planes give only one, and `each_range` agrees with
+// `range`.
+pub proof fn range_narrows(
+  before: Receiver,
+  after: Receiver,
+  instrument: InstrumentId,
+  number: SampleNumber,
+  was: Range,
+  now: Range,
+) {
+  require before.gives(instrument, number, was), after.gives(instrument, number, now)
+  require every plane: Plane {
+    if before.has(plane) and plane.is_about(instrument, number) { after.has(plane) }
+  }
+
+  claim was.low <= now.low and now.high <= was.high
+
+  earlier = before.archives[before.positions[instrument]]
+  archive.range_narrows(earlier, after.archives[after.positions[instrument]], number, was, now)
 }
 
 // Returns packets that tell the satellite which planes have arrived, for an instrument's blocks

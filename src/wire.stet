@@ -49,6 +49,10 @@ const requests_tag = 33
 pub data Plane { header: Header, bit: Bit, bytes: [u8] }
   where bit <= header.top_bit() and bytes.size == header.plane_size()
 
+pub spec fn Plane.is_about(self, instrument: InstrumentId, number: Int) -> Bool {
+  @header.instrument == instrument and @header.covers(number)
+}
+
 // Says whether a plane and its header are right about one of its block's samples.
 pub spec fn Plane.is_true_to(self, number: Int, sample: Int) -> Bool {
   offset = sample - @header.lowest
