@@ -1,6 +1,8 @@
 // LEB128 varints, a word at a time. Receipts have millions of them, whose lengths a processor can't
 // predict, so these have no branch for each byte.
 
+part proofs/varint
+
 import cursor { Cursor }
 import leb128
 
@@ -15,15 +17,28 @@ pub fn size_of(n: u64) -> Size {
 
 // Writes `n` at `at`, and returns where it ends. It may overwrite any of the ten bytes from `at`.
 pub inline fn store(edit out: [u8], at: Size, n: u64) -> Size {
+  claim result == at + leb128.encoding(Int(n)).size and result <= out.size
+  claim out[..result] == (old out)[..at] + leb128.encoding(Int(n))
+
+  proof encoding_has_groups(n)
   if n >= 1 << 56 {
     out.store_le64(at, spread(n & ((1 << 56) - 1)) | more)
     out[at + 8] = u8(n >> 56)
     out[at + 9] = 1
+    prove every i in 0..10 {
+      if i < size_of(n) { out[at + i] == byte_of(n, i) }
+    }
+
     return at + 9 + Int(n >> 63)
   }
 
   size = ((n | 1).bit_width() * 9 + 64) >> 6  // That's `size_of`, with no division.
+  prove size == size_of(n)
   out.store_le64(at, spread(n) | (more & ((u64(1) << (8 * size - 8)) - 1)))
+  prove every i in 0..8 {
+    if i < size { out[at + i] == byte_of(n, i) }
+  }
+
   at + size
 }
 
@@ -44,14 +59,25 @@ inline fn gather(word: u64) -> u64 {
 // Reads two varints, or returns none if they aren't there.
 pub inline fn read_pair(edit fields: Cursor) -> (u64, u64)? {
   claim if result is not none { fields.remaining() < old fields.remaining() }
+  spec input = old fields.rest
+  spec later = input[leb128.end(input, 0)..]
+  claim (result is not none) == (leb128.end(input, 0) > 0 and leb128.end(later, 0) > 0)
+  claim if result is some(pair) {
+    pair == (leb128.first(input), leb128.first(later))
+      and fields.rest == later[leb128.end(later, 0)..]
+  }
 
   if fields.rest.le64(0) is some(word) {
     ends = ~word & more
     later_ends = ends & (ends -% 1)
     if later_ends != 0 {
       first_size = ends.trailing_zeros() / 8 + 1
-      _ = fields.bytes(later_ends.trailing_zeros() / 8 + 1) catch _ { return none }
+      size = later_ends.trailing_zeros() / 8 + 1
+      proof word_has_pair(input, word, first_size, size)
+      _ = fields.bytes(size) catch _ { return none }
       both = gather(word & (later_ends ^ (later_ends - 1)))
+      prove both == groups_of(word, 0, size) by { cases size }
+      proof groups_split(word, first_size, size)
       return (both & ((u64(1) << (7 * first_size)) - 1), both >> (7 * first_size))
     }
   }

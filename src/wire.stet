@@ -210,32 +210,110 @@ pub type Uplink =
   | receipt(instrument: InstrumentId, runs: List<Run>)
   | requests(revision: u64, requests: List<Request>)
 
+// Says whether a packet is the receipt that has just these runs.
+pub spec fn is_receipt(packet: [u8], instrument: InstrumentId, runs: [Run]) -> Bool {
+  runs.size > 0
+    and have_no_gaps(runs)
+    and packet == with_checksum(receipt_bytes(instrument, runs[0].span.start, runs))
+}
+
+spec fn receipt_bytes(instrument: InstrumentId, start: SampleNumber, runs: [Run]) -> [u8] {
+  [u8(receipt_tag), instrument] + leb128.encoding(start) + runs.flat_map(run => run.bytes())
+}
+
+spec fn Run.bytes(self) -> [u8] {
+  leb128.encoding(@span.end - @span.start) + leb128.encoding(Int(@missing +% 1))
+}
+
+// Says whether a packet is the receipt for the runs in `start..end`.
+pub spec fn has_runs(
+  packet: [u8],
+  instrument: InstrumentId,
+  runs: [Run],
+  start: Int,
+  end: Int,
+) -> Bool {
+  0 <= start < end <= runs.size and is_receipt(packet, instrument, runs[start..end])
+}
+
+pub spec fn has_run(packet: [u8], instrument: InstrumentId, runs: [Run], index: Int) -> Bool {
+  any start in 0..index + 1 {
+    any end in index + 1..runs.size + 1 { has_runs(packet, instrument, runs, start, end) }
+  }
+}
+
 // Writes runs that follow one another with no gaps, in packets that each stand alone.
 pub fn write_receipts(
   instrument: InstrumentId,
   runs: [Run],
   max_size: ReceiptSize,
 ) -> List<List<u8>> {
+  proved require have_no_gaps(runs)
+  claim every packet in result {
+    packet.size <= max_size
+      and any index in 0..runs.size { has_run(packet, instrument, runs, index) }
+  }
+
+  claim every index in 0..runs.size {
+    any packet in result { has_run(packet, instrument, runs, index) }
+  }
+
   // A run is written before it's known to fit, so the draft has room for one too many.
   var draft = List.filled(min(max_size, (runs.size + 1) * max_run_size) + max_run_size, u8(0))
-  (draft[0], draft[1]) = (receipt_tag, instrument)
   var packets = List<List<u8>>(), next: Size = 0
   while next < runs.size {
-    var size = varint.store(edit draft, 2, u64(runs[next].span.start))
-    while runs.get(next) is some(run) {
-      state = run.missing +% 1  // This makes `every_plane` 0, which takes one byte and not five.
-      middle = varint.store(edit draft, size, u64(run.span.end - run.span.start))
-      end = varint.store(edit draft, middle, state)
-      if end + checksum_size > max_size { break }
-      size = end
-      next += 1
+    invariant every packet in packets {
+      packet.size <= max_size
+        and any index in 0..runs.size { has_run(packet, instrument, runs, index) }
     }
 
-    draft.store_le32(size, crc.crc32c(0, draft[..size]))
-    packets.push(draft[..size + checksum_size])
+    invariant every index in 0..next {
+      any packet in packets { has_run(packet, instrument, runs, index) }
+    }
+
+    (size, count) = draft_receipt(edit draft, instrument, runs[next..], max_size)
+    prove has_runs(draft[..size], instrument, runs, next, next + count)
+    prove every index in next..next + count { has_run(draft[..size], instrument, runs, index) }
+    packets.push(draft[..size])
+    next += count
   }
 
   packets
+}
+
+// Writes a receipt for as many of the runs as fit, and returns its size and how many those are.
+inline fn draft_receipt(
+  edit draft: [u8],
+  instrument: InstrumentId,
+  runs: [Run],
+  max_size: ReceiptSize,
+) -> (Size, Size) {
+  proved require have_no_gaps(runs)
+  claim result.0 <= min(max_size, draft.size) and 0 < result.1 <= runs.size
+  claim is_receipt(draft[..result.0], instrument, runs[..result.1])
+
+  (draft[0], draft[1]) = (receipt_tag, instrument)
+  start = runs[0].span.start
+  var size = varint.store(edit draft, 2, u64(start)), count: Size = 0
+  proof any_run_fits(runs[0])
+  while runs.get(count) is some(run) {
+    invariant count <= runs.size and size <= draft.size and size + checksum_size <= max_size
+    invariant draft[..size] == receipt_bytes(instrument, start, runs[..count])
+
+    state = run.missing +% 1  // This makes `every_plane` 0, which takes one byte and not five.
+    middle = varint.store(edit draft, size, u64(run.span.end - run.span.start))
+    end = varint.store(edit draft, middle, state)
+    prove draft[..end] == receipt_bytes(instrument, start, runs[..count]) + run.bytes()
+    prove draft[..size] == receipt_bytes(instrument, start, runs[..count])
+    if end + checksum_size > max_size { break }
+    size = end
+    count += 1
+  }
+
+  spec body = draft[..size]
+  draft.store_le32(size, crc.crc32c(0, draft[..size]))
+  prove draft[..size + checksum_size] == with_checksum(body)
+  (size + checksum_size, count)
 }
 
 pub fn write_requests(revision: u64, requests: [Request]) -> List<u8> {
@@ -265,21 +343,75 @@ pub fn read_uplink(packet: [u8]) -> Uplink fails PacketError {
   }
 }
 
+// The satellite reads just the runs that the ground wrote.
+pub proof fn receipt_reads_back(packet: [u8], instrument: InstrumentId, runs: [Run]) {
+  require is_receipt(packet, instrument, runs), runs.size <= 1 << 48
+
+  claim read_uplink(packet) returns :receipt(id, found) and id == instrument and found == runs
+
+  start = runs[0].span.start
+  body = receipt_bytes(instrument, start, runs)
+  checksum_comes_off(body)
+  prove starts_with_varint(body[2..], u64(start))
+  prove are_runs(after_varint(body[2..], u64(start)), start, runs)
+}
+
 fn read_receipt(edit fields: Cursor) -> Uplink fails PacketError {
   instrument = read_byte(edit fields)
-  var start = read_sample_number(edit fields), runs = List<Run>()
+  start = read_sample_number(edit fields)
+  :receipt(instrument, read_runs(edit fields, start))
+}
+
+fn read_runs(edit fields: Cursor, first: SampleNumber) -> List<Run> fails PacketError {
+  spec input = old fields.rest
+  claim if succeeds { have_no_gaps(result) }
+  claim every written: List<Run> {
+    if are_runs(input, first, written) { succeeds and result == written }
+  }
+
+  var start = first, runs = List<Run>()
   runs.reserve(fields.remaining() / 2)
   while not fields.is_at_end() {
     decreases fields.remaining()
     invariant have_no_gaps(runs) and (runs.is_empty() or runs[runs.size - 1].span.end == start)
+    invariant every written: List<Run> {
+      if are_runs(input, first, written) {
+        runs.is_prefix_of(written) and are_runs(fields.rest, start, written[runs.size..])
+      }
+    }
 
-    (length, state) = varint.read_pair(edit fields) else fail :invalid
-    span = span_of(start, length)
-    runs.push(Run { span, missing: (u32.of(state) else fail :invalid) -% 1 })
-    start = span.end
+    prove every written: List<Run> {
+      if are_runs(input, first, written) {
+        starts_with_run(fields.rest, start, written[runs.size..])
+      }
+    } by {
+      first_run_comes_off(fields.rest, start, written[runs.size..])
+    }
+
+    run = read_run(edit fields, start)
+    runs.push(run)
+    start = run.span.end
   }
 
-  :receipt(instrument, runs)
+  runs
+}
+
+inline fn read_run(edit fields: Cursor, start: SampleNumber) -> Run fails PacketError {
+  spec input = old fields.rest
+  claim if succeeds {
+    result.span.start == start and fields.remaining() < input.size
+  }
+
+  claim every run: Run {
+    if run.span.start == start and run.bytes().is_prefix_of(input) {
+      succeeds and result == run and fields.rest == input[run.bytes().size..]
+    }
+  } by {
+    run_has_pair(input, run)
+  }
+
+  (length, state) = varint.read_pair(edit fields) else fail :invalid
+  Run { span: span_of(start, length), missing: (u32.of(state) else fail :invalid) -% 1 }
 }
 
 fn read_requests(edit fields: Cursor) -> Uplink fails PacketError {

@@ -29,3 +29,48 @@ spec fn starts_with_header(bytes: [u8], header: Header) -> Bool {
     and starts_with_varint(from_lowest, leb128.zigzag(header.lowest))
     and starts_with_varint(from_spread, header.spread)
 }
+
+proof fn any_run_fits(run: Run) {
+  claim 2 + leb128.encoding(run.span.start).size + run.bytes().size + checksum_size <= 29
+
+  prove varint.size_of(u64(run.span.start)) <= 9
+  prove varint.size_of(u64(run.span.end - run.span.start)) <= 9
+  prove varint.size_of(run.missing +% 1) <= 5
+}
+
+// Says whether the bytes are those of runs that follow on from `start`.
+spec fn are_runs(bytes: [u8], start: Int, runs: [Run]) -> Bool {
+  claim if result and bytes.size == 0 { runs.size == 0 }
+
+  bytes == runs.flat_map(run => run.bytes())
+    and have_no_gaps(runs)
+    and (runs.size == 0 or runs[0].span.start == start)
+}
+
+spec fn starts_with_run(bytes: [u8], start: Int, runs: [Run]) -> Bool {
+  runs.first() is some(run)
+    and run.span.start == start
+    and run.bytes().is_prefix_of(bytes)
+    and are_runs(bytes[run.bytes().size..], run.span.end, runs[1..])
+}
+
+proof fn first_run_comes_off(bytes: [u8], start: Int, runs: [Run]) {
+  require are_runs(bytes, start, runs), bytes.size > 0
+
+  claim starts_with_run(bytes, start, runs)
+
+  prove runs == [runs[0]] + runs[1..]
+}
+
+proof fn run_has_pair(bytes: [u8], run: Run) {
+  require run.bytes().is_prefix_of(bytes)
+
+  spec length = u64(run.span.end - run.span.start)
+  spec later = bytes[leb128.end(bytes, 0)..]
+  claim leb128.first(bytes) == length and leb128.end(bytes, 0) == leb128.encoding(Int(length)).size
+  claim leb128.first(later) == run.missing +% 1
+    and leb128.end(later, 0) == leb128.encoding(Int(run.missing +% 1)).size
+
+  leb128.reads_back(bytes, length)
+  leb128.reads_back(later, run.missing +% 1)
+}
