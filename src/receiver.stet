@@ -8,7 +8,7 @@ import ./catalog { Catalog, Partial }
 import ./first_format
 import ./rebuild
 import ./saving
-import ./wire { PacketError, Plane, ReceiptSize, RestoreError }
+import ./wire { PacketError, Plane, ReceiptSize, RestoreError, Run }
 
 // Collects planes, in any order, and rebuilds each sample as a range.
 pub type Receiver {
@@ -188,12 +188,81 @@ pub fn Receiver.receipts(
   span: Span = Span {},
   max_size: ReceiptSize = 256,
 ) -> List<List<u8>> {
-  runs = match @archive(instrument) {
-    some(archive) => archive.catalog.runs(span)
-    none => Catalog.new(instrument).runs(span)
+  claim every packet in result {
+    packet.size <= max_size and any runs: List<Run> { @is_true_receipt(packet, instrument, runs) }
   }
 
-  wire.write_receipts(instrument, runs, max_size)
+  // Together they cover the span.
+  claim every number in span.start..span.end {
+    any packet in result {
+      any runs: List<Run> {
+        wire.is_receipt(packet, instrument, runs) and any run in runs { run.covers(number) }
+      }
+    }
+  }
+
+  runs = @runs_of(instrument, span)
+  written = wire.write_receipts(instrument, runs, max_size)
+  prove every packet in written {
+    every start in 0..runs.size {
+      every end in 0..runs.size + 1 {
+        if wire.has_runs(packet, instrument, runs, start, end) {
+          @is_true_receipt(packet, instrument, runs[start..end])
+        }
+      }
+    }
+  }
+
+  prove every number in span.start..span.end {
+    any run in runs { run.covers(number) }
+  } by {
+    wire.some_run_covers(runs, span.start, span.end, number)
+  }
+
+  written
+}
+
+fn Receiver.runs_of(self, instrument: InstrumentId, span: Span) -> List<Run> {
+  claim wire.fill(result, span.start, span.end)
+  claim every run in result { @is_true_run(instrument, run) }
+
+  source = @archive(instrument) else return Catalog.new(instrument).runs(span)
+  prove every number in 0..block.sample_number_limit {
+    every bit in 0..32 {
+      block.has_plane(source.catalog.missing_at(number), bit) == @lacks(instrument, number, bit)
+    }
+  } by {
+    archive.missing_is_true(source, number, bit)
+  }
+
+  source.catalog.runs(span)
+}
+
+internal spec fn Receiver.is_true_receipt(
+  self,
+  packet: [u8],
+  instrument: InstrumentId,
+  runs: [Run],
+) -> Bool {
+  wire.is_receipt(packet, instrument, runs) and every run in runs { @is_true_run(instrument, run) }
+}
+
+// A run lists just the planes that the ground lacks.
+internal spec fn Receiver.is_true_run(self, instrument: InstrumentId, run: Run) -> Bool {
+  every number in run.span.start..run.span.end {
+    every bit in 0..32 {
+      block.has_plane(run.missing, bit) == @lacks(instrument, number, bit)
+    }
+  }
+}
+
+// The ground lacks a bit of a sample until it has that plane, or knows that the block has none.
+internal spec fn Receiver.lacks(self, instrument: InstrumentId, number: Int, bit: Int) -> Bool {
+  not any plane: Plane {
+    @has(plane)
+      and plane.is_about(instrument, number)
+      and (plane.bit == bit or bit > plane.header.top_bit())
+  }
 }
 
 // Drops an instrument's blocks that lie wholly inside `span`, once they've been used. Later

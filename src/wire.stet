@@ -144,13 +144,6 @@ pub proof fn plane_reads_back(plane: Plane) {
   prove starts_with_header(body[1..], plane.header)
 }
 
-pub proof fn packets_differ(a: Plane, b: Plane) {
-  claim a == b or a.packet() != b.packet()
-
-  plane_reads_back(a)
-  plane_reads_back(b)
-}
-
 fn read_header(edit fields: Cursor) -> Header fails PacketError {
   claim every header: Header {
     if starts_with_header(old fields.rest, header) {
@@ -183,14 +176,6 @@ pub spec fn have_no_gaps(runs: [Run]) -> Bool {
 pub spec fn fill(runs: [Run], start: Int, end: Int) -> Bool {
   if runs.size == 0 { return start == end }
   have_no_gaps(runs) and runs[0].span.start == start and runs[runs.size - 1].span.end == end
-}
-
-pub proof fn runs_are_in_order(runs: [Run]) {
-  require have_no_gaps(runs)
-
-  claim every j in 0..runs.size {
-    every i in 0..j { runs[i].span.end <= runs[j].span.start }
-  }
 }
 
 // What's missing where the ground has had nothing at all.

@@ -1,4 +1,4 @@
-// Why the ranges that an archive gives are right.
+// Why the ranges and receipts that come from an archive are right.
 
 part of archive
 
@@ -120,4 +120,20 @@ pub proof fn range_narrows(
   block.same_planes(known, known & ~later.missing)
   block.same_planes(later.missing, earlier.missing & later.missing)
   block.range_narrows(header, known, earlier.missing, ~later.missing)
+}
+
+pub proof fn missing_is_true(archive: Archive, number: SampleNumber, bit: Bit) {
+  claim has_plane(archive.catalog.missing_at(number), bit) == not any plane: Plane {
+    archive.has(plane)
+      and plane.header.covers(number)
+      and (plane.bit == bit or bit > plane.header.top_bit())
+  }
+
+  if archive.catalog.block_of(number) is some(partial) {
+    block.planes_end_at_top(partial.header, partial.missing)
+    prove archive.has(archive.some_plane(partial))
+    if bit <= partial.header.top_bit() and not has_plane(partial.missing, bit) {
+      prove archive.has(archive.plane_at(partial, bit))
+    }
+  }
 }

@@ -74,3 +74,26 @@ proof fn run_has_pair(bytes: [u8], run: Run) {
   leb128.reads_back(bytes, length)
   leb128.reads_back(later, run.missing +% 1)
 }
+
+pub proof fn some_run_covers(runs: [Run], start: Int, end: Int, number: Int) {
+  require fill(runs, start, end), start <= number < end
+
+  claim any run in runs { run.covers(number) }
+
+  if number >= runs[0].span.end { some_run_covers(runs[1..], runs[0].span.end, end, number) }
+}
+
+pub proof fn runs_are_in_order(runs: [Run]) {
+  require have_no_gaps(runs)
+
+  claim every j in 0..runs.size {
+    every i in 0..j { runs[i].span.end <= runs[j].span.start }
+  }
+}
+
+pub proof fn packets_differ(a: Plane, b: Plane) {
+  claim a == b or a.packet() != b.packet()
+
+  plane_reads_back(a)
+  plane_reads_back(b)
+}

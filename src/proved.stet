@@ -1,0 +1,115 @@
+// Rules about both ends together, stated as the harm that must never happen. Nothing calls this
+// code. It only makes the calls that a mission would, so that its claims cover every mission.
+
+import ./block { InstrumentId, Range, SampleNumber, Span }
+import ./receiver { Receiver }
+import ./sender { Instrument, Sender }
+import ./transpose { Sample }
+import ./wire { Plane, ReceiptSize }
+
+// The satellite never erases a plane that the ground didn't have when it wrote the receipt. That's
+// so however late the receipt comes, unless the ground has other data under the same numbers.
+pub fn deliver_receipt(
+  edit satellite: Sender,
+  ground: Receiver,
+  instrument: InstrumentId,
+  span: Span,
+  max_size: ReceiptSize,
+  which: Size,
+) {
+  claim every plane: Plane {
+    if (old satellite).status(plane) != :absent and satellite.status(plane) == :absent {
+      ground.has(plane) or any other: Plane { ground.has(other) and other.contradicts(plane) }
+    }
+  } by {
+    what_is_not_lacked_is_held(ground, plane)
+  }
+
+  receipts = ground.receipts(instrument, span, max_size)
+  packet = receipts.get(which) else return
+  prove every runs: List<wire.Run> {
+    if ground.is_true_receipt(packet, instrument, runs) {
+      wire.read_uplink(packet) returns :receipt(id, found) and id == instrument and found == runs
+    }
+  } by {
+    wire.receipt_reads_back(packet, instrument, runs)
+  }
+
+  satellite.receive(packet)
+  prove every plane: Plane {
+    if (old satellite).status(plane) != :absent and satellite.status(plane) == :absent {
+      not ground.lacks(plane.header.instrument, plane.header.first, plane.bit)
+    }
+  }
+}
+
+proof fn what_is_not_lacked_is_held(ground: Receiver, plane: Plane) {
+  claim if not ground.lacks(plane.header.instrument, plane.header.first, plane.bit) {
+    ground.has(plane) or any other: Plane { ground.has(other) and other.contradicts(plane) }
+  }
+}
+
+// Any one sample of a mission.
+pub data Truth { instrument: InstrumentId, number: SampleNumber, value: Int }
+
+spec fn Truth.agrees_with(self, plane: Plane) -> Bool {
+  if plane.is_about(@instrument, @number) { plane.is_true_to(@number, @value) }
+}
+
+// Both ends, and every packet that has been sent. Any of those may arrive at any time, or never.
+pub type Mission { truth: Truth, satellite: Sender, ground: Receiver, sent: List<List<u8>> }
+  // No plane is wrong about the sample, on board, on the ground or on its way.
+  claim every plane: Plane {
+    if @satellite.status(plane) != :absent or @ground.has(plane) { @truth.agrees_with(plane) }
+  }
+  claim every packet in @sent {
+    any plane: Plane { packet == plane.packet() and @truth.agrees_with(plane) }
+  }
+
+// The true sample always lies inside its range.
+pub fn Mission.range(self) -> Range? {
+  claim if result is some(found) { found.low <= @truth.value <= found.high }
+
+  found = try @ground.range(@truth.instrument, @truth.number)
+  proof receiver.range_holds_sample(@ground, @truth.instrument, @truth.number, found)
+  found
+}
+
+pub fn Mission.new(truth: Truth, instruments: [Instrument]) -> Mission {
+  Mission { truth, satellite: Sender.new(instruments), ground: Receiver.new(), sent: [] }
+}
+
+pub fn Mission.record<T: Sample>(edit self, id: InstrumentId, first: SampleNumber, samples: [T]) {
+  // The sample's true value is the one that's recorded for it.
+  require if id == @truth.instrument and samples.get(@truth.number - first) is some(sample) {
+    sample.value() == @truth.value
+  }
+
+  @satellite.record(id, first, samples)
+}
+
+pub fn Mission.plan_pass(edit self, budget: Size, overhead: u32) {
+  @sent.append(@satellite.plan_pass(budget, overhead))
+}
+
+pub fn Mission.deliver(edit self, which: Size) {
+  packet = @sent.get(which) else return
+  prove every plane: Plane {
+    if packet == plane.packet() { wire.read_plane(packet) == plane }
+  } by {
+    wire.plane_reads_back(plane)
+  }
+
+  @ground.receive(packet)
+}
+
+// The satellite may hear any bytes at all.
+pub fn Mission.uplink(edit self, packet: [u8]) { @satellite.receive(packet) }
+
+pub fn Mission.discard_on_board(edit self, id: InstrumentId, span: Span) {
+  @satellite.discard(id, span)
+}
+
+pub fn Mission.discard_on_ground(edit self, id: InstrumentId, span: Span) {
+  @ground.discard(id, span)
+}
