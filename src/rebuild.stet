@@ -157,27 +157,27 @@ pub fn Rebuilder.each_range<E>(
     bytes_join(known, header, missing, start, i, plane)
   }
 
-  if not has_narrow_ranges(header) {
-    for i in 0..count {
-      report(first + i, header.range(known.at(i, width), missing), visit)
+  if has_narrow_ranges(header) {
+    @lows.grow_to(count, 0)
+    if missing != 0 { @highs.grow_to(count, 0) }
+    edit lows = @lows[..count]
+    edit highs = @highs[..if missing == 0 { 0 } else { count }]
+    is_filled = match width {
+      1 => fill_ranges<1>(header, missing, known, edit lows, edit highs)
+      2 => fill_ranges<2>(header, missing, known, edit lows, edit highs)
+      3 => fill_ranges<3>(header, missing, known, edit lows, edit highs)
+      else => fill_ranges<4>(header, missing, known, edit lows, edit highs)
     }
 
-    return
+    if is_filled {
+      visit_ranges(first, lows, if missing == 0 { lows } else { highs }, visit)
+      return
+    }
   }
 
-  @lows.grow_to(count, 0)
-  if missing != 0 { @highs.grow_to(count, 0) }
-  edit lows = @lows[..count]
-  edit highs = @highs[..if missing == 0 { 0 } else { count }]
-  match width {
-    1 => fill_ranges<1>(header, missing, known, edit lows, edit highs)
-    2 => fill_ranges<2>(header, missing, known, edit lows, edit highs)
-    3 => fill_ranges<3>(header, missing, known, edit lows, edit highs)
-    else => fill_ranges<4>(header, missing, known, edit lows, edit highs)
+  for i in 0..count {
+    report(first + i, header.range(known.at(i, width), missing), visit)
   }
-
-  highest = i32(header.lowest + header.spread)
-  visit_ranges(first, lows, if missing == 0 { lows } else { highs }, highest, visit)
 }
 
 // `visit` is only called through this, so that claims can speak of its calls.
@@ -260,40 +260,55 @@ pub proof fn narrow_range_is_range(header: Header, known: u32, missing: PlaneSet
   claim header.range(known, missing) == Range { low: narrow.0, high: narrow.1 }
 }
 
-// If no plane is missing, it only fills `lows`.
+// If no plane is missing, it only fills `lows`. It then returns false if some range isn't exact,
+// which only happens if the planes contradict their header.
 simd fn fill_ranges<width>(
   header: Header,
   missing: PlaneSet,
   known: Known,
   edit lows: [i32],
   edit highs: [i32],
-) {
+) -> Bool {
   require known.bytes[0].size == lows.size, known.bytes[1].size == lows.size
   require known.bytes[2].size == lows.size, known.bytes[3].size == lows.size
   require missing == 0 or highs.size == lows.size
   proved require has_narrow_ranges(header)
   proved require every i in 0..lows.size { known.bits(i, width) & ~header.all_planes() == 0 }
-  claim every i, low in lows {
-    header.range(known.bits(i, width), missing) == Range {
-      low,
-      high: min(Int(if missing == 0 { low } else { highs[i] }), header.lowest + header.spread),
+  claim if result {
+    every i, low in lows {
+      header.range(known.bits(i, width), missing)
+        == Range { low, high: if missing == 0 { low } else { highs[i] } }
     }
-  } by {
-    narrow_range_is_range(header, known.bits(i, width), missing)
   }
 
   simd512.enable()
   lowest = u32.wrap(header.lowest)
   spread = header.spread
   if missing == 0 {
+    var largest: u32 = 0
     for i in 0..lows.size {
-      lows[i] = narrow_range(lowest, spread, known.at(i, width), 0).0
+      invariant every j in 0..i {
+        known.bits(j, width) <= largest and lows[j] == header.lowest + known.bits(j, width)
+      }
+
+      offset = known.at(i, width)
+      largest = max(largest, offset)
+      lows[i] = narrow_range(lowest, spread, offset, 0).0
     }
-  } else {
-    for i in 0..lows.size {
-      (lows[i], highs[i]) = narrow_range(lowest, spread, known.at(i, width), missing)
-    }
+
+    return largest <= spread
   }
+
+  for i in 0..lows.size {
+    invariant every j in 0..i {
+      header.range(known.bits(j, width), missing) == Range { low: lows[j], high: highs[j] }
+    }
+
+    proof narrow_range_is_range(header, known.bits(i, width), missing)
+    (lows[i], highs[i]) = narrow_range(lowest, spread, known.at(i, width), missing)
+  }
+
+  true
 }
 
 // The loop is kept this simple so that the caller's `visit` can be vectorized with it.
@@ -301,13 +316,10 @@ simd fn visit_ranges<E>(
   first: SampleNumber,
   lows: [i32],
   highs: [i32],
-  highest: i32,
   visit: fn(SampleNumber, Range) fails E,
 ) fails E {
   require highs.size == lows.size, first + lows.size <= block.sample_number_limit
 
   simd512.enable()
-  for i, low in lows {
-    report(first + i, Range { low, high: min(highs[i], highest) }, visit)
-  }
+  for i, low in lows { report(first + i, Range { low, high: highs[i] }, visit) }
 }
