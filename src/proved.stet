@@ -79,7 +79,26 @@ pub fn Mission.new(truth: Truth, instruments: [Instrument]) -> Mission {
   Mission { truth, satellite: Sender.new(instruments), ground: Receiver.new(), sent: [] }
 }
 
-pub fn Mission.record<T: Sample>(edit self, id: InstrumentId, first: SampleNumber, samples: [T]) {
+pub type Samples =
+  | u8s(List<u8>)
+  | u16s(List<u16>)
+  | u32s(List<u32>)
+  | i8s(List<i8>)
+  | i16s(List<i16>)
+  | i32s(List<i32>)
+
+pub fn Mission.record(edit self, id: InstrumentId, first: SampleNumber, samples: Samples) {
+  match samples {
+    :u8s(list) => @record_list(id, first, list)
+    :u16s(list) => @record_list(id, first, list)
+    :u32s(list) => @record_list(id, first, list)
+    :i8s(list) => @record_list(id, first, list)
+    :i16s(list) => @record_list(id, first, list)
+    :i32s(list) => @record_list(id, first, list)
+  }
+}
+
+fn Mission.record_list<T: Sample>(edit self, id: InstrumentId, first: SampleNumber, samples: [T]) {
   // The sample's true value is the one that's recorded for it.
   require if id == @truth.instrument and samples.get(@truth.number - first) is some(sample) {
     sample.value() == @truth.value
