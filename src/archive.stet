@@ -119,10 +119,33 @@ pub fn Archive.each_range<E>(self, span: Span, visit: fn(SampleNumber, Range) fa
     span.start <= number < span.end and @gives(number, found)
   } except [visit]
 
-  var rebuilder = Rebuilder.new()
-  @each_block(span, partial => {
+  claim if succeeds { @has_reported(span, block.sample_number_limit) }
+
+  var rebuilder = Rebuilder.new(), at = @catalog.find(span.start)
+  spec var done: Int = span.start
+  while @catalog.starts_before(at, span.end) {
+    invariant @catalog.is_first_from(at, done) and @has_reported(span, done)
+
+    proof catalog.none_is_skipped(@catalog, at, done)
+    partial = @catalog.block_at(at)
+    at = @catalog.next(at)
+    @prefetch_after(at, span)
     rebuilder.each_range(partial.header, partial.missing, span, bit => @plane(partial, bit), visit)
-  })
+    spec done = partial.header.end()
+  }
+
+  proof catalog.none_is_skipped(@catalog, at, done)
+}
+
+// Each sample in `span` has been visited, of the blocks that end by `end`.
+spec fn Archive.has_reported(self, span: Span, end: Int) -> Bool {
+  every partial: Partial {
+    every number in span.start..span.end {
+      if @catalog.has(partial) and partial.header.covers(number) and partial.header.end() <= end {
+        rebuild.report(number) called
+      }
+    }
+  }
 }
 
 // Visits the blocks that have samples in `span`, in order, for a caller that reads their planes.

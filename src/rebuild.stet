@@ -106,6 +106,12 @@ pub fn Rebuilder.each_range<E>(
       and is_range(found, header, missing, number - header.first, plane)
   } except [visit]
 
+  claim if succeeds {
+    every number in max(span.start, header.first)..min(span.end, header.end()) {
+      report(number) called
+    }
+  }
+
   first = max(span.start, header.first)
   count = min(span.end, header.end()) - first
   if count <= 0 { return }
@@ -321,5 +327,9 @@ simd fn visit_ranges<E>(
   require highs.size == lows.size, first + lows.size <= block.sample_number_limit
 
   simd512.enable()
-  for i, low in lows { report(first + i, Range { low, high: highs[i] }, visit) }
+  for i, low in lows {
+    invariant every number in first..first + i { report(number) called }
+
+    report(first + i, Range { low, high: highs[i] }, visit)
+  }
 }

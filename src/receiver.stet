@@ -93,6 +93,15 @@ pub fn Receiver.each_range<E>(
     span.start <= number < span.end and @gives(instrument, number, found)
   } except [visit]
 
+  // It leaves out no sample that a plane has arrived about.
+  claim if succeeds {
+    every plane: Plane {
+      every number in span.start..span.end {
+        if @has(plane) and plane.is_about(instrument, number) { rebuild.report(number) called }
+      }
+    }
+  }
+
   if @archive(instrument) is some(archive) { archive.each_range(span, visit) }
 }
 
