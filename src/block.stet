@@ -46,6 +46,8 @@ pub fn Header.of<T: transpose.Sample>(
 ) -> Header {
   require samples.size > 0
   claim result.instrument == instrument and result.first == first and result.describes(samples)
+  claim transpose.has_value(samples, result.lowest)
+    and transpose.has_value(samples, result.lowest + result.spread)
 
   (lowest, highest) = transpose.extremes(samples)
   spread = u32(highest.value() - lowest.value())

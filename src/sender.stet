@@ -64,6 +64,11 @@ pub type Sender {
   positions: Map<InstrumentId, u8>,  // This says where each instrument is in those two lists.
 }
   claim are_matched(@ledger.streams, @backlogs, @positions)
+  claim every pub method { @instruments() == (old self).instruments() }
+
+spec fn Sender.instruments(self) -> [Instrument] {
+  @ledger.streams.map(stream => stream.instrument)
+}
 
 // Each instrument has one position, and the backlog there has only that instrument's blocks.
 spec fn are_matched(
@@ -91,6 +96,8 @@ internal spec fn Sender.status(self, plane: Plane) -> Status {
 }
 
 pub fn Sender.new(instruments: [Instrument]) -> Sender fails SenderError {
+  claim if succeeds { result.instruments() == instruments }
+
   without_blocks(Ledger { streams: instruments.map(instrument => Stream { instrument }) })
 }
 
@@ -113,6 +120,7 @@ fn without_blocks(take ledger: Ledger) -> Sender fails SenderError {
 // a time where you can. A call that fails stores nothing.
 pub fn Sender.record<T: Sample>(edit self, id: InstrumentId, first: SampleNumber, samples: [T])
     fails SenderError {
+  claim succeeds == (old self).can_record(id, first, samples)
   claim if fails { identical(self, old self) }
 
   // No plane is lost, and each new one is true to the samples.
@@ -142,6 +150,13 @@ pub fn Sender.record<T: Sample>(edit self, id: InstrumentId, first: SampleNumber
   backlog.tidy()
   add_blocks(edit backlog, headers, @ledger.blocks_recorded, first, samples)
   @ledger.blocks_recorded += headers.size
+}
+
+spec fn Sender.can_record<T: Sample>(self, id: InstrumentId, first: Int, samples: [T]) -> Bool {
+  position = @positions.get(id) else return false
+  stream = @ledger.streams[position]
+  stream.next_number <= first <= sample_number_limit - samples.size
+    and every sample in samples { stream.instrument.can_measure(sample.value()) }
 }
 
 spec fn is_in_new_block(backlog: Backlog, number: Int) -> Bool {
@@ -183,11 +198,13 @@ fn add_blocks<T: Sample>(
 fn Instrument.describe<T: Sample>(self, first: SampleNumber, samples: [T]) -> List<Header>
     fails SenderError {
   claim if succeeds { are_headers(result, @id, first, samples, samples.size) }
+  claim succeeds == every sample in samples { @can_measure(sample.value()) }
 
   var headers = List<Header>(), at: Size = 0
   headers.reserve_exact(samples.size.ceil_div(@block_size))
   while at < samples.size {
     invariant at <= samples.size and are_headers(headers, @id, first, samples, at)
+    invariant every i in 0..at { @can_measure(samples[i].value()) }
 
     header = Header.of(@id, first + at, samples[at..].first_items(@block_size))
     for value in [Int(header.lowest), header.lowest + header.spread] {
@@ -321,6 +338,9 @@ fn Sender.mark_sent(edit self, picks: [Pick]) {
 pub fn Sender.receive(edit self, packet: [u8]) fails PacketError {
   claim if fails { identical(self, old self) }
   claim if wire.read_uplink(packet) returns :receipt(id, _) { succeeds == @has_instrument(id) }
+  claim if succeeds and wire.read_uplink(packet) is :requests(_, requests) {
+    @ledger.requests == requests
+  }
 
   // Only a receipt changes a plane, and only as it says.
   claim if succeeds {

@@ -134,14 +134,20 @@ pub proof fn plane_has_bit<T: Sample>(
   prove is_column(cell(planes, size, bit, index % size), samples, lowest, bit, size, index % size)
 }
 
+pub spec fn has_value<T: Sample>(samples: [T], value: Int) -> Bool {
+  any sample in samples { sample.value() == value }
+}
+
 // Returns the lowest and the highest sample.
 pub simd fn extremes<T: Sample>(samples: [T]) -> (T, T) {
   require samples.size > 0
   claim every sample in samples { result.0.value() <= sample.value() <= result.1.value() }
+  claim has_value(samples, result.0.value()) and has_value(samples, result.1.value())
 
   simd512.enable()
   var lowest = samples[0], highest = samples[0]
   for at, sample in samples {
+    invariant has_value(samples, lowest.value()) and has_value(samples, highest.value())
     invariant every i in 0..at { lowest.value() <= samples[i].value() <= highest.value() }
 
     lowest = if sample.is_below(lowest) { sample } else { lowest }
