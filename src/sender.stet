@@ -97,14 +97,22 @@ internal spec fn Sender.status(self, plane: Plane) -> Status {
 
 pub fn Sender.new(instruments: [Instrument]) -> Sender fails SenderError {
   claim if succeeds { result.instruments() == instruments }
+  claim if succeeds {
+    every plane: Plane { result.status(plane) == :absent }
+  }
 
   without_blocks(Ledger { streams: instruments.map(instrument => Stream { instrument }) })
 }
 
 fn without_blocks(take ledger: Ledger) -> Sender fails SenderError {
+  claim if succeeds {
+    result.ledger == ledger and every backlog in result.backlogs { backlog.blocks.is_empty() }
+  }
+
   var positions = Map<InstrumentId, u8>(), backlogs = List<Backlog>()
   for position, stream in ledger.streams {
     invariant are_matched(ledger.streams[..position], backlogs, positions)
+    invariant every backlog in backlogs { backlog.blocks.is_empty() }
 
     instrument = stream.instrument
     if positions.has(instrument.id) { fail :duplicate_instrument(instrument.id) }
