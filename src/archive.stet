@@ -180,7 +180,6 @@ pub inline fn Archive.add(edit self, plane: Plane) fails PacketError {
   header = plane.header
   var at = @catalog.find_near(header.first, @recent)
   proof catalog.none_is_skipped(@catalog, at, header.first)
-  proof catalog.blocks_are_apart(@catalog)
   if not @catalog.starts_before(at, header.end()) {
     at = @catalog.insert(at, header, @store.add_slots(header.top_bit() + 1))
   }
@@ -264,7 +263,6 @@ fn Archive.repacked(self) -> Archive {
   var packed = Archive.new(@catalog.instrument), at = @catalog.find(0)
   spec var done: Int = 0
   while @catalog.starts_before(at, block.sample_number_limit) {
-    invariant @catalog.is_first_from(at, done) and packed.catalog.instrument == @catalog.instrument
     invariant every plane: Plane {
       packed.has(plane) == (@has(plane) and plane.header.end() <= done)
     }
@@ -289,7 +287,6 @@ fn Archive.copy_block(edit self, source: Archive, partial: Partial) {
 
   proof held_planes(partial)
   block.each_plane(partial.held(), bit => {
-    invariant @catalog.instrument == old @catalog.instrument
     invariant every other: Plane {
       @has(other)
         == ((old self).has(other) or (other.bit < bit and source.is_plane_of(partial, other)))

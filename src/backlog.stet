@@ -66,6 +66,7 @@ pub type Backlog {
   claim are_flagged(@blocks, @waiting)
   claim are_stored(@blocks, @store)
 
+// It has no plane that its instrument or its header rules out.
 pub spec fn Stored.fits(self, sample_bits: Int) -> Bool {
   @header.top_bit() < sample_bits and @delivery.unacknowledged <= @header.all_planes()
 }
@@ -224,9 +225,10 @@ pub fn Backlog.push(
       }
     }
 
-    // Planes of one rank are sent together, and so are acknowledged together.
     bytes = plane(bit)
     if bytes.size != header.plane_size() { panic("a plane has its block's size") }
+
+    // Planes of one rank are sent together, and so are acknowledged together.
     @store.put(slot + bit, rank_of(header, bit, @sample_bits), bytes)
   })
 
@@ -257,13 +259,8 @@ inline fn update_flags(
 
   claim differ_only_at(waiting, old waiting, index)
 
-  prove every bit in 0..32 {
-    has_plane(was ^ unsent, bit) == (has_plane(was, bit) != has_plane(unsent, bit))
-  }
-
   proof block.planes_end_at_top(header, was ^ unsent)
   block.each_plane(was ^ unsent, bit => {
-    invariant differ_only_at(waiting, old waiting, index)
     invariant every rank, words in waiting {
       has_flag(words, index)
         == if min(rank, header.top_bit()) < bit {
@@ -299,7 +296,6 @@ fn Backlog.count_before(self, number: SampleNumber) -> Size {
   blocks = @blocks[start..].first_items(64)
   end = @groups.get(groups)?.first else blocks[blocks.size - 1].header.end()
   near = search.guess(number, @groups[groups - 1].first, end, blocks.size)
-  prove blocks.is_partitioned(stored => stored.header.first < number)
   start + search.partition_point_near(blocks, near, stored => stored.header.first < number)
 }
 
@@ -332,19 +328,12 @@ pub inline fn Backlog.find_waiting(
   prove every index in 0..end {
     has_bit(words[index / 64], index % 64)
       == (index < @blocks.size and @blocks[index].waits_at(rank, @sample_bits))
-  } by {
-    prove has_flag(words, index) == has_flag(@waiting[rank], index)
   }
 
   var number = start / 64
   var flags = (try words.get(number)) & (u64.max_value() <<% (start % 64))
   proof drops_flags_below(words[number], start % 64)
   loop {
-    invariant number < words.size
-    invariant every k in 0..64 {
-      if has_bit(flags, k) { has_bit(words[number], k) and start <= 64 * number + k }
-    }
-
     invariant start / 64 <= number
     invariant every index in start..end {
       if @can_send(index, rank, max_size) { is_to_come(index, number, flags) }
@@ -368,7 +357,6 @@ pub inline fn Backlog.find_waiting(
       flags &= flags - 1
     }
 
-    proof zero_has_no_bits()
     number += 1 + try first_nonzero(words[number + 1..])
     flags = words[number]
   }
@@ -460,9 +448,9 @@ fn Backlog.apply_runs(edit self, runs: [Run]) {
   spec before = @blocks
   proof wire.runs_are_in_order(runs)
   prove every each in runs { start <= each.span.start and each.span.end <= end }
-  prove every index, stored in before { doubtful.has(index) or is_applied(runs, stored, stored) }
   var run = 0
   for done, index in doubtful {
+    // Freeing one block's planes harms no other's.
     invariant @has_blocks_of(old self)
     invariant 0 <= run < runs.size
     invariant every k in done..doubtful.size {
@@ -487,7 +475,6 @@ fn Backlog.apply_runs(edit self, runs: [Run]) {
     var delivery = copy @blocks[index].delivery
     delivery.apply_receipt(runs[run].missing)
     if delivery != @blocks[index].delivery { @set_delivery(index, delivery) }
-    prove is_applied(runs, before[index], @blocks[index])
   }
 }
 
@@ -620,7 +607,6 @@ pub fn Backlog.tidy(edit self) {
   if not @store.is_wasteful() { return }
   var tidied = Backlog.new(@sample_bits, @priority)
   for index, stored in @blocks {
-    invariant tidied.is_part_of(self)
     invariant every plane: Plane {
       tidied.status(plane)
         == if any done in 0..index { @blocks[done].header == plane.header } {

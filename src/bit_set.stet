@@ -12,7 +12,6 @@ pub inline fn set_flag(edit words: [u64], index: Size, is_set: Bool) {
   }
 
   edit word = words[index / 64]
-  proof flag_is_alone(word, index)
   word = if is_set { word | flag_of(index) } else { word & ~flag_of(index) }
 }
 
@@ -23,7 +22,6 @@ pub inline fn move_flags_up(edit words: [u64; 4], index: Size) {
   claim every i in index + 1..256 { has_flag(words, i) == has_flag(old words, i - 1) }
 
   for number in reverse index / 64 + 1..4 {
-    invariant every n in 0..number { words[n] == (old words)[n] }
     invariant every i in 64 * number..256 { has_flag(words, i) == has_flag(old words, i - 1) }
 
     words[number] = carried_up(words[number], words[number - 1])

@@ -131,7 +131,6 @@ pub inline fn Catalog.starts_before(self, at: Position, number: SampleNumber) ->
 pub inline fn Catalog.next(self, at: Position) -> Position {
   claim if @is_block(at) { @is_first_from(result, @block_at(at).header.end()) }
 
-  proof ends_bound_chunks(self)
   if at.index + 1 < @chunks[at.chunk].extents.size {
     Position { chunk: at.chunk, index: at.index + 1 }
   } else {
@@ -164,14 +163,11 @@ pub fn Catalog.find(self, number: SampleNumber) -> Position {
 pub inline fn Catalog.find_near(self, number: SampleNumber, near: Position) -> Position {
   claim @is_first_from(result, number)
 
-  proof ends_bound_chunks(self)
   if number >= (@ends.last() else 0) { return Position { chunk: @chunks.size } }
   extents = @chunks[near.chunk].extents
   end = min(near.index + 16, extents.size)
   if extents[near.index].first <= number <= extents[end - 1].first {
     for index in near.index..end {
-      invariant every i in 0..index { extents[i].end() <= number }
-
       if number < extents[index].end() { return Position { chunk: near.chunk, index } }
     }
   }
@@ -187,7 +183,6 @@ pub fn Catalog.block_of(self, number: SampleNumber) -> Partial? {
   }
 
   at = @find(number)
-  proof none_is_skipped(self, at, number)
   partial = (try @chunks.get(at.chunk)).block(at.index, @instrument)
   if partial.header.first <= number { partial } else { none }
 }
@@ -211,11 +206,9 @@ pub inline fn Catalog.set_missing(edit self, at: Position, missing: PlaneSet) {
       == (partial == Partial { ..was, missing } or (partial != was and (old self).has(partial)))
   }
 
-  proof ends_bound_chunks(self)
   edit chunk = @chunks[at.chunk]
   chunk.extents[at.index].missing = missing
   chunk.mark_runs_around(at.index)
-  prove chunk.is_valid()
   prove every partial: Partial {
     was = (old self).block_at(at)
     partial.header.instrument != @instrument
@@ -345,9 +338,6 @@ fn Chunk.insert(edit self, index: Size, header: Header, slot: Slot) {
   missing = header.all_planes()
   @extents.insert(index, Extent { first: header.first, count: u32(header.count), missing })
   @details.insert(index, Detail { lowest: header.lowest, spread: header.spread, slot })
-  prove every other in 0..@extents.size { index <= other <= index + 1 or @is_marked(other) } by {
-    prove other == index or (old self).is_marked(if other < index { other } else { other - 1 })
-  }
 
   @mark_runs_around(index)
 }
@@ -378,11 +368,7 @@ fn Chunk.mark_run_starts(edit self) {
   claim every index in 0..@extents.size { @is_marked(index) }
 
   @run_starts = [0; 4]
-  for index in 0..@extents.size {
-    invariant every done in 0..index { @is_marked(done) }
-
-    @mark_run_start(index)
-  }
+  for index in 0..@extents.size { @mark_run_start(index) }
 }
 
 // Returns runs that say what's missing of each sample in `span`. Neighbors that lack the same
@@ -394,7 +380,6 @@ pub fn Catalog.runs(self, span: Span) -> List<Run> {
   var writer = RunWriter { span, start: span.start }
   start = @find(span.start)
   for number in start.chunk..@chunks.size {
-    invariant writer.span == span
     invariant writer.is_true_to(
       self,
       if number == start.chunk { span.start } else { @ends[number - 1] },
@@ -410,7 +395,6 @@ pub fn Catalog.runs(self, span: Span) -> List<Run> {
 
   // This also reports the blocks that were sent last, if all of their packets were lost.
   end = max(@ends.last() else 0, span.start)
-  proof ends_bound_chunks(self)
   proof gap_lacks_all(self, Position { chunk: @chunks.size }, end)
   writer.change(end, every_plane)
   writer.finish()
@@ -480,19 +464,15 @@ inline fn RunWriter.add_chunk(
   first = at.index
   spec var next: Int = first  // It's one past the last block that was added.
   for word in first / 64..4 {
-    invariant @span == old @span and @has_added(catalog, at, covered, next)
     invariant if word == first / 64 { next == first } else { first < next <= 64 * word }
-    invariant every i in next..64 * word { not has_flag(chunk.run_starts, i) }
 
     for index in 0..64 by 4 { ahead.prefetch(64 * word + index) }
     var starts = chunk.run_starts[word]
     if word == first / 64 { starts = starting_at(starts, first % 64) }
     while starts != 0 {
-      invariant @span == old @span and @has_added(catalog, at, covered, next)
+      // The runs are true so far, and no block that starts one has been skipped.
+      invariant @has_added(catalog, at, covered, next)
       invariant next <= 64 * word + 64 and (next > first or is_to_come(first, word, starts))
-      invariant every k in 0..64 {
-        if has_bit(starts, k) { 64 * word + k >= next }
-      }
 
       invariant every i in next..256 {
         if has_flag(chunk.run_starts, i) { is_to_come(i, word, starts) }
@@ -500,8 +480,6 @@ inline fn RunWriter.add_chunk(
 
       proof takes_lowest_flag(starts)
       index = 64 * word + starts.trailing_zeros()
-      prove every i in next..index { not has_flag(chunk.run_starts, i) }
-      prove (index == first) == (next == first) and index >= next
       starts &= starts - 1
       extent = chunk.extents[index]
       gap_start = if index > first { chunk.extents[index - 1].end() } else { covered }
@@ -512,8 +490,6 @@ inline fn RunWriter.add_chunk(
       @change(extent.first, extent.missing)
       spec next = index + 1
     }
-
-    proof zero_has_no_bits()
   }
 
   proof run_is_true(catalog, at.chunk, next - 1, chunk.extents.size - 1)
@@ -568,13 +544,8 @@ fn Chunk.discard(edit self, span: Span) {
   proved require @is_valid(), @extents.size > 0
   claim @is_rest_of(old self, span)
 
-  prove @extents.is_partitioned(extent => extent.first < span.start)
-  prove @extents.is_partitioned(extent => extent.end() <= span.end)
   low = @extents.partition_point(extent => extent.first < span.start)
   high = max(@extents.partition_point(extent => extent.end() <= span.end), low)
-  prove every i, extent in @extents {
-    (low <= i < high) == (span.start <= extent.first and extent.end() <= span.end)
-  }
 
   @extents.remove_range(low, high)
   @details.remove_range(low, high)
@@ -607,7 +578,6 @@ fn drop_empty_chunks(
 
     invariant every c in kept..number { chunks[c].extents.size == 0 }
     invariant are_apart(chunks)
-    invariant every partial: Partial { any_has(chunks, partial) == any_has(old chunks, partial) }
 
     if chunks[number].extents.last() is some(last) {
       ends[kept] = last.end()

@@ -26,20 +26,10 @@ pub fn write(backlogs: [Backlog], picks: [Pick]) -> List<List<u8>> {
   var packets = List.filled(picks.size, List<u8>())
   if picks.size >= long_pass {
     packets.parallel_chunks(batch_size, (start, edit batch) => {
-      invariant packets.size == picks.size
-      invariant every i in 0..min(start, picks.size) {
-        is_packet_for(packets[i], picks[i], backlogs)
-      }
-
       write_batch(backlogs, picks[start..][..batch.size], edit batch)
     })
   } else {
     for start in 0..picks.size by batch_size {
-      invariant packets.size == picks.size
-      invariant every i in 0..min(start, picks.size) {
-        is_packet_for(packets[i], picks[i], backlogs)
-      }
-
       end = min(start + batch_size, picks.size)
       write_batch(backlogs, picks[start..end], edit packets[start..end])
     }

@@ -36,11 +36,6 @@ pub fn deliver_receipt(
   }
 
   satellite.receive(packet)
-  prove every plane: Plane {
-    if (old satellite).status(plane) != :absent and satellite.status(plane) == :absent {
-      not ground.lacks(plane.header.instrument, plane.header.first, plane.bit)
-    }
-  }
 }
 
 proof fn what_is_not_lacked_is_held(ground: Receiver, plane: Plane) {

@@ -125,12 +125,10 @@ pub fn Rebuilder.each_range<E>(
   @zeros.grow_to(size, 0)
   @bytes.grow_to(width * area, 0)
   for k in 0..width {
-    invariant width * area <= @bytes.size
     invariant every j in 0..k {
       are_known_bytes(@bytes[j * area..][..area], header, missing, 0, shift + 8 * j, plane)
     }
 
-    spec earlier = @bytes
     gather_bytes(
       header,
       missing,
@@ -139,7 +137,6 @@ pub fn Rebuilder.each_range<E>(
       @zeros[..size],
       edit @bytes[k * area..][..area],
     )
-    prove every j in 0..k { @bytes[j * area..][..area] == earlier[j * area..][..area] }
   }
 
   start = first - header.first
@@ -206,16 +203,6 @@ inline fn gather_bytes(
 
   var rows = [zeros; 8]
   for r in 0..8 {
-    invariant every j in 0..8 {
-      rows[j].size == zeros.size
-        and rows[j]
-          == if j < r and low + j < header.depth() and not has_plane(missing, low + j) {
-            plane(low + j)
-          } else {
-            zeros
-          }
-    }
-
     bit = low + r
     if bit < header.depth() and not has_plane(missing, bit) {
       rows[r] = plane(bit)
@@ -226,15 +213,6 @@ inline fn gather_bytes(
   transpose.transpose_rows(rows, edit out)
   prove every i, byte in out {
     every r in 0..8 { has_bit(byte, r) == transpose.bit_at(rows[r], i) }
-  } by {
-    size = zeros.size
-    prove i / size < 8 and i / size * size + i % size == i
-    prove transpose.has_bit_of_each(
-      transpose.cell(out, size, i / size, i % size),
-      rows,
-      i / size,
-      i % size,
-    )
   }
 }
 
@@ -306,10 +284,6 @@ simd fn fill_ranges<width>(
   }
 
   for i in 0..lows.size {
-    invariant every j in 0..i {
-      header.range(known.bits(j, width), missing) == Range { low: lows[j], high: highs[j] }
-    }
-
     proof narrow_range_is_range(header, known.bits(i, width), missing)
     (lows[i], highs[i]) = narrow_range(lowest, spread, known.at(i, width), missing)
   }
@@ -327,9 +301,5 @@ simd fn visit_ranges<E>(
   require highs.size == lows.size, first + lows.size <= block.sample_number_limit
 
   simd512.enable()
-  for i, low in lows {
-    invariant every number in first..first + i { report(number) called }
-
-    report(first + i, Range { low, high: highs[i] }, visit)
-  }
+  for i, low in lows { report(first + i, Range { low, high: highs[i] }, visit) }
 }

@@ -212,15 +212,6 @@ pub fn Receiver.receipts(
 
   runs = @runs_of(instrument, span)
   written = wire.write_receipts(instrument, runs, max_size)
-  prove every packet in written {
-    every start in 0..runs.size {
-      every end in 0..runs.size + 1 {
-        if wire.has_runs(packet, instrument, runs, start, end) {
-          @is_true_receipt(packet, instrument, runs[start..end])
-        }
-      }
-    }
-  }
 
   prove every number in span.start..span.end {
     any run in runs { run.covers(number) }

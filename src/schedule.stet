@@ -126,6 +126,7 @@ inline fn Lane.seek(edit self, backlog: Backlog, max_size: Int) -> Bool {
 
   if max_size < backlog.smallest_packet { return false }
   loop {
+    // It passes no plane that could be sent.
     invariant @has_skipped(old self, backlog, max_size)
 
     if backlog.find_waiting(@rank, @at, @end, max_size) is some(index) {
@@ -186,7 +187,6 @@ fn lanes_of(backlogs: [Backlog], boosts: [Boost]) -> List<Lane> {
   var sweep = Sweep { covers: covers_of(backlogs, boosts) }, lanes = List<Lane>()
   spec covers = sweep.covers
   for number, backlog in backlogs {
-    invariant sweep.covers == covers
     invariant every i, cover in covers {
       if i < sweep.next { cover.backlog < number } else { cover.backlog >= number }
     }
@@ -196,9 +196,6 @@ fn lanes_of(backlogs: [Backlog], boosts: [Boost]) -> List<Lane> {
     }
 
     invariant are_apart(lanes)
-    invariant every done in 0..number {
-      every index in 0..backlogs[done].blocks.size { is_in_a_lane(lanes, done, index) }
-    }
 
     sweep.begun.clear()
     var start: Size = 0
@@ -212,7 +209,6 @@ fn lanes_of(backlogs: [Backlog], boosts: [Boost]) -> List<Lane> {
         lane.backlog < number or (lane.backlog == number and lane.end <= start)
       }
 
-      invariant are_apart(lanes)
       invariant every done in 0..number {
         every index in 0..backlogs[done].blocks.size { is_in_a_lane(lanes, done, index) }
       }
@@ -229,7 +225,6 @@ fn lanes_of(backlogs: [Backlog], boosts: [Boost]) -> List<Lane> {
       weight = u32(backlog.priority) * factor
       rank = backlog.sample_bits - 1
       lane = Lane { backlog: u8(number), start, end, weight, rank, at: start }
-      prove lane.is_weighted(backlogs, boosts)
       lanes.push(lane)
       start = end
     }
@@ -250,8 +245,6 @@ inline fn Sweep.advance(edit self, backlog: u8, start: Size, count: Size) -> (Si
 
   var end = count
   while @covers.get(@next) is some(cover) and cover.backlog == backlog {
-    invariant @is_at(backlog, start) and end == count
-
     if cover.start > start {
       end = min(end, cover.start)
       break
@@ -261,7 +254,6 @@ inline fn Sweep.advance(edit self, backlog: u8, start: Size, count: Size) -> (Si
     @next += 1
   }
 
-  prove every i in @next..@covers.size { @covers[i].backlog > backlog or @covers[i].start >= end }
   while @begun.peek() is some(cover) and cover.end <= start {
     invariant @is_at(backlog, start)
 
@@ -269,6 +261,5 @@ inline fn Sweep.advance(edit self, backlog: u8, start: Size, count: Size) -> (Si
   }
 
   strongest = @begun.peek() else return (end, 1)
-  proof heap_root_is_minimum(@begun.items(), is_stronger)
   (min(end, strongest.end), strongest.factor)
 }

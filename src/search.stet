@@ -22,7 +22,6 @@ pub inline fn partition_point_near<T>(items: [T], near: Size, is_before: fn(T) -
   high = min(near + 3, items.size)
   var before = 0
   for at, item in items[low..high] {
-    invariant 0 <= before <= at
     invariant if items.is_partitioned(is_before) {
       every i in low..low + at { is_before(items[i]) == (i < low + before) }
     }

@@ -211,6 +211,7 @@ fn Instrument.describe<T: Sample>(self, first: SampleNumber, samples: [T]) -> Li
   var headers = List<Header>(), at: Size = 0
   headers.reserve_exact(samples.size.ceil_div(@block_size))
   while at < samples.size {
+    // The samples before `at` are in blocks, and fit the instrument.
     invariant at <= samples.size and are_headers(headers, @id, first, samples, at)
     invariant every i in 0..at { @can_measure(samples[i].value()) }
 

@@ -190,8 +190,6 @@ pub fn Store.release_planes(edit self, first: Slot, planes: PlaneSet, size: Size
   claim if is_right_size { @keeps_others(old self, first, planes) }
 
   block.each_plane(planes, bit => {
-    invariant @slot_count() == (old self).slot_count()
-    invariant if is_right_size { @keeps_others(old self, first, planes) }
     invariant if is_right_size {
       every later in bit..32 {
         @contents(first + later) == (old self).contents(first + later)

@@ -128,10 +128,6 @@ pub proof fn plane_has_bit<T: Sample>(
   claim bit * size + size <= planes.size
   claim bit_at(planes[bit * size..][..size], index)
     == has_bit(offset_at(samples, lowest, index), bit)
-
-  prove bit * size + size <= planes.size
-  prove index / size < 8 and index / size * size + index % size == index
-  prove is_column(cell(planes, size, bit, index % size), samples, lowest, bit, size, index % size)
 }
 
 pub spec fn has_value<T: Sample>(samples: [T], value: Int) -> Bool {
@@ -146,9 +142,8 @@ pub simd fn extremes<T: Sample>(samples: [T]) -> (T, T) {
 
   simd512.enable()
   var lowest = samples[0], highest = samples[0]
-  for at, sample in samples {
+  for sample in samples {
     invariant has_value(samples, lowest.value()) and has_value(samples, highest.value())
-    invariant every i in 0..at { lowest.value() <= samples[i].value() <= highest.value() }
 
     lowest = if sample.is_below(lowest) { sample } else { lowest }
     highest = if highest.is_below(sample) { sample } else { highest }
@@ -205,7 +200,6 @@ inline fn slice_by_rows<T: Sample>(
 
   size = plane_size(samples.size)
   for byte in 0..depth.ceil_div(8) {
-    invariant are_planes(planes, samples, lowest, 0, 8 * byte)
     invariant every i in samples.size..bytes.size { bytes[i] == 0 }
 
     bit = 8 * byte
@@ -270,12 +264,6 @@ inline fn load_offsets<T: Sample, bit>(
 
   var square = [[u8(0); lanes]; 8]
   for r in 0..8 {
-    invariant every done in 0..r {
-      every k in 0..lanes {
-        is_byte_of(square[done][k], offset_at(samples, lowest, done * size + at + k), bit)
-      }
-    }
-
     row = samples[r * size + at..][..lanes]
     edit bytes = square[r]
     for k in 0..lanes {
@@ -365,10 +353,6 @@ inline fn load_square<width>(rows: [[u8]; 8], at: Size) -> [[u8; width]; 8] {
 
   var square = [[u8(0); width]; 8]
   for r in 0..8 {
-    invariant every done in 0..r {
-      every k in 0..width { square[done][k] == (rows[done].get(at + k) else 0) }
-    }
-
     row = rows[r][at..][..width]
     edit bytes = square[r]
     for k in 0..width { bytes[k] = row[k] }
@@ -469,12 +453,6 @@ inline fn swap_bits<width, gap>(edit square: [[u8; width]; 8], r: Size, mask: u8
 
   var upper = square[r], lower = square[r + gap]
   for k in 0..width {
-    invariant every j in 0..k {
-      are_swapped((upper[j], lower[j]), square[r][j], square[r + gap][j], gap)
-    }
-
-    invariant every j in k..width { upper[j] == square[r][j] and lower[j] == square[r + gap][j] }
-
     (upper[k], lower[k]) = swapped<gap>(upper[k], lower[k], mask)
   }
 

@@ -76,7 +76,7 @@ pub inline fn read_pair(edit fields: Cursor) -> (u64, u64)? {
       proof word_has_pair(input, word, first_size, size)
       _ = fields.bytes(size) catch _ { return none }
       both = gather(word & (later_ends ^ (later_ends - 1)))
-      prove both == groups_of(word, 0, size) by { cases size }
+      prove both == groups_of(word, 0, size)
       proof groups_split(word, first_size, size)
       return (both & ((u64(1) << (7 * first_size)) - 1), both >> (7 * first_size))
     }

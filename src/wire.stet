@@ -106,7 +106,7 @@ spec fn with_checksum(body: [u8]) -> [u8] { body + crc.crc32c_of(0, body).le_byt
 
 pub fn write_plane(plane: Plane) -> List<u8> {
   claim result.size == plane_packet_size(plane.header)
-  claim result == plane.packet() by { unfold plane.packet() }
+  claim result == plane.packet()
 
   header = plane.header
   var packet = List<u8>()
@@ -138,9 +138,8 @@ pub proof fn plane_reads_back(plane: Plane) {
   claim read_plane(plane.packet()) == plane
 
   body = [u8(plane.bit)] + header_bytes(plane.header) + plane.bytes
-  prove plane.packet() == with_checksum(body) by { unfold plane.packet() }
+  prove plane.packet() == with_checksum(body)
   checksum_comes_off(body)
-  prove body[1..] == header_bytes(plane.header) + plane.bytes
   prove starts_with_header(body[1..], plane.header)
 }
 
@@ -252,10 +251,6 @@ pub fn write_receipts(
         and any index in 0..runs.size { has_run(packet, instrument, runs, index) }
     }
 
-    invariant every index in 0..next {
-      any packet in packets { has_run(packet, instrument, runs, index) }
-    }
-
     (size, count) = draft_receipt(edit draft, instrument, runs[next..], max_size)
     prove has_runs(draft[..size], instrument, runs, next, next + count)
     prove every index in next..next + count { has_run(draft[..size], instrument, runs, index) }
@@ -288,16 +283,12 @@ inline fn draft_receipt(
     state = run.missing +% 1  // This makes `every_plane` 0, which takes one byte and not five.
     middle = varint.store(edit draft, size, u64(run.span.end - run.span.start))
     end = varint.store(edit draft, middle, state)
-    prove draft[..end] == receipt_bytes(instrument, start, runs[..count]) + run.bytes()
-    prove draft[..size] == receipt_bytes(instrument, start, runs[..count])
     if end + checksum_size > max_size { break }
     size = end
     count += 1
   }
 
-  spec body = draft[..size]
   draft.store_le32(size, crc.crc32c(0, draft[..size]))
-  prove draft[..size + checksum_size] == with_checksum(body)
   (size + checksum_size, count)
 }
 
@@ -391,8 +382,6 @@ inline fn read_run(edit fields: Cursor, start: SampleNumber) -> Run fails Packet
     if run.span.start == start and run.bytes().is_prefix_of(input) {
       succeeds and result == run and fields.rest == input[run.bytes().size..]
     }
-  } by {
-    run_has_pair(input, run)
   }
 
   (length, state) = varint.read_pair(edit fields) else fail :invalid
@@ -433,8 +422,6 @@ fn read_varint(edit fields: Cursor) -> u64 fails PacketError {
     if starts_with_varint(old fields.rest, n) {
       succeeds and result == n and fields.rest == after_varint(old fields.rest, n)
     }
-  } by {
-    if starts_with_varint(old fields.rest, n) { leb128.reads_back(old fields.rest, n) }
   }
 
   fields.varint() catch _ { fail :invalid }

@@ -97,7 +97,6 @@ pub proof fn range_narrows(
   earlier = before.source_of(number, was)
   later = after.source_of(number, now)
   header = earlier.header
-  catalog.blocks_are_apart(after.catalog)
   prove after.has(before.some_plane(earlier))
   prove later.header == header
   prove every bit in 0..header.top_bit() + 1 {

@@ -18,8 +18,6 @@ pub proof fn blocks_are_apart(catalog: Catalog) {
       }
     }
   }
-
-  ends_bound_chunks(catalog)
 }
 
 // Any other block that holds this sample or later ones comes after the one that was found.
@@ -37,8 +35,6 @@ pub proof fn none_is_skipped(catalog: Catalog, at: Position, number: Int) {
           or partial.header.first >= catalog.block_at(at).header.end())
     }
   }
-
-  ends_bound_chunks(catalog)
 }
 
 // All that it has noted is true of the samples before `end`.
@@ -74,8 +70,6 @@ proof fn gap_lacks_all(catalog: Catalog, at: Position, number: Int) {
   }
 
   claim catalog.is_true(every_plane, number, end)
-
-  none_is_skipped(catalog, at, number)
 }
 
 // Blocks that don't start a run lack the same planes as the one before them.
@@ -96,7 +90,6 @@ proof fn run_is_true(catalog: Catalog, number: Size, first: Int, last: Int) {
   )
 
   prove chunk.has(chunk.block(last, catalog.instrument)) and chunk.is_marked(last)
-  prove catalog.has(chunk.block(last, catalog.instrument))
   if last > first { run_is_true(catalog, number, first, last - 1) }
 }
 
@@ -122,8 +115,6 @@ proof fn reaches_block(
   claim writer.is_true_to(catalog, min(gap_start, chunk.extents[index].first))
   claim catalog.is_true(every_plane, gap_start, chunk.extents[index].first)
 
-  ends_bound_chunks(catalog)
-  gap_lacks_all(catalog, Position { chunk: at.chunk, index }, gap_start)
   if index > at.index { run_is_true(catalog, at.chunk, next - 1, index - 1) }
 }
 

@@ -33,12 +33,6 @@ spec fn joined(bytes: [u8; 4]) -> u32 {
   u32(bytes[0]) | (u32(bytes[1]) <<% 8) | (u32(bytes[2]) <<% 16) | (u32(bytes[3]) <<% 24)
 }
 
-proof fn shift_moves_bits(word: u32, shift: Bit) {
-  claim every bit in 0..32 {
-    has_plane(word <<% shift, bit) == (bit >= shift and has_plane(word, bit - shift))
-  }
-}
-
 proof fn bytes_join(
   known: Known,
   header: Header,
@@ -57,25 +51,5 @@ proof fn bytes_join(
   spec bits = known.bits(i, known.width)
   claim is_known(bits, header, missing, start + i, plane) and bits & ~header.all_planes() == 0
 
-  width = known.width
-  shift_moves_bits(
-    joined([
-      known.byte(0, i, width),
-      known.byte(1, i, width),
-      known.byte(2, i, width),
-      known.byte(3, i, width),
-    ]),
-    known.shift,
-  )
-  prove every bit in known.shift..32 {
-    has_plane(bits, bit)
-      == has_bit(known.byte((bit - known.shift) / 8, i, width), (bit - known.shift) % 8)
-  }
-
   prove is_known(bits, header, missing, start + i, plane)
-  prove every bit in 0..32 {
-    if has_plane(bits, bit) { bit <= header.top_bit() }
-  }
-
-  block.same_planes(bits & ~header.all_planes(), 0)
 }

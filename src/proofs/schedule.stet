@@ -262,14 +262,6 @@ proof fn starts_current(plan: Pass, lane: Lane) {
   require lane.is_at_start(plan.backlogs)
 
   claim lane.is_current(plan, [])
-
-  prove every pick: Pick {
-    if lane.has(pick.backlog, pick.block) and plan.is_waiting(pick) {
-      lane.is_right_about(plan, [], pick)
-    }
-  } by {
-    waits_at_its_rank(plan, pick)
-  }
 }
 
 proof fn seek_keeps_current(plan: Pass, picks: [Pick], before: Lane, lane: Lane, is_found: Bool) {
@@ -290,8 +282,6 @@ proof fn seek_keeps_current(plan: Pass, picks: [Pick], before: Lane, lane: Lane,
     }
   } by {
     waits_at_its_rank(plan, pick)
-    prove before.is_right_about(plan, picks, pick)
-    prove plan.backlogs[before.backlog].can_send(pick.block, rank_in(plan, pick), max_size)
   }
 }
 
@@ -334,18 +324,12 @@ proof fn stays_offered(
   require is_offered(plan, picks, lane, number, offers), not lane.has(next.backlog, next.block)
 
   claim is_offered(plan, picks + [next], lane, number, offers)
-
-  prove every pick: Pick {
-    if plan.can_follow(picks + [next], pick) { plan.can_follow(picks, pick) }
-  }
 }
 
 proof fn stays_best_first(plan: Pass, picks: [Pick], next: Pick) {
   require plan.is_best_first(picks), plan.is_best_next(picks, next)
 
   claim plan.is_best_first(picks + [next])
-
-  prove every at in 0..=picks.size { (picks + [next])[..at] == picks[..at] }
 }
 
 // A lane's offer has its next plane's value, and no plane that it has yet to pass is better.

@@ -70,7 +70,6 @@ proof fn slice_is_true<T: Sample>(plane: Plane, planes: [u8], first: Int, sample
     plane.is_true_to(number, samples[number - first].value())
   } by {
     index = number - header.first
-    prove part[index].value() == samples[number - first].value()
     prove transpose.offset_at(part, u32.wrap(header.lowest), index)
       == part[index].value() - header.lowest
     if header.spread > 0 {
@@ -168,7 +167,6 @@ proof fn packet_was_picked(
   claim sent.has(plane.packet())
     == (sender.status(plane).is_unsent() and picks.has(sender.pick_for(plane)))
 
-  if sender.status(plane).is_unsent() { plane_has_pick(sender, plan, plane) }
   if sent.find_where(packet => packet == plane.packet()) is some(i) {
     wire.packets_differ(plane, plan.plane_of(picks[i]))
     pick_has_plane(sender, plan, picks[i])
@@ -238,8 +236,6 @@ proof fn higher_packet_is_earlier(
   wire.packets_differ(plane, plan.plane_of(picks[at]))
   pick_has_plane(sender, plan, picks[at])
   plane_has_pick(sender, plan, higher)
-  prove sender.pick_for(higher) == Pick { ..picks[at], bit: u8(higher.bit) }
-  prove picks[..at].has(sender.pick_for(higher))
   packet_was_picked(sender, plan, picks[..at], sent[..at], higher)
 }
 

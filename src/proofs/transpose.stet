@@ -27,12 +27,6 @@ spec fn is_byte_of(byte: u8, offset: u32, bit: Int) -> Bool {
   every b in 0..8 { has_bit(byte, b) == has_bit(offset, bit + b) }
 }
 
-proof fn byte_has_bits(offset: u32, bit: Bit) {
-  claim every b in 0..8 {
-    has_bit(u8.wrap(offset >> bit), b) == has_bit(offset, bit + b)
-  }
-}
-
 proof fn rows_become_planes<T: Sample>(
   planes: [u8],
   rows: [[u8]; 8],
@@ -56,9 +50,6 @@ proof fn rows_become_planes<T: Sample>(
           == has_bit(offset_at(samples, lowest, r * size + column), bit + b)
       }
     }
-  } by {
-    prove rows[r][column] == bytes[r * size + column]
-    byte_has_bits(offset_at(samples, lowest, r * size + column), bit)
   }
 }
 
@@ -70,15 +61,4 @@ proof fn planes_join<T: Sample>(planes: [u8], before: [u8], samples: [T], lowest
   require are_planes(planes[bit * size..][..8 * size], samples, lowest, bit, 8)
 
   claim are_planes(planes, samples, lowest, 0, bit + 8)
-
-  prove every row in 0..bit + 8 {
-    every column in 0..size {
-      cell(planes, size, row, column)
-        == if row < bit {
-          cell(before, size, row, column)
-        } else {
-          cell(planes[bit * size..][..8 * size], size, row - bit, column)
-        }
-    }
-  }
 }

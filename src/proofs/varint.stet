@@ -43,7 +43,7 @@ proof fn word_has_number(input: [u8], word: u64, start: Int, end: Int) {
 
   if end > start {
     word_has_number(input, word, start, end - 1)
-    prove input[end - 1] == u8.wrap(word >> (8 * (end - 1))) by { cases end }
+    prove input[end - 1] == u8.wrap(word >> (8 * (end - 1)))
   }
 }
 

@@ -6,8 +6,6 @@ proof fn checksum_comes_off(body: [u8]) {
   require body.size + checksum_size <= 1 << 48
 
   claim without_checksum(with_checksum(body)) == some(body)
-
-  prove with_checksum(body)[..body.size] == body
 }
 
 spec fn starts_with_varint(bytes: [u8], n: u64) -> Bool {
@@ -32,10 +30,6 @@ spec fn starts_with_header(bytes: [u8], header: Header) -> Bool {
 
 proof fn any_run_fits(run: Run) {
   claim 2 + leb128.encoding(run.span.start).size + run.bytes().size + checksum_size <= 29
-
-  prove varint.size_of(u64(run.span.start)) <= 9
-  prove varint.size_of(u64(run.span.end - run.span.start)) <= 9
-  prove varint.size_of(run.missing +% 1) <= 5
 }
 
 // Says whether the bytes are those of runs that follow on from `start`.
@@ -62,19 +56,6 @@ proof fn first_run_comes_off(bytes: [u8], start: Int, runs: [Run]) {
   prove runs == [runs[0]] + runs[1..]
 }
 
-proof fn run_has_pair(bytes: [u8], run: Run) {
-  require run.bytes().is_prefix_of(bytes)
-
-  spec length = u64(run.span.end - run.span.start)
-  spec later = bytes[leb128.end(bytes, 0)..]
-  claim leb128.first(bytes) == length and leb128.end(bytes, 0) == leb128.encoding(Int(length)).size
-  claim leb128.first(later) == run.missing +% 1
-    and leb128.end(later, 0) == leb128.encoding(Int(run.missing +% 1)).size
-
-  leb128.reads_back(bytes, length)
-  leb128.reads_back(later, run.missing +% 1)
-}
-
 pub proof fn some_run_covers(runs: [Run], start: Int, end: Int, number: Int) {
   require fill(runs, start, end), start <= number < end
 
@@ -95,5 +76,4 @@ pub proof fn packets_differ(a: Plane, b: Plane) {
   claim a == b or a.packet() != b.packet()
 
   plane_reads_back(a)
-  plane_reads_back(b)
 }
