@@ -68,20 +68,29 @@ Numbers are LEB128 varints, apart from the first byte and an instrument, which i
 | 33: requests | The revision, and for each request its instrument, first sample number, length and boost. |
 
 ## What's proved, and what's tested
-Proved, for every input:
-- The planes that the scheduler picks never exceed the budget, counting their overhead and the packet size that was noted for each block. That the pass's real packets have those sizes is only tested.
-- Given a sample's true bits from any set of planes, the range worked out from them holds the sample, never widens with more planes, and is exact with all of them. The 32-bit arithmetic that `each_range` uses where it fits gives the same range. Getting those bits from the samples to the ground is only tested.
-- In a block's record of deliveries, a receipt acknowledges exactly the planes that it doesn't list as missing and that have been sent, and an acknowledged plane never waits for a pass again. Writing receipts and matching them to blocks are only tested.
-- No bytes can make the parsing of a packet panic or hang.
+Proved for every input, of the calls that return:
+- **A pass** (`Sender.plan_pass`). Its packets never exceed the budget, counting their overhead. Each has an unsent plane, none comes twice, and none comes ahead of an unsent higher plane from the same block. The most valuable plane that fits always goes next, by the instruments and the latest requests, and the pass only ends when no unsent plane fits. Just its planes then count as sent.
+- **A recording** (`Sender.record`). A valid one is accepted, and one that's refused changes nothing. Each sample goes in a block whose planes all wait to be sent, and each plane has its samples' true bits.
+- **A plane's trip.** It's stored unchanged at both ends, and its packet reads back as that plane. The ground accepts it unless it contradicts one that has arrived, and keeps it until it's discarded.
+- **Ranges** (`range` and `each_range`). A sample has a range once any plane about it has arrived, and both calls give the same one. It holds the true sample, never widens as planes arrive, and is exact with all of them. src/proved.stet shows that it holds the sample through any mission that loses, repeats or reorders packets, whatever the satellite is sent. That leaves out damaged packets and restarts.
+- **Receipts.** They fit `max_size`, cover their span, list just the planes that the ground lacks, and read back as they were written. The satellite gives up just the planes that it has sent and a receipt acknowledges, or that `discard` names, and queues again those that a receipt lists. So no receipt erases a plane that the ground didn't have when it wrote it, unless the ground had other data under the same sample numbers.
+- **Parsing.** No bytes can make the parsing of a packet panic or hang.
+
+The claims are at the top of those calls, and most of their lemmas are in src/proofs/. The proofs take it that vector instructions and threads do what the plain loops say.
 
 Only tested:
-- That the scheduler only picks unsent planes, and never picks one ahead of an unsent higher plane from the same block.
-- That every packet, receipt and range is the same as from a plain version of both ends (src/plain.tests), through generated missions. That covers whether a pass is filled, and with the most valuable planes.
-- The vector transposition, against a version that moves one bit at a time.
-- Both ends together, through generated missions that lose, damage, reorder and repeat packets, and save and restore. These check the ranges, the budget and the order at every step, and that every sample ends up exact.
-- That the first release's saved state still opens, and that altered state is refused or still works.
+- Saving and restoring: that each end comes back with what it had, that the first release's state still opens, and that altered state is refused or still works.
+- That the checksum catches damage.
+- Writing and reading a list of requests, and the rules for its revision.
+- That the older block wins a tie among a pass's packets. It's proved of the scheduler's picks, by the serial that each block was given.
+- That `each_range` visits samples in order, and each just once. That receipts merge runs where they can.
+- `stored_bytes` and `is_empty`, and that memory is really freed.
+- That the other calls end, and don't panic. The indexes and sums that aren't proved are checked at run time, as are the order of the satellite's blocks and the sizes of their planes.
 
-The remaining indexes and sums are checked at run time.
+Tests also back up the proofs:
+- Generated missions compare every packet, receipt and range with those of a plain version of both ends (src/plain.tests).
+- Others lose, damage, reorder and repeat packets, and save and restore. They check the ranges, the budget and the order at every step, and that every sample ends up exact.
+- The two scripts in test/ run the real vector instructions and threads. They check the ranges, and that each pass fits its budget, is full, repeats nothing, and goes from the top down and most valuable first.
 
 ## Speed
 These times are for a mission of 300 short passes and some long ones, which brings down 518 million samples from six instruments. They're from four cores of an EPYC with AVX-512. To repeat them, run `stet build bench/mission.stet -o tmp/mission && tmp/mission 300`. bench/main.stet times one large backlog.
