@@ -191,6 +191,21 @@ test "a plane is still acknowledged after an old receipt has queued it again" {
   mission.finish()
 }
 
+test "a sample becomes exact when the receipts start at it, in the middle of its block" {
+  var satellite = Sender.new(instruments), ground = Receiver.new()
+  satellite.record(0, 0, [u8(0), 9, 20, 41, 63])
+  lost = each(1, 6)  // The top plane is lost, or all of them are.
+  for packet in satellite.plan_pass(999)[lost..] { ground.receive(packet) }
+
+  for _ in 0..2 {
+    for receipt in ground.receipts(0, Span { start: 2 }) { satellite.receive(receipt) }
+    for packet in satellite.plan_pass(999) { ground.receive(packet) }
+  }
+
+  expect ground.range(0, 2) == Range { low: 20, high: 20 }
+  expect satellite.is_empty()
+}
+
 test "a restored sender goes on as the saved one would" {
   var satellite = Sender.new(instruments)
   satellite.record(0, 0, List.filled_by(12, i => u8(5 * i)))
