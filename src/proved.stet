@@ -44,6 +44,49 @@ proof fn what_is_not_lacked_is_held(ground: Receiver, plane: Plane) {
   }
 }
 
+// Once a span's receipts have arrived, no plane of any sample in it is left waiting for an answer.
+// So each one that was lost is queued again, wherever the span cuts its block.
+pub fn deliver_receipts(
+  edit satellite: Sender,
+  ground: Receiver,
+  instrument: InstrumentId,
+  span: Span,
+  max_size: ReceiptSize,
+) {
+  claim every number in span.start..span.end { is_settled(satellite, instrument, number) }
+
+  receipts = ground.receipts(instrument, span, max_size)
+  for done, packet in receipts {
+    invariant every number in span.start..span.end {
+      if any i in 0..done { tells_of(receipts[i], instrument, number) } {
+        is_settled(satellite, instrument, number)
+      }
+    }
+
+    prove every runs: List<wire.Run> {
+      if wire.is_receipt(packet, instrument, runs) {
+        wire.read_uplink(packet) returns :receipt(id, found) and id == instrument and found == runs
+      }
+    } by {
+      wire.receipt_reads_back(packet, instrument, runs)
+    }
+
+    satellite.receive(packet)
+  }
+}
+
+spec fn is_settled(satellite: Sender, instrument: InstrumentId, number: Int) -> Bool {
+  every plane: Plane {
+    if plane.is_about(instrument, number) { satellite.status(plane) != :sent }
+  }
+}
+
+spec fn tells_of(packet: [u8], instrument: InstrumentId, number: Int) -> Bool {
+  any runs: List<wire.Run> {
+    wire.is_receipt(packet, instrument, runs) and any run in runs { run.covers(number) }
+  }
+}
+
 // Any one sample of a mission.
 pub data Truth { instrument: InstrumentId, number: SampleNumber, value: Int }
 
