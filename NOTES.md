@@ -17,7 +17,7 @@ SPEC.md is a brief, so these were decided here. The owner may want them otherwis
 ## Other rules
 - Sample numbers run from 0 to 2^62 - 1, and a block has 1 to 2^20 samples. A priority or a boost is from 1 to 65,535. These keep the packets' fields and the scheduler's sums in range.
 - A recording is refused whole if a sample doesn't fit its instrument's bits, or if its numbers don't come after the last recording's. Each recording starts a new block.
-- A receipt queues again every unacknowledged plane in its span, so an old one can cause repeats, but never a loss.
+- A receipt queues again every unacknowledged plane of the blocks that its span overlaps, so an old one can cause repeats, but never a loss.
 - A receipt can't acknowledge a plane that the sender doesn't remember sending. So a sender that's restored from an older save sends such planes once more.
 - A request boosts whole blocks, including those recorded later. A repeat of the current list is accepted. A lower revision fails with `outdated`, and a different list with the same revision fails with `conflict`.
 - A packet that's refused changes nothing. That includes one from the ground that names an unknown instrument.

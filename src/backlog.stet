@@ -396,7 +396,7 @@ pub inline fn Backlog.mark_sent(edit self, index: Size, bit: Bit) {
   @groups[index / 64].in_doubt |= flag_of(index)
 }
 
-// Applies a receipt's runs. Each is about the blocks that start in its span.
+// Applies a receipt's runs to the blocks that they overlap.
 pub fn Backlog.acknowledge(edit self, runs: [Run]) {
   proved require wire.have_no_gaps(runs)
   claim @is_part_of(old self)
@@ -410,13 +410,20 @@ pub fn Backlog.acknowledge(edit self, runs: [Run]) {
   if @is_empty() { @tidy() }
 }
 
-// A plane's status changes as the run that covers its block says, and not at all if none does.
+// A block goes by the run that covers the first of its samples that the receipt tells of.
+pub spec fn is_run_for(run: Run, header: Header, receipt: [Run]) -> Bool {
+  opening = receipt.first() else return false
+  number = max(header.first, opening.span.start)
+  header.covers(number) and run.covers(number)
+}
+
+// A plane's status changes as its block's run says, and not at all if it has none.
 pub spec fn obeys(runs: [Run], plane: Plane, before: Status, after: Status) -> Bool {
   (every run in runs {
-    if run.covers(plane.header.first) {
+    if is_run_for(run, plane.header, runs) {
       after == before.after_receipt(has_plane(run.missing, plane.bit))
     }
-  }) and (after == before or any run in runs { run.covers(plane.header.first) })
+  }) and (after == before or any run in runs { is_run_for(run, plane.header, runs) })
 }
 
 // It's for the same instrument, and has no new blocks.
@@ -463,8 +470,8 @@ fn Backlog.apply_runs(edit self, runs: [Run]) {
         or any k in done..doubtful.size { doubtful[k] == other }
     }
 
-    first = @blocks[index].header.first
-    if first < start { continue }
+    if @blocks[index].header.end() <= start { continue }
+    first = max(@blocks[index].header.first, start)
     if first >= end { break }
     while runs[run].span.end <= first {
       invariant 0 <= run < runs.size and runs[run].span.start <= first
@@ -483,9 +490,7 @@ fn Backlog.apply_runs(edit self, runs: [Run]) {
 fn Backlog.fetch_doubtful(self, span: Span) -> List<Size> {
   claim are_rising(result, @blocks.size)
   claim every index, stored in @blocks {
-    if stored.delivery.is_in_doubt() and span.start <= stored.header.first < span.end {
-      result.has(index)
-    }
+    if stored.delivery.is_in_doubt() and stored.header.span().overlaps(span) { result.has(index) }
   }
 
   var doubtful = List<Size>()

@@ -123,7 +123,9 @@ pub fn Sender.acknowledge(edit self, id: u8, runs: [Run]) {
   for edit stored in @blocks {
     header = stored.block.header
     if header.instrument != id { continue }
-    run = runs.first_where(run => run.span.start <= header.first < run.span.end) else continue
+    end = header.first + header.count
+    run = runs.first_where(run => run.span.start < end and header.first < run.span.end)
+      else continue
     stored.unacknowledged &= run.missing | stored.never_sent
     stored.unsent = stored.unacknowledged
   }

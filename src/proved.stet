@@ -1,6 +1,7 @@
 // Rules about both ends together, stated as the harm that must never happen. Nothing calls this
 // code. It only makes the calls that a mission would, so that its claims cover every mission.
 
+import ./backlog
 import ./block { InstrumentId, Range, SampleNumber, Span }
 import ./receiver { Receiver }
 import ./sender { Instrument, Sender }
@@ -39,8 +40,10 @@ pub fn deliver_receipt(
 }
 
 proof fn what_is_not_lacked_is_held(ground: Receiver, plane: Plane) {
-  claim if not ground.lacks(plane.header.instrument, plane.header.first, plane.bit) {
-    ground.has(plane) or any other: Plane { ground.has(other) and other.contradicts(plane) }
+  claim every number in plane.header.first..plane.header.end() {
+    if not ground.lacks(plane.header.instrument, number, plane.bit) {
+      ground.has(plane) or any other: Plane { ground.has(other) and other.contradicts(plane) }
+    }
   }
 }
 
@@ -63,15 +66,38 @@ pub fn deliver_receipts(
       }
     }
 
-    prove every runs: List<wire.Run> {
-      if wire.is_receipt(packet, instrument, runs) {
-        wire.read_uplink(packet) returns :receipt(id, found) and id == instrument and found == runs
-      }
-    } by {
-      wire.receipt_reads_back(packet, instrument, runs)
-    }
+    settle(edit satellite, instrument, packet)
+  }
+}
 
-    satellite.receive(packet)
+fn settle(edit satellite: Sender, instrument: InstrumentId, packet: [u8]) {
+  claim if succeeds {
+    every number: Int {
+      if tells_of(packet, instrument, number) or is_settled(old satellite, instrument, number) {
+        is_settled(satellite, instrument, number)
+      }
+    }
+  }
+
+  prove every runs: List<wire.Run> {
+    if wire.is_receipt(packet, instrument, runs) {
+      wire.read_uplink(packet) returns :receipt(id, found) and id == instrument and found == runs
+    }
+  } by {
+    wire.receipt_reads_back(packet, instrument, runs)
+  }
+
+  satellite.receive(packet)
+  prove every runs: List<wire.Run> {
+    every plane: Plane {
+      if wire.is_receipt(packet, instrument, runs)
+          and plane.header.instrument == instrument
+          and any run in runs { run.span.overlaps(plane.header.span()) } {
+        satellite.status(plane) != :sent
+      }
+    }
+  } by {
+    backlog.overlapped_block_has_run(runs, plane.header)
   }
 }
 

@@ -189,7 +189,7 @@ pub proof fn range_narrows(
 }
 
 // Returns packets that tell the satellite which planes have arrived, for an instrument's blocks
-// that start in `span`. Each has at most `max_size` bytes, and is useful even if the others are
+// that overlap `span`. Each has at most `max_size` bytes, and is useful even if the others are
 // lost.
 pub fn Receiver.receipts(
   self,

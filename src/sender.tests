@@ -76,6 +76,16 @@ test "only the planes that a receipt leaves out are sent again" {
   expect contents(satellite.plan_pass(999)) == [(1, 0, 2), (1, 0, 0), (1, 2, 0)]
 }
 
+test "a receipt is about the blocks that it overlaps, and no others" {
+  var satellite = loaded_sender()
+  _ = satellite.plan_pass(999)
+  start = each(0..=4)
+  end = each(start..=5)
+  satellite.receive(receipt(start, end, 0b001))
+  overlapped = [0, 2].filter(first => max(first, start) < min(first + 2, end))
+  expect contents(satellite.plan_pass(999)) == overlapped.map(first => (1, first, 0))
+}
+
 test "a block is held until all of it is acknowledged" {
   var satellite = loaded_sender()
   expect satellite.plan_pass(999).size == 6 and satellite.stored_bytes() == 6

@@ -161,7 +161,7 @@ fn read_header(edit fields: Cursor) -> Header fails PacketError {
   Header { instrument, first, count, lowest, spread }
 }
 
-// Says that the ground lacks just the `missing` planes of each block that starts in `span`.
+// Says that the ground lacks just the `missing` planes of each sample in `span`.
 pub data Run { span: Span, missing: PlaneSet }
 
 pub spec fn Run.covers(self, number: Int) -> Bool { @span.start <= number < @span.end }

@@ -18,8 +18,20 @@ spec fn are_rising(indexes: [Size], limit: Int) -> Bool {
 
 spec fn is_applied(runs: [Run], before: Stored, after: Stored) -> Bool {
   (every run in runs {
-    if run.covers(before.header.first) {
+    if is_run_for(run, before.header, runs) {
       after.delivery == before.delivery.after_receipt(run.missing)
     }
-  }) and (after.delivery == before.delivery or any run in runs { run.covers(before.header.first) })
+  })
+    and (after.delivery == before.delivery
+      or any run in runs { is_run_for(run, before.header, runs) })
+}
+
+pub proof fn overlapped_block_has_run(runs: [Run], header: Header) {
+  require wire.have_no_gaps(runs), any run in runs { run.span.overlaps(header.span()) }
+
+  claim any run in runs { is_run_for(run, header, runs) }
+
+  start = runs[0].span.start
+  wire.runs_are_in_order(runs)
+  wire.some_run_covers(runs, start, runs[runs.size - 1].span.end, max(header.first, start))
 }
