@@ -147,6 +147,11 @@ pub fn Sender.record<T: Sample>(edit self, id: InstrumentId, first: SampleNumber
     }
   }
 
+  // Each new packet fits the radio frame that the instrument's block size was chosen for.
+  claim every plane: Plane {
+    if @status(plane) != (old self).status(plane) { plane.packet().size <= @frame_size(id) }
+  }
+
   position = @positions.get(id) else fail :unknown_instrument(id)
   edit stream = @ledger.streams[position]
   if first < stream.next_number { fail :number_already_used(stream.next_number) }
@@ -165,6 +170,11 @@ spec fn Sender.can_record<T: Sample>(self, id: InstrumentId, first: Int, samples
   stream = @ledger.streams[position]
   stream.next_number <= first <= sample_number_limit - samples.size
     and every sample in samples { stream.instrument.can_measure(sample.value()) }
+}
+
+spec fn Sender.frame_size(self, id: InstrumentId) -> Int {
+  position = @positions.get(id) else return 0
+  @ledger.streams[position].instrument.block_size.ceil_div(8) + 27
 }
 
 spec fn is_in_new_block(backlog: Backlog, number: Int) -> Bool {
@@ -206,6 +216,10 @@ fn add_blocks<T: Sample>(
 fn Instrument.describe<T: Sample>(self, first: SampleNumber, samples: [T]) -> List<Header>
     fails SenderError {
   claim if succeeds { are_headers(result, @id, first, samples, samples.size) }
+  claim if succeeds {
+    every header in result { header.count <= @block_size }
+  }
+
   claim succeeds == every sample in samples { @can_measure(sample.value()) }
 
   var headers = List<Header>(), at: Size = 0

@@ -45,6 +45,7 @@ spec fn has_added<T: Sample>(
       backlog.status(plane) == before.status(plane)
         or (before.status(plane) == :absent
           and backlog.status(plane) == :never_sent
+          and headers.has(plane.header)
           and plane.is_cut_from(first, samples))
     }
 }
