@@ -51,7 +51,7 @@ Both ends have `save()`, which returns bytes, and `restore(saved)`. State that t
 
 - **Never use a sample number twice,** even after a restart that loses state. Numbers taken from the clock suit this. The ground refuses a second block for the same numbers with `conflict`, but its receipts can't tell the two apart.
 - **Store the ground's state before you send receipts,** since they let the satellite erase its copy.
-- **Choose `block_size` to suit the radio.** A packet has a bit for each sample of a block and at most 27 more bytes, so the default of 1792 fits in 256 bytes. A block is never sent in a pass that's smaller than its packet.
+- **Choose `block_size` to suit the radio.** A packet has a bit for each sample of a block and at most 28 more bytes, so the default of 1792 fits in 256 bytes. A block is never sent in a pass that's smaller than its packet.
 - **Keep receipts short** on a long mission by passing a span that starts at the oldest sample that you still want.
 - **The checksum catches damage, and not forgery.** Authenticate the link if others can transmit on it.
 

@@ -21,7 +21,7 @@ pub data Instrument {
   is_signed: Bool = false,
   priority: Weight = 1,
 
-  // A packet has a bit for each sample of a block, and at most 27 other bytes. So by default it
+  // A packet has a bit for each sample of a block, and at most 28 other bytes. So by default it
   // fits in a radio frame of 256.
   block_size: BlockSize = 1792,
 }
@@ -174,7 +174,7 @@ spec fn Sender.can_record<T: Sample>(self, id: InstrumentId, first: Int, samples
 
 spec fn Sender.frame_size(self, id: InstrumentId) -> Int {
   position = @positions.get(id) else return 0
-  @ledger.streams[position].instrument.block_size.ceil_div(8) + 27
+  @ledger.streams[position].instrument.block_size.ceil_div(8) + 28
 }
 
 spec fn is_in_new_block(backlog: Backlog, number: Int) -> Bool {

@@ -34,8 +34,8 @@ test "a default block's packet fits in 256 bytes" {
 }
 
 test "a block that's sized for a radio frame as README.md says is sent in one" {
-  frame = each(256, 2075, 4096)
-  block_size = 8 * (frame - 27)
+  frame = each(256, 2075, 2076, 4096)
+  block_size = 8 * (frame - 28)
   var satellite = Sender.new([Instrument { id: 1, bits: 32, is_signed: true, block_size }])
   samples = List.filled_by(block_size, i => if i == 0 { i32(-200_000_000) } else { 200_000_000 })
   satellite.record(1, 1_800_000_000_000_000_000, samples)  // That's a time in nanoseconds.

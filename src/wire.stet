@@ -76,7 +76,7 @@ pub spec fn Plane.contradicts(self, other: Plane) -> Bool {
 
 // The size of the packet for any of a block's planes.
 pub fn plane_packet_size(header: Header) -> Size {
-  claim result <= header.count.ceil_div(8) + 27
+  claim result <= header.count.ceil_div(8) + 28
 
   2
     + varint.size_of(u64(header.first))
