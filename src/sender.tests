@@ -166,3 +166,22 @@ test "a list that names an unknown instrument is refused whole" {
   expect satellite.receive(packet) fails :invalid
   expect contents(satellite.plan_pass(11)) == [(1, 0, 2)]
 }
+
+test "saved state is refused if its samples don't fit their instrument" {
+  var satellite = Sender.new([Instrument { id: 1, bits: 8 }])
+  satellite.record(1, 0, [u8(200), 201])
+
+  // This gives the same block a ledger whose instrument has 4 bits.
+  var ledger = copy satellite.ledger
+  ledger.streams[0].instrument.bits = 4
+  expect Sender.restore(saved_with(satellite, ledger)) fails :unreadable
+}
+
+// Returns a sender's saved state, with another ledger and the right checksum.
+fn saved_with(satellite: Sender, ledger: Ledger) -> List<u8> {
+  saved = satellite.save()
+  blocks = saved[1 + bytes.encode(satellite.ledger).size..saved.size - 4]
+  var altered = concat([[saving.satellite_tag], bytes.encode(ledger), blocks])
+  wire.add_checksum(edit altered)
+  altered
+}
