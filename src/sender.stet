@@ -70,7 +70,8 @@ spec fn Sender.instruments(self) -> [Instrument] {
   @ledger.streams.map(stream => stream.instrument)
 }
 
-// Each instrument has one position, and the backlog there has only that instrument's blocks.
+// Each instrument has one position, and the backlog there has only that instrument's blocks, of
+// samples that it can measure.
 spec fn are_matched(
   streams: [Stream],
   backlogs: [Backlog],
@@ -85,8 +86,18 @@ spec fn are_matched(
       (positions.get(instrument.id) is some(found) and found == position)
         and backlog.sample_bits == instrument.bits
         and backlog.priority == instrument.priority
-        and every stored in backlog.blocks { stored.header.instrument == instrument.id }
+        and every stored in backlog.blocks {
+          stored.header.instrument == instrument.id and instrument.has_range_of(stored.header)
+        }
     }
+}
+
+spec fn Instrument.has_range_of(self, header: Header) -> Bool {
+  @has_value(header.lowest) and @has_value(header.lowest + header.spread)
+}
+
+spec fn Instrument.has_value(self, value: Int) -> Bool {
+  if @is_signed { -(1 << @bits) <= 2 * value < 1 << @bits } else { 0 <= value < 1 << @bits }
 }
 
 // How far a plane with these very bytes has got.
@@ -169,7 +180,7 @@ spec fn Sender.can_record<T: Sample>(self, id: InstrumentId, first: Int, samples
   position = @positions.get(id) else return false
   stream = @ledger.streams[position]
   stream.next_number <= first <= sample_number_limit - samples.size
-    and every sample in samples { stream.instrument.can_measure(sample.value()) }
+    and every sample in samples { stream.instrument.has_value(sample.value()) }
 }
 
 spec fn Sender.frame_size(self, id: InstrumentId) -> Int {
@@ -217,7 +228,7 @@ fn Instrument.describe<T: Sample>(self, first: SampleNumber, samples: [T]) -> Li
     fails SenderError {
   claim if succeeds { are_headers(result, @id, first, samples, samples.size) }
   claim if succeeds {
-    every header in result { header.count <= @block_size }
+    every header in result { header.count <= @block_size and @has_range_of(header) }
   }
 
   claim succeeds == every sample in samples { @can_measure(sample.value()) }
@@ -242,6 +253,8 @@ fn Instrument.describe<T: Sample>(self, first: SampleNumber, samples: [T]) -> Li
 }
 
 fn Instrument.can_measure(self, value: Int) -> Bool {
+  claim result == @has_value(value)
+
   lowest = if @is_signed { -(1 << (@bits - 1)) } else { 0 }
   lowest <= value < lowest + (1 << @bits)
 }
