@@ -529,10 +529,12 @@ fn Sender.restore_block(
   plane: fn(Bit) -> [u8],
 ) fails RestoreError {
   position = @positions.get(header.instrument) else fail :unreadable
+  stream = @ledger.streams[position]
   edit backlog = @backlogs[position]
-  if header.top_bit() >= backlog.sample_bits
+  if not stream.instrument.can_measure(header.lowest)
+      or not stream.instrument.can_measure(header.lowest + header.spread)
       or not (0 < delivery.unacknowledged <= header.all_planes())
-      or header.end() > @ledger.streams[position].next_number
+      or header.end() > stream.next_number
       or serial >= @ledger.blocks_recorded {
     fail :unreadable
   }
