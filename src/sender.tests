@@ -177,6 +177,12 @@ test "saved state is refused if its samples don't fit their instrument" {
   expect Sender.restore(saved_with(satellite, ledger)) fails :unreadable
 }
 
+test "saved state is refused if its count of blocks has no room to grow" {
+  satellite = loaded_sender()
+  ledger = Ledger { ..satellite.ledger, blocks_recorded: 1 << 56 }
+  expect Sender.restore(saved_with(satellite, ledger)) fails :unreadable
+}
+
 // Returns a sender's saved state, with another ledger and the right checksum.
 fn saved_with(satellite: Sender, ledger: Ledger) -> List<u8> {
   saved = satellite.save()
