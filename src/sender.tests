@@ -183,6 +183,32 @@ test "saved state is refused if its count of blocks has no room to grow" {
   expect Sender.restore(saved_with(satellite, ledger)) fails :unreadable
 }
 
+test "a sender with any ledger is refused, or goes on working" (
+  next_number: SampleNumber,
+  blocks_recorded: Size,
+  requests: List<Request>,
+  revision: u64?,
+) {
+  original = loaded_sender()
+  ledger = Ledger {
+    streams: [Stream { ..original.ledger.streams[0], next_number }],
+    blocks_recorded,
+    requests: requests.map(request => Request { ..request, instrument: 1 }),
+    revision,
+  }
+
+  var satellite = Sender.restore(saved_with(original, ledger)) catch e {
+    // No mission could have led to it.
+    expect e == :unreadable and (next_number < 4 or not (2 <= blocks_recorded < 1 << 55))
+    return
+  }
+
+  expect satellite.plan_pass(999).size == 6
+  if next_number == sample_number_limit { return }
+  satellite.record(1, next_number, [u8(5)])
+  expect contents(satellite.plan_pass(999)) == [(1, next_number, 0)]
+}
+
 // Returns a sender's saved state, with another ledger and the right checksum.
 fn saved_with(satellite: Sender, ledger: Ledger) -> List<u8> {
   saved = satellite.save()
