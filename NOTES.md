@@ -24,4 +24,4 @@ SPEC.md is a brief, so these were decided here. The owner may want them otherwis
 - If planes of different data share a header, the ground can't tell. Where together they put a sample above its block's highest, its range is empty: `low` is above `high`.
 - Neither end drops data by itself to make room. `discard` spares a block that's partly outside its span.
 - A restored sender keeps the instruments that it was saved with.
-- Saved state whose checksum is right, but whose blocks contradict one another or their instrument, is refused as `unreadable`.
+- Saved state whose checksum is right, but whose blocks contradict one another or their instrument, is refused as `unreadable`. So is state that counts 2^55 blocks or more.

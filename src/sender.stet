@@ -514,7 +514,11 @@ fn from_first_format(body: [u8]) -> Sender fails RestoreError {
   sender
 }
 
+// No mission records this many, and a count that starts below it has as many again to go.
+const block_count_limit = 1 << 55
+
 fn from_ledger(take ledger: Ledger) -> Sender fails RestoreError {
+  if ledger.blocks_recorded >= block_count_limit { fail :unreadable }
   sender = without_blocks(ledger) catch _ { fail :unreadable }
   if not sender.knows_instruments(sender.ledger.requests) { fail :unreadable }
   sender
