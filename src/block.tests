@@ -32,3 +32,4 @@ test "spans that only touch don't overlap, and nor does an empty one" {
 
 expect Range { low: -4, high: -1 }.middle() == -3
 expect Range { low: 5, high: 5 }.is_exact() and not Range { low: 5, high: 6 }.is_exact()
+expect Range { low: Int.min_value(), high: Int.max_value() }.middle() == -1
