@@ -66,7 +66,12 @@ pub fn Range.has(self, value: Int) -> Bool { @low <= value <= @high }
 pub fn Range.is_exact(self) -> Bool { @low == @high }
 
 // The best single guess, rounded down.
-pub fn Range.middle(self) -> Int { @low + (@high - @low) / 2 }
+pub fn Range.middle(self) -> Int {
+  claim never panics
+  claim 2 * result <= @low + @high <= 2 * result + 1
+
+  @low + (@high - @low) / 2
+}
 
 // Says whether some sample number is in both spans.
 pub fn Span.overlaps(self, other: Span) -> Bool { max(@start, other.start) < min(@end, other.end) }
