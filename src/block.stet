@@ -70,7 +70,7 @@ pub fn Range.middle(self) -> Int {
   claim never panics
   claim 2 * result <= @low + @high <= 2 * result + 1
 
-  @low + (@high - @low) / 2
+  Int((i128(@low) + @high) >> 1)
 }
 
 // Says whether some sample number is in both spans.
