@@ -1,21 +1,36 @@
-// Works through a long backlog a block at a time. That takes well under a second if each call only
-// visits the blocks that it changes, and minutes if it visits the ones before them too.
+// Works through a long backlog a block at a time. Each job takes about a second if a call only
+// visits the blocks that it's about, and minutes if it visits the others too.
 
-import downlink { Instrument, Sender, Span }
+import downlink { Instrument, Receiver, Sender, Span }
 
 const count = 1_000_000
 
-fn for_each_block<E>(job: Str, step: fn(Int) fails E) fails E {
+fn for_each_block<E>(job: Str, step: fn(Span) fails E) fails E {
   start = Clock.monotonic()
   for number in 0..count {
-    step(number)
+    step(Span { start: 2 * number, end: 2 * number + 2 })
     if Clock.monotonic() - start > 20s { panic("{job} only got through {number} blocks in 20 s") }
   }
 }
 
 fn main() {
-  var satellite = Sender.new([Instrument { id: 1, bits: 1, block_size: 1 }])
-  satellite.record(1, 0, List.filled(count, u8(1)))
-  for_each_block("discarding on board", number => satellite.discard(1, Span { end: number + 1 }))
+  var satellite = Sender.new([Instrument { id: 1, bits: 2 }]), ground = Receiver.new()
+  for_each_block("recording", span => satellite.record(1, span.start, [u8(0), 3]))
+
+  // Only the top planes are sent, so the satellite goes on holding every block.
+  for_each_block("sending", _ => {
+    for packet in satellite.plan_pass(20) { ground.receive(packet) }
+  })
+
+  for_each_block("acknowledging", span => {
+    for receipt in ground.receipts(1, span) { satellite.receive(receipt) }
+  })
+
+  var visited = 0
+  for_each_block("reading", span => ground.each_range(1, span, (_, _) => { visited += 1 }))
+  if visited != 2 * count { panic("only {visited} samples have a range") }
+
+  for_each_block("discarding on the ground", span => ground.discard(1, Span { end: span.end }))
+  for_each_block("discarding on board", span => satellite.discard(1, Span { end: span.end }))
   if not satellite.is_empty() { panic("the satellite still holds some blocks") }
 }
