@@ -47,6 +47,7 @@ pub type Backlog {
   pub readonly store: Store = Store.new(),
   pub readonly smallest_packet: u32 = u32.max_value(),
   unfinished: Size = 0,
+  finished_before: Size = 0,            // `discard` needn't look at the blocks before this one.
   pub readonly stored_bytes: Size = 0,  // It counts all of the planes of each unfinished block.
 }
   claim @groups.size == @blocks.size.ceil_div(64) and @waiting.size == @sample_bits
@@ -65,6 +66,10 @@ pub type Backlog {
   }
   claim are_flagged(@blocks, @waiting)
   claim are_stored(@blocks, @store)
+  claim every index, stored in @blocks {
+    index >= @finished_before or stored.delivery.is_complete()
+  }
+  claim @finished_before <= @blocks.size
 
 // It has no plane that its instrument or its header rules out.
 pub spec fn Stored.fits(self, sample_bits: Int) -> Bool {
@@ -544,7 +549,11 @@ pub fn Backlog.discard(edit self, span: Span) {
     @status(plane) == if plane.header.is_inside(span) { :absent } else { (old self).status(plane) }
   }
 
-  start = @count_before(span.start)
+  while @blocks.get(@finished_before) is some(oldest) and oldest.delivery.is_complete() {
+    @finished_before += 1
+  }
+
+  start = max(@count_before(span.start), @finished_before)
   for index in start..@count_before(span.end) {
     invariant @has_blocks_of(old self)
     invariant every other, stored in @blocks {
