@@ -66,8 +66,21 @@ pub type Sender {
   claim are_matched(@ledger.streams, @backlogs, @positions)
   claim every pub method { @instruments() == (old self).instruments() }
 
+  // Only a recording uses up sample numbers, and only the ground changes the requests.
+  claim every pub method except [record] { @ledger.streams == old @ledger.streams }
+  claim every pub method except [receive] { @has_requests_of(old self) }
+
 spec fn Sender.instruments(self) -> [Instrument] {
   @ledger.streams.map(stream => stream.instrument)
+}
+
+spec fn Sender.next_number(self, id: InstrumentId) -> Int {
+  position = @positions.get(id) else return 0
+  @ledger.streams[position].next_number
+}
+
+spec fn Sender.has_requests_of(self, other: Sender) -> Bool {
+  @ledger.requests == other.ledger.requests and @ledger.revision == other.ledger.revision
 }
 
 // Each instrument has one position, and the backlog there has only that instrument's blocks, of
@@ -107,6 +120,7 @@ internal spec fn Sender.status(self, plane: Plane) -> Status {
 }
 
 pub fn Sender.new(instruments: [Instrument]) -> Sender fails SenderError {
+  claim succeeds == has_no_repeats(instruments.map(instrument => instrument.id))
   claim if succeeds { result.instruments() == instruments }
   claim if succeeds {
     every plane: Plane { result.status(plane) == :absent }
@@ -116,6 +130,7 @@ pub fn Sender.new(instruments: [Instrument]) -> Sender fails SenderError {
 }
 
 fn without_blocks(take ledger: Ledger) -> Sender fails SenderError {
+  claim succeeds == has_no_repeats(ledger.streams.map(stream => stream.instrument.id))
   claim if succeeds {
     result.ledger == ledger and every backlog in result.backlogs { backlog.blocks.is_empty() }
   }
@@ -141,6 +156,14 @@ pub fn Sender.record<T: Sample>(edit self, id: InstrumentId, first: SampleNumber
     fails SenderError {
   claim succeeds == (old self).can_record(id, first, samples)
   claim if fails { identical(self, old self) }
+
+  // These numbers can never be recorded again, and later ones still can.
+  claim if succeeds {
+    every other: InstrumentId {
+      @next_number(other)
+        == if other == id { first + samples.size } else { (old self).next_number(other) }
+    }
+  }
 
   // No plane is lost, and each new one is true to the samples.
   claim every plane: Plane {
@@ -374,8 +397,15 @@ fn Sender.mark_sent(edit self, picks: [Pick]) {
 pub fn Sender.receive(edit self, packet: [u8]) fails PacketError {
   claim if fails { identical(self, old self) }
   claim if wire.read_uplink(packet) returns :receipt(id, _) { succeeds == @has_instrument(id) }
-  claim if succeeds and wire.read_uplink(packet) is :requests(_, requests) {
-    @ledger.requests == requests
+  claim if wire.read_uplink(packet) returns :requests(revision, requests) {
+    succeeds == (old self).can_take(revision, requests)
+  }
+
+  claim if succeeds {
+    match wire.read_uplink(packet) {
+      :requests(revision, requests) => @ledger.revision == revision and @ledger.requests == requests
+      :receipt(_, _) => @has_requests_of(old self)
+    }
   }
 
   // Only a receipt changes a plane, and only as it says.
@@ -396,6 +426,13 @@ pub fn Sender.receive(edit self, packet: [u8]) fails PacketError {
 }
 
 spec fn Sender.has_instrument(self, id: InstrumentId) -> Bool { @positions.has(id) }
+
+// A late list never undoes a newer one, and a repeat of the current one is no error.
+spec fn Sender.can_take(self, revision: u64, requests: [Request]) -> Bool {
+  is_newer = not (@ledger.revision is some(current) and current >= revision)
+  is_repeat = @ledger.revision == revision and @ledger.requests == requests
+  (is_newer or is_repeat) and every request in requests { @has_instrument(request.instrument) }
+}
 
 fn Sender.knows_instruments(self, requests: [Request]) -> Bool {
   requests.all(request => @positions.has(request.instrument))
