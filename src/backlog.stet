@@ -70,6 +70,7 @@ pub type Backlog {
     index >= @finished_before or stored.delivery.is_complete()
   }
   claim @finished_before <= @blocks.size
+  claim @unfinished == @blocks.count(stored => not stored.delivery.is_complete())
 
 // It has no plane that its instrument or its header rules out.
 pub spec fn Stored.fits(self, sample_bits: Int) -> Bool {
@@ -164,7 +165,17 @@ pub fn Backlog.new(sample_bits: SampleBits, priority: Weight) -> Backlog {
   Backlog { sample_bits, priority, waiting: List.filled(sample_bits, []) }
 }
 
-pub fn Backlog.is_empty(self) -> Bool { @unfinished == 0 }
+pub fn Backlog.is_empty(self) -> Bool {
+  claim result == every plane: Plane { @status(plane) == :absent }
+
+  prove every index, stored in @blocks {
+    if not stored.delivery.is_complete() {
+      @status(@plane_at(index, stored.delivery.unacknowledged.trailing_zeros())) != :absent
+    }
+  }
+
+  @unfinished == 0
+}
 
 pub inline fn rank_of(header: Header, bit: Bit, sample_bits: SampleBits) -> Rank {
   if bit == header.top_bit() { sample_bits - 1 } else { bit }
@@ -579,7 +590,7 @@ pub fn Backlog.discard(edit self, span: Span) {
 
 // Changes an unfinished block's delivery, and frees the planes that it no longer needs.
 inline fn Backlog.set_delivery(edit self, index: Size, delivery: Delivery) {
-  proved require index < @blocks.size
+  proved require index < @blocks.size, not @blocks[index].delivery.is_complete()
   proved require delivery.unacknowledged & ~@blocks[index].delivery.unacknowledged == 0
   proved require @blocks[index].delivery.is_in_doubt() or not delivery.is_in_doubt()
   claim @sample_bits == old @sample_bits and @priority == old @priority

@@ -44,6 +44,7 @@ inline fn Receiver.archive(self, instrument: InstrumentId) -> edit Archive? {
 // Takes a packet from a pass. A repeat is harmless. It fails with `conflict` if different data has
 // already arrived for the same sample numbers.
 pub fn Receiver.receive(edit self, packet: [u8]) fails PacketError {
+  claim if succeeds { wire.has_checksum(packet) }
   claim every plane: Plane {
     @has(plane) == ((old self).has(plane) or (succeeds and wire.read_plane(packet) == plane))
   }

@@ -396,6 +396,7 @@ fn Sender.mark_sent(edit self, picks: [Pick]) {
 // those that it leaves out. A list of requests replaces the one before it.
 pub fn Sender.receive(edit self, packet: [u8]) fails PacketError {
   claim if fails { identical(self, old self) }
+  claim if succeeds { wire.has_checksum(packet) }
   claim if wire.read_uplink(packet) returns :receipt(id, _) { succeeds == @has_instrument(id) }
   claim if wire.read_uplink(packet) returns :requests(revision, requests) {
     succeeds == (old self).can_take(revision, requests)
@@ -461,7 +462,11 @@ pub fn Sender.discard(edit self, id: InstrumentId, span: Span) fails SenderError
 }
 
 // Says whether every block has been acknowledged or discarded.
-pub fn Sender.is_empty(self) -> Bool { @backlogs.all(backlog => backlog.is_empty()) }
+pub fn Sender.is_empty(self) -> Bool {
+  claim result == every plane: Plane { @status(plane) == :absent }
+
+  @backlogs.all(backlog => backlog.is_empty())
+}
 
 // The size of all the planes of the blocks that haven't been wholly acknowledged or discarded.
 pub fn Sender.stored_bytes(self) -> Int { @backlogs.sum(backlog => backlog.stored_bytes) }

@@ -106,6 +106,10 @@ spec fn header_bytes(header: Header) -> [u8] {
 
 spec fn with_checksum(body: [u8]) -> [u8] { body + crc.crc32c_of(0, body).le_bytes() }
 
+pub spec fn has_checksum(bytes: [u8]) -> Bool {
+  bytes.size >= 4 and bytes == with_checksum(bytes[..bytes.size - 4])
+}
+
 pub fn write_plane(plane: Plane) -> List<u8> {
   claim result.size == plane_packet_size(plane.header)
   claim result == plane.packet()
@@ -433,6 +437,8 @@ pub fn add_checksum(edit bytes: List<u8>) { bytes.put_le32(crc.crc32c(0, bytes))
 
 // Returns what came before the checksum, or none if that's wrong.
 pub fn without_checksum(bytes: [u8]) -> [u8]? {
+  claim if result is some(body) { bytes == with_checksum(body) }
+
   end = bytes.size - checksum_size
   checksum = try bytes.le32(end)
   if checksum == crc.crc32c(0, bytes[..end]) { bytes[..end] } else { none }
