@@ -49,10 +49,12 @@ For a mission with three instruments, lost packets and a request, which draws a 
 
 Both ends have `save()`, which returns bytes, and `restore(saved)`. State that the first release saved still opens, but that release can't open what's saved now.
 
-- **Never use a sample number twice,** even after a restart that loses state. Numbers taken from the clock suit this. The ground refuses a second block for the same numbers with `conflict`, but its receipts can't tell the two apart.
+- **Never use a sample number twice,** even after a restart that loses state or restores an older save. Numbers taken from the clock suit this. The ground refuses a second block for the same numbers with `conflict`, but its receipts can't tell the two apart, so the satellite may erase that block.
+- **Expect `receive` to refuse some packets,** which changes nothing. Besides `damaged`, it fails with `outdated` for requests that come late, `conflict`, and `invalid` for a packet that isn't for this end.
 - **Store the ground's state before you send receipts,** since they let the satellite erase its copy.
+- **Send receipts before you discard on the ground,** or leave those samples out of their span. Otherwise the satellite sends them again.
 - **Choose `block_size` to suit the radio.** A packet has a bit for each sample of a block and at most 28 more bytes, so the default of 1792 fits in 256 bytes. A block is never sent in a pass that's smaller than its packet.
-- **Keep receipts short** on a long mission by passing a span that starts at the oldest sample that you still want.
+- **Keep receipts short** on a long mission by passing a span that starts at the oldest sample that you still want. The satellite keeps any unacknowledged blocks before that until you `discard` them there.
 - **The checksum catches damage, and not forgery.** Authenticate the link if others can transmit on it.
 
 ## What goes first
@@ -70,27 +72,29 @@ Numbers are LEB128 varints, apart from the first byte and an instrument, which i
 ## What's proved, and what's tested
 Proved for every input, of the calls that return:
 - **A pass** (`Sender.plan_pass`). Its packets never exceed the budget, counting their overhead. Each has an unsent plane, none comes twice, and none comes ahead of an unsent higher plane from the same block. The most valuable plane that fits always goes next, by the instruments and the latest requests, and the pass only ends when no unsent plane fits. Just its planes then count as sent.
-- **A recording** (`Sender.record`). A valid one is accepted, and one that's refused changes nothing. Each sample goes in a block whose planes all wait to be sent, and each plane has its samples' true bits.
+- **A recording** (`Sender.record`). A valid one is accepted, and one that's refused changes nothing. Each sample goes in a block whose planes all wait to be sent, and each plane has its samples' true bits. Its packets keep to the size that `block_size` allows, and that sender never accepts its numbers again.
 - **A plane's trip.** It's stored unchanged at both ends, and its packet reads back as that plane. The ground accepts it unless it contradicts one that has arrived, and keeps it until it's discarded.
 - **Ranges** (`range` and `each_range`). A sample has a range once any plane about it has arrived, and both calls give the same one. It holds the true sample, never widens as planes arrive, and is exact with all of them. src/proved.stet shows that it holds the sample through any mission that loses, repeats or reorders packets, whatever the satellite is sent. That leaves out damaged packets and restarts.
-- **Receipts.** They fit `max_size`, cover their span, list just the planes that the ground lacks, and read back as they were written. The satellite gives up just the planes that it has sent and a receipt acknowledges, or that `discard` names, and queues again those that a receipt lists. So no receipt erases a plane that the ground didn't have when it wrote it, unless the ground had other data under the same sample numbers.
-- **Parsing.** No bytes can make the parsing of a packet panic or hang.
+- **Receipts.** They fit `max_size`, cover their span, list just the planes that the ground lacks, and read back as they were written. Once a span's receipts have all arrived, each sent plane of each sample in it is acknowledged or queued again. The satellite gives up just the planes that it has sent and a receipt acknowledges, or that `discard` names, and queues again those that a receipt lists. So no receipt erases a plane that the ground didn't have when it wrote it, unless the ground had other data under the same sample numbers.
+- **Requests.** A list that has been read is accepted just when its instruments are known, and it's newer than the current one or repeats it. Nothing else changes a sender's requests.
+- **A sender** can be made for any instruments with different ids, and `is_empty` just when it holds no plane. Even a restored one only has blocks whose lowest and highest samples fit their instrument.
+- **Parsing.** No bytes can make the parsing of a packet panic or hang, and neither end accepts a packet whose checksum is wrong.
 
 The claims are at the top of those calls, and most of their lemmas are in src/proofs/. The proofs take it that vector instructions and threads do what the plain loops say.
 
 Only tested:
 - Saving and restoring: that each end comes back with what it had, that the first release's state still opens, and that altered state is refused or still works.
-- That the checksum catches damage.
-- Writing and reading a list of requests, and the rules for its revision.
+- That the checksum catches damage. Like any of 32 bits, it misses about one in four billion badly damaged packets.
+- Writing and reading a list of requests.
 - That the older block wins a tie among a pass's packets. It's proved of the scheduler's picks, by the serial that each block was given.
-- That `each_range` visits samples in order, and each just once. That receipts merge runs where they can.
-- `stored_bytes` and `is_empty`, and that memory is really freed.
+- That `each_range` visits samples in order, and each just once, and the one line that hands each range to `visit`. That receipts merge runs where they can.
+- `stored_bytes`, and that memory is really freed.
 - That the other calls end, and don't panic. The indexes and sums that aren't proved are checked at run time, as are the order of the satellite's blocks and the sizes of their planes.
 
 Tests also back up the proofs:
 - Generated missions compare every packet, receipt and range with those of a plain version of both ends (src/plain.tests).
 - Others lose, damage, reorder and repeat packets, and save and restore. They check the ranges, the budget and the order at every step, and that every sample ends up exact.
-- The two scripts in test/ run the real vector instructions and threads. They check the ranges, and that each pass fits its budget, is full, repeats nothing, and goes from the top down and most valuable first.
+- Two scripts in test/ run the real vector instructions and threads. They check the ranges, and that each pass fits its budget, is full, repeats nothing, and goes from the top down and most valuable first. A third works through a million blocks one at a time, against a deadline.
 
 ## Speed
 These times are for a mission of 300 short passes and some long ones, which brings down 518 million samples from six instruments. They're from four cores of an EPYC with AVX-512. To repeat them, run `stet build bench/mission.stet -o tmp/mission && tmp/mission 300`. bench/main.stet times one large backlog.
@@ -108,4 +112,6 @@ These times are for a mission of 300 short passes and some long ones, which brin
 It takes 1.2 s with only AVX2, and 1.3 s on one core. It peaks at 1.2 GB, holding both ends and a saved copy of one.
 
 - **`save` and passes of 16,384 packets or more use all cores.** Set `STET_CORES=1` to stop that. Linking the threads adds about 1 MB to a program that had none.
+- **Plan a whole pass in one call.** Where packets differ in size, filling its last bytes can take a look at every block, which is about 3 ms for a million.
+- **Give `each_range` long spans.** It rebuilds all of each block that it touches, so `range` is quicker for a few samples of a large one.
 - **Each end only holds the planes that it needs.** The satellite frees acknowledged planes a few dozen at a time, and doesn't save them. `stored_bytes` still counts all of a block's planes until the last is acknowledged.

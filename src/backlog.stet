@@ -1,5 +1,5 @@
-// The blocks of one instrument that the satellite holds, indexed so that neither a pass nor a
-// receipt has to look at the ones that it doesn't change.
+// The blocks of one instrument that the satellite holds, indexed so that a pass or a receipt
+// can skip most of the ones that it doesn't change.
 
 part proofs/backlog
 
