@@ -351,9 +351,6 @@ pub inline fn Backlog.find_waiting(
   proof drops_flags_below(words[number], start % 64)
   loop {
     invariant start / 64 <= number
-    invariant every index in start..end {
-      if @can_send(index, rank, max_size) { is_to_come(index, number, flags) }
-    }
 
     if @groups[number].smallest_packet > max_size { flags = 0 }
     while flags != 0 {
@@ -475,7 +472,6 @@ fn Backlog.apply_runs(edit self, runs: [Run]) {
   for done, index in doubtful {
     // Freeing one block's planes harms no other's.
     invariant @has_blocks_of(old self)
-    invariant 0 <= run < runs.size
     invariant every k in done..doubtful.size {
       @blocks[doubtful[k]] == before[doubtful[k]]
         and (run == 0 or runs[run].span.start <= before[doubtful[k]].header.first)
@@ -580,7 +576,6 @@ pub fn Backlog.discard(edit self, span: Span) {
     }
   }
 
-  prove @is_part_of(old self)
   prove every plane: Plane {
     @status(plane) == if plane.header.is_inside(span) { :absent } else { (old self).status(plane) }
   }

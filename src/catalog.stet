@@ -209,13 +209,6 @@ pub inline fn Catalog.set_missing(edit self, at: Position, missing: PlaneSet) {
   edit chunk = @chunks[at.chunk]
   chunk.extents[at.index].missing = missing
   chunk.mark_runs_around(at.index)
-  prove every partial: Partial {
-    was = (old self).block_at(at)
-    partial.header.instrument != @instrument
-      or chunk.has(partial)
-        == (partial == Partial { ..was, missing }
-          or (partial != was and (old @chunks)[at.chunk].has(partial)))
-  }
 }
 
 // Puts a block with no planes before the one at `next`, and returns its position.

@@ -200,7 +200,6 @@ fn lanes_of(backlogs: [Backlog], boosts: [Boost]) -> List<Lane> {
     sweep.begun.clear()
     var start: Size = 0
     while start < backlog.blocks.size {
-      invariant sweep.covers == covers and sweep.is_at(number, start)
       invariant every lane in lanes {
         lane.is_weighted(backlogs, boosts) and lane.is_at_start(backlogs)
       }

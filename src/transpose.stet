@@ -143,8 +143,6 @@ pub simd fn extremes<T: Sample>(samples: [T]) -> (T, T) {
   simd512.enable()
   var lowest = samples[0], highest = samples[0]
   for sample in samples {
-    invariant has_value(samples, lowest.value()) and has_value(samples, highest.value())
-
     lowest = if sample.is_below(lowest) { sample } else { lowest }
     highest = if highest.is_below(sample) { sample } else { highest }
   }

@@ -145,7 +145,6 @@ pub proof fn plane_reads_back(plane: Plane) {
 
   body = [u8(plane.bit)] + header_bytes(plane.header) + plane.bytes
   prove plane.packet() == with_checksum(body)
-  checksum_comes_off(body)
   prove starts_with_header(body[1..], plane.header)
 }
 

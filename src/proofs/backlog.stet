@@ -32,6 +32,5 @@ pub proof fn overlapped_block_has_run(runs: [Run], header: Header) {
   claim any run in runs { is_run_for(run, header, runs) }
 
   start = runs[0].span.start
-  wire.runs_are_in_order(runs)
   wire.some_run_covers(runs, start, runs[runs.size - 1].span.end, max(header.first, start))
 }

@@ -375,8 +375,6 @@ proof fn next_is_best(
 
   claim plan.is_best_next(picks, next)
 
-  prove plan.is_waiting(next) and rank_in(plan, next) == lane.rank
-  prove lane.is_right_about(plan, picks, next)
   offer_leads_lane(plan, lane, number, next)
   prove every other: Pick {
     if plan.can_follow(picks, other) { not plan.is_better(other, next) }

@@ -254,7 +254,6 @@ proof fn packets_keep_rules(sender: Sender, plan: Pass, picks: [Pick], sent: [Li
     not sender.can_follow(sent, plane, plan.budget, plan.overhead)
   }
 
-  costs_agree(plan, picks, sent)
   prove every at, packet in sent {
     every plane: Plane {
       every higher: Plane {
