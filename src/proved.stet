@@ -113,6 +113,63 @@ spec fn tells_of(packet: [u8], instrument: InstrumentId, number: Int) -> Bool {
   }
 }
 
+// Something that the ground does.
+pub type Event = hear(List<u8>) | send_receipt(InstrumentId, Span, ReceiptSize, which: Size)
+
+// Once the ground has refused a plane, no receipt that it writes makes the satellite erase or
+// resend any of that block, whatever else the ground hears.
+pub fn go_on_after_conflict(
+  edit satellite: Sender,
+  edit ground: Receiver,
+  packet: [u8],
+  events: [Event],
+) {
+  claim every plane: Plane {
+    if wire.read_plane(packet) returns refused and plane.header == refused.header {
+      satellite.status(plane) == (old satellite).status(plane)
+    }
+  }
+
+  if not refuses(edit ground, packet) { return }
+  for event in events {
+    match event {
+      :hear(other) => ground.receive(other) catch _ {}
+      :send_receipt(id, span, max_size, which) => {
+        deliver_receipt(edit satellite, ground, id, span, max_size, which)
+      }
+    }
+  }
+}
+
+// Nor does anything that the ground hears change the range of one of that block's samples.
+pub fn hear_after_conflict(
+  edit ground: Receiver,
+  packet: [u8],
+  later: [List<u8>],
+  instrument: InstrumentId,
+  number: SampleNumber,
+) -> (Range?, Range?) {
+  claim if succeeds { result.0 == result.1 }
+
+  before = ground.range(instrument, number)
+  header = wire.read_plane(packet).header
+  if header.instrument != instrument or not (header.first <= number < header.end()) {
+    return (none, none)
+  }
+
+  if not refuses(edit ground, packet) { return (none, none) }
+  for other in later {
+    ground.receive(other) catch _ {}
+  }
+
+  (before, ground.range(instrument, number))
+}
+
+fn refuses(edit ground: Receiver, packet: [u8]) -> Bool {
+  ground.receive(packet) catch :conflict { return true }
+  false
+}
+
 // Any one sample of a mission.
 pub data Truth { instrument: InstrumentId, number: SampleNumber, value: Int }
 

@@ -1,6 +1,8 @@
 // What happens when a satellite is reset, and records under sample numbers that it has used before.
 
 import downlink { Instrument, Range, Receiver, Sender, Span }
+import random
+import /src/wire
 
 const instruments = [Instrument { id: 1, bits: 12 }]
 const before_reset: List<u16> = [10, 20, 30, 40]
@@ -71,4 +73,69 @@ test "two blocks with the same header aren't mixed once a plane has been refused
   expect link.deliver(first_pass) == Tally { refused: 1 }
   expect link.ground.range(1, 4) == Range { low: 100, high: 101 }
   expect link.ground.range(1, 5) == Range { low: 102, high: 103 }
+}
+
+// Records a few short blocks near 0, and returns their samples by number. They vary so little that
+// two recordings often have blocks with the same header.
+fn Link.record_any(edit self, edit rng: random.Rng) -> Map<Int, Int> {
+  var truth = Map<Int, Int>(), first = 0
+  for _ in 0..4 {
+    first += 2 * Int(rng.chance(0.3))
+    samples = List.filled_by(2 + 2 * rng.below(2), _ => u16(rng.below(4)))
+    @record(first, samples)
+    for i, sample in samples { truth[first + i] = sample }
+    first += samples.size
+  }
+
+  truth
+}
+
+// It has the range that each number of a refused block had when the ground first refused it.
+data Witness { ranges: Map<Int, Range?> = Map() }
+
+fn Witness.deliver(edit self, edit ground: Receiver, packet: [u8]) {
+  span = wire.read_plane(packet).header.span()
+  ground.receive(packet) catch :conflict {
+    for number in span.start..span.end {
+      _ = @ranges.get_or_insert(number, ground.range(1, number))
+    }
+  }
+
+  for number, range in @ranges { expect ground.range(1, number) == range }
+}
+
+test "a refused block changes no range, and comes down once the ground has discarded" (seed: u32) {
+  var rng = random.new(seed), link = Link.new(), witness = Witness {}
+  _ = link.record_any(edit rng)
+  var packets = link.satellite.plan_pass(rng.below(100))
+  _ = link.deliver(packets.filter(_ => rng.chance(0.8)))
+
+  link.reset()
+  truth = link.record_any(edit rng)
+  for packet in link.satellite.plan_pass(999) {
+    if rng.chance(0.8) { witness.deliver(edit link.ground, packet) }
+    packets.push(packet)
+  }
+
+  // These were refused before any receipt could have told of them.
+  refused = witness.ranges.keys()
+  for _ in 0..12 {
+    start = rng.below(20)
+    match rng.below(5) {
+      0 => link.send_receipts()
+      1 => for receipt in link.ground.receipts(1, Span { start, end: start + rng.below(9) }, 29) {
+        link.satellite.receive(receipt)
+      }
+      2 => for packet in link.satellite.plan_pass(30) { witness.deliver(edit link.ground, packet) }
+      3 => witness.deliver(edit link.ground, packets[rng.below(packets.size)])
+      else => link.ground = Receiver.restore(link.ground.save())
+    }
+  }
+
+  link.ground.discard(1, Span {})
+  link.send_receipts()
+  expect link.pass().refused == 0 and link.satellite.is_empty()
+  for number in refused {
+    expect link.ground.range(1, number) == Range { low: truth[number], high: truth[number] }
+  }
 }
