@@ -76,6 +76,12 @@ pub fn Range.middle(self) -> Int {
 // Says whether some sample number is in both spans.
 pub fn Span.overlaps(self, other: Span) -> Bool { max(@start, other.start) < min(@end, other.end) }
 
+pub spec fn Span.covers(self, number: Int) -> Bool { @start <= number < @end }
+
+pub spec fn Span.is_inside(self, other: Span) -> Bool {
+  other.start <= @start and @end <= other.end
+}
+
 pub fn Header.end(self) -> SampleNumber { @first + @count }
 
 pub fn Header.span(self) -> Span { Span { start: @first, end: @end() } }
