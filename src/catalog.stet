@@ -187,6 +187,22 @@ pub fn Catalog.block_of(self, number: SampleNumber) -> Partial? {
   if partial.header.first <= number { partial } else { none }
 }
 
+// Widens a span to take in the whole of each block that it overlaps.
+pub fn Catalog.widened(self, span: Span) -> Span {
+  require span.start < span.end
+  claim every number: Int {
+    result.covers(number)
+      == (span.covers(number) or any partial: Partial {
+        @has(partial) and partial.header.span().overlaps(span) and partial.header.covers(number)
+      })
+  }
+
+  Span {
+    start: @block_of(span.start)?.header.first else span.start,
+    end: @block_of(span.end - 1).map(last => last.header.end()) else span.end,
+  }
+}
+
 // Cuts the blocks into spans of a few hundred, and visits each span with the total of its blocks'
 // sizes.
 pub fn Catalog.each_part(self, size_of: fn(Partial) -> Size, visit: fn(Span, Size)) {

@@ -150,21 +150,36 @@ pub fn Sender.stored_bytes(self) -> Int {
 // The offsets have zeros for the planes that are missing.
 data Partial { block: Block, missing: u32 }
 
-// The blocks are in order of their first sample's number.
-pub type Receiver { blocks: List<Partial> = [] }
+// The blocks are in order of their first sample's number. Each disputed number is kept by itself,
+// with its instrument.
+pub type Receiver { blocks: List<Partial> = [], disputed: Set<(u8, Int)> = Set() }
 
 pub fn Receiver.new() -> Receiver { Receiver {} }
 
-// Returns false if the plane conflicts with what has arrived.
+fn overlap(a: Header, b: Header) -> Bool {
+  a.instrument == b.instrument and a.first < b.first + b.count and b.first < a.first + a.count
+}
+
+fn numbers(header: Header) -> List<(u8, Int)> {
+  List.filled_by(header.count, i => (header.instrument, header.first + i))
+}
+
+fn Partial.contradicts(self, plane: Plane) -> Bool {
+  if @block.header != plane.header { return overlap(@block.header, plane.header) }
+  (@missing >> plane.bit) % 2 == 0 and @block.plane(plane.bit) != plane
+}
+
+// Returns false if the plane conflicts with what has arrived, or has a disputed number.
 pub fn Receiver.receive(edit self, plane: Plane) -> Bool {
   header = plane.header
-  overlapping = @blocks.find_where(partial => {
-    other = partial.block.header
-    other.instrument == header.instrument
-      and other.first < header.first + header.count
-      and header.first < other.first + other.count
-  })
+  contradicted = @blocks.filter(partial => partial.contradicts(plane))
+  if not contradicted.is_empty() or numbers(header).any(number => @disputed.has(number)) {
+    @disputed.extend(numbers(header))
+    for partial in contradicted { @disputed.extend(numbers(partial.block.header)) }
+    return false
+  }
 
+  overlapping = @blocks.find_where(partial => overlap(partial.block.header, header))
   at = overlapping else @blocks.count(partial => partial.block.header.first < header.first)
   if overlapping is none {
     block = Block { header, offsets: List.filled(header.count, 0) }
@@ -172,8 +187,7 @@ pub fn Receiver.receive(edit self, plane: Plane) -> Bool {
   }
 
   edit partial = @blocks[at]
-  if partial.block.header != header { return false }
-  if (partial.missing >> plane.bit) % 2 == 0 { return partial.block.plane(plane.bit) == plane }
+  if (partial.missing >> plane.bit) % 2 == 0 { return true }
 
   partial.missing -= u32(1) << plane.bit
   size = plane.bytes.size
@@ -182,6 +196,20 @@ pub fn Receiver.receive(edit self, plane: Plane) -> Bool {
   }
 
   true
+}
+
+pub fn Receiver.disputes(self, id: u8) -> List<Span> {
+  var disputes = List<Span>()
+  for (instrument, number) in @disputed.keys().sorted() {
+    if instrument != id { continue }
+    if edit disputes.last() is some(last) and last.end == number {
+      last.end += 1
+    } else {
+      disputes.push(Span { start: number, end: number + 1 })
+    }
+  }
+
+  disputes
 }
 
 pub fn Receiver.ranges(self, id: u8, span: Span) -> List<(Int, Range)> {
@@ -225,6 +253,21 @@ fn Receiver.runs(self, id: u8, span: Span) -> List<Run> {
   runs
 }
 
+// What's left of some runs once a dispute is cut out of them.
+fn without(runs: [Run], dispute: Span) -> List<Run> {
+  var left = List<Run>()
+  for Run { span, missing } in runs {
+    for (start, end) in [
+      (span.start, min(span.end, dispute.start)),
+      (max(span.start, dispute.end), span.end),
+    ] {
+      if start < end { left.push(Run { span: Span { start, end }, missing }) }
+    }
+  }
+
+  left
+}
+
 pub data Receipt { instrument: u8, runs: List<Run> }
 
 fn run_bytes(run: Run) -> List<u8> { varints([run.span.end - run.span.start, run.missing +% 1]) }
@@ -235,10 +278,12 @@ pub fn Receipt.packet(self) -> List<u8> {
 }
 
 pub fn Receiver.receipts(self, id: u8, span: Span, max_size: Int) -> List<Receipt> {
-  var receipts = List<Receipt>(), size = 0
-  for run in @runs(id, span) {
+  var runs = @runs(id, span), receipts = List<Receipt>(), size = 0
+  for dispute in @disputes(id) { runs = without(runs, dispute) }
+  for i, run in runs {
     size += run_bytes(run).size
-    if edit receipts.last() is some(last) and size <= max_size {
+    follows_on = runs.get(i - 1)?.span.end == run.span.start
+    if edit receipts.last() is some(last) and follows_on and size <= max_size {
       last.runs.push(run)
     } else {
       receipt = Receipt { instrument: id, runs: [run] }
@@ -254,4 +299,9 @@ pub fn Receiver.discard(edit self, id: u8, span: Span) {
   @blocks.retain(partial => {
     not (partial.block.header.instrument == id and is_inside(partial.block.header, span))
   })
+
+  for dispute in @disputes(id) {
+    if dispute.start < span.start or dispute.end > span.end { continue }
+    for number in dispute.start..dispute.end { _ = @disputed.swap_remove((id, number)) }
+  }
 }

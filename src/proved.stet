@@ -6,7 +6,7 @@ import ./block { InstrumentId, Range, SampleNumber, Span }
 import ./receiver { Receiver }
 import ./sender { Instrument, Sender }
 import ./transpose { Sample }
-import ./wire { Plane, ReceiptSize }
+import ./wire { Plane, ReceiptSize, tells_of }
 
 // The satellite never erases a plane that the ground didn't have when it wrote the receipt. That's
 // so however late the receipt comes, unless the ground has other data under the same numbers.
@@ -47,8 +47,8 @@ proof fn what_is_not_lacked_is_held(ground: Receiver, plane: Plane) {
   }
 }
 
-// Once a span's receipts have arrived, no plane of any sample in it is left waiting for an answer.
-// So each one that was lost is queued again, wherever the span cuts its block.
+// Once a span's receipts have arrived, no plane of any undisputed sample in it is left waiting for
+// an answer. So each one that was lost is queued again, wherever the span cuts its block.
 pub fn deliver_receipts(
   edit satellite: Sender,
   ground: Receiver,
@@ -56,7 +56,9 @@ pub fn deliver_receipts(
   span: Span,
   max_size: ReceiptSize,
 ) {
-  claim every number in span.start..span.end { is_settled(satellite, instrument, number) }
+  claim every number in span.start..span.end {
+    ground.is_disputed(instrument, number) or is_settled(satellite, instrument, number)
+  }
 
   receipts = ground.receipts(instrument, span, max_size)
   for done, packet in receipts {
@@ -104,12 +106,6 @@ fn settle(edit satellite: Sender, instrument: InstrumentId, packet: [u8]) {
 spec fn is_settled(satellite: Sender, instrument: InstrumentId, number: Int) -> Bool {
   every plane: Plane {
     if plane.is_about(instrument, number) { satellite.status(plane) != :sent }
-  }
-}
-
-spec fn tells_of(packet: [u8], instrument: InstrumentId, number: Int) -> Bool {
-  any runs: List<wire.Run> {
-    wire.is_receipt(packet, instrument, runs) and any run in runs { run.covers(number) }
   }
 }
 

@@ -5,6 +5,7 @@ import cursor
 import ./archive { Archive }
 import ./block { Header, InstrumentId, Range, SampleNumber, Span }
 import ./catalog { Catalog, Partial }
+import ./disputes { Disputes }
 import ./first_format
 import ./rebuild
 import ./saving
@@ -14,12 +15,22 @@ import ./wire { PacketError, Plane, ReceiptSize, RestoreError, Run }
 pub type Receiver {
   archives: List<Archive> = [],
   positions: [u8; 256] = [0; 256],  // An instrument's archive is here, if it has one.
+  disputed: Disputes = Disputes.new(),
 }
   claim every position, archive in @archives { @positions[archive.catalog.instrument] == position }
 
 // Says whether a plane with these very bytes has arrived, and hasn't been discarded.
 internal spec fn Receiver.has(self, plane: Plane) -> Bool {
   @archives.get(@positions[plane.header.instrument]) is some(archive) and archive.has(plane)
+}
+
+// Says whether a span is one whole dispute.
+internal spec fn Receiver.has_dispute(self, instrument: InstrumentId, dispute: Span) -> Bool {
+  @disputed.has(instrument, dispute)
+}
+
+internal spec fn Receiver.is_disputed(self, instrument: InstrumentId, number: Int) -> Bool {
+  @disputed.covers(instrument, number)
 }
 
 // Says whether a range is the one that the planes which have arrived give for a sample.
@@ -31,6 +42,9 @@ internal spec fn Receiver.gives(self, instrument: InstrumentId, number: Int, fou
 
 pub fn Receiver.new() -> Receiver {
   claim every plane: Plane { not result.has(plane) }
+  claim every id: InstrumentId {
+    every number: Int { not result.is_disputed(id, number) }
+  }
 
   Receiver {}
 }
@@ -42,18 +56,64 @@ inline fn Receiver.archive(self, instrument: InstrumentId) -> edit Archive? {
 }
 
 // Takes a packet from a pass. A repeat is harmless. It fails with `conflict` if different data has
-// already arrived for the same sample numbers.
+// already arrived for the same sample numbers, or if any of its block's numbers is disputed. All of
+// those are then disputed, and so are the numbers of each block that it contradicts.
 pub fn Receiver.receive(edit self, packet: [u8]) fails PacketError {
   claim if succeeds { wire.has_checksum(packet) }
   claim every plane: Plane {
     @has(plane) == ((old self).has(plane) or (succeeds and wire.read_plane(packet) == plane))
   }
 
-  claim if wire.read_plane(packet) returns plane {
-    fails == any other: Plane { (old self).has(other) and other.contradicts(plane) }
+  claim if wire.read_plane(packet) returns plane { fails == (old self).conflicts_with(plane) }
+
+  // Only a conflict changes the disputes.
+  claim every id: InstrumentId {
+    every number: Int {
+      @is_disputed(id, number)
+        == ((old self).is_disputed(id, number)
+          or (fails
+            and wire.read_plane(packet) returns plane
+            and (old self).is_at_stake(plane, id, number)))
+    }
   }
 
-  @add(wire.read_plane(packet))
+  plane = wire.read_plane(packet)
+  header = plane.header
+  {
+    if @disputed.overlaps(header.instrument, header.span()) { fail PacketError.conflict }
+    @add(plane)
+  } catch :conflict {
+    @disputed.add(header.instrument, @widened(header.instrument, header.span()))
+    fail :conflict
+  }
+}
+
+spec fn Receiver.conflicts_with(self, plane: Plane) -> Bool {
+  header = plane.header
+  (any other: Plane { @has(other) and other.contradicts(plane) })
+    or any number in header.first..header.end() { @is_disputed(header.instrument, number) }
+}
+
+// Says whether a number is in a plane's block, or in a block that the plane contradicts.
+spec fn Receiver.is_at_stake(self, plane: Plane, instrument: InstrumentId, number: Int) -> Bool {
+  plane.is_about(instrument, number) or any other: Plane {
+    @has(other) and other.contradicts(plane) and other.is_about(instrument, number)
+  }
+}
+
+// Widens a span to take in the whole of each block that it overlaps. A block that a plane overlaps
+// either contradicts it or has just the same numbers.
+fn Receiver.widened(self, instrument: InstrumentId, span: Span) -> Span {
+  (@archive(instrument) else return span).catalog.widened(span)
+}
+
+// Returns the spans that different data has arrived for, in order. The ground takes no more planes
+// of them and leaves them out of its receipts, until a `discard` takes in the whole of one.
+pub fn Receiver.disputes(self, instrument: InstrumentId) -> List<Span> {
+  claim every dispute: Span { result.has(dispute) == @has_dispute(instrument, dispute) }
+  claim every i in 1..result.size { result[i - 1].end < result[i].start }
+
+  @disputed.list(instrument)
 }
 
 fn Receiver.add(edit self, plane: Plane) fails PacketError {
@@ -191,7 +251,7 @@ pub proof fn range_narrows(
 
 // Returns packets that tell the satellite which planes have arrived, for an instrument's blocks
 // that overlap `span`. Each has at most `max_size` bytes, and is useful even if the others are
-// lost.
+// lost. They say nothing about disputed numbers, so the satellite neither erases nor resends those.
 pub fn Receiver.receipts(
   self,
   instrument: InstrumentId,
@@ -202,13 +262,33 @@ pub fn Receiver.receipts(
     packet.size <= max_size and any runs: List<Run> { @is_true_receipt(packet, instrument, runs) }
   }
 
-  // Together they cover the span.
+  // Together they cover the rest of the span.
   claim every number in span.start..span.end {
-    any packet in result {
-      any runs: List<Run> {
-        wire.is_receipt(packet, instrument, runs) and any run in runs { run.covers(number) }
-      }
-    }
+    @is_disputed(instrument, number)
+      or any packet in result { wire.tells_of(packet, instrument, number) }
+  }
+
+  var packets = List<List<u8>>()
+  for gap in @disputed.gaps(instrument, span) {
+    packets.append(@undisputed_receipts(instrument, gap, max_size))
+  }
+
+  packets
+}
+
+fn Receiver.undisputed_receipts(
+  self,
+  instrument: InstrumentId,
+  span: Span,
+  max_size: ReceiptSize,
+) -> List<List<u8>> {
+  proved require every number in span.start..span.end { not @is_disputed(instrument, number) }
+  claim every packet in result {
+    packet.size <= max_size and any runs: List<Run> { @is_true_receipt(packet, instrument, runs) }
+  }
+
+  claim every number in span.start..span.end {
+    any packet in result { wire.tells_of(packet, instrument, number) }
   }
 
   runs = @runs_of(instrument, span)
@@ -239,13 +319,17 @@ fn Receiver.runs_of(self, instrument: InstrumentId, span: Span) -> List<Run> {
   source.catalog.runs(span)
 }
 
+// It's true of each number that it tells of, and none of those is disputed.
 internal spec fn Receiver.is_true_receipt(
   self,
   packet: [u8],
   instrument: InstrumentId,
   runs: [Run],
 ) -> Bool {
-  wire.is_receipt(packet, instrument, runs) and every run in runs { @is_true_run(instrument, run) }
+  wire.is_receipt(packet, instrument, runs) and every run in runs {
+    @is_true_run(instrument, run)
+      and every number in run.span.start..run.span.end { not @is_disputed(instrument, number) }
+  }
 }
 
 // A run lists just the planes that the ground lacks.
@@ -266,15 +350,24 @@ internal spec fn Receiver.lacks(self, instrument: InstrumentId, number: Int, bit
   }
 }
 
-// Drops an instrument's blocks that lie wholly inside `span`, once they've been used. Later
-// receipts report them as missing, so the satellite would send again any that it still holds.
+// Drops an instrument's blocks that lie wholly inside `span`, once they've been used, and ends the
+// disputes that do. Later receipts report them as missing, unless they're still disputed, so the
+// satellite would send again any that it still holds.
 pub fn Receiver.discard(edit self, instrument: InstrumentId, span: Span) {
   claim every plane: Plane {
     is_discarded = plane.header.instrument == instrument and plane.header.is_inside(span)
     @has(plane) == ((old self).has(plane) and not is_discarded)
   }
 
+  claim every id: InstrumentId {
+    every dispute: Span {
+      is_ended = id == instrument and dispute.is_inside(span)
+      @has_dispute(id, dispute) == ((old self).has_dispute(id, dispute) and not is_ended)
+    }
+  }
+
   if edit @archive(instrument) is some(archive) { archive.discard(span) }
+  @disputed.discard(instrument, span)
 }
 
 // Returns everything that the receiver holds, with a checksum. Store it before you send receipts,
@@ -288,7 +381,13 @@ pub fn Receiver.save(self) -> List<u8> {
     })
   }
 
-  saving.write([saving.ground_tag], sizes, (number, edit out) => {
+  var head = List<u8>()
+  for id in 0..256 {
+    for dispute in @disputes(u8(id)) { saving.write_dispute(edit head, u8(id), dispute) }
+  }
+
+  head.push(saving.ground_tag)
+  saving.write(head, sizes, (number, edit out) => {
     (position, span) = parts[number]
     write_blocks(@archives[position], span, edit out)
   })
@@ -306,8 +405,10 @@ fn write_blocks(archive: Archive, span: Span, edit out: [u8]) {
 
 pub fn Receiver.restore(saved: [u8]) -> Receiver fails RestoreError {
   body = wire.without_checksum(saved) else fail :damaged
-  var fields =
-    cursor.new(body.strip_prefix([saving.ground_tag]) else return from_first_format(body))
+  var fields = cursor.new(body)
+  disputes = saving.read_disputes(edit fields)
+  fields =
+    cursor.new(fields.rest.strip_prefix([saving.ground_tag]) else return from_first_format(body))
   var receiver = Receiver.new()
   while not fields.is_at_end() {
     found = saving.read_block(edit fields)
@@ -315,6 +416,12 @@ pub fn Receiver.restore(saved: [u8]) -> Receiver fails RestoreError {
       plane = Plane { header: found.header, bit, bytes: found.plane(bit) }
       receiver.add(plane) catch _ { fail RestoreError.unreadable }
     })
+  }
+
+  for (id, dispute) in disputes {
+    // A block that's cut by a dispute would outlast it, and acknowledge the other data.
+    if receiver.widened(id, dispute) != dispute { fail :unreadable }
+    receiver.disputed.add(id, dispute)
   }
 
   receiver

@@ -62,7 +62,7 @@ test "a span may cut through blocks, and skips the gaps between them" {
   expect ground.listed(1, Span { start: 11, end: 11 }).is_empty()
 }
 
-test "different data for the same numbers is refused, and changes nothing" {
+test "different data for the same numbers is refused, and changes no range" {
   var ground = Receiver.new()
   ground.receive(packet_for(block_of(1, 10, [u8(0), 3, 1]), 1))
   before = ground.listed(1, Span {})

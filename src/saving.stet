@@ -3,7 +3,7 @@
 
 import cursor { Cursor }
 import parallel
-import ./block { BlockSize, Header, PlaneSet, SampleNumber, Value }
+import ./block { BlockSize, Header, InstrumentId, PlaneSet, SampleNumber, Span, Value }
 import ./checksum
 import ./store { Slot, Store }
 import ./transpose { Bit }
@@ -12,6 +12,7 @@ import ./wire { RestoreError }
 // No state in the first format begins with one of these.
 pub const satellite_tag: u8 = 0xf2
 pub const ground_tag: u8 = 0xf3
+const dispute_tag: u8 = 0xf4
 
 // Returns saved state that has `head`, and then parts of the given sizes. `write_part` fills in one
 // of those. Most of the time goes on waiting for memory, so the parts are written on all cores.
@@ -89,6 +90,29 @@ pub fn read_block(edit fields: Cursor) -> Block fails RestoreError {
   held = description.load_le32(25)
   if held == 0 or held > header.all_planes() { fail :unreadable }
   Block { header, held, planes: read_bytes(edit fields, held.count_ones() * header.plane_size()) }
+}
+
+// The ground's disputes come before its tag, so state with none is as it was before there were any.
+// Each is a tag of its own, the instrument, and the span's start and end.
+const dispute_size = 18
+
+pub fn write_dispute(edit out: List<u8>, instrument: InstrumentId, span: Span) {
+  out.extend([dispute_tag, instrument])
+  out.put_le64(u64(span.start))
+  out.put_le64(u64(span.end))
+}
+
+pub fn read_disputes(edit fields: Cursor) -> List<(InstrumentId, Span)> fails RestoreError {
+  var disputes = List<(InstrumentId, Span)>()
+  while fields.rest.first() == dispute_tag {
+    dispute = read_bytes(edit fields, dispute_size)
+    start = SampleNumber.of(dispute.load_le64(2)) else fail :unreadable
+    end = SampleNumber.of(dispute.load_le64(10)) else fail :unreadable
+    if start >= end { fail :unreadable }
+    disputes.push((dispute[1], Span { start, end }))
+  }
+
+  disputes
 }
 
 pub fn read_bytes(edit fields: Cursor, count: Size) -> [u8] fails RestoreError {

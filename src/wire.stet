@@ -11,11 +11,12 @@ import ./block { Weight, sample_number_limit }
 import ./transpose { Bit }
 import ./varint
 
-// Why a packet was refused. A packet that's refused changes nothing.
+// Why a packet was refused. That changes nothing, except that the ground disputes the sample
+// numbers of a plane that it refuses with `conflict`.
 pub type PacketError =
   | damaged   // Its checksum is wrong.
   | invalid   // It's intact, but isn't a packet that this end of the link takes.
-  | conflict  // It contradicts a packet that came earlier.
+  | conflict  // It contradicts a packet that came earlier, or has a disputed number.
   | outdated  // It has requests that a later revision has already replaced.
 
 PacketError is Shown {
@@ -204,6 +205,13 @@ pub spec fn is_receipt(packet: [u8], instrument: InstrumentId, runs: [Run]) -> B
   runs.size > 0
     and have_no_gaps(runs)
     and packet == with_checksum(receipt_bytes(instrument, runs[0].span.start, runs))
+}
+
+// Says whether a packet is a receipt that has a run for this number.
+pub spec fn tells_of(packet: [u8], instrument: InstrumentId, number: Int) -> Bool {
+  any runs: List<Run> {
+    is_receipt(packet, instrument, runs) and any run in runs { run.covers(number) }
+  }
 }
 
 spec fn receipt_bytes(instrument: InstrumentId, start: SampleNumber, runs: [Run]) -> [u8] {
