@@ -177,6 +177,7 @@ test "the rules hold over a link that loses, damages and repeats" (seed: u32, st
   for step in steps {
     mission.step(step)
     mission.check_ranges()
+    for instrument in instruments { expect mission.ground.disputes(instrument.id).is_empty() }
   }
 
   mission.finish()

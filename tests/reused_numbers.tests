@@ -43,6 +43,20 @@ fn Link.deliver(edit self, packets: [List<u8>]) -> Tally {
 
 fn Link.pass(edit self, budget: Size = 999) -> Tally { @deliver(@satellite.plan_pass(budget)) }
 
+fn Link.is_exact(self, first: Int, samples: [u16]) -> Bool {
+  every i, sample in samples {
+    @ground.range(1, first + i) == Range { low: sample, high: sample }
+  }
+}
+
+// The span that each receipt tells of.
+fn Link.receipt_spans(self, span: Span = Span {}) -> List<Span> {
+  @ground.receipts(1, span).map(packet => {
+    :receipt(_, runs) = wire.read_uplink(packet) else panic("it's a receipt")
+    Span { start: runs[0].span.start, end: runs[runs.size - 1].span.end }
+  })
+}
+
 // It has sent down one block from 4, and has recorded another there since it was reset.
 fn reusing_numbers() -> Link {
   var link = Link.new()
@@ -56,9 +70,25 @@ fn reusing_numbers() -> Link {
 test "the satellite keeps the planes that the ground refuses, and doesn't resend them" {
   var link = reusing_numbers()
   expect link.pass() == Tally { refused: 5 }
+  expect link.ground.disputes(1) == [Span { start: 4, end: 8 }]
+  expect link.receipt_spans() == [Span { end: 4 }, Span { start: 8 }]
+  expect link.receipt_spans(Span { start: 5, end: 7 }).is_empty()
   expect link.satellite.stored_bytes() == 5
   expect link.pass() == Tally {}
   expect link.ground.range(1, 4) == Range { low: 10, high: 10 }
+}
+
+test "a dispute outlasts a restore, and a discard lets the new data come down" {
+  var link = reusing_numbers()
+  _ = link.pass()
+  link.ground = Receiver.restore(link.ground.save())
+  expect link.ground.disputes(1) == [Span { start: 4, end: 8 }]
+
+  link.ground.discard(1, Span { start: 4, end: 8 })
+  expect link.ground.disputes(1).is_empty()
+  link.send_receipts()
+  expect link.pass() == Tally { accepted: 5 }
+  expect link.is_exact(4, after_reset) and link.satellite.is_empty()
 }
 
 test "two blocks with the same header aren't mixed once a plane has been refused" {
@@ -73,6 +103,73 @@ test "two blocks with the same header aren't mixed once a plane has been refused
   expect link.deliver(first_pass) == Tally { refused: 1 }
   expect link.ground.range(1, 4) == Range { low: 100, high: 101 }
   expect link.ground.range(1, 5) == Range { low: 102, high: 103 }
+
+  link.ground.discard(1, Span { start: 4, end: 8 })
+  link.send_receipts()
+  _ = link.pass()
+  expect link.is_exact(4, [103, 100, 102, 101])
+}
+
+test "a dispute takes in both blocks, and stays whole until a discard takes in all of it" {
+  var link = Link.new()
+  link.record(4, before_reset)
+  _ = link.pass()
+  link.reset()
+  link.record(6, after_reset)
+  link.record(10, [1, 2])
+  _ = link.pass()
+  expect link.ground.disputes(1) == [Span { start: 4, end: 10 }]
+  expect link.ground.range(1, 8) is none and link.ground.range(1, 9) is none
+  expect link.is_exact(10, [1, 2]) and link.satellite.stored_bytes() == 5
+
+  link.ground.discard(1, Span { start: 4, end: 8 })
+  if each(false, true) { link.ground = Receiver.restore(link.ground.save()) }
+  expect link.ground.range(1, 4) is none
+  expect link.ground.disputes(1) == [Span { start: 4, end: 10 }]
+  link.send_receipts()
+  expect link.pass() == Tally {}
+
+  link.ground.discard(1, Span { start: 4, end: 10 })
+  link.send_receipts()
+  _ = link.pass()
+  expect link.is_exact(6, after_reset)
+}
+
+test "disputes that touch are one, and belong to one instrument" {
+  var link = Link.new()
+  for samples in [before_reset, after_reset] {
+    link.reset()
+    for first in [0, 4, 20] { link.record(first, samples) }
+    _ = link.pass()
+  }
+
+  expect link.ground.disputes(1) == [Span { end: 8 }, Span { start: 20, end: 24 }]
+  expect link.ground.disputes(2).is_empty()
+  expect link.satellite.stored_bytes() == 15
+  expect link.receipt_spans() == [Span { start: 8, end: 20 }, Span { start: 24 }]
+}
+
+test "the same samples under the same numbers aren't disputed" {
+  var link = Link.new()
+  link.record(4, before_reset)
+  expect link.pass(11) == Tally { accepted: 1 }
+  link.reset()
+  link.record(4, before_reset)
+  expect link.pass() == Tally { accepted: 5 }
+  expect link.ground.disputes(1).is_empty()
+  expect link.is_exact(4, before_reset) and link.satellite.is_empty()
+}
+
+test "a damaged packet starts no dispute" {
+  var link = reusing_numbers(), packets = link.satellite.plan_pass(999)
+  saved = link.ground.save()
+  at = each(0..packets[0].size)
+  for edit packet in packets {
+    packet[at] ^= 1
+    expect link.ground.receive(packet) fails :damaged
+  }
+
+  expect link.ground.disputes(1).is_empty() and link.ground.save() == saved
 }
 
 // Records a few short blocks near 0, and returns their samples by number. They vary so little that
