@@ -265,8 +265,21 @@ test "a sender's altered state is refused, or still works" (changes: List<(u16, 
   expect satellite.plan_pass(1 << 30).is_empty()
 }
 
-test "a receiver's altered state is refused, or still works" (changes: List<(u16, u8)>) {
-  saved = altered(busy_mission().ground.save(), changes)
+// It has a dispute for each instrument, and has discarded all the blocks of one.
+fn disputing_ground() -> Receiver {
+  var ground = busy_mission().ground, other = Sender.new(instruments)
+  for instrument in instruments { other.record(instrument.id, 8, [u8(1); 5]) }
+  for packet in other.plan_pass(999) { expect ground.receive(packet) fails :conflict }
+  ground.discard(0, Span { end: 12 })
+  ground
+}
+
+test "a receiver's altered state is refused, or still works" (
+  changes: List<(u16, u8)>,
+  has_disputes: Bool,
+) {
+  original = if has_disputes { disputing_ground() } else { busy_mission().ground }
+  saved = altered(original.save(), changes)
   ground = Receiver.restore(saved) catch e {
     expect e == :unreadable
     return

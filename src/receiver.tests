@@ -1,3 +1,4 @@
+import codec
 import ./first_format { Block }
 import ./sliced { block_of }
 import ./transpose { Bit }
@@ -79,6 +80,27 @@ test "different data for the same numbers is refused, and changes no range" {
   expect ground.listed(1, Span {}) == before
 }
 
+test "a dispute spreads to each block that a refused plane overlaps, and to no other" {
+  var ground = Receiver.new()
+  for first in [0, 2, 5, 8, 10, 12] {
+    ground.receive(packet_for(block_of(1, first, [u8(0), 1]), 0))
+  }
+
+  expect ground.receive(packet_for(block_of(1, 3, [u8(7); 6]), 0)) fails :conflict
+  expect ground.disputes(1) == [Span { start: 2, end: 10 }]
+
+  // This one is refused for a disputed number, even though that number's block has gone.
+  ground.discard(1, Span { start: 8, end: 10 })
+  expect ground.receive(packet_for(block_of(1, 9, [u8(7); 2]), 0)) fails :conflict
+  expect ground.disputes(1) == [Span { start: 2, end: 12 }]
+
+  for first in [0, 12] {
+    ground.receive(packet_for(block_of(1, first, [u8(0), 1]), 0))
+  }
+
+  ground.receive(packet_for(block_of(2, 4, [u8(0), 1]), 0))
+}
+
 test "planes that no sample could have give an empty range, however it's read" {
   // The blocks have the same header, so the ground can't tell that their planes don't go together.
   var ground = Receiver.new()
@@ -141,4 +163,40 @@ test "all 256 instruments are kept apart" {
   for id in 0..256 {
     expect restored.range(u8(id), 0) == Range { low: id, high: id }
   }
+}
+
+test "state that was saved before there were disputes opens with none, and is saved the same" {
+  hex = "f3010400000000000000040000000a000000000000001e0000001f000000000a0c0a0cf30fe064"
+  saved = codec.from_hex(hex) else panic("it's hex")
+  ground = Receiver.restore(saved)
+  expect ground.disputes(1).is_empty() and ground.range(1, 5) == Range { low: 20, high: 20 }
+  expect ground.save() == saved
+}
+
+// Saved state with a block at 10..12, and a dispute that has these bounds.
+fn saved_with_dispute(start: u64, end: u64) -> List<u8> {
+  var ground = Receiver.new()
+  ground.receive(packet_for(block_of(1, 10, [u8(0), 1]), 0))
+  rest = wire.without_checksum(ground.save()) else panic("it's intact")
+  var saved = concat([[0xf4, 1], start.le_bytes(), end.le_bytes(), rest])
+  wire.add_checksum(edit saved)
+  saved
+}
+
+test "a saved dispute is restored, with or without blocks" {
+  span = each(Span { start: 10, end: 12 }, Span { end: 10 }, Span { start: 12 }, Span {})
+  saved = saved_with_dispute(u64(span.start), u64(span.end))
+  ground = Receiver.restore(saved)
+  expect ground.disputes(1) == [span] and ground.save() == saved
+}
+
+test "a saved dispute is refused if it's empty, is out of range or cuts a block" {
+  (start, end) = each((5, 5), (6, 5), (0, (1 << 62) + 1), (0, 11), (11, 20))
+  expect Receiver.restore(saved_with_dispute(u64(start), u64(end))) fails :unreadable
+}
+
+test "saved state that ends in its disputes is refused" {
+  var saved = copy saved_with_dispute(0, 5)[..each(1..=18)]
+  wire.add_checksum(edit saved)
+  expect Receiver.restore(saved) fails :unreadable
 }
