@@ -31,4 +31,16 @@ fn main() {
   }
 
   if exact != count or not satellite.is_empty() { panic("only {exact} samples came down exactly") }
+
+  // After a reset, one block lands across the end of the first and the start of the second.
+  satellite = Sender.new(instruments)
+  satellite.record(255, first + 1, samples[..block_size])
+  for packet in satellite.plan_pass(1 << 30) {
+    ground.receive(packet) catch :conflict {}
+  }
+
+  ground = Receiver.restore(ground.save())
+  for receipt in ground.receipts(255) { satellite.receive(receipt) }
+  if ground.disputes(255) != [Span { start: first }] { panic("both blocks should be disputed") }
+  if satellite.stored_bytes() != 4 * block_size { panic("the satellite should keep its block") }
 }

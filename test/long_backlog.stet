@@ -14,6 +14,11 @@ fn for_each_block<E>(job: Str, step: fn(Span) fails E) fails E {
 }
 
 fn main() {
+  send_backlog()
+  dispute_backlog()
+}
+
+fn send_backlog() {
   var satellite = Sender.new([Instrument { id: 1, bits: 2 }]), ground = Receiver.new()
   for_each_block("recording", span => satellite.record(1, span.start, [u8(0), 3]))
 
@@ -33,4 +38,31 @@ fn main() {
   for_each_block("discarding on the ground", span => ground.discard(1, Span { end: span.end }))
   for_each_block("discarding on board", span => satellite.discard(1, Span { end: span.end }))
   if not satellite.is_empty() { panic("the satellite still holds some blocks") }
+}
+
+// Returns a packet for each block of a satellite that has just been reset. The blocks have one
+// sample each, so they don't touch.
+fn packets_after_reset(sample: u8) -> List<List<u8>> {
+  var satellite = Sender.new([Instrument { id: 1, bits: 2 }])
+  for_each_block("recording", span => satellite.record(1, span.start, [sample]))
+  satellite.plan_pass(1 << 40)
+}
+
+// Each block gets a dispute of its own. They begin newest first, and end oldest first.
+fn dispute_backlog() {
+  var ground = Receiver.new(), reused = packets_after_reset(1)
+  for packet in packets_after_reset(0) { ground.receive(packet) }
+  for_each_block("disputing", _ => {
+    ground.receive(reused.pop() else panic("each block has a packet")) catch :conflict {}
+  })
+
+  ground = Receiver.restore(ground.save())
+  if ground.disputes(1).size != count { panic("some blocks aren't disputed") }
+  if ground.receipts(1).size != count { panic("each gap should have a receipt") }
+  for_each_block("writing receipts", span => {
+    if ground.receipts(1, span).size != 1 { panic("a gap should have one receipt") }
+  })
+
+  for_each_block("ending disputes", span => ground.discard(1, Span { end: span.end }))
+  if not ground.disputes(1).is_empty() { panic("some disputes haven't ended") }
 }
