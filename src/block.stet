@@ -78,6 +78,8 @@ pub fn Span.overlaps(self, other: Span) -> Bool { max(@start, other.start) < min
 
 pub spec fn Span.covers(self, number: Int) -> Bool { @start <= number < @end }
 
+pub spec fn Span.touches(self, other: Span) -> Bool { @start <= other.end and other.start <= @end }
+
 pub spec fn Span.is_inside(self, other: Span) -> Bool {
   other.start <= @start and @end <= other.end
 }

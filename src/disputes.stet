@@ -18,11 +18,23 @@ pub type Disputes { spans: SortedMap<(Int, Int), Span> }
 
 // Says whether a span is one whole dispute.
 pub spec fn Disputes.has(self, instrument: InstrumentId, dispute: Span) -> Bool {
+  opaque
+
+  claim if result { dispute.start < dispute.end }
+
   any entry in @spans.entries() { entry.key.0 == instrument and entry.value == dispute }
 }
 
 pub spec fn Disputes.covers(self, instrument: InstrumentId, number: Int) -> Bool {
   any dispute: Span { @has(instrument, dispute) and dispute.covers(number) }
+}
+
+pub proof fn disputes_are_apart(disputes: Disputes, instrument: InstrumentId) {
+  claim every a: Span {
+    every b: Span {
+      if disputes.has(instrument, a) and disputes.has(instrument, b) { a == b or not a.touches(b) }
+    }
+  }
 }
 
 pub fn Disputes.new() -> Disputes {
@@ -51,9 +63,10 @@ fn Disputes.first_after(self, instrument: InstrumentId, number: Int) -> Span? {
 pub inline fn Disputes.overlaps(self, instrument: InstrumentId, span: Span) -> Bool {
   claim result == any number in span.start..span.end { @covers(instrument, number) }
 
-  not @spans.is_empty()
-    and @first_after(instrument, span.start) is some(next)
-    and next.overlaps(span)
+  if @spans.is_empty() { return false }
+  next = @first_after(instrument, span.start) else return false
+  prove @covers(instrument, max(next.start, span.start))
+  next.overlaps(span)
 }
 
 // Returns an instrument's disputes in order.
@@ -62,7 +75,18 @@ pub fn Disputes.list(self, instrument: InstrumentId) -> List<Span> {
   claim every i in 1..result.size { result[i - 1].end < result[i].start }
 
   var found = List<Span>()
-  while @first_after(instrument, found.last()?.end else 0) is some(next) { found.push(next) }
+  while @first_after(instrument, found.last()?.end else 0) is some(next) {
+    invariant every dispute: Span {
+      found.has(dispute)
+        == (@has(instrument, dispute) and dispute.end <= (found.last()?.end else 0))
+    }
+
+    invariant every i in 1..found.size { found[i - 1].end < found[i].start }
+
+    proof disputes_are_apart(self, instrument)
+    found.push(next)
+  }
+
   found
 }
 
@@ -75,6 +99,11 @@ pub fn Disputes.gaps(self, instrument: InstrumentId, span: Span) -> List<Span> {
 
   var gaps = List<Span>(), start = span.start
   while @first_after(instrument, start) is some(next) and next.start < span.end {
+    invariant start >= span.start and every number: Int {
+      (any gap in gaps { gap.covers(number) })
+        == (span.covers(number) and number < start and not @covers(instrument, number))
+    }
+
     if start < next.start { gaps.push(Span { start, end: next.start }) }
     start = next.end
   }
@@ -95,11 +124,24 @@ pub fn Disputes.add(edit self, instrument: InstrumentId, span: Span) {
 
   var joined = span
   while @first_after(instrument, span.start - 1) is some(next) and next.start <= span.end {
+    invariant joined.start <= span.start and span.end <= joined.end
+    invariant every id: InstrumentId {
+      every number: Int {
+        (@covers(id, number) or (id == instrument and joined.covers(number)))
+          == ((old self).covers(id, number) or (id == instrument and span.covers(number)))
+      }
+    }
+
+    invariant every other: Span {
+      if @has(instrument, other) { other.touches(joined) == other.touches(span) }
+    }
+
+    proof disputes_are_apart(self, instrument)
     @remove(instrument, next)
     joined = Span { start: min(joined.start, next.start), end: max(joined.end, next.end) }
   }
 
-  _ = @spans.put((instrument, joined.end), joined)
+  @insert(instrument, joined)
 }
 
 // Ends the disputes that lie wholly inside `span`.
@@ -113,9 +155,33 @@ pub fn Disputes.discard(edit self, instrument: InstrumentId, span: Span) {
 
   var done = span.start
   while @first_after(instrument, done) is some(next) and next.end <= span.end {
+    invariant span.start <= done <= span.end
+    invariant every id: InstrumentId {
+      every dispute: Span {
+        is_ended = id == instrument and span.start <= dispute.start and dispute.end <= done
+        @has(id, dispute) == ((old self).has(id, dispute) and not is_ended)
+      }
+    }
+
     if span.start <= next.start { @remove(instrument, next) }
     done = next.end
   }
+}
+
+fn Disputes.insert(edit self, instrument: InstrumentId, dispute: Span) {
+  proved require dispute.start < dispute.end
+  proved require every other: Span { not (@has(instrument, other) and other.touches(dispute)) }
+  claim every id: InstrumentId {
+    every other: Span {
+      @has(id, other) == ((old self).has(id, other) or (id == instrument and other == dispute))
+    }
+  }
+
+  prove every entry in @spans.entries() {
+    if entry.key.0 == instrument { @has(instrument, entry.value) }
+  }
+
+  _ = @spans.put((instrument, dispute.end), dispute)
 }
 
 fn Disputes.remove(edit self, instrument: InstrumentId, dispute: Span) {

@@ -33,6 +33,10 @@ internal spec fn Receiver.is_disputed(self, instrument: InstrumentId, number: In
   @disputed.covers(instrument, number)
 }
 
+internal spec fn Receiver.is_undisputed(self, instrument: InstrumentId, span: Span) -> Bool {
+  every number in span.start..span.end { not @is_disputed(instrument, number) }
+}
+
 // Says whether a range is the one that the planes which have arrived give for a sample.
 internal spec fn Receiver.gives(self, instrument: InstrumentId, number: Int, found: Range) -> Bool {
   @archives.get(@positions[instrument]) is some(archive)
@@ -89,9 +93,8 @@ pub fn Receiver.receive(edit self, packet: [u8]) fails PacketError {
 }
 
 spec fn Receiver.conflicts_with(self, plane: Plane) -> Bool {
-  header = plane.header
   (any other: Plane { @has(other) and other.contradicts(plane) })
-    or any number in header.first..header.end() { @is_disputed(header.instrument, number) }
+    or not @is_undisputed(plane.header.instrument, plane.header.span())
 }
 
 // Says whether a number is in a plane's block, or in a block that the plane contradicts.
@@ -104,7 +107,20 @@ spec fn Receiver.is_at_stake(self, plane: Plane, instrument: InstrumentId, numbe
 // Widens a span to take in the whole of each block that it overlaps. A block that a plane overlaps
 // either contradicts it or has just the same numbers.
 fn Receiver.widened(self, instrument: InstrumentId, span: Span) -> Span {
-  (@archive(instrument) else return span).catalog.widened(span)
+  require span.start < span.end
+  claim every number: Int {
+    result.covers(number)
+      == (span.covers(number) or any plane: Plane {
+        @has(plane) and plane.header.span().overlaps(span) and plane.is_about(instrument, number)
+      })
+  }
+
+  source = @archive(instrument) else return span
+  prove every partial: Partial {
+    if source.catalog.has(partial) { @has(source.some_plane(partial)) }
+  }
+
+  source.catalog.widened(span)
 }
 
 // Returns the spans that different data has arrived for, in order. The ground takes no more planes
@@ -269,7 +285,18 @@ pub fn Receiver.receipts(
   }
 
   var packets = List<List<u8>>()
-  for gap in @disputed.gaps(instrument, span) {
+  gaps = @disputed.gaps(instrument, span)
+  for done, gap in gaps {
+    invariant every packet in packets {
+      packet.size <= max_size and any runs: List<Run> { @is_true_receipt(packet, instrument, runs) }
+    }
+
+    invariant every number: Int {
+      if any i in 0..done { gaps[i].covers(number) } {
+        any packet in packets { wire.tells_of(packet, instrument, number) }
+      }
+    }
+
     packets.append(@undisputed_receipts(instrument, gap, max_size))
   }
 
@@ -282,7 +309,7 @@ fn Receiver.undisputed_receipts(
   span: Span,
   max_size: ReceiptSize,
 ) -> List<List<u8>> {
-  proved require every number in span.start..span.end { not @is_disputed(instrument, number) }
+  proved require @is_undisputed(instrument, span)
   claim every packet in result {
     packet.size <= max_size and any runs: List<Run> { @is_true_receipt(packet, instrument, runs) }
   }
@@ -292,6 +319,9 @@ fn Receiver.undisputed_receipts(
   }
 
   runs = @runs_of(instrument, span)
+  proof wire.runs_are_in_order(runs)
+  prove every run in runs { span.start <= run.span.start and run.span.end <= span.end }
+  prove every run in runs { @is_undisputed(instrument, run.span) }
   written = wire.write_receipts(instrument, runs, max_size)
 
   prove every number in span.start..span.end {
@@ -327,8 +357,7 @@ internal spec fn Receiver.is_true_receipt(
   runs: [Run],
 ) -> Bool {
   wire.is_receipt(packet, instrument, runs) and every run in runs {
-    @is_true_run(instrument, run)
-      and every number in run.span.start..run.span.end { not @is_disputed(instrument, number) }
+    @is_true_run(instrument, run) and @is_undisputed(instrument, run.span)
   }
 }
 
