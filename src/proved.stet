@@ -2,7 +2,7 @@
 // code. It only makes the calls that a mission would, so that its claims cover every mission.
 
 import ./backlog
-import ./block { InstrumentId, Range, SampleNumber, Span }
+import ./block { Header, InstrumentId, Range, SampleNumber, Span }
 import ./receiver { Receiver }
 import ./sender { Instrument, Sender }
 import ./transpose { Sample }
@@ -26,6 +26,13 @@ pub fn deliver_receipt(
     what_is_not_lacked_is_held(ground, plane)
   }
 
+  // It leaves a disputed block just as it was.
+  claim every plane: Plane {
+    if is_all_disputed(ground, plane.header) {
+      satellite.status(plane) == (old satellite).status(plane)
+    }
+  }
+
   receipts = ground.receipts(instrument, span, max_size)
   packet = receipts.get(which) else return
   prove every runs: List<wire.Run> {
@@ -36,7 +43,42 @@ pub fn deliver_receipt(
     wire.receipt_reads_back(packet, instrument, runs)
   }
 
+  prove every runs: List<wire.Run> {
+    if ground.is_true_receipt(packet, instrument, runs) {
+      spares_disputes(ground, instrument, runs)
+    }
+  } by {
+    true_receipt_spares_disputes(ground, packet, instrument, runs)
+  }
+
   satellite.receive(packet)
+}
+
+spec fn spares_disputes(ground: Receiver, instrument: InstrumentId, runs: [wire.Run]) -> Bool {
+  every header: Header {
+    if header.instrument == instrument and is_all_disputed(ground, header) {
+      every run in runs { not backlog.is_run_for(run, header, runs) }
+    }
+  }
+}
+
+proof fn true_receipt_spares_disputes(
+  ground: Receiver,
+  packet: [u8],
+  instrument: InstrumentId,
+  runs: [wire.Run],
+) {
+  require ground.is_true_receipt(packet, instrument, runs)
+
+  claim spares_disputes(ground, instrument, runs)
+
+  prove every header: Header {
+    every run in runs {
+      if backlog.is_run_for(run, header, runs) {
+        not ground.is_disputed(instrument, max(header.first, runs[0].span.start))
+      }
+    }
+  }
 }
 
 proof fn what_is_not_lacked_is_held(ground: Receiver, plane: Plane) {
@@ -110,10 +152,13 @@ spec fn is_settled(satellite: Sender, instrument: InstrumentId, number: Int) -> 
 }
 
 // Something that the ground does.
-pub type Event = hear(List<u8>) | send_receipt(InstrumentId, Span, ReceiptSize, which: Size)
+pub type Event =
+  | hear(List<u8>)
+  | send_receipt(InstrumentId, Span, ReceiptSize, which: Size)
+  | discard(InstrumentId, Span)
 
 // Once the ground has refused a plane, no receipt that it writes makes the satellite erase or
-// resend any of that block, whatever else the ground hears.
+// resend any of that block, whatever else the ground does, until a discard ends the dispute.
 pub fn go_on_after_conflict(
   edit satellite: Sender,
   edit ground: Receiver,
@@ -126,44 +171,69 @@ pub fn go_on_after_conflict(
     }
   }
 
+  header = wire.read_plane(packet).header
   if not refuses(edit ground, packet) { return }
   for event in events {
+    invariant is_all_disputed(ground, header)
+    invariant every plane: Plane {
+      if plane.header == header { satellite.status(plane) == (old satellite).status(plane) }
+    }
+
     match event {
       :hear(other) => ground.receive(other) catch _ {}
       :send_receipt(id, span, max_size, which) => {
         deliver_receipt(edit satellite, ground, id, span, max_size, which)
       }
+      :discard(id, span) => {
+        ended =
+          ground.disputes(id).filter(each => span.start <= each.start and each.end <= span.end)
+        if id == header.instrument and ended.any(each => each.overlaps(header.span())) { return }
+        ground.discard(id, span)
+      }
     }
   }
 }
 
-// Nor does anything that the ground hears change the range of one of that block's samples.
-pub fn hear_after_conflict(
-  edit ground: Receiver,
-  packet: [u8],
-  later: [List<u8>],
-  instrument: InstrumentId,
-  number: SampleNumber,
-) -> (Range?, Range?) {
-  claim if succeeds { result.0 == result.1 }
-
-  before = ground.range(instrument, number)
-  header = wire.read_plane(packet).header
-  if header.instrument != instrument or not (header.first <= number < header.end()) {
-    return (none, none)
-  }
-
-  if not refuses(edit ground, packet) { return (none, none) }
-  for other in later {
-    ground.receive(other) catch _ {}
-  }
-
-  (before, ground.range(instrument, number))
+spec fn is_all_disputed(ground: Receiver, header: Header) -> Bool {
+  every number in header.first..header.end() { ground.is_disputed(header.instrument, number) }
 }
 
 fn refuses(edit ground: Receiver, packet: [u8]) -> Bool {
   ground.receive(packet) catch :conflict { return true }
   false
+}
+
+// No packet changes a disputed sample's range, and that includes the one that starts the dispute.
+// It returns the range from before the packet and the one from after it.
+pub fn range_around(
+  edit ground: Receiver,
+  packet: [u8],
+  instrument: InstrumentId,
+  number: SampleNumber,
+) -> (Range?, Range?) {
+  claim if (old ground).is_disputed(instrument, number) { ground.is_disputed(instrument, number) }
+  claim if ground.is_disputed(instrument, number) { result.0 == result.1 }
+
+  spec before = ground
+  was = ground.range(instrument, number)
+  ground.receive(packet) catch _ {}
+  now = ground.range(instrument, number)
+  prove if ground.is_disputed(instrument, number) { was == now } by {
+    if was is some(found) {
+      receiver.range_holds_sample(before, instrument, number, found)
+    }
+
+    if now is some(found) {
+      receiver.range_holds_sample(ground, instrument, number, found)
+    }
+
+    if was is some(earlier) and now is some(later) {
+      receiver.range_narrows(before, ground, instrument, number, earlier, later)
+      receiver.range_narrows(ground, before, instrument, number, later, earlier)
+    }
+  }
+
+  (was, now)
 }
 
 // Any one sample of a mission.
