@@ -253,6 +253,36 @@ pub type Mission { truth: Truth, satellite: Sender, ground: Receiver, sent: List
     any plane: Plane { packet == plane.packet() and @truth.agrees_with(plane) }
   }
 
+  // The satellite is never reset, so it uses no number twice, and no two planes contradict.
+  claim every plane: Plane {
+    if is_made(plane, @satellite, @ground, @sent) {
+      plane.header.end() <= @satellite.next_number(plane.header.instrument)
+    }
+  }
+  claim every a: Plane {
+    every b: Plane {
+      if is_made(a, @satellite, @ground, @sent) and is_made(b, @satellite, @ground, @sent) {
+        not a.contradicts(b)
+      }
+    }
+  }
+  claim every id: InstrumentId {
+    every number: Int { not @ground.is_disputed(id, number) }
+  }
+
+spec fn is_made(plane: Plane, satellite: Sender, ground: Receiver, sent: [List<u8>]) -> Bool {
+  satellite.status(plane) != :absent or ground.has(plane) or sent.has(plane.packet())
+}
+
+// No dispute ever arises.
+pub fn Mission.disputes(self, id: InstrumentId) -> List<Span> {
+  claim result.is_empty()
+
+  found = @ground.disputes(id)
+  prove if found.first() is some(dispute) { @ground.is_disputed(id, dispute.start) }
+  found
+}
+
 // The true sample always lies inside its range.
 pub fn Mission.range(self) -> Range? {
   claim if result is some(found) { found.low <= @truth.value <= found.high }
@@ -292,9 +322,16 @@ fn Mission.record_list<T: Sample>(edit self, id: InstrumentId, first: SampleNumb
   }
 
   @satellite.record(id, first, samples)
+  proof sender.planes_agree(@satellite)
 }
 
 pub fn Mission.plan_pass(edit self, budget: Size, overhead: u32) {
+  prove every a: Plane {
+    every b: Plane { a == b or a.packet() != b.packet() }
+  } by {
+    wire.packets_differ(a, b)
+  }
+
   @sent.append(@satellite.plan_pass(budget, overhead))
 }
 

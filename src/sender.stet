@@ -74,7 +74,7 @@ spec fn Sender.instruments(self) -> [Instrument] {
   @ledger.streams.map(stream => stream.instrument)
 }
 
-spec fn Sender.next_number(self, id: InstrumentId) -> Int {
+internal spec fn Sender.next_number(self, id: InstrumentId) -> Int {
   position = @positions.get(id) else return 0
   @ledger.streams[position].next_number
 }

@@ -325,3 +325,12 @@ proof fn packets_count_as_sent(
     if before.status(plane).is_unsent() { plane_has_pick(before, plan, plane) }
   }
 }
+
+// No two planes on board tell of different data for the same numbers.
+pub proof fn planes_agree(sender: Sender) {
+  claim every a: Plane {
+    every b: Plane {
+      if sender.status(a) != :absent and sender.status(b) != :absent { not a.contradicts(b) }
+    }
+  }
+}
