@@ -29,7 +29,7 @@ pub spec fn Disputes.covers(self, instrument: InstrumentId, number: Int) -> Bool
   any dispute: Span { @has(instrument, dispute) and dispute.covers(number) }
 }
 
-pub proof fn disputes_are_apart(disputes: Disputes, instrument: InstrumentId) {
+proof fn disputes_are_apart(disputes: Disputes, instrument: InstrumentId) {
   claim every a: Span {
     every b: Span {
       if disputes.has(instrument, a) and disputes.has(instrument, b) { a == b or not a.touches(b) }

@@ -33,7 +33,7 @@ internal spec fn Receiver.is_disputed(self, instrument: InstrumentId, number: In
   @disputed.covers(instrument, number)
 }
 
-internal spec fn Receiver.is_undisputed(self, instrument: InstrumentId, span: Span) -> Bool {
+spec fn Receiver.is_undisputed(self, instrument: InstrumentId, span: Span) -> Bool {
   every number in span.start..span.end { not @is_disputed(instrument, number) }
 }
 
@@ -68,7 +68,9 @@ pub fn Receiver.receive(edit self, packet: [u8]) fails PacketError {
     @has(plane) == ((old self).has(plane) or (succeeds and wire.read_plane(packet) == plane))
   }
 
-  claim if wire.read_plane(packet) returns plane { fails == (old self).conflicts_with(plane) }
+  claim if wire.read_plane(packet) returns plane {
+    if (old self).conflicts_with(plane) { fails :conflict } else { succeeds }
+  }
 
   // Only a conflict changes the disputes.
   claim every id: InstrumentId {
