@@ -45,17 +45,30 @@ For a mission with three instruments, lost packets and a request, which draws a 
 | `each_range(id, span, visit)` | Visits many samples' ranges quickly. |
 | `receipts(id, span = Span {}, max_size = 256)` | Returns packets that say what has arrived. Send them for every instrument, since a lost plane is only sent again after one. |
 | `downlink.request_packet(revision, requests)` | Returns a packet that boosts spans of samples. It replaces the last list, so its revision has to be higher. |
-| `discard(id, span)` | Drops samples that you've finished with. |
+| `disputes(id)` | Returns the spans that different data has arrived for, in order. |
+| `discard(id, span)` | Drops samples that you've finished with, and ends each dispute that lies wholly inside the span. |
 
-Both ends have `save()`, which returns bytes, and `restore(saved)`. State that the first release saved still opens, but that release can't open what's saved now.
+Both ends have `save()`, which returns bytes, and `restore(saved)`. State that any earlier release saved still opens, with no disputes. The first release can't open what's saved now, and no earlier one can open state that has a dispute.
 
-- **Never use a sample number twice,** even after a restart that loses state or restores an older save. Numbers taken from the clock suit this. The ground refuses a second block for the same numbers with `conflict`, but its receipts can't tell the two apart, so the satellite may erase that block.
-- **Expect `receive` to refuse some packets,** which changes nothing. Besides `damaged`, it fails with `outdated` for requests that come late, `conflict`, and `invalid` for a packet that isn't for this end.
+- **Never use a sample number twice,** even after a restart that loses state or restores an older save. [Disputes](#disputes) says how to avoid it, and what happens if you do.
+- **Expect `receive` to refuse some packets,** with `damaged`, `outdated` for requests that come late, `invalid` for a packet that isn't for this end, or `conflict`. Only a `conflict` on the ground changes anything.
 - **Store the ground's state before you send receipts,** since they let the satellite erase its copy.
 - **Send receipts before you discard on the ground,** or leave those samples out of their span. Otherwise the satellite sends them again.
 - **Choose `block_size` to suit the radio.** A packet has a bit for each sample of a block and at most 28 more bytes, so the default of 1792 fits in 256 bytes. A block is never sent in a pass that's smaller than its packet.
 - **Keep receipts short** on a long mission by passing a span that starts at the oldest sample that you still want. The satellite keeps any unacknowledged blocks before that until you `discard` them there.
 - **The checksum catches damage, and not forgery.** Authenticate the link if others can transmit on it.
+
+## Disputes
+If a restart reuses sample numbers, the ground can't know which data you want, so it stops and lets you decide. When it refuses a plane with `conflict`, every number of that plane's block becomes disputed, and so does every number of each held block that the plane contradicts. Spans that overlap or touch are one dispute. While it lasts:
+- A plane whose block has any disputed number is refused with `conflict` too, even a repeat, and can widen the dispute in the same way.
+- Receipts say nothing about its numbers, so the satellite keeps those planes and doesn't resend them.
+- `range` and `each_range` still give what had arrived before.
+
+**To clear a dispute,** find its span with `disputes(id)`, and copy out the ranges that you want. If you don't want the satellite's data, `discard` it there first. Then `discard` the whole span on the ground, and send new receipts, which ask for those numbers again. A dispute that's partly outside the discarded span stays whole. Any discard that takes one in ends it, so look at `disputes` before a routine one.
+
+**To avoid disputes,** put the count of restarts in the high bits of the sample numbers, as in `(restarts << 40) + number`. Keep that count where restoring an older save doesn't set it back.
+
+**One limit remains.** Until the ground has refused a plane of the second block, it can't tell that there are two. It may mix them, and a receipt written by then may erase planes, even if it arrives later.
 
 ## What goes first
 A block's planes hold each sample's distance above its lowest sample, so it only has planes for the bits that vary. A plane's value is its instrument's priority, times the largest boost that touches its block, times the share of the instrument's full scale that its bit stands for. So twice the weight is worth one bit. A block's top plane counts as the instrument's top bit, since it's the first news of that block. The most valuable plane that fits goes next, and the older block wins a tie.
@@ -73,9 +86,10 @@ Numbers are LEB128 varints, apart from the first byte and an instrument, which i
 Proved for every input, of the calls that return:
 - **A pass** (`Sender.plan_pass`). Its packets never exceed the budget, counting their overhead. Each has an unsent plane, none comes twice, and none comes ahead of an unsent higher plane from the same block. The most valuable plane that fits always goes next, by the instruments and the latest requests, and the pass only ends when no unsent plane fits. Just its planes then count as sent.
 - **A recording** (`Sender.record`). A valid one is accepted, and one that's refused changes nothing. Each sample goes in a block whose planes all wait to be sent, and each plane has its samples' true bits. Its packets keep to the size that `block_size` allows, and that sender never accepts its numbers again.
-- **A plane's trip.** It's stored unchanged at both ends, and its packet reads back as that plane. The ground accepts it unless it contradicts one that has arrived, and keeps it until it's discarded.
+- **A plane's trip.** It's stored unchanged at both ends, and its packet reads back as that plane. The ground accepts it unless it contradicts one that has arrived or has a disputed number, and keeps it until it's discarded.
 - **Ranges** (`range` and `each_range`). A sample has a range once any plane about it has arrived, and both calls give the same one. It holds the true sample, never widens as planes arrive, and is exact with all of them. src/proved.stet shows that it holds the sample through any mission that loses, repeats or reorders packets, whatever the satellite is sent. That leaves out damaged packets and restarts.
-- **Receipts.** They fit `max_size`, cover their span, list just the planes that the ground lacks, and read back as they were written. Once a span's receipts have all arrived, each sent plane of each sample in it is acknowledged or queued again. The satellite gives up just the planes that it has sent and a receipt acknowledges, or that `discard` names, and queues again those that a receipt lists. So no receipt erases a plane that the ground didn't have when it wrote it, unless the ground had other data under the same sample numbers.
+- **Receipts.** They fit `max_size`, cover the undisputed numbers of their span, list just the planes that the ground lacks, and read back as they were written. Once a span's receipts have all arrived, each sent plane of each undisputed sample in it is acknowledged or queued again. The satellite gives up just the planes that it has sent and a receipt acknowledges, or that `discard` names, and queues again those that a receipt lists. So no receipt erases a plane that the ground didn't have when it wrote it, unless the ground had other data under the same sample numbers.
+- **Disputes.** A conflict disputes just the numbers given above, and no other packet disputes any. `disputes` lists them in order, and `discard` ends just those that lie wholly inside its span. Once the ground has refused a plane, no receipt that it writes makes the satellite erase or resend any of that block, until a discard ends the dispute. No packet changes a disputed sample's range. No dispute arises in a mission that loses, repeats or reorders packets. All of that leaves out restoring the ground, and the last also leaves out damaged packets and restarts on board.
 - **Requests.** A list that has been read is accepted just when its instruments are known, and it's newer than the current one or repeats it. Nothing else changes a sender's requests.
 - **A sender** can be made for any instruments with different ids, and `is_empty` just when it holds no plane. Even a restored one only has blocks whose lowest and highest samples fit their instrument.
 - **Parsing.** No bytes can make the parsing of a packet panic or hang, and neither end accepts a packet whose checksum is wrong.
@@ -83,7 +97,8 @@ Proved for every input, of the calls that return:
 The claims are at the top of those calls, and most of their lemmas are in src/proofs/. The proofs take it that vector instructions and threads do what the plain loops say.
 
 Only tested:
-- Saving and restoring: that each end comes back with what it had, that the first release's state still opens, and that altered state is refused or still works.
+- Saving and restoring: that each end comes back with what it had, disputes included, that older state still opens, and that altered state is refused or still works.
+- That a refused block comes down once its dispute has ended.
 - That the checksum catches damage. Like any of 32 bits, it misses about one in four billion badly damaged packets.
 - Writing and reading a list of requests.
 - That the older block wins a tie among a pass's packets. It's proved of the scheduler's picks, by the serial that each block was given.
@@ -92,9 +107,9 @@ Only tested:
 - That the other calls end, and don't panic. The indexes and sums that aren't proved are checked at run time, as are the order of the satellite's blocks and the sizes of their planes.
 
 Tests also back up the proofs:
-- Generated missions compare every packet, receipt and range with those of a plain version of both ends (src/plain.tests).
-- Others lose, damage, reorder and repeat packets, and save and restore. They check the ranges, the budget and the order at every step, and that every sample ends up exact.
-- Two scripts in test/ run the real vector instructions and threads. They check the ranges, and that each pass fits its budget, is full, repeats nothing, and goes from the top down and most valuable first. A third works through a million blocks one at a time, against a deadline.
+- Generated missions compare every packet, receipt, range and dispute with those of a plain version of both ends (src/plain.tests).
+- Others lose, damage, reorder and repeat packets, and save and restore. They check the ranges, the budget and the order at every step, and that every sample ends up exact. Some reset the satellite, and reuse its numbers.
+- Two scripts in test/ run the real vector instructions and threads. They check the ranges, and that each pass fits its budget, is full, repeats nothing, and goes from the top down and most valuable first. A third works through a million blocks and a million disputes, one at a time, against a deadline.
 
 ## Speed
 These times are for a mission of 300 short passes and some long ones, which brings down 518 million samples from six instruments. They're from four cores of an EPYC with AVX-512. To repeat them, run `stet build bench/mission.stet -o tmp/mission && tmp/mission 300`. bench/main.stet times one large backlog.
