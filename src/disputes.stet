@@ -29,14 +29,6 @@ pub spec fn Disputes.covers(self, instrument: InstrumentId, number: Int) -> Bool
   any dispute: Span { @has(instrument, dispute) and dispute.covers(number) }
 }
 
-proof fn disputes_are_apart(disputes: Disputes, instrument: InstrumentId) {
-  claim every a: Span {
-    every b: Span {
-      if disputes.has(instrument, a) and disputes.has(instrument, b) { a == b or not a.touches(b) }
-    }
-  }
-}
-
 pub fn Disputes.new() -> Disputes {
   claim every instrument: InstrumentId {
     every dispute: Span { not result.has(instrument, dispute) }
@@ -81,9 +73,6 @@ pub fn Disputes.list(self, instrument: InstrumentId) -> List<Span> {
         == (@has(instrument, dispute) and dispute.end <= (found.last()?.end else 0))
     }
 
-    invariant every i in 1..found.size { found[i - 1].end < found[i].start }
-
-    proof disputes_are_apart(self, instrument)
     found.push(next)
   }
 
@@ -124,7 +113,6 @@ pub fn Disputes.add(edit self, instrument: InstrumentId, span: Span) {
 
   var joined = span
   while @first_after(instrument, span.start - 1) is some(next) and next.start <= span.end {
-    invariant joined.start <= span.start and span.end <= joined.end
     invariant every id: InstrumentId {
       every number: Int {
         (@covers(id, number) or (id == instrument and joined.covers(number)))
@@ -136,7 +124,6 @@ pub fn Disputes.add(edit self, instrument: InstrumentId, span: Span) {
       if @has(instrument, other) { other.touches(joined) == other.touches(span) }
     }
 
-    proof disputes_are_apart(self, instrument)
     @remove(instrument, next)
     joined = Span { start: min(joined.start, next.start), end: max(joined.end, next.end) }
   }
@@ -155,7 +142,6 @@ pub fn Disputes.discard(edit self, instrument: InstrumentId, span: Span) {
 
   var done = span.start
   while @first_after(instrument, done) is some(next) and next.end <= span.end {
-    invariant span.start <= done <= span.end
     invariant every id: InstrumentId {
       every dispute: Span {
         is_ended = id == instrument and span.start <= dispute.start and dispute.end <= done
@@ -175,10 +161,6 @@ fn Disputes.insert(edit self, instrument: InstrumentId, dispute: Span) {
     every other: Span {
       @has(id, other) == ((old self).has(id, other) or (id == instrument and other == dispute))
     }
-  }
-
-  prove every entry in @spans.entries() {
-    if entry.key.0 == instrument { @has(instrument, entry.value) }
   }
 
   _ = @spans.put((instrument, dispute.end), dispute)

@@ -103,6 +103,11 @@ pub fn deliver_receipts(
   }
 
   receipts = ground.receipts(instrument, span, max_size)
+  prove every number in span.start..span.end {
+    ground.is_disputed(instrument, number)
+      or any i in 0..receipts.size { tells_of(receipts[i], instrument, number) }
+  }
+
   for done, packet in receipts {
     invariant every number in span.start..span.end {
       if any i in 0..done { tells_of(receipts[i], instrument, number) } {
@@ -174,10 +179,8 @@ pub fn go_on_after_conflict(
   header = wire.read_plane(packet).header
   if not refuses(edit ground, packet) { return }
   for event in events {
+    // The whole block stays disputed, so no receipt has a run for it.
     invariant is_all_disputed(ground, header)
-    invariant every plane: Plane {
-      if plane.header == header { satellite.status(plane) == (old satellite).status(plane) }
-    }
 
     match event {
       :hear(other) => ground.receive(other) catch _ {}

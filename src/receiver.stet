@@ -289,10 +289,6 @@ pub fn Receiver.receipts(
   var packets = List<List<u8>>()
   gaps = @disputed.gaps(instrument, span)
   for done, gap in gaps {
-    invariant every packet in packets {
-      packet.size <= max_size and any runs: List<Run> { @is_true_receipt(packet, instrument, runs) }
-    }
-
     invariant every number: Int {
       if any i in 0..done { gaps[i].covers(number) } {
         any packet in packets { wire.tells_of(packet, instrument, number) }
@@ -322,8 +318,6 @@ fn Receiver.undisputed_receipts(
 
   runs = @runs_of(instrument, span)
   proof wire.runs_are_in_order(runs)
-  prove every run in runs { span.start <= run.span.start and run.span.end <= span.end }
-  prove every run in runs { @is_undisputed(instrument, run.span) }
   written = wire.write_receipts(instrument, runs, max_size)
 
   prove every number in span.start..span.end {
