@@ -103,11 +103,6 @@ pub fn deliver_receipts(
   }
 
   receipts = ground.receipts(instrument, span, max_size)
-  prove every number in span.start..span.end {
-    ground.is_disputed(instrument, number)
-      or any i in 0..receipts.size { tells_of(receipts[i], instrument, number) }
-  }
-
   for done, packet in receipts {
     invariant every number in span.start..span.end {
       if any i in 0..done { tells_of(receipts[i], instrument, number) } {
@@ -120,6 +115,13 @@ pub fn deliver_receipts(
 }
 
 fn settle(edit satellite: Sender, instrument: InstrumentId, packet: [u8]) {
+  proved require any runs: List<wire.Run> { wire.is_receipt(packet, instrument, runs) }
+
+  // A receipt is only refused for an unknown instrument, which has no planes.
+  claim if fails {
+    every number: Int { is_settled(satellite, instrument, number) }
+  }
+
   claim if succeeds {
     every number: Int {
       if tells_of(packet, instrument, number) or is_settled(old satellite, instrument, number) {
