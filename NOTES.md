@@ -10,10 +10,12 @@ They take it that damage doesn't leave a checksum right. Rules 1, 2 and 6 also t
 3. A pass never exceeds its byte budget.
 4. No plane is scheduled ahead of an unsent higher plane from the same block.
 5. The most valuable plane that fits goes next.
-6. The satellite keeps a plane until the ground acknowledges it or the caller discards it, and doesn't send it again after that.
+6. The satellite keeps a plane until the ground acknowledges it, the caller discards it or it's shed, and doesn't send it again after that.
 7. Once the ground has refused a plane with `conflict`, no receipt that it writes makes the satellite erase any of that block, until a discard ends the dispute.
 8. A disputed sample's range doesn't change, except by a discard.
 9. If no sample number is used twice, no dispute arises, however packets are lost, repeated or reordered.
+10. After every call, `held_bytes` is within the capacity.
+11. No plane is shed while the satellite is within its capacity, or while it keeps a plane that comes earlier in the order: blocks that aren't recent first, then the least valuable plane, then the older block.
 
 ## Other rules
 - Sample numbers run from 0 to 2^62 - 1, and a block has 1 to 2^20 samples. A priority or a boost is from 1 to 65,535. These keep the packets' fields and the scheduler's sums in range.
@@ -28,6 +30,9 @@ They take it that damage doesn't leave a checksum right. Rules 1, 2 and 6 also t
 - A request boosts whole blocks, including those recorded later. A repeat of the current list is accepted. A lower revision fails with `outdated`, and a different list with the same revision fails with `conflict`. Revisions don't wrap around, so a list with the largest can never be replaced.
 - A packet that's refused changes nothing, unless it's a plane that's refused with `conflict`. That includes one from the ground that names an unknown instrument.
 - Where the ground has mixed planes of different data that share a header, and together they put a sample above its block's highest, its range is empty: `low` is above `high`.
-- Neither end drops data by itself to make room. `discard` spares a block that's partly outside its span.
+- The ground never drops data by itself, and the satellite only sheds after an accepted recording or a change of capacity. `discard` spares a block that's partly outside its span.
+- A recording is stored whole, and its numbers count as used up, before anything is shed for it.
+- Shedding never skips ahead to a plane of a better size, and doesn't put back a small one that the last plane made room for.
+- Across instruments, the older block is the one that was recorded first, whatever its sample numbers.
 - A restored sender keeps the instruments that it was saved with.
-- Saved state whose checksum is right, but whose blocks contradict one another or their instrument, is refused as `unreadable`. So is state that counts 2^55 blocks or more, or has a dispute that's empty or takes in only part of a held block.
+- Saved state whose checksum is right, but whose blocks contradict one another or their instrument, is refused as `unreadable`. So is state that counts 2^55 or more blocks or shed bytes, holds more than its capacity, or has a dispute that's empty or takes in only part of a held block.
