@@ -49,6 +49,7 @@ pub type Backlog {
   unfinished: Size = 0,
   finished_before: Size = 0,            // `discard` needn't look at the blocks before this one.
   pub readonly stored_bytes: Size = 0,  // It counts all of the planes of each unfinished block.
+  pub readonly held_bytes: Size = 0,    // It counts the packet of each unacknowledged plane.
 }
   claim @groups.size == @blocks.size.ceil_div(64) and @waiting.size == @sample_bits
   claim every words in @waiting { words.size == @groups.size }
@@ -71,6 +72,8 @@ pub type Backlog {
   }
   claim @finished_before <= @blocks.size
   claim @unfinished == @blocks.count(stored => not stored.delivery.is_complete())
+
+pub fn Stored.held_bytes(self) -> Int { @delivery.unacknowledged.count_ones() * @packet_size }
 
 // It has no plane that its instrument or its header rules out.
 pub spec fn Stored.fits(self, sample_bits: Int) -> Bool {
@@ -253,6 +256,7 @@ pub fn Backlog.push(
   @smallest_packet = min(@smallest_packet, packet_size)
   @unfinished += 1
   @stored_bytes += header.depth() * header.plane_size()
+  @held_bytes += @blocks[index].held_bytes()
   prove are_intact(old @blocks, @store, old @store)
 }
 
@@ -598,6 +602,7 @@ inline fn Backlog.set_delivery(edit self, index: Size, delivery: Delivery) {
   @store.release_planes(stored.slot, freed, header.plane_size())
   update_flags(edit @waiting, index, header, stored.delivery.unsent, delivery.unsent)
 
+  @held_bytes -= freed.count_ones() * stored.packet_size
   stored.delivery = delivery
   proof flag_is_alone(@groups[index / 64].in_doubt, index)
   if not delivery.is_in_doubt() { @groups[index / 64].in_doubt &= ~flag_of(index) }

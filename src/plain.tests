@@ -61,7 +61,8 @@ pub fn Block.plane(self, bit: Int) -> Plane {
   Plane { header: @header, bit, bytes }
 }
 
-data Stored { block: Block, unacknowledged: u32, unsent: u32, never_sent: u32 }
+// A block's packets all have one size.
+data Stored { block: Block, packet_size: Int, unacknowledged: u32, unsent: u32, never_sent: u32 }
 
 // An instrument's id is its position, and the blocks are in the order that they were recorded.
 pub type Sender { instruments: List<Instrument>, blocks: List<Stored>, requests: List<Request> }
@@ -75,7 +76,14 @@ pub fn Sender.record(edit self, id: u8, first: Int, samples: [Int]) {
   for at in 0..samples.size by block_size {
     block = Block.of(id, first + at, samples[at..].first_items(block_size))
     planes = all_planes(block.header)
-    @blocks.push(Stored { block, unacknowledged: planes, unsent: planes, never_sent: planes })
+    packet_size = block.plane(0).packet().size
+    @blocks.push(Stored {
+      block,
+      packet_size,
+      unacknowledged: planes,
+      unsent: planes,
+      never_sent: planes,
+    })
   }
 }
 
@@ -145,6 +153,10 @@ pub fn Sender.is_empty(self) -> Bool { @blocks.is_empty() }
 
 pub fn Sender.stored_bytes(self) -> Int {
   @blocks.sum(stored => stored.block.header.spread.bit_width() * plane_size(stored.block.header))
+}
+
+pub fn Sender.held_bytes(self) -> Int {
+  @blocks.sum(stored => stored.unacknowledged.count_ones() * stored.packet_size)
 }
 
 // The offsets have zeros for the planes that are missing.

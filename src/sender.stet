@@ -471,6 +471,9 @@ pub fn Sender.is_empty(self) -> Bool {
 // The size of all the planes of the blocks that haven't been wholly acknowledged or discarded.
 pub fn Sender.stored_bytes(self) -> Int { @backlogs.sum(backlog => backlog.stored_bytes) }
 
+// The size of the packets of all the planes that it still holds, whether or not they've been sent.
+pub fn Sender.held_bytes(self) -> Int { @backlogs.sum(backlog => backlog.held_bytes) }
+
 // Saved state has the ledger, and then the blocks. Each has its unacknowledged planes, and is
 // followed by its serial and the sets of planes that are unsent and never sent.
 const progress_size = 16

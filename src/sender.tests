@@ -106,6 +106,17 @@ test "a block is held until all of it is acknowledged" {
   expect satellite.is_empty()
 }
 
+test "a plane's packet counts as held until it's acknowledged or discarded" {
+  var satellite = loaded_sender()
+  expect satellite.held_bytes() == 66
+  expect satellite.plan_pass(999, overhead: 9).sum(packet => packet.size) == 66
+  expect satellite.held_bytes() == 66
+  satellite.receive(receipt(0, 4, 0b001))
+  expect satellite.held_bytes() == 22
+  satellite.discard(1, Span { end: 2 })
+  expect satellite.held_bytes() == 11
+}
+
 test "an old receipt doesn't undo a newer one, whichever comes first" {
   var satellite = loaded_sender()
   _ = satellite.plan_pass(999)

@@ -159,6 +159,7 @@ fn Twins.step(edit self, scale: Int) {
   }
 
   expect @satellite.stored_bytes() == @plain_satellite.stored_bytes()
+  expect @satellite.held_bytes() == @plain_satellite.held_bytes()
   expect @satellite.is_empty() == @plain_satellite.is_empty()
   expect @ground.disputes(id) == @plain_ground.disputes(id)
   @compare_ranges(id, span)
