@@ -1,5 +1,5 @@
-// The blocks of one instrument that the satellite holds, indexed so that a pass or a receipt
-// can skip most of the ones that it doesn't change.
+// The blocks of one instrument that the satellite holds, indexed so that a pass, a receipt or
+// shedding can skip most of the ones that it doesn't change.
 
 part proofs/backlog
 
@@ -7,6 +7,7 @@ import ./bit_set { drops_flags_below, flag_is_alone, flag_of, has_flag, is_to_co
 import ./bit_set { takes_lowest_flag }
 import ./block { Header, PlaneSet, SampleNumber, Span, Weight, has_plane }
 import ./delivery { Delivery, Status }
+import ./min_tree { MinTree }
 import ./search
 import ./store { Slot, Store }
 import ./transpose { Bit }
@@ -44,6 +45,7 @@ pub type Backlog {
   pub readonly blocks: List<Stored> = [],
   groups: List<Group> = [],
   waiting: List<List<u64>>,  // For each rank and group, the blocks whose plane is unsent.
+  lowest_ranks: MinTree = MinTree.new(),  // This has each block's `lowest_rank`.
   pub readonly store: Store = Store.new(),
   pub readonly smallest_packet: u32 = u32.max_value(),
   unfinished: Size = 0,
@@ -74,6 +76,15 @@ pub type Backlog {
   claim @unfinished == @blocks.count(stored => not stored.delivery.is_complete())
 
 pub fn Stored.held_bytes(self) -> Int { @delivery.unacknowledged.count_ones() * @packet_size }
+
+// A finished block has this in place of a rank.
+const no_rank: u8 = 32
+
+// The rank of the lowest plane that a block still holds.
+fn Stored.lowest_rank(self, sample_bits: SampleBits) -> u8 {
+  if @delivery.is_complete() { return no_rank }
+  u8(rank_of(@header, @delivery.unacknowledged.trailing_zeros(), sample_bits))
+}
 
 // It has no plane that its instrument or its header rules out.
 pub spec fn Stored.fits(self, sample_bits: Int) -> Bool {
@@ -253,6 +264,7 @@ pub fn Backlog.push(
 
   update_flags(edit @waiting, index, header, 0, delivery.unsent)
   @blocks.push(Stored { header, serial, delivery, packet_size, slot })
+  @lowest_ranks.push(@blocks[index].lowest_rank(@sample_bits))
   @smallest_packet = min(@smallest_packet, packet_size)
   @unfinished += 1
   @stored_bytes += header.depth() * header.plane_size()
@@ -587,6 +599,20 @@ pub fn Backlog.discard(edit self, span: Span) {
   @tidy()
 }
 
+// Finds the first block in `start..end` that holds a plane of the lowest rank there.
+pub fn Backlog.find_lowest(self, start: Size, end: Size) -> Size? {
+  if start >= end { return none }
+  index = @lowest_ranks.find_least(start, end)
+  if @lowest_ranks.values[index] == no_rank { none } else { index }
+}
+
+// Gives up on one plane. Call `tidy` afterward, to free the room that its block took.
+pub fn Backlog.shed(edit self, index: Size, bit: Bit) {
+  require index < @blocks.size, has_plane(@blocks[index].delivery.unacknowledged, bit)
+
+  @set_delivery(index, @blocks[index].delivery.without(bit))
+}
+
 // Changes an unfinished block's delivery, and frees the planes that it no longer needs.
 inline fn Backlog.set_delivery(edit self, index: Size, delivery: Delivery) {
   proved require index < @blocks.size, not @blocks[index].delivery.is_complete()
@@ -604,6 +630,7 @@ inline fn Backlog.set_delivery(edit self, index: Size, delivery: Delivery) {
 
   @held_bytes -= freed.count_ones() * stored.packet_size
   stored.delivery = delivery
+  @lowest_ranks.set(index, stored.lowest_rank(@sample_bits))
   proof flag_is_alone(@groups[index / 64].in_doubt, index)
   if not delivery.is_in_doubt() { @groups[index / 64].in_doubt &= ~flag_of(index) }
   if delivery.is_complete() {

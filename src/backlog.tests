@@ -10,3 +10,22 @@ test "finished blocks don't pile up behind one that's never finished" {
 
   expect backlog.stored_bytes == 1 and backlog.plane(backlog.blocks[0], 0) == [5]
 }
+
+test "the lowest planes are found oldest first, and a top plane counts as the top bit" {
+  var backlog = Backlog.new(4, 1), order = List<(Int, Int)>()
+  plane = [u8(0)]
+  for first, spread in [u32(1), 7, 3] {
+    header = Header { instrument: 0, first, count: 1, lowest: 0, spread }
+    backlog.push(header, first, Delivery.new(spread), _ => plane)
+  }
+
+  expect backlog.find_lowest(0, 1) == 0 and backlog.find_lowest(1, 1) is none
+  while backlog.find_lowest(0, 3) is some(index) {
+    bit = backlog.blocks[index].delivery.unacknowledged.trailing_zeros()
+    backlog.shed(index, bit)
+    order.push((index, bit))
+  }
+
+  expect order == [(1, 0), (2, 0), (1, 1), (0, 0), (1, 2), (2, 1)]
+  expect backlog.is_empty() and backlog.held_bytes == 0 and backlog.stored_bytes == 0
+}

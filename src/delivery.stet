@@ -14,7 +14,8 @@ pub type Delivery {
 
 pub Delivery is Bytes
 
-// How far one plane has got. One that's absent was acknowledged or discarded, or never recorded.
+// How far one plane has got. One that's absent was acknowledged, discarded or shed, or was never
+// recorded.
 pub spec type Status = never_sent | sent | queued_again | absent
 
 pub spec fn Delivery.status(self, bit: Bit) -> Status {
@@ -95,6 +96,16 @@ pub spec fn Delivery.after_receipt(self, missing: PlaneSet) -> Delivery {
   var delivery = self
   delivery.apply_receipt(missing)
   delivery
+}
+
+// The delivery once a plane has been given up, whether or not it was sent.
+pub fn Delivery.without(self, bit: Bit) -> Delivery {
+  kept = ~only_plane(bit)
+  Delivery {
+    unacknowledged: @unacknowledged & kept,
+    unsent: @unsent & kept,
+    never_sent: @never_sent & kept,
+  }
 }
 
 pub fn Delivery.is_complete(self) -> Bool { @unacknowledged == 0 }
