@@ -17,6 +17,7 @@ pub type Instrument = sender.Instrument
 pub type InstrumentId = block.InstrumentId
 pub type SampleBits = backlog.SampleBits
 pub type BlockSize = block.BlockSize
+pub type Capacity = sender.Capacity
 pub type Weight = block.Weight
 pub type Request = wire.Request
 pub type ReceiptSize = wire.ReceiptSize

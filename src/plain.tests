@@ -65,10 +65,16 @@ pub fn Block.plane(self, bit: Int) -> Plane {
 data Stored { block: Block, packet_size: Int, unacknowledged: u32, unsent: u32, never_sent: u32 }
 
 // An instrument's id is its position, and the blocks are in the order that they were recorded.
-pub type Sender { instruments: List<Instrument>, blocks: List<Stored>, requests: List<Request> }
+pub type Sender {
+  instruments: List<Instrument>,
+  blocks: List<Stored> = [],
+  requests: List<Request> = [],
+  pub readonly capacity: Int? = none,
+  pub readonly shed_bytes: List<Int>,
+}
 
 pub fn Sender.new(instruments: [Instrument]) -> Sender {
-  Sender { instruments, blocks: [], requests: [] }
+  Sender { instruments, shed_bytes: List.filled(instruments.size, 0) }
 }
 
 pub fn Sender.record(edit self, id: u8, first: Int, samples: [Int]) {
@@ -85,6 +91,39 @@ pub fn Sender.record(edit self, id: u8, first: Int, samples: [Int]) {
       never_sent: planes,
     })
   }
+
+  @shed()
+}
+
+pub fn Sender.set_capacity(edit self, bytes: Int?) {
+  @capacity = bytes
+  @shed()
+}
+
+// Ranks every plane that's held, and drops one at a time until the rest fit.
+fn Sender.shed(edit self) {
+  capacity = @capacity else return
+  var planes = List<(Int, Int, Int)>()
+  for at, stored in @blocks {
+    for bit in 0..stored.unacknowledged.bit_width() {
+      if (stored.unacknowledged >> bit) % 2 == 1 {
+        planes.push((@value(stored.block.header, bit), at, bit))
+      }
+    }
+  }
+
+  var held = @held_bytes()
+  for (_, at, bit) in planes.sorted() {
+    if held <= capacity { break }
+    edit stored = @blocks[at]
+    stored.unacknowledged &= ~(u32(1) << bit)
+    stored.unsent &= ~(u32(1) << bit)
+    stored.never_sent &= ~(u32(1) << bit)
+    held -= stored.packet_size
+    @shed_bytes[stored.block.header.instrument] += stored.packet_size
+  }
+
+  @blocks.retain(stored => stored.unacknowledged != 0)
 }
 
 fn Sender.value(self, header: Header, bit: Int) -> Int {

@@ -17,7 +17,7 @@ pub data Boost { backlog: u8, span: Span, factor: Weight }
 pub data Pick { backlog: u8, block: Size, bit: u8 } where bit < 32
 
 // The blocks in `start..end` of one backlog. Its next plane is the one of `rank` in block `at`.
-data Lane { backlog: u8, start: Size, end: Size, weight: u32, rank: Rank, at: Size }
+pub data Lane { backlog: u8, start: Size, end: Size, weight: u32, rank: Rank, at: Size }
 
 // A lane's next plane.
 data Offer { value: Int, serial: Size, lane: Size }
@@ -142,8 +142,12 @@ inline fn Lane.seek(edit self, backlog: Backlog, max_size: Int) -> Bool {
 
 // A plane's value is its weight, times the share of the instrument's full scale that its rank
 // stands for, in units of 2^-32.
+pub inline fn value_of(weight: u32, rank: Rank, backlog: Backlog) -> Int {
+  Int(weight) << (32 - backlog.sample_bits + rank)
+}
+
 inline fn Lane.offer(self, backlog: Backlog, number: Size) -> Offer {
-  value = Int(@weight) << (32 - backlog.sample_bits + @rank)
+  value = value_of(@weight, @rank, backlog)
   Offer { value, serial: backlog.blocks[@at].serial, lane: number }
 }
 
@@ -180,7 +184,7 @@ fn covers_of(backlogs: [Backlog], boosts: [Boost]) -> List<Cover> {
 }
 
 // Splits the backlogs wherever the largest boost may change.
-fn lanes_of(backlogs: [Backlog], boosts: [Boost]) -> List<Lane> {
+pub fn lanes_of(backlogs: [Backlog], boosts: [Boost]) -> List<Lane> {
   claim are_lanes(result, backlogs, boosts)
   claim every lane in result { lane.is_at_start(backlogs) }
 

@@ -12,6 +12,7 @@ import ./packets
 import ./pass { Pass, has_no_repeats }
 import ./saving
 import ./schedule { Boost, Pick }
+import ./shedding { Queue }
 import ./transpose { Bit, Sample }
 import ./wire { PacketError, Plane, Request, RestoreError }
 
@@ -45,7 +46,10 @@ SenderError is Shown {
   }
 }
 
-pub data Stream { instrument: Instrument, next_number: SampleNumber = 0 }
+// A limit on `held_bytes`.
+pub type Capacity = Int where it >= 0
+
+pub data Stream { instrument: Instrument, next_number: SampleNumber = 0, shed_bytes: Size = 0 }
 
 // All that the satellite knows, apart from its blocks.
 data Ledger {
@@ -53,6 +57,7 @@ data Ledger {
   blocks_recorded: Size = 0,
   requests: List<Request> = [],
   revision: u64? = none,  // This is the revision that the requests came with.
+  capacity: Capacity? = none,
 }
 
 Ledger is Bytes
@@ -67,7 +72,9 @@ pub type Sender {
   claim every pub method { @instruments() == (old self).instruments() }
 
   // Only a recording uses up sample numbers, and only the ground changes the requests.
-  claim every pub method except [record] { @ledger.streams == old @ledger.streams }
+  claim every pub method except [record] {
+    every id: InstrumentId { @next_number(id) == (old self).next_number(id) }
+  }
   claim every pub method except [receive] { @has_requests_of(old self) }
 
 spec fn Sender.instruments(self) -> [Instrument] {
@@ -151,7 +158,8 @@ fn without_blocks(take ledger: Ledger) -> Sender fails SenderError {
 
 // Stores samples, which are numbered from `first` on. An instrument's numbers have to rise from one
 // call to the next, but may leave gaps. Each call starts a new block, so record a block's worth at
-// a time where you can. A call that fails stores nothing.
+// a time where you can. A call that fails stores nothing. One that succeeds then sheds planes,
+// which may be its own, until it's within its capacity.
 pub fn Sender.record<T: Sample>(edit self, id: InstrumentId, first: SampleNumber, samples: [T])
     fails SenderError {
   claim succeeds == (old self).can_record(id, first, samples)
@@ -197,6 +205,7 @@ pub fn Sender.record<T: Sample>(edit self, id: InstrumentId, first: SampleNumber
   backlog.tidy()
   add_blocks(edit backlog, headers, @ledger.blocks_recorded, first, samples)
   @ledger.blocks_recorded += headers.size
+  @shed()
 }
 
 spec fn Sender.can_record<T: Sample>(self, id: InstrumentId, first: Int, samples: [T]) -> Bool {
@@ -461,18 +470,52 @@ pub fn Sender.discard(edit self, id: InstrumentId, span: Span) fails SenderError
   @backlogs[@positions.get(id) else fail :unknown_instrument(id)].discard(span)
 }
 
-// Says whether every block has been acknowledged or discarded.
+// Says whether every plane has been acknowledged, discarded or shed.
 pub fn Sender.is_empty(self) -> Bool {
   claim result == every plane: Plane { @status(plane) == :absent }
 
   @backlogs.all(backlog => backlog.is_empty())
 }
 
-// The size of all the planes of the blocks that haven't been wholly acknowledged or discarded.
+// The size of all the planes of the blocks that it still holds any plane of.
 pub fn Sender.stored_bytes(self) -> Int { @backlogs.sum(backlog => backlog.stored_bytes) }
 
 // The size of the packets of all the planes that it still holds, whether or not they've been sent.
 pub fn Sender.held_bytes(self) -> Int { @backlogs.sum(backlog => backlog.held_bytes) }
+
+pub fn Sender.capacity(self) -> Capacity? { @ledger.capacity }
+
+// Limits `held_bytes` from now on, and sheds planes until it's within the limit.
+pub fn Sender.set_capacity(edit self, bytes: Capacity?) {
+  @ledger.capacity = bytes
+  @shed()
+}
+
+// The size of the packets of all the planes that an instrument has ever shed.
+pub fn Sender.shed_bytes(self, id: InstrumentId) -> Int fails SenderError {
+  @ledger.streams[@positions.get(id) else fail :unknown_instrument(id)].shed_bytes
+}
+
+fn Sender.shed(edit self) {
+  capacity = @ledger.capacity else return
+  var held = @held_bytes()
+  if held <= capacity { return }
+
+  var queue = Queue.new(@backlogs, @boosts())
+  while held > capacity {
+    held -= @shed_plane(queue.first(@backlogs) else panic("some plane is held"))
+  }
+
+  for edit backlog in @backlogs { backlog.tidy() }
+}
+
+// Returns the size of the plane's packet.
+fn Sender.shed_plane(edit self, pick: Pick) -> Int {
+  size = @backlogs[pick.backlog].blocks[pick.block].packet_size
+  @backlogs[pick.backlog].shed(pick.block, pick.bit)
+  @ledger.streams[pick.backlog].shed_bytes += size
+  size
+}
 
 // Saved state has the ledger, and then the blocks. Each has its unacknowledged planes, and is
 // followed by its serial and the sets of planes that are unsent and never sent.

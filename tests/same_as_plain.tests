@@ -1,6 +1,6 @@
 // Runs the package and its plain version side by side, and expects every answer to be the same.
 
-import downlink { Instrument, Range, Receiver, Request, Sender, Span }
+import downlink { Capacity, Instrument, Range, Receiver, Request, Sender, Span }
 import random
 import /src/plain
 
@@ -158,11 +158,38 @@ fn Twins.step(edit self, scale: Int) {
     }
   }
 
+  @compare_satellites()
+  expect @ground.disputes(id) == @plain_ground.disputes(id)
+  @compare_ranges(id, span)
+}
+
+fn Twins.compare_satellites(self) {
   expect @satellite.stored_bytes() == @plain_satellite.stored_bytes()
   expect @satellite.held_bytes() == @plain_satellite.held_bytes()
   expect @satellite.is_empty() == @plain_satellite.is_empty()
-  expect @ground.disputes(id) == @plain_ground.disputes(id)
-  @compare_ranges(id, span)
+  expect @satellite.capacity() == @plain_satellite.capacity
+  expect @instruments.map(each => @satellite.shed_bytes(each.id)) == @plain_satellite.shed_bytes
+  if @satellite.capacity() is some(capacity) { expect @satellite.held_bytes() <= capacity }
+}
+
+fn Twins.set_capacity(edit self, bytes: Capacity?) {
+  @satellite.set_capacity(bytes)
+  @plain_satellite.set_capacity(bytes)
+}
+
+// Most of these steps are recordings, so that the satellite stays full.
+fn Twins.crowded_step(edit self, scale: Int) {
+  id = @any_id()
+  held = @satellite.held_bytes()
+  match @rng.below(16) {
+    0 => @set_capacity(if @rng.chance(0.2) { none } else { @rng.below(2 * held + 50) })
+    1 => @set_capacity(held - @rng.below(min(held, 40) + 1))
+    2 => @send_requests()
+    3..=6 => @step(scale)
+    else => @record(id, @rng.below(3 * @instruments[id].block_size), max_depth: 8)
+  }
+
+  @compare_satellites()
 }
 
 fn Twins.finish(edit self) {
@@ -217,5 +244,33 @@ test "missions with long blocks give the plain version's answers" {
   var twins = Twins.new(rng, instruments, 0)
   twins.record(0, 100_000)
   for _ in 0..30 { twins.step(20_000 / block_size) }
+  twins.finish()
+}
+
+test "a full satellite sheds the planes that the plain version does" (seed: u32) {
+  var rng = random.new(seed)
+
+  // Small priorities and like widths make for ties between instruments.
+  instruments = List.filled_by(1 + rng.below(3), id => {
+    block_size = 1 + rng.below(12)
+    instrument = any_instrument(id, edit rng, block_size)
+    if rng.chance(0.5) { instrument } else { Instrument { ..instrument, bits: 4 + rng.below(2) } }
+  })
+
+  origin = rng.below(1 << rng.below(62))
+  var twins = Twins.new(rng, instruments, origin)
+  twins.set_capacity(twins.rng.below(1500))
+  for _ in 0..50 { twins.crowded_step(2) }
+  twins.finish()
+}
+
+test "a full satellite with hundreds of blocks sheds the planes that the plain version does" {
+  set_time_limit(120s)
+  var rng = random.new(each(0..4))
+  instruments = List.filled_by(2, id => any_instrument(id, edit rng, 2 + 7 * id))
+  var twins = Twins.new(rng, instruments, 0)
+  for instrument in instruments { twins.record(instrument.id, 400 * instrument.block_size, 4) }
+  twins.set_capacity(twins.satellite.held_bytes())
+  for _ in 0..300 { twins.crowded_step(10) }
   twins.finish()
 }

@@ -1,0 +1,137 @@
+// What a satellite gives up when it has more than its capacity.
+
+import downlink { Instrument, Range, Receiver, Request, Sender, Span }
+import /src/wire
+
+// It has planes for bits 4 down to 0, in packets of 11 bytes.
+const samples: List<u16> = [10, 20, 30, 40]
+
+fn new_sender() -> Sender { Sender.new([Instrument { id: 1, bits: 12 }]) }
+
+// The bits that a pass would have for a block, in order.
+fn unsent_bits(satellite: Sender, first: Int, id: u8 = 1) -> List<Int> {
+  var twin = copy satellite
+  planes = twin.plan_pass(999)
+  planes.filter_map(packet => {
+    plane = wire.read_plane(packet)
+    if plane.header.instrument == id and plane.header.first == first {
+      Int(plane.bit)
+    } else {
+      none
+    }
+  })
+}
+
+fn send_receipts(edit satellite: Sender, ground: Receiver) {
+  for receipt in ground.receipts(1) { satellite.receive(receipt) }
+}
+
+fn ranges(ground: Receiver) -> List<(Int, Int)> {
+  var found = List<(Int, Int)>()
+  ground.each_range(1, Span {}, (_, range) => found.push((range.low, range.high)))
+  found
+}
+
+test "a recording sheds its own lowest planes, and the rest come down as usual" {
+  var satellite = new_sender(), ground = Receiver.new()
+  satellite.set_capacity(40)
+  satellite.record(1, 0, samples)
+  expect satellite.held_bytes() == 33 and satellite.shed_bytes(1) == 22
+  expect satellite.stored_bytes() == 5 and unsent_bits(satellite, 0) == [4, 3, 2]
+
+  for packet in satellite.plan_pass(999) { ground.receive(packet) }
+  expect ranges(ground) == [(10, 13), (18, 21), (30, 33), (38, 40)]
+  send_receipts(edit satellite, ground)
+  expect satellite.is_empty() and satellite.shed_bytes(1) == 22
+  expect satellite.plan_pass(999).is_empty()
+}
+
+test "a falling capacity takes one plane at a time, and the older block's first" {
+  var satellite = new_sender()
+  for first in [0, 4] { satellite.record(1, first, samples) }
+  expect satellite.held_bytes() == 110 and satellite.capacity() is none
+  satellite.set_capacity(110)
+  expect satellite.held_bytes() == 110 and satellite.shed_bytes(1) == 0
+
+  satellite.set_capacity(109)
+  expect unsent_bits(satellite, 0) == [4, 3, 2, 1] and unsent_bits(satellite, 4).size == 5
+  satellite.set_capacity(77)
+  expect unsent_bits(satellite, 0) == [4, 3, 2] and unsent_bits(satellite, 4) == [4, 3, 2, 1]
+  satellite.set_capacity(none)
+  expect satellite.held_bytes() == 77 and satellite.capacity() is none
+
+  satellite.set_capacity(22)
+  expect unsent_bits(satellite, 0) == [4] and unsent_bits(satellite, 4) == [4]
+  satellite.set_capacity(21)
+  expect unsent_bits(satellite, 0).is_empty() and satellite.stored_bytes() == 5
+  satellite.set_capacity(0)
+  expect satellite.is_empty() and satellite.shed_bytes(1) == 110
+}
+
+fn two_instruments() -> Sender {
+  var satellite =
+    Sender.new([Instrument { id: 1, bits: 12 }, Instrument { id: 2, bits: 10, priority: 2 }])
+
+  for id in [u8(1), 2] { satellite.record(id, 0, samples) }
+  satellite
+}
+
+test "instruments are compared by priority and full scale" {
+  var satellite = two_instruments()
+  satellite.set_capacity(66)
+  expect unsent_bits(satellite, 0) == [4] and unsent_bits(satellite, 0, id: 2).size == 5
+}
+
+test "a request protects the block that it touches" {
+  var satellite = two_instruments()
+  request = Request { instrument: 1, span: Span { start: 3, end: 4 }, boost: 64 }
+  satellite.receive(downlink.request_packet(1, [request]))
+  satellite.set_capacity(66)
+  expect unsent_bits(satellite, 0) == [4, 3, 2, 1] and unsent_bits(satellite, 0, id: 2) == [4, 3]
+  expect satellite.shed_bytes(1) == 11 and satellite.shed_bytes(2) == 33
+}
+
+test "a plane that was lost and then shed isn't sent again" {
+  var satellite = new_sender(), ground = Receiver.new()
+  satellite.record(1, 0, samples)
+  for packet in satellite.plan_pass(999) {
+    if wire.read_plane(packet).bit is not 3 | 0 { ground.receive(packet) }
+  }
+
+  satellite.set_capacity(44)
+  expect satellite.shed_bytes(1) == 11
+  send_receipts(edit satellite, ground)
+  expect satellite.held_bytes() == 11 and unsent_bits(satellite, 0) == [3]
+
+  for packet in satellite.plan_pass(999) { ground.receive(packet) }
+  expect ranges(ground) == [(10, 11), (20, 21), (30, 31), (40, 40)]
+  send_receipts(edit satellite, ground)
+  expect satellite.is_empty()
+}
+
+test "a block of equal samples is shed whole, and a refused recording sheds nothing" {
+  var satellite = new_sender()
+  satellite.set_capacity(25)
+  for first in [0, 4, 8] { satellite.record(1, first, [u16(7); 4]) }
+  expect [0, 4, 8].map(first => unsent_bits(satellite, first).size) == [0, 1, 1]
+  expect satellite.held_bytes() == 20 and satellite.shed_bytes(1) == 10
+
+  before = satellite.save()
+  expect satellite.record(1, 12, [u16(4096)]) fails :sample_out_of_range(4096)
+  expect satellite.save() == before
+  expect satellite.shed_bytes(9) fails :unknown_instrument(9)
+}
+
+test "a disputed plane is shed like any other" {
+  var satellite = new_sender(), ground = Receiver.new()
+  satellite.record(1, 0, [u16(7); 4])
+  for packet in satellite.plan_pass(999) { ground.receive(packet) }
+
+  satellite = new_sender()
+  satellite.record(1, 0, samples)
+  for packet in satellite.plan_pass(999) { expect ground.receive(packet) fails :conflict }
+  satellite.set_capacity(22)
+  ground.discard(1, Span {})
+  send_receipts(edit satellite, ground)
+  expect unsent_bits(satellite, 0) == [4, 3]
+}
