@@ -18,6 +18,7 @@ pub type InstrumentId = block.InstrumentId
 pub type SampleBits = backlog.SampleBits
 pub type BlockSize = block.BlockSize
 pub type Capacity = sender.Capacity
+pub type RecentCount = sender.RecentCount
 pub type Weight = block.Weight
 pub type Request = wire.Request
 pub type ReceiptSize = wire.ReceiptSize

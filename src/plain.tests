@@ -71,10 +71,13 @@ pub type Sender {
   requests: List<Request> = [],
   pub readonly capacity: Int? = none,
   pub readonly shed_bytes: List<Int>,
+  numbers_used: List<Int>,
+  recent_counts: List<Int>,
 }
 
 pub fn Sender.new(instruments: [Instrument]) -> Sender {
-  Sender { instruments, shed_bytes: List.filled(instruments.size, 0) }
+  zeros = List.filled(instruments.size, 0)
+  Sender { instruments, shed_bytes: zeros, numbers_used: zeros, recent_counts: zeros }
 }
 
 pub fn Sender.record(edit self, id: u8, first: Int, samples: [Int]) {
@@ -92,6 +95,7 @@ pub fn Sender.record(edit self, id: u8, first: Int, samples: [Int]) {
     })
   }
 
+  @numbers_used[id] = first + samples.size
   @shed()
 }
 
@@ -100,20 +104,28 @@ pub fn Sender.set_capacity(edit self, bytes: Int?) {
   @shed()
 }
 
+pub fn Sender.keep_recent(edit self, id: u8, count: Int) { @recent_counts[id] = count }
+
+// A block is recent if fewer numbers than the count have been used up since its last.
+fn Sender.is_recent(self, header: Header) -> Bool {
+  used_since = @numbers_used[header.instrument] - (header.first + header.count)
+  used_since < @recent_counts[header.instrument]
+}
+
 // Ranks every plane that's held, and drops one at a time until the rest fit.
 fn Sender.shed(edit self) {
   capacity = @capacity else return
-  var planes = List<(Int, Int, Int)>()
+  var planes = List<(Bool, Int, Int, Int)>()
   for at, stored in @blocks {
     for bit in 0..stored.unacknowledged.bit_width() {
       if (stored.unacknowledged >> bit) % 2 == 1 {
-        planes.push((@value(stored.block.header, bit), at, bit))
+        planes.push((@is_recent(stored.block.header), @value(stored.block.header, bit), at, bit))
       }
     }
   }
 
   var held = @held_bytes()
-  for (_, at, bit) in planes.sorted() {
+  for (_, _, at, bit) in planes.sorted() {
     if held <= capacity { break }
     edit stored = @blocks[at]
     stored.unacknowledged &= ~(u32(1) << bit)

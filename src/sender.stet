@@ -49,7 +49,19 @@ SenderError is Shown {
 // A limit on `held_bytes`.
 pub type Capacity = Int where it >= 0
 
-pub data Stream { instrument: Instrument, next_number: SampleNumber = 0, shed_bytes: Size = 0 }
+// How many of an instrument's latest sample numbers are recent.
+pub type RecentCount = Int where it >= 0
+
+pub data Stream {
+  instrument: Instrument,
+  next_number: SampleNumber = 0,
+  recent_count: RecentCount = 0,
+  shed_bytes: Size = 0,
+}
+
+fn Stream.recent_numbers(self) -> Span {
+  Span { start: max(@next_number - @recent_count, 0), end: @next_number }
+}
 
 // All that the satellite knows, apart from its blocks.
 data Ledger {
@@ -491,6 +503,12 @@ pub fn Sender.set_capacity(edit self, bytes: Capacity?) {
   @shed()
 }
 
+// Protects the blocks that have any of the last `count` numbers that an instrument has used up.
+// They only lose a plane when no other blocks are left.
+pub fn Sender.keep_recent(edit self, id: InstrumentId, count: RecentCount) fails SenderError {
+  @ledger.streams[@positions.get(id) else fail :unknown_instrument(id)].recent_count = count
+}
+
 // The size of the packets of all the planes that an instrument has ever shed.
 pub fn Sender.shed_bytes(self, id: InstrumentId) -> Int fails SenderError {
   @ledger.streams[@positions.get(id) else fail :unknown_instrument(id)].shed_bytes
@@ -501,7 +519,7 @@ fn Sender.shed(edit self) {
   var held = @held_bytes()
   if held <= capacity { return }
 
-  var queue = Queue.new(@backlogs, @boosts())
+  var queue = Queue.new(@backlogs, @boosts(), @ledger.streams.map(each => each.recent_numbers()))
   while held > capacity {
     held -= @shed_plane(queue.first(@backlogs) else panic("some plane is held"))
   }

@@ -1,17 +1,19 @@
 // Decides which plane a full satellite gives up next.
 //
 // The blocks are split into stretches that each have one weight, so a stretch's first plane to go
-// is its oldest of the lowest rank. A heap finds the first of those. It only has a bound for each
-// stretch, which stays true as planes go, and is brought up to date when it reaches the top.
+// is its oldest of the lowest rank, leaving the recent blocks for last. A heap finds the first of
+// those. It only has a bound for each stretch, which stays true as planes go, and is brought up to
+// date when it reaches the top.
 
 import ./backlog { Backlog, rank_of }
 import ./block { Span }
 import ./schedule { Boost, Pick }
 
 // A plane's place in the order of shedding.
-data Turn { value: Int = 0, serial: Size = 0 }
+data Turn { is_recent: Bool = false, value: Int = 0, serial: Size = 0 }
 
 fn Turn.is_before(self, other: Turn) -> Bool {
+  if @is_recent != other.is_recent { return other.is_recent }
   if @value == other.value { @serial < other.serial } else { @value < other.value }
 }
 
@@ -21,32 +23,38 @@ data Stretch { backlog: u8, span: Span, weight: u32, bound: Turn = Turn {} }
 fn goes_before(a: Stretch, b: Stretch) -> Bool { a.bound.is_before(b.bound) }
 
 // Returns the stretch's first plane to go, and its turn.
-fn Stretch.first(self, backlog: Backlog) -> (Pick, Turn)? {
+fn Stretch.first(self, backlog: Backlog, recent: Span) -> (Pick, Turn)? {
   (start, end) = backlog.overlapping(@span)
-  index = try backlog.find_lowest(start, end)
+  blocks = backlog.blocks[start..end]
+  split = start + blocks.partition_point(stored => stored.header.end() <= recent.start)
+  index = try (backlog.find_lowest(start, split) else backlog.find_lowest(split, end))
   stored = backlog.blocks[index]
   bit = stored.delivery.unacknowledged.trailing_zeros()
   value = schedule.value_of(@weight, rank_of(stored.header, bit, backlog.sample_bits), backlog)
-  (Pick { backlog: @backlog, block: index, bit: u8(bit) }, Turn { value, serial: stored.serial })
+  turn = Turn { is_recent: index >= split, value, serial: stored.serial }
+  (Pick { backlog: @backlog, block: index, bit: u8(bit) }, turn)
 }
 
-pub type Queue { stretches: Heap<Stretch> }
+pub type Queue {
+  recent: List<Span>,  // This has each backlog's recent numbers.
+  stretches: Heap<Stretch>,
+}
 
-pub fn Queue.new(backlogs: [Backlog], boosts: [Boost]) -> Queue {
+pub fn Queue.new(backlogs: [Backlog], boosts: [Boost], take recent: List<Span>) -> Queue {
   stretches = schedule.lanes_of(backlogs, boosts).map(lane => {
     blocks = backlogs[lane.backlog].blocks
     span = Span { start: blocks[lane.start].header.first, end: blocks[lane.end - 1].header.end() }
     Stretch { backlog: lane.backlog, span, weight: lane.weight }
   })
 
-  Queue { stretches: Heap.of(stretches, goes_before) }
+  Queue { recent, stretches: Heap.of(stretches, goes_before) }
 }
 
 // Returns the plane that's first in the order, or none if no plane is held.
 pub fn Queue.first(edit self, backlogs: [Backlog]) -> Pick? {
   loop {
     stretch = try @stretches.pop(goes_before)
-    (pick, turn) = stretch.first(backlogs[stretch.backlog]) else continue
+    (pick, turn) = stretch.first(backlogs[stretch.backlog], @recent[stretch.backlog]) else continue
     is_first = not (@stretches.peek() is some(rival) and rival.bound.is_before(turn))
     @stretches.push(Stretch { ..stretch, bound: turn }, goes_before)
     if is_first { return pick }

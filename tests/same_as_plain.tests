@@ -177,6 +177,12 @@ fn Twins.set_capacity(edit self, bytes: Capacity?) {
   @plain_satellite.set_capacity(bytes)
 }
 
+fn Twins.keep_recent(edit self, id: u8) {
+  count = @rng.below(@instruments[id].block_size << @rng.below(8))
+  @satellite.keep_recent(id, count)
+  @plain_satellite.keep_recent(id, count)
+}
+
 // Most of these steps are recordings, so that the satellite stays full.
 fn Twins.crowded_step(edit self, scale: Int) {
   id = @any_id()
@@ -185,7 +191,8 @@ fn Twins.crowded_step(edit self, scale: Int) {
     0 => @set_capacity(if @rng.chance(0.2) { none } else { @rng.below(2 * held + 50) })
     1 => @set_capacity(held - @rng.below(min(held, 40) + 1))
     2 => @send_requests()
-    3..=6 => @step(scale)
+    3 => @keep_recent(id)
+    4..=7 => @step(scale)
     else => @record(id, @rng.below(3 * @instruments[id].block_size), max_depth: 8)
   }
 
@@ -260,6 +267,7 @@ test "a full satellite sheds the planes that the plain version does" (seed: u32)
   origin = rng.below(1 << rng.below(62))
   var twins = Twins.new(rng, instruments, origin)
   twins.set_capacity(twins.rng.below(1500))
+  twins.keep_recent(0)
   for _ in 0..50 { twins.crowded_step(2) }
   twins.finish()
 }

@@ -1,6 +1,6 @@
 // What a satellite gives up when it has more than its capacity.
 
-import downlink { Instrument, Range, Receiver, Request, Sender, Span }
+import downlink { Instrument, RecentCount, Receiver, Request, Sender, Span }
 import /src/wire
 
 // It has planes for bits 4 down to 0, in packets of 11 bytes.
@@ -119,6 +119,7 @@ test "a block of equal samples is shed whole, and a refused recording sheds noth
   before = satellite.save()
   expect satellite.record(1, 12, [u16(4096)]) fails :sample_out_of_range(4096)
   expect satellite.save() == before
+  expect satellite.keep_recent(9, 1) fails :unknown_instrument(9)
   expect satellite.shed_bytes(9) fails :unknown_instrument(9)
 }
 
@@ -134,4 +135,49 @@ test "a disputed plane is shed like any other" {
   ground.discard(1, Span {})
   send_receipts(edit satellite, ground)
   expect unsent_bits(satellite, 0) == [4, 3]
+}
+
+// It has blocks at 0 and 4.
+fn with_recent(count: RecentCount) -> Sender {
+  var satellite = new_sender()
+  satellite.keep_recent(1, count)
+  for first in [0, 4] { satellite.record(1, first, samples) }
+  satellite
+}
+
+test "a recent block only loses a plane when no other is left" {
+  var satellite = with_recent(4)
+  satellite.set_capacity(66)
+  expect unsent_bits(satellite, 0) == [4] and unsent_bits(satellite, 4).size == 5
+
+  satellite = with_recent(4)
+  satellite.set_capacity(44)
+  expect unsent_bits(satellite, 0).is_empty() and unsent_bits(satellite, 4) == [4, 3, 2, 1]
+}
+
+test "one recent number protects its whole block" {
+  var satellite = with_recent(each(5, Int.max_value()))
+  satellite.set_capacity(66)
+  expect unsent_bits(satellite, 0) == [4, 3, 2] and unsent_bits(satellite, 4) == [4, 3, 2]
+}
+
+test "an empty recording uses up recent numbers" {
+  var satellite = with_recent(4)
+  satellite.record(1, 11, List<u16>())
+  satellite.set_capacity(66)
+  expect unsent_bits(satellite, 0) == [4] and unsent_bits(satellite, 4).size == 5
+
+  satellite = with_recent(4)
+  satellite.record(1, 12, List<u16>())
+  satellite.set_capacity(66)
+  expect unsent_bits(satellite, 0) == [4, 3, 2] and unsent_bits(satellite, 4) == [4, 3, 2]
+}
+
+test "a new count replaces the last, and sheds nothing" {
+  var satellite = with_recent(4)
+  satellite.set_capacity(99)
+  satellite.keep_recent(1, 0)
+  expect satellite.held_bytes() == 99
+  satellite.set_capacity(88)
+  expect unsent_bits(satellite, 0) == [4, 3, 2, 1] and unsent_bits(satellite, 4) == [4, 3, 2, 1]
 }
