@@ -497,6 +497,11 @@ pub fn Sender.held_bytes(self) -> Int { @backlogs.sum(backlog => backlog.held_by
 
 pub fn Sender.capacity(self) -> Capacity? { @ledger.capacity }
 
+internal fn Sender.is_within_capacity(self) -> Bool {
+  capacity = @ledger.capacity else return true
+  @held_bytes() <= capacity
+}
+
 // Limits `held_bytes` from now on, and sheds planes until it's within the limit.
 pub fn Sender.set_capacity(edit self, bytes: Capacity?) {
   @ledger.capacity = bytes
@@ -599,6 +604,7 @@ pub fn Sender.restore(saved: [u8]) -> Sender fails RestoreError {
     sender.restore_block(found.header, serial, delivery, bit => found.plane(bit))
   }
 
+  if not sender.is_within_capacity() { fail :unreadable }
   sender
 }
 
@@ -620,11 +626,13 @@ fn from_first_format(body: [u8]) -> Sender fails RestoreError {
   sender
 }
 
-// No mission records this many, and a count that starts below it has as many again to go.
-const block_count_limit = 1 << 55
+// No mission records this many blocks or sheds this many bytes, and a count that starts below it
+// has as many again to go.
+const count_limit = 1 << 55
 
 fn from_ledger(take ledger: Ledger) -> Sender fails RestoreError {
-  if ledger.blocks_recorded >= block_count_limit { fail :unreadable }
+  if ledger.blocks_recorded >= count_limit { fail :unreadable }
+  if ledger.streams.any(stream => stream.shed_bytes >= count_limit) { fail :unreadable }
   sender = without_blocks(ledger) catch _ { fail :unreadable }
   if not sender.knows_instruments(sender.ledger.requests) { fail :unreadable }
   sender

@@ -194,6 +194,20 @@ test "saved state is refused if its count of blocks has no room to grow" {
   expect Sender.restore(saved_with(satellite, ledger)) fails :unreadable
 }
 
+test "saved state is refused if its shed total has no room to grow" {
+  satellite = loaded_sender()
+  var ledger = copy satellite.ledger
+  ledger.streams[0].shed_bytes = 1 << 56
+  expect Sender.restore(saved_with(satellite, ledger)) fails :unreadable
+}
+
+test "saved state is refused if it holds more than its capacity" {
+  satellite = loaded_sender()
+  expect Sender.restore(saved_with(satellite, Ledger { ..satellite.ledger, capacity: 66 })) succeeds
+  ledger = Ledger { ..satellite.ledger, capacity: 65 }
+  expect Sender.restore(saved_with(satellite, ledger)) fails :unreadable
+}
+
 test "a sender with any ledger is refused, or goes on working" (
   next_number: SampleNumber,
   blocks_recorded: Size,

@@ -52,6 +52,8 @@ test "both ends go on from what the first release saved" {
   var restored_satellite = Sender.restore(from_hex(satellite_hex))
   var restored_ground = Receiver.restore(from_hex(ground_hex))
   expect restored_satellite.stored_bytes() == satellite.stored_bytes()
+  expect restored_satellite.held_bytes() == satellite.held_bytes()
+  expect restored_satellite.capacity() is none and restored_satellite.shed_bytes(7) == 0
   expect restored_satellite.record(2, 11, [u8(0)]) fails :number_already_used(12)
   expect restored_satellite.receive(downlink.request_packet(3, [])) fails :outdated
 

@@ -1,5 +1,6 @@
 // What a satellite gives up when it has more than its capacity.
 
+import codec
 import downlink { Instrument, RecentCount, Receiver, Request, Sender, Span }
 import /src/wire
 
@@ -180,4 +181,33 @@ test "a new count replaces the last, and sheds nothing" {
   expect satellite.held_bytes() == 99
   satellite.set_capacity(88)
   expect unsent_bits(satellite, 0) == [4, 3, 2, 1] and unsent_bits(satellite, 4) == [4, 3, 2, 1]
+}
+
+test "the capacity, the recent counts and the shed totals survive a restart" {
+  var satellite = new_sender()
+  satellite.keep_recent(1, 4)
+  satellite.set_capacity(66)
+  for first in [0, 4] { satellite.record(1, first, samples) }
+  satellite = Sender.restore(satellite.save())
+  expect satellite.capacity() == 66 and satellite.shed_bytes(1) == 44
+
+  satellite.record(1, 8, samples)
+  expect unsent_bits(satellite, 0).is_empty() and unsent_bits(satellite, 4) == [4]
+  expect unsent_bits(satellite, 8).size == 5 and satellite.shed_bytes(1) == 99
+}
+
+// The last release without shedding saved this, after it had recorded the samples from 0 and 4.
+const older_hex = [
+  "f284af077e3c8eb9caeb0260e0a10257615fe9857a05d85ded771b8df2a519000701010c0008010000000000000000",
+  "040000000a000000000000001e0000001f000000000a0c0a0c00000000000000001f0000001f000000010400000000",
+  "000000040000000a000000000000001e0000001f000000000a0c0a0c01000000000000001f0000001f00000057d81f",
+  "7a",
+]
+
+test "older state opens with no capacity, nothing recent and nothing shed" {
+  var satellite = Sender.restore(codec.from_hex(older_hex.join("")) else panic("it's hex"))
+  expect satellite.capacity() is none and satellite.shed_bytes(1) == 0
+  expect satellite.held_bytes() == 110
+  satellite.set_capacity(66)
+  expect unsent_bits(satellite, 0) == [4, 3, 2] and unsent_bits(satellite, 4) == [4, 3, 2]
 }
