@@ -79,6 +79,7 @@ pub type Sender {
   ledger: Ledger,
   backlogs: List<Backlog>,           // There's one for each stream.
   positions: Map<InstrumentId, u8>,  // This says where each instrument is in those two lists.
+  queue: Queue? = none,              // It's made when a plane has to be shed.
 }
   claim are_matched(@ledger.streams, @backlogs, @positions)
   claim every pub method { @instruments() == (old self).instruments() }
@@ -217,6 +218,10 @@ pub fn Sender.record<T: Sample>(edit self, id: InstrumentId, first: SampleNumber
   backlog.tidy()
   add_blocks(edit backlog, headers, @ledger.blocks_recorded, first, samples)
   @ledger.blocks_recorded += headers.size
+  if @queue.take() is some(queue) {
+    @queue = queue.after_recording(@backlogs, position, @ledger.streams[position].recent_numbers())
+  }
+
   @shed()
 }
 
@@ -469,6 +474,7 @@ fn Sender.replace_requests(edit self, revision: u64, requests: [Request]) fails 
 
   @ledger.revision = revision
   @ledger.requests = requests
+  @queue = none
 }
 
 // Gives up on an instrument's blocks that lie wholly inside `span`, to make room for new ones. The
@@ -512,6 +518,7 @@ pub fn Sender.set_capacity(edit self, bytes: Capacity?) {
 // They only lose a plane when no other blocks are left.
 pub fn Sender.keep_recent(edit self, id: InstrumentId, count: RecentCount) fails SenderError {
   @ledger.streams[@positions.get(id) else fail :unknown_instrument(id)].recent_count = count
+  @queue = none
 }
 
 // The size of the packets of all the planes that an instrument has ever shed.
@@ -524,13 +531,16 @@ fn Sender.shed(edit self) {
   var held = @held_bytes()
   if held <= capacity { return }
 
-  var queue = Queue.new(@backlogs, @boosts(), @ledger.streams.map(each => each.recent_numbers()))
+  var queue = @queue.take() else Queue.new(@backlogs, @boosts(), @recent_numbers())
   while held > capacity {
     held -= @shed_plane(queue.first(@backlogs) else panic("some plane is held"))
   }
 
   for edit backlog in @backlogs { backlog.tidy() }
+  @queue = queue
 }
+
+fn Sender.recent_numbers(self) -> List<Span> { @ledger.streams.map(each => each.recent_numbers()) }
 
 // Returns the size of the plane's packet.
 fn Sender.shed_plane(edit self, pick: Pick) -> Int {

@@ -147,6 +147,20 @@ test "discarding spares a block that's partly outside the span" {
   expect contents(satellite.plan_pass(999)) == [(1, 2, 2), (1, 2, 1), (1, 2, 0)]
 }
 
+test "shed blocks don't pile up, even those of an instrument that has stopped recording" {
+  var satellite =
+    Sender.new([Instrument { id: 1, bits: 3, block_size: 2 }, Instrument { id: 2, bits: 3 }])
+
+  satellite.set_capacity(1100)
+  satellite.record(1, 0, List.filled_by(2000, i => u8(i % 2 * 7)))
+  for number in 0..1000 {
+    satellite.record(2, 2 * number, [u8(0), 7])
+    expect satellite.backlogs.sum(backlog => backlog.blocks.size) <= 220
+  }
+
+  expect satellite.backlogs[0].blocks.is_empty()
+}
+
 fn request_for(number: SampleNumber, boost: Weight) -> Request {
   Request { instrument: 1, span: Span { start: number, end: number + 1 }, boost }
 }

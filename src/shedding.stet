@@ -6,7 +6,7 @@
 // date when it reaches the top.
 
 import ./backlog { Backlog, rank_of }
-import ./block { Span }
+import ./block { Header, Span, Weight }
 import ./schedule { Boost, Pick }
 
 // A plane's place in the order of shedding.
@@ -35,19 +35,56 @@ fn Stretch.first(self, backlog: Backlog, recent: Span) -> (Pick, Turn)? {
   (Pick { backlog: @backlog, block: index, bit: u8(bit) }, turn)
 }
 
+// It stays right while planes are sent, given up or tidied, so it can be kept from one recording to
+// the next. Otherwise each would have to find the blocks of every request again.
 pub type Queue {
+  boosts: List<Boost>,
   recent: List<Span>,  // This has each backlog's recent numbers.
   stretches: Heap<Stretch>,
 }
 
-pub fn Queue.new(backlogs: [Backlog], boosts: [Boost], take recent: List<Span>) -> Queue {
+pub fn Queue.new(backlogs: [Backlog], take boosts: List<Boost>, take recent: List<Span>) -> Queue {
   stretches = schedule.lanes_of(backlogs, boosts).map(lane => {
     blocks = backlogs[lane.backlog].blocks
     span = Span { start: blocks[lane.start].header.first, end: blocks[lane.end - 1].header.end() }
     Stretch { backlog: lane.backlog, span, weight: lane.weight }
   })
 
-  Queue { recent, stretches: Heap.of(stretches, goes_before) }
+  Queue { boosts, recent, stretches: Heap.of(stretches, goes_before) }
+}
+
+// Takes in a recording, after which a backlog's recent numbers are `recent`. Each block that's new,
+// or is no longer recent, gets a stretch of its own. Those pile up, so in the end it returns none.
+pub fn Queue.after_recording(take self, backlogs: [Backlog], position: u8, recent: Span) -> Queue? {
+  was = @recent[position]
+  @recent[position] = recent
+
+  // A new queue has at most a stretch for each backlog, and two for each boost.
+  limit = 64 + 4 * (backlogs.size + @boosts.size)
+  backlog = backlogs[position]
+  aged = Span { start: was.start, end: min(recent.start, was.end) }
+  for span in [aged, Span { start: was.end, end: recent.end }] {
+    (start, end) = backlog.overlapping(span)
+    if @stretches.size + (end - start) > limit { return none }
+    for index in start..end {
+      header = backlog.blocks[index].header
+      weight = u32(backlog.priority) * largest_factor(@boosts, position, header)
+      @stretches.push(Stretch { backlog: position, span: header.span(), weight }, goes_before)
+    }
+  }
+
+  self
+}
+
+fn largest_factor(boosts: [Boost], position: u8, header: Header) -> Weight {
+  var largest: Weight = 1
+  for boost in boosts {
+    if boost.backlog == position and boost.span.overlaps(header.span()) {
+      largest = max(largest, boost.factor)
+    }
+  }
+
+  largest
 }
 
 // Returns the plane that's first in the order, or none if no plane is held.

@@ -57,6 +57,17 @@ fn record_tiny_blocks() {
     record(edit satellite, edit next)
   })
 
+  requests = List.filled_by(2000, i => {
+    Request {
+      instrument: 1,
+      span: Span { start: next - 100 * i, end: next - 100 * i + 9 },
+      boost: 9,
+    }
+  })
+
+  satellite.receive(downlink.request_packet(1 << 20, requests))
+  repeat("recording under many requests", 200_000, _ => record(edit satellite, edit next))
+
   satellite.set_capacity(0)
   if not satellite.is_empty() { panic("some blocks are left") }
 }

@@ -282,3 +282,28 @@ test "a full satellite with hundreds of blocks sheds the planes that the plain v
   for _ in 0..300 { twins.crowded_step(10) }
   twins.finish()
 }
+
+// The satellite keeps its order of shedding between these recordings, as their blocks age.
+test "a long run of recordings sheds the planes that the plain version does" (seed: u32) {
+  var rng = random.new(seed)
+  instruments = List.filled_by(2, id => Instrument { id: u8(id), bits: 4 + id, block_size: 3 })
+  var twins = Twins.new(rng, instruments, 0)
+  twins.set_capacity(200 + twins.rng.below(1500))
+  for instrument in instruments { twins.keep_recent(instrument.id) }
+
+  // Most of these are for blocks that haven't been recorded yet.
+  requests = List.filled_by(4, i => {
+    start = twins.rng.below(200)
+    span = Span { start, end: start + twins.rng.below(40) }
+    Request { instrument: twins.any_id(), span, boost: u16(2 + i) }
+  })
+
+  twins.satellite.receive(downlink.request_packet(1, requests))
+  twins.plain_satellite.replace_requests(requests)
+  for _ in 0..120 {
+    twins.record(twins.any_id(), twins.rng.below(8))
+    twins.compare_satellites()
+  }
+
+  twins.finish()
+}
