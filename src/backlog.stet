@@ -74,6 +74,8 @@ pub type Backlog {
   }
   claim @finished_before <= @blocks.size
   claim @unfinished == @blocks.count(stored => not stored.delivery.is_complete())
+  claim @held_bytes == @blocks.sum(stored => stored.held_bytes())
+  claim are_ranked(@blocks, @lowest_ranks.values, @sample_bits)
 
 pub fn Stored.held_bytes(self) -> Int { @delivery.unacknowledged.count_ones() * @packet_size }
 
@@ -81,7 +83,7 @@ pub fn Stored.held_bytes(self) -> Int { @delivery.unacknowledged.count_ones() * 
 const no_rank: u8 = 32
 
 // The rank of the lowest plane that a block still holds.
-fn Stored.lowest_rank(self, sample_bits: SampleBits) -> u8 {
+pub fn Stored.lowest_rank(self, sample_bits: SampleBits) -> u8 {
   if @delivery.is_complete() { return no_rank }
   u8(rank_of(@header, @delivery.unacknowledged.trailing_zeros(), sample_bits))
 }
@@ -129,6 +131,11 @@ spec fn are_flagged(blocks: [Stored], waiting: [List<u64>]) -> Bool {
       has_flag(words, index) == (index < blocks.size and blocks[index].waits_at(rank, waiting.size))
     }
   }
+}
+
+spec fn are_ranked(blocks: [Stored], ranks: [u8], sample_bits: SampleBits) -> Bool {
+  ranks.size == blocks.size
+    and every index, stored in blocks { ranks[index] == stored.lowest_rank(sample_bits) }
 }
 
 // The store has each unacknowledged plane.
@@ -218,6 +225,7 @@ pub fn Backlog.push(
     and added.header == header
     and added.serial == serial
     and added.delivery == delivery
+    and @held_bytes == old @held_bytes + added.held_bytes()
   claim every other: Plane {
     @status(other)
       == if other.header != header {
@@ -412,7 +420,7 @@ simd fn first_nonzero(words: [u64]) -> Size? {
 pub inline fn Backlog.mark_sent(edit self, index: Size, bit: Bit) {
   require index < @blocks.size, has_plane(@blocks[index].delivery.unsent, bit)
   claim @sample_bits == old @sample_bits and @priority == old @priority
-  claim identical(@store, old @store)
+  claim identical(@store, old @store) and @held_bytes == old @held_bytes
   claim @blocks == (old @blocks).with_item_at(index, Stored {
     ..(old @blocks)[index],
     delivery: (old @blocks)[index].delivery.after_sending(bit),
@@ -455,10 +463,19 @@ pub spec fn obeys(runs: [Run], plane: Plane, before: Status, after: Status) -> B
   }) and (after == before or any run in runs { is_run_for(run, plane.header, runs) })
 }
 
-// It's for the same instrument, and has no new blocks.
+// It's for the same instrument, and has no new blocks or planes.
 pub spec fn Backlog.is_part_of(self, before: Backlog) -> Bool {
-  @sample_bits == before.sample_bits and @priority == before.priority and every stored in @blocks {
-    any was in before.blocks { was.header == stored.header }
+  @sample_bits == before.sample_bits
+    and @priority == before.priority
+    and @held_bytes <= before.held_bytes
+    and every stored in @blocks {
+      any was in before.blocks { stored.is_part_of(was) }
+    }
+}
+
+pub spec fn Stored.is_part_of(self, was: Stored) -> Bool {
+  @header == was.header and @serial == was.serial and every bit in 0..32 {
+    if has_plane(@delivery.unacknowledged, bit) { has_plane(was.delivery.unacknowledged, bit) }
   }
 }
 
@@ -466,9 +483,11 @@ pub spec fn Backlog.is_part_of(self, before: Backlog) -> Bool {
 pub spec fn Backlog.has_blocks_of(self, before: Backlog) -> Bool {
   @sample_bits == before.sample_bits
     and @priority == before.priority
+    and @held_bytes <= before.held_bytes
     and @blocks.size == before.blocks.size
     and (every index, stored in @blocks {
       stored == Stored { ..before.blocks[index], delivery: stored.delivery }
+        and stored.is_part_of(before.blocks[index])
     })
     and are_intact(@blocks, @store, before.store)
 }
@@ -601,14 +620,41 @@ pub fn Backlog.discard(edit self, span: Span) {
 
 // Finds the first block in `start..end` that holds a plane of the lowest rank there.
 pub fn Backlog.find_lowest(self, start: Size, end: Size) -> Size? {
+  require end <= @blocks.size
+  claim if result is some(index) {
+    start <= index < end and not @blocks[index].delivery.is_complete()
+  }
+
+  claim every other in start..end {
+    if not @blocks[other].delivery.is_complete() {
+      result is some(index) and @is_as_low(index, other)
+    }
+  }
+
   if start >= end { return none }
   index = @lowest_ranks.find_least(start, end)
   if @lowest_ranks.values[index] == no_rank { none } else { index }
 }
 
+// One block's lowest plane has a lower rank than another's, or else the same and it's no newer.
+pub spec fn Backlog.is_as_low(self, index: Int, other: Int) -> Bool {
+  require 0 <= index < @blocks.size, 0 <= other < @blocks.size
+
+  rank = @blocks[index].lowest_rank(@sample_bits)
+  other_rank = @blocks[other].lowest_rank(@sample_bits)
+  rank < other_rank or (rank == other_rank and index <= other)
+}
+
 // Gives up on one plane. Call `tidy` afterward, to free the room that its block took.
 pub fn Backlog.shed(edit self, index: Size, bit: Bit) {
   require index < @blocks.size, has_plane(@blocks[index].delivery.unacknowledged, bit)
+  claim @is_part_of(old self)
+  claim @held_bytes == old @held_bytes - (old self).plane_at(index, bit).packet().size
+  claim @held_bytes == old @held_bytes - (old @blocks)[index].packet_size
+  claim every plane: Plane {
+    @status(plane)
+      == if plane == (old self).plane_at(index, bit) { :absent } else { (old self).status(plane) }
+  }
 
   @set_delivery(index, @blocks[index].delivery.without(bit))
 }
@@ -621,6 +667,9 @@ inline fn Backlog.set_delivery(edit self, index: Size, delivery: Delivery) {
   claim @sample_bits == old @sample_bits and @priority == old @priority
   claim @blocks == (old @blocks).with_item_at(index, Stored { ..(old @blocks)[index], delivery })
   claim are_intact(@blocks, @store, old @store)
+  claim @held_bytes <= old @held_bytes
+  claim @held_bytes
+    == old @held_bytes - (old @blocks)[index].held_bytes() + @blocks[index].held_bytes()
 
   edit stored = @blocks[index]
   header = stored.header
@@ -628,6 +677,7 @@ inline fn Backlog.set_delivery(edit self, index: Size, delivery: Delivery) {
   @store.release_planes(stored.slot, freed, header.plane_size())
   update_flags(edit @waiting, index, header, stored.delivery.unsent, delivery.unsent)
 
+  proof block.counts_add_up(stored.delivery.unacknowledged, delivery.unacknowledged)
   @held_bytes -= freed.count_ones() * stored.packet_size
   stored.delivery = delivery
   @lowest_ranks.set(index, stored.lowest_rank(@sample_bits))
@@ -653,12 +703,17 @@ spec fn are_intact(blocks: [Stored], store: Store, before: Store) -> Bool {
 
 // Drops the finished blocks, if they take up most of the memory.
 pub fn Backlog.tidy(edit self) {
-  claim @is_part_of(old self)
+  claim @is_part_of(old self) and @held_bytes == old @held_bytes
   claim every plane: Plane { @status(plane) == (old self).status(plane) }
 
   if not @store.is_wasteful() { return }
   var tidied = Backlog.new(@sample_bits, @priority)
   for index, stored in @blocks {
+    invariant tidied.held_bytes == @blocks[..index].sum(done => done.held_bytes())
+    invariant every kept in tidied.blocks {
+      any was in @blocks { kept.is_part_of(was) }
+    }
+
     invariant every plane: Plane {
       tidied.status(plane)
         == if any done in 0..index { @blocks[done].header == plane.header } {

@@ -145,6 +145,12 @@ pub proof fn same_planes(a: PlaneSet, b: PlaneSet) {
   claim a == b
 }
 
+pub proof fn counts_add_up(planes: PlaneSet, kept: PlaneSet) {
+  require kept & ~planes == 0
+
+  claim planes.count_ones() == kept.count_ones() + (planes & ~kept).count_ones()
+}
+
 // A block has no plane above its top bit.
 pub proof fn planes_end_at_top(header: Header, planes: PlaneSet) {
   require planes <= header.all_planes()

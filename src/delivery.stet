@@ -100,6 +100,15 @@ pub spec fn Delivery.after_receipt(self, missing: PlaneSet) -> Delivery {
 
 // The delivery once a plane has been given up, whether or not it was sent.
 pub fn Delivery.without(self, bit: Bit) -> Delivery {
+  claim every other in 0..32 {
+    result.status(other) == if other == bit { :absent } else { @status(other) }
+  }
+
+  claim result.unacknowledged == @unacknowledged & ~only_plane(bit)
+  claim if has_plane(@unacknowledged, bit) {
+    result.unacknowledged.count_ones() == @unacknowledged.count_ones() - 1
+  }
+
   kept = ~only_plane(bit)
   Delivery {
     unacknowledged: @unacknowledged & kept,
