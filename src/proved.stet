@@ -4,7 +4,7 @@
 import ./backlog
 import ./block { Header, InstrumentId, Range, SampleNumber, Span }
 import ./receiver { Receiver }
-import ./sender { Instrument, Sender }
+import ./sender { Capacity, Instrument, RecentCount, Sender }
 import ./transpose { Sample }
 import ./wire { Plane, ReceiptSize, tells_of }
 
@@ -356,6 +356,12 @@ pub fn Mission.uplink(edit self, packet: [u8]) { @satellite.receive(packet) }
 
 pub fn Mission.discard_on_board(edit self, id: InstrumentId, span: Span) {
   @satellite.discard(id, span)
+}
+
+pub fn Mission.set_capacity(edit self, bytes: Capacity?) { @satellite.set_capacity(bytes) }
+
+pub fn Mission.keep_recent(edit self, id: InstrumentId, count: RecentCount) {
+  @satellite.keep_recent(id, count)
 }
 
 pub fn Mission.discard_on_ground(edit self, id: InstrumentId, span: Span) {

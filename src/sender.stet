@@ -12,7 +12,7 @@ import ./packets
 import ./pass { Pass, has_no_repeats }
 import ./saving
 import ./schedule { Boost, Pick }
-import ./shedding { Queue }
+import ./shedding { Order, Queue }
 import ./transpose { Bit, Sample }
 import ./wire { PacketError, Plane, Request, RestoreError }
 
@@ -82,6 +82,9 @@ pub type Sender {
   queue: Queue? = none,              // It's made when a plane has to be shed.
 }
   claim are_matched(@ledger.streams, @backlogs, @positions)
+  claim if @queue is some(queue) {
+    queue.is_for(@backlogs) and is_order_of(queue.order, @ledger, @positions)
+  }
   claim every pub method { @instruments() == (old self).instruments() }
 
   // Only a recording uses up sample numbers, and only the ground changes the requests.
@@ -89,6 +92,15 @@ pub type Sender {
     every id: InstrumentId { @next_number(id) == (old self).next_number(id) }
   }
   claim every pub method except [receive] { @has_requests_of(old self) }
+
+  // It starts within its capacity, and no call takes it over.
+  claim every pub method {
+    if (old self).is_within_capacity() { @is_within_capacity() }
+  }
+
+  // Only these calls shed, or change the capacity.
+  claim every pub method except [record, set_capacity] { @total_shed() == (old self).total_shed() }
+  claim every pub method except [set_capacity] { @capacity() == (old self).capacity() }
 
 spec fn Sender.instruments(self) -> [Instrument] {
   @ledger.streams.map(stream => stream.instrument)
@@ -120,7 +132,9 @@ spec fn are_matched(
         and backlog.sample_bits == instrument.bits
         and backlog.priority == instrument.priority
         and every stored in backlog.blocks {
-          stored.header.instrument == instrument.id and instrument.has_range_of(stored.header)
+          stored.header.instrument == instrument.id
+            and instrument.has_range_of(stored.header)
+            and stored.header.end() <= streams[position].next_number
         }
     }
 }
@@ -141,7 +155,10 @@ internal spec fn Sender.status(self, plane: Plane) -> Status {
 
 pub fn Sender.new(instruments: [Instrument]) -> Sender fails SenderError {
   claim succeeds == has_no_repeats(instruments.map(instrument => instrument.id))
-  claim if succeeds { result.instruments() == instruments }
+  claim if succeeds {
+    result.instruments() == instruments and result.capacity() is none
+  }
+
   claim if succeeds {
     every plane: Plane { result.status(plane) == :absent }
   }
@@ -152,7 +169,9 @@ pub fn Sender.new(instruments: [Instrument]) -> Sender fails SenderError {
 fn without_blocks(take ledger: Ledger) -> Sender fails SenderError {
   claim succeeds == has_no_repeats(ledger.streams.map(stream => stream.instrument.id))
   claim if succeeds {
-    result.ledger == ledger and every backlog in result.backlogs { backlog.blocks.is_empty() }
+    result.ledger == ledger
+      and result.queue is none
+      and every backlog in result.backlogs { backlog.blocks.is_empty() }
   }
 
   var positions = Map<InstrumentId, u8>(), backlogs = List<Backlog>()
@@ -186,7 +205,51 @@ pub fn Sender.record<T: Sample>(edit self, id: InstrumentId, first: SampleNumber
     }
   }
 
-  // No plane is lost, and each new one is true to the samples.
+  // No plane is lost unless it's shed, and each new one is true to the samples.
+  claim if @capacity() is none { not @has_shed_since(old self) }
+  claim every plane: Plane {
+    @status(plane) == (old self).status(plane)
+      or (@has_shed_since(old self) and @status(plane) == :absent)
+      or ((old self).status(plane) == :absent
+        and @status(plane) == :never_sent
+        and plane.header.instrument == id
+        and plane.is_cut_from(first, samples))
+  }
+
+  // Each sample is in a block, all of whose planes wait to be sent.
+  claim if succeeds and not @has_shed_since(old self) {
+    @positions.get(id) is some(position) and every number in first..first + samples.size {
+      is_in_new_block(@backlogs[position], number)
+    }
+  }
+
+  // Each new packet fits the radio frame that the instrument's block size was chosen for.
+  claim every plane: Plane {
+    if @status(plane) != :absent and @status(plane) != (old self).status(plane) {
+      plane.packet().size <= @frame_size(id)
+    }
+  }
+
+  @store(id, first, samples)
+  @shed()
+}
+
+// Stores all of a recording, whatever the capacity.
+fn Sender.store<T: Sample>(edit self, id: InstrumentId, first: SampleNumber, samples: [T])
+    fails SenderError {
+  claim @instruments() == (old self).instruments() and @has_requests_of(old self)
+  claim identical(@positions, old @positions)
+  claim @capacity() == (old self).capacity() and @total_shed() == (old self).total_shed()
+  claim succeeds == (old self).can_record(id, first, samples)
+  claim if fails { identical(self, old self) }
+
+  claim if succeeds {
+    every other: InstrumentId {
+      @next_number(other)
+        == if other == id { first + samples.size } else { (old self).next_number(other) }
+    }
+  }
+
   claim every plane: Plane {
     @status(plane) == (old self).status(plane)
       or ((old self).status(plane) == :absent
@@ -195,18 +258,17 @@ pub fn Sender.record<T: Sample>(edit self, id: InstrumentId, first: SampleNumber
         and plane.is_cut_from(first, samples))
   }
 
-  // Each sample is in a block, all of whose planes wait to be sent.
   claim if succeeds {
     @positions.get(id) is some(position) and every number in first..first + samples.size {
       is_in_new_block(@backlogs[position], number)
     }
   }
 
-  // Each new packet fits the radio frame that the instrument's block size was chosen for.
   claim every plane: Plane {
     if @status(plane) != (old self).status(plane) { plane.packet().size <= @frame_size(id) }
   }
 
+  spec before = @backlogs
   position = @positions.get(id) else fail :unknown_instrument(id)
   edit stream = @ledger.streams[position]
   if first < stream.next_number { fail :number_already_used(stream.next_number) }
@@ -219,10 +281,13 @@ pub fn Sender.record<T: Sample>(edit self, id: InstrumentId, first: SampleNumber
   add_blocks(edit backlog, headers, @ledger.blocks_recorded, first, samples)
   @ledger.blocks_recorded += headers.size
   if @queue.take() is some(queue) {
-    @queue = queue.after_recording(@backlogs, position, @ledger.streams[position].recent_numbers())
+    @queue = queue.after_recording(
+      @backlogs,
+      position,
+      @ledger.streams[position].recent_numbers(),
+      proof_only(before),
+    )
   }
-
-  @shed()
 }
 
 spec fn Sender.can_record<T: Sample>(self, id: InstrumentId, first: Int, samples: [T]) -> Bool {
@@ -410,12 +475,16 @@ fn Sender.boosts(self) -> List<Boost> {
 
 fn Sender.mark_sent(edit self, picks: [Pick]) {
   claim identical(@positions, old @positions) and are_marked(@backlogs, old @backlogs, picks)
+  claim @total_held() == (old self).total_held()
 
   for done, pick in picks {
     invariant are_marked(@backlogs, old @backlogs, picks[..done])
+    invariant @backlogs.sum(backlog => backlog.held_bytes) == (old self).total_held()
 
     @backlogs[pick.backlog].mark_sent(pick.block, pick.bit)
   }
+
+  proof queue_stays_right(@queue, old @backlogs, @backlogs)
 }
 
 // Takes a packet from the ground. A receipt frees the planes that have arrived, and queues again
@@ -450,6 +519,8 @@ pub fn Sender.receive(edit self, packet: [u8]) fails PacketError {
     :receipt(id, runs) => @backlogs[@positions.get(id) else fail :invalid].acknowledge(runs)
     :requests(revision, requests) => @replace_requests(revision, requests)
   }
+
+  proof queue_stays_right(@queue, old @backlogs, @backlogs)
 }
 
 spec fn Sender.has_instrument(self, id: InstrumentId) -> Bool { @positions.has(id) }
@@ -486,6 +557,7 @@ pub fn Sender.discard(edit self, id: InstrumentId, span: Span) fails SenderError
   }
 
   @backlogs[@positions.get(id) else fail :unknown_instrument(id)].discard(span)
+  proof queue_stays_right(@queue, old @backlogs, @backlogs)
 }
 
 // Says whether every plane has been acknowledged, discarded or shed.
@@ -499,17 +571,37 @@ pub fn Sender.is_empty(self) -> Bool {
 pub fn Sender.stored_bytes(self) -> Int { @backlogs.sum(backlog => backlog.stored_bytes) }
 
 // The size of the packets of all the planes that it still holds, whether or not they've been sent.
-pub fn Sender.held_bytes(self) -> Int { @backlogs.sum(backlog => backlog.held_bytes) }
+pub fn Sender.held_bytes(self) -> Int {
+  claim result == @total_held()
+
+  @backlogs.sum(backlog => backlog.held_bytes)
+}
+
+spec fn Sender.total_held(self) -> Int { @backlogs.sum(backlog => backlog.held_bytes) }
+
+spec fn Sender.total_shed(self) -> Int { @ledger.streams.sum(stream => stream.shed_bytes) }
+
+spec fn Sender.has_shed_since(self, before: Sender) -> Bool { @total_shed() > before.total_shed() }
 
 pub fn Sender.capacity(self) -> Capacity? { @ledger.capacity }
 
-internal fn Sender.is_within_capacity(self) -> Bool {
+internal spec fn Sender.is_within_capacity(self) -> Bool {
   capacity = @ledger.capacity else return true
-  @held_bytes() <= capacity
+  @total_held() <= capacity
 }
 
 // Limits `held_bytes` from now on, and sheds planes until it's within the limit.
 pub fn Sender.set_capacity(edit self, bytes: Capacity?) {
+  claim @capacity() == bytes and @is_within_capacity()
+  claim every plane: Plane {
+    @status(plane) == (old self).status(plane) or @status(plane) == :absent
+  }
+
+  // If all that's held fits, nothing is lost.
+  claim if not (bytes is some(limit) and (old self).total_held() > limit) {
+    every plane: Plane { @status(plane) == (old self).status(plane) }
+  }
+
   @ledger.capacity = bytes
   @shed()
 }
@@ -517,6 +609,10 @@ pub fn Sender.set_capacity(edit self, bytes: Capacity?) {
 // Protects the blocks that have any of the last `count` numbers that an instrument has used up.
 // They only lose a plane when no other blocks are left.
 pub fn Sender.keep_recent(edit self, id: InstrumentId, count: RecentCount) fails SenderError {
+  claim succeeds == @has_instrument(id)
+  claim if @positions.get(id) is some(position) { @ledger.streams[position].recent_count == count }
+  claim every plane: Plane { @status(plane) == (old self).status(plane) }
+
   @ledger.streams[@positions.get(id) else fail :unknown_instrument(id)].recent_count = count
   @queue = none
 }
@@ -527,27 +623,123 @@ pub fn Sender.shed_bytes(self, id: InstrumentId) -> Int fails SenderError {
 }
 
 fn Sender.shed(edit self) {
+  claim @is_within_capacity() and @is_left_of(old self)
+  claim if (old self).is_within_capacity() {
+    identical(self, old self)
+  } else {
+    @has_shed_since(old self)
+  }
+
   capacity = @ledger.capacity else return
   var held = @held_bytes()
   if held <= capacity { return }
 
-  var queue = @queue.take() else Queue.new(@backlogs, @boosts(), @recent_numbers())
+  var queue = @queue.take() else Queue.new(@backlogs, @order())
   while held > capacity {
-    held -= @shed_plane(queue.first(@backlogs) else panic("some plane is held"))
+    invariant @queue is none and held == @total_held() and @is_left_of(old self)
+    invariant queue.is_for(@backlogs) and is_order_of(queue.order, @ledger, @positions)
+
+    pick = queue.first(@backlogs) else panic("some plane is held")
+    proof first_is_next_to_shed(self, queue.order, pick)
+    spec before = @backlogs
+    held -= @shed_plane(pick)
+    proof shedding.stays_right(queue, before, @backlogs)
   }
 
-  for edit backlog in @backlogs { backlog.tidy() }
+  spec untidy = @backlogs
+  tidy_all(edit @backlogs)
+  proof shedding.stays_right(queue, untidy, @backlogs)
   @queue = queue
 }
 
-fn Sender.recent_numbers(self) -> List<Span> { @ledger.streams.map(each => each.recent_numbers()) }
+fn tidy_all(edit backlogs: [Backlog]) {
+  claim backlogs.sum(backlog => backlog.held_bytes)
+    == (old backlogs).sum(backlog => backlog.held_bytes)
+  claim every n, backlog in backlogs {
+    backlog.is_part_of((old backlogs)[n])
+      and backlog.held_bytes == (old backlogs)[n].held_bytes
+      and every plane: Plane { backlog.status(plane) == (old backlogs)[n].status(plane) }
+  }
 
-// Returns the size of the plane's packet.
+  for edit backlog in backlogs { backlog.tidy() }
+}
+
+fn Sender.order(self) -> Order {
+  claim is_order_of(result, @ledger, @positions)
+
+  Order { boosts: @boosts(), recent: @ledger.streams.map(stream => stream.recent_numbers()) }
+}
+
+// Every plane that's shed goes through here. It returns the size of the plane's packet.
 fn Sender.shed_plane(edit self, pick: Pick) -> Int {
+  proved require @queue is none, shedding.is_held(pick, @backlogs)
+
+  spec plane = (old @backlogs)[pick.backlog].plane_at(pick.block, pick.bit)
+
+  // No plane is shed while it's within its capacity, or while it keeps one that comes earlier.
+  proved require not @is_within_capacity()
+  proved require @is_next_to_shed(@backlogs[pick.backlog].plane_at(pick.block, pick.bit))
+
+  // Just that plane is lost, and it counts toward its instrument's total.
+  claim every other: Plane {
+    @status(other) == if other == plane { :absent } else { (old self).status(other) }
+  }
+
+  claim result == plane.packet().size and @total_held() == (old self).total_held() - result
+  claim @queue is none and @is_left_of(old self)
+  claim @backlogs.size == old @backlogs.size
+    and every n, backlog in @backlogs { backlog.is_part_of((old @backlogs)[n]) }
+
   size = @backlogs[pick.backlog].blocks[pick.block].packet_size
   @backlogs[pick.backlog].shed(pick.block, pick.bit)
   @ledger.streams[pick.backlog].shed_bytes += size
   size
+}
+
+// Nothing has changed, except that planes have gone, and each counts toward its instrument's total.
+spec fn Sender.is_left_of(self, before: Sender) -> Bool {
+  identical(@positions, before.positions)
+    and @has_requests_of(before)
+    and @ledger.capacity == before.ledger.capacity
+    and @total_held() + @total_shed() == before.total_held() + before.total_shed()
+    and @ledger.streams.size == before.ledger.streams.size
+    and (every n, stream in @ledger.streams {
+      was = before.ledger.streams[n]
+      stream == Stream { ..was, shed_bytes: stream.shed_bytes }
+        and stream.shed_bytes - was.shed_bytes
+          == before.backlogs[n].held_bytes - @backlogs[n].held_bytes
+    })
+    and every plane: Plane {
+      @status(plane) == before.status(plane) or @status(plane) == :absent
+    }
+}
+
+spec fn Sender.is_next_to_shed(self, plane: Plane) -> Bool {
+  every other: Plane {
+    if @status(other) != :absent { not @sheds_before(other, plane) }
+  }
+}
+
+// The order of shedding, as README.md gives it.
+spec fn Sender.sheds_before(self, a: Plane, b: Plane) -> Bool {
+  if @is_recent(a.header) != @is_recent(b.header) { return @is_recent(b.header) }
+  if @value(a) != @value(b) { @value(a) < @value(b) } else { @serial(a.header) < @serial(b.header) }
+}
+
+spec fn Sender.is_recent(self, header: Header) -> Bool {
+  position = @positions.get(header.instrument) else return false
+  stream = @ledger.streams[position]
+  any number in header.first..header.end() {
+    stream.next_number - stream.recent_count <= number < stream.next_number
+  }
+}
+
+// How many blocks were recorded before this one.
+spec fn Sender.serial(self, header: Header) -> Int {
+  position = @positions.get(header.instrument) else return 0
+  blocks = @backlogs[position].blocks
+  index = blocks.find_where(stored => stored.header == header) else return 0
+  blocks[index].serial
 }
 
 // Saved state has the ledger, and then the blocks. Each has its unacknowledged planes, and is
@@ -598,6 +790,8 @@ fn write_blocks(blocks: [Stored], backlog: Backlog, edit out: [u8]) {
 }
 
 pub fn Sender.restore(saved: [u8]) -> Sender fails RestoreError {
+  claim if succeeds { result.is_within_capacity() }
+
   body = wire.without_checksum(saved) else fail :damaged
   if body.first() != saving.satellite_tag { return from_first_format(body) }
 
@@ -614,11 +808,13 @@ pub fn Sender.restore(saved: [u8]) -> Sender fails RestoreError {
     sender.restore_block(found.header, serial, delivery, bit => found.plane(bit))
   }
 
-  if not sender.is_within_capacity() { fail :unreadable }
+  if sender.capacity() is some(capacity) and sender.held_bytes() > capacity { fail :unreadable }
   sender
 }
 
 fn from_first_format(body: [u8]) -> Sender fails RestoreError {
+  claim if succeeds { result.capacity() is none }
+
   found = bytes.try_decode<first_format.Sender>(body) else fail :unreadable
   var sender = from_ledger(Ledger {
     streams: found.streams.values(),
@@ -656,6 +852,9 @@ fn Sender.restore_block(
   delivery: Delivery,
   plane: fn(Bit) -> [u8],
 ) fails RestoreError {
+  proved require @queue is none
+  claim @queue is none and @ledger == old @ledger
+
   position = @positions.get(header.instrument) else fail :unreadable
   stream = @ledger.streams[position]
   edit backlog = @backlogs[position]

@@ -5,80 +5,280 @@
 // those. It only has a bound for each stretch, which stays true as planes go, and is brought up to
 // date when it reaches the top.
 
-import ./backlog { Backlog, rank_of }
-import ./block { Header, Span, Weight }
+part proofs/shedding
+
+import ./backlog { Backlog, SampleBits, rank_of }
+import ./block { Header, Span, Weight, has_plane }
+import ./pass { boost_of }
 import ./schedule { Boost, Pick }
+import ./transpose { Bit }
 
 // A plane's place in the order of shedding.
-data Turn { is_recent: Bool = false, value: Int = 0, serial: Size = 0 }
+pub data Turn { is_recent: Bool = false, value: Int = 0, serial: Size = 0 }
 
-fn Turn.is_before(self, other: Turn) -> Bool {
+pub fn Turn.is_before(self, other: Turn) -> Bool {
   if @is_recent != other.is_recent { return other.is_recent }
   if @value == other.value { @serial < other.serial } else { @value < other.value }
 }
 
-// The blocks of one backlog that overlap `span`. None has a plane whose turn is before `bound`.
+// All that the order depends on, apart from the planes. `recent` has each backlog's recent numbers.
+pub data Order { boosts: List<Boost>, recent: List<Span> }
+
+// Describes a plane in a way that still holds once its backlog has been tidied.
+pub data Held {
+  backlog: u8,
+  priority: Weight,
+  sample_bits: SampleBits,
+  header: Header,
+  serial: Size,
+  bit: Bit,
+}
+
+pub spec fn Held.is_in(self, backlogs: [Backlog]) -> Bool {
+  @backlog < backlogs.size
+    and @priority == backlogs[@backlog].priority
+    and @sample_bits == backlogs[@backlog].sample_bits
+    and any stored in backlogs[@backlog].blocks {
+      stored.header == @header
+        and stored.serial == @serial
+        and has_plane(stored.delivery.unacknowledged, @bit)
+    }
+}
+
+pub spec fn is_held(pick: Pick, backlogs: [Backlog]) -> Bool {
+  pick.backlog < backlogs.size and backlogs[pick.backlog].holds(pick.block, pick.bit)
+}
+
+pub spec fn held_at(pick: Pick, backlogs: [Backlog]) -> Held {
+  require is_held(pick, backlogs)
+  claim result.is_in(backlogs)
+
+  backlog = backlogs[pick.backlog]
+  stored = backlog.blocks[pick.block]
+  Held {
+    backlog: pick.backlog,
+    priority: backlog.priority,
+    sample_bits: backlog.sample_bits,
+    header: stored.header,
+    serial: stored.serial,
+    bit: pick.bit,
+  }
+}
+
+pub spec fn Order.weight(self, held: Held) -> Int {
+  claim 1 <= result < 1 << 32
+
+  held.priority * boost_of(@boosts, held.backlog, held.header)
+}
+
+pub spec fn Order.turn(self, held: Held) -> Turn {
+  claim result.value > 0
+
+  rank = min(rank_of(held.header, held.bit, held.sample_bits), held.sample_bits - 1)
+  Turn {
+    is_recent: @recent.get(held.backlog) is some(span) and held.header.end() > span.start,
+    value: @weight(held) << (32 - held.sample_bits + rank),
+    serial: held.serial,
+  }
+}
+
+// No plane that's held comes before this one.
+pub spec fn Order.starts_with(self, pick: Pick, backlogs: [Backlog]) -> Bool {
+  is_held(pick, backlogs) and every held: Held {
+    if held.is_in(backlogs) { not @turn(held).is_before(@turn(held_at(pick, backlogs))) }
+  }
+}
+
+// The blocks of one backlog that overlap `span`. None has a plane whose turn is before `bound`,
+// unless it's in another stretch too.
 data Stretch { backlog: u8, span: Span, weight: u32, bound: Turn = Turn {} }
 
 fn goes_before(a: Stretch, b: Stretch) -> Bool { a.bound.is_before(b.bound) }
 
 // Returns the stretch's first plane to go, and its turn.
-fn Stretch.first(self, backlog: Backlog, recent: Span) -> (Pick, Turn)? {
+fn Stretch.first(self, backlogs: [Backlog], order: Order) -> (Pick, Turn)? {
+  proved require order.fits(self, backlogs)
+  claim if result is some((pick, turn)) {
+    is_held(pick, backlogs) and turn == order.turn(held_at(pick, backlogs))
+  }
+
+  claim every held: Held {
+    if held.is_in(backlogs) and @has(held) {
+      result is some((_, turn)) and not order.turn(held).is_before(turn)
+    }
+  }
+
+  backlog = backlogs[@backlog]
+  recent = order.recent[@backlog]
   (start, end) = backlog.overlapping(@span)
   blocks = backlog.blocks[start..end]
   split = start + blocks.partition_point(stored => stored.header.end() <= recent.start)
+  prove blocks.is_partitioned(stored => stored.header.end() <= recent.start)
+  prove every i in start..end {
+    (backlog.blocks[i].header.end() > recent.start) == (i >= split)
+  }
+
   index = try (backlog.find_lowest(start, split) else backlog.find_lowest(split, end))
   stored = backlog.blocks[index]
   bit = stored.delivery.unacknowledged.trailing_zeros()
   value = schedule.value_of(@weight, rank_of(stored.header, bit, backlog.sample_bits), backlog)
   turn = Turn { is_recent: index >= split, value, serial: stored.serial }
-  (Pick { backlog: @backlog, block: index, bit: u8(bit) }, turn)
+  pick = Pick { backlog: @backlog, block: index, bit: u8(bit) }
+  prove is_held(pick, backlogs) and @has(held_at(pick, backlogs))
+  prove turn == order.turn(held_at(pick, backlogs))
+  prove every held: Held {
+    if held.is_in(backlogs) and @has(held) { not order.turn(held).is_before(turn) }
+  } by {
+    other = held.pick(backlogs)
+    prove start <= other.block < end
+    if (other.block < split) == (index < split) { lowest_goes_first(order, backlogs, pick, other) }
+  }
+
+  (pick, turn)
 }
 
 // It stays right while planes are sent, given up or tidied, so it can be kept from one recording to
 // the next. Otherwise each would have to find the blocks of every request again.
-pub type Queue {
-  boosts: List<Boost>,
-  recent: List<Span>,  // This has each backlog's recent numbers.
-  stretches: Heap<Stretch>,
+pub type Queue { pub readonly order: Order, stretches: Heap<Stretch> }
+  claim is_heap(@stretches.items(), goes_before)
+
+pub spec fn Queue.is_for(self, backlogs: [Backlog]) -> Bool {
+  opaque
+
+  @order.recent.size == backlogs.size and @order.is_covered(@stretches.items(), backlogs)
 }
 
-pub fn Queue.new(backlogs: [Backlog], take boosts: List<Boost>, take recent: List<Span>) -> Queue {
-  stretches = schedule.lanes_of(backlogs, boosts).map(lane => {
+pub fn Queue.new(backlogs: [Backlog], take order: Order) -> Queue {
+  proved require order.recent.size == backlogs.size
+  proved require every n, backlog in backlogs {
+    every stored in backlog.blocks { stored.header.end() <= order.recent[n].end }
+  }
+
+  claim result.order == order and result.is_for(backlogs)
+
+  lanes = schedule.lanes_of(backlogs, order.boosts)
+  stretches = lanes.map(lane => {
     blocks = backlogs[lane.backlog].blocks
     span = Span { start: blocks[lane.start].header.first, end: blocks[lane.end - 1].header.end() }
     Stretch { backlog: lane.backlog, span, weight: lane.weight }
   })
 
-  Queue { boosts, recent, stretches: Heap.of(stretches, goes_before) }
+  prove every held: Held {
+    if held.is_in(backlogs) { order.is_bounded(held, stretches) }
+  } by {
+    pick = held.pick(backlogs)
+    prove schedule.is_in_a_lane(lanes, pick.backlog, pick.block)
+    if lanes.find_where(lane => lane.has(pick.backlog, pick.block)) is some(n) {
+      prove stretches[n].has(held) and stretches[n].bound == Turn {}
+    }
+  }
+
+  Queue { order, stretches: Heap.of(stretches, goes_before) }
+}
+
+// A backlog may have gained blocks, from some number on, and nothing else has been added.
+pub spec fn has_grown(after: [Backlog], before: [Backlog], position: Int, span: Span) -> Bool {
+  after.size == before.size and every held: Held {
+    if held.is_in(after) {
+      held.is_in(before) or (held.backlog == position and held.header.is_inside(span))
+    }
+  }
 }
 
 // Takes in a recording, after which a backlog's recent numbers are `recent`. Each block that's new,
 // or is no longer recent, gets a stretch of its own. Those pile up, so in the end it returns none.
-pub fn Queue.after_recording(take self, backlogs: [Backlog], position: u8, recent: Span) -> Queue? {
-  was = @recent[position]
-  @recent[position] = recent
+pub fn Queue.after_recording(
+  take self,
+  backlogs: [Backlog],
+  position: u8,
+  recent: Span,
+  before: ProofOnly<List<Backlog>>,
+) -> Queue? {
+  proved require @is_for(before),
+    position < @order.recent.size,
+    @order.recent[position].end <= recent.end
+  proved require has_grown(backlogs, before, position, Span {
+    start: @order.recent[position].end,
+    end: recent.end,
+  })
+
+  proved require every stored in backlogs[position].blocks { stored.header.end() <= recent.end }
+  claim if result is some(queue) {
+    queue.is_for(backlogs)
+      and queue.order.boosts == old @order.boosts
+      and queue.order.recent == (old @order.recent).with_item_at(position, recent)
+  }
+
+  was = @order.recent[position]
+  @order.recent[position] = recent
 
   // A new queue has at most a stretch for each backlog, and two for each boost.
-  limit = 64 + 4 * (backlogs.size + @boosts.size)
-  backlog = backlogs[position]
+  limit = 64 + 4 * (backlogs.size + @order.boosts.size)
   aged = Span { start: was.start, end: min(recent.start, was.end) }
-  for span in [aged, Span { start: was.end, end: recent.end }] {
-    (start, end) = backlog.overlapping(span)
-    if @stretches.size + (end - start) > limit { return none }
-    for index in start..end {
-      header = backlog.blocks[index].header
-      weight = u32(backlog.priority) * largest_factor(@boosts, position, header)
-      @stretches.push(Stretch { backlog: position, span: header.span(), weight }, goes_before)
-    }
+  if not @add_stretches(backlogs, position, aged, limit) { return none }
+  if not @add_stretches(backlogs, position, Span { start: was.end, end: recent.end }, limit) {
+    return none
   }
 
   self
 }
 
+// Adds a stretch for each block that overlaps `span`, unless that would make more than `limit`.
+fn Queue.add_stretches(
+  edit self,
+  backlogs: [Backlog],
+  position: u8,
+  span: Span,
+  limit: Int,
+) -> Bool {
+  proved require position < backlogs.size == @order.recent.size
+  proved require every stored in backlogs[position].blocks {
+    stored.header.end() <= @order.recent[position].end
+  }
+
+  proved require every stretch in @stretches.items() { @order.fits(stretch, backlogs) }
+  claim @order == old @order
+  claim every stretch in @stretches.items() { @order.fits(stretch, backlogs) }
+  claim every stretch in (old @stretches).items() { @stretches.items().has(stretch) }
+  claim every held: Held {
+    if result
+        and held.is_in(backlogs)
+        and held.backlog == position
+        and held.header.span().overlaps(span) {
+      @order.is_bounded(held, @stretches.items())
+    }
+  }
+
+  backlog = backlogs[position]
+  (start, end) = backlog.overlapping(span)
+  if @stretches.size + (end - start) > limit { return false }
+  for index in start..end {
+    invariant @order == old @order and is_heap(@stretches.items(), goes_before)
+    invariant every stretch in @stretches.items() { @order.fits(stretch, backlogs) }
+    invariant every stretch in (old @stretches).items() { @stretches.items().has(stretch) }
+    invariant every done in start..index {
+      any stretch in @stretches.items() {
+        stretch.backlog == position
+          and stretch.span == backlog.blocks[done].header.span()
+          and stretch.bound == Turn {}
+      }
+    }
+
+    header = backlog.blocks[index].header
+    weight = u32(backlog.priority) * largest_factor(@order.boosts, position, header)
+    @stretches.push(Stretch { backlog: position, span: header.span(), weight }, goes_before)
+  }
+
+  true
+}
+
 fn largest_factor(boosts: [Boost], position: u8, header: Header) -> Weight {
+  claim result == boost_of(boosts, position, header)
+
   var largest: Weight = 1
-  for boost in boosts {
+  for done, boost in boosts {
+    invariant largest == boost_of(boosts[..done], position, header)
+
     if boost.backlog == position and boost.span.overlaps(header.span()) {
       largest = max(largest, boost.factor)
     }
@@ -89,11 +289,28 @@ fn largest_factor(boosts: [Boost], position: u8, header: Header) -> Weight {
 
 // Returns the plane that's first in the order, or none if no plane is held.
 pub fn Queue.first(edit self, backlogs: [Backlog]) -> Pick? {
+  proved require @is_for(backlogs)
+  claim @is_for(backlogs) and @order == old @order
+  claim if result is some(pick) {
+    @order.starts_with(pick, backlogs)
+  } else {
+    every held: Held { not held.is_in(backlogs) }
+  }
+
   loop {
+    invariant @order == old @order and @order.is_covered(@stretches.items(), backlogs)
+    invariant is_heap(@stretches.items(), goes_before)
+
+    spec all = @stretches.items()
     stretch = try @stretches.pop(goes_before)
-    (pick, turn) = stretch.first(backlogs[stretch.backlog], @recent[stretch.backlog]) else continue
+    spec others = @stretches.items()
+    proof adds_one(others, stretch, all)
+    (pick, turn) = stretch.first(backlogs, @order) else continue
+    proof heap_root_is_minimum(@stretches.items(), goes_before)
     is_first = not (@stretches.peek() is some(rival) and rival.bound.is_before(turn))
     @stretches.push(Stretch { ..stretch, bound: turn }, goes_before)
+    proof adds_one(others, Stretch { ..stretch, bound: turn }, @stretches.items())
+    proof stays_covered(@order, backlogs, all, stretch, turn, @stretches.items())
     if is_first { return pick }
   }
 }

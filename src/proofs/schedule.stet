@@ -81,7 +81,7 @@ proof fn strongest_is_boost(
   claim factor == boost_of(boosts, number, backlogs[number].blocks[index].header)
 }
 
-spec fn Lane.has(self, backlog: Int, index: Int) -> Bool {
+pub spec fn Lane.has(self, backlog: Int, index: Int) -> Bool {
   @backlog == backlog and @start <= index < @end
 }
 
@@ -103,7 +103,7 @@ spec fn are_apart(lanes: [Lane]) -> Bool {
   }
 }
 
-spec fn is_in_a_lane(lanes: [Lane], backlog: Int, index: Int) -> Bool {
+pub spec fn is_in_a_lane(lanes: [Lane], backlog: Int, index: Int) -> Bool {
   any lane in lanes { lane.has(backlog, index) }
 }
 

@@ -87,8 +87,16 @@ proof fn slice_is_true<T: Sample>(plane: Plane, planes: [u8], first: Int, sample
 }
 
 spec fn Sender.are_boosts(self, boosts: [Boost], requests: [Request]) -> Bool {
+  are_boosts_for(boosts, requests, @positions)
+}
+
+spec fn are_boosts_for(
+  boosts: [Boost],
+  requests: [Request],
+  positions: Map<InstrumentId, u8>,
+) -> Bool {
   boosts.size == requests.size and every i, request in requests {
-    @positions.get(request.instrument) == boosts[i].backlog
+    positions.get(request.instrument) == boosts[i].backlog
       and boosts[i].span == request.span
       and boosts[i].factor == request.boost
   }
@@ -332,5 +340,50 @@ pub proof fn planes_agree(sender: Sender) {
     every b: Plane {
       if sender.status(a) != :absent and sender.status(b) != :absent { not a.contradicts(b) }
     }
+  }
+}
+
+spec fn is_order_of(order: Order, ledger: Ledger, positions: Map<InstrumentId, u8>) -> Bool {
+  are_boosts_for(order.boosts, ledger.requests, positions)
+    and order.recent.size == ledger.streams.size
+    and every n, stream in ledger.streams { order.recent[n] == stream.recent_numbers() }
+}
+
+proof fn queue_stays_right(kept: Queue?, before: [Backlog], after: [Backlog]) {
+  require if kept is some(queue) { queue.is_for(before) }
+  require after.size == before.size, every n, backlog in after { backlog.is_part_of(before[n]) }
+
+  claim if kept is some(queue) { queue.is_for(after) }
+
+  if kept is some(queue) { shedding.stays_right(queue, before, after) }
+}
+
+// The queue's turn for a plane is its place in the sender's order.
+proof fn turn_is_true(sender: Sender, order: Order, pick: Pick) {
+  require is_order_of(order, sender.ledger, sender.positions),
+    shedding.is_held(pick, sender.backlogs)
+
+  spec plane = sender.backlogs[pick.backlog].plane_at(pick.block, pick.bit)
+  spec turn = order.turn(shedding.held_at(pick, sender.backlogs))
+  claim turn.is_recent == sender.is_recent(plane.header)
+  claim turn.value == sender.value(plane)
+  claim turn.serial == sender.serial(plane.header)
+
+  boosts_agree(sender, order.boosts, sender.ledger.requests, pick.backlog, plane.header)
+  prove plane.header.covers(plane.header.end() - 1)
+}
+
+proof fn first_is_next_to_shed(sender: Sender, order: Order, pick: Pick) {
+  require is_order_of(order, sender.ledger, sender.positions),
+    order.starts_with(pick, sender.backlogs)
+
+  spec plane = sender.backlogs[pick.backlog].plane_at(pick.block, pick.bit)
+  claim sender.is_next_to_shed(plane)
+
+  turn_is_true(sender, order, pick)
+  prove every other: Plane {
+    if sender.status(other) != :absent { not sender.sheds_before(other, plane) }
+  } by {
+    turn_is_true(sender, order, sender.pick_for(other))
   }
 }
