@@ -98,7 +98,13 @@ pub type Sender {
     if (old self).is_within_capacity() { @is_within_capacity() }
   }
 
-  // Only these calls shed, or change the capacity.
+  // Only these calls shed, or change the capacity or a count of recent numbers.
+  claim every pub method except [record, set_capacity, keep_recent] {
+    @ledger.streams == old @ledger.streams
+  }
+  claim every pub method except [keep_recent] {
+    every id: InstrumentId { @recent_count(id) == (old self).recent_count(id) }
+  }
   claim every pub method except [record, set_capacity] { @total_shed() == (old self).total_shed() }
   claim every pub method except [set_capacity] { @capacity() == (old self).capacity() }
 
@@ -109,6 +115,11 @@ spec fn Sender.instruments(self) -> [Instrument] {
 internal spec fn Sender.next_number(self, id: InstrumentId) -> Int {
   position = @positions.get(id) else return 0
   @ledger.streams[position].next_number
+}
+
+spec fn Sender.recent_count(self, id: InstrumentId) -> Int {
+  position = @positions.get(id) else return 0
+  @ledger.streams[position].recent_count
 }
 
 spec fn Sender.has_requests_of(self, other: Sender) -> Bool {
@@ -239,6 +250,7 @@ fn Sender.store<T: Sample>(edit self, id: InstrumentId, first: SampleNumber, sam
     fails SenderError {
   claim @instruments() == (old self).instruments() and @has_requests_of(old self)
   claim identical(@positions, old @positions)
+  claim every other: InstrumentId { @recent_count(other) == (old self).recent_count(other) }
   claim @capacity() == (old self).capacity() and @total_shed() == (old self).total_shed()
   claim succeeds == (old self).can_record(id, first, samples)
   claim if fails { identical(self, old self) }
@@ -610,7 +622,11 @@ pub fn Sender.set_capacity(edit self, bytes: Capacity?) {
 // They only lose a plane when no other blocks are left.
 pub fn Sender.keep_recent(edit self, id: InstrumentId, count: RecentCount) fails SenderError {
   claim succeeds == @has_instrument(id)
-  claim if @positions.get(id) is some(position) { @ledger.streams[position].recent_count == count }
+  claim every other: InstrumentId {
+    @recent_count(other)
+      == if succeeds and other == id { count } else { (old self).recent_count(other) }
+  }
+
   claim every plane: Plane { @status(plane) == (old self).status(plane) }
 
   @ledger.streams[@positions.get(id) else fail :unknown_instrument(id)].recent_count = count
@@ -630,6 +646,8 @@ fn Sender.shed(edit self) {
     @has_shed_since(old self)
   }
 
+  claim @has_spared_best_of(old self)
+
   capacity = @ledger.capacity else return
   var held = @held_bytes()
   if held <= capacity { return }
@@ -637,10 +655,12 @@ fn Sender.shed(edit self) {
   var queue = @queue.take() else Queue.new(@backlogs, @order())
   while held > capacity {
     invariant @queue is none and held == @total_held() and @is_left_of(old self)
+    invariant @has_spared_best_of(old self)
     invariant queue.is_for(@backlogs) and is_order_of(queue.order, @ledger, @positions)
 
     pick = queue.first(@backlogs) else panic("some plane is held")
     proof first_is_next_to_shed(self, queue.order, pick)
+    proof next_spares_best(self, pick)
     spec before = @backlogs
     held -= @shed_plane(pick)
     proof shedding.stays_right(queue, before, @backlogs)
@@ -712,6 +732,22 @@ spec fn Sender.is_left_of(self, before: Sender) -> Bool {
     and every plane: Plane {
       @status(plane) == before.status(plane) or @status(plane) == :absent
     }
+}
+
+// No block has lost a plane above one that it keeps, which would leave that one of little use. And
+// no recent block has lost a plane while a block that isn't recent keeps one.
+spec fn Sender.has_spared_best_of(self, before: Sender) -> Bool {
+  every lost: Plane {
+    every kept: Plane {
+      if before.status(lost) != :absent and @status(lost) == :absent and @status(kept) != :absent {
+        not before.is_worse_loss(lost, kept)
+      }
+    }
+  }
+}
+
+spec fn Sender.is_worse_loss(self, a: Plane, b: Plane) -> Bool {
+  (a.header == b.header and a.bit > b.bit) or (@is_recent(a.header) and not @is_recent(b.header))
 }
 
 spec fn Sender.is_next_to_shed(self, plane: Plane) -> Bool {

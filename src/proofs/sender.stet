@@ -387,3 +387,20 @@ proof fn first_is_next_to_shed(sender: Sender, order: Order, pick: Pick) {
     turn_is_true(sender, order, sender.pick_for(other))
   }
 }
+
+proof fn next_spares_best(sender: Sender, pick: Pick) {
+  require shedding.is_held(pick, sender.backlogs)
+
+  spec plane = sender.backlogs[pick.backlog].plane_at(pick.block, pick.bit)
+
+  require sender.is_next_to_shed(plane)
+
+  claim every kept: Plane {
+    if sender.status(kept) != :absent { not sender.is_worse_loss(plane, kept) }
+  } by {
+    prove largest_boost(sender.ledger.requests, plane.header) >= 1
+    prove if kept.header == plane.header and kept.bit < plane.bit {
+      sender.value(kept) < sender.value(plane)
+    }
+  }
+}
