@@ -328,6 +328,15 @@ fn Mission.record_list<T: Sample>(edit self, id: InstrumentId, first: SampleNumb
 
   @satellite.record(id, first, samples)
   proof sender.planes_agree(@satellite)
+
+  // A new plane is on board, and starts after all the numbers that were used before.
+  prove every plane: Plane {
+    if is_made(plane, @satellite, @ground, @sent)
+        and not is_made(plane, old @satellite, @ground, @sent) {
+      @satellite.status(plane) != :absent
+        and plane.header.first >= (old @satellite).next_number(plane.header.instrument)
+    }
+  }
 }
 
 pub fn Mission.plan_pass(edit self, budget: Size, overhead: u32) {
