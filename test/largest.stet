@@ -43,4 +43,13 @@ fn main() {
   for receipt in ground.receipts(255) { satellite.receive(receipt) }
   if ground.disputes(255) != [Span { start: first }] { panic("both blocks should be disputed") }
   if satellite.stored_bytes() != 4 * block_size { panic("the satellite should keep its block") }
+
+  // Both blocks are recent, so they lose their planes in turn, until each has just its top two.
+  satellite = Sender.new(instruments)
+  satellite.set_capacity(530_000)
+  satellite.keep_recent(255, Int.max_value())
+  satellite.record(255, first, samples)
+  satellite = Sender.restore(satellite.save())
+  bits = satellite.plan_pass(1 << 30).map(packet => packet[0])
+  if bits != [31, 31, 30, 30] { panic("the planes that are left are {bits}") }
 }
