@@ -37,6 +37,10 @@ For a mission with three instruments, lost packets and a request, which draws a 
 | `plan_pass(budget, overhead = 0)` | Returns the packets to send, best first. Each counts as its size plus `overhead`. |
 | `receive(packet)` | Takes a receipt or a list of requests. |
 | `stored_bytes()`, `is_empty()`, `discard(id, span)` | Say what's still held, and give some of it up. |
+| `held_bytes()` | Adds up the packets of all the planes that are held, sent or not, with no overhead. |
+| `set_capacity(bytes)`, `capacity()` | Set and read a limit on `held_bytes`, which it keeps by [shedding](#shedding). At first it's none. |
+| `keep_recent(id, count)` | Sheds last the blocks that have any of an instrument's last `count` numbers. At first it's 0. |
+| `shed_bytes(id)` | Adds up the packets of all the planes that an instrument has ever shed. |
 
 | On the ground | What it does |
 |-|-|
@@ -48,7 +52,7 @@ For a mission with three instruments, lost packets and a request, which draws a 
 | `disputes(id)` | Returns the spans that different data has arrived for, in order. |
 | `discard(id, span)` | Drops samples that you've finished with, and ends each dispute that lies wholly inside the span. |
 
-Both ends have `save()`, which returns bytes, and `restore(saved)`. State that any earlier release saved still opens, with no disputes. The first release can't open what's saved now, and no earlier one can open state that has a dispute.
+Both ends have `save()`, which returns bytes, and `restore(saved)`. State that any earlier release saved still opens. If it's from before disputes or shedding, it has no disputes, no capacity, and recent counts and shed totals of 0. No earlier release can open what the satellite saves now, with or without a capacity. The first can't open what the ground saves either, and none from before disputes can open state that has one.
 
 - **Never use a sample number twice,** even after a restart that loses state or restores an older save. [Disputes](#disputes) says how to avoid it, and what happens if you do.
 - **Expect `receive` to refuse some packets,** with `damaged`, `outdated` for requests that come late, `invalid` for a packet that isn't for this end, or `conflict`. Only a `conflict` on the ground changes anything.
@@ -73,6 +77,33 @@ If a restart reuses sample numbers, the ground can't know which data you want, s
 ## What goes first
 A block's planes hold each sample's distance above its lowest sample, so it only has planes for the bits that vary. A plane's value is its instrument's priority, times the largest boost that touches its block, times the share of the instrument's full scale that its bit stands for. So twice the weight is worth one bit. A block's top plane counts as the instrument's top bit, since it's the first news of that block. The most valuable plane that fits goes next, and the older block wins a tie.
 
+## Shedding
+A full satellite gives up precision before it gives up news. After an accepted recording or a change of capacity, it sheds one plane at a time until `held_bytes` is within the capacity. No other call sheds, and a recording is never refused for lack of room, though its own planes may be shed. The order is:
+1. Blocks that aren't recent go before those that are. A block is recent while it has any of the last `count` numbers that its instrument has used up, counting gaps and empty recordings.
+2. Within each kind, the least valuable plane goes first, by the value that a pass would give it then. So a block loses its lowest plane first.
+3. On a tie, the older block's plane goes first.
+
+Planes that are sent but unacknowledged, or disputed, are shed like any others. A shed plane is gone for good, and the rest of its block comes down as usual. The capacity, the recent counts and the shed totals are saved.
+
+**Two limits:**
+- **The ground isn't told what was shed.** A range that will never narrow looks like one that's waiting for a pass, and a block that was shed whole looks like one that's late. Send `shed_bytes` in your own telemetry.
+- **Recent data that fills the capacity pushes out all older blocks,** whatever their priority, and even if they've been requested. An instrument that stops recording keeps its last blocks recent, until you lower its count or make an empty recording further on.
+
+**To choose a recent count,** take the numbers that the instrument uses up in the time that it takes to send a block coarsely, look at it, and get a request back up. Allow for the longest wait between passes. At worst, recent blocks hold `count * bits / 8` bytes, and up to 28 more for each plane. Keep the total for all instruments well below the capacity. What's left decides how long an outage can be with no block lost, at one packet for each block.
+
+**To choose a capacity,** divide the memory that you have by the factor for your blocks below. The capacity counts packets, and each block also takes memory to describe, so small blocks cost far more. These are for a capacity of 10 MB and a long mission of noise with no passes, where nearly every block is down to its top plane. None grows as the mission goes on.
+
+| Samples in a block | Bits | Peak memory | Times the capacity | Saved state |
+|-|-|-|-|-|
+| 1,048,576 | 12 | 15 MB | 1.5 | 10 MB |
+| 1792 | 12 | 54 MB | 5.4 | 11 MB |
+| 64 | 12 | 205 MB | 21 | 24 MB |
+| 4 | 12 | 270 MB | 27 | 29 MB |
+| 4 | 32 | 366 MB | 37 | 21 MB |
+| 1 | 12 | 177 MB | 18 | 32 MB |
+
+To measure your own, run `stet build bench/capacity.stet -o tmp/capacity && tmp/capacity BITS SAMPLES BLOCKS`, with enough blocks that the peak stops rising. Leave room as well for the bytes that `save` returns, and for your largest recording, which is stored whole before anything is shed.
+
 ## Packets
 Numbers are LEB128 varints, apart from the first byte and an instrument, which is a byte. Each packet ends with the CRC-32C of the rest, low byte first.
 
@@ -85,11 +116,12 @@ Numbers are LEB128 varints, apart from the first byte and an instrument, which i
 ## What's proved, and what's tested
 Proved for every input, of the calls that return:
 - **A pass** (`Sender.plan_pass`). Its packets never exceed the budget, counting their overhead. Each has an unsent plane, none comes twice, and none comes ahead of an unsent higher plane from the same block. The most valuable plane that fits always goes next, by the instruments and the latest requests, and the pass only ends when no unsent plane fits. Just its planes then count as sent.
-- **A recording** (`Sender.record`). A valid one is accepted, and one that's refused changes nothing. Each sample goes in a block whose planes all wait to be sent, and each plane has its samples' true bits. Its packets keep to the size that `block_size` allows, and that sender never accepts its numbers again.
+- **A recording** (`Sender.record`). A valid one is accepted, and one that's refused changes nothing. Unless something is shed, no plane is lost, and each sample goes in a block whose planes all wait to be sent. Either way, each plane has its samples' true bits. Its packets keep to the size that `block_size` allows, and that sender never accepts its numbers again.
 - **A plane's trip.** It's stored unchanged at both ends, and its packet reads back as that plane. The ground accepts it unless it contradicts one that has arrived or has a disputed number, and keeps it until it's discarded.
-- **Ranges** (`range` and `each_range`). A sample has a range once any plane about it has arrived, and both calls give the same one. It holds the true sample, never widens as planes arrive, and is exact with all of them. src/proved.stet shows that it holds the sample through any mission that loses, repeats or reorders packets, whatever the satellite is sent. That leaves out damaged packets and restarts.
-- **Receipts.** They fit `max_size`, cover the undisputed numbers of their span, list just the planes that the ground lacks, and read back as they were written. Once a span's receipts have all arrived, each sent plane of each undisputed sample in it is acknowledged or queued again. The satellite gives up just the planes that it has sent and a receipt acknowledges, or that `discard` names, and queues again those that a receipt lists. So no receipt erases a plane that the ground didn't have when it wrote it, unless the ground had other data under the same sample numbers.
+- **Ranges** (`range` and `each_range`). A sample has a range once any plane about it has arrived, and both calls give the same one. It holds the true sample, never widens as planes arrive, and is exact with all of them. src/proved.stet shows that it holds the sample through any mission that loses, repeats or reorders packets, whatever the satellite is sent or sheds. That leaves out damaged packets and restarts.
+- **Receipts.** They fit `max_size`, cover the undisputed numbers of their span, list just the planes that the ground lacks, and read back as they were written. Once a span's receipts have all arrived, each sent plane of each undisputed sample in it is acknowledged or queued again. Apart from shedding, the satellite gives up just the planes that it has sent and a receipt acknowledges, or that `discard` names, and queues again those that a receipt lists. So no receipt erases a plane that the ground didn't have when it wrote it, unless the ground had other data under the same sample numbers.
 - **Disputes.** A conflict disputes just the numbers given above, and no other packet disputes any. `disputes` lists them in order, and `discard` ends just those that lie wholly inside its span. Once the ground has refused a plane, no receipt that it writes makes the satellite erase or resend any of that block, until a discard ends the dispute. No packet changes a disputed sample's range. No dispute arises in a mission that loses, repeats or reorders packets. All of that leaves out restoring the ground, and the last also leaves out damaged packets and restarts on board.
+- **Shedding.** A new or restored sender is within its capacity, and so is one after every call. No plane is shed while the satellite is within its capacity, or while it keeps a plane that comes earlier in the order. So a block never sheds a plane above one that it keeps, and a recent block loses none while any other block is left. Only `record` and `set_capacity` shed, and each shed plane's packet is added to its instrument's total.
 - **Requests.** A list that has been read is accepted just when its instruments are known, and it's newer than the current one or repeats it. Nothing else changes a sender's requests.
 - **A sender** can be made for any instruments with different ids, and `is_empty` just when it holds no plane. Even a restored one only has blocks whose lowest and highest samples fit their instrument.
 - **Parsing.** No bytes can make the parsing of a packet panic or hang, and neither end accepts a packet whose checksum is wrong.
@@ -97,19 +129,19 @@ Proved for every input, of the calls that return:
 The claims are at the top of those calls, and most of their lemmas are in src/proofs/. The proofs take it that vector instructions and threads do what the plain loops say.
 
 Only tested:
-- Saving and restoring: that each end comes back with what it had, disputes included, that older state still opens, and that altered state is refused or still works.
+- Saving and restoring: that each end comes back with what it had, disputes and shedding's settings and totals included, that older state still opens, and that altered state is refused or still works.
 - That a refused block comes down once its dispute has ended.
 - That the checksum catches damage. Like any of 32 bits, it misses about one in four billion badly damaged packets.
 - Writing and reading a list of requests.
-- That the older block wins a tie among a pass's packets. It's proved of the scheduler's picks, by the serial that each block was given.
+- That the older block wins a tie among a pass's packets, and loses one in shedding. Those are proved of the scheduler's picks and of the shed planes, by the serial that each block was given.
 - That `each_range` visits samples in order, and each just once, and the one line that hands each range to `visit`. That receipts merge runs where they can.
-- `stored_bytes`, and that memory is really freed.
+- `stored_bytes`, that `shed_bytes` reads back the right total, and that memory is really freed.
 - That the other calls end, and don't panic. The indexes and sums that aren't proved are checked at run time, as are the order of the satellite's blocks and the sizes of their planes.
 
 Tests also back up the proofs:
-- Generated missions compare every packet, receipt, range and dispute with those of a plain version of both ends (src/plain.tests).
+- Generated missions compare every packet, receipt, range, dispute and shed total with those of a plain version of both ends (src/plain.tests).
 - Others lose, damage, reorder and repeat packets, and save and restore. They check the ranges, the budget and the order at every step, and that every sample ends up exact. Some reset the satellite, and reuse its numbers.
-- Two scripts in test/ run the real vector instructions and threads. They check the ranges, and that each pass fits its budget, is full, repeats nothing, and goes from the top down and most valuable first. A third works through a million blocks and a million disputes, one at a time, against a deadline.
+- Two scripts in test/ run the real vector instructions and threads. They check the ranges, and that each pass fits its budget, is full, repeats nothing, and goes from the top down and most valuable first. A third works through a million blocks and a million disputes, one at a time, against a deadline. A fourth records millions of blocks into a full satellite, and checks its time, its peak memory and the size of its saved state.
 
 ## Speed
 These times are for a mission of 300 short passes and some long ones, which brings down 518 million samples from six instruments. They're from four cores of an EPYC with AVX-512. To repeat them, run `stet build bench/mission.stet -o tmp/mission && tmp/mission 300`. bench/main.stet times one large backlog.
@@ -129,4 +161,5 @@ It takes 1.2 s with only AVX2, and 1.3 s on one core. It peaks at 1.2 GB, holdin
 - **`save` and passes of 16,384 packets or more use all cores.** Set `STET_CORES=1` to stop that. Linking the threads adds about 1 MB to a program that had none.
 - **Plan a whole pass in one call.** Where packets differ in size, filling its last bytes can take a look at every block, which is about 3 ms for a million.
 - **Give `each_range` long spans.** It rebuilds all of each block that it touches, so `range` is quicker for a few samples of a large one.
+- **Recording into a full satellite takes time for what's recorded and shed,** which is 0.3 to 0.6 µs for each plane. 400,000 default blocks of noise take 1.5 s. Each block is also compared with every current request, at a few nanoseconds each. Now and then a call moves the planes that are left, to free the room between them, and that one takes time for all that its instrument holds.
 - **Each end only holds the planes that it needs.** The satellite frees acknowledged planes a few dozen at a time, and doesn't save them. `stored_bytes` still counts all of a block's planes until the last is acknowledged.
