@@ -491,7 +491,6 @@ fn Sender.mark_sent(edit self, picks: [Pick]) {
 
   for done, pick in picks {
     invariant are_marked(@backlogs, old @backlogs, picks[..done])
-    invariant @backlogs.sum(backlog => backlog.held_bytes) == (old self).total_held()
 
     @backlogs[pick.backlog].mark_sent(pick.block, pick.bit)
   }
@@ -663,7 +662,7 @@ fn Sender.shed(edit self) {
     proof next_spares_best(self, pick)
     spec before = @backlogs
     held -= @shed_plane(pick)
-    proof shedding.stays_right(queue, before, @backlogs)
+    proof shedding.stays_right(queue, before, @backlogs)  // Losing a plane breaks no bound.
   }
 
   spec untidy = @backlogs

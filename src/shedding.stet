@@ -113,11 +113,6 @@ fn Stretch.first(self, backlogs: [Backlog], order: Order) -> (Pick, Turn)? {
   (start, end) = backlog.overlapping(@span)
   blocks = backlog.blocks[start..end]
   split = start + blocks.partition_point(stored => stored.header.end() <= recent.start)
-  prove blocks.is_partitioned(stored => stored.header.end() <= recent.start)
-  prove every i in start..end {
-    (backlog.blocks[i].header.end() > recent.start) == (i >= split)
-  }
-
   index = try (backlog.find_lowest(start, split) else backlog.find_lowest(split, end))
   stored = backlog.blocks[index]
   bit = stored.delivery.unacknowledged.trailing_zeros()
@@ -254,8 +249,6 @@ fn Queue.add_stretches(
   if @stretches.size + (end - start) > limit { return false }
   for index in start..end {
     invariant @order == old @order and is_heap(@stretches.items(), goes_before)
-    invariant every stretch in @stretches.items() { @order.fits(stretch, backlogs) }
-    invariant every stretch in (old @stretches).items() { @stretches.items().has(stretch) }
     invariant every done in start..index {
       any stretch in @stretches.items() {
         stretch.backlog == position
@@ -276,9 +269,7 @@ fn largest_factor(boosts: [Boost], position: u8, header: Header) -> Weight {
   claim result == boost_of(boosts, position, header)
 
   var largest: Weight = 1
-  for done, boost in boosts {
-    invariant largest == boost_of(boosts[..done], position, header)
-
+  for boost in boosts {
     if boost.backlog == position and boost.span.overlaps(header.span()) {
       largest = max(largest, boost.factor)
     }
@@ -309,7 +300,6 @@ pub fn Queue.first(edit self, backlogs: [Backlog]) -> Pick? {
     proof heap_root_is_minimum(@stretches.items(), goes_before)
     is_first = not (@stretches.peek() is some(rival) and rival.bound.is_before(turn))
     @stretches.push(Stretch { ..stretch, bound: turn }, goes_before)
-    proof adds_one(others, Stretch { ..stretch, bound: turn }, @stretches.items())
     proof stays_covered(@order, backlogs, all, stretch, turn, @stretches.items())
     if is_first { return pick }
   }

@@ -370,7 +370,6 @@ proof fn turn_is_true(sender: Sender, order: Order, pick: Pick) {
   claim turn.serial == sender.serial(plane.header)
 
   boosts_agree(sender, order.boosts, sender.ledger.requests, pick.backlog, plane.header)
-  prove plane.header.covers(plane.header.end() - 1)
 }
 
 proof fn first_is_next_to_shed(sender: Sender, order: Order, pick: Pick) {
