@@ -151,8 +151,9 @@ fn Sender.value(self, header: Header, bit: Int) -> Int {
   (boost * instrument.priority) << place
 }
 
-// Ranks every unsent plane, and takes each one that fits.
-pub fn Sender.plan_pass(edit self, budget: Int, overhead: Int) -> List<Plane> {
+// Ranks every unsent plane, and takes each one that fits with its copy, if it has one. None goes
+// ahead of an unsent higher plane.
+pub fn Sender.plan_pass(edit self, budget: Int, overhead: Int, repeat_top: Bool) -> List<Plane> {
   var waiting = List<(Int, Int, Int)>()
   for at, stored in @blocks {
     for bit in 0..stored.unsent.bit_width() {
@@ -165,14 +166,16 @@ pub fn Sender.plan_pass(edit self, budget: Int, overhead: Int) -> List<Plane> {
   var planes = List<Plane>(), room = budget
   for (_, at, bit) in waiting.sorted() {
     edit stored = @blocks[at]
+    if stored.unsent >> bit > 1 { continue }
     if plane_size(stored.block.header) + overhead >= room { continue }
     plane = stored.block.plane(bit)
-    cost = plane.packet().size + overhead
+    times = if repeat_top and bit == top_bit(plane.header) { 2 } else { 1 }
+    cost = times * (plane.packet().size + overhead)
     if cost > room { continue }
     room -= cost
     stored.unsent &= ~(u32(1) << bit)
     stored.never_sent &= ~(u32(1) << bit)
-    planes.push(plane)
+    for _ in 0..times { planes.push(plane) }
   }
 
   planes

@@ -6,7 +6,8 @@
 
 part proofs/schedule
 
-import ./backlog { Backlog, Rank, rank_of }
+import ./backlog { Backlog, Rank, Room, rank_of }
+import ./bit_set { is_flagged, set_flag }
 import ./block { Span, Weight, has_plane }
 import ./pass { Pass, best_first_is_top_down, boost_of, has_no_repeats, touches }
 
@@ -23,14 +24,24 @@ pub data Lane { backlog: u8, start: Size, end: Size, weight: u32, rank: Rank, at
 data Offer { value: Int, serial: Size, lane: Size }
 
 // Repeatedly picks the most valuable plane that fits in what's left of the budget, out of each
-// block's highest unsent one. A packet costs its size plus `overhead`.
-pub fn choose(backlogs: [Backlog], boosts: [Boost], budget: Size, overhead: u32) -> List<Pick> {
+// block's highest unsent one. A packet costs its size plus `overhead`. With `repeat_top`, a top
+// plane is picked twice in a row, and its whole block waits if there's no room for both.
+pub fn choose(
+  backlogs: [Backlog],
+  boosts: [Boost],
+  budget: Size,
+  overhead: u32,
+  repeat_top: Bool,
+) -> List<Pick> {
   spec plan = Pass { backlogs, boosts, budget, overhead }
   claim every pick in result { plan.is_waiting(pick) }
   claim plan.total_cost(result) <= budget
   claim plan.is_top_down(result) and has_no_repeats(result)
   claim plan.is_best_first(result) and plan.is_full(result)
 
+  // For each backlog, this flags the blocks whose top plane has yet to go twice.
+  var doubled =
+    backlogs.map(backlog => if repeat_top { backlog.unsent_tops() } else { List<u64>() })
   var lanes = lanes_of(backlogs, boosts), offers = Heap<Offer>()
   spec layout = lanes
   for number, edit lane in lanes {
@@ -43,17 +54,18 @@ pub fn choose(backlogs: [Backlog], boosts: [Boost], budget: Size, overhead: u32)
     spec before = lane
     spec others = offers.items()
     proof starts_current(plan, lane)
-    is_found = lane.seek(backlog, budget - overhead)
-    proof seek_keeps_current(plan, [], before, lane, is_found)
+    room = Room { bytes: budget, overhead, doubled: doubled[lane.backlog] }
+    is_found = lane.seek(backlog, room)
+    proof seek_keeps_current(plan, [], before, lane, room, is_found)
     if is_found {
       offers.push(lane.offer(backlog, number), goes_before)
       proof adds_one_offer(others, lane.next_offer(plan, number), offers.items())
     }
   }
 
-  var picks = List<Pick>(), room = budget
+  var picks = List<Pick>(), left = budget
   loop {
-    invariant plan.total_cost(picks) + room == budget and plan.is_best_first(picks)
+    invariant plan.total_cost(picks) + left == budget and plan.is_best_first(picks)
     invariant have_layout(lanes, layout) and is_heap(offers.items(), goes_before)
     invariant every n, lane in lanes { is_offered(plan, picks, lane, n, offers.items()) }
 
@@ -66,11 +78,12 @@ pub fn choose(backlogs: [Backlog], boosts: [Boost], budget: Size, overhead: u32)
     proof heap_root_is_minimum(offers.items(), goes_before)
     var lane = lanes[best.lane]
     backlog = backlogs[lane.backlog]
+    edit tops = doubled[lane.backlog]
     spec others = offers.items()
     spec resting = lanes
     loop {
       invariant offers.items() == others and lanes == resting
-      invariant plan.total_cost(picks) + room == budget and plan.is_best_first(picks)
+      invariant plan.total_cost(picks) + left == budget and plan.is_best_first(picks)
       invariant lane.has_layout(layout[best.lane])
         and lane.is_ready(plan)
         and lane.is_current(plan, picks)
@@ -85,11 +98,17 @@ pub fn choose(backlogs: [Backlog], boosts: [Boost], budget: Size, overhead: u32)
       pick = Pick { backlog: lane.backlog, block: lane.at, bit: u8(stored.bit_of(lane.rank)) }
       spec earlier = picks
       prove pick == lane.next_pick(plan) and cost == plan.cost(pick)
-      if cost <= room {
+      if Room { bytes: left, overhead, doubled: tops }.fits(lane.at, stored.packet_size) {
         proof next_is_best(plan, picks, layout, lanes, others, lane, best.lane)
         proof stays_best_first(plan, picks, pick)
         picks.push(pick)
-        room -= cost
+        left -= cost
+        if is_flagged(tops, lane.at) {
+          picks.push(pick)
+          left -= cost
+          set_flag(edit tops, lane.at, false)
+        }
+
         prove every n, other in lanes {
           if n != best.lane { is_offered(plan, picks, other, n, others) }
         } by {
@@ -100,8 +119,9 @@ pub fn choose(backlogs: [Backlog], boosts: [Boost], budget: Size, overhead: u32)
       proof step_keeps_current(plan, earlier, picks, lane)
       lane.at += 1
       spec before = lane
-      is_found = lane.seek(backlog, room - overhead)
-      proof seek_keeps_current(plan, picks, before, lane, is_found)
+      room = Room { bytes: left, overhead, doubled: tops }
+      is_found = lane.seek(backlog, room)
+      proof seek_keeps_current(plan, picks, before, lane, room, is_found)
       if not is_found { break }
       offer = lane.offer(backlog, best.lane)
       if goes_before(rival, offer) {
@@ -118,18 +138,18 @@ pub fn choose(backlogs: [Backlog], boosts: [Boost], budget: Size, overhead: u32)
   picks
 }
 
-// Moves on to the first unsent plane from here whose packet has at most `max_size` bytes, and says
-// whether there is one. A block's packets all have the same size, and the room only shrinks, so one
+// Moves on to the first unsent plane from here whose block fits, and says whether there is one. A
+// block needs the same room until one of its planes is picked, and the room only shrinks, so one
 // that's passed over is done for this pass.
-inline fn Lane.seek(edit self, backlog: Backlog, max_size: Int) -> Bool {
-  claim @is_sought(old self, backlog, max_size, result)
+inline fn Lane.seek(edit self, backlog: Backlog, room: Room) -> Bool {
+  claim @is_sought(old self, backlog, room, result)
 
-  if max_size < backlog.smallest_packet { return false }
+  if room.bytes - room.overhead < backlog.smallest_packet { return false }
   loop {
     // It passes no plane that could be sent.
-    invariant @has_skipped(old self, backlog, max_size)
+    invariant @has_skipped(old self, backlog, room)
 
-    if backlog.find_waiting(@rank, @at, @end, max_size) is some(index) {
+    if backlog.find_waiting(@rank, @at, @end, room) is some(index) {
       @at = index
       return true
     }

@@ -26,7 +26,7 @@ fn choose_among(blocks: [Lone], budget: Size, overhead: u32) -> List<Pick> {
     Boost { backlog: u8(i), span: Span {}, factor: blocks[i].boost }
   })
 
-  choose(blocks.map(lone => lone.backlog()), boosts, budget, overhead)
+  choose(blocks.map(lone => lone.backlog()), boosts, budget, overhead, repeat_top: false)
 }
 
 // A block of 8-bit samples that uses all of its planes. Each packet has 12 bytes.

@@ -387,8 +387,14 @@ fn Instrument.can_measure(self, value: Int) -> Bool {
 
 // Returns the packets for a pass, most valuable first, and counts them as sent. Together they take
 // at most `budget` bytes, where each counts as its size plus `overhead`, which is for what the
-// radio adds to it.
-pub fn Sender.plan_pass(edit self, budget: Size, overhead: u32 = 0) -> List<List<u8>> {
+// radio adds to it. With `repeat_top`, each top plane is followed by a copy, which counts toward
+// the budget too. A block waits for a later pass if there's no room for both.
+pub fn Sender.plan_pass(
+  edit self,
+  budget: Size,
+  overhead: u32 = 0,
+  repeat_top: Bool = false,
+) -> List<List<u8>> {
   claim result.sum(packet => packet.size + overhead) <= budget
   claim (old self).is_top_down(result) and has_no_repeats(result)
   claim (old self).is_best_first(result, budget, overhead)
@@ -402,7 +408,7 @@ pub fn Sender.plan_pass(edit self, budget: Size, overhead: u32 = 0) -> List<List
   }
 
   boosts = @boosts()
-  picks = schedule.choose(@backlogs, boosts, budget, overhead)
+  picks = schedule.choose(@backlogs, boosts, budget, overhead, repeat_top)
   written = packets.write(@backlogs, picks)
   spec plan = Pass { backlogs: @backlogs, boosts, budget, overhead }
   proof packets_keep_rules(self, plan, picks, written)
@@ -492,6 +498,8 @@ fn Sender.mark_sent(edit self, picks: [Pick]) {
   for done, pick in picks {
     invariant are_marked(@backlogs, old @backlogs, picks[..done])
 
+    is_copy = done > 0 and picks[done - 1] == pick
+    if is_copy { continue }
     @backlogs[pick.backlog].mark_sent(pick.block, pick.bit)
   }
 

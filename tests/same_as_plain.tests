@@ -74,8 +74,10 @@ fn Twins.deliver(edit self, plane: plain.Plane) {
 
 fn Twins.pass(edit self, budget: Size, loss: F64 = 0.2) {
   overhead = @rng.below(20)
-  var planes = @plain_satellite.plan_pass(budget, overhead)
-  expect @satellite.plan_pass(budget, u32(overhead)) == planes.map(plane => plane.packet())
+  repeat_top = @rng.chance(0.5)
+  var planes = @plain_satellite.plan_pass(budget, overhead, repeat_top)
+  packets = @satellite.plan_pass(budget, u32(overhead), repeat_top)
+  expect packets == planes.map(plane => plane.packet())
 
   match @rng.below(4) {
     0 => @rng.shuffle(edit planes)

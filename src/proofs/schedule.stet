@@ -137,12 +137,12 @@ spec fn Lane.awaits(self, index: Int, rank: Int) -> Bool {
 }
 
 // The lane has moved on, but hasn't passed a plane that could be sent.
-spec fn Lane.has_skipped(self, before: Lane, backlog: Backlog, max_size: Int) -> Bool {
+spec fn Lane.has_skipped(self, before: Lane, backlog: Backlog, room: Room) -> Bool {
   @has_layout(before)
     and ((@rank < before.rank and @at >= @start) or (@rank == before.rank and @at >= before.at))
     and every index in @start..@end {
       every rank in 0..32 {
-        if before.awaits(index, rank) and backlog.can_send(index, rank, max_size) {
+        if before.awaits(index, rank) and backlog.can_send(index, rank, room) {
           @awaits(index, rank)
         }
       }
@@ -150,21 +150,13 @@ spec fn Lane.has_skipped(self, before: Lane, backlog: Backlog, max_size: Int) ->
 }
 
 // The lane has stopped at the first plane that could be sent, or there was none.
-spec fn Lane.is_sought(
-  self,
-  before: Lane,
-  backlog: Backlog,
-  max_size: Int,
-  is_found: Bool,
-) -> Bool {
+spec fn Lane.is_sought(self, before: Lane, backlog: Backlog, room: Room, is_found: Bool) -> Bool {
   if is_found {
-    @has_skipped(before, backlog, max_size)
-      and @at < @end
-      and backlog.can_send(@at, @rank, max_size)
+    @has_skipped(before, backlog, room) and @at < @end and backlog.can_send(@at, @rank, room)
   } else {
     @has_layout(before) and every index in @start..@end {
       every rank in 0..32 {
-        not (before.awaits(index, rank) and backlog.can_send(index, rank, max_size))
+        not (before.awaits(index, rank) and backlog.can_send(index, rank, room))
       }
     }
   }
@@ -264,11 +256,17 @@ proof fn starts_current(plan: Pass, lane: Lane) {
   claim lane.is_current(plan, [])
 }
 
-proof fn seek_keeps_current(plan: Pass, picks: [Pick], before: Lane, lane: Lane, is_found: Bool) {
-  spec max_size = plan.budget - plan.total_cost(picks) - plan.overhead
-
+proof fn seek_keeps_current(
+  plan: Pass,
+  picks: [Pick],
+  before: Lane,
+  lane: Lane,
+  room: Room,
+  is_found: Bool,
+) {
+  require room.bytes == plan.budget - plan.total_cost(picks), room.overhead == plan.overhead
   require before.backlog < plan.backlogs.size, before.is_current(plan, picks)
-  require lane.is_sought(before, plan.backlogs[before.backlog], max_size, is_found)
+  require lane.is_sought(before, plan.backlogs[before.backlog], room, is_found)
 
   claim if is_found {
     lane.is_ready(plan) and lane.is_current(plan, picks)
