@@ -355,7 +355,7 @@ pub fn Backlog.overlapping(self, span: Span) -> (Size, Size) {
 // Returns a flag for each block whose top plane is unsent.
 pub fn Backlog.unsent_tops(self) -> List<u64> { @waiting[@sample_bits - 1] }
 
-// What's left of a pass. `doubled` flags the blocks of one backlog whose next plane goes twice.
+// The room that a pass has for a backlog. `doubled` flags the blocks whose next plane goes twice.
 pub data Room { bytes: Size, overhead: u32, doubled: [u64] }
 
 // Says whether there's room for a block's next plane, and for its copy if it has one.

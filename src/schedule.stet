@@ -23,6 +23,14 @@ pub data Lane { backlog: u8, start: Size, end: Size, weight: u32, rank: Rank, at
 // A lane's next plane.
 data Offer { value: Int, serial: Size, lane: Size }
 
+// What's left of a pass. If it repeats top planes, `doubled` flags each backlog's blocks whose top
+// plane has yet to go. Otherwise it's empty, so that a short pass allocates nothing for it.
+data Allowance { bytes: Size, overhead: u32, doubled: List<List<u64>> = [] }
+
+inline fn Allowance.room(self, backlog: u8) -> Room {
+  Room { bytes: @bytes, overhead: @overhead, doubled: @doubled.get(backlog) else [] }
+}
+
 // Repeatedly picks the most valuable plane that fits in what's left of the budget, out of each
 // block's highest unsent one. A packet costs its size plus `overhead`. With `repeat_top`, a top
 // plane is picked twice in a row, and its whole block waits if there's no room for both.
@@ -39,9 +47,11 @@ pub fn choose(
   claim plan.is_top_down(result) and has_no_repeats(result)
   claim plan.is_best_first(result) and plan.is_full(result)
 
-  // For each backlog, this flags the blocks whose top plane has yet to go twice.
-  var doubled =
-    backlogs.map(backlog => if repeat_top { backlog.unsent_tops() } else { List<u64>() })
+  var left = Allowance { bytes: budget, overhead }
+  if repeat_top {
+    left.doubled = backlogs.map(backlog => backlog.unsent_tops())
+  }
+
   var lanes = lanes_of(backlogs, boosts), offers = Heap<Offer>()
   spec layout = lanes
   for number, edit lane in lanes {
@@ -54,7 +64,7 @@ pub fn choose(
     spec before = lane
     spec others = offers.items()
     proof starts_current(plan, lane)
-    room = Room { bytes: budget, overhead, doubled: doubled[lane.backlog] }
+    room = left.room(lane.backlog)
     is_found = lane.seek(backlog, room)
     proof seek_keeps_current(plan, [], before, lane, room, is_found)
     if is_found {
@@ -63,9 +73,9 @@ pub fn choose(
     }
   }
 
-  var picks = List<Pick>(), left = budget
+  var picks = List<Pick>()
   loop {
-    invariant plan.total_cost(picks) + left == budget and plan.is_best_first(picks)
+    invariant plan.total_cost(picks) + left.bytes == budget and plan.is_best_first(picks)
     invariant have_layout(lanes, layout) and is_heap(offers.items(), goes_before)
     invariant every n, lane in lanes { is_offered(plan, picks, lane, n, offers.items()) }
 
@@ -78,12 +88,11 @@ pub fn choose(
     proof heap_root_is_minimum(offers.items(), goes_before)
     var lane = lanes[best.lane]
     backlog = backlogs[lane.backlog]
-    edit tops = doubled[lane.backlog]
     spec others = offers.items()
     spec resting = lanes
     loop {
       invariant offers.items() == others and lanes == resting
-      invariant plan.total_cost(picks) + left == budget and plan.is_best_first(picks)
+      invariant plan.total_cost(picks) + left.bytes == budget and plan.is_best_first(picks)
       invariant lane.has_layout(layout[best.lane])
         and lane.is_ready(plan)
         and lane.is_current(plan, picks)
@@ -98,15 +107,15 @@ pub fn choose(
       pick = Pick { backlog: lane.backlog, block: lane.at, bit: u8(stored.bit_of(lane.rank)) }
       spec earlier = picks
       prove pick == lane.next_pick(plan) and cost == plan.cost(pick)
-      if Room { bytes: left, overhead, doubled: tops }.fits(lane.at, stored.packet_size) {
+      if left.room(lane.backlog).fits(lane.at, stored.packet_size) {
         proof next_is_best(plan, picks, layout, lanes, others, lane, best.lane)
         proof stays_best_first(plan, picks, pick)
         picks.push(pick)
-        left -= cost
-        if is_flagged(tops, lane.at) {
+        left.bytes -= cost
+        if repeat_top and is_flagged(left.doubled[lane.backlog], lane.at) {
           picks.push(pick)
-          left -= cost
-          set_flag(edit tops, lane.at, false)
+          left.bytes -= cost
+          set_flag(edit left.doubled[lane.backlog], lane.at, false)
         }
 
         prove every n, other in lanes {
@@ -119,7 +128,7 @@ pub fn choose(
       proof step_keeps_current(plan, earlier, picks, lane)
       lane.at += 1
       spec before = lane
-      room = Room { bytes: left, overhead, doubled: tops }
+      room = left.room(lane.backlog)
       is_found = lane.seek(backlog, room)
       proof seek_keeps_current(plan, picks, before, lane, room, is_found)
       if not is_found { break }
