@@ -353,7 +353,15 @@ pub fn Backlog.overlapping(self, span: Span) -> (Size, Size) {
 }
 
 // Returns a flag for each block whose top plane is unsent.
-pub fn Backlog.unsent_tops(self) -> List<u64> { @waiting[@sample_bits - 1] }
+pub fn Backlog.unsent_tops(self) -> List<u64> {
+  claim every index: Size {
+    has_flag(result, index)
+      == (@blocks.get(index) is some(stored)
+        and has_plane(stored.delivery.unsent, stored.header.top_bit()))
+  }
+
+  @waiting[@sample_bits - 1]
+}
 
 // The room that a pass has for a backlog. `doubled` flags the blocks whose next plane goes twice.
 pub data Room { bytes: Size, overhead: u32, doubled: [u64] }

@@ -339,14 +339,14 @@ fn Mission.record_list<T: Sample>(edit self, id: InstrumentId, first: SampleNumb
   }
 }
 
-pub fn Mission.plan_pass(edit self, budget: Size, overhead: u32) {
+pub fn Mission.plan_pass(edit self, budget: Size, overhead: u32, repeat_top: Bool) {
   prove every a: Plane {
     every b: Plane { a == b or a.packet() != b.packet() }
   } by {
     wire.packets_differ(a, b)
   }
 
-  @sent.append(@satellite.plan_pass(budget, overhead))
+  @sent.append(@satellite.plan_pass(budget, overhead, repeat_top))
 }
 
 pub fn Mission.deliver(edit self, which: Size) {

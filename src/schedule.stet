@@ -7,9 +7,9 @@
 part proofs/schedule
 
 import ./backlog { Backlog, Rank, Room, rank_of }
-import ./bit_set { is_flagged, set_flag }
+import ./bit_set { has_flag, is_flagged, set_flag }
 import ./block { Span, Weight, has_plane }
-import ./pass { Pass, best_first_is_top_down, boost_of, has_no_repeats, touches }
+import ./pass { Pass, best_first_is_top_down, boost_of, touches }
 
 // A request, for the backlog at some position in the list.
 pub data Boost { backlog: u8, span: Span, factor: Weight }
@@ -31,6 +31,20 @@ inline fn Allowance.room(self, backlog: u8) -> Room {
   Room { bytes: @bytes, overhead: @overhead, doubled: @doubled.get(backlog) else [] }
 }
 
+// Pays for a block's next plane, and for its copy if it has one. Returns whether it has.
+inline fn Allowance.spend(edit self, pick: Pick, packet_size: u32) -> Bool {
+  claim result == (old self).is_doubled(pick.backlog, pick.block)
+  claim @has_spent(old self, pick, packet_size)
+
+  cost = Int(packet_size) + @overhead
+  @bytes -= cost
+  edit flags = @doubled.get(pick.backlog) else return false
+  if not is_flagged(flags, pick.block) { return false }
+  @bytes -= cost
+  set_flag(edit flags, pick.block, false)
+  true
+}
+
 // Repeatedly picks the most valuable plane that fits in what's left of the budget, out of each
 // block's highest unsent one. A packet costs its size plus `overhead`. With `repeat_top`, a top
 // plane is picked twice in a row, and its whole block waits if there's no room for both.
@@ -41,10 +55,10 @@ pub fn choose(
   overhead: u32,
   repeat_top: Bool,
 ) -> List<Pick> {
-  spec plan = Pass { backlogs, boosts, budget, overhead }
+  spec plan = Pass { backlogs, boosts, budget, overhead, repeat_top }
   claim every pick in result { plan.is_waiting(pick) }
   claim plan.total_cost(result) <= budget
-  claim plan.is_top_down(result) and has_no_repeats(result)
+  claim plan.is_top_down(result) and plan.has_right_copies(result)
   claim plan.is_best_first(result) and plan.is_full(result)
 
   var left = Allowance { bytes: budget, overhead }
@@ -52,6 +66,7 @@ pub fn choose(
     left.doubled = backlogs.map(backlog => backlog.unsent_tops())
   }
 
+  proof starts_unspent(plan, left)
   var lanes = lanes_of(backlogs, boosts), offers = Heap<Offer>()
   spec layout = lanes
   for number, edit lane in lanes {
@@ -64,9 +79,8 @@ pub fn choose(
     spec before = lane
     spec others = offers.items()
     proof starts_current(plan, lane)
-    room = left.room(lane.backlog)
-    is_found = lane.seek(backlog, room)
-    proof seek_keeps_current(plan, [], before, lane, room, is_found)
+    is_found = lane.seek(backlog, left.room(lane.backlog))
+    proof seek_keeps_current(plan, [], before, lane, left, is_found)
     if is_found {
       offers.push(lane.offer(backlog, number), goes_before)
       proof adds_one_offer(others, lane.next_offer(plan, number), offers.items())
@@ -75,7 +89,8 @@ pub fn choose(
 
   var picks = List<Pick>()
   loop {
-    invariant plan.total_cost(picks) + left.bytes == budget and plan.is_best_first(picks)
+    invariant left.is_left_by(plan, picks)
+    invariant plan.is_best_first(picks) and plan.has_right_copies(picks)
     invariant have_layout(lanes, layout) and is_heap(offers.items(), goes_before)
     invariant every n, lane in lanes { is_offered(plan, picks, lane, n, offers.items()) }
 
@@ -92,7 +107,8 @@ pub fn choose(
     spec resting = lanes
     loop {
       invariant offers.items() == others and lanes == resting
-      invariant plan.total_cost(picks) + left.bytes == budget and plan.is_best_first(picks)
+      invariant left.is_left_by(plan, picks)
+      invariant plan.is_best_first(picks) and plan.has_right_copies(picks)
       invariant lane.has_layout(layout[best.lane])
         and lane.is_ready(plan)
         and lane.is_current(plan, picks)
@@ -103,21 +119,20 @@ pub fn choose(
       invariant is_minimum(lane.next_offer(plan, best.lane), others, goes_before)
 
       stored = backlog.blocks[lane.at]
-      cost = Int(stored.packet_size) + overhead
       pick = Pick { backlog: lane.backlog, block: lane.at, bit: u8(stored.bit_of(lane.rank)) }
       spec earlier = picks
-      prove pick == lane.next_pick(plan) and cost == plan.cost(pick)
+      prove pick == lane.next_pick(plan) and plan.is_waiting(pick)
+      proof room_is_true(plan, picks, left, pick)
       if left.room(lane.backlog).fits(lane.at, stored.packet_size) {
         proof next_is_best(plan, picks, layout, lanes, others, lane, best.lane)
         proof stays_best_first(plan, picks, pick)
+        proof copies_stay_right(plan, picks, pick)
         picks.push(pick)
-        left.bytes -= cost
-        if repeat_top and is_flagged(left.doubled[lane.backlog], lane.at) {
-          picks.push(pick)
-          left.bytes -= cost
-          set_flag(edit left.doubled[lane.backlog], lane.at, false)
-        }
-
+        spec unspent = left
+        has_copy = left.spend(pick, stored.packet_size)
+        if has_copy { picks.push(pick) }
+        proof spending_is_true(plan, earlier, pick, unspent, left)
+        prove picks == with_pick(plan, earlier, pick)
         prove every n, other in lanes {
           if n != best.lane { is_offered(plan, picks, other, n, others) }
         } by {
@@ -128,9 +143,8 @@ pub fn choose(
       proof step_keeps_current(plan, earlier, picks, lane)
       lane.at += 1
       spec before = lane
-      room = left.room(lane.backlog)
-      is_found = lane.seek(backlog, room)
-      proof seek_keeps_current(plan, picks, before, lane, room, is_found)
+      is_found = lane.seek(backlog, left.room(lane.backlog))
+      proof seek_keeps_current(plan, picks, before, lane, left, is_found)
       if not is_found { break }
       offer = lane.offer(backlog, best.lane)
       if goes_before(rival, offer) {

@@ -9,7 +9,7 @@ import ./block { BlockSize, Header, InstrumentId, SampleNumber, Span, Weight, sa
 import ./delivery { Delivery, Status }
 import ./first_format
 import ./packets
-import ./pass { Pass, has_no_repeats }
+import ./pass { Pass, has_no_later_repeats, has_no_repeats, is_copy, is_paired }
 import ./saving
 import ./schedule { Boost, Pick }
 import ./shedding { Order, Queue }
@@ -396,11 +396,15 @@ pub fn Sender.plan_pass(
   repeat_top: Bool = false,
 ) -> List<List<u8>> {
   claim result.sum(packet => packet.size + overhead) <= budget
-  claim (old self).is_top_down(result) and has_no_repeats(result)
-  claim (old self).is_best_first(result, budget, overhead)
+  claim (old self).is_top_down(result)
+  claim (old self).is_best_first(result, budget, overhead, repeat_top)
+  claim has_right_copies(result, repeat_top)
+  claim repeat_top or has_no_repeats(result)
 
   // It only stops when no unsent plane fits.
-  claim every plane: Plane { not (old self).can_follow(result, plane, budget, overhead) }
+  claim every plane: Plane {
+    not (old self).can_follow(result, plane, budget, overhead, repeat_top)
+  }
 
   // Just the pass's planes now count as sent, and none is erased.
   claim every plane: Plane {
@@ -410,7 +414,7 @@ pub fn Sender.plan_pass(
   boosts = @boosts()
   picks = schedule.choose(@backlogs, boosts, budget, overhead, repeat_top)
   written = packets.write(@backlogs, picks)
-  spec plan = Pass { backlogs: @backlogs, boosts, budget, overhead }
+  spec plan = Pass { backlogs: @backlogs, boosts, budget, overhead, repeat_top }
   proof packets_keep_rules(self, plan, picks, written)
   @mark_sent(picks)
   proof packets_count_as_sent(old self, self, plan, picks, written)
@@ -433,11 +437,29 @@ spec fn Sender.is_top_down(self, sent: [List<u8>]) -> Bool {
   }
 }
 
-// Each packet has an unsent plane, and no other that would have fit there is more valuable.
-spec fn Sender.is_best_first(self, sent: [List<u8>], budget: Int, overhead: Int) -> Bool {
+// With `repeat_top`, each top plane comes twice in a row. Every other packet comes once.
+spec fn has_right_copies(sent: [List<u8>], repeat_top: Bool) -> Bool {
+  has_no_later_repeats(sent) and every at, packet in sent {
+    every plane: Plane {
+      if packet == plane.packet() {
+        is_paired(sent, at) == (repeat_top and plane.bit == plane.header.top_bit())
+      }
+    }
+  }
+}
+
+// Each packet that isn't a copy has an unsent plane, and no other that would have fit there is more
+// valuable.
+spec fn Sender.is_best_first(
+  self,
+  sent: [List<u8>],
+  budget: Int,
+  overhead: Int,
+  repeat_top: Bool,
+) -> Bool {
   every at, packet in sent {
-    any plane: Plane {
-      packet == plane.packet() and @is_best_next(sent[..at], plane, budget, overhead)
+    is_copy(sent, at) or any plane: Plane {
+      packet == plane.packet() and @is_best_next(sent[..at], plane, budget, overhead, repeat_top)
     }
   }
 }
@@ -448,23 +470,38 @@ spec fn Sender.is_best_next(
   plane: Plane,
   budget: Int,
   overhead: Int,
+  repeat_top: Bool,
 ) -> Bool {
-  @can_follow(earlier, plane, budget, overhead) and every other: Plane {
-    if @can_follow(earlier, other, budget, overhead) { @value(other) <= @value(plane) }
+  @can_follow(earlier, plane, budget, overhead, repeat_top) and every other: Plane {
+    if @can_follow(earlier, other, budget, overhead, repeat_top) { @value(other) <= @value(plane) }
   }
 }
 
 // Says whether a plane is still unsent after these packets, and fits in the room that they leave.
+// While its block's top plane has yet to go twice, that takes room for both packets.
 spec fn Sender.can_follow(
   self,
   earlier: [List<u8>],
   plane: Plane,
   budget: Int,
   overhead: Int,
+  repeat_top: Bool,
 ) -> Bool {
+  cost = plane.packet().size + overhead
+  needed = if repeat_top and @has_unsent_top(earlier, plane.header) { 2 * cost } else { cost }
   @status(plane).is_unsent()
     and not earlier.has(plane.packet())
-    and earlier.sum(packet => packet.size + overhead) + plane.packet().size + overhead <= budget
+    and earlier.sum(packet => packet.size + overhead) + needed <= budget
+}
+
+// Says whether a block's top plane is still unsent after these packets.
+spec fn Sender.has_unsent_top(self, earlier: [List<u8>], header: Header) -> Bool {
+  any top: Plane {
+    top.header == header
+      and top.bit == header.top_bit()
+      and @status(top).is_unsent()
+      and not earlier.has(top.packet())
+  }
 }
 
 // A plane's value as README.md gives it, in units of 2^-32.
@@ -498,8 +535,7 @@ fn Sender.mark_sent(edit self, picks: [Pick]) {
   for done, pick in picks {
     invariant are_marked(@backlogs, old @backlogs, picks[..done])
 
-    is_copy = done > 0 and picks[done - 1] == pick
-    if is_copy { continue }
+    if done > 0 and picks[done - 1] == pick { continue }  // It's a copy.
     @backlogs[pick.backlog].mark_sent(pick.block, pick.bit)
   }
 

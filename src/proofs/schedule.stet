@@ -179,6 +179,103 @@ proof fn waits_at_its_rank(plan: Pass, pick: Pick) {
   claim plan.cost(pick) == plan.block_of(pick).packet_size + plan.overhead
 }
 
+// The picks once a plane has gone, with its copy if it has one.
+spec fn with_pick(plan: Pass, picks: [Pick], next: Pick) -> [Pick] {
+  if plan.goes_twice(next) { picks + [next] + [next] } else { picks + [next] }
+}
+
+spec fn Allowance.is_doubled(self, backlog: Int, block: Int) -> Bool {
+  0 <= backlog < @doubled.size and has_flag(@doubled[backlog], block)
+}
+
+spec fn Allowance.is_left_by(self, plan: Pass, picks: [Pick]) -> Bool {
+  plan.total_cost(picks) + @bytes == plan.budget
+    and @overhead == plan.overhead
+    and every backlog: u8 {
+      every block: Size {
+        @is_doubled(backlog, block) == plan.is_doubled(picks, backlog, block)
+      }
+    }
+}
+
+// It has paid for a pick and any copy, and that block's next plane goes once.
+spec fn Allowance.has_spent(self, before: Allowance, pick: Pick, packet_size: Int) -> Bool {
+  cost = packet_size + @overhead
+  before.bytes - @bytes
+      == (if before.is_doubled(pick.backlog, pick.block) { 2 * cost } else { cost })
+    and @overhead == before.overhead
+    and every backlog: u8 {
+      every block: Size {
+        @is_doubled(backlog, block)
+          == (before.is_doubled(backlog, block)
+            and (backlog != pick.backlog or block != pick.block))
+      }
+    }
+}
+
+proof fn starts_unspent(plan: Pass, left: Allowance) {
+  require left.bytes == plan.budget, left.overhead == plan.overhead
+  require left.doubled.size == if plan.repeat_top { plan.backlogs.size } else { 0 }
+  require every n, flags in left.doubled { flags == plan.backlogs[n].unsent_tops() }
+
+  claim left.is_left_by(plan, [])
+}
+
+// A block fits in the room just when the rules let its planes follow.
+proof fn room_is_true(plan: Pass, picks: [Pick], left: Allowance, pick: Pick) {
+  require left.is_left_by(plan, picks), plan.is_waiting(pick)
+
+  spec fits = left.room(pick.backlog).fits(pick.block, plan.block_of(pick).packet_size)
+  claim plan.can_follow(picks, pick) == (fits and not picks.has(pick))
+
+  prove left.is_doubled(pick.backlog, pick.block)
+    == plan.is_doubled(picks, pick.backlog, pick.block)
+}
+
+// A doubled block's best plane is its top one, so that's the one that gets the copy.
+proof fn spending_is_true(
+  plan: Pass,
+  picks: [Pick],
+  next: Pick,
+  before: Allowance,
+  left: Allowance,
+) {
+  require before.is_left_by(plan, picks), plan.is_best_next(picks, next)
+  require left.has_spent(before, next, plan.block_of(next).packet_size)
+
+  claim before.is_doubled(next.backlog, next.block) == plan.goes_twice(next)
+  claim left.is_left_by(plan, with_pick(plan, picks, next))
+
+  best_is_top(plan, picks, next)
+  pick_adds_up(plan, picks, next)
+}
+
+proof fn best_is_top(plan: Pass, picks: [Pick], next: Pick) {
+  require plan.is_best_next(picks, next)
+
+  claim plan.is_doubled(picks, next.backlog, next.block) == plan.goes_twice(next)
+
+  top = Pick { ..next, bit: u8(plan.block_of(next).header.top_bit()) }
+  waits_at_its_rank(plan, next)
+  if plan.is_waiting(top) and top != next { pass.higher_is_better(plan, next, top) }
+}
+
+proof fn pick_adds_up(plan: Pass, picks: [Pick], next: Pick) {
+  spec after = with_pick(plan, picks, next)
+  spec cost = if plan.goes_twice(next) { 2 * plan.cost(next) } else { plan.cost(next) }
+  claim plan.total_cost(after) == plan.total_cost(picks) + cost
+  claim every pick: Pick { after.has(pick) == (picks.has(pick) or pick == next) }
+}
+
+// A pick never makes room for a plane that didn't fit before it.
+proof fn pick_makes_no_room(plan: Pass, picks: [Pick], next: Pick) {
+  claim every pick: Pick {
+    if plan.can_follow(with_pick(plan, picks, next), pick) { plan.can_follow(picks, pick) }
+  }
+
+  pick_adds_up(plan, picks, next)
+}
+
 // The lane has passed each of its planes that was picked, and none that still could be.
 spec fn Lane.is_current(self, plan: Pass, picks: [Pick]) -> Bool {
   @start <= @at and every pick: Pick {
@@ -261,12 +358,12 @@ proof fn seek_keeps_current(
   picks: [Pick],
   before: Lane,
   lane: Lane,
-  room: Room,
+  left: Allowance,
   is_found: Bool,
 ) {
-  require room.bytes == plan.budget - plan.total_cost(picks), room.overhead == plan.overhead
+  require left.is_left_by(plan, picks)
   require before.backlog < plan.backlogs.size, before.is_current(plan, picks)
-  require lane.is_sought(before, plan.backlogs[before.backlog], room, is_found)
+  require lane.is_sought(before, plan.backlogs[before.backlog], left.room(before.backlog), is_found)
 
   claim if is_found {
     lane.is_ready(plan) and lane.is_current(plan, picks)
@@ -280,6 +377,7 @@ proof fn seek_keeps_current(
     }
   } by {
     waits_at_its_rank(plan, pick)
+    room_is_true(plan, picks, left, pick)
   }
 }
 
@@ -290,15 +388,13 @@ proof fn step_keeps_current(plan: Pass, earlier: [Pick], picks: [Pick], lane: La
   spec next = lane.next_pick(plan)
 
   require picks
-    == if plan.total_cost(earlier) + plan.cost(next) <= plan.budget {
-      earlier + [next]
-    } else {
-      earlier
-    }
+    == if plan.can_follow(earlier, next) { with_pick(plan, earlier, next) } else { earlier }
 
   spec moved = Lane { ..lane, at: lane.at + 1 }
   claim moved.is_current(plan, picks)
 
+  pick_adds_up(plan, earlier, next)
+  pick_makes_no_room(plan, earlier, next)
   prove every pick: Pick {
     if lane.has(pick.backlog, pick.block) and plan.is_waiting(pick) {
       moved.is_right_about(plan, picks, pick)
@@ -321,13 +417,22 @@ proof fn stays_offered(
 ) {
   require is_offered(plan, picks, lane, number, offers), not lane.has(next.backlog, next.block)
 
-  claim is_offered(plan, picks + [next], lane, number, offers)
+  claim is_offered(plan, with_pick(plan, picks, next), lane, number, offers)
+
+  pick_adds_up(plan, picks, next)
+  pick_makes_no_room(plan, picks, next)
 }
 
 proof fn stays_best_first(plan: Pass, picks: [Pick], next: Pick) {
   require plan.is_best_first(picks), plan.is_best_next(picks, next)
 
-  claim plan.is_best_first(picks + [next])
+  claim plan.is_best_first(with_pick(plan, picks, next))
+}
+
+proof fn copies_stay_right(plan: Pass, picks: [Pick], next: Pick) {
+  require plan.has_right_copies(picks), not picks.has(next)
+
+  claim plan.has_right_copies(with_pick(plan, picks, next))
 }
 
 // A lane's offer has its next plane's value, and no plane that it has yet to pass is better.
@@ -369,7 +474,7 @@ proof fn next_is_best(
 
   spec next = lane.next_pick(plan)
 
-  require plan.total_cost(picks) + plan.cost(next) <= plan.budget
+  require plan.can_follow(picks, next)
 
   claim plan.is_best_next(picks, next)
 
