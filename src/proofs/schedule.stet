@@ -227,9 +227,6 @@ proof fn room_is_true(plan: Pass, picks: [Pick], left: Allowance, pick: Pick) {
 
   spec fits = left.room(pick.backlog).fits(pick.block, plan.block_of(pick).packet_size)
   claim plan.can_follow(picks, pick) == (fits and not picks.has(pick))
-
-  prove left.is_doubled(pick.backlog, pick.block)
-    == plan.is_doubled(picks, pick.backlog, pick.block)
 }
 
 // A doubled block's best plane is its top one, so that's the one that gets the copy.
@@ -394,15 +391,12 @@ proof fn step_keeps_current(plan: Pass, earlier: [Pick], picks: [Pick], lane: La
   claim moved.is_current(plan, picks)
 
   pick_adds_up(plan, earlier, next)
-  pick_makes_no_room(plan, earlier, next)
   prove every pick: Pick {
     if lane.has(pick.backlog, pick.block) and plan.is_waiting(pick) {
       moved.is_right_about(plan, picks, pick)
     }
   } by {
     waits_at_its_rank(plan, pick)
-    prove lane.is_right_about(plan, earlier, pick)
-    prove (pick == next) == (pick.block == lane.at and rank_in(plan, pick) == lane.rank)
   }
 }
 
