@@ -14,7 +14,7 @@ type Budget = Int where 0 <= it <= 400
 
 type Step =
   | record(Channel, gap: Bool, Count)
-  | pass(Budget, overhead: Count)
+  | pass(Budget, overhead: Count, repeat_top: Bool)
   | send_receipts(Channel)
   | request(Channel, start: Count, Weight)
   | replay_downlink
@@ -55,17 +55,28 @@ fn Mission.record(edit self, channel: Channel, gap: Bool, count: Count) {
   for sample in samples { @truth[channel].push(Int(sample)) }
 }
 
-// Plans a pass, and checks its size and its order.
-fn Mission.plan(edit self, budget: Size, overhead: u32) -> List<List<u8>> {
-  packets = @satellite.plan_pass(budget, overhead)
+// Plans a pass, and checks its size, its order and its copies.
+fn Mission.plan(
+  edit self,
+  budget: Size,
+  overhead: u32,
+  repeat_top: Bool = false,
+) -> List<List<u8>> {
+  packets = @satellite.plan_pass(budget, overhead, repeat_top)
   expect packets.sum(packet => packet.size + overhead) <= budget
-  for packet in packets {
+  var at = 0
+  while packets.get(at) is some(packet) {
     (instrument, first, bit) = id_of(packet)
     depth = wire.read_plane(packet).header.spread.bit_width()
     for higher in bit + 1..depth { expect @sent.has((instrument, first, higher)) }
     expect not @sent.has(id_of(packet)) and not @acknowledged.has(id_of(packet))
     @sent.add(id_of(packet))
     @downlinked.push(packet)
+    at += 1
+    if repeat_top and bit + 1 >= depth {
+      expect packets[at] == packet
+      at += 1
+    }
   }
 
   packets
@@ -76,8 +87,8 @@ fn Mission.deliver(edit self, packet: [u8]) {
   @arrived.add(id_of(packet))
 }
 
-fn Mission.lossy_pass(edit self, budget: Size, overhead: u32) {
-  var packets = @plan(budget, overhead)
+fn Mission.lossy_pass(edit self, budget: Size, overhead: u32, repeat_top: Bool = false) {
+  var packets = @plan(budget, overhead, repeat_top)
   @rng.shuffle(edit packets)
   for edit packet in packets {
     match @rng.below(5) {
@@ -112,7 +123,7 @@ fn Mission.deliver_receipt(edit self, packet: [u8]) {
 fn Mission.step(edit self, step: Step) {
   match step {
     :record(channel, gap, count) => @record(channel, gap, count)
-    :pass(budget, overhead) => @lossy_pass(budget, u32(overhead))
+    :pass(budget, overhead, repeat_top) => @lossy_pass(budget, u32(overhead), repeat_top)
     :send_receipts(channel) => for packet in @ground.receipts(u8(channel), max_size: 29) {
       @uplinked.push(packet)
       if @rng.chance(0.7) { @deliver_receipt(packet) }

@@ -25,6 +25,10 @@ fn check_ranges(ground: Receiver, id: u8, samples: [Int]) -> Int {
 }
 
 fn main() {
+  for repeat_top in [false, true] { run_mission(repeat_top) }
+}
+
+fn run_mission(repeat_top: Bool) {
   instruments = [
     Instrument { id: 0, bits: 8 },
     Instrument { id: 1, bits: 8, is_signed: true, block_size: 520 },
@@ -45,7 +49,7 @@ fn main() {
 
   var monitor = Monitor.new(instruments), exact = 0, longest = 0
   for _ in 0..30 {
-    packets = monitor.plan_pass(edit satellite, 3_200_000, overhead: 7)
+    packets = monitor.plan_pass(edit satellite, 3_200_000, overhead: 7, repeat_top: repeat_top)
     longest = max(longest, packets.size)
     for packet in packets {
       if rng.below(20) == 0 { continue }

@@ -40,19 +40,20 @@ pub fn Monitor.plan_pass(
   edit satellite: Sender,
   budget: Size,
   overhead: u32,
+  repeat_top: Bool = false,
 ) -> List<List<u8>> {
-  packets = satellite.plan_pass(budget, overhead)
+  packets = satellite.plan_pass(budget, overhead, repeat_top)
   spent = packets.sum(packet => packet.size + overhead)
   if spent > budget {
     panic("a pass took {spent} bytes, and its budget was {budget}")
   }
 
-  if not satellite.plan_pass(budget - spent, overhead).is_empty() {
+  if not satellite.plan_pass(budget - spent, overhead, repeat_top).is_empty() {
     panic("a pass left out a plane that fits")
   }
 
-  var last_value = Int.max_value()
-  for packet in packets {
+  var last_value = Int.max_value(), at = 0
+  while packets.get(at) is some(packet) {
     label = Label.of(packet)
     value = @value(label)
     if value > last_value { panic("{label} came after a less valuable plane") }
@@ -63,6 +64,12 @@ pub fn Monitor.plan_pass(
     if sent & higher != higher { panic("{label} came before a higher plane") }
     if (sent >> label.bit) & 1 == 1 { panic("{label} was sent twice") }
     sent |= 1 << label.bit
+
+    at += 1
+    if repeat_top and label.bit == label.top_bit {
+      if at == packets.size or packets[at] != packet { panic("{label} has no copy") }
+      at += 1
+    }
   }
 
   packets
