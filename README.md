@@ -34,7 +34,7 @@ For a mission with three instruments, lost packets and a request, which draws a 
 |-|-|
 | `Sender.new(instruments)` | Each has an `id` and 1 to 32 `bits`, and may set `is_signed`, `priority` and `block_size`. |
 | `record(id, first, samples)` | Stores u8, u16, u32, i8, i16 or i32 samples, numbered from `first`. |
-| `plan_pass(budget, overhead = 0)` | Returns the packets to send, best first. Each counts as its size plus `overhead`. |
+| `plan_pass(budget, overhead = 0, repeat_top = false)` | Returns the packets to send, best first. Each counts as its size plus `overhead`. With `repeat_top`, it [sends each top plane twice](#on-a-poor-link). |
 | `receive(packet)` | Takes a receipt or a list of requests. |
 | `stored_bytes()`, `is_empty()`, `discard(id, span)` | Say what's still held, and give some of it up. |
 | `held_bytes()` | Adds up the packets of all the planes that are held, sent or not, with no overhead. |
@@ -77,6 +77,25 @@ If a restart reuses sample numbers, the ground can't know which data you want, s
 ## What goes first
 A block's planes hold each sample's distance above its lowest sample, so it only has planes for the bits that vary. A plane's value is its instrument's priority, times the largest boost that touches its block, times the share of the instrument's full scale that its bit stands for. So twice the weight is worth one bit. A block's top plane counts as the instrument's top bit, since it's the first news of that block. The most valuable plane that fits goes next, and the older block wins a tie.
 
+## On a poor link
+A block's top plane is the worst one to lose, since its ranges stay very wide until a receipt gets up and another pass comes. `plan_pass(budget, repeat_top: true)` follows each top plane at once with a copy of its packet, and either one's arrival is enough. The option is for that pass alone, and the ground needs no change.
+- **A top plane is the highest that its block was recorded with,** or the one packet of a block of equal samples. One that a receipt has queued again is repeated too. One that still counts as sent gets no copy later.
+- **A copy costs a whole packet, with its overhead,** so less valuable planes wait for a later pass. That's about one bit of precision for each block. It takes no storage, so `held_bytes`, `stored_bytes` and shedding don't count it.
+- **A top plane never goes without its copy.** If there's no room for both, its whole block waits, and the room goes to the best plane of another block that fits. So leave the option off for a pass that's too small for two of a block's packets.
+
+**It's worth it when losses are high and the pass has room for several planes of each block.** With room for six, it narrows the mean range once more than about 3% of packets are lost. With room for only a few, it widens it. With room for fewer than two, it leaves out some blocks altogether. These are for one pass over 20,000 default blocks of 12-bit noise, where a sample with no range counts as 4095 wide.
+
+| Room for each block | Packets lost | Blocks with no top plane | With the option | Mean range | With the option |
+|-|-|-|-|-|-|
+| 6 packets | 0% | 0% | 0% | 62 | 126 |
+| 6 packets | 3% | 3% | 0.1% | 185 | 186 |
+| 6 packets | 10% | 10% | 1% | 471 | 341 |
+| 6 packets | 30% | 30% | 9% | 1283 | 882 |
+| 3 packets | 10% | 10% | 1% | 869 | 1146 |
+| 1 packet | 10% | 10% | 50% | 2249 | 3078 |
+
+Each packet there is lost independently. A fade that lasts for several packets tends to take a plane and its copy together, so the option helps less.
+
 ## Shedding
 A full satellite gives up precision before it gives up news. After an accepted recording or a change of capacity, it sheds one plane at a time until `held_bytes` is within the capacity. No other call sheds, and a recording is never refused for lack of room, though its own planes may be shed. The order is:
 1. Blocks that aren't recent go before those that are. A block is recent while it has any of the last `count` numbers that its instrument has used up, counting gaps and empty recordings.
@@ -115,7 +134,7 @@ Numbers are LEB128 varints, apart from the first byte and an instrument, which i
 
 ## What's proved, and what's tested
 Proved for every input, of the calls that return:
-- **A pass** (`Sender.plan_pass`). Its packets never exceed the budget, counting their overhead. Each has an unsent plane, none comes twice, and none comes ahead of an unsent higher plane from the same block. The most valuable plane that fits always goes next, by the instruments and the latest requests, and the pass only ends when no unsent plane fits. Just its planes then count as sent.
+- **A pass** (`Sender.plan_pass`). Its packets never exceed the budget, counting their overhead. Each has a plane that was unsent, and none comes ahead of an unsent higher plane from the same block. With `repeat_top`, each of its top planes comes twice in a row, and each of its other planes once. Without it, none comes twice. Apart from those copies, the most valuable plane that fits always goes next, by the instruments and the latest requests, and the pass only ends when no unsent plane fits. While a block's top plane has yet to go twice, its planes only fit if there's room for both packets. Just its planes then count as sent.
 - **A recording** (`Sender.record`). A valid one is accepted, and one that's refused changes nothing. Unless something is shed, no plane is lost, and each sample goes in a block whose planes all wait to be sent. Either way, each plane has its samples' true bits. Its packets keep to the size that `block_size` allows, and that sender never accepts its numbers again.
 - **A plane's trip.** It's stored unchanged at both ends, and its packet reads back as that plane. The ground accepts it unless it contradicts one that has arrived or has a disputed number, and keeps it until it's discarded.
 - **Ranges** (`range` and `each_range`). A sample has a range once any plane about it has arrived, and both calls give the same one. It holds the true sample, never widens as planes arrive, and is exact with all of them. src/proved.stet shows that it holds the sample through any mission that loses, repeats or reorders packets, whatever the satellite is sent or sheds. That leaves out damaged packets and restarts.
@@ -141,7 +160,7 @@ Only tested:
 Tests also back up the proofs:
 - Generated missions compare every packet, receipt, range, dispute and shed total with those of a plain version of both ends (src/plain.tests).
 - Others lose, damage, reorder and repeat packets, and save and restore. They check the ranges, the budget and the order at every step, and that every sample ends up exact. Some reset the satellite, and reuse its numbers.
-- Two scripts in test/ run the real vector instructions and threads. They check the ranges, and that each pass fits its budget, is full, repeats nothing, and goes from the top down and most valuable first. A third works through a million blocks and a million disputes, one at a time, against a deadline. A fourth records millions of blocks into a full satellite, and checks its time, its peak memory and the size of its saved state.
+- Two scripts in test/ run the real vector instructions and threads. They check the ranges, and that each pass fits its budget, is full, repeats just the top planes that it's asked to, and goes from the top down and most valuable first. A third works through a million blocks and a million disputes, one at a time, against a deadline. A fourth records millions of blocks into a full satellite, and checks its time, its peak memory and the size of its saved state.
 
 ## Speed
 These times are for a mission of 300 short passes and some long ones, which brings down 518 million samples from six instruments. They're from four cores of an EPYC with AVX-512. To repeat them, run `stet build bench/mission.stet -o tmp/mission && tmp/mission 300`. bench/main.stet times one large backlog.
@@ -160,6 +179,7 @@ It takes 1.2 s with only AVX2, and 1.3 s on one core. It peaks at 1.2 GB, holdin
 
 - **`save` and passes of 16,384 packets or more use all cores.** Set `STET_CORES=1` to stop that. Linking the threads adds about 1 MB to a program that had none.
 - **Plan a whole pass in one call.** Where packets differ in size, filling its last bytes can take a look at every block, which is about 3 ms for a million.
+- **A pass with `repeat_top` copies a bit for each block on board,** which takes some tens of microseconds for a million.
 - **Give `each_range` long spans.** It rebuilds all of each block that it touches, so `range` is quicker for a few samples of a large one.
 - **Recording into a full satellite takes time for what's recorded and shed,** which is 0.3 to 0.6 µs for each plane. 400,000 default blocks of noise take 1.5 s. Each block is also compared with every current request, at a few nanoseconds each. Now and then a call moves the planes that are left, to free the room between them, and that one takes time for all that its instrument holds.
 - **Each end only holds the planes that it needs.** The satellite frees acknowledged planes a few dozen at a time, and doesn't save them. `stored_bytes` still counts all of a block's planes until the last is acknowledged.
