@@ -133,29 +133,32 @@ Numbers are LEB128 varints, apart from the first byte and an instrument, which i
 | 33: requests | The revision, and for each request its instrument, first sample number, length and boost. |
 
 ## What's proved, and what's tested
-Proved for every input, of the calls that return:
-- **A pass** (`Sender.plan_pass`). Its packets never exceed the budget, counting their overhead. Each has a plane that was unsent, and none comes ahead of an unsent higher plane from the same block. With `repeat_top`, each of its top planes comes twice in a row, and each of its other planes once. Without it, none comes twice. Apart from those copies, the most valuable plane that fits always goes next, by the instruments and the latest requests, and the pass only ends when no unsent plane fits. While a block's top plane has yet to go twice, its planes only fit if there's room for both packets. Just its planes then count as sent.
-- **A recording** (`Sender.record`). A valid one is accepted, and one that's refused changes nothing. Unless something is shed, no plane is lost, and each sample goes in a block whose planes all wait to be sent. Either way, each plane has its samples' true bits. Its packets keep to the size that `block_size` allows, and that sender never accepts its numbers again.
+These rules are proved for every input, provided that the call returns. No proof follows data through `save` and `restore`, and all of them take it that vector instructions and threads do what the plain loops say.
+- **A pass's size and order.** It never exceeds its budget, counting the overhead. It only has planes that were unsent, and none comes ahead of an unsent higher plane from the same block. The most valuable plane that fits goes next, and the pass only ends when none fits. Its planes then count as sent, and no other plane changes.
+- **Copies.** With `repeat_top`, each top plane in a pass comes twice in a row, and every other plane once. A block whose top plane is unsent only fits if there's room for both packets. Without the option, no plane comes twice.
+- **A recording.** A valid one is accepted, and one that's refused changes nothing. Each new plane has its samples' true bits, and its packet keeps to the size that `block_size` allows. Unless something is shed, no plane is lost, and all of the new planes wait to be sent. That sender never accepts the same numbers again.
 - **A plane's trip.** It's stored unchanged at both ends, and its packet reads back as that plane. The ground accepts it unless it contradicts one that has arrived or has a disputed number, and keeps it until it's discarded.
-- **Ranges** (`range` and `each_range`). A sample has a range once any plane about it has arrived, and both calls give the same one. It holds the true sample, never widens as planes arrive, and is exact with all of them. src/proved.stet shows that it holds the sample through any mission that loses, repeats or reorders packets, whatever the satellite is sent or sheds. That leaves out damaged packets and restarts.
-- **Receipts.** They fit `max_size`, cover the undisputed numbers of their span, list just the planes that the ground lacks, and read back as they were written. Once a span's receipts have all arrived, each sent plane of each undisputed sample in it is acknowledged or queued again. Apart from shedding, the satellite gives up just the planes that it has sent and a receipt acknowledges, or that `discard` names, and queues again those that a receipt lists. So no receipt erases a plane that the ground didn't have when it wrote it, unless the ground had other data under the same sample numbers.
-- **Disputes.** A conflict disputes just the numbers given above, and no other packet disputes any. `disputes` lists them in order, and `discard` ends just those that lie wholly inside its span. Once the ground has refused a plane, no receipt that it writes makes the satellite erase or resend any of that block, until a discard ends the dispute. No packet changes a disputed sample's range. No dispute arises in a mission that loses, repeats or reorders packets. All of that leaves out restoring the ground, and the last also leaves out damaged packets and restarts on board.
-- **Shedding.** A new or restored sender is within its capacity, and so is one after every call. No plane is shed while the satellite is within its capacity, or while it keeps a plane that comes earlier in the order. So a block never sheds a plane above one that it keeps, and a recent block loses none while any other block is left. Only `record` and `set_capacity` shed, and each shed plane's packet is added to its instrument's total.
-- **Requests.** A list that has been read is accepted just when its instruments are known, and it's newer than the current one or repeats it. Nothing else changes a sender's requests.
-- **A sender** can be made for any instruments with different ids, and `is_empty` just when it holds no plane. Even a restored one only has blocks whose lowest and highest samples fit their instrument.
+- **Ranges.** A sample has a range once any plane of its block has arrived, and `range` and `each_range` give the same one. It never widens as planes arrive. If no sample number is used twice, it holds the true sample, and is exact once all of its block's planes have arrived. That's so however packets are lost, repeated or reordered, and whatever the satellite is sent or sheds.
+- **Receipts.** They fit `max_size`, cover the undisputed numbers of their span, list just the planes that the ground lacks, and read back as they were written. Once a span's receipts have all arrived, each sent plane of its undisputed samples is acknowledged or queued again.
+- **Erasing.** The satellite only gives up a plane if it sheds it, if you discard it, or if it has sent it and a receipt acknowledges it. No receipt erases a plane that the ground lacked when it wrote that receipt, unless the ground had other data under the same sample numbers.
+- **Disputes.** A conflict disputes just the numbers that [Disputes](#disputes) gives, and no other packet disputes any. `disputes` lists them in order, and `discard` ends just those that lie wholly inside its span. No packet changes a disputed sample's range. Once the ground has refused a plane with `conflict`, no receipt that it writes from then on makes the satellite erase or resend any of that block, until a discard ends the dispute. If no sample number is used twice, no dispute arises, however packets are lost, repeated or reordered.
+- **Shedding.** A sender is within its capacity when it's made or restored, and after every call. No plane is shed while the satellite is within its capacity, or while it keeps a plane that comes earlier in [the order](#shedding). So a block never sheds a plane above one that it keeps, and recent blocks lose nothing while a block that isn't recent is left. Only `record` and `set_capacity` shed, and each shed plane's packet is added to its instrument's total.
+- **Requests.** The satellite accepts a list just when it knows the list's instruments, and the list is newer than the current one or repeats it. Nothing else changes its requests.
+- **A sender** can be made for any instruments with different ids, and `is_empty` is true just when it holds no plane. Each block's lowest and highest samples fit its instrument, even in a restored sender.
 - **Parsing.** No bytes can make the parsing of a packet panic or hang, and neither end accepts a packet whose checksum is wrong.
 
-The claims are at the top of those calls, and most of their lemmas are in src/proofs/. The proofs take it that vector instructions and threads do what the plain loops say.
+The claims are at the top of the calls that they're about, and those about both ends together are in src/proved.stet. Most of their lemmas are in src/proofs/.
 
 Only tested:
-- Saving and restoring: that each end comes back with what it had, disputes and shedding's settings and totals included, that older state still opens, and that altered state is refused or still works.
+- That the calls end, don't panic, and are quick. That includes what `receive` does with a packet once it's parsed. Indexes and sums that aren't proved safe are checked at run time, as are the order of the satellite's blocks and the sizes of their planes.
+- Saving and restoring: that each end comes back with all that it had, that older state still opens, and that altered state is refused or still works.
+- That the checksum catches damage, which the rules for ranges, erasing and disputes rely on. Like any of 32 bits, it misses about one in four billion badly damaged packets.
 - That a refused block comes down once its dispute has ended.
-- That the checksum catches damage. Like any of 32 bits, it misses about one in four billion badly damaged packets.
-- Writing and reading a list of requests.
-- That the older block wins a tie among a pass's packets, and loses one in shedding. Those are proved of the scheduler's picks and of the shed planes, by the serial that each block was given.
-- That `each_range` visits samples in order, and each just once, and the one line that hands each range to `visit`. That receipts merge runs where they can.
-- `stored_bytes`, that `shed_bytes` reads back the right total, and that memory is really freed.
-- That the other calls end, and don't panic. The indexes and sums that aren't proved are checked at run time, as are the order of the satellite's blocks and the sizes of their planes.
+- That the satellite reads a list of requests as `request_packet` wrote it.
+- That on a tie, the block that was recorded first is sent first, and is shed first.
+- That `each_range` hands each range to `visit` just once, and in order.
+- That receipts merge runs where they can.
+- What `stored_bytes` and `shed_bytes` return, and that memory is really freed.
 
 Tests also back up the proofs:
 - Generated missions compare every packet, receipt, range, dispute and shed total with those of a plain version of both ends (src/plain.tests).
