@@ -1,5 +1,32 @@
 # Reviews
 
+## 2027-01-08, second review, at f3454fc
+I looked where the review below didn't, and found one more wrong statement in README.md. I found no wrong range, broken pass, lost plane or panic, outside the limits that README.md gives. The code hasn't changed since that review, so its four bugs are still open.
+
+### Bug
+1. **With the largest blocks, memory grows as the mission goes on, to over twice what README.md says to allow.**
+   - Input: README.md's own measurement, `tmp/capacity 12 1048576 60000`. That's 12-bit noise in blocks of 1,048,576 samples, with a capacity of 10 MB and no passes.
+   - Right: the table gives a peak of 15 MB, or 1.5 times the capacity, and says "None grows as the mission goes on". Users are told to divide their memory by that factor.
+   - Seen: 14 MB after 1000 blocks, 20 after 30,000, 30 after 60,000, and 33 after 160,000, where it levels off. So a satellite that's sized by the table passes a short trial, and runs out of memory later. Measuring "with enough blocks that the peak stops rising" can mislead too, since it hardly moves from 300 blocks to 1000. The table's other five rows held for 20 to 50 million blocks.
+
+### For the owner to decide
+These follow the written rules, but could hurt a user.
+- **Receipts that are one pass late halve the link, even with no loss.** Record 1000 default blocks of 12-bit noise, make passes of 24,000 bytes, and write receipts after each. If they get up before the next pass, it takes 120 passes and 12,000 packets. If they get up just after it, as they might through a second station, it takes 239 passes and 23,900 packets. Two passes late, it's 356 and 35,600. NOTES.md says that an old receipt "can cause repeats", but README.md doesn't warn of it. Should it?
+- **The numbering that README.md recommends for restarts ends the protection of recent blocks.** Use a capacity of 200,000 and `keep_recent(1, 17_920)`, and record 500 default blocks of 12-bit noise. Save, restore, record five more, and send everything. If the numbers carry on, the last five blocks from before the restart are exact. If they go on from `1 << 40`, those blocks end up 63 wide, since the gap counts as used up. They may be just the data that would explain the restart.
+- **One block that's too large for the capacity empties the satellite.** With a capacity of 100,000, record 30 default blocks of 12-bit noise, which hold 85,548 bytes. Then record one block of 1,048,576 samples of noise on a second instrument with the same priority. All 30 are shed whole, and then so is the new block, whose top plane could never have fitted. The call succeeds, and `held_bytes` is 0.
+- **One wrong sample number stops an instrument for good.** After a recording from `1 << 61`, even an empty one, every recording with the usual numbers fails with `number_already_used`. Neither `discard` nor a restore from a later save clears that. The caller has to go on from the wrong number, or give up that sender.
+- **The memory table leaves no margin.** Another caller that makes the benchmark's recordings of default blocks, and also times each one, peaked at 66 MB where the table has 54. With a capacity of 12 MB, it peaked at 7.3 times that, and not 5.4. I didn't find out why.
+
+### What I tried, and found right
+- 1000 random missions with block sizes on each side of the vector and page sizes. Half had resets to older saves, reused numbers and discards on the ground, and the rest were checked against known samples. A second ground was restored from its save at every step, and gave the same refusals, receipts, disputes and ranges as the first. Clearing the disputes as README.md says always let the satellite finish.
+- Those missions gave the same packets, receipts and ranges with AVX-512 on all cores as with AVX2 on one, and so did the first 40 as Wasm and as JavaScript. I couldn't build for arm64, macOS or Windows here.
+- A new project that adds the package: README.md's example gives its output, and passes `stet release`. Another upgraded from the first release, and opened the state that it had saved.
+- Today's saved state in four versions from before shedding. Each opens or refuses it as README.md says.
+- Each kind of packet and saved state, given to both ends' `receive` and `restore`: whole, cut at each byte, doubled, and padded with 0x00 or 0xff, and also up to 5000 bytes of nothing else. None was taken that shouldn't be.
+- Long passes and saves from 16 tasks, and inside a caller's own parallel loop. A `visit` that fails stops `each_range`.
+- A full satellite's memory with lossy passes and receipts, and with up to 64 instruments that take turns. It stayed level with the passes, and within what one instrument took.
+- The mean ranges in the table for a poor link, ten million blocks over a link that loses 30%, and a million nested requests through a save, a pass and shedding.
+
 ## 2027-01-08, at c48af51
 I found one slow call, and three statements in README.md that the package doesn't live up to. I found no wrong range, broken pass, lost plane or panic, outside the limits that README.md gives.
 
