@@ -1,13 +1,17 @@
 # Reviews
 
 ## 2027-01-08, second review, at f3454fc
-I looked where the review below didn't, and found one more wrong statement in README.md. I found no wrong range, broken pass, lost plane or panic, outside the limits that README.md gives. The code hasn't changed since that review, so its four bugs are still open.
+I looked where the review below didn't, and found two more wrong statements in README.md. I found no wrong range, broken pass, lost plane or panic, outside the limits that README.md gives. The package's code hasn't changed since that review, so its four bugs are still open.
 
-### Bug
+### Bugs, worst first
 1. **With the largest blocks, memory grows as the mission goes on, to over twice what README.md says to allow.**
    - Input: README.md's own measurement, `tmp/capacity 12 1048576 60000`. That's 12-bit noise in blocks of 1,048,576 samples, with a capacity of 10 MB and no passes.
    - Right: the table gives a peak of 15 MB, or 1.5 times the capacity, and says "None grows as the mission goes on". Users are told to divide their memory by that factor.
    - Seen: 14 MB after 1000 blocks, 20 after 30,000, 30 after 60,000, and 33 after 160,000, where it levels off. So a satellite that's sized by the table passes a short trial, and runs out of memory later. Measuring "with enough blocks that the peak stops rising" can mislead too, since it hardly moves from 300 blocks to 1000. The table's other five rows held for 20 to 50 million blocks.
+2. **The gate doesn't check the vector code's answers, though README.md says that it's tested.**
+   - Input: `stet test --thorough --scripts`.
+   - Right: "Two scripts in test/ run the real vector instructions and threads." That matters, since the proofs take it that those instructions do what the plain loops say.
+   - Seen: test/largest.stet and test/long_pass.stet get development builds. I disassembled the programs that the gate ran, and their slicing and rebuilding have no AVX2 or AVX-512 instruction. Built by hand with `stet build`, they have thousands, and both pass.
 
 ### For the owner to decide
 These follow the written rules, but could hurt a user.
