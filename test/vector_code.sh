@@ -1,0 +1,23 @@
+#!/bin/sh
+# The proofs take the vector instructions for granted, so the programs in test/ have to run them.
+set -eu
+
+# Fails unless a built program's slicing and rebuilding use some kind of register. It can only tell
+# on x86-64, with objdump.
+expect_registers() {
+  [ "$(uname -m)" = x86_64 ] && command -v objdump >/dev/null || return 0
+  for module in transpose rebuild; do
+    objdump -d "$1" | awk -v module="<$module." -v register="%$2" '
+      />:$/ { is_inside = index($2, module) == 1 }
+      is_inside && index($0, register) { is_found = 1 }
+      END { exit !is_found }
+    ' || { echo "$module uses no $2 register in $1" >&2; exit 1; }
+  done
+}
+
+# This is how `stet test` builds them.
+for source in test/*.stet; do
+  program=tmp/$(basename "$source" .stet)
+  stet build "$source" --dev -o "$program"
+  expect_registers "$program" ymm
+done
