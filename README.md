@@ -163,7 +163,7 @@ Only tested:
 Tests also back up the proofs:
 - Generated missions compare every packet, receipt, range, dispute and shed total with those of a plain version of both ends (src/plain.tests).
 - Others lose, damage, reorder and repeat packets, and save and restore. They check the ranges, the budget and the order at every step, and that every sample ends up exact. Some reset the satellite, and reuse its numbers.
-- Two scripts in test/ run the real vector instructions and threads. They check the ranges, and that each pass fits its budget, is full, repeats just the top planes that it's asked to, and goes from the top down and most valuable first. A third works through a million blocks and a million disputes, one at a time, against a deadline. A fourth records millions of blocks into a full satellite, and checks its time, its peak memory and the size of its saved state.
+- Two programs in test/ run the real vector instructions and threads. test/vector_code.sh builds them as a user would, with and without AVX-512, and looks for those instructions in their slicing and rebuilding. Only a processor that has the instructions runs them. The programs check the ranges, and that each pass fits its budget, is full, repeats just the top planes that it's asked to, and goes from the top down and most valuable first. Another script works through a million blocks and a million disputes, one at a time, against a deadline. One more records millions of blocks into a full satellite, and checks its time, its peak memory and the size of its saved state.
 
 ## Speed
 These times are for a mission of 300 short passes and some long ones, which brings down 518 million samples from six instruments. They're from four cores of an EPYC with AVX-512. To repeat them, run `stet build bench/mission.stet -o tmp/mission && tmp/mission 300`. bench/main.stet times one large backlog.

@@ -1,5 +1,5 @@
-// Sends the largest blocks, with the widest samples and the last sample numbers, through optimized
-// code. The second block's size leaves work for every vector width.
+// Sends the largest blocks, with the widest samples and the last sample numbers. The second block's
+// size leaves work for every vector width, in the builds that vector_code.sh makes.
 
 import downlink { Instrument, Range, Receiver, Sender, Span }
 import random

@@ -1,5 +1,5 @@
-// Sends every type of sample through optimized code, in passes and saves that are large enough to
-// be written on several cores. Tests run neither the vector instructions nor the threads.
+// Sends every type of sample, in passes and saves that are large enough to be written on several
+// cores. Tests run neither the threads nor the vector instructions, which vector_code.sh builds in.
 
 import downlink { Instrument, Receiver, Sender, Span }
 import random

@@ -1,5 +1,6 @@
 #!/bin/sh
 # The proofs take the vector instructions for granted, so the programs in test/ have to run them.
+# `stet test` gives those a development build, which has none. This builds them as a user would.
 set -eu
 
 # Fails unless a built program's slicing and rebuilding use some kind of register. It can only tell
@@ -15,9 +16,14 @@ expect_registers() {
   done
 }
 
-# This is how `stet test` builds them.
 for source in test/*.stet; do
   program=tmp/$(basename "$source" .stet)
-  stet build "$source" --dev -o "$program"
-  expect_registers "$program" ymm
+  stet build "$source" -o "$program"
+  expect_registers "$program" zmm
+  "$program"
+
+  # Otherwise a processor with AVX-512 would never run the code for AVX2.
+  stet build "$source" --no-avx512 -o "$program-avx2"
+  expect_registers "$program-avx2" ymm
+  "$program-avx2"
 done
