@@ -124,31 +124,59 @@ test "a copy takes up none of the capacity" {
   expect satellite.held_bytes() == 33 and satellite.shed_bytes(1) == 22
 }
 
-test "a whole block waits if there's no room for its top plane's copy" {
-  var satellite = sender_with(1)
-  (budget, overhead) = each((11, 0), (21, 0), (39, 9))
-  expect satellite.plan_pass(budget, u32(overhead), repeat_top: true).is_empty()
-  expect names(satellite.plan_pass(999, repeat_top: true)) == "A4 A4 A3 A2 A1 A0"
-}
-
-test "a block that waits leaves its room to one whose top plane has gone" {
+test "a copy follows just if it fits, with its overhead" {
   var satellite = sender_with(2)
-  expect names(satellite.plan_pass(33, repeat_top: true)) == "A4 A4 A3"
+  (budget, overhead, expected) = each(
+    (10, 0, ""),
+    (11, 0, "A4"),
+    (21, 0, "A4"),
+    (22, 0, "A4 A4"),
+    (32, 0, "A4 A4"),
+    (33, 0, "A4 A4 B4"),
+    (43, 0, "A4 A4 B4"),
+    (44, 0, "A4 A4 B4 B4"),
+    (39, 9, "A4"),
+    (40, 9, "A4 A4"),
+  )
 
-  // B3 is worth more than A2, but can't go ahead of B4.
-  expect names(satellite.plan_pass(21, repeat_top: true)) == "A2"
+  expect names(satellite.plan_pass(budget, u32(overhead), repeat_top: true)) == expected
 }
 
-test "a block that waits leaves its room to a smaller top plane and its copy" {
+test "a top plane that went without its copy counts as sent" {
+  var satellite = sender_with(2)
+  expect names(satellite.plan_pass(each(11, 21), repeat_top: true)) == "A4"
+  expect names(satellite.plan_pass(999, repeat_top: true)) == "B4 B4 A3 B3 A2 B2 A1 B1 A0 B0"
+}
+
+test "the pass goes on after a copy that doesn't fit, and a receipt brings the copy back" {
   var satellite = sender_with(1)
   satellite.record(1, 4, [u16(7); 4])
-  expect names(satellite.plan_pass(21, repeat_top: true)) == "B0 B0"
+  expect names(satellite.plan_pass(21, repeat_top: true)) == "A4 B0"
+  send_receipts(edit satellite, Receiver.new())
+  expect names(satellite.plan_pass(22, repeat_top: true)) == "A4 A4"
 }
 
 test "lower planes wait for a top plane that's queued again" {
   var satellite = after_losing([0, 1, 3]).0
-  expect satellite.plan_pass(21, repeat_top: true).is_empty()
-  expect names(satellite.plan_pass(33, repeat_top: true)) == "A4 A4 A2"
+  (budget, expected) = each((21, "A4"), (33, "A4 A4 A2"))
+  expect names(satellite.plan_pass(budget, repeat_top: true)) == expected
+}
+
+test "the most valuable block leads passes that only have room for one of its packets" {
+  var satellite = Sender.new([
+    Instrument { id: 1, bits: 12, priority: 1000 },
+    Instrument { id: 2, bits: 12, block_size: 8 },
+  ])
+
+  extremes = List.filled_by(1792, i => u16(i % 2 * 4095))
+  satellite.record(1, 0, extremes)
+  satellite.record(2, 0, extremes[..800])
+  for bit in reverse 2..12 {
+    packets = satellite.plan_pass(400, repeat_top: true)
+    first = wire.read_plane(packets[0])
+    expect first.header.instrument == 1 and first.bit == bit
+    expect packets[1..].all(packet => wire.read_plane(packet).header.instrument == 2)
+  }
 }
 
 test "the largest budget and overhead don't overflow" {
