@@ -1,29 +1,25 @@
 # Notes
 
-## Open questions
-- With `repeat_top`, should a top plane go alone where there's room for it but not for its copy? The ticket says that every top plane in a pass comes twice, so it's taken not to fit, and by rule 4 its whole block waits. A less valuable plane may get that room, and passes that all have the option and are too small for two of a block's packets never start that block.
-
 ## Rules that must always hold
 They take it that damage doesn't leave a checksum right. Rules 1, 2 and 6 also take it that no sample number is used twice.
 1. The true sample always lies inside the range that the ground reports, whichever packets were lost, repeated, reordered or damaged.
 2. A range never widens unless the ground discards its block, and it's exact once all of its block's planes have arrived.
 3. A pass never exceeds its byte budget.
 4. No plane is scheduled ahead of an unsent higher plane from the same block.
-5. The most valuable plane that fits goes next.
+5. The most valuable plane whose own packet fits goes next, apart from rule 12's copies, and a pass goes on until no plane fits.
 6. The satellite keeps a plane until the ground acknowledges it, the caller discards it or it's shed, and doesn't send it again after that.
 7. Once the ground has refused a plane with `conflict`, no receipt that it writes makes the satellite erase any of that block, until a discard ends the dispute.
 8. A disputed sample's range doesn't change, except by a discard.
 9. If no sample number is used twice, no dispute arises, however packets are lost, repeated or reordered.
 10. After every call, `held_bytes` is within the capacity.
 11. No plane is shed while the satellite is within its capacity, or while it keeps a plane that comes earlier in the order: blocks that aren't recent first, then the least valuable plane, then the older block.
-12. With `repeat_top`, a pass has each of its top planes twice in a row, and each of its other planes once. Without it, no plane comes twice.
+12. With `repeat_top`, a top plane is followed by its copy just if that fits in what's left, with its overhead. No other plane comes twice in a pass.
 
 ## Other rules
 - Sample numbers run from 0 to 2^62 - 1, and a block has 1 to 2^20 samples. A priority or a boost is from 1 to 65,535. These keep the packets' fields and the scheduler's sums in range.
 - A recording is refused whole if a sample doesn't fit its instrument's bits, or if its numbers don't come after the last recording's. Each recording starts a new block. An empty one still uses up the numbers below its first.
 - Planes are cut from each sample's distance above its block's lowest sample, so no pass is spent on high bits that every sample shares.
 - A plane's value is its instrument's priority, times the ground's boost, times the share of the instrument's full scale that its bit stands for.
-- With `repeat_top`, a copy counts toward the budget, with its own overhead. While a block's top plane is unsent, none of its planes fits unless there's room for that plane and its copy.
 - A plane counts as sent until a receipt leaves it out. Otherwise one lost receipt would waste a whole pass on repeats.
 - Packets have no digest or epoch, so a receipt only names sample numbers.
 - The ground forgets what it discards, so its receipts ask again for any such block that's still on board, unless it's still disputed.

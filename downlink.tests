@@ -64,7 +64,7 @@ fn Mission.plan(
 ) -> List<List<u8>> {
   packets = @satellite.plan_pass(budget, overhead, repeat_top)
   expect packets.sum(packet => packet.size + overhead) <= budget
-  var at = 0
+  var at = 0, room: Int = budget
   while packets.get(at) is some(packet) {
     (instrument, first, bit) = id_of(packet)
     depth = wire.read_plane(packet).header.spread.bit_width()
@@ -73,9 +73,12 @@ fn Mission.plan(
     @sent.add(id_of(packet))
     @downlinked.push(packet)
     at += 1
-    if repeat_top and bit + 1 >= depth {
+    cost = packet.size + overhead
+    room -= cost
+    if repeat_top and bit + 1 >= depth and cost <= room {
       expect packets[at] == packet
       at += 1
+      room -= cost
     }
   }
 

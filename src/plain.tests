@@ -151,8 +151,8 @@ fn Sender.value(self, header: Header, bit: Int) -> Int {
   (boost * instrument.priority) << place
 }
 
-// Ranks every unsent plane, and takes each one that fits with its copy, if it has one. None goes
-// ahead of an unsent higher plane.
+// Ranks every unsent plane, and takes each one that fits, and then its copy if it has one that
+// fits. None goes ahead of an unsent higher plane.
 pub fn Sender.plan_pass(edit self, budget: Int, overhead: Int, repeat_top: Bool) -> List<Plane> {
   var waiting = List<(Int, Int, Int)>()
   for at, stored in @blocks {
@@ -169,13 +169,16 @@ pub fn Sender.plan_pass(edit self, budget: Int, overhead: Int, repeat_top: Bool)
     if stored.unsent >> bit > 1 { continue }
     if plane_size(stored.block.header) + overhead >= room { continue }
     plane = stored.block.plane(bit)
-    times = if repeat_top and bit == top_bit(plane.header) { 2 } else { 1 }
-    cost = times * (plane.packet().size + overhead)
+    cost = plane.packet().size + overhead
     if cost > room { continue }
     room -= cost
     stored.unsent &= ~(u32(1) << bit)
     stored.never_sent &= ~(u32(1) << bit)
-    for _ in 0..times { planes.push(plane) }
+    planes.push(plane)
+    if repeat_top and bit == top_bit(plane.header) and cost <= room {
+      room -= cost
+      planes.push(plane)
+    }
   }
 
   planes

@@ -397,14 +397,12 @@ pub fn Sender.plan_pass(
 ) -> List<List<u8>> {
   claim result.sum(packet => packet.size + overhead) <= budget
   claim (old self).is_top_down(result)
-  claim (old self).is_best_first(result, budget, overhead, repeat_top)
-  claim has_right_copies(result, repeat_top)
+  claim (old self).is_best_first(result, budget, overhead)
+  claim has_right_copies(result, budget, overhead, repeat_top)
   claim repeat_top or has_no_repeats(result)
 
   // It only stops when no unsent plane fits.
-  claim every plane: Plane {
-    not (old self).can_follow(result, plane, budget, overhead, repeat_top)
-  }
+  claim every plane: Plane { not (old self).can_follow(result, plane, budget, overhead) }
 
   // Just the pass's planes now count as sent, and none is erased.
   claim every plane: Plane {
@@ -437,12 +435,15 @@ spec fn Sender.is_top_down(self, sent: [List<u8>]) -> Bool {
   }
 }
 
-// With `repeat_top`, each top plane comes twice in a row. Every other packet comes once.
-spec fn has_right_copies(sent: [List<u8>], repeat_top: Bool) -> Bool {
+// With `repeat_top`, each top plane comes twice in a row if there's room for both. Every other
+// packet comes once.
+spec fn has_right_copies(sent: [List<u8>], budget: Int, overhead: Int, repeat_top: Bool) -> Bool {
   has_no_later_repeats(sent) and every at, packet in sent {
+    room = budget - sent[..at].sum(earlier => earlier.size + overhead)
     every plane: Plane {
-      if packet == plane.packet() {
-        is_paired(sent, at) == (repeat_top and plane.bit == plane.header.top_bit())
+      if packet == plane.packet() and not is_copy(sent, at) {
+        is_top = plane.bit == plane.header.top_bit()
+        is_copy(sent, at + 1) == (repeat_top and is_top and 2 * (packet.size + overhead) <= room)
       }
     }
   }
@@ -450,16 +451,10 @@ spec fn has_right_copies(sent: [List<u8>], repeat_top: Bool) -> Bool {
 
 // Each packet that isn't a copy has an unsent plane, and no other that would have fit there is more
 // valuable.
-spec fn Sender.is_best_first(
-  self,
-  sent: [List<u8>],
-  budget: Int,
-  overhead: Int,
-  repeat_top: Bool,
-) -> Bool {
+spec fn Sender.is_best_first(self, sent: [List<u8>], budget: Int, overhead: Int) -> Bool {
   every at, packet in sent {
     is_copy(sent, at) or any plane: Plane {
-      packet == plane.packet() and @is_best_next(sent[..at], plane, budget, overhead, repeat_top)
+      packet == plane.packet() and @is_best_next(sent[..at], plane, budget, overhead)
     }
   }
 }
@@ -470,38 +465,23 @@ spec fn Sender.is_best_next(
   plane: Plane,
   budget: Int,
   overhead: Int,
-  repeat_top: Bool,
 ) -> Bool {
-  @can_follow(earlier, plane, budget, overhead, repeat_top) and every other: Plane {
-    if @can_follow(earlier, other, budget, overhead, repeat_top) { @value(other) <= @value(plane) }
+  @can_follow(earlier, plane, budget, overhead) and every other: Plane {
+    if @can_follow(earlier, other, budget, overhead) { @value(other) <= @value(plane) }
   }
 }
 
 // Says whether a plane is still unsent after these packets, and fits in the room that they leave.
-// While its block's top plane has yet to go twice, that takes room for both packets.
 spec fn Sender.can_follow(
   self,
   earlier: [List<u8>],
   plane: Plane,
   budget: Int,
   overhead: Int,
-  repeat_top: Bool,
 ) -> Bool {
-  cost = plane.packet().size + overhead
-  needed = if repeat_top and @has_unsent_top(earlier, plane.header) { 2 * cost } else { cost }
   @status(plane).is_unsent()
     and not earlier.has(plane.packet())
-    and earlier.sum(packet => packet.size + overhead) + needed <= budget
-}
-
-// Says whether a block's top plane is still unsent after these packets.
-spec fn Sender.has_unsent_top(self, earlier: [List<u8>], header: Header) -> Bool {
-  any top: Plane {
-    top.header == header
-      and top.bit == header.top_bit()
-      and @status(top).is_unsent()
-      and not earlier.has(top.packet())
-  }
+    and earlier.sum(packet => packet.size + overhead) + plane.packet().size + overhead <= budget
 }
 
 // A plane's value as README.md gives it, in units of 2^-32.

@@ -53,13 +53,13 @@ fn main() {
   bits = satellite.plan_pass(1 << 30).map(packet => packet[0])
   if bits != [31, 31, 30, 30] { panic("the planes that are left are {bits}") }
 
-  // Each pass has room for three packets, so the second block's pair has to wait for the second.
+  // Each pass has room for three packets, so the second block's top plane goes without its copy.
   satellite = Sender.new(instruments)
   satellite.record(255, first, samples)
   monitor = Monitor.new(instruments)
-  for _ in 0..2 {
+  for expected in [[u8(31), 31, 31], [30, 30, 29]] {
     packets = monitor.plan_pass(edit satellite, 400_000, overhead: 0, repeat_top: true)
     sent = packets.map(packet => packet[0])
-    if sent != [31, 31, 30] { panic("a pass with copies has the planes {sent}") }
+    if sent != expected { panic("a pass with copies has the planes {sent}") }
   }
 }

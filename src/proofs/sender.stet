@@ -182,31 +182,6 @@ proof fn packet_was_picked(
   }
 }
 
-proof fn tops_agree(sender: Sender, plan: Pass, picks: [Pick], sent: [List<u8>], pick: Pick) {
-  require sender.is_planning(plan), are_packets_for(sent, picks, plan), plan.is_waiting(pick)
-
-  spec header = plan.block_of(pick).header
-  claim plan.is_doubled(picks, pick.backlog, pick.block)
-    == (plan.repeat_top and sender.has_unsent_top(sent, header))
-
-  top = Pick { ..pick, bit: u8(header.top_bit()) }
-  pick_has_plane(sender, plan, pick)
-  if plan.is_waiting(top) {
-    pick_has_plane(sender, plan, top)
-    packet_was_picked(sender, plan, picks, sent, plan.plane_of(top))
-  }
-
-  prove every plane: Plane {
-    if plane.header == header
-        and plane.bit == header.top_bit()
-        and sender.status(plane).is_unsent() {
-      plan.is_waiting(top) and plane == plan.plane_of(top)
-    }
-  } by {
-    plane_has_pick(sender, plan, plane)
-  }
-}
-
 proof fn followers_agree(
   sender: Sender,
   plan: Pass,
@@ -219,15 +194,13 @@ proof fn followers_agree(
     sender.status(plane).is_unsent()
 
   spec pick = sender.pick_for(plane)
-  claim sender.can_follow(sent, plane, plan.budget, plan.overhead, plan.repeat_top)
-    == plan.can_follow(picks, pick)
+  claim sender.can_follow(sent, plane, plan.budget, plan.overhead) == plan.can_follow(picks, pick)
   claim plan.is_waiting(pick) and sender.value(plane) == plan.value(pick)
 
   plane_has_pick(sender, plan, plane)
   pick_has_plane(sender, plan, pick)
   packet_was_picked(sender, plan, picks, sent, plane)
   costs_agree(plan, picks, sent)
-  tops_agree(sender, plan, picks, sent, pick)
 }
 
 proof fn best_pick_is_best_plane(
@@ -241,12 +214,12 @@ proof fn best_pick_is_best_plane(
     are_packets_for(sent, picks, plan),
     plan.is_best_next(picks, next)
 
-  claim sender.is_best_next(sent, plan.plane_of(next), plan.budget, plan.overhead, plan.repeat_top)
+  claim sender.is_best_next(sent, plan.plane_of(next), plan.budget, plan.overhead)
 
   pick_has_plane(sender, plan, next)
   followers_agree(sender, plan, picks, sent, plan.plane_of(next))
   prove every other: Plane {
-    if sender.can_follow(sent, other, plan.budget, plan.overhead, plan.repeat_top) {
+    if sender.can_follow(sent, other, plan.budget, plan.overhead) {
       sender.value(other) <= plan.value(next)
     }
   } by {
@@ -279,7 +252,7 @@ proof fn copies_agree(sender: Sender, plan: Pass, picks: [Pick], sent: [List<u8>
   require sender.is_planning(plan), are_packets_for(sent, picks, plan), plan.has_right_copies(picks)
 
   claim every at in 0..=sent.size { is_copy(sent, at) == is_copy(picks, at) }
-  claim has_right_copies(sent, plan.repeat_top)
+  claim has_right_copies(sent, plan.budget, plan.overhead, plan.repeat_top)
   claim plan.repeat_top or has_no_repeats(sent)
 
   prove every j in 0..sent.size {
@@ -308,11 +281,12 @@ proof fn packets_keep_rules(sender: Sender, plan: Pass, picks: [Pick], sent: [Li
     plan.is_full(picks)
 
   claim sent.sum(packet => packet.size + plan.overhead) == plan.total_cost(picks)
-  claim sender.is_top_down(sent) and has_right_copies(sent, plan.repeat_top)
+  claim sender.is_top_down(sent)
+  claim has_right_copies(sent, plan.budget, plan.overhead, plan.repeat_top)
   claim plan.repeat_top or has_no_repeats(sent)
-  claim sender.is_best_first(sent, plan.budget, plan.overhead, plan.repeat_top)
+  claim sender.is_best_first(sent, plan.budget, plan.overhead)
   claim every plane: Plane {
-    not sender.can_follow(sent, plane, plan.budget, plan.overhead, plan.repeat_top)
+    not sender.can_follow(sent, plane, plan.budget, plan.overhead)
   }
 
   prove every at, packet in sent {
@@ -333,13 +307,7 @@ proof fn packets_keep_rules(sender: Sender, plan: Pass, picks: [Pick], sent: [Li
   copies_agree(sender, plan, picks, sent)
   prove every at, pick in picks {
     if not is_copy(picks, at) {
-      sender.is_best_next(
-        sent[..at],
-        plan.plane_of(pick),
-        plan.budget,
-        plan.overhead,
-        plan.repeat_top,
-      )
+      sender.is_best_next(sent[..at], plan.plane_of(pick), plan.budget, plan.overhead)
     }
   } by {
     best_pick_is_best_plane(sender, plan, picks[..at], sent[..at], pick)
@@ -347,7 +315,7 @@ proof fn packets_keep_rules(sender: Sender, plan: Pass, picks: [Pick], sent: [Li
 
   prove every plane: Plane {
     if sender.status(plane).is_unsent() {
-      not sender.can_follow(sent, plane, plan.budget, plan.overhead, plan.repeat_top)
+      not sender.can_follow(sent, plane, plan.budget, plan.overhead)
     }
   } by {
     followers_agree(sender, plan, picks, sent, plane)

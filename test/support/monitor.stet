@@ -48,11 +48,11 @@ pub fn Monitor.plan_pass(
     panic("a pass took {spent} bytes, and its budget was {budget}")
   }
 
-  if not satellite.plan_pass(budget - spent, overhead, repeat_top).is_empty() {
+  if not satellite.plan_pass(budget - spent, overhead).is_empty() {
     panic("a pass left out a plane that fits")
   }
 
-  var last_value = Int.max_value(), at = 0
+  var last_value = Int.max_value(), at = 0, room: Int = budget
   while packets.get(at) is some(packet) {
     label = Label.of(packet)
     value = @value(label)
@@ -66,9 +66,12 @@ pub fn Monitor.plan_pass(
     sent |= 1 << label.bit
 
     at += 1
-    if repeat_top and label.bit == label.top_bit {
+    cost = packet.size + overhead
+    room -= cost
+    if repeat_top and label.bit == label.top_bit and cost <= room {
       if at == packets.size or packets[at] != packet { panic("{label} has no copy") }
       at += 1
+      room -= cost
     }
   }
 
