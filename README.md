@@ -81,7 +81,7 @@ A block's planes hold each sample's distance above its lowest sample, so it only
 A block's top plane is the worst one to lose, since its ranges stay very wide until a receipt gets up and another pass comes. `plan_pass(budget, repeat_top: true)` follows each top plane at once with a copy of its packet, and either one's arrival is enough. The option is for that pass alone, and the ground needs no change.
 - **A top plane is the highest that its block was recorded with,** or the one packet of a block of equal samples. One that a receipt has queued again is repeated too. One that still counts as sent gets no copy later.
 - **A copy costs a whole packet, with its overhead,** so less valuable planes wait for a later pass. That's about one bit of precision for each block. It takes no storage, so `held_bytes`, `stored_bytes` and shedding don't count it.
-- **A top plane never goes without its copy.** If there's no room for both, its whole block waits, and the room goes to the best plane of another block that fits. So leave the option off for a pass that's too small for two of a block's packets.
+- **A top plane never waits for its copy.** If the copy doesn't fit in what's left, the plane goes once and counts as sent, and the pass goes on.
 
 **It's worth it when losses are high and the pass has room for several planes of each block.** With room for six, it narrows the mean range once more than about 3% of packets are lost. With room for only a few, it widens it. With room for fewer than two, it leaves out some blocks altogether. These are for one pass over 20,000 default blocks of 12-bit noise, where a sample with no range counts as 4095 wide.
 
@@ -134,8 +134,8 @@ Numbers are LEB128 varints, apart from the first byte and an instrument, which i
 
 ## What's proved, and what's tested
 These rules are proved for every input, provided that the call returns. No proof follows data through `save` and `restore`, and all of them take it that vector instructions and threads do what the plain loops say.
-- **A pass's size and order.** It never exceeds its budget, counting the overhead. It only has planes that were unsent, and none comes ahead of an unsent higher plane from the same block. The most valuable plane that fits goes next, and the pass only ends when none fits. Its planes then count as sent, and no other plane changes.
-- **Copies.** With `repeat_top`, each top plane in a pass comes twice in a row, and every other plane once. A block whose top plane is unsent only fits if there's room for both packets. Without the option, no plane comes twice.
+- **A pass's size and order.** It never exceeds its budget, counting the overhead. It only has planes that were unsent, and none comes ahead of an unsent higher plane from the same block. Apart from the copies, the most valuable plane whose own packet fits goes next, with or without `repeat_top`, and the pass only ends when none fits. Its planes then count as sent, and no other plane changes.
+- **Copies.** With `repeat_top`, a top plane is followed by its copy just if that fits in what's left, with its overhead. No other plane comes twice, and without the option none does.
 - **A recording.** A valid one is accepted, and one that's refused changes nothing. Each new plane has its samples' true bits, and its packet keeps to the size that `block_size` allows. Unless something is shed, no plane is lost, and all of the new planes wait to be sent. That sender never accepts the same numbers again.
 - **A plane's trip.** It's stored unchanged at both ends, and its packet reads back as that plane. The ground accepts it unless it contradicts one that has arrived or has a disputed number, and keeps it until it's discarded.
 - **Ranges.** A sample has a range once any plane of its block has arrived, and `range` and `each_range` give the same one. It never widens as planes arrive. If no sample number is used twice, it holds the true sample, and is exact once all of its block's planes have arrived. That's so however packets are lost, repeated or reordered, and whatever the satellite is sent or sheds.
@@ -182,7 +182,6 @@ It takes 1.2 s with only AVX2, and 1.3 s on one core. It peaks at 1.2 GB, holdin
 
 - **`save` and passes of 16,384 packets or more use all cores.** Set `STET_CORES=1` to stop that. Linking the threads adds about 1 MB to a program that had none.
 - **Plan a whole pass in one call.** Where packets differ in size, filling its last bytes can take a look at every block, which is about 3 ms for a million.
-- **A pass with `repeat_top` copies a bit for each block on board,** which takes some tens of microseconds for a million.
 - **Give `each_range` long spans.** It rebuilds all of each block that it touches, so `range` is quicker for a few samples of a large one.
 - **Recording into a full satellite takes time for what's recorded and shed,** which is 0.3 to 0.6 µs for each plane. 400,000 default blocks of noise take 1.5 s. Each block is also compared with every current request, at a few nanoseconds each. Now and then a call moves the planes that are left, to free the room between them, and that one takes time for all that its instrument holds.
 - **Each end only holds the planes that it needs.** The satellite frees acknowledged planes a few dozen at a time, and doesn't save them. `stored_bytes` still counts all of a block's planes until the last is acknowledged.

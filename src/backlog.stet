@@ -4,7 +4,7 @@
 part proofs/backlog
 
 import ./bit_set { drops_flags_below, flag_is_alone, flag_of, has_flag, is_to_come, set_flag }
-import ./bit_set { is_flagged, takes_lowest_flag }
+import ./bit_set { takes_lowest_flag }
 import ./block { Header, PlaneSet, SampleNumber, Span, Weight, has_plane }
 import ./delivery { Delivery, Status }
 import ./min_tree { MinTree }
@@ -352,30 +352,17 @@ pub fn Backlog.overlapping(self, span: Span) -> (Size, Size) {
   (start - Int(is_cut), @count_before(span.end))
 }
 
-// Returns a flag for each block whose top plane is unsent.
-pub fn Backlog.unsent_tops(self) -> List<u64> {
-  claim every index: Size {
-    has_flag(result, index)
-      == (@blocks.get(index) is some(stored)
-        and has_plane(stored.delivery.unsent, stored.header.top_bit()))
-  }
-
-  @waiting[@sample_bits - 1]
-}
-
-// The room that a pass has for a backlog. `doubled` flags the blocks whose next plane goes twice.
-pub data Room { bytes: Size, overhead: u32, doubled: [u64] }
-
-// Says whether there's room for a block's next plane, and for its copy if it has one.
-pub inline fn Room.fits(self, index: Size, packet_size: u32) -> Bool {
-  cost = Int(packet_size) + @overhead
-  2 * cost <= @bytes or (cost <= @bytes and not is_flagged(@doubled, index))
-}
-
-// Finds the first block in `start..end` that has an unsent plane of this rank, and that fits.
-pub inline fn Backlog.find_waiting(self, rank: Rank, start: Size, end: Size, room: Room) -> Size? {
-  claim if result is some(index) { start <= index < end and @can_send(index, rank, room) }
-  claim every index in start..(result else end) { not @can_send(index, rank, room) }
+// Finds the first block in `start..end` that has an unsent plane of this rank, and whose packets
+// have at most `max_size` bytes.
+pub inline fn Backlog.find_waiting(
+  self,
+  rank: Rank,
+  start: Size,
+  end: Size,
+  max_size: Int,
+) -> Size? {
+  claim if result is some(index) { start <= index < end and @can_send(index, rank, max_size) }
+  claim every index in start..(result else end) { not @can_send(index, rank, max_size) }
 
   words = @waiting[rank][..end.ceil_div(64)]
   prove every index in 0..end {
@@ -389,26 +376,21 @@ pub inline fn Backlog.find_waiting(self, rank: Rank, start: Size, end: Size, roo
   loop {
     invariant start / 64 <= number
 
-    least = Int(@groups[number].smallest_packet) + room.overhead
-    if 2 * least > room.bytes {
-      if least > room.bytes { flags = 0 }
-      if room.doubled.get(number) is some(doubled) { flags &= ~doubled }
-    }
-
+    if @groups[number].smallest_packet > max_size { flags = 0 }
     while flags != 0 {
       invariant every k in 0..64 {
         if has_bit(flags, k) { has_bit(words[number], k) and start <= 64 * number + k }
       }
 
       invariant every index in start..end {
-        if @can_send(index, rank, room) { is_to_come(index, number, flags) }
+        if @can_send(index, rank, max_size) { is_to_come(index, number, flags) }
       }
 
       proof takes_lowest_flag(flags)
       index = 64 * number + flags.trailing_zeros()
       if index >= end { return none }
       @blocks.prefetch(index + 12)
-      if room.fits(index, @blocks[index].packet_size) { return index }
+      if @blocks[index].packet_size <= max_size { return index }
       flags &= flags - 1
     }
 
@@ -417,11 +399,11 @@ pub inline fn Backlog.find_waiting(self, rank: Rank, start: Size, end: Size, roo
   }
 }
 
-// Says whether a block has an unsent plane of this rank, and fits.
-pub spec fn Backlog.can_send(self, index: Int, rank: Int, room: Room) -> Bool {
+// Says whether a block has an unsent plane of this rank, whose packet has at most `max_size` bytes.
+pub spec fn Backlog.can_send(self, index: Int, rank: Int, max_size: Int) -> Bool {
   0 <= index < @blocks.size
     and @blocks[index].waits_at(rank, @sample_bits)
-    and room.fits(index, @blocks[index].packet_size)
+    and @blocks[index].packet_size <= max_size
 }
 
 simd fn first_nonzero(words: [u64]) -> Size? {

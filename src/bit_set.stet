@@ -6,13 +6,6 @@ pub spec fn has_flag(words: [u64], index: Int) -> Bool {
 
 pub fn flag_of(index: Size) -> u64 { u64(1) << (index % 64) }
 
-// A set has no flags beyond its last word.
-pub inline fn is_flagged(words: [u64], index: Size) -> Bool {
-  claim result == has_flag(words, index)
-
-  words.get(index / 64) is some(word) and word & flag_of(index) != 0
-}
-
 pub inline fn set_flag(edit words: [u64], index: Size, is_set: Bool) {
   claim every other: Size {
     has_flag(words, other) == if other == index { is_set } else { has_flag(old words, other) }

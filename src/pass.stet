@@ -40,15 +40,12 @@ pub spec fn Pass.cost(self, pick: Pick) -> Int {
 
 pub spec fn Pass.total_cost(self, picks: [Pick]) -> Int { picks.sum(pick => @cost(pick)) }
 
-pub spec fn Pass.goes_twice(self, pick: Pick) -> Bool {
-  @repeat_top and @is_waiting(pick) and pick.bit == @block_of(pick).header.top_bit()
-}
-
-// Says whether a block's top plane has yet to go twice after these picks.
-pub spec fn Pass.is_doubled(self, earlier: [Pick], backlog: u8, block: Size) -> Bool {
-  if backlog >= @backlogs.size or block >= @backlogs[backlog].blocks.size { return false }
-  top = Pick { backlog, block, bit: u8(@backlogs[backlog].blocks[block].header.top_bit()) }
-  @goes_twice(top) and not earlier.has(top)
+// Says whether a plane gets a copy, if it comes after these picks.
+pub spec fn Pass.goes_twice(self, earlier: [Pick], pick: Pick) -> Bool {
+  @repeat_top
+    and @is_waiting(pick)
+    and pick.bit == @block_of(pick).header.top_bit()
+    and @total_cost(earlier) + 2 * @cost(pick) <= @budget
 }
 
 // The largest boost that touches a block, or 1 if none does.
@@ -91,15 +88,8 @@ pub spec fn Pass.is_better(self, a: Pick, b: Pick) -> Bool {
 }
 
 // Says whether a plane is still unsent after these picks, and fits in the room that they leave.
-// While its block's top plane has yet to go twice, that takes room for both packets.
 pub spec fn Pass.can_follow(self, earlier: [Pick], pick: Pick) -> Bool {
-  needed = if @is_doubled(earlier, pick.backlog, pick.block) {
-    2 * @cost(pick)
-  } else {
-    @cost(pick)
-  }
-
-  @is_waiting(pick) and not earlier.has(pick) and @total_cost(earlier) + needed <= @budget
+  @is_waiting(pick) and not earlier.has(pick) and @total_cost(earlier) + @cost(pick) <= @budget
 }
 
 pub spec fn Pass.is_best_next(self, earlier: [Pick], pick: Pick) -> Bool {
@@ -115,8 +105,9 @@ pub spec fn Pass.is_best_first(self, picks: [Pick]) -> Bool {
 
 // Each plane that goes twice does so in a row, and each of the others goes once.
 pub spec fn Pass.has_right_copies(self, picks: [Pick]) -> Bool {
-  has_no_later_repeats(picks)
-    and every at, pick in picks { is_paired(picks, at) == @goes_twice(pick) }
+  has_no_later_repeats(picks) and every at, pick in picks {
+    is_copy(picks, at) or is_copy(picks, at + 1) == @goes_twice(picks[..at], pick)
+  }
 }
 
 // No unsent plane fits in the room that's left.
@@ -145,10 +136,6 @@ pub spec fn is_copy<T: Exact>(items: [T], at: Int) -> Bool {
   0 < at < items.size and identical(items[at - 1], items[at])
 }
 
-pub spec fn is_paired<T: Exact>(items: [T], at: Int) -> Bool {
-  is_copy(items, at) or is_copy(items, at + 1)
-}
-
 // Only neighbors are ever the same, so nothing comes three times.
 pub spec fn has_no_later_repeats<T: Exact>(items: [T]) -> Bool {
   every j in 0..items.size {
@@ -156,7 +143,7 @@ pub spec fn has_no_later_repeats<T: Exact>(items: [T]) -> Bool {
   }
 }
 
-// A higher plane needs the same room and is worth more, so it's always picked first.
+// A higher plane costs the same and is worth more, so it's always picked first.
 pub proof fn best_first_is_top_down(pass: Pass, picks: [Pick]) {
   require pass.is_best_first(picks), has_no_later_repeats(picks)
 
@@ -174,7 +161,7 @@ pub proof fn best_first_is_top_down(pass: Pass, picks: [Pick]) {
   }
 }
 
-pub proof fn higher_is_better(pass: Pass, pick: Pick, higher: Pick) {
+proof fn higher_is_better(pass: Pass, pick: Pick, higher: Pick) {
   require pass.is_waiting(pick), pass.is_waiting(higher)
   require higher.backlog == pick.backlog, higher.block == pick.block, higher.bit > pick.bit
 

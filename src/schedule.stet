@@ -6,8 +6,7 @@
 
 part proofs/schedule
 
-import ./backlog { Backlog, Rank, Room, rank_of }
-import ./bit_set { has_flag, is_flagged, set_flag }
+import ./backlog { Backlog, Rank, rank_of }
 import ./block { Span, Weight, has_plane }
 import ./pass { Pass, best_first_is_top_down, boost_of, touches }
 
@@ -23,31 +22,9 @@ pub data Lane { backlog: u8, start: Size, end: Size, weight: u32, rank: Rank, at
 // A lane's next plane.
 data Offer { value: Int, serial: Size, lane: Size }
 
-// What's left of a pass. If it repeats top planes, `doubled` flags each backlog's blocks whose top
-// plane has yet to go. Otherwise it's empty, so that a short pass allocates nothing for it.
-data Allowance { bytes: Size, overhead: u32, doubled: List<List<u64>> = [] }
-
-inline fn Allowance.room(self, backlog: u8) -> Room {
-  Room { bytes: @bytes, overhead: @overhead, doubled: @doubled.get(backlog) else [] }
-}
-
-// Pays for a block's next plane, and for its copy if it has one. Returns whether it has.
-inline fn Allowance.spend(edit self, pick: Pick, packet_size: u32) -> Bool {
-  claim result == (old self).is_doubled(pick.backlog, pick.block)
-  claim @has_spent(old self, pick, packet_size)
-
-  cost = Int(packet_size) + @overhead
-  @bytes -= cost
-  edit flags = @doubled.get(pick.backlog) else return false
-  if not is_flagged(flags, pick.block) { return false }
-  @bytes -= cost
-  set_flag(edit flags, pick.block, false)
-  true
-}
-
 // Repeatedly picks the most valuable plane that fits in what's left of the budget, out of each
 // block's highest unsent one. A packet costs its size plus `overhead`. With `repeat_top`, a top
-// plane is picked twice in a row, and its whole block waits if there's no room for both.
+// plane is picked again at once, if it still fits.
 pub fn choose(
   backlogs: [Backlog],
   boosts: [Boost],
@@ -61,12 +38,6 @@ pub fn choose(
   claim plan.is_top_down(result) and plan.has_right_copies(result)
   claim plan.is_best_first(result) and plan.is_full(result)
 
-  var left = Allowance { bytes: budget, overhead }
-  if repeat_top {
-    left.doubled = backlogs.map(backlog => backlog.unsent_tops())
-  }
-
-  proof starts_unspent(plan, left)
   var lanes = lanes_of(backlogs, boosts), offers = Heap<Offer>()
   spec layout = lanes
   for number, edit lane in lanes {
@@ -79,17 +50,17 @@ pub fn choose(
     spec before = lane
     spec others = offers.items()
     proof starts_current(plan, lane)
-    is_found = lane.seek(backlog, left.room(lane.backlog))
-    proof seek_keeps_current(plan, [], before, lane, left, is_found)
+    is_found = lane.seek(backlog, budget - overhead)
+    proof seek_keeps_current(plan, [], before, lane, is_found)
     if is_found {
       offers.push(lane.offer(backlog, number), goes_before)
       proof adds_one_offer(others, lane.next_offer(plan, number), offers.items())
     }
   }
 
-  var picks = List<Pick>()
+  var picks = List<Pick>(), room = budget
   loop {
-    invariant left.is_left_by(plan, picks)
+    invariant plan.total_cost(picks) + room == budget
     invariant plan.is_best_first(picks) and plan.has_right_copies(picks)
     invariant have_layout(lanes, layout) and is_heap(offers.items(), goes_before)
     invariant every n, lane in lanes { is_offered(plan, picks, lane, n, offers.items()) }
@@ -107,7 +78,7 @@ pub fn choose(
     spec resting = lanes
     loop {
       invariant offers.items() == others and lanes == resting
-      invariant left.is_left_by(plan, picks)
+      invariant plan.total_cost(picks) + room == budget
       invariant plan.is_best_first(picks) and plan.has_right_copies(picks)
       invariant lane.has_layout(layout[best.lane])
         and lane.is_ready(plan)
@@ -119,19 +90,22 @@ pub fn choose(
       invariant is_minimum(lane.next_offer(plan, best.lane), others, goes_before)
 
       stored = backlog.blocks[lane.at]
+      cost = Int(stored.packet_size) + overhead
       pick = Pick { backlog: lane.backlog, block: lane.at, bit: u8(stored.bit_of(lane.rank)) }
       spec earlier = picks
-      prove pick == lane.next_pick(plan) and plan.is_waiting(pick)
-      proof room_is_true(plan, picks, left, pick)
-      if left.room(lane.backlog).fits(lane.at, stored.packet_size) {
+      prove pick == lane.next_pick(plan) and cost == plan.cost(pick)
+      if cost <= room {
         proof next_is_best(plan, picks, layout, lanes, others, lane, best.lane)
         proof stays_best_first(plan, picks, pick)
         proof copies_stay_right(plan, picks, pick)
+        proof pick_adds_up(plan, picks, pick)
         picks.push(pick)
-        spec unspent = left
-        has_copy = left.spend(pick, stored.packet_size)
-        if has_copy { picks.push(pick) }
-        proof spending_is_true(plan, earlier, pick, unspent, left)
+        room -= cost
+        if repeat_top and pick.bit == stored.header.top_bit() and cost <= room {
+          picks.push(pick)
+          room -= cost
+        }
+
         prove picks == with_pick(plan, earlier, pick)
         prove every n, other in lanes {
           if n != best.lane { is_offered(plan, picks, other, n, others) }
@@ -143,8 +117,8 @@ pub fn choose(
       proof step_keeps_current(plan, earlier, picks, lane)
       lane.at += 1
       spec before = lane
-      is_found = lane.seek(backlog, left.room(lane.backlog))
-      proof seek_keeps_current(plan, picks, before, lane, left, is_found)
+      is_found = lane.seek(backlog, room - overhead)
+      proof seek_keeps_current(plan, picks, before, lane, is_found)
       if not is_found { break }
       offer = lane.offer(backlog, best.lane)
       if goes_before(rival, offer) {
@@ -161,18 +135,18 @@ pub fn choose(
   picks
 }
 
-// Moves on to the first unsent plane from here whose block fits, and says whether there is one. A
-// block needs the same room until one of its planes is picked, and the room only shrinks, so one
+// Moves on to the first unsent plane from here whose packet has at most `max_size` bytes, and says
+// whether there is one. A block's packets all have the same size, and the room only shrinks, so one
 // that's passed over is done for this pass.
-inline fn Lane.seek(edit self, backlog: Backlog, room: Room) -> Bool {
-  claim @is_sought(old self, backlog, room, result)
+inline fn Lane.seek(edit self, backlog: Backlog, max_size: Int) -> Bool {
+  claim @is_sought(old self, backlog, max_size, result)
 
-  if room.bytes - room.overhead < backlog.smallest_packet { return false }
+  if max_size < backlog.smallest_packet { return false }
   loop {
     // It passes no plane that could be sent.
-    invariant @has_skipped(old self, backlog, room)
+    invariant @has_skipped(old self, backlog, max_size)
 
-    if backlog.find_waiting(@rank, @at, @end, room) is some(index) {
+    if backlog.find_waiting(@rank, @at, @end, max_size) is some(index) {
       @at = index
       return true
     }

@@ -9,7 +9,7 @@ import ./block { BlockSize, Header, InstrumentId, SampleNumber, Span, Weight, sa
 import ./delivery { Delivery, Status }
 import ./first_format
 import ./packets
-import ./pass { Pass, has_no_later_repeats, has_no_repeats, is_copy, is_paired }
+import ./pass { Pass, has_no_later_repeats, has_no_repeats, is_copy }
 import ./saving
 import ./schedule { Boost, Pick }
 import ./shedding { Order, Queue }
@@ -387,8 +387,8 @@ fn Instrument.can_measure(self, value: Int) -> Bool {
 
 // Returns the packets for a pass, most valuable first, and counts them as sent. Together they take
 // at most `budget` bytes, where each counts as its size plus `overhead`, which is for what the
-// radio adds to it. With `repeat_top`, each top plane is followed by a copy, which counts toward
-// the budget too. A block waits for a later pass if there's no room for both.
+// radio adds to it. With `repeat_top`, each top plane is followed by a copy, if that fits in the
+// budget too.
 pub fn Sender.plan_pass(
   edit self,
   budget: Size,

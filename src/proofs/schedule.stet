@@ -137,12 +137,12 @@ spec fn Lane.awaits(self, index: Int, rank: Int) -> Bool {
 }
 
 // The lane has moved on, but hasn't passed a plane that could be sent.
-spec fn Lane.has_skipped(self, before: Lane, backlog: Backlog, room: Room) -> Bool {
+spec fn Lane.has_skipped(self, before: Lane, backlog: Backlog, max_size: Int) -> Bool {
   @has_layout(before)
     and ((@rank < before.rank and @at >= @start) or (@rank == before.rank and @at >= before.at))
     and every index in @start..@end {
       every rank in 0..32 {
-        if before.awaits(index, rank) and backlog.can_send(index, rank, room) {
+        if before.awaits(index, rank) and backlog.can_send(index, rank, max_size) {
           @awaits(index, rank)
         }
       }
@@ -150,13 +150,21 @@ spec fn Lane.has_skipped(self, before: Lane, backlog: Backlog, room: Room) -> Bo
 }
 
 // The lane has stopped at the first plane that could be sent, or there was none.
-spec fn Lane.is_sought(self, before: Lane, backlog: Backlog, room: Room, is_found: Bool) -> Bool {
+spec fn Lane.is_sought(
+  self,
+  before: Lane,
+  backlog: Backlog,
+  max_size: Int,
+  is_found: Bool,
+) -> Bool {
   if is_found {
-    @has_skipped(before, backlog, room) and @at < @end and backlog.can_send(@at, @rank, room)
+    @has_skipped(before, backlog, max_size)
+      and @at < @end
+      and backlog.can_send(@at, @rank, max_size)
   } else {
     @has_layout(before) and every index in @start..@end {
       every rank in 0..32 {
-        not (before.awaits(index, rank) and backlog.can_send(index, rank, room))
+        not (before.awaits(index, rank) and backlog.can_send(index, rank, max_size))
       }
     }
   }
@@ -181,85 +189,12 @@ proof fn waits_at_its_rank(plan: Pass, pick: Pick) {
 
 // The picks once a plane has gone, with its copy if it has one.
 spec fn with_pick(plan: Pass, picks: [Pick], next: Pick) -> [Pick] {
-  if plan.goes_twice(next) { picks + [next] + [next] } else { picks + [next] }
-}
-
-spec fn Allowance.is_doubled(self, backlog: Int, block: Int) -> Bool {
-  0 <= backlog < @doubled.size and has_flag(@doubled[backlog], block)
-}
-
-spec fn Allowance.is_left_by(self, plan: Pass, picks: [Pick]) -> Bool {
-  plan.total_cost(picks) + @bytes == plan.budget
-    and @overhead == plan.overhead
-    and every backlog: u8 {
-      every block: Size {
-        @is_doubled(backlog, block) == plan.is_doubled(picks, backlog, block)
-      }
-    }
-}
-
-// It has paid for a pick and any copy, and that block's next plane goes once.
-spec fn Allowance.has_spent(self, before: Allowance, pick: Pick, packet_size: Int) -> Bool {
-  cost = packet_size + @overhead
-  before.bytes - @bytes
-      == (if before.is_doubled(pick.backlog, pick.block) { 2 * cost } else { cost })
-    and @overhead == before.overhead
-    and every backlog: u8 {
-      every block: Size {
-        @is_doubled(backlog, block)
-          == (before.is_doubled(backlog, block)
-            and (backlog != pick.backlog or block != pick.block))
-      }
-    }
-}
-
-proof fn starts_unspent(plan: Pass, left: Allowance) {
-  require left.bytes == plan.budget, left.overhead == plan.overhead
-  require left.doubled.size == if plan.repeat_top { plan.backlogs.size } else { 0 }
-  require every n, flags in left.doubled { flags == plan.backlogs[n].unsent_tops() }
-
-  claim left.is_left_by(plan, [])
-}
-
-// A block fits in the room just when the rules let its planes follow.
-proof fn room_is_true(plan: Pass, picks: [Pick], left: Allowance, pick: Pick) {
-  require left.is_left_by(plan, picks), plan.is_waiting(pick)
-
-  spec fits = left.room(pick.backlog).fits(pick.block, plan.block_of(pick).packet_size)
-  claim plan.can_follow(picks, pick) == (fits and not picks.has(pick))
-}
-
-// A doubled block's best plane is its top one, so that's the one that gets the copy.
-proof fn spending_is_true(
-  plan: Pass,
-  picks: [Pick],
-  next: Pick,
-  before: Allowance,
-  left: Allowance,
-) {
-  require before.is_left_by(plan, picks), plan.is_best_next(picks, next)
-  require left.has_spent(before, next, plan.block_of(next).packet_size)
-
-  claim before.is_doubled(next.backlog, next.block) == plan.goes_twice(next)
-  claim left.is_left_by(plan, with_pick(plan, picks, next))
-
-  best_is_top(plan, picks, next)
-  pick_adds_up(plan, picks, next)
-}
-
-proof fn best_is_top(plan: Pass, picks: [Pick], next: Pick) {
-  require plan.is_best_next(picks, next)
-
-  claim plan.is_doubled(picks, next.backlog, next.block) == plan.goes_twice(next)
-
-  top = Pick { ..next, bit: u8(plan.block_of(next).header.top_bit()) }
-  waits_at_its_rank(plan, next)
-  if plan.is_waiting(top) and top != next { pass.higher_is_better(plan, next, top) }
+  if plan.goes_twice(picks, next) { picks + [next] + [next] } else { picks + [next] }
 }
 
 proof fn pick_adds_up(plan: Pass, picks: [Pick], next: Pick) {
   spec after = with_pick(plan, picks, next)
-  spec cost = if plan.goes_twice(next) { 2 * plan.cost(next) } else { plan.cost(next) }
+  spec cost = if plan.goes_twice(picks, next) { 2 * plan.cost(next) } else { plan.cost(next) }
   claim plan.total_cost(after) == plan.total_cost(picks) + cost
   claim every pick: Pick { after.has(pick) == (picks.has(pick) or pick == next) }
 }
@@ -350,17 +285,11 @@ proof fn starts_current(plan: Pass, lane: Lane) {
   claim lane.is_current(plan, [])
 }
 
-proof fn seek_keeps_current(
-  plan: Pass,
-  picks: [Pick],
-  before: Lane,
-  lane: Lane,
-  left: Allowance,
-  is_found: Bool,
-) {
-  require left.is_left_by(plan, picks)
+proof fn seek_keeps_current(plan: Pass, picks: [Pick], before: Lane, lane: Lane, is_found: Bool) {
+  spec max_size = plan.budget - plan.total_cost(picks) - plan.overhead
+
   require before.backlog < plan.backlogs.size, before.is_current(plan, picks)
-  require lane.is_sought(before, plan.backlogs[before.backlog], left.room(before.backlog), is_found)
+  require lane.is_sought(before, plan.backlogs[before.backlog], max_size, is_found)
 
   claim if is_found {
     lane.is_ready(plan) and lane.is_current(plan, picks)
@@ -374,7 +303,6 @@ proof fn seek_keeps_current(
     }
   } by {
     waits_at_its_rank(plan, pick)
-    room_is_true(plan, picks, left, pick)
   }
 }
 

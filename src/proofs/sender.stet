@@ -271,6 +271,14 @@ proof fn copies_agree(sender: Sender, plan: Pass, picks: [Pick], sent: [List<u8>
   } by {
     wire.packets_differ(plane, plan.plane_of(picks[at]))
   }
+
+  prove every at, pick in picks {
+    sent[..at].sum(packet => packet.size + plan.overhead) == plan.total_cost(picks[..at])
+      and sent[at].size + plan.overhead == plan.cost(pick)
+  } by {
+    costs_agree(plan, picks[..at], sent[..at])
+    pick_has_plane(sender, plan, pick)
+  }
 }
 
 proof fn packets_keep_rules(sender: Sender, plan: Pass, picks: [Pick], sent: [List<u8>]) {
