@@ -1,7 +1,7 @@
 // What a satellite gives up when it has more than its capacity.
 
 import codec
-import downlink { Instrument, RecentCount, Receiver, Request, Sender, Span }
+import downlink { BlockSize, Instrument, RecentCount, Receiver, Request, Sender, Span, Weight }
 import /src/wire
 
 // It has planes for bits 4 down to 0, in packets of 11 bytes.
@@ -194,6 +194,70 @@ test "the capacity, the recent counts and the shed totals survive a restart" {
   satellite.record(1, 8, samples)
   expect unsent_bits(satellite, 0).is_empty() and unsent_bits(satellite, 4) == [4]
   expect unsent_bits(satellite, 8).size == 5 and satellite.shed_bytes(1) == 99
+}
+
+// Returns 0, `high`, 0, `high` and so on. A block of 400 up to 3 has two packets of 61 bytes.
+fn alternating(count: Size, high: u16) -> List<u16> {
+  List.filled_by(count, i => u16(i % 2) * high)
+}
+
+fn with_second(block_size: BlockSize = 1792, priority: Weight = 1) -> Sender {
+  Sender.new([Instrument { id: 1, bits: 12 }, Instrument { id: 2, bits: 12, priority, block_size }])
+}
+
+fn shed_totals(satellite: Sender) -> (Int, Int) {
+  (satellite.shed_bytes(1), satellite.shed_bytes(2))
+}
+
+test "a block that's too large is shed first and whole, and its numbers are used up" {
+  var satellite = with_second()
+  satellite.keep_recent(2, each(0, 400))
+  satellite.set_capacity(60)
+  satellite.record(1, 0, samples)
+  satellite.record(2, 0, alternating(400, 3))
+  expect unsent_bits(satellite, 0) == [4, 3, 2, 1, 0]
+  expect satellite.held_bytes() == 55 and shed_totals(satellite) == (0, 122)
+  expect satellite.record(2, 399, samples) fails :number_already_used(400)
+}
+
+test "a packet that equals the capacity isn't too large" {
+  var satellite = with_second()
+  satellite.set_capacity(61)
+  satellite.record(1, 0, samples)
+  satellite.record(2, 0, alternating(400, 3))
+  expect unsent_bits(satellite, 0, id: 2) == [1]
+  expect satellite.held_bytes() == 61 and shed_totals(satellite) == (55, 61)
+}
+
+test "the blocks that could fit then go in the usual order" {
+  var satellite = with_second(block_size: 400)
+  satellite.set_capacity(60)
+  satellite.record(1, 0, samples)
+  satellite.record(2, 0, alternating(400, 3) + [7, 7, 7, 7])
+  expect unsent_bits(satellite, 0) == [4, 3, 2, 1] and unsent_bits(satellite, 400, id: 2) == [0]
+  expect satellite.held_bytes() == 55 and shed_totals(satellite) == (11, 122)
+}
+
+test "a falling capacity takes a block that's too large first, however much it's wanted" {
+  var satellite = with_second(priority: 1000)
+  satellite.keep_recent(2, 400)
+  satellite.record(1, 0, samples)
+  satellite.record(2, 0, alternating(400, 3))
+  request = Request { instrument: 2, span: Span {}, boost: 65_535 }
+  if each(false, true) { satellite.receive(downlink.request_packet(1, [request])) }
+  if each(false, true) { satellite = Sender.restore(satellite.save()) }
+  satellite.set_capacity(40)
+  expect unsent_bits(satellite, 0) == [4, 3, 2]
+  expect satellite.held_bytes() == 33 and shed_totals(satellite) == (22, 122)
+}
+
+test "the largest block doesn't empty a satellite that it can't fit in" {
+  set_time_limit(120s)
+  var satellite = with_second(block_size: 1 << 20)
+  satellite.set_capacity(100_000)
+  satellite.record(1, 0, alternating(30 * 1792, 4095))
+  satellite.record(2, 0, alternating(1 << 20, 4095))
+  expect satellite.held_bytes() == 85_548 and shed_totals(satellite) == (0, 1_573_020)
 }
 
 // The last release without shedding saved this, after it had recorded the samples from 0 and 4.
