@@ -12,8 +12,9 @@ They take it that damage doesn't leave a checksum right. Rules 1, 2 and 6 also t
 8. A disputed sample's range doesn't change, except by a discard.
 9. If no sample number is used twice, no dispute arises, however packets are lost, repeated or reordered.
 10. After every call, `held_bytes` is within the capacity.
-11. No plane is shed while the satellite is within its capacity, or while it keeps a plane that comes earlier in the order: blocks that aren't recent first, then the least valuable plane, then the older block.
+11. No plane is shed while the satellite is within its capacity, or while it keeps a plane that comes earlier in the order: blocks whose one packet is larger than the capacity first, then blocks that aren't recent, then the least valuable plane, then the older block.
 12. With `repeat_top`, a top plane is followed by its copy just if that fits in what's left, with its overhead. No other plane comes twice in a pass.
+13. A block that can never fit costs no other block a plane.
 
 ## Other rules
 - Sample numbers run from 0 to 2^62 - 1, and a block has 1 to 2^20 samples. A priority or a boost is from 1 to 65,535. These keep the packets' fields and the scheduler's sums in range.

@@ -112,9 +112,16 @@ fn Sender.is_recent(self, header: Header) -> Bool {
   used_since < @recent_counts[header.instrument]
 }
 
-// Ranks every plane that's held, and drops one at a time until the rest fit.
+// Drops the blocks that are too large. Then it ranks every plane that's held, and drops one at a
+// time until the rest fit.
 fn Sender.shed(edit self) {
   capacity = @capacity else return
+  for stored in @blocks.filter(stored => stored.packet_size > capacity) {
+    lost = stored.unacknowledged.count_ones() * stored.packet_size
+    @shed_bytes[stored.block.header.instrument] += lost
+  }
+
+  @blocks.retain(stored => stored.packet_size <= capacity)
   var planes = List<(Bool, Int, Int, Int)>()
   for at, stored in @blocks {
     for bit in 0..stored.unacknowledged.bit_width() {

@@ -670,6 +670,7 @@ fn Sender.shed(edit self) {
   }
 
   claim @has_spared_best_of(old self)
+  claim @needed_room_since(old self)
 
   capacity = @ledger.capacity else return
   var held = @held_bytes()
@@ -757,8 +758,26 @@ spec fn Sender.is_left_of(self, before: Sender) -> Bool {
     }
 }
 
+// If planes have been lost that could have been kept, there's still no room for one of them. So
+// none was lost for the sake of a block that can never fit.
+spec fn Sender.needed_room_since(self, before: Sender) -> Bool {
+  capacity = @ledger.capacity else return true
+  (every plane: Plane { not @has_given_up(plane, before) }) or any plane: Plane {
+    @has_given_up(plane, before) and @total_held() + plane.packet().size > capacity
+  }
+}
+
+// Says whether a plane has gone, though it would have fitted by itself.
+spec fn Sender.has_given_up(self, plane: Plane, before: Sender) -> Bool {
+  before.status(plane) != :absent and @status(plane) == :absent and not before.is_too_large(plane)
+}
+
+spec fn Sender.is_too_large(self, plane: Plane) -> Bool {
+  @ledger.capacity is some(capacity) and plane.packet().size > capacity
+}
+
 // No block has lost a plane above one that it keeps, which would leave that one of little use. And
-// no recent block has lost a plane while a block that isn't recent keeps one.
+// no recent block that could fit has lost a plane while a block that isn't recent keeps one.
 spec fn Sender.has_spared_best_of(self, before: Sender) -> Bool {
   every lost: Plane {
     every kept: Plane {
@@ -770,7 +789,8 @@ spec fn Sender.has_spared_best_of(self, before: Sender) -> Bool {
 }
 
 spec fn Sender.is_worse_loss(self, a: Plane, b: Plane) -> Bool {
-  (a.header == b.header and a.bit > b.bit) or (@is_recent(a.header) and not @is_recent(b.header))
+  (a.header == b.header and a.bit > b.bit)
+    or (@is_recent(a.header) and not @is_too_large(a) and not @is_recent(b.header))
 }
 
 spec fn Sender.is_next_to_shed(self, plane: Plane) -> Bool {
@@ -781,6 +801,7 @@ spec fn Sender.is_next_to_shed(self, plane: Plane) -> Bool {
 
 // The order of shedding, as README.md gives it.
 spec fn Sender.sheds_before(self, a: Plane, b: Plane) -> Bool {
+  if @is_too_large(a) or @is_too_large(b) { return not @is_too_large(b) }
   if @is_recent(a.header) != @is_recent(b.header) { return @is_recent(b.header) }
   if @value(a) != @value(b) { @value(a) < @value(b) } else { @serial(a.header) < @serial(b.header) }
 }

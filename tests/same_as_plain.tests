@@ -285,6 +285,21 @@ test "a full satellite with hundreds of blocks sheds the planes that the plain v
   twins.finish()
 }
 
+test "blocks that are too large are shed as the plain version sheds them" (seed: u32) {
+  var rng = random.new(seed)
+
+  // The last two have packets on both sides of the capacity.
+  instruments = List.filled_by(3, id => any_instrument(id, edit rng, 2 + 150 * id))
+  var twins = Twins.new(rng, instruments, 0)
+  for _ in 0..8 {
+    twins.set_capacity(if twins.rng.chance(0.3) { none } else { 20 + twins.rng.below(40) })
+    twins.compare_satellites()
+    for _ in 0..3 { twins.crowded_step(2) }
+  }
+
+  twins.finish()
+}
+
 // The satellite keeps its order of shedding between these recordings, as their blocks age.
 test "a long run of recordings sheds the planes that the plain version does" (seed: u32) {
   var rng = random.new(seed)
