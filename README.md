@@ -98,9 +98,10 @@ Each packet there is lost independently. A fade that lasts for several packets t
 
 ## Shedding
 A full satellite gives up precision before it gives up news. After an accepted recording or a change of capacity, it sheds one plane at a time until `held_bytes` is within the capacity. No other call sheds, and a recording is never refused for lack of room, though its own planes may be shed. The order is:
-1. Blocks that aren't recent go before those that are. A block is recent while it has any of the last `count` numbers that its instrument has used up, counting gaps and empty recordings.
-2. Within each kind, the least valuable plane goes first, by the value that a pass would give it then. So a block loses its lowest plane first.
-3. On a tie, the older block's plane goes first.
+1. A block whose one packet is larger than the capacity goes first, and whole, however recent, valuable or requested it is. A packet that equals the capacity isn't too large.
+2. Of the rest, blocks that aren't recent go before those that are. A block is recent while it has any of the last `count` numbers that its instrument has used up, counting gaps and empty recordings.
+3. Within each kind, the least valuable plane goes first, by the value that a pass would give it then. So a block loses its lowest plane first.
+4. On a tie, the older block's plane goes first.
 
 Planes that are sent but unacknowledged, or disputed, are shed like any others. A shed plane is gone for good, and the rest of its block comes down as usual. The capacity, the recent counts and the shed totals are saved.
 
@@ -142,7 +143,7 @@ These rules are proved for every input, provided that the call returns. No proof
 - **Receipts.** They fit `max_size`, cover the undisputed numbers of their span, list just the planes that the ground lacks, and read back as they were written. Once a span's receipts have all arrived, each sent plane of its undisputed samples is acknowledged or queued again.
 - **Erasing.** The satellite only gives up a plane if it sheds it, if you discard it, or if it has sent it and a receipt acknowledges it. No receipt erases a plane that the ground lacked when it wrote that receipt, unless the ground had other data under the same sample numbers.
 - **Disputes.** A conflict disputes just the numbers that [Disputes](#disputes) gives, and no other packet disputes any. `disputes` lists them in order, and `discard` ends just those that lie wholly inside its span. No packet changes a disputed sample's range. Once the ground has refused a plane with `conflict`, no receipt that it writes from then on makes the satellite erase or resend any of that block, until a discard ends the dispute. If no sample number is used twice, no dispute arises, however packets are lost, repeated or reordered.
-- **Shedding.** A sender is within its capacity when it's made or restored, and after every call. No plane is shed while the satellite is within its capacity, or while it keeps a plane that comes earlier in [the order](#shedding). So a block never sheds a plane above one that it keeps, and recent blocks lose nothing while a block that isn't recent is left. Only `record` and `set_capacity` shed, and each shed plane's packet is added to its instrument's total.
+- **Shedding.** A sender is within its capacity when it's made or restored, and after every call. No plane is shed while the satellite is within its capacity, or while it keeps a plane that comes earlier in [the order](#shedding). So a block never sheds a plane above one that it keeps, and a recent block that isn't too large loses nothing while a block that isn't recent is left. A block that's too large costs no other block a plane. Only `record` and `set_capacity` shed, and each shed plane's packet is added to its instrument's total.
 - **Requests.** The satellite accepts a list just when it knows the list's instruments, and the list is newer than the current one or repeats it. Nothing else changes its requests.
 - **A sender** can be made for any instruments with different ids, and `is_empty` is true just when it holds no plane. Each block's lowest and highest samples fit its instrument, even in a restored sender.
 - **Parsing.** No bytes can make the parsing of a packet panic or hang, and neither end accepts a packet whose checksum is wrong.

@@ -48,6 +48,7 @@ pub type Backlog {
   lowest_ranks: MinTree = MinTree.new(),  // This has each block's `lowest_rank`.
   pub readonly store: Store = Store.new(),
   pub readonly smallest_packet: u32 = u32.max_value(),
+  pub readonly largest_packet: u32 = 0,  // No unfinished block has a larger one.
   unfinished: Size = 0,
   finished_before: Size = 0,            // `discard` needn't look at the blocks before this one.
   pub readonly stored_bytes: Size = 0,  // It counts all of the planes of each unfinished block.
@@ -59,6 +60,7 @@ pub type Backlog {
     stored.fits(@sample_bits)
       and stored.packet_size == wire.plane_packet_size(stored.header)
       and stored.packet_size >= @smallest_packet
+      and not stored.holds_packet_over(@largest_packet)
   }
   claim are_in_order(@blocks)
   claim are_grouped(@blocks, @groups)
@@ -78,6 +80,10 @@ pub type Backlog {
   claim are_ranked(@blocks, @lowest_ranks.values, @sample_bits)
 
 pub fn Stored.held_bytes(self) -> Int { @delivery.unacknowledged.count_ones() * @packet_size }
+
+pub fn Stored.holds_packet_over(self, size: Int) -> Bool {
+  @packet_size > size and not @delivery.is_complete()
+}
 
 // A finished block has this in place of a rank.
 const no_rank: u8 = 32
@@ -274,6 +280,7 @@ pub fn Backlog.push(
   @blocks.push(Stored { header, serial, delivery, packet_size, slot })
   @lowest_ranks.push(@blocks[index].lowest_rank(@sample_bits))
   @smallest_packet = min(@smallest_packet, packet_size)
+  @largest_packet = max(@largest_packet, packet_size)
   @unfinished += 1
   @stored_bytes += header.depth() * header.plane_size()
   @held_bytes += @blocks[index].held_bytes()
@@ -648,7 +655,7 @@ pub spec fn Backlog.is_as_low(self, index: Int, other: Int) -> Bool {
 // Gives up on one plane. Call `tidy` afterward, to free the room that its block took.
 pub fn Backlog.shed(edit self, index: Size, bit: Bit) {
   require index < @blocks.size, has_plane(@blocks[index].delivery.unacknowledged, bit)
-  claim @is_part_of(old self)
+  claim @has_blocks_of(old self)
   claim @held_bytes == old @held_bytes - (old self).plane_at(index, bit).packet().size
   claim @held_bytes == old @held_bytes - (old @blocks)[index].packet_size
   claim every plane: Plane {
@@ -657,6 +664,19 @@ pub fn Backlog.shed(edit self, index: Size, bit: Bit) {
   }
 
   @set_delivery(index, @blocks[index].delivery.without(bit))
+}
+
+// Stops `largest_packet` from counting the blocks that are finished with.
+pub fn Backlog.update_largest_packet(edit self) {
+  claim @has_blocks_of(old self) and @held_bytes == old @held_bytes
+  claim every plane: Plane { @status(plane) == (old self).status(plane) }
+
+  var largest: u32 = 0
+  for stored in @blocks {
+    if not stored.delivery.is_complete() { largest = max(largest, stored.packet_size) }
+  }
+
+  @largest_packet = largest
 }
 
 // Changes an unfinished block's delivery, and frees the planes that it no longer needs.

@@ -493,6 +493,8 @@ spec fn Sender.value(self, plane: Plane) -> Int {
 }
 
 spec fn largest_boost(requests: [Request], header: Header) -> Int {
+  claim result >= 1
+
   last = requests.last() else return 1
   others = largest_boost(requests[..requests.size - 1], header)
   is_for_block = last.instrument == header.instrument and last.span.overlaps(header.span())
@@ -673,13 +675,18 @@ fn Sender.shed(edit self) {
   claim @needed_room_since(old self)
 
   capacity = @ledger.capacity else return
-  var held = @held_bytes()
-  if held <= capacity { return }
+  if @held_bytes() <= capacity { return }
 
   var queue = @queue.take() else Queue.new(@backlogs, @order())
+  spec full = @backlogs
+  @shed_too_large(capacity)
+  proof shedding.stays_right(queue, full, @backlogs)
+
+  var held = @held_bytes()
   while held > capacity {
     invariant @queue is none and held == @total_held() and @is_left_of(old self)
-    invariant @has_spared_best_of(old self)
+    invariant @has_spared_best_of(old self) and @needed_room_since(old self)
+    invariant @has_none_too_large()
     invariant queue.is_for(@backlogs) and is_order_of(queue.order, @ledger, @positions)
 
     pick = queue.first(@backlogs) else panic("some plane is held")
@@ -694,6 +701,49 @@ fn Sender.shed(edit self) {
   tidy_all(edit @backlogs)
   proof shedding.stays_right(queue, untidy, @backlogs)
   @queue = queue
+}
+
+fn Sender.shed_too_large(edit self, capacity: Capacity) {
+  proved require @queue is none, @ledger.capacity == capacity
+  claim @has_only_lost_too_large(old self) and @has_none_too_large()
+
+  for position in 0..@backlogs.size {
+    invariant @has_only_lost_too_large(old self)
+    invariant every n in 0..position {
+      every stored in @backlogs[n].blocks { not stored.holds_packet_over(capacity) }
+    }
+
+    if @backlogs[position].largest_packet > capacity {
+      @shed_too_large_from(u8(position), capacity)
+    }
+  }
+}
+
+// This looks at all of an instrument's blocks. But a block that's too large has far more samples
+// than the satellite can keep blocks, so it took about as long to record.
+fn Sender.shed_too_large_from(edit self, position: u8, capacity: Capacity) {
+  proved require @queue is none, @ledger.capacity == capacity, position < @backlogs.size
+  claim @has_only_lost_too_large(old self)
+  claim every stored in @backlogs[position].blocks { not stored.holds_packet_over(capacity) }
+
+  var index: Size = 0
+  while @backlogs[position].blocks.get(index) is some(stored) {
+    invariant @has_only_lost_too_large(old self)
+    invariant every done, earlier in @backlogs[position].blocks {
+      done >= index or not earlier.holds_packet_over(capacity)
+    }
+
+    if stored.holds_packet_over(capacity) {
+      bit = u8(stored.delivery.unacknowledged.trailing_zeros())
+      pick = Pick { backlog: position, block: index, bit }
+      proof too_large_is_next_to_shed(self, pick, capacity)
+      _ = @shed_plane(pick)
+    } else {
+      index += 1
+    }
+  }
+
+  @backlogs[position].update_largest_packet()
 }
 
 fn tidy_all(edit backlogs: [Backlog]) {
@@ -732,7 +782,7 @@ fn Sender.shed_plane(edit self, pick: Pick) -> Int {
   claim result == plane.packet().size and @total_held() == (old self).total_held() - result
   claim @queue is none and @is_left_of(old self)
   claim @backlogs.size == old @backlogs.size
-    and every n, backlog in @backlogs { backlog.is_part_of((old @backlogs)[n]) }
+    and every n, backlog in @backlogs { backlog.has_blocks_of((old @backlogs)[n]) }
 
   size = @backlogs[pick.backlog].blocks[pick.block].packet_size
   @backlogs[pick.backlog].shed(pick.block, pick.bit)

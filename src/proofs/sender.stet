@@ -402,9 +402,36 @@ proof fn turn_is_true(sender: Sender, order: Order, pick: Pick) {
   boosts_agree(sender, order.boosts, sender.ledger.requests, pick.backlog, plane.header)
 }
 
+spec fn Sender.has_none_too_large(self) -> Bool {
+  every plane: Plane { @status(plane) == :absent or not @is_too_large(plane) }
+}
+
+// It has shed nothing that could fit, and no block has moved.
+spec fn Sender.has_only_lost_too_large(self, before: Sender) -> Bool {
+  @queue is none
+    and @is_left_of(before)
+    and (every n, backlog in @backlogs { backlog.has_blocks_of(before.backlogs[n]) })
+    and every plane: Plane { not @has_given_up(plane, before) }
+}
+
+// Such a plane takes the satellite over its capacity by itself.
+proof fn too_large_is_next_to_shed(sender: Sender, pick: Pick, capacity: Capacity) {
+  require sender.ledger.capacity == capacity, shedding.is_held(pick, sender.backlogs)
+  require sender.backlogs[pick.backlog].blocks[pick.block].packet_size > capacity
+
+  spec plane = sender.backlogs[pick.backlog].plane_at(pick.block, pick.bit)
+  claim sender.is_too_large(plane) and sender.is_next_to_shed(plane)
+  claim not sender.is_within_capacity()
+
+  backlog = sender.backlogs[pick.backlog]
+  prove backlog.blocks[pick.block].held_bytes() > capacity
+  prove backlog.held_bytes > capacity
+}
+
 proof fn first_is_next_to_shed(sender: Sender, order: Order, pick: Pick) {
   require is_order_of(order, sender.ledger, sender.positions),
     order.starts_with(pick, sender.backlogs)
+  require sender.has_none_too_large()
 
   spec plane = sender.backlogs[pick.backlog].plane_at(pick.block, pick.bit)
   claim sender.is_next_to_shed(plane)
@@ -422,12 +449,11 @@ proof fn next_spares_best(sender: Sender, pick: Pick) {
 
   spec plane = sender.backlogs[pick.backlog].plane_at(pick.block, pick.bit)
 
-  require sender.is_next_to_shed(plane)
+  require sender.is_next_to_shed(plane), sender.has_none_too_large()
 
   claim every kept: Plane {
     if sender.status(kept) != :absent { not sender.is_worse_loss(plane, kept) }
   } by {
-    prove largest_boost(sender.ledger.requests, plane.header) >= 1
     prove if kept.header == plane.header and kept.bit < plane.bit {
       sender.value(kept) < sender.value(plane)
     }
