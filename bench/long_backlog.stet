@@ -15,6 +15,7 @@ fn for_each_block<E>(job: Str, step: fn(Span) fails E) fails E {
 
 fn main() {
   send_backlog()
+  discard_all_but_first()
   dispute_backlog()
 }
 
@@ -38,6 +39,29 @@ fn send_backlog() {
   for_each_block("discarding on the ground", span => ground.discard(1, Span { end: span.end }))
   for_each_block("discarding on board", span => satellite.discard(1, Span { end: span.end }))
   if not satellite.is_empty() { panic("the satellite still holds some blocks") }
+}
+
+// Each block has two samples, and two packets.
+fn with_backlog() -> Sender {
+  var satellite = Sender.new([Instrument { id: 1, bits: 2, block_size: 2 }])
+  satellite.record(1, 0, List.filled_by(2 * count, i => u8(i % 2 * 3)))
+  satellite
+}
+
+fn discard_all_but_first() {
+  var satellite = with_backlog()
+  for_each_block("discarding the oldest", span => {
+    satellite.discard(1, Span { start: 2, end: span.end })
+  })
+
+  if satellite.held_bytes() != 22 { panic("just the first block should be left") }
+
+  satellite = with_backlog()
+  for_each_block("discarding the newest", span => {
+    satellite.discard(1, Span { start: 2 * count - span.start })
+  })
+
+  if satellite.held_bytes() != 22 { panic("just the first block should be left") }
 }
 
 // Returns a packet for each block of a satellite that has just been reset. The blocks have one
