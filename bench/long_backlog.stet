@@ -1,7 +1,8 @@
 // Works through a long backlog a block at a time. Each job takes about a second if a call only
 // visits the blocks that it's about, and minutes if it visits the others too.
 
-import downlink { Instrument, Receiver, Sender, Span }
+import downlink { Instrument, Receiver, Request, Sender, Span }
+import random
 
 const count = 1_000_000
 
@@ -15,6 +16,7 @@ fn for_each_block<E>(job: Str, step: fn(Span) fails E) fails E {
 
 fn main() {
   send_backlog()
+  for way in Way.all { discard_over_gap(way) }
   discard_all_but_first()
   dispute_backlog()
 }
@@ -46,6 +48,44 @@ fn with_backlog() -> Sender {
   var satellite = Sender.new([Instrument { id: 1, bits: 2, block_size: 2 }])
   satellite.record(1, 0, List.filled_by(2 * count, i => u8(i % 2 * 3)))
   satellite
+}
+
+// The ways in which a block can go.
+type Way = discarded | acknowledged | shed
+
+fn remove(edit satellite: Sender, gap: Span, way: Way) {
+  var without = copy satellite
+  without.discard(1, gap)
+  match way {
+    :discarded => satellite.discard(1, gap)
+    :acknowledged => {
+      var ground = Receiver.new()
+      for packet in satellite.plan_pass(1 << 40) { ground.receive(packet) }
+      for receipt in ground.receipts(1, gap) { satellite.receive(receipt) }
+    }
+    :shed => {
+      kept = [Span { end: gap.start }, Span { start: gap.end }]
+      requests = kept.map(span => Request { instrument: 1, span, boost: 4 })
+      satellite.receive(downlink.request_packet(1, requests))
+      satellite.set_capacity(without.held_bytes())
+    }
+  }
+
+  if satellite.stored_bytes() != without.stored_bytes() { panic("the gap wasn't {way}") }
+}
+
+// Each span takes in a few blocks on one side of a gap, and any amount of the gap.
+fn discard_over_gap(way: Way) {
+  var satellite = with_backlog(), rng = random.new(1)
+  gap = Span { start: 600_000, end: 1_400_000 }
+  remove(edit satellite, gap, way)
+  for_each_block("discarding over {way} blocks", _ => {
+    inside = gap.start + rng.below(gap.end - gap.start)
+    satellite.discard(1, Span { start: gap.start - rng.below(201), end: inside })
+    satellite.discard(1, Span { start: inside, end: gap.end + rng.below(201) })
+  })
+
+  if satellite.stored_bytes() != 1_200_000 - 400 { panic("the wrong blocks were discarded") }
 }
 
 fn discard_all_but_first() {
