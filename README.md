@@ -164,7 +164,7 @@ Only tested:
 Tests also back up the proofs:
 - Generated missions compare every packet, receipt, range, dispute and shed total with those of a plain version of both ends (src/plain.tests).
 - Others lose, damage, reorder and repeat packets, and save and restore. They check the ranges, the budget and the order at every step, and that every sample ends up exact. Some reset the satellite, and reuse its numbers.
-- Two programs in test/ run the real vector instructions and threads. test/vector_code.sh builds them as a user would, with and without AVX-512, and looks for those instructions in their slicing and rebuilding. Only a processor that has the instructions runs them. The programs check the ranges, and that each pass fits its budget, is full, repeats just the top planes that it's asked to, and goes from the top down and most valuable first. Another script works through a million blocks and a million disputes, one at a time, against a deadline. One more records millions of blocks into a full satellite, and checks its time, its peak memory and the size of its saved state.
+- Two programs in test/ run the real vector instructions and threads. test/vector_code.sh builds them as a user would, with and without AVX-512, and looks for those instructions in their slicing and rebuilding. Only a processor that has the instructions runs them. The programs check the ranges, and that each pass fits its budget, is full, repeats just the top planes that it's asked to, and goes from the top down and most valuable first. Another script works through a million blocks and a million disputes, one at a time, against a deadline, and discards over blocks that have already gone. One more records millions of blocks into a full satellite, and checks its time, its peak memory and the size of its saved state.
 
 ## Speed
 These times are for a mission of 300 short passes and some long ones, which brings down 518 million samples from six instruments. They're from four cores of an EPYC with AVX-512. To repeat them, run `stet build bench/mission.stet -o tmp/mission && tmp/mission 300`. bench/main.stet times one large backlog.
@@ -185,4 +185,5 @@ It takes 1.2 s with only AVX2, and 1.3 s on one core. It peaks at 1.2 GB, holdin
 - **Plan a whole pass in one call.** Where packets differ in size, filling its last bytes can take a look at every block, which is about 3 ms for a million.
 - **Give `each_range` long spans.** It rebuilds all of each block that it touches, so `range` is quicker for a few samples of a large one.
 - **Recording into a full satellite takes time for what's recorded and shed,** which is 0.3 to 0.6 µs for each plane. 400,000 default blocks of noise take 1.5 s. Each block is also compared with every current request, at a few nanoseconds each. Now and then a call moves the planes that are left, to free the room between them, and that one takes time for all that its instrument holds.
+- **A discard takes time for the blocks that it drops,** however many in its span have already gone. On the satellite, it too may then move what's left.
 - **Each end only holds the planes that it needs.** The satellite frees acknowledged planes a few dozen at a time, and doesn't save them. `stored_bytes` still counts all of a block's planes until the last is acknowledged.

@@ -50,7 +50,6 @@ pub type Backlog {
   pub readonly smallest_packet: u32 = u32.max_value(),
   pub readonly largest_packet: u32 = 0,  // No unfinished block has a larger one.
   unfinished: Size = 0,
-  finished_before: Size = 0,            // `discard` needn't look at the blocks before this one.
   pub readonly stored_bytes: Size = 0,  // It counts all of the planes of each unfinished block.
   pub readonly held_bytes: Size = 0,    // It counts the packet of each unacknowledged plane.
 }
@@ -71,10 +70,6 @@ pub type Backlog {
   }
   claim are_flagged(@blocks, @waiting)
   claim are_stored(@blocks, @store)
-  claim every index, stored in @blocks {
-    index >= @finished_before or stored.delivery.is_complete()
-  }
-  claim @finished_before <= @blocks.size
   claim @unfinished == @blocks.count(stored => not stored.delivery.is_complete())
   claim @held_bytes == @blocks.sum(stored => stored.held_bytes())
   claim are_ranked(@blocks, @lowest_ranks.values, @sample_bits)
@@ -598,24 +593,21 @@ pub fn Backlog.discard(edit self, span: Span) {
     @status(plane) == if plane.header.is_inside(span) { :absent } else { (old self).status(plane) }
   }
 
-  while @blocks.get(@finished_before) is some(oldest) and oldest.delivery.is_complete() {
-    @finished_before += 1
-  }
-
-  start = max(@count_before(span.start), @finished_before)
-  for index in start..@count_before(span.end) {
+  var at = @count_before(span.start)
+  while @lowest_ranks.find_below(at, no_rank) is some(index)
+      and @blocks[index].header.end() <= span.end {
     invariant @has_blocks_of(old self)
+    invariant every other, stored in @blocks { other < at or stored.header.first >= span.start }
     invariant every other, stored in @blocks {
-      if other < index and stored.header.is_inside(span) {
+      if other < at and stored.header.is_inside(span) {
         stored.delivery.is_complete()
       } else {
         stored == (old @blocks)[other]
       }
     }
 
-    if @blocks[index].header.end() <= span.end and not @blocks[index].delivery.is_complete() {
-      @set_delivery(index, Delivery.new(0))
-    }
+    @set_delivery(index, Delivery.new(0))
+    at = index + 1
   }
 
   prove every plane: Plane {

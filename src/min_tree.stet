@@ -55,3 +55,17 @@ pub fn MinTree.find_least(self, start: Size, end: Size) -> Size {
 
   if @values[end - 1] < @values[best] { end - 1 } else { best }
 }
+
+// Returns where a value below `limit` first comes, from `start` on.
+pub fn MinTree.find_below(self, start: Size, limit: u8) -> Size? {
+  claim if result is some(index) { start <= index < @values.size and @values[index] < limit }
+  claim every i in start..(result else @values.size) { @values[i] >= limit }
+
+  if (try @values.get(start)) < limit { return start }
+  if @pairs is some(pairs) and pairs.find_below(start.ceil_div(2), limit) is some(pair) {
+    return 2 * pair + Int(@values[2 * pair] >= limit)
+  }
+
+  last = @values.size - 1  // It may not be in a pair.
+  if @values[last] < limit { last } else { none }
+}

@@ -16,5 +16,7 @@ test "it finds what a search of the whole range would" (seed: u32) {
     start = rng.below(values.size)
     end = start + 1 + rng.below(values.size - start)
     expect values[start..end].find_min_by(each => each) == tree.find_least(start, end) - start
+    below = values[start..].find_where(each => each < value).map(offset => start + offset)
+    expect tree.find_below(start, value) == below
   }
 }
