@@ -718,6 +718,9 @@ pub fn Backlog.tidy(edit self) {
   claim @is_part_of(old self) and @held_bytes == old @held_bytes
   claim every plane: Plane { @status(plane) == (old self).status(plane) }
 
+  // So the memory goes by what's held, and not by how long the mission has lasted.
+  claim @blocks.size <= 2 * @blocks.count(stored => not stored.delivery.is_complete()) + 64
+
   if not @store.is_wasteful() { return }
   var tidied = Backlog.new(@sample_bits, @priority)
   for index, stored in @blocks {

@@ -15,3 +15,6 @@ expect_level() {
 }
 
 expect_level 12 65536 4000 200000
+expect_level 2 65536 4000 100000
+expect_level 32 16384 16000 100000
+expect_level 12 7168 40000 400000 # These are the largest planes that share pages.
