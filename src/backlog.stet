@@ -142,11 +142,14 @@ spec fn are_ranked(blocks: [Stored], ranks: [u8], sample_bits: SampleBits) -> Bo
 // The store has each unacknowledged plane.
 spec fn are_stored(blocks: [Stored], store: Store) -> Bool {
   every stored in blocks {
-    stored.slot + stored.header.top_bit() < store.slot_count() and every bit in 0..32 {
-      if has_plane(stored.delivery.unacknowledged, bit) {
-        bit <= stored.header.top_bit()
-          and store.contents(stored.slot + bit).size == stored.header.plane_size()
-      }
+    is_stored(stored.header, stored.delivery, stored.slot, store)
+  }
+}
+
+spec fn is_stored(header: Header, delivery: Delivery, slot: Int, store: Store) -> Bool {
+  slot + header.top_bit() < store.slot_count() and every bit in 0..32 {
+    if has_plane(delivery.unacknowledged, bit) {
+      bit <= header.top_bit() and store.contents(slot + bit).size == header.plane_size()
     }
   }
 }
@@ -238,18 +241,6 @@ pub fn Backlog.push(
       }
   }
 
-  index = @blocks.size
-  packet_size = u32(wire.plane_packet_size(header))
-  if index % 64 == 0 {
-    @groups.push(Group { first: header.first, smallest_packet: packet_size })
-    for edit words in @waiting { words.push(0) }
-  }
-
-  edit group = @groups[index / 64]
-  group.smallest_packet = min(group.smallest_packet, packet_size)
-  proof flag_is_alone(group.in_doubt, index)
-  if delivery.is_in_doubt() { group.in_doubt |= flag_of(index) }
-
   proof block.planes_end_at_top(header, delivery.unacknowledged)
   slot = @store.add_slots(header.top_bit() + 1)
   block.each_plane(delivery.unacknowledged, bit => {
@@ -271,6 +262,40 @@ pub fn Backlog.push(
     @store.put(slot + bit, rank_of(header, bit, @sample_bits), bytes)
   })
 
+  @add(header, serial, delivery, slot)
+  prove are_intact(old @blocks, @store, old @store)
+}
+
+// Adds a block whose planes are already in the store.
+inline fn Backlog.add(edit self, header: Header, serial: Size, delivery: Delivery, slot: Slot) {
+  proved require header.top_bit() < @sample_bits, not delivery.is_complete()
+  proved require delivery.unacknowledged <= header.all_planes()
+  proved require is_stored(header, delivery, slot, @store)
+  proved require if @blocks.last() is some(last) {
+    last.header.end() <= header.first
+      and last.serial < serial
+      and last.slot + last.header.top_bit() < slot
+  }
+
+  claim @sample_bits == old @sample_bits and @priority == old @priority
+  claim identical(@store, old @store) and @unfinished == old @unfinished + 1
+  claim @blocks.size == old @blocks.size + 1 and @blocks[..old @blocks.size] == old @blocks
+  claim @blocks.last() is some(added)
+    and added == Stored { ..added, header, serial, delivery, slot }
+    and @held_bytes == old @held_bytes + added.held_bytes()
+
+  index = @blocks.size
+  packet_size = u32(wire.plane_packet_size(header))
+  if index % 64 == 0 {
+    @groups.push(Group { first: header.first, smallest_packet: packet_size })
+    for edit words in @waiting { words.push(0) }
+  }
+
+  edit group = @groups[index / 64]
+  group.smallest_packet = min(group.smallest_packet, packet_size)
+  proof flag_is_alone(group.in_doubt, index)
+  if delivery.is_in_doubt() { group.in_doubt |= flag_of(index) }
+
   update_flags(edit @waiting, index, header, 0, delivery.unsent)
   @blocks.push(Stored { header, serial, delivery, packet_size, slot })
   @lowest_ranks.push(@blocks[index].lowest_rank(@sample_bits))
@@ -279,7 +304,6 @@ pub fn Backlog.push(
   @unfinished += 1
   @stored_bytes += header.depth() * header.plane_size()
   @held_bytes += @blocks[index].held_bytes()
-  prove are_intact(old @blocks, @store, old @store)
 }
 
 // Changes the planes of a block that are flagged as unsent.
@@ -713,7 +737,7 @@ spec fn are_intact(blocks: [Stored], store: Store, before: Store) -> Bool {
   }
 }
 
-// Drops the finished blocks, if they take up most of the memory.
+// Drops the finished blocks, if they take up most of the memory or are most of the blocks.
 pub fn Backlog.tidy(edit self) {
   claim @is_part_of(old self) and @held_bytes == old @held_bytes
   claim every plane: Plane { @status(plane) == (old self).status(plane) }
@@ -721,9 +745,20 @@ pub fn Backlog.tidy(edit self) {
   // So the memory goes by what's held, and not by how long the mission has lasted.
   claim @blocks.size <= 2 * @blocks.count(stored => not stored.delivery.is_complete()) + 64
 
-  if not @store.is_wasteful() { return }
+  if @store.is_wasteful() {
+    @repack()
+  } else if @blocks.size > 2 * @unfinished + 64 {
+    @drop_finished()
+  }
+}
+
+// Drops the finished blocks, and copies the others' planes to free the room between them.
+fn Backlog.repack(edit self) {
+  claim @is_tidied(old self)
+
   var tidied = Backlog.new(@sample_bits, @priority)
   for index, stored in @blocks {
+    invariant tidied.unfinished == tidied.blocks.size
     invariant tidied.held_bytes == @blocks[..index].sum(done => done.held_bytes())
     invariant every kept in tidied.blocks {
       any was in @blocks { kept.is_part_of(was) }
@@ -742,5 +777,28 @@ pub fn Backlog.tidy(edit self) {
     tidied.push(stored.header, stored.serial, stored.delivery, bit => @plane(stored, bit))
   }
 
+  self = tidied
+}
+
+// Drops the finished blocks, and leaves the others' planes where they are. Copying large ones would
+// take as much memory again.
+fn Backlog.drop_finished(edit self) {
+  claim @is_tidied(old self)
+
+  var tidied = Backlog.new(@sample_bits, @priority), slot: Slot = 0
+  swap(edit tidied.store, edit @store)
+  for index, stored in @blocks {
+    invariant tidied.sample_bits == @sample_bits and tidied.priority == @priority
+    invariant tidied.has_kept(old self, index) and tidied.has_slots_of(old self, index, slot)
+
+    if stored.delivery.is_complete() { continue }
+    count = stored.header.top_bit() + 1
+    tidied.store.move_slots(stored.slot, slot, count)
+    tidied.add(stored.header, stored.serial, stored.delivery, slot)
+    slot += count
+  }
+
+  tidied.store.keep_slots(slot)
+  proof keeps_every_plane(tidied, old self)
   self = tidied
 }

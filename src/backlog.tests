@@ -1,3 +1,5 @@
+import random
+
 test "finished blocks don't pile up behind one that's never finished" {
   var backlog = Backlog.new(1, 1)
   for first in 0..2000 {
@@ -9,6 +11,26 @@ test "finished blocks don't pile up behind one that's never finished" {
   }
 
   expect backlog.stored_bytes == 1 and backlog.plane(backlog.blocks[0], 0) == [5]
+}
+
+test "large planes are kept intact while the finished blocks around them are dropped" {
+  var rng = random.new(each(0..4)), backlog = Backlog.new(3, 1)
+  noise = List.filled_by(10_000, _ => u8(rng.below(256)))  // Each plane is a different part of it.
+  for n in 0..600 {
+    spread = u32(rng.below(8))
+    header = Header { instrument: 0, first: n << 16, count: 1 << 16, lowest: 0, spread }
+    delivery = Delivery.new(header.all_planes())
+    backlog.push(header, n, delivery, bit => noise[3 * n + bit..][..header.plane_size()])
+    if rng.chance(0.8) { backlog.discard(header.span()) }
+    expect backlog.blocks.size <= 2 * backlog.unfinished + 64
+  }
+
+  for stored in backlog.blocks {
+    block.each_plane(stored.delivery.unacknowledged, bit => {
+      pushed = noise[3 * stored.serial + bit..][..stored.header.plane_size()]
+      expect backlog.plane(stored, bit) == pushed
+    })
+  }
 }
 
 test "the lowest planes are found oldest first, and a top plane counts as the top bit" {

@@ -216,6 +216,52 @@ pub fn Store.retire_slots(edit self, count: Size) {
   @retired_slots += count
 }
 
+// Gives the planes of some slots to earlier ones, without copying them.
+pub fn Store.move_slots(edit self, source: Slot, target: Slot, count: Size) {
+  proved require target <= source, source + count <= @slot_count()
+  claim @slot_count() == (old self).slot_count()
+  claim @has_moved(old self, source, target, count)
+
+  for i in 0..count {
+    invariant @slot_count() == (old self).slot_count() and @has_moved(old self, source, target, i)
+
+    @swap_slots(source + i, target + i)
+  }
+}
+
+pub spec fn Store.has_moved(self, before: Store, source: Int, target: Int, count: Int) -> Bool {
+  every slot: Int {
+    if target <= slot < target + count {
+      @contents(slot) == before.contents(slot - target + source)
+    } else if slot < target or slot >= source + count {
+      @contents(slot) == before.contents(slot)
+    }
+  }
+}
+
+inline fn Store.swap_slots(edit self, a: Slot, b: Slot) {
+  proved require a < @slot_count(), b < @slot_count()
+  claim @slot_count() == (old self).slot_count()
+  claim every slot: Int {
+    @contents(slot) == (old self).contents(if slot == a { b } else if slot == b { a } else { slot })
+  }
+
+  @places.swap(a, b)
+  @entries = proof_only(@entries.with_item_at(a, @entries[b]).with_item_at(b, @entries[a]))
+}
+
+// Drops the retired slots, once the others have been moved to the first `count`.
+pub fn Store.keep_slots(edit self, count: Size) {
+  proved require count <= @slot_count()
+  claim @slot_count() == count
+  claim every slot in 0..count { @contents(slot) == (old self).contents(slot) }
+
+  @places.truncate(count)
+  @places.shrink_to_fit()
+  @retired_slots = 0
+  @entries = proof_only(@entries[..count])
+}
+
 // Says whether most of the memory would be freed by moving the planes to a new store. Moving them
 // only then takes constant time for each byte that was released.
 pub fn Store.is_wasteful(self) -> Bool {

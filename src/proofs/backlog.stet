@@ -34,3 +34,59 @@ pub proof fn overlapped_block_has_run(runs: [Run], header: Header) {
   start = runs[0].span.start
   wire.some_run_covers(runs, start, runs[runs.size - 1].span.end, max(header.first, start))
 }
+
+// It has the same planes, and no finished blocks.
+spec fn Backlog.is_tidied(self, before: Backlog) -> Bool {
+  @is_part_of(before)
+    and @held_bytes == before.held_bytes
+    and @unfinished == @blocks.size
+    and every plane: Plane { @status(plane) == before.status(plane) }
+}
+
+// It has just the unfinished ones of another backlog's first `count` blocks.
+spec fn Backlog.has_kept(self, before: Backlog, count: Int) -> Bool {
+  0 <= count <= before.blocks.size
+    and @unfinished == @blocks.size
+    and @held_bytes == before.blocks[..count].sum(done => done.held_bytes())
+    and (every kept in @blocks {
+      any done in 0..count {
+        is_same_block(kept, @store, before.blocks[done], before.store)
+      }
+    })
+    and every done in 0..count {
+      was = before.blocks[done]
+      was.delivery.is_complete() or any kept in @blocks { kept.header == was.header }
+    }
+}
+
+// They only differ in where their planes are.
+spec fn is_same_block(stored: Stored, store: Store, was: Stored, before: Store) -> Bool {
+  stored == Stored { ..was, slot: stored.slot } and every bit in 0..32 {
+    if has_plane(was.delivery.unacknowledged, bit) {
+      store.contents(stored.slot + bit) == before.contents(was.slot + bit)
+    }
+  }
+}
+
+// Its own slots end by `slot`, and those of another backlog's blocks from `start` on are untouched.
+spec fn Backlog.has_slots_of(self, before: Backlog, start: Int, slot: Int) -> Bool {
+  untouched = before.blocks.get(start)?.slot else before.store.slot_count()
+  @store.slot_count() == before.store.slot_count()
+    and slot <= untouched
+    and (every kept in @blocks { kept.slot + kept.header.top_bit() < slot })
+    and every later: Int {
+      later < untouched or @store.contents(later) == before.store.contents(later)
+    }
+}
+
+proof fn keeps_every_plane(tidied: Backlog, before: Backlog) {
+  require tidied.has_kept(before, before.blocks.size)
+
+  claim every plane: Plane { tidied.status(plane) == before.status(plane) } by {
+    if tidied.blocks.find_where(kept => kept.header == plane.header) is some(index) {
+      prove tidied.status(plane) == tidied.status_in(tidied.blocks[index], plane)
+    } else {
+      prove tidied.status(plane) == :absent
+    }
+  }
+}
