@@ -111,18 +111,28 @@ Planes that are sent but unacknowledged, or disputed, are shed like any others. 
 
 **To choose a recent count,** take the numbers that the instrument uses up in the time that it takes to send a block coarsely, look at it, and get a request back up. Allow for the longest wait between passes. At worst, recent blocks hold `count * bits / 8` bytes, and up to 28 more for each plane. Keep the total for all instruments well below the capacity. What's left decides how long an outage can be with no block lost, at one packet for each block.
 
-**To choose a capacity,** divide the memory that you have by the factor for your blocks below. The capacity counts packets, and each block also takes memory to describe, so small blocks cost far more. These are for a capacity of 10 MB and a long mission of noise with no passes, where nearly every block is down to its top plane. None grows as the mission goes on.
+**To choose a capacity,** find the factor below for the worst data that an instrument could give, and **allow one and a half times that, plus 30 MB.** The margin is for the allocator, since the peak also depends on the exact capacity and on what else your program allocates. The capacity counts packets, and each block also takes memory to describe, so small packets cost far more.
+- **With default blocks or larger, the worst case is equal samples,** as from an idle or saturated instrument. So for a capacity of 10 MB, allow 300 MB unless you can rule those out.
+- **The worst of all is tiny blocks that span 32 bits.** Each recording starts a block, so short recordings make tiny blocks whatever the `block_size`.
 
-| Samples in a block | Bits | Peak memory | Times the capacity | Saved state |
+These are measured with a capacity of 10 MB and a long mission with no passes, where nearly every block is down to its top plane.
+
+| Samples in a block | Data | Peak memory | Times the capacity | Saved state |
 |-|-|-|-|-|
-| 1,048,576 | 12 | 15 MB | 1.5 | 10 MB |
-| 1792 | 12 | 54 MB | 5.4 | 11 MB |
-| 64 | 12 | 205 MB | 21 | 24 MB |
-| 4 | 12 | 270 MB | 27 | 29 MB |
-| 4 | 32 | 366 MB | 37 | 21 MB |
-| 1 | 12 | 177 MB | 18 | 32 MB |
+| 1,048,576 | 12-bit noise | 15 MB | 1.5 | 10 MB |
+| 1,048,576 | 32-bit noise | 20 MB | 2 | 10 MB |
+| 65,536 | 12-bit noise | 13 MB | 1.3 | 10 MB |
+| 1792 | 12-bit noise | 36 MB | 3.6 | 11 MB |
+| 1792 | 32-bit noise | 89 MB | 8.9 | 11 MB |
+| 64 | 12-bit noise | 196 MB | 20 | 23 MB |
+| 4 | 12-bit noise | 270 MB | 27 | 29 MB |
+| 4 | 32-bit noise | 365 MB | 37 | 21 MB |
+| 2 | 0 and 2^32 - 1 | 471 MB | 47 | 27 MB |
+| Any | Equal samples | Up to 183 MB | 18 | Up to 35 MB |
 
-To measure your own, run `stet build bench/capacity.stet -o tmp/capacity && tmp/capacity BITS SAMPLES BLOCKS`, with enough blocks that the peak stops rising. Leave room as well for the bytes that `save` returns, and for your largest recording, which is stored whole before anything is shed.
+With large blocks of noise, the peak levels off once the satellite has recorded about three times as many blocks as it can hold. With small packets it rises in steps for longer.
+
+To measure your own, run `stet build bench/capacity.stet -o tmp/capacity && tmp/capacity BITS SAMPLES BLOCKS`, where 0 bits gives equal samples. Record at least twenty times as many blocks as the capacity has room for packets. Leave room as well for the bytes that `save` returns, and for your largest recording, which is stored whole before anything is shed.
 
 ## Packets
 Numbers are LEB128 varints, apart from the first byte and an instrument, which is a byte. Each packet ends with the CRC-32C of the rest, low byte first.
@@ -159,12 +169,12 @@ Only tested:
 - That on a tie, the block that was recorded first is sent first, and is shed first.
 - That `each_range` hands each range to `visit` just once, and in order.
 - That receipts merge runs where they can.
-- What `stored_bytes` and `shed_bytes` return, and that memory is really freed.
+- What `stored_bytes` and `shed_bytes` return, and how much memory the satellite takes.
 
 Tests also back up the proofs:
 - Generated missions compare every packet, receipt, range, dispute and shed total with those of a plain version of both ends (src/plain.tests).
 - Others lose, damage, reorder and repeat packets, and save and restore. They check the ranges, the budget and the order at every step, and that every sample ends up exact. Some reset the satellite, and reuse its numbers.
-- Two programs in test/ run the real vector instructions and threads. test/vector_code.sh builds them as a user would, with and without AVX-512, and looks for those instructions in their slicing and rebuilding. Only a processor that has the instructions runs them. The programs check the ranges, and that each pass fits its budget, is full, repeats just the top planes that it's asked to, and goes from the top down and most valuable first. Another script works through a million blocks and a million disputes, one at a time, against a deadline, and discards over blocks that have already gone. One more records millions of blocks into a full satellite, and checks its time, its peak memory and the size of its saved state.
+- Two programs in test/ run the real vector instructions and threads. test/vector_code.sh builds them as a user would, with and without AVX-512, and looks for those instructions in their slicing and rebuilding. Only a processor that has the instructions runs them. The programs check the ranges, and that each pass fits its budget, is full, repeats just the top planes that it's asked to, and goes from the top down and most valuable first. Another script works through a million blocks and a million disputes, one at a time, against a deadline, and discards over blocks that have already gone. One more records millions of blocks into a full satellite, and checks its time, its peak memory and the size of its saved state. The last checks that with large blocks, a long mission's peak memory is within a quarter of a short one's.
 
 ## Speed
 These times are for a mission of 300 short passes and some long ones, which brings down 518 million samples from six instruments. They're from four cores of an EPYC with AVX-512. To repeat them, run `stet build bench/mission.stet -o tmp/mission && tmp/mission 300`. bench/main.stet times one large backlog.

@@ -1,5 +1,6 @@
 // Measures the memory of a satellite that records noise with no pass, a block to a call. The
-// arguments are the instrument's bits, the samples in a block, and the number of blocks.
+// arguments are the bits of noise, the samples in a block, and the number of blocks. With 0 bits,
+// the samples are all equal.
 
 import downlink { BlockSize, Instrument, SampleBits, Sender }
 import random
@@ -13,13 +14,13 @@ fn peak_memory() -> Int {
 }
 
 fn main() -> u8 {
-  [some(first), some(second), some(blocks)] =
+  [some(noisy_bits), some(samples), some(blocks)] =
     Env.args().map(arg => arg.to_int()) else return usage()
-  bits = SampleBits.of(first) else return usage()
-  block_size = BlockSize.of(second) else return usage()
+  bits = SampleBits.of(if noisy_bits == 0 { 1 } else { noisy_bits }) else return usage()
+  block_size = BlockSize.of(samples) else return usage()
 
   var rng = random.new(1), satellite = Sender.new([Instrument { id: 1, bits, block_size }])
-  noise = List.filled_by(block_size + 999, _ => u32(rng.below(1 << bits)))
+  noise = List.filled_by(block_size + 999, _ => u32(rng.below(1 << noisy_bits)))
   satellite.set_capacity(capacity)
   before = peak_memory()
   start = Clock.monotonic()
