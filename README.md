@@ -109,7 +109,7 @@ Planes that are sent but unacknowledged, or disputed, are shed like any others. 
 - **The ground isn't told what was shed.** A range that will never narrow looks like one that's waiting for a pass, and a block that was shed whole looks like one that's late. Send `shed_bytes` in your own telemetry.
 - **Recent data that fills the capacity pushes out all older blocks,** whatever their priority, and even if they've been requested. An instrument that stops recording keeps its last blocks recent, until you lower its count or make an empty recording further on.
 
-**To choose a recent count,** take the numbers that the instrument uses up in the time that it takes to send a block coarsely, look at it, and get a request back up. Allow for the longest wait between passes. At worst, recent blocks hold `count * bits / 8` bytes, and up to 28 more for each plane. Keep the total for all instruments well below the capacity. What's left decides how long an outage can be with no block lost, at one packet for each block.
+**To choose a recent count,** take the numbers that the instrument uses up in the time that it takes to send a block coarsely, look at it, and get a request back up. Allow for the longest wait between passes. One recent number protects its whole block, so at worst recent blocks hold `(count + block_size) * bits / 8` bytes, and up to 29 more for each plane. Keep the total for all instruments well below the capacity. What's left decides how long an outage can be with no block lost, at one packet for each block if all have the same priority and boost. A block with more weight keeps one more packet for each doubling.
 
 **To choose a capacity,** find the factor below for the worst data that an instrument could give, and **allow one and a half times that, plus 30 MB.** The margin is for the allocator, since the peak also depends on the exact capacity and on what else your program allocates. The capacity counts packets, and each block also takes memory to describe, so small packets cost far more.
 - **With default blocks or larger, the worst case is equal samples,** as from an idle or saturated instrument. So for a capacity of 10 MB, allow 300 MB unless you can rule those out.
@@ -192,7 +192,7 @@ These times are for a mission of 300 short passes and some long ones, which brin
 It takes 1.2 s with only AVX2, and 1.3 s on one core. It peaks at 1.2 GB, holding both ends and a saved copy of one.
 
 - **`save` and passes of 16,384 packets or more use all cores.** Set `STET_CORES=1` to stop that. Linking the threads adds about 1 MB to a program that had none.
-- **Plan a whole pass in one call.** Where packets differ in size, filling its last bytes can take a look at every block, which is about 3 ms for a million.
+- **Plan a whole pass in one call.** Where packets differ in size, filling its last bytes can take a look at every unsent plane. For a million blocks, that has taken up to 50 ms with 12 bits, and 160 ms with 32.
 - **Give `each_range` long spans.** It rebuilds all of each block that it touches, so `range` is quicker for a few samples of a large one.
 - **Recording into a full satellite takes time for what's recorded and shed,** which is 0.3 to 0.6 µs for each plane. 400,000 default blocks of noise take 1.5 s. Each block is also compared with every current request, at a few nanoseconds each. Now and then a call moves the planes that are left, to free the room between them, and that one takes time for all that its instrument holds.
 - **A discard takes time for the blocks that it drops,** however many in its span have already gone. On the satellite, it too may then move what's left.
