@@ -675,14 +675,17 @@ fn Sender.shed(edit self) {
   claim @needed_room_since(old self)
 
   capacity = @ledger.capacity else return
-  if @held_bytes() <= capacity { return }
+  var (held, largest) = @held_and_largest()
+  if held <= capacity { return }
 
   var queue = @queue.take() else Queue.new(@backlogs, @order())
-  spec full = @backlogs
-  @shed_too_large(capacity)
-  proof shedding.stays_right(queue, full, @backlogs)
+  if largest > capacity {
+    spec full = @backlogs
+    @shed_too_large(capacity)
+    proof shedding.stays_right(queue, full, @backlogs)
+    held = @held_bytes()
+  }
 
-  var held = @held_bytes()
   while held > capacity {
     invariant @queue is none and held == @total_held() and @is_left_of(old self)
     invariant @has_spared_best_of(old self) and @needed_room_since(old self)
@@ -701,6 +704,21 @@ fn Sender.shed(edit self) {
   tidy_all(edit @backlogs)
   proof shedding.stays_right(queue, untidy, @backlogs)
   @queue = queue
+}
+
+// Returns `held_bytes`, and a size that no held packet exceeds. Every recording needs both, and
+// with many instruments a second loop over them would show in its time.
+fn Sender.held_and_largest(self) -> (Int, u32) {
+  claim result.0 == @total_held()
+  claim every backlog in @backlogs { backlog.largest_packet <= result.1 }
+
+  var held = 0, largest: u32 = 0
+  for backlog in @backlogs {
+    held += backlog.held_bytes
+    largest = max(largest, backlog.largest_packet)
+  }
+
+  (held, largest)
 }
 
 fn Sender.shed_too_large(edit self, capacity: Capacity) {
