@@ -1,7 +1,7 @@
 // Sends the largest blocks, with the widest samples and the last sample numbers. The second block's
 // size leaves work for every vector width, in the builds that vector_code.sh makes.
 
-import downlink { Instrument, Range, Receiver, Sender, Span }
+import downlink { Instrument, Range, Receiver, Request, Sender, Span }
 import random
 import ./support/monitor { Monitor }
 
@@ -52,6 +52,16 @@ fn main() {
   satellite = Sender.restore(satellite.save())
   bits = satellite.plan_pass(1 << 30).map(packet => packet[0])
   if bits != [31, 31, 30, 30] { panic("the planes that are left are {bits}") }
+
+  // The first block's packets are one byte too large, and the second's just fit. The request would
+  // otherwise have the second go first.
+  satellite = Sender.new(instruments)
+  request = Request { instrument: 255, span: Span { end: first + 1 }, boost: 65_535 }
+  satellite.receive(downlink.request_packet(1, [request]))
+  satellite.record(255, first, samples)
+  satellite.set_capacity(131_099)
+  sizes = satellite.plan_pass(1 << 30).map(packet => packet.size)
+  if sizes != [131_099] { panic("the packets that are left have {sizes} bytes") }
 
   // Each pass has room for three packets, so the second block's top plane goes without its copy.
   satellite = Sender.new(instruments)
