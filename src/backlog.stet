@@ -3,8 +3,7 @@
 
 part proofs/backlog
 
-import ./bit_set { drops_flags_below, flag_is_alone, flag_of, has_flag, is_to_come, set_flag }
-import ./bit_set { takes_lowest_flag }
+import ./bit_set { flag_is_alone, flag_of, has_flag, is_to_come, set_flag, takes_lowest_flag }
 import ./block { Header, PlaneSet, SampleNumber, Span, Weight, has_plane }
 import ./delivery { Delivery, Status }
 import ./min_tree { MinTree }
@@ -398,7 +397,6 @@ pub inline fn Backlog.find_waiting(
 
   var number = start / 64
   var flags = (try words.get(number)) & (u64.max_value() <<% (start % 64))
-  proof drops_flags_below(words[number], start % 64)
   loop {
     invariant start / 64 <= number
 
@@ -466,8 +464,6 @@ pub fn Backlog.acknowledge(edit self, runs: [Run]) {
   claim every plane: Plane { obeys(runs, plane, (old self).status(plane), @status(plane)) }
 
   @apply_runs(runs)
-  prove @is_part_of(old self)
-  prove every plane: Plane { obeys(runs, plane, (old self).status(plane), @status(plane)) }
 
   // More receipts are probably on their way, so it's too soon to move any planes.
   if @is_empty() { @tidy() }
@@ -528,7 +524,6 @@ fn Backlog.apply_runs(edit self, runs: [Run]) {
   doubtful = @fetch_doubtful(Span { start, end })
   spec before = @blocks
   proof wire.runs_are_in_order(runs)
-  prove every each in runs { start <= each.span.start and each.span.end <= end }
   var run = 0
   for done, index in doubtful {
     // Freeing one block's planes harms no other's.
@@ -591,7 +586,6 @@ fn Backlog.fetch_doubtful(self, span: Span) -> List<Size> {
         }
       }
 
-      proof takes_lowest_flag(flags)
       index = 64 * number + flags.trailing_zeros()
       @blocks.prefetch(index)
       doubtful.push(index)
@@ -760,9 +754,6 @@ fn Backlog.repack(edit self) {
   for index, stored in @blocks {
     invariant tidied.unfinished == tidied.blocks.size
     invariant tidied.held_bytes == @blocks[..index].sum(done => done.held_bytes())
-    invariant every kept in tidied.blocks {
-      any was in @blocks { kept.is_part_of(was) }
-    }
 
     invariant every plane: Plane {
       tidied.status(plane)

@@ -75,14 +75,6 @@ pub proof fn flag_is_alone(word: u64, index: Size) {
   }
 }
 
-pub proof fn drops_flags_below(word: u64, first: Int) {
-  require 0 <= first < 64
-
-  claim every k in 0..64 {
-    has_bit(word & (u64.max_value() <<% first), k) == (has_bit(word, k) and k >= first)
-  }
-}
-
 pub proof fn takes_lowest_flag(flags: u64) {
   require flags != 0
 

@@ -520,8 +520,6 @@ fn Sender.mark_sent(edit self, picks: [Pick]) {
     if done > 0 and picks[done - 1] == pick { continue }  // It's a copy.
     @backlogs[pick.backlog].mark_sent(pick.block, pick.bit)
   }
-
-  proof queue_stays_right(@queue, old @backlogs, @backlogs)
 }
 
 // Takes a packet from the ground. A receipt frees the planes that have arrived, and queues again

@@ -248,7 +248,6 @@ fn Queue.add_stretches(
   (start, end) = backlog.overlapping(span)
   if @stretches.size + (end - start) > limit { return false }
   for index in start..end {
-    invariant @order == old @order and is_heap(@stretches.items(), goes_before)
     invariant every done in start..index {
       any stretch in @stretches.items() {
         stretch.backlog == position

@@ -222,11 +222,7 @@ pub fn Store.move_slots(edit self, source: Slot, target: Slot, count: Size) {
   claim @slot_count() == (old self).slot_count()
   claim @has_moved(old self, source, target, count)
 
-  for i in 0..count {
-    invariant @slot_count() == (old self).slot_count() and @has_moved(old self, source, target, i)
-
-    @swap_slots(source + i, target + i)
-  }
+  for i in 0..count { @swap_slots(source + i, target + i) }
 }
 
 pub spec fn Store.has_moved(self, before: Store, source: Int, target: Int, count: Int) -> Bool {

@@ -85,8 +85,6 @@ proof fn keeps_every_plane(tidied: Backlog, before: Backlog) {
   claim every plane: Plane { tidied.status(plane) == before.status(plane) } by {
     if tidied.blocks.find_where(kept => kept.header == plane.header) is some(index) {
       prove tidied.status(plane) == tidied.status_in(tidied.blocks[index], plane)
-    } else {
-      prove tidied.status(plane) == :absent
     }
   }
 }

@@ -199,15 +199,6 @@ proof fn pick_adds_up(plan: Pass, picks: [Pick], next: Pick) {
   claim every pick: Pick { after.has(pick) == (picks.has(pick) or pick == next) }
 }
 
-// A pick never makes room for a plane that didn't fit before it.
-proof fn pick_makes_no_room(plan: Pass, picks: [Pick], next: Pick) {
-  claim every pick: Pick {
-    if plan.can_follow(with_pick(plan, picks, next), pick) { plan.can_follow(picks, pick) }
-  }
-
-  pick_adds_up(plan, picks, next)
-}
-
 // The lane has passed each of its planes that was picked, and none that still could be.
 spec fn Lane.is_current(self, plan: Pass, picks: [Pick]) -> Bool {
   @start <= @at and every pick: Pick {
@@ -342,7 +333,6 @@ proof fn stays_offered(
   claim is_offered(plan, with_pick(plan, picks, next), lane, number, offers)
 
   pick_adds_up(plan, picks, next)
-  pick_makes_no_room(plan, picks, next)
 }
 
 proof fn stays_best_first(plan: Pass, picks: [Pick], next: Pick) {

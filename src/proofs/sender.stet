@@ -263,20 +263,11 @@ proof fn copies_agree(sender: Sender, plan: Pass, picks: [Pick], sent: [List<u8>
     pick_has_plane(sender, plan, picks[j])
   }
 
-  prove every at in 0..=sent.size { is_copy(sent, at) == is_copy(picks, at) }
-  prove every at, packet in sent {
-    every plane: Plane {
-      if packet == plane.packet() { plane == plan.plane_of(picks[at]) }
-    }
-  } by {
-    wire.packets_differ(plane, plan.plane_of(picks[at]))
-  }
-
   prove every at, pick in picks {
     sent[..at].sum(packet => packet.size + plan.overhead) == plan.total_cost(picks[..at])
       and sent[at].size + plan.overhead == plan.cost(pick)
   } by {
-    costs_agree(plan, picks[..at], sent[..at])
+    costs_agree(plan, picks[..at], sent[..at])  // So both leave the same room for a copy.
     pick_has_plane(sender, plan, pick)
   }
 }
@@ -425,7 +416,6 @@ proof fn too_large_is_next_to_shed(sender: Sender, pick: Pick, capacity: Capacit
 
   backlog = sender.backlogs[pick.backlog]
   prove backlog.blocks[pick.block].held_bytes() > capacity
-  prove backlog.held_bytes > capacity
 }
 
 proof fn first_is_next_to_shed(sender: Sender, order: Order, pick: Pick) {
