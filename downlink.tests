@@ -2,6 +2,7 @@
 // model knows only the true samples and the packets that it has seen go by.
 
 import random
+import ./tests/helpers { PlaneId, id_of }
 
 const instruments = [
   Instrument { id: 0, bits: 6, block_size: 5 },
@@ -23,9 +24,6 @@ type Step =
 
 type Steps = List<Step> where it.size <= 24
 
-// A plane's instrument, first sample number and bit.
-type PlaneId = (Int, Int, Int)
-
 data Mission {
   satellite: Sender,
   ground: Receiver = Receiver.new(),
@@ -38,11 +36,6 @@ data Mission {
   downlinked: List<List<u8>> = [],
   uplinked: List<List<u8>> = [],
   revision: u64 = 0,
-}
-
-fn id_of(packet: [u8]) -> PlaneId {
-  plane = wire.read_plane(packet) catch _ { panic("the satellite wrote it") }
-  (Int(plane.header.instrument), Int(plane.header.first), Int(plane.bit))
 }
 
 fn Mission.record(edit self, channel: Channel, gap: Bool, count: Count) {

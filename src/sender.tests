@@ -1,18 +1,11 @@
 import ./wire { Run }
-
-// The instrument, the first sample number and the bit of each packet.
-fn contents(packets: [List<u8>]) -> List<(Int, Int, Int)> {
-  packets.map(packet => {
-    plane = wire.read_plane(packet)
-    (Int(plane.header.instrument), Int(plane.header.first), Int(plane.bit))
-  })
-}
+import /tests/helpers { id_of }
 
 test "samples are cut into blocks, and each pass goes on from the last" {
   var satellite = Sender.new([Instrument { id: 1, bits: 2, block_size: 2 }])
   satellite.record(1, 10, [u8(0), 3, 3, 1, 2])
-  expect contents(satellite.plan_pass(22)) == [(1, 10, 1), (1, 12, 1)]
-  expect contents(satellite.plan_pass(999)) == [(1, 14, 0), (1, 10, 0), (1, 12, 0)]
+  expect satellite.plan_pass(22).map(id_of) == [(1, 10, 1), (1, 12, 1)]
+  expect satellite.plan_pass(999).map(id_of) == [(1, 14, 0), (1, 10, 0), (1, 12, 0)]
   expect satellite.plan_pass(999).is_empty()
 }
 
@@ -22,7 +15,7 @@ test "instruments are compared by priority and full scale, and not by raw counts
 
   satellite.record(1, 0, [u32(0), 0xffff_ffff])
   satellite.record(2, 0, [u8(0), 7])
-  expect contents(satellite.plan_pass(999))[..5]
+  expect satellite.plan_pass(999).map(id_of)[..5]
     == [(2, 0, 2), (2, 0, 1), (1, 0, 31), (2, 0, 0), (1, 0, 30)]
 }
 
@@ -82,7 +75,7 @@ test "only the planes that a receipt leaves out are sent again" {
   var satellite = loaded_sender()
   expect satellite.plan_pass(44).size == 4
   satellite.receive(receipt(0, 2, 0b101))
-  expect contents(satellite.plan_pass(999)) == [(1, 0, 2), (1, 0, 0), (1, 2, 0)]
+  expect satellite.plan_pass(999).map(id_of) == [(1, 0, 2), (1, 0, 0), (1, 2, 0)]
 }
 
 test "a receipt is about the blocks that it overlaps, and no others" {
@@ -92,7 +85,7 @@ test "a receipt is about the blocks that it overlaps, and no others" {
   end = each(start..=5)
   satellite.receive(receipt(start, end, 0b001))
   overlapped = [0, 2].filter(first => max(first, start) < min(first + 2, end))
-  expect contents(satellite.plan_pass(999)) == overlapped.map(first => (1, first, 0))
+  expect satellite.plan_pass(999).map(id_of) == overlapped.map(first => (1, first, 0))
 }
 
 test "a block is held until all of it is acknowledged" {
@@ -124,7 +117,7 @@ test "an old receipt doesn't undo a newer one, whichever comes first" {
     satellite.receive(receipt(0, 4, missing))
   }
 
-  expect contents(satellite.plan_pass(999)) == [(1, 0, 0), (1, 2, 0)]
+  expect satellite.plan_pass(999).map(id_of) == [(1, 0, 0), (1, 2, 0)]
 }
 
 test "a plane that was never sent can't be acknowledged" {
@@ -144,7 +137,7 @@ test "discarding spares a block that's partly outside the span" {
   satellite.discard(1, Span { start: 1, end: 3 })
   expect satellite.stored_bytes() == 6
   satellite.discard(1, Span { end: 2 })
-  expect contents(satellite.plan_pass(999)) == [(1, 2, 2), (1, 2, 1), (1, 2, 0)]
+  expect satellite.plan_pass(999).map(id_of) == [(1, 2, 2), (1, 2, 1), (1, 2, 0)]
 }
 
 test "shed blocks don't pile up, even those of an instrument that has stopped recording" {
@@ -169,7 +162,7 @@ test "a request boosts the blocks that it touches, and the largest one wins" {
   var satellite = Sender.new([Instrument { id: 1, bits: 3, block_size: 2 }])
   satellite.receive(wire.write_requests(0, [request_for(3, 3), request_for(2, 2)]))
   satellite.record(1, 0, [u8(0), 7, 7, 0])
-  expect contents(satellite.plan_pass(44)) == [(1, 2, 2), (1, 2, 1), (1, 0, 2), (1, 2, 0)]
+  expect satellite.plan_pass(44).map(id_of) == [(1, 2, 2), (1, 2, 1), (1, 0, 2), (1, 2, 0)]
 }
 
 test "a later revision cancels a request, and an earlier one can't bring it back" {
@@ -178,18 +171,18 @@ test "a later revision cancels a request, and an earlier one can't bring it back
   satellite.receive(first)
   satellite.receive(first)
   expect satellite.receive(wire.write_requests(1, [])) fails :conflict
-  expect contents(satellite.plan_pass(11)) == [(1, 2, 2)]
+  expect satellite.plan_pass(11).map(id_of) == [(1, 2, 2)]
 
   satellite.receive(wire.write_requests(2, []))
   expect satellite.receive(first) fails :outdated
-  expect contents(satellite.plan_pass(11)) == [(1, 0, 2)]
+  expect satellite.plan_pass(11).map(id_of) == [(1, 0, 2)]
 }
 
 test "a list that names an unknown instrument is refused whole" {
   var satellite = loaded_sender()
   packet = wire.write_requests(1, [request_for(2, 100), Request { instrument: 9, boost: 2 }])
   expect satellite.receive(packet) fails :invalid
-  expect contents(satellite.plan_pass(11)) == [(1, 0, 2)]
+  expect satellite.plan_pass(11).map(id_of) == [(1, 0, 2)]
 }
 
 test "saved state is refused if its samples don't fit their instrument" {
@@ -245,7 +238,7 @@ test "a sender with any ledger is refused, or goes on working" (
   expect satellite.plan_pass(999).size == 6
   if next_number == sample_number_limit { return }
   satellite.record(1, next_number, [u8(5)])
-  expect contents(satellite.plan_pass(999)) == [(1, next_number, 0)]
+  expect satellite.plan_pass(999).map(id_of) == [(1, next_number, 0)]
 }
 
 // Returns a sender's saved state, with another ledger and the right checksum.

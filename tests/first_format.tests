@@ -2,6 +2,7 @@
 
 import codec
 import downlink { Instrument, Receiver, Request, Sender, Span }
+import ./helpers { send_receipts }
 
 // The first release wrote these, at the end of `first_steps`.
 const satellite_hex = [
@@ -43,7 +44,7 @@ fn first_steps() -> (Sender, Receiver) {
     if i % 4 != 1 { ground.receive(packet) }
   }
 
-  for receipt in ground.receipts(7) { satellite.receive(receipt) }
+  send_receipts(edit satellite, ground, 7)
   (satellite, ground)
 }
 

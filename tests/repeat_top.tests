@@ -1,38 +1,15 @@
 // Passes that send each top plane twice.
 
 import downlink { Instrument, Receiver, Request, Sender, Span }
-import /src/wire
+import ./helpers { alternating, id_of, names, ranges, samples, send_receipts }
 
-// It has planes for bits 4 down to 0, in packets of 11 bytes.
-const samples: List<u16> = [10, 20, 30, 40]
 const exact: List<(Int, Int)> = [(10, 10), (20, 20), (30, 30), (40, 40)]
 
-// Its blocks all have those samples. A's are numbered from 0, and B's from 4.
+// Its blocks all have the usual samples. A's are numbered from 0, and B's from 4.
 fn sender_with(blocks: Size) -> Sender {
   var satellite = Sender.new([Instrument { id: 1, bits: 12 }])
   for i in 0..blocks { satellite.record(1, 4 * i, samples) }
   satellite
-}
-
-// A4 is block A's plane for bit 4.
-fn names(packets: [List<u8>]) -> Text {
-  planes = packets.map(packet => {
-    plane = wire.read_plane(packet)
-    block = ["A", "B"][plane.header.first / 4]
-    "{block}{plane.bit}"
-  })
-
-  planes.join(" ")
-}
-
-fn send_receipts(edit satellite: Sender, ground: Receiver) {
-  for receipt in ground.receipts(1) { satellite.receive(receipt) }
-}
-
-fn ranges(ground: Receiver) -> List<(Int, Int)> {
-  var found = List<(Int, Int)>()
-  ground.each_range(1, Span {}, (_, range) => found.push((range.low, range.high)))
-  found
 }
 
 // Both ends, after a pass of block A that loses the packets at some positions, and its receipts.
@@ -168,14 +145,13 @@ test "the most valuable block leads passes that only have room for one of its pa
     Instrument { id: 2, bits: 12, block_size: 8 },
   ])
 
-  extremes = List.filled_by(1792, i => u16(i % 2 * 4095))
+  extremes = alternating(1792, 4095)
   satellite.record(1, 0, extremes)
   satellite.record(2, 0, extremes[..800])
   for bit in reverse 2..12 {
     packets = satellite.plan_pass(400, repeat_top: true)
-    first = wire.read_plane(packets[0])
-    expect first.header.instrument == 1 and first.bit == bit
-    expect packets[1..].all(packet => wire.read_plane(packet).header.instrument == 2)
+    expect id_of(packets[0]) == (1, 0, bit)
+    expect packets[1..].map(id_of).all(((instrument, _, _)) => instrument == 2)
   }
 }
 

@@ -3,6 +3,7 @@
 import downlink { Instrument, Range, Receiver, Sender, Span }
 import random
 import /src/wire
+import ./helpers
 
 const instruments = [Instrument { id: 1, bits: 12 }]
 const before_reset: List<u16> = [10, 20, 30, 40]
@@ -21,9 +22,7 @@ fn Link.reset(edit self) { @satellite = Sender.restore(@first_save) }
 
 fn Link.record(edit self, first: Int, samples: [u16]) { @satellite.record(1, first, samples) }
 
-fn Link.send_receipts(edit self) {
-  for receipt in @ground.receipts(1) { @satellite.receive(receipt) }
-}
+fn Link.send_receipts(edit self) { helpers.send_receipts(edit @satellite, @ground) }
 
 // Delivers a pass's packets, and answers with receipts for all numbers.
 fn Link.deliver(edit self, packets: [List<u8>]) -> Tally {

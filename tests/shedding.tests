@@ -2,35 +2,14 @@
 
 import codec
 import downlink { BlockSize, Instrument, RecentCount, Receiver, Request, Sender, Span, Weight }
-import /src/wire
-
-// It has planes for bits 4 down to 0, in packets of 11 bytes.
-const samples: List<u16> = [10, 20, 30, 40]
+import ./helpers { alternating, id_of, names, ranges, samples, send_receipts }
 
 fn new_sender() -> Sender { Sender.new([Instrument { id: 1, bits: 12 }]) }
 
-// The bits that a pass would have for a block, in order.
-fn unsent_bits(satellite: Sender, first: Int, id: u8 = 1) -> List<Int> {
+// Names the planes that a pass would have, a block at a time.
+fn unsent(satellite: Sender) -> Text {
   var twin = copy satellite
-  planes = twin.plan_pass(999)
-  planes.filter_map(packet => {
-    plane = wire.read_plane(packet)
-    if plane.header.instrument == id and plane.header.first == first {
-      Int(plane.bit)
-    } else {
-      none
-    }
-  })
-}
-
-fn send_receipts(edit satellite: Sender, ground: Receiver) {
-  for receipt in ground.receipts(1) { satellite.receive(receipt) }
-}
-
-fn ranges(ground: Receiver) -> List<(Int, Int)> {
-  var found = List<(Int, Int)>()
-  ground.each_range(1, Span {}, (_, range) => found.push((range.low, range.high)))
-  found
+  names(twin.plan_pass(999).sorted_by(packet => (id_of(packet).0, id_of(packet).1)))
 }
 
 test "a recording sheds its own lowest planes, and the rest come down as usual" {
@@ -38,7 +17,7 @@ test "a recording sheds its own lowest planes, and the rest come down as usual" 
   satellite.set_capacity(40)
   satellite.record(1, 0, samples)
   expect satellite.held_bytes() == 33 and satellite.shed_bytes(1) == 22
-  expect satellite.stored_bytes() == 5 and unsent_bits(satellite, 0) == [4, 3, 2]
+  expect satellite.stored_bytes() == 5 and unsent(satellite) == "A4 A3 A2"
 
   for packet in satellite.plan_pass(999) { ground.receive(packet) }
   expect ranges(ground) == [(10, 13), (18, 21), (30, 33), (38, 40)]
@@ -55,16 +34,16 @@ test "a falling capacity takes one plane at a time, and the older block's first"
   expect satellite.held_bytes() == 110 and satellite.shed_bytes(1) == 0
 
   satellite.set_capacity(109)
-  expect unsent_bits(satellite, 0) == [4, 3, 2, 1] and unsent_bits(satellite, 4).size == 5
+  expect unsent(satellite) == "A4 A3 A2 A1 B4 B3 B2 B1 B0"
   satellite.set_capacity(77)
-  expect unsent_bits(satellite, 0) == [4, 3, 2] and unsent_bits(satellite, 4) == [4, 3, 2, 1]
+  expect unsent(satellite) == "A4 A3 A2 B4 B3 B2 B1"
   satellite.set_capacity(none)
   expect satellite.held_bytes() == 77 and satellite.capacity() is none
 
   satellite.set_capacity(22)
-  expect unsent_bits(satellite, 0) == [4] and unsent_bits(satellite, 4) == [4]
+  expect unsent(satellite) == "A4 B4"
   satellite.set_capacity(21)
-  expect unsent_bits(satellite, 0).is_empty() and satellite.stored_bytes() == 5
+  expect unsent(satellite) == "B4" and satellite.stored_bytes() == 5
   satellite.set_capacity(0)
   expect satellite.is_empty() and satellite.shed_bytes(1) == 110
 }
@@ -80,7 +59,7 @@ fn two_instruments() -> Sender {
 test "instruments are compared by priority and full scale" {
   var satellite = two_instruments()
   satellite.set_capacity(66)
-  expect unsent_bits(satellite, 0) == [4] and unsent_bits(satellite, 0, id: 2).size == 5
+  expect unsent(satellite) == "A4 L4 L3 L2 L1 L0"
 }
 
 test "a request protects the block that it touches" {
@@ -88,7 +67,7 @@ test "a request protects the block that it touches" {
   request = Request { instrument: 1, span: Span { start: 3, end: 4 }, boost: 64 }
   satellite.receive(downlink.request_packet(1, [request]))
   satellite.set_capacity(66)
-  expect unsent_bits(satellite, 0) == [4, 3, 2, 1] and unsent_bits(satellite, 0, id: 2) == [4, 3]
+  expect unsent(satellite) == "A4 A3 A2 A1 L4 L3"
   expect satellite.shed_bytes(1) == 11 and satellite.shed_bytes(2) == 33
 }
 
@@ -96,13 +75,13 @@ test "a plane that was lost and then shed isn't sent again" {
   var satellite = new_sender(), ground = Receiver.new()
   satellite.record(1, 0, samples)
   for packet in satellite.plan_pass(999) {
-    if wire.read_plane(packet).bit is not 3 | 0 { ground.receive(packet) }
+    if id_of(packet) is not (1, 0, 3 | 0) { ground.receive(packet) }
   }
 
   satellite.set_capacity(44)
   expect satellite.shed_bytes(1) == 11
   send_receipts(edit satellite, ground)
-  expect satellite.held_bytes() == 11 and unsent_bits(satellite, 0) == [3]
+  expect satellite.held_bytes() == 11 and unsent(satellite) == "A3"
 
   for packet in satellite.plan_pass(999) { ground.receive(packet) }
   expect ranges(ground) == [(10, 11), (20, 21), (30, 31), (40, 40)]
@@ -114,7 +93,7 @@ test "a block of equal samples is shed whole, and a refused recording sheds noth
   var satellite = new_sender()
   satellite.set_capacity(25)
   for first in [0, 4, 8] { satellite.record(1, first, [u16(7); 4]) }
-  expect [0, 4, 8].map(first => unsent_bits(satellite, first).size) == [0, 1, 1]
+  expect unsent(satellite) == "B0 C0"
   expect satellite.held_bytes() == 20 and satellite.shed_bytes(1) == 10
 
   before = satellite.save()
@@ -135,7 +114,7 @@ test "a disputed plane is shed like any other" {
   satellite.set_capacity(22)
   ground.discard(1, Span {})
   send_receipts(edit satellite, ground)
-  expect unsent_bits(satellite, 0) == [4, 3]
+  expect unsent(satellite) == "A4 A3"
 }
 
 // It has blocks at 0 and 4.
@@ -149,29 +128,29 @@ fn with_recent(count: RecentCount) -> Sender {
 test "a recent block only loses a plane when no other is left" {
   var satellite = with_recent(4)
   satellite.set_capacity(66)
-  expect unsent_bits(satellite, 0) == [4] and unsent_bits(satellite, 4).size == 5
+  expect unsent(satellite) == "A4 B4 B3 B2 B1 B0"
 
   satellite = with_recent(4)
   satellite.set_capacity(44)
-  expect unsent_bits(satellite, 0).is_empty() and unsent_bits(satellite, 4) == [4, 3, 2, 1]
+  expect unsent(satellite) == "B4 B3 B2 B1"
 }
 
 test "one recent number protects its whole block" {
   var satellite = with_recent(each(5, Int.max_value()))
   satellite.set_capacity(66)
-  expect unsent_bits(satellite, 0) == [4, 3, 2] and unsent_bits(satellite, 4) == [4, 3, 2]
+  expect unsent(satellite) == "A4 A3 A2 B4 B3 B2"
 }
 
 test "an empty recording uses up recent numbers" {
   var satellite = with_recent(4)
   satellite.record(1, 11, List<u16>())
   satellite.set_capacity(66)
-  expect unsent_bits(satellite, 0) == [4] and unsent_bits(satellite, 4).size == 5
+  expect unsent(satellite) == "A4 B4 B3 B2 B1 B0"
 
   satellite = with_recent(4)
   satellite.record(1, 12, List<u16>())
   satellite.set_capacity(66)
-  expect unsent_bits(satellite, 0) == [4, 3, 2] and unsent_bits(satellite, 4) == [4, 3, 2]
+  expect unsent(satellite) == "A4 A3 A2 B4 B3 B2"
 }
 
 test "a new count replaces the last, and sheds nothing" {
@@ -180,7 +159,7 @@ test "a new count replaces the last, and sheds nothing" {
   satellite.keep_recent(1, 0)
   expect satellite.held_bytes() == 99
   satellite.set_capacity(88)
-  expect unsent_bits(satellite, 0) == [4, 3, 2, 1] and unsent_bits(satellite, 4) == [4, 3, 2, 1]
+  expect unsent(satellite) == "A4 A3 A2 A1 B4 B3 B2 B1"
 }
 
 test "the capacity, the recent counts and the shed totals survive a restart" {
@@ -192,13 +171,7 @@ test "the capacity, the recent counts and the shed totals survive a restart" {
   expect satellite.capacity() == 66 and satellite.shed_bytes(1) == 44
 
   satellite.record(1, 8, samples)
-  expect unsent_bits(satellite, 0).is_empty() and unsent_bits(satellite, 4) == [4]
-  expect unsent_bits(satellite, 8).size == 5 and satellite.shed_bytes(1) == 99
-}
-
-// Returns 0, `high`, 0, `high` and so on. A block of 400 up to 3 has two packets of 61 bytes.
-fn alternating(count: Size, high: u16) -> List<u16> {
-  List.filled_by(count, i => u16(i % 2) * high)
+  expect unsent(satellite) == "B4 C4 C3 C2 C1 C0" and satellite.shed_bytes(1) == 99
 }
 
 fn with_second(block_size: BlockSize = 1792, priority: Weight = 1) -> Sender {
@@ -215,7 +188,7 @@ test "a block that's too large is shed first and whole, and its numbers are used
   satellite.set_capacity(60)
   satellite.record(1, 0, samples)
   satellite.record(2, 0, alternating(400, 3))
-  expect unsent_bits(satellite, 0) == [4, 3, 2, 1, 0]
+  expect unsent(satellite) == "A4 A3 A2 A1 A0"
   expect satellite.held_bytes() == 55 and shed_totals(satellite) == (0, 122)
   expect satellite.record(2, 399, samples) fails :number_already_used(400)
 }
@@ -225,7 +198,7 @@ test "a packet that equals the capacity isn't too large" {
   satellite.set_capacity(61)
   satellite.record(1, 0, samples)
   satellite.record(2, 0, alternating(400, 3))
-  expect unsent_bits(satellite, 0, id: 2) == [1]
+  expect unsent(satellite) == "L1"
   expect satellite.held_bytes() == 61 and shed_totals(satellite) == (55, 61)
 }
 
@@ -234,7 +207,7 @@ test "the blocks that could fit then go in the usual order" {
   satellite.set_capacity(60)
   satellite.record(1, 0, samples)
   satellite.record(2, 0, alternating(400, 3) + [7, 7, 7, 7])
-  expect unsent_bits(satellite, 0) == [4, 3, 2, 1] and unsent_bits(satellite, 400, id: 2) == [0]
+  expect unsent(satellite) == "A4 A3 A2 A1 M0"
   expect satellite.held_bytes() == 55 and shed_totals(satellite) == (11, 122)
 }
 
@@ -247,7 +220,7 @@ test "a falling capacity takes a block that's too large first, however much it's
   if each(false, true) { satellite.receive(downlink.request_packet(1, [request])) }
   if each(false, true) { satellite = Sender.restore(satellite.save()) }
   satellite.set_capacity(40)
-  expect unsent_bits(satellite, 0) == [4, 3, 2]
+  expect unsent(satellite) == "A4 A3 A2"
   expect satellite.held_bytes() == 33 and shed_totals(satellite) == (22, 122)
 }
 
@@ -273,5 +246,5 @@ test "older state opens with no capacity, nothing recent and nothing shed" {
   expect satellite.capacity() is none and satellite.shed_bytes(1) == 0
   expect satellite.held_bytes() == 110
   satellite.set_capacity(66)
-  expect unsent_bits(satellite, 0) == [4, 3, 2] and unsent_bits(satellite, 4) == [4, 3, 2]
+  expect unsent(satellite) == "A4 A3 A2 B4 B3 B2"
 }
