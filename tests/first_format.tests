@@ -1,8 +1,7 @@
 // State that the first release saved has to go on opening.
 
-import codec
 import downlink { Instrument, Receiver, Request, Sender, Span }
-import ./helpers { send_receipts }
+import ./helpers { from_hex, send_receipts }
 
 // The first release wrote these, at the end of `first_steps`.
 const satellite_hex = [
@@ -25,8 +24,6 @@ const ground_hex = [
   "000000000000000000140618080010181f6207194501826e56f3b482e83043b2850b2384495761c09045e418641858",
   "071940010547000002001204180b82a3d5c7",
 ]
-
-fn from_hex(lines: [Str]) -> List<u8> { codec.from_hex(lines.join("")) else panic("it's hex") }
 
 // It leaves planes that are acknowledged, lost, on their way and not yet sent.
 fn first_steps() -> (Sender, Receiver) {

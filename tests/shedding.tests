@@ -1,16 +1,10 @@
 // What a satellite gives up when it has more than its capacity.
 
-import codec
-import downlink { BlockSize, Instrument, RecentCount, Receiver, Request, Sender, Span, Weight }
-import ./helpers { alternating, id_of, names, ranges, samples, send_receipts }
+import downlink { Instrument, RecentCount, Receiver, Request, Sender, Span }
+import ./helpers { alternating, from_hex, id_of, make_pass, ranges, samples, send_receipts }
+import ./helpers { unsent, with_second }
 
 fn new_sender() -> Sender { Sender.new([Instrument { id: 1, bits: 12 }]) }
-
-// Names the planes that a pass would have, a block at a time.
-fn unsent(satellite: Sender) -> Text {
-  var twin = copy satellite
-  names(twin.plan_pass(999).sorted_by(packet => (id_of(packet).0, id_of(packet).1)))
-}
 
 test "a recording sheds its own lowest planes, and the rest come down as usual" {
   var satellite = new_sender(), ground = Receiver.new()
@@ -174,10 +168,6 @@ test "the capacity, the recent counts and the shed totals survive a restart" {
   expect unsent(satellite) == "B4 C4 C3 C2 C1 C0" and satellite.shed_bytes(1) == 99
 }
 
-fn with_second(block_size: BlockSize = 1792, priority: Weight = 1) -> Sender {
-  Sender.new([Instrument { id: 1, bits: 12 }, Instrument { id: 2, bits: 12, priority, block_size }])
-}
-
 fn shed_totals(satellite: Sender) -> (Int, Int) {
   (satellite.shed_bytes(1), satellite.shed_bytes(2))
 }
@@ -224,6 +214,31 @@ test "a falling capacity takes a block that's too large first, however much it's
   expect satellite.held_bytes() == 33 and shed_totals(satellite) == (22, 122)
 }
 
+test "a block that was discarded isn't shed, though it would have been too large" {
+  var satellite = with_second()
+  satellite.record(1, 0, samples)
+  satellite.record(2, 0, alternating(400, 3))
+  satellite.discard(2, Span {})
+  satellite.set_capacity(40)
+  expect unsent(satellite) == "A4 A3 A2"
+  expect satellite.held_bytes() == 33 and shed_totals(satellite) == (22, 0)
+}
+
+test "a block that's too large sheds just the planes that it still holds, even a lost one" {
+  var satellite = with_second(), ground = Receiver.new()
+  satellite.record(2, 0, alternating(400, 3))
+  expect make_pass(edit satellite, edit ground, 61) == "L1"
+  send_receipts(edit satellite, ground, 2)
+  expect satellite.plan_pass(61).size == 1
+
+  satellite.record(1, 0, samples)
+  satellite.set_capacity(60)
+  expect satellite.held_bytes() == 55 and shed_totals(satellite) == (0, 61)
+  for id in [u8(1), 2] { send_receipts(edit satellite, ground, id) }
+  expect make_pass(edit satellite, edit ground, 999) == "A4 A3 A2 A1 A0"
+  expect ranges(ground, 2)[..2] == [(0, 1), (2, 3)]
+}
+
 test "the largest block doesn't empty a satellite that it can't fit in" {
   set_time_limit(120s)
   var satellite = with_second(block_size: 1 << 20)
@@ -242,7 +257,7 @@ const older_hex = [
 ]
 
 test "older state opens with no capacity, nothing recent and nothing shed" {
-  var satellite = Sender.restore(codec.from_hex(older_hex.join("")) else panic("it's hex"))
+  var satellite = Sender.restore(from_hex(older_hex))
   expect satellite.capacity() is none and satellite.shed_bytes(1) == 0
   expect satellite.held_bytes() == 110
   satellite.set_capacity(66)
