@@ -9,79 +9,25 @@ part of sender
 pub fn Sender.record<T: Sample>(edit self, id: InstrumentId, first: SampleNumber, samples: [T])
     fails SenderError {
   claim succeeds == (old self).can_record(id, first, samples)
+  claim if succeeds { @has_recorded(old self, id, first, samples) }
   claim if fails { identical(self, old self) }
-
-  // These numbers can never be recorded again, and later ones still can.
-  claim if succeeds {
-    every other: InstrumentId {
-      @next_number(other)
-        == if other == id { first + samples.size } else { (old self).next_number(other) }
-    }
-  }
-
-  // No plane is lost unless it's shed, and each new one is true to the samples.
   claim if @capacity() is none { not @has_shed_since(old self) }
-  claim every plane: Plane {
-    @status(plane) == (old self).status(plane)
-      or (@has_shed_since(old self) and @status(plane) == :absent)
-      or ((old self).status(plane) == :absent
-        and @status(plane) == :never_sent
-        and plane.header.instrument == id
-        and plane.is_cut_from(first, samples))
-  }
 
-  // Each sample is in a block, all of whose planes wait to be sent.
-  claim if succeeds and not @has_shed_since(old self) {
-    @positions.get(id) is some(position) and every number in first..first + samples.size {
-      is_in_new_block(@backlogs[position], number)
-    }
-  }
-
-  // Each new packet fits the radio frame that the instrument's block size was chosen for.
-  claim every plane: Plane {
-    if @status(plane) != :absent and @status(plane) != (old self).status(plane) {
-      plane.packet().size <= @frame_size(id)
-    }
-  }
-
-  @store(id, first, samples)
+  @add_recording(id, first, samples)
   @shed()
 }
 
-// Stores all of a recording, whatever the capacity.
-fn Sender.store<T: Sample>(edit self, id: InstrumentId, first: SampleNumber, samples: [T])
+// Adds all of a recording, whatever the capacity.
+fn Sender.add_recording<T: Sample>(edit self, id: InstrumentId, first: SampleNumber, samples: [T])
     fails SenderError {
-  claim @instruments() == (old self).instruments() and @has_requests_of(old self)
-  claim identical(@positions, old @positions)
-  claim every other: InstrumentId { @recent_count(other) == (old self).recent_count(other) }
-  claim @capacity() == (old self).capacity() and @total_shed() == (old self).total_shed()
   claim succeeds == (old self).can_record(id, first, samples)
-  claim if fails { identical(self, old self) }
-
   claim if succeeds {
-    every other: InstrumentId {
-      @next_number(other)
-        == if other == id { first + samples.size } else { (old self).next_number(other) }
-    }
+    @has_recorded(old self, id, first, samples)
+  } else {
+    identical(self, old self)
   }
 
-  claim every plane: Plane {
-    @status(plane) == (old self).status(plane)
-      or ((old self).status(plane) == :absent
-        and @status(plane) == :never_sent
-        and plane.header.instrument == id
-        and plane.is_cut_from(first, samples))
-  }
-
-  claim if succeeds {
-    @positions.get(id) is some(position) and every number in first..first + samples.size {
-      is_in_new_block(@backlogs[position], number)
-    }
-  }
-
-  claim every plane: Plane {
-    if @status(plane) != (old self).status(plane) { plane.packet().size <= @frame_size(id) }
-  }
+  claim @total_shed() == (old self).total_shed() and @has_settings_of(old self)
 
   spec before = @backlogs
   position = @positions.get(id) else fail :unknown_instrument(id)
@@ -177,6 +123,48 @@ spec fn Sender.can_record<T: Sample>(self, id: InstrumentId, first: Int, samples
   stream = @ledger.streams[position]
   stream.next_number <= first <= sample_number_limit - samples.size
     and every sample in samples { stream.instrument.has_value(sample.value()) }
+}
+
+// All that a recording does to the sender's numbers and planes.
+spec fn Sender.has_recorded<T: Sample>(
+  self,
+  before: Sender,
+  id: InstrumentId,
+  first: Int,
+  samples: [T],
+) -> Bool {
+  end = first + samples.size
+
+  // These numbers can never be recorded again, and later ones still can.
+  are_used_up = every other: InstrumentId {
+    @next_number(other) == if other == id { end } else { before.next_number(other) }
+  }
+
+  // No plane is lost unless it's shed, and each new one is true to the samples. Its packet fits the
+  // radio frame that the instrument's block size was chosen for.
+  are_true = every plane: Plane {
+    @status(plane) == before.status(plane)
+      or (@has_shed_since(before) and @status(plane) == :absent)
+      or (before.status(plane) == :absent
+        and @status(plane) == :never_sent
+        and plane.header.instrument == id
+        and plane.is_cut_from(first, samples)
+        and plane.packet().size <= @frame_size(id))
+  }
+
+  // Each sample is in a block, all of whose planes wait to be sent.
+  is_whole = @positions.get(id) is some(position)
+    and every number in first..end { is_in_new_block(@backlogs[position], number) }
+
+  are_used_up and are_true and (is_whole or @has_shed_since(before))
+}
+
+spec fn Sender.has_settings_of(self, before: Sender) -> Bool {
+  @instruments() == before.instruments()
+    and identical(@positions, before.positions)
+    and @has_requests_of(before)
+    and @capacity() == before.capacity()
+    and every id: InstrumentId { @recent_count(id) == before.recent_count(id) }
 }
 
 spec fn Sender.frame_size(self, id: InstrumentId) -> Int {
