@@ -662,6 +662,24 @@ pub spec fn Backlog.is_as_low(self, index: Int, other: Int) -> Bool {
   rank < other_rank or (rank == other_rank and index <= other)
 }
 
+// Finds the first block from `start` on that holds a packet of more than `size` bytes.
+pub inline fn Backlog.find_larger(self, start: Size, size: Int) -> Size? {
+  claim if result is some(index) {
+    start <= index < @blocks.size and @blocks[index].holds_packet_over(size)
+  }
+
+  claim every index in start..(result else @blocks.size) {
+    not @blocks[index].holds_packet_over(size)
+  }
+
+  if @largest_packet <= size { return none }
+  for index in start..@blocks.size {
+    if @blocks[index].holds_packet_over(size) { return index }
+  }
+
+  none
+}
+
 // Gives up on one plane. Call `tidy` afterward, to free the room that its block took.
 pub fn Backlog.shed(edit self, index: Size, bit: Bit) {
   require index < @blocks.size, has_plane(@blocks[index].delivery.unacknowledged, bit)
@@ -674,19 +692,6 @@ pub fn Backlog.shed(edit self, index: Size, bit: Bit) {
   }
 
   @set_delivery(index, @blocks[index].delivery.without(bit))
-}
-
-// Stops `largest_packet` from counting the blocks that are finished with.
-pub fn Backlog.update_largest_packet(edit self) {
-  claim @has_blocks_of(old self) and @held_bytes == old @held_bytes
-  claim every plane: Plane { @status(plane) == (old self).status(plane) }
-
-  var largest: u32 = 0
-  for stored in @blocks {
-    if not stored.delivery.is_complete() { largest = max(largest, stored.packet_size) }
-  }
-
-  @largest_packet = largest
 }
 
 // Changes an unfinished block's delivery, and frees the planes that it no longer needs.
@@ -743,7 +748,21 @@ pub fn Backlog.tidy(edit self) {
     @repack()
   } else if @blocks.size > 2 * @unfinished + 64 {
     @drop_finished()
+  } else if @largest_packet > @held_bytes {
+    @measure_largest_packet()  // That packet must have gone, so `find_larger` needn't look for it.
   }
+}
+
+fn Backlog.measure_largest_packet(edit self) {
+  claim @has_blocks_of(old self) and @held_bytes == old @held_bytes
+  claim every plane: Plane { @status(plane) == (old self).status(plane) }
+
+  var largest: u32 = 0
+  for stored in @blocks {
+    if not stored.delivery.is_complete() { largest = max(largest, stored.packet_size) }
+  }
+
+  @largest_packet = largest
 }
 
 // Drops the finished blocks, and copies the others' planes to free the room between them.

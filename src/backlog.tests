@@ -51,3 +51,19 @@ test "the lowest planes are found oldest first, and a top plane counts as the to
   expect order == [(1, 0), (2, 0), (1, 1), (0, 0), (1, 2), (2, 1)]
   expect backlog.is_empty() and backlog.held_bytes == 0 and backlog.stored_bytes == 0
 }
+
+test "a large block that has gone is only searched for until the backlog is tidied" {
+  var backlog = Backlog.new(1, 1)
+  for serial, count in [8, 8, 8000, 8] {  // The large plane has a page to itself.
+    header = Header { instrument: 0, first: 16_384 * (serial + 1), count, lowest: 0, spread: 1 }
+    plane = List.filled(header.plane_size(), u8(0))
+    backlog.push(header, serial, Delivery.new(1), _ => plane)
+  }
+
+  expect backlog.find_larger(0, 1012) == 2 and backlog.find_larger(0, 1013) is none
+  expect backlog.find_larger(3, 1012) is none and backlog.find_larger(3, 12) == 3
+  backlog.shed(2, 0)
+  expect backlog.find_larger(0, 1012) is none and backlog.largest_packet == 1013
+  backlog.tidy()
+  expect backlog.blocks.size == 4 and backlog.largest_packet == 13
+}

@@ -13,7 +13,7 @@ import ./packets
 import ./pass { Pass, has_no_later_repeats, has_no_repeats, is_copy }
 import ./saving
 import ./schedule { Boost, Pick }
-import ./shedding { Order, Queue }
+import ./shedding { Order, Queue, Search }
 import ./transpose { Bit, Sample }
 import ./wire { PacketError, Plane, Request, RestoreError }
 

@@ -1,9 +1,12 @@
-// Decides which plane a full satellite gives up next.
+// Decides which plane a full satellite gives up next, in the order that `Order.is_before` gives.
 //
-// The blocks are split into stretches that each have one weight, so a stretch's first plane to go
-// is its oldest of the lowest rank, leaving the recent blocks for last. A heap finds the first of
-// those. It only has a bound for each stretch, which stays true as planes go, and is brought up to
-// date when it reaches the top.
+// Blocks that are too large come first. They're rare, so a plain search finds them, and a bound on
+// the packets' size usually shows that there are none.
+//
+// For the rest, the blocks are split into stretches that each have one weight, so a stretch's first
+// plane to go is its oldest of the lowest rank, leaving the recent blocks for last. A heap finds
+// the first of those. It only has a bound for each stretch, which stays true as planes go, and is
+// brought up to date when it reaches the top.
 
 part proofs/shedding
 
@@ -12,17 +15,27 @@ import ./block { Header, Span, Weight, has_plane }
 import ./pass { boost_of }
 import ./schedule { Boost, Pick }
 import ./transpose { Bit }
+import ./wire
 
-// A plane's place in the order of shedding.
+// All that the order depends on, apart from the planes. `recent` has each backlog's recent numbers.
+pub data Order { capacity: Int?, boosts: List<Boost>, recent: List<Span> }
+
+// The planes of blocks that are too large go first, and the others go by their turns.
+pub spec fn Order.is_before(self, a: Held, b: Held) -> Bool {
+  not @is_too_large(b) and (@is_too_large(a) or @turn(a).is_before(@turn(b)))
+}
+
+pub spec fn Order.is_too_large(self, held: Held) -> Bool {
+  @capacity is some(capacity) and held.packet_size() > capacity
+}
+
+// A plane's place in the order, among those that aren't too large.
 pub data Turn { is_recent: Bool = false, value: Int = 0, serial: Size = 0 }
 
 pub fn Turn.is_before(self, other: Turn) -> Bool {
   if @is_recent != other.is_recent { return other.is_recent }
   if @value == other.value { @serial < other.serial } else { @value < other.value }
 }
-
-// All that the order depends on, apart from the planes. `recent` has each backlog's recent numbers.
-pub data Order { boosts: List<Boost>, recent: List<Span> }
 
 // Describes a plane in a way that still holds once its backlog has been tidied.
 pub data Held {
@@ -44,6 +57,8 @@ pub spec fn Held.is_in(self, backlogs: [Backlog]) -> Bool {
         and has_plane(stored.delivery.unacknowledged, @bit)
     }
 }
+
+pub spec fn Held.packet_size(self) -> Int { wire.plane_packet_size(@header) }
 
 pub spec fn is_held(pick: Pick, backlogs: [Backlog]) -> Bool {
   pick.backlog < backlogs.size and backlogs[pick.backlog].holds(pick.block, pick.bit)
@@ -85,7 +100,54 @@ pub spec fn Order.turn(self, held: Held) -> Turn {
 // No plane that's held comes before this one.
 pub spec fn Order.starts_with(self, pick: Pick, backlogs: [Backlog]) -> Bool {
   is_held(pick, backlogs) and every held: Held {
-    if held.is_in(backlogs) { not @turn(held).is_before(@turn(held_at(pick, backlogs))) }
+    if held.is_in(backlogs) { not @is_before(held, held_at(pick, backlogs)) }
+  }
+}
+
+// How far the search for blocks that are too large has got. It holds a block's position, so it only
+// lasts until the backlogs are tidied.
+pub data Search { backlog: Size = 0, block: Size = 0 }
+
+// It has passed no block that holds a packet of more than `capacity` bytes.
+pub spec fn Search.is_for(self, backlogs: [Backlog], capacity: Int) -> Bool {
+  every n, backlog in backlogs {
+    every index, stored in backlog.blocks {
+      if stored.holds_packet_over(capacity) { n > @backlog or (n == @backlog and index >= @block) }
+    }
+  }
+}
+
+// Moves on to the next block that's too large, and returns its lowest plane. It may look at all of
+// an instrument's blocks. But one that's too large has far more samples than the satellite can keep
+// blocks, so it took about as long to record.
+inline fn Search.next(edit self, backlogs: [Backlog], capacity: Int) -> Pick? {
+  proved require @is_for(backlogs, capacity)
+  claim @is_for(backlogs, capacity)
+  claim if result is some(pick) {
+    is_held(pick, backlogs) and held_at(pick, backlogs).packet_size() > capacity
+  } else {
+    are_at_most(backlogs, capacity)
+  }
+
+  while backlogs.get(@backlog) is some(backlog) {
+    invariant @is_for(backlogs, capacity)
+
+    if backlog.find_larger(@block, capacity) is some(index) {
+      @block = index
+      bit = backlog.blocks[index].delivery.unacknowledged.trailing_zeros()
+      return Pick { backlog: u8(@backlog), block: index, bit: u8(bit) }
+    }
+
+    self = Search { backlog: @backlog + 1 }
+  }
+
+  none
+}
+
+// No plane that's held has a packet of more than `size` bytes.
+spec fn are_at_most(backlogs: [Backlog], size: Int) -> Bool {
+  every held: Held {
+    if held.is_in(backlogs) { held.packet_size() <= size }
   }
 }
 
@@ -134,13 +196,22 @@ fn Stretch.first(self, backlogs: [Backlog], order: Order) -> (Pick, Turn)? {
 
 // It stays right while planes are sent, given up or tidied, so it can be kept from one recording to
 // the next. Otherwise each would have to find the blocks of every request again.
-pub type Queue { pub readonly order: Order, stretches: Heap<Stretch> }
+pub type Queue {
+  pub readonly order: Order,
+  stretches: Heap<Stretch>,
+
+  // No held packet is larger. Each backlog has such a bound too, but with many instruments, a loop
+  // over them would show in the time for a recording.
+  largest_packet: Int,
+}
   claim is_heap(@stretches.items(), goes_before)
 
 pub spec fn Queue.is_for(self, backlogs: [Backlog]) -> Bool {
   opaque
 
-  @order.recent.size == backlogs.size and @order.is_covered(@stretches.items(), backlogs)
+  @order.recent.size == backlogs.size
+    and @order.is_covered(@stretches.items(), backlogs)
+    and are_at_most(backlogs, @largest_packet)
 }
 
 pub fn Queue.new(backlogs: [Backlog], take order: Order) -> Queue {
@@ -168,7 +239,17 @@ pub fn Queue.new(backlogs: [Backlog], take order: Order) -> Queue {
     }
   }
 
-  Queue { order, stretches: Heap.of(stretches, goes_before) }
+  var largest_packet = 0
+  for backlog in backlogs { largest_packet = max(largest_packet, backlog.largest_packet) }
+  Queue { order, stretches: Heap.of(stretches, goes_before), largest_packet }
+}
+
+// No turn depends on the capacity, so the stretches are kept.
+pub fn Queue.set_capacity(edit self, capacity: Int?, backlogs: ProofOnly<List<Backlog>>) {
+  proved require @is_for(backlogs)
+  claim @is_for(backlogs) and @order == Order { ..old @order, capacity }
+
+  @order.capacity = capacity
 }
 
 // A backlog may have gained blocks, from some number on, and nothing else has been added.
@@ -200,19 +281,31 @@ pub fn Queue.after_recording(
   proved require every stored in backlogs[position].blocks { stored.header.end() <= recent.end }
   claim if result is some(queue) {
     queue.is_for(backlogs)
+      and queue.order.capacity == old @order.capacity
       and queue.order.boosts == old @order.boosts
       and queue.order.recent == (old @order.recent).with_item_at(position, recent)
   }
 
   was = @order.recent[position]
   @order.recent[position] = recent
+  @largest_packet = max(@largest_packet, backlogs[position].largest_packet)
 
   // A new queue has at most a stretch for each backlog, and two for each boost.
   limit = 64 + 4 * (backlogs.size + @order.boosts.size)
   aged = Span { start: was.start, end: min(recent.start, was.end) }
+  added = Span { start: was.end, end: recent.end }
+
+  // Only those blocks can have an earlier turn than they had.
+  prove every held: Held {
+    is_changed = held.backlog == position
+      and (held.header.span().overlaps(aged) or held.header.span().overlaps(added))
+    if held.is_in(backlogs) and not is_changed { @order.is_bounded(held, @stretches.items()) }
+  }
+
   if not @add_stretches(backlogs, position, aged, limit) { return none }
-  if not @add_stretches(backlogs, position, Span { start: was.end, end: recent.end }, limit) {
-    return none
+  if not @add_stretches(backlogs, position, added, limit) { return none }
+  prove every held: Held {
+    if held.is_in(backlogs) { @order.is_bounded(held, @stretches.items()) }
   }
 
   self
@@ -232,9 +325,15 @@ fn Queue.add_stretches(
   }
 
   proved require every stretch in @stretches.items() { @order.fits(stretch, backlogs) }
-  claim @order == old @order
+  claim @order == old @order and @largest_packet == old @largest_packet
   claim every stretch in @stretches.items() { @order.fits(stretch, backlogs) }
   claim every stretch in (old @stretches).items() { @stretches.items().has(stretch) }
+  claim every held: Held {
+    if @order.is_bounded(held, (old @stretches).items()) {
+      @order.is_bounded(held, @stretches.items())
+    }
+  }
+
   claim every held: Held {
     if result
         and held.is_in(backlogs)
@@ -277,14 +376,36 @@ fn largest_factor(boosts: [Boost], position: u8, header: Header) -> Weight {
   largest
 }
 
-// Returns the plane that's first in the order, or none if no plane is held.
-pub fn Queue.first(edit self, backlogs: [Backlog]) -> Pick? {
+// Returns the plane that's first in the order, or none if no plane is held. Pass the same `search`
+// each time, so that it doesn't go over the same blocks again.
+pub inline fn Queue.first(edit self, backlogs: [Backlog], edit search: Search) -> Pick? {
   proved require @is_for(backlogs)
+  proved require if @order.capacity is some(capacity) { search.is_for(backlogs, capacity) }
   claim @is_for(backlogs) and @order == old @order
+  claim if @order.capacity is some(capacity) { search.is_for(backlogs, capacity) }
   claim if result is some(pick) {
     @order.starts_with(pick, backlogs)
   } else {
     every held: Held { not held.is_in(backlogs) }
+  }
+
+  if @order.capacity is some(capacity) and @largest_packet > capacity {
+    if search.next(backlogs, capacity) is some(pick) { return pick }
+    @largest_packet = capacity
+  }
+
+  @first_by_turn(backlogs)
+}
+
+// Returns the plane that has the earliest turn.
+fn Queue.first_by_turn(edit self, backlogs: [Backlog]) -> Pick? {
+  proved require @is_for(backlogs)
+  claim @is_for(backlogs) and @order == old @order and @largest_packet == old @largest_packet
+  claim if result is some(pick) { is_held(pick, backlogs) }
+  claim every held: Held {
+    if held.is_in(backlogs) {
+      result is some(pick) and not @order.turn(held).is_before(@order.turn(held_at(pick, backlogs)))
+    }
   }
 
   loop {

@@ -365,7 +365,8 @@ pub proof fn planes_agree(sender: Sender) {
 }
 
 spec fn is_order_of(order: Order, ledger: Ledger, positions: Map<InstrumentId, u8>) -> Bool {
-  are_boosts_for(order.boosts, ledger.requests, positions)
+  order.capacity == ledger.capacity
+    and are_boosts_for(order.boosts, ledger.requests, positions)
     and order.recent.size == ledger.streams.size
     and every n, stream in ledger.streams { order.recent[n] == stream.recent_numbers() }
 }
@@ -386,6 +387,7 @@ proof fn turn_is_true(sender: Sender, order: Order, pick: Pick) {
 
   spec plane = sender.backlogs[pick.backlog].plane_at(pick.block, pick.bit)
   spec turn = order.turn(shedding.held_at(pick, sender.backlogs))
+  claim order.is_too_large(shedding.held_at(pick, sender.backlogs)) == sender.is_too_large(plane)
   claim turn.is_recent == sender.is_recent(plane.header)
   claim turn.value == sender.value(plane)
   claim turn.serial == sender.serial(plane.header)
@@ -397,31 +399,34 @@ spec fn Sender.has_none_too_large(self) -> Bool {
   every plane: Plane { @status(plane) == :absent or not @is_too_large(plane) }
 }
 
-// It has shed nothing that could fit, and no block has moved.
-spec fn Sender.has_only_lost_too_large(self, before: Sender) -> Bool {
-  @queue is none
-    and @is_left_of(before)
-    and (every n, backlog in @backlogs { backlog.has_blocks_of(before.backlogs[n]) })
-    and every plane: Plane { not @has_given_up(plane, before) }
+// It sheds nothing that could fit until all that's too large has gone, and then spares the best.
+spec fn Sender.has_shed_in_order_since(self, before: Sender) -> Bool {
+  if @has_none_too_large() {
+    @has_spared_best_of(before) and @needed_room_since(before)
+  } else {
+    every plane: Plane { not @has_given_up(plane, before) }
+  }
 }
 
-// Such a plane takes the satellite over its capacity by itself.
-proof fn too_large_is_next_to_shed(sender: Sender, pick: Pick, capacity: Capacity) {
-  require sender.ledger.capacity == capacity, shedding.is_held(pick, sender.backlogs)
-  require sender.backlogs[pick.backlog].blocks[pick.block].packet_size > capacity
+// Such a plane would take the satellite over its capacity by itself.
+proof fn none_is_too_large(sender: Sender) {
+  require sender.is_within_capacity()
 
-  spec plane = sender.backlogs[pick.backlog].plane_at(pick.block, pick.bit)
-  claim sender.is_too_large(plane) and sender.is_next_to_shed(plane)
-  claim not sender.is_within_capacity()
-
-  backlog = sender.backlogs[pick.backlog]
-  prove backlog.blocks[pick.block].held_bytes() > capacity
+  claim every plane: Plane {
+    sender.status(plane) == :absent or not sender.is_too_large(plane)
+  } by {
+    if sender.status(plane) != :absent {
+      pick = sender.pick_for(plane)
+      backlog = sender.backlogs[pick.backlog]
+      prove plane.packet().size <= backlog.blocks[pick.block].held_bytes()
+      prove backlog.blocks[pick.block].held_bytes() <= backlog.held_bytes <= sender.total_held()
+    }
+  }
 }
 
 proof fn first_is_next_to_shed(sender: Sender, order: Order, pick: Pick) {
   require is_order_of(order, sender.ledger, sender.positions),
     order.starts_with(pick, sender.backlogs)
-  require sender.has_none_too_large()
 
   spec plane = sender.backlogs[pick.backlog].plane_at(pick.block, pick.bit)
   claim sender.is_next_to_shed(plane)
@@ -439,10 +444,13 @@ proof fn next_spares_best(sender: Sender, pick: Pick) {
 
   spec plane = sender.backlogs[pick.backlog].plane_at(pick.block, pick.bit)
 
-  require sender.is_next_to_shed(plane), sender.has_none_too_large()
+  require sender.is_next_to_shed(plane)
 
+  claim sender.is_too_large(plane) or sender.has_none_too_large()
   claim every kept: Plane {
-    if sender.status(kept) != :absent { not sender.is_worse_loss(plane, kept) }
+    if sender.status(kept) != :absent and not sender.is_too_large(plane) {
+      not sender.is_worse_loss(plane, kept)
+    }
   } by {
     prove if kept.header == plane.header and kept.bit < plane.bit {
       sender.value(kept) < sender.value(plane)

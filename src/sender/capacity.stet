@@ -15,13 +15,14 @@ pub fn Sender.set_capacity(edit self, bytes: Capacity?) {
   }
 
   @ledger.capacity = bytes
+  if edit @queue is some(queue) { queue.set_capacity(bytes, proof_only(@backlogs)) }
   @shed()
 }
 
 pub fn Sender.capacity(self) -> Capacity? { @ledger.capacity }
 
 // Protects the blocks that have any of the last `count` numbers that an instrument has used up.
-// They only lose a plane when no other blocks are left.
+// Unless they're too large for the capacity, they only lose a plane when no other blocks are left.
 pub fn Sender.keep_recent(edit self, id: InstrumentId, count: RecentCount) fails SenderError {
   claim succeeds == @has_instrument(id)
   claim every other: InstrumentId {
@@ -32,7 +33,7 @@ pub fn Sender.keep_recent(edit self, id: InstrumentId, count: RecentCount) fails
   claim every plane: Plane { @status(plane) == (old self).status(plane) }
 
   @ledger.streams[@positions.get(id) else fail :unknown_instrument(id)].recent_count = count
-  @queue = none
+  @queue = none  // Its turns were for the blocks that used to be recent. `shed` makes a new one.
 }
 
 // The size of the packets of all the planes that an instrument has ever shed.
@@ -40,6 +41,7 @@ pub fn Sender.shed_bytes(self, id: InstrumentId) -> Int fails SenderError {
   @ledger.streams[@positions.get(id) else fail :unknown_instrument(id)].shed_bytes
 }
 
+// Gives up one plane at a time, in the queue's order, until the rest fit.
 fn Sender.shed(edit self) {
   claim @is_within_capacity() and @is_left_of(old self)
   claim if (old self).is_within_capacity() {
@@ -52,24 +54,17 @@ fn Sender.shed(edit self) {
   claim @needed_room_since(old self)
 
   capacity = @ledger.capacity else return
-  var (held, largest) = @held_and_largest()
+  var held = @held_bytes()
   if held <= capacity { return }
 
-  var queue = @queue.take() else Queue.new(@backlogs, @order())
-  if largest > capacity {
-    spec full = @backlogs
-    @shed_too_large(capacity)
-    proof shedding.stays_right(queue, full, @backlogs)
-    held = @held_bytes()
-  }
-
+  var queue = @queue.take() else Queue.new(@backlogs, @order()), search = Search {}
   while held > capacity {
     invariant @queue is none and held == @total_held() and @is_left_of(old self)
-    invariant @has_spared_best_of(old self) and @needed_room_since(old self)
-    invariant @has_none_too_large()
+    invariant @has_shed_in_order_since(old self)
     invariant queue.is_for(@backlogs) and is_order_of(queue.order, @ledger, @positions)
+    invariant search.is_for(@backlogs, capacity)
 
-    pick = queue.first(@backlogs) else panic("some plane is held")
+    pick = queue.first(@backlogs, edit search) else panic("some plane is held")
     proof first_is_next_to_shed(self, queue.order, pick)
     proof next_spares_best(self, pick)
     spec before = @backlogs
@@ -77,68 +72,11 @@ fn Sender.shed(edit self) {
     proof shedding.stays_right(queue, before, @backlogs)  // Losing a plane breaks no bound.
   }
 
+  proof none_is_too_large(self)
   spec untidy = @backlogs
   tidy_all(edit @backlogs)
   proof shedding.stays_right(queue, untidy, @backlogs)
   @queue = queue
-}
-
-// Returns `held_bytes`, and a size that no held packet exceeds. Every recording needs both, and
-// with many instruments a second loop over them would show in its time.
-fn Sender.held_and_largest(self) -> (Int, u32) {
-  claim result.0 == @total_held()
-  claim every backlog in @backlogs { backlog.largest_packet <= result.1 }
-
-  var held = 0, largest: u32 = 0
-  for backlog in @backlogs {
-    held += backlog.held_bytes
-    largest = max(largest, backlog.largest_packet)
-  }
-
-  (held, largest)
-}
-
-fn Sender.shed_too_large(edit self, capacity: Capacity) {
-  proved require @queue is none, @ledger.capacity == capacity
-  claim @has_only_lost_too_large(old self) and @has_none_too_large()
-
-  for position in 0..@backlogs.size {
-    invariant @has_only_lost_too_large(old self)
-    invariant every n in 0..position {
-      every stored in @backlogs[n].blocks { not stored.holds_packet_over(capacity) }
-    }
-
-    if @backlogs[position].largest_packet > capacity {
-      @shed_too_large_from(u8(position), capacity)
-    }
-  }
-}
-
-// This looks at all of an instrument's blocks. But a block that's too large has far more samples
-// than the satellite can keep blocks, so it took about as long to record.
-fn Sender.shed_too_large_from(edit self, position: u8, capacity: Capacity) {
-  proved require @queue is none, @ledger.capacity == capacity, position < @backlogs.size
-  claim @has_only_lost_too_large(old self)
-  claim every stored in @backlogs[position].blocks { not stored.holds_packet_over(capacity) }
-
-  var index: Size = 0
-  while @backlogs[position].blocks.get(index) is some(stored) {
-    invariant @has_only_lost_too_large(old self)
-    invariant every done, earlier in @backlogs[position].blocks {
-      done >= index or not earlier.holds_packet_over(capacity)
-    }
-
-    if stored.holds_packet_over(capacity) {
-      bit = u8(stored.delivery.unacknowledged.trailing_zeros())
-      pick = Pick { backlog: position, block: index, bit }
-      proof too_large_is_next_to_shed(self, pick, capacity)
-      _ = @shed_plane(pick)
-    } else {
-      index += 1
-    }
-  }
-
-  @backlogs[position].update_largest_packet()
 }
 
 // Every plane that's shed goes through here. It returns the size of the plane's packet.
@@ -182,7 +120,8 @@ fn tidy_all(edit backlogs: [Backlog]) {
 fn Sender.order(self) -> Order {
   claim is_order_of(result, @ledger, @positions)
 
-  Order { boosts: @boosts(), recent: @ledger.streams.map(stream => stream.recent_numbers()) }
+  recent = @ledger.streams.map(stream => stream.recent_numbers())
+  Order { capacity: @ledger.capacity, boosts: @boosts(), recent }
 }
 
 fn Stream.recent_numbers(self) -> Span {

@@ -47,7 +47,7 @@ fn Sender.replace_requests(edit self, revision: u64, requests: [Request]) fails 
 
   @ledger.revision = revision
   @ledger.requests = requests
-  @queue = none
+  @queue = none  // Its weights came from the old requests. `shed` makes a new one.
 }
 
 fn Sender.knows_instruments(self, requests: [Request]) -> Bool {
