@@ -1,12 +1,9 @@
 // The ground's end of the link.
 
-import bytes
-import cursor
 import ./archive { Archive }
 import ./block { Header, InstrumentId, Range, SampleNumber, Span }
 import ./catalog { Catalog, Partial }
 import ./disputes { Disputes }
-import ./first_format
 import ./rebuild
 import ./saving
 import ./wire { PacketError, Plane, ReceiptSize, RestoreError, Run }
@@ -397,70 +394,21 @@ pub fn Receiver.discard(edit self, instrument: InstrumentId, span: Span) {
 
 // Returns everything that the receiver holds, with a checksum. Store it before you send receipts,
 // since they let the satellite erase its copy.
-pub fn Receiver.save(self) -> List<u8> {
-  var parts = List<(Size, Span)>(), sizes = List<Size>()
-  for position, archive in @archives {
-    archive.catalog.each_part(saved_size, (span, size) => {
-      parts.push((position, span))
-      sizes.push(size)
-    })
-  }
-
-  var head = List<u8>()
-  for id in 0..256 {
-    for dispute in @disputes(u8(id)) { saving.write_dispute(edit head, u8(id), dispute) }
-  }
-
-  head.push(saving.ground_tag)
-  saving.write(head, sizes, (number, edit out) => {
-    (position, span) = parts[number]
-    write_blocks(@archives[position], span, edit out)
-  })
-}
-
-fn saved_size(partial: Partial) -> Size { saving.block_size(partial.header, partial.held()) }
-
-fn write_blocks(archive: Archive, span: Span, edit out: [u8]) {
-  var at = 0
-  archive.each_block(span, partial => {
-    held = partial.held()
-    at += saving.write_block(edit out[at..], partial.header, held, archive.store, partial.slot)
-  })
-}
+pub fn Receiver.save(self) -> List<u8> { saving.write_ground(@disputed, @archives) }
 
 pub fn Receiver.restore(saved: [u8]) -> Receiver fails RestoreError {
-  body = wire.without_checksum(saved) else fail :damaged
-  var fields = cursor.new(body)
-  disputes = saving.read_disputes(edit fields)
-  fields =
-    cursor.new(fields.rest.strip_prefix([saving.ground_tag]) else return from_first_format(body))
   var receiver = Receiver.new()
-  while not fields.is_at_end() {
-    found = saving.read_block(edit fields)
+  disputes = saving.read_ground(saved, found => {
     block.each_plane(found.held, bit => {
       plane = Plane { header: found.header, bit, bytes: found.plane(bit) }
       receiver.add(plane) catch _ { fail RestoreError.unreadable }
     })
-  }
+  })
 
   for (id, dispute) in disputes {
     // A block that's cut by a dispute would outlast it, and acknowledge the other data.
     if receiver.widened(id, dispute) != dispute { fail :unreadable }
     receiver.disputed.add(id, dispute)
-  }
-
-  receiver
-}
-
-fn from_first_format(body: [u8]) -> Receiver fails RestoreError {
-  found = bytes.try_decode<first_format.Receiver>(body) else fail :unreadable
-  var receiver = Receiver.new()
-  for entry in found.blocks.iter() {
-    whole = entry.value.block
-    block.each_plane(whole.header.all_planes() & ~entry.value.missing, bit => {
-      plane = Plane { header: whole.header, bit, bytes: whole.plane(bit) }
-      receiver.add(plane) catch _ { fail RestoreError.unreadable }
-    })
   }
 
   receiver

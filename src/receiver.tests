@@ -1,6 +1,5 @@
 import codec
-import ./first_format { Block }
-import ./sliced { block_of }
+import ./sliced { Block, block_of }
 import ./transpose { Bit }
 import ./wire { every_plane }
 

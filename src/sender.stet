@@ -4,11 +4,9 @@ part sender/recording, sender/passes, sender/uplink, sender/capacity, sender/res
 part proofs/sender
 
 import bytes { Bytes }
-import cursor
 import ./backlog { Backlog, SampleBits, Stored, obeys }
 import ./block { BlockSize, Header, InstrumentId, SampleNumber, Span, Weight, sample_number_limit }
 import ./delivery { Delivery, Status }
-import ./first_format
 import ./packets
 import ./pass { Pass, has_no_later_repeats, has_no_repeats, is_copy }
 import ./saving
@@ -61,7 +59,7 @@ pub data Stream {
 }
 
 // All that the satellite knows, apart from its blocks.
-data Ledger {
+pub data Ledger {
   streams: List<Stream>,
   blocks_recorded: Size = 0,
   requests: List<Request> = [],
@@ -69,7 +67,7 @@ data Ledger {
   capacity: Capacity? = none,
 }
 
-Ledger is Bytes
+pub Ledger is Bytes
 
 // Stores samples as planes, and fills each pass with the most valuable ones.
 pub type Sender {
