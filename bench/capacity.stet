@@ -4,14 +4,9 @@
 
 import downlink { BlockSize, Instrument, SampleBits, Sender }
 import random
-import unix { Process }
+import /test/support/measure { peak_memory }
 
 const capacity = 10_000_000
-
-fn peak_memory() -> Int {
-  :ok(_, _, peak) = Process.resource_usage() else panic("the peak memory can't be read")
-  peak
-}
 
 fn main() -> u8 {
   [some(noisy_bits), some(samples), some(blocks)] =

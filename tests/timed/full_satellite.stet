@@ -4,22 +4,7 @@
 
 import downlink { Instrument, Request, Sender, Span }
 import random
-import unix { Process }
-
-fn repeat<E>(job: Str, count: Int, step: fn(Int) fails E) fails E {
-  start = Clock.monotonic()
-  for number in 0..count {
-    step(number)
-    if Clock.monotonic() - start > 20s { panic("{job} only got through {number} blocks in 20 s") }
-  }
-
-  Console.print("{job}: {(Clock.monotonic() - start).ms()} ms")
-}
-
-fn peak_memory() -> Int {
-  :ok(_, _, peak) = Process.resource_usage() else panic("the peak memory can't be read")
-  peak
-}
+import /test/support/measure { peak_memory, repeat }
 
 fn main() {
   record_noise()  // This goes first, as it reads the peak memory.

@@ -3,15 +3,12 @@
 
 import downlink { Instrument, Receiver, Request, Sender, Span }
 import random
+import /test/support/measure { repeat }
 
 const count = 1_000_000
 
 fn for_each_block<E>(job: Str, step: fn(Span) fails E) fails E {
-  start = Clock.monotonic()
-  for number in 0..count {
-    step(Span { start: 2 * number, end: 2 * number + 2 })
-    if Clock.monotonic() - start > 20s { panic("{job} only got through {number} blocks in 20 s") }
-  }
+  repeat(job, count, number => step(Span { start: 2 * number, end: 2 * number + 2 }))
 }
 
 fn main() {
