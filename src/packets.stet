@@ -13,8 +13,8 @@ const long_pass = 128 * batch_size
 
 // Says whether a packet has a pick's plane, if that's held.
 pub spec fn is_packet_for(packet: [u8], pick: Pick, backlogs: [Backlog]) -> Bool {
-  if pick.backlog < backlogs.size and backlogs[pick.backlog].holds(pick.block, pick.bit) {
-    packet == backlogs[pick.backlog].plane_at(pick.block, pick.bit).packet()
+  if pick.position < backlogs.size and backlogs[pick.position].holds(pick.block, pick.bit) {
+    packet == backlogs[pick.position].plane_at(pick.block, pick.bit).packet()
   }
 }
 
@@ -43,12 +43,12 @@ fn write_batch(backlogs: [Backlog], picks: [Pick], edit packets: [List<u8>]) {
   claim every i, pick in picks { is_packet_for(packets[i], pick, backlogs) }
 
   for pick in picks {
-    backlog = backlogs[pick.backlog]
+    backlog = backlogs[pick.position]
     backlog.store.prefetch_slot(backlog.blocks[pick.block].slot + pick.bit)
   }
 
   planes = picks.map(pick => {
-    backlog = backlogs[pick.backlog]
+    backlog = backlogs[pick.position]
     backlog.plane(backlog.blocks[pick.block], pick.bit)
   })
 
@@ -57,7 +57,7 @@ fn write_batch(backlogs: [Backlog], picks: [Pick], edit packets: [List<u8>]) {
     invariant every done in 0..i { is_packet_for(packets[done], picks[done], backlogs) }
 
     if planes.get(i + 8) is some(ahead) { store.prefetch(ahead) }
-    header = backlogs[pick.backlog].blocks[pick.block].header
+    header = backlogs[pick.position].blocks[pick.block].header
     packets[i] = wire.write_plane(Plane { header, bit: pick.bit, bytes: planes[i] })
   }
 }

@@ -17,21 +17,21 @@ pub spec data Pass {
 
 // Says whether a pick names a plane that's unsent when the pass begins.
 pub spec fn Pass.is_waiting(self, pick: Pick) -> Bool {
-  pick.backlog < @backlogs.size
-    and pick.block < @backlogs[pick.backlog].blocks.size
-    and has_plane(@backlogs[pick.backlog].blocks[pick.block].delivery.unsent, pick.bit)
+  pick.position < @backlogs.size
+    and pick.block < @backlogs[pick.position].blocks.size
+    and has_plane(@backlogs[pick.position].blocks[pick.block].delivery.unsent, pick.bit)
 }
 
 pub spec fn Pass.block_of(self, pick: Pick) -> Stored {
   require @is_waiting(pick)
 
-  @backlogs[pick.backlog].blocks[pick.block]
+  @backlogs[pick.position].blocks[pick.block]
 }
 
 pub spec fn Pass.plane_of(self, pick: Pick) -> Plane {
   require @is_waiting(pick)
 
-  @backlogs[pick.backlog].plane_at(pick.block, pick.bit)
+  @backlogs[pick.position].plane_at(pick.block, pick.bit)
 }
 
 pub spec fn Pass.cost(self, pick: Pick) -> Int {
@@ -49,22 +49,22 @@ pub spec fn Pass.goes_twice(self, earlier: [Pick], pick: Pick) -> Bool {
 }
 
 // The largest boost that touches a block, or 1 if none does.
-pub spec fn boost_of(boosts: [Boost], backlog: Int, header: Header) -> Int {
+pub spec fn boost_of(boosts: [Boost], position: Int, header: Header) -> Int {
   claim 1 <= result <= 65_535
   claim every boost in boosts {
-    if touches(boost, backlog, header) { boost.factor <= result }
+    if touches(boost, position, header) { boost.factor <= result }
   }
 
   claim result == 1
-    or any boost in boosts { touches(boost, backlog, header) and boost.factor == result }
+    or any boost in boosts { touches(boost, position, header) and boost.factor == result }
 
   last = boosts.last() else return 1
-  others = boost_of(boosts[..boosts.size - 1], backlog, header)
-  if touches(last, backlog, header) { max(others, Int(last.factor)) } else { others }
+  others = boost_of(boosts[..boosts.size - 1], position, header)
+  if touches(last, position, header) { max(others, Int(last.factor)) } else { others }
 }
 
-pub spec fn touches(boost: Boost, backlog: Int, header: Header) -> Bool {
-  boost.backlog == backlog
+pub spec fn touches(boost: Boost, position: Int, header: Header) -> Bool {
+  boost.position == position
     and max(boost.span.start, header.first) < min(boost.span.end, header.first + header.count)
 }
 
@@ -74,10 +74,10 @@ pub spec fn touches(boost: Boost, backlog: Int, header: Header) -> Bool {
 pub spec fn Pass.value(self, pick: Pick) -> Int {
   require @is_waiting(pick)
 
-  backlog = @backlogs[pick.backlog]
+  backlog = @backlogs[pick.position]
   header = @block_of(pick).header
   place = if pick.bit == header.top_bit() { 31 } else { 32 - backlog.sample_bits + pick.bit }
-  (backlog.priority * boost_of(@boosts, pick.backlog, header)) << place
+  (backlog.priority * boost_of(@boosts, pick.position, header)) << place
 }
 
 // The older block wins a tie.
@@ -163,7 +163,7 @@ pub proof fn best_first_is_top_down(pass: Pass, picks: [Pick]) {
 
 proof fn higher_is_better(pass: Pass, pick: Pick, higher: Pick) {
   require pass.is_waiting(pick), pass.is_waiting(higher)
-  require higher.backlog == pick.backlog, higher.block == pick.block, higher.bit > pick.bit
+  require higher.position == pick.position, higher.block == pick.block, higher.bit > pick.bit
 
   claim pass.value(higher) > pass.value(pick) and pass.cost(higher) == pass.cost(pick)
 }

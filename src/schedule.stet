@@ -11,13 +11,13 @@ import ./block { Span, Weight, has_plane }
 import ./pass { Pass, best_first_is_top_down, boost_of, touches }
 
 // A request, for the backlog at some position in the list.
-pub data Boost { backlog: u8, span: Span, factor: Weight }
+pub data Boost { position: u8, span: Span, factor: Weight }
 
-// A plane to send. `backlog` is a position in the list, and `block` is a position in that backlog.
-pub data Pick { backlog: u8, block: Size, bit: u8 } where bit < 32
+// A plane to send, by its backlog's position in the list and its block's index in that backlog.
+pub data Pick { position: u8, block: Size, bit: u8 } where bit < 32
 
 // The blocks in `start..end` of one backlog. Its next plane is the one of `rank` in block `at`.
-pub data Lane { backlog: u8, start: Size, end: Size, weight: u32, rank: Rank, at: Size }
+pub data Lane { position: u8, start: Size, end: Size, weight: u32, rank: Rank, at: Size }
 
 // A lane's next plane.
 data Offer { value: Int, serial: Size, lane: Size }
@@ -46,7 +46,7 @@ pub fn choose(
     invariant every offer in offers.items() { offer.lane < number }
     invariant every n in 0..number { is_offered(plan, [], lanes[n], n, offers.items()) }
 
-    backlog = backlogs[lane.backlog]
+    backlog = backlogs[lane.position]
     spec before = lane
     spec others = offers.items()
     proof starts_current(plan, lane)
@@ -73,7 +73,7 @@ pub fn choose(
     rival = offers.peek() else Offer { value: 0, serial: 0, lane: 0 }
     proof heap_root_is_minimum(offers.items(), goes_before)
     var lane = lanes[best.lane]
-    backlog = backlogs[lane.backlog]
+    backlog = backlogs[lane.position]
     spec others = offers.items()
     spec resting = lanes
     loop {
@@ -91,7 +91,7 @@ pub fn choose(
 
       stored = backlog.blocks[lane.at]
       cost = Int(stored.packet_size) + overhead
-      pick = Pick { backlog: lane.backlog, block: lane.at, bit: u8(stored.bit_of(lane.rank)) }
+      pick = Pick { position: lane.position, block: lane.at, bit: u8(stored.bit_of(lane.rank)) }
       spec earlier = picks
       prove pick == lane.next_pick(plan) and cost == plan.cost(pick)
       if cost <= room {
@@ -173,7 +173,7 @@ fn goes_before(a: Offer, b: Offer) -> Bool {
 }
 
 // A boost for the blocks in `start..end` of one backlog.
-data Cover { backlog: u8, start: Size, end: Size, factor: Weight }
+data Cover { position: u8, start: Size, end: Size, factor: Weight }
 
 fn is_stronger(a: Cover, b: Cover) -> Bool { a.factor > b.factor }
 
@@ -181,7 +181,8 @@ fn is_stronger(a: Cover, b: Cover) -> Bool { a.factor > b.factor }
 fn covers_of(backlogs: [Backlog], boosts: [Boost]) -> List<Cover> {
   claim are_covers(result, boosts, backlogs)
   claim every cover in result {
-    cover.backlog < backlogs.size and cover.start < cover.end <= backlogs[cover.backlog].blocks.size
+    cover.position < backlogs.size
+      and cover.start < cover.end <= backlogs[cover.position].blocks.size
   }
 
   claim are_sorted(result)
@@ -190,13 +191,13 @@ fn covers_of(backlogs: [Backlog], boosts: [Boost]) -> List<Cover> {
   for at, boost in boosts {
     invariant are_covers(covers, boosts[..at], backlogs)
 
-    (start, end) = backlogs[boost.backlog].overlapping(boost.span)
-    cover = Cover { backlog: boost.backlog, start, end, factor: boost.factor }
+    (start, end) = backlogs[boost.position].overlapping(boost.span)
+    cover = Cover { position: boost.position, start, end, factor: boost.factor }
     prove if start < end { cover.is_for(boost, backlogs) } else { touches_nothing(boost, backlogs) }
     if start < end { covers.push(cover) }
   }
 
-  covers.sort_by(cover => (cover.backlog, cover.start))
+  covers.sort_by(cover => (cover.position, cover.start))
   covers
 }
 
@@ -209,11 +210,11 @@ pub fn lanes_of(backlogs: [Backlog], boosts: [Boost]) -> List<Lane> {
   spec covers = sweep.covers
   for number, backlog in backlogs {
     invariant every i, cover in covers {
-      if i < sweep.next { cover.backlog < number } else { cover.backlog >= number }
+      if i < sweep.next { cover.position < number } else { cover.position >= number }
     }
 
     invariant every lane in lanes {
-      lane.is_weighted(backlogs, boosts) and lane.is_at_start(backlogs) and lane.backlog < number
+      lane.is_weighted(backlogs, boosts) and lane.is_at_start(backlogs) and lane.position < number
     }
 
     invariant are_apart(lanes)
@@ -226,7 +227,7 @@ pub fn lanes_of(backlogs: [Backlog], boosts: [Boost]) -> List<Lane> {
       }
 
       invariant every lane in lanes {
-        lane.backlog < number or (lane.backlog == number and lane.end <= start)
+        lane.position < number or (lane.position == number and lane.end <= start)
       }
 
       invariant every done in 0..number {
@@ -244,7 +245,7 @@ pub fn lanes_of(backlogs: [Backlog], boosts: [Boost]) -> List<Lane> {
 
       weight = u32(backlog.priority) * factor
       rank = backlog.sample_bits - 1
-      lane = Lane { backlog: u8(number), start, end, weight, rank, at: start }
+      lane = Lane { position: u8(number), start, end, weight, rank, at: start }
       lanes.push(lane)
       start = end
     }
@@ -258,13 +259,13 @@ data Sweep { covers: List<Cover>, next: Size = 0, begun: Heap<Cover> = Heap() }
 
 // Passes some blocks from `start` on that have the same largest boost, and returns where they end
 // and that boost. The backlog has `count` blocks.
-inline fn Sweep.advance(edit self, backlog: u8, start: Size, count: Size) -> (Size, Weight) {
-  proved require start < count, @is_at(backlog, start), are_sorted(@covers)
-  claim @covers == old @covers and start < result.0 <= count and @is_at(backlog, result.0)
-  claim every index in start..result.0 { is_strongest(result.1, @covers, backlog, index) }
+inline fn Sweep.advance(edit self, position: u8, start: Size, count: Size) -> (Size, Weight) {
+  proved require start < count, @is_at(position, start), are_sorted(@covers)
+  claim @covers == old @covers and start < result.0 <= count and @is_at(position, result.0)
+  claim every index in start..result.0 { is_strongest(result.1, @covers, position, index) }
 
   var end = count
-  while @covers.get(@next) is some(cover) and cover.backlog == backlog {
+  while @covers.get(@next) is some(cover) and cover.position == position {
     if cover.start > start {
       end = min(end, cover.start)
       break
@@ -275,7 +276,7 @@ inline fn Sweep.advance(edit self, backlog: u8, start: Size, count: Size) -> (Si
   }
 
   while @begun.peek() is some(cover) and cover.end <= start {
-    invariant @is_at(backlog, start)
+    invariant @is_at(position, start)
 
     @begun.pop(is_stronger)
   }

@@ -23,7 +23,7 @@ fn Lone.backlog(self) -> Backlog {
 
 fn choose_among(blocks: [Lone], budget: Size, overhead: u32) -> List<Pick> {
   boosts = List.filled_by(blocks.size, i => {
-    Boost { backlog: u8(i), span: Span {}, factor: blocks[i].boost }
+    Boost { position: u8(i), span: Span {}, factor: blocks[i].boost }
   })
 
   choose(blocks.map(lone => lone.backlog()), boosts, budget, overhead, repeat_top: false)
@@ -36,7 +36,7 @@ fn lone_block(serial: Size, priority: Weight = 1, count: BlockSize = 8) -> Lone 
 }
 
 fn order(blocks: [Lone], budget: Size, overhead: u32 = 0) -> List<(Int, Int)> {
-  choose_among(blocks, budget, overhead).map(pick => (Int(pick.backlog), Int(pick.bit)))
+  choose_among(blocks, budget, overhead).map(pick => (Int(pick.position), Int(pick.bit)))
 }
 
 test "high planes go first, and the older block wins a tie" {
@@ -79,7 +79,7 @@ fn plain_choose(blocks: [Lone], budget: Int, overhead: Int) -> List<Pick> {
     for position, lone in blocks {
       cost = wire.plane_packet_size(lone.header) + overhead
       waiting = List
-        .filled_by(32, bit => Pick { backlog: u8(position), block: 0, bit: u8(bit) })
+        .filled_by(32, bit => Pick { position: u8(position), block: 0, bit: u8(bit) })
         .filter(pick => (lone.unsent >> Int(pick.bit)) % 2 == 1 and not picks.has(pick))
 
       pick = waiting.last() else continue

@@ -39,7 +39,7 @@ pub fn Turn.is_before(self, other: Turn) -> Bool {
 
 // Describes a plane in a way that still holds once its backlog has been tidied.
 pub data Held {
-  backlog: u8,
+  position: u8,
   priority: Weight,
   sample_bits: SampleBits,
   header: Header,
@@ -48,10 +48,10 @@ pub data Held {
 }
 
 pub spec fn Held.is_in(self, backlogs: [Backlog]) -> Bool {
-  @backlog < backlogs.size
-    and @priority == backlogs[@backlog].priority
-    and @sample_bits == backlogs[@backlog].sample_bits
-    and any stored in backlogs[@backlog].blocks {
+  @position < backlogs.size
+    and @priority == backlogs[@position].priority
+    and @sample_bits == backlogs[@position].sample_bits
+    and any stored in backlogs[@position].blocks {
       stored.header == @header
         and stored.serial == @serial
         and has_plane(stored.delivery.unacknowledged, @bit)
@@ -61,17 +61,17 @@ pub spec fn Held.is_in(self, backlogs: [Backlog]) -> Bool {
 pub spec fn Held.packet_size(self) -> Int { wire.plane_packet_size(@header) }
 
 pub spec fn is_held(pick: Pick, backlogs: [Backlog]) -> Bool {
-  pick.backlog < backlogs.size and backlogs[pick.backlog].holds(pick.block, pick.bit)
+  pick.position < backlogs.size and backlogs[pick.position].holds(pick.block, pick.bit)
 }
 
 pub spec fn held_at(pick: Pick, backlogs: [Backlog]) -> Held {
   require is_held(pick, backlogs)
   claim result.is_in(backlogs)
 
-  backlog = backlogs[pick.backlog]
+  backlog = backlogs[pick.position]
   stored = backlog.blocks[pick.block]
   Held {
-    backlog: pick.backlog,
+    position: pick.position,
     priority: backlog.priority,
     sample_bits: backlog.sample_bits,
     header: stored.header,
@@ -83,7 +83,7 @@ pub spec fn held_at(pick: Pick, backlogs: [Backlog]) -> Held {
 pub spec fn Order.weight(self, held: Held) -> Int {
   claim 1 <= result < 1 << 32
 
-  held.priority * boost_of(@boosts, held.backlog, held.header)
+  held.priority * boost_of(@boosts, held.position, held.header)
 }
 
 pub spec fn Order.turn(self, held: Held) -> Turn {
@@ -91,7 +91,7 @@ pub spec fn Order.turn(self, held: Held) -> Turn {
 
   rank = min(rank_of(held.header, held.bit, held.sample_bits), held.sample_bits - 1)
   Turn {
-    is_recent: @recent.get(held.backlog) is some(span) and held.header.end() > span.start,
+    is_recent: @recent.get(held.position) is some(span) and held.header.end() > span.start,
     value: @weight(held) << (32 - held.sample_bits + rank),
     serial: held.serial,
   }
@@ -104,15 +104,17 @@ pub spec fn Order.starts_with(self, pick: Pick, backlogs: [Backlog]) -> Bool {
   }
 }
 
-// How far the search for blocks that are too large has got. It holds a block's position, so it only
+// How far the search for blocks that are too large has got. It holds a block's index, so it only
 // lasts until the backlogs are tidied.
-pub data Search { backlog: Size = 0, block: Size = 0 }
+pub data Search { position: Size = 0, block: Size = 0 }
 
 // It has passed no block that holds a packet of more than `capacity` bytes.
 pub spec fn Search.is_for(self, backlogs: [Backlog], capacity: Int) -> Bool {
   every n, backlog in backlogs {
     every index, stored in backlog.blocks {
-      if stored.holds_packet_over(capacity) { n > @backlog or (n == @backlog and index >= @block) }
+      if stored.holds_packet_over(capacity) {
+        n > @position or (n == @position and index >= @block)
+      }
     }
   }
 }
@@ -129,16 +131,16 @@ inline fn Search.next(edit self, backlogs: [Backlog], capacity: Int) -> Pick? {
     are_at_most(backlogs, capacity)
   }
 
-  while backlogs.get(@backlog) is some(backlog) {
+  while backlogs.get(@position) is some(backlog) {
     invariant @is_for(backlogs, capacity)
 
     if backlog.find_larger(@block, capacity) is some(index) {
       @block = index
       bit = backlog.blocks[index].delivery.unacknowledged.trailing_zeros()
-      return Pick { backlog: u8(@backlog), block: index, bit: u8(bit) }
+      return Pick { position: u8(@position), block: index, bit: u8(bit) }
     }
 
-    self = Search { backlog: @backlog + 1 }
+    self = Search { position: @position + 1 }
   }
 
   none
@@ -153,7 +155,7 @@ spec fn are_at_most(backlogs: [Backlog], size: Int) -> Bool {
 
 // The blocks of one backlog that overlap `span`. None has a plane whose turn is before `bound`,
 // unless it's in another stretch too.
-data Stretch { backlog: u8, span: Span, weight: u32, bound: Turn = Turn {} }
+data Stretch { position: u8, span: Span, weight: u32, bound: Turn = Turn {} }
 
 fn goes_before(a: Stretch, b: Stretch) -> Bool { a.bound.is_before(b.bound) }
 
@@ -170,8 +172,8 @@ fn Stretch.first(self, backlogs: [Backlog], order: Order) -> (Pick, Turn)? {
     }
   }
 
-  backlog = backlogs[@backlog]
-  recent = order.recent[@backlog]
+  backlog = backlogs[@position]
+  recent = order.recent[@position]
   (start, end) = backlog.overlapping(@span)
   blocks = backlog.blocks[start..end]
   split = start + blocks.partition_point(stored => stored.header.end() <= recent.start)
@@ -180,7 +182,7 @@ fn Stretch.first(self, backlogs: [Backlog], order: Order) -> (Pick, Turn)? {
   bit = stored.delivery.unacknowledged.trailing_zeros()
   value = schedule.value_of(@weight, rank_of(stored.header, bit, backlog.sample_bits), backlog)
   turn = Turn { is_recent: index >= split, value, serial: stored.serial }
-  pick = Pick { backlog: @backlog, block: index, bit: u8(bit) }
+  pick = Pick { position: @position, block: index, bit: u8(bit) }
   prove is_held(pick, backlogs) and @has(held_at(pick, backlogs))
   prove turn == order.turn(held_at(pick, backlogs))
   prove every held: Held {
@@ -224,17 +226,17 @@ pub fn Queue.new(backlogs: [Backlog], take order: Order) -> Queue {
 
   lanes = schedule.lanes_of(backlogs, order.boosts)
   stretches = lanes.map(lane => {
-    blocks = backlogs[lane.backlog].blocks
+    blocks = backlogs[lane.position].blocks
     span = Span { start: blocks[lane.start].header.first, end: blocks[lane.end - 1].header.end() }
-    Stretch { backlog: lane.backlog, span, weight: lane.weight }
+    Stretch { position: lane.position, span, weight: lane.weight }
   })
 
   prove every held: Held {
     if held.is_in(backlogs) { order.is_bounded(held, stretches) }
   } by {
     pick = held.pick(backlogs)
-    prove schedule.is_in_a_lane(lanes, pick.backlog, pick.block)
-    if lanes.find_where(lane => lane.has(pick.backlog, pick.block)) is some(n) {
+    prove schedule.is_in_a_lane(lanes, pick.position, pick.block)
+    if lanes.find_where(lane => lane.has(pick.position, pick.block)) is some(n) {
       prove stretches[n].has(held) and stretches[n].bound == Turn {}
     }
   }
@@ -256,7 +258,7 @@ pub fn Queue.set_capacity(edit self, capacity: Int?, backlogs: ProofOnly<List<Ba
 pub spec fn has_grown(after: [Backlog], before: [Backlog], position: Int, span: Span) -> Bool {
   after.size == before.size and every held: Held {
     if held.is_in(after) {
-      held.is_in(before) or (held.backlog == position and held.header.is_inside(span))
+      held.is_in(before) or (held.position == position and held.header.is_inside(span))
     }
   }
 }
@@ -297,7 +299,7 @@ pub fn Queue.after_recording(
 
   // Only those blocks can have an earlier turn than they had.
   prove every held: Held {
-    is_changed = held.backlog == position
+    is_changed = held.position == position
       and (held.header.span().overlaps(aged) or held.header.span().overlaps(added))
     if held.is_in(backlogs) and not is_changed { @order.is_bounded(held, @stretches.items()) }
   }
@@ -337,7 +339,7 @@ fn Queue.add_stretches(
   claim every held: Held {
     if result
         and held.is_in(backlogs)
-        and held.backlog == position
+        and held.position == position
         and held.header.span().overlaps(span) {
       @order.is_bounded(held, @stretches.items())
     }
@@ -349,7 +351,7 @@ fn Queue.add_stretches(
   for index in start..end {
     invariant every done in start..index {
       any stretch in @stretches.items() {
-        stretch.backlog == position
+        stretch.position == position
           and stretch.span == backlog.blocks[done].header.span()
           and stretch.bound == Turn {}
       }
@@ -357,7 +359,7 @@ fn Queue.add_stretches(
 
     header = backlog.blocks[index].header
     weight = u32(backlog.priority) * largest_factor(@order.boosts, position, header)
-    @stretches.push(Stretch { backlog: position, span: header.span(), weight }, goes_before)
+    @stretches.push(Stretch { position, span: header.span(), weight }, goes_before)
   }
 
   true
@@ -368,7 +370,7 @@ fn largest_factor(boosts: [Boost], position: u8, header: Header) -> Weight {
 
   var largest: Weight = 1
   for boost in boosts {
-    if boost.backlog == position and boost.span.overlaps(header.span()) {
+    if boost.position == position and boost.span.overlaps(header.span()) {
       largest = max(largest, boost.factor)
     }
   }

@@ -2,24 +2,24 @@
 
 part of schedule
 
-spec fn Cover.has(self, backlog: Int, index: Int) -> Bool {
-  @backlog == backlog and @start <= index < @end
+spec fn Cover.has(self, position: Int, index: Int) -> Bool {
+  @position == position and @start <= index < @end
 }
 
 // A cover has just the blocks that a boost touches.
 spec fn Cover.is_for(self, boost: Boost, backlogs: [Backlog]) -> Bool {
-  @backlog == boost.backlog
+  @position == boost.position
     and @factor == boost.factor
-    and @backlog < backlogs.size
-    and @start < @end <= backlogs[@backlog].blocks.size
-    and every index, stored in backlogs[@backlog].blocks {
-      touches(boost, @backlog, stored.header) == (@start <= index < @end)
+    and @position < backlogs.size
+    and @start < @end <= backlogs[@position].blocks.size
+    and every index, stored in backlogs[@position].blocks {
+      touches(boost, @position, stored.header) == (@start <= index < @end)
     }
 }
 
 spec fn touches_nothing(boost: Boost, backlogs: [Backlog]) -> Bool {
-  boost.backlog < backlogs.size and every stored in backlogs[boost.backlog].blocks {
-    not touches(boost, boost.backlog, stored.header)
+  boost.position < backlogs.size and every stored in backlogs[boost.position].blocks {
+    not touches(boost, boost.position, stored.header)
   }
 }
 
@@ -35,36 +35,36 @@ spec fn are_covers(covers: [Cover], boosts: [Boost], backlogs: [Backlog]) -> Boo
 spec fn are_sorted(covers: [Cover]) -> Bool {
   every j in 0..covers.size {
     every i in 0..j {
-      covers[i].backlog < covers[j].backlog
-        or (covers[i].backlog == covers[j].backlog and covers[i].start <= covers[j].start)
+      covers[i].position < covers[j].position
+        or (covers[i].position == covers[j].position and covers[i].start <= covers[j].start)
     }
   }
 }
 
 // The sweep has begun each cover that starts before this block, and none that starts after it. It
 // has only dropped those that have ended.
-spec fn Sweep.is_at(self, backlog: Int, index: Int) -> Bool {
+spec fn Sweep.is_at(self, position: Int, index: Int) -> Bool {
   is_heap(@begun.items(), is_stronger)
     and (every cover in @begun.items() {
-      @covers.has(cover) and cover.backlog == backlog and cover.start <= index
+      @covers.has(cover) and cover.position == position and cover.start <= index
     })
     and every i, cover in @covers {
       if i < @next {
-        cover.backlog < backlog
-          or (cover.backlog == backlog and (cover.end <= index or @begun.items().has(cover)))
+        cover.position < position
+          or (cover.position == position and (cover.end <= index or @begun.items().has(cover)))
       } else {
-        cover.backlog > backlog or (cover.backlog == backlog and cover.start >= index)
+        cover.position > position or (cover.position == position and cover.start >= index)
       }
     }
 }
 
 // Says whether `factor` is the largest of the covers that have a block, or is 1 if none does.
-spec fn is_strongest(factor: Int, covers: [Cover], backlog: Int, index: Int) -> Bool {
+spec fn is_strongest(factor: Int, covers: [Cover], position: Int, index: Int) -> Bool {
   (every cover in covers {
-    if cover.has(backlog, index) { cover.factor <= factor }
+    if cover.has(position, index) { cover.factor <= factor }
   })
     and (factor == 1
-      or any cover in covers { cover.has(backlog, index) and cover.factor == factor })
+      or any cover in covers { cover.has(position, index) and cover.factor == factor })
 }
 
 proof fn strongest_is_boost(
@@ -81,30 +81,30 @@ proof fn strongest_is_boost(
   claim factor == boost_of(boosts, number, backlogs[number].blocks[index].header)
 }
 
-pub spec fn Lane.has(self, backlog: Int, index: Int) -> Bool {
-  @backlog == backlog and @start <= index < @end
+pub spec fn Lane.has(self, position: Int, index: Int) -> Bool {
+  @position == position and @start <= index < @end
 }
 
 // The lane's blocks exist, and each has the lane's weight.
 spec fn Lane.is_weighted(self, backlogs: [Backlog], boosts: [Boost]) -> Bool {
-  @backlog < backlogs.size
-    and @start < @end <= backlogs[@backlog].blocks.size
+  @position < backlogs.size
+    and @start < @end <= backlogs[@position].blocks.size
     and every index in @start..@end {
-      backlog = backlogs[@backlog]
-      @weight == backlog.priority * boost_of(boosts, @backlog, backlog.blocks[index].header)
+      backlog = backlogs[@position]
+      @weight == backlog.priority * boost_of(boosts, @position, backlog.blocks[index].header)
     }
 }
 
 spec fn are_apart(lanes: [Lane]) -> Bool {
   every j in 0..lanes.size {
     every i in 0..j {
-      lanes[i].backlog != lanes[j].backlog or lanes[i].end <= lanes[j].start
+      lanes[i].position != lanes[j].position or lanes[i].end <= lanes[j].start
     }
   }
 }
 
-pub spec fn is_in_a_lane(lanes: [Lane], backlog: Int, index: Int) -> Bool {
-  any lane in lanes { lane.has(backlog, index) }
+pub spec fn is_in_a_lane(lanes: [Lane], position: Int, index: Int) -> Bool {
+  any lane in lanes { lane.has(position, index) }
 }
 
 // Each block is in one lane, which has its weight.
@@ -117,11 +117,11 @@ spec fn are_lanes(lanes: [Lane], backlogs: [Backlog], boosts: [Boost]) -> Bool {
 }
 
 spec fn Lane.is_at_start(self, backlogs: [Backlog]) -> Bool {
-  @backlog < backlogs.size and @at == @start and @rank == backlogs[@backlog].sample_bits - 1
+  @position < backlogs.size and @at == @start and @rank == backlogs[@position].sample_bits - 1
 }
 
 spec fn Lane.has_layout(self, other: Lane) -> Bool {
-  @backlog == other.backlog
+  @position == other.position
     and @start == other.start
     and @end == other.end
     and @weight == other.weight
@@ -173,14 +173,14 @@ spec fn Lane.is_sought(
 spec fn rank_in(plan: Pass, pick: Pick) -> Int {
   require plan.is_waiting(pick)
 
-  rank_of(plan.block_of(pick).header, pick.bit, plan.backlogs[pick.backlog].sample_bits)
+  rank_of(plan.block_of(pick).header, pick.bit, plan.backlogs[pick.position].sample_bits)
 }
 
 // An unsent plane is flagged under its rank, and no other plane of its block has that rank.
 proof fn waits_at_its_rank(plan: Pass, pick: Pick) {
   require plan.is_waiting(pick)
 
-  spec sample_bits = plan.backlogs[pick.backlog].sample_bits
+  spec sample_bits = plan.backlogs[pick.position].sample_bits
   spec rank = rank_in(plan, pick)
   claim 0 <= rank < sample_bits and plan.block_of(pick).waits_at(rank, sample_bits)
   claim pick.bit == min(rank, plan.block_of(pick).header.top_bit())
@@ -202,7 +202,7 @@ proof fn pick_adds_up(plan: Pass, picks: [Pick], next: Pick) {
 // The lane has passed each of its planes that was picked, and none that still could be.
 spec fn Lane.is_current(self, plan: Pass, picks: [Pick]) -> Bool {
   @start <= @at and every pick: Pick {
-    if @has(pick.backlog, pick.block) and plan.is_waiting(pick) {
+    if @has(pick.position, pick.block) and plan.is_waiting(pick) {
       @is_right_about(plan, picks, pick)
     }
   }
@@ -221,27 +221,31 @@ spec fn Lane.is_right_about(self, plan: Pass, picks: [Pick], pick: Pick) -> Bool
 // None of the lane's planes can still be picked.
 spec fn Lane.is_spent(self, plan: Pass, picks: [Pick]) -> Bool {
   every pick: Pick {
-    if @has(pick.backlog, pick.block) { not plan.can_follow(picks, pick) }
+    if @has(pick.position, pick.block) { not plan.can_follow(picks, pick) }
   }
 }
 
 // The lane is at an unsent plane.
 spec fn Lane.is_ready(self, plan: Pass) -> Bool {
-  @backlog < plan.backlogs.size
-    and @at < min(@end, plan.backlogs[@backlog].blocks.size)
-    and plan.backlogs[@backlog].blocks[@at].waits_at(@rank, plan.backlogs[@backlog].sample_bits)
+  @position < plan.backlogs.size
+    and @at < min(@end, plan.backlogs[@position].blocks.size)
+    and plan.backlogs[@position].blocks[@at].waits_at(@rank, plan.backlogs[@position].sample_bits)
 }
 
 spec fn Lane.next_pick(self, plan: Pass) -> Pick {
   require @is_ready(plan)
 
-  Pick { backlog: @backlog, block: @at, bit: u8(plan.backlogs[@backlog].blocks[@at].bit_of(@rank)) }
+  Pick {
+    position: @position,
+    block: @at,
+    bit: u8(plan.backlogs[@position].blocks[@at].bit_of(@rank)),
+  }
 }
 
 spec fn Lane.next_offer(self, plan: Pass, number: Size) -> Offer {
   require @is_ready(plan)
 
-  @offer(plan.backlogs[@backlog], number)
+  @offer(plan.backlogs[@position], number)
 }
 
 // The lane's next plane is its one offer, or else it has no offer and is spent.
@@ -279,8 +283,8 @@ proof fn starts_current(plan: Pass, lane: Lane) {
 proof fn seek_keeps_current(plan: Pass, picks: [Pick], before: Lane, lane: Lane, is_found: Bool) {
   spec max_size = plan.budget - plan.total_cost(picks) - plan.overhead
 
-  require before.backlog < plan.backlogs.size, before.is_current(plan, picks)
-  require lane.is_sought(before, plan.backlogs[before.backlog], max_size, is_found)
+  require before.position < plan.backlogs.size, before.is_current(plan, picks)
+  require lane.is_sought(before, plan.backlogs[before.position], max_size, is_found)
 
   claim if is_found {
     lane.is_ready(plan) and lane.is_current(plan, picks)
@@ -289,7 +293,7 @@ proof fn seek_keeps_current(plan: Pass, picks: [Pick], before: Lane, lane: Lane,
   }
 
   prove every pick: Pick {
-    if lane.has(pick.backlog, pick.block) and plan.can_follow(picks, pick) {
+    if lane.has(pick.position, pick.block) and plan.can_follow(picks, pick) {
       is_found and lane.awaits(pick.block, rank_in(plan, pick))
     }
   } by {
@@ -311,7 +315,7 @@ proof fn step_keeps_current(plan: Pass, earlier: [Pick], picks: [Pick], lane: La
 
   pick_adds_up(plan, earlier, next)
   prove every pick: Pick {
-    if lane.has(pick.backlog, pick.block) and plan.is_waiting(pick) {
+    if lane.has(pick.position, pick.block) and plan.is_waiting(pick) {
       moved.is_right_about(plan, picks, pick)
     }
   } by {
@@ -328,7 +332,7 @@ proof fn stays_offered(
   number: Size,
   offers: [Offer],
 ) {
-  require is_offered(plan, picks, lane, number, offers), not lane.has(next.backlog, next.block)
+  require is_offered(plan, picks, lane, number, offers), not lane.has(next.position, next.block)
 
   claim is_offered(plan, with_pick(plan, picks, next), lane, number, offers)
 
@@ -351,7 +355,7 @@ proof fn copies_stay_right(plan: Pass, picks: [Pick], next: Pick) {
 proof fn offer_leads_lane(plan: Pass, lane: Lane, number: Size, pick: Pick) {
   require lane.is_weighted(plan.backlogs, plan.boosts), lane.is_ready(plan)
   require plan.is_waiting(pick),
-    pick.backlog == lane.backlog,
+    pick.position == lane.position,
     lane.awaits(pick.block, rank_in(plan, pick))
 
   spec offer = lane.next_offer(plan, number)
@@ -363,7 +367,7 @@ proof fn offer_leads_lane(plan: Pass, lane: Lane, number: Size, pick: Pick) {
 
   waits_at_its_rank(plan, pick)
   prove plan.value(pick)
-    == lane.weight << (32 - plan.backlogs[lane.backlog].sample_bits + rank_in(plan, pick))
+    == lane.weight << (32 - plan.backlogs[lane.position].sample_bits + rank_in(plan, pick))
   prove lane.weight > 0
 }
 
@@ -394,8 +398,8 @@ proof fn next_is_best(
   prove every other: Pick {
     if plan.can_follow(picks, other) { not plan.is_better(other, next) }
   } by {
-    prove is_in_a_lane(layout, other.backlog, other.block)
-    if layout.find_where(each => each.has(other.backlog, other.block)) is some(n) {
+    prove is_in_a_lane(layout, other.position, other.block)
+    if layout.find_where(each => each.has(other.position, other.block)) is some(n) {
       owner = if n == number { lane } else { lanes[n] }
       prove owner.is_ready(plan) and owner.is_current(plan, picks)
       prove owner.is_right_about(plan, picks, other)
@@ -422,8 +426,8 @@ proof fn no_offers_means_full(
   prove every other: Pick {
     if plan.is_waiting(other) { not plan.can_follow(picks, other) }
   } by {
-    prove is_in_a_lane(layout, other.backlog, other.block)
-    if layout.find_where(each => each.has(other.backlog, other.block)) is some(n) {
+    prove is_in_a_lane(layout, other.position, other.block)
+    if layout.find_where(each => each.has(other.position, other.block)) is some(n) {
       prove lanes[n].is_spent(plan, picks)
     }
   }

@@ -96,7 +96,7 @@ spec fn are_boosts_for(
   positions: Map<InstrumentId, u8>,
 ) -> Bool {
   boosts.size == requests.size and every i, request in requests {
-    positions.get(request.instrument) == boosts[i].backlog
+    positions.get(request.instrument) == boosts[i].position
       and boosts[i].span == request.span
       and boosts[i].factor == request.boost
   }
@@ -125,9 +125,9 @@ proof fn boosts_agree(
 // The pick that would send a plane.
 spec fn Sender.pick_for(self, plane: Plane) -> Pick {
   position = @positions.get(plane.header.instrument)
-    else return Pick { backlog: 0, block: 0, bit: 0 }
+    else return Pick { position: 0, block: 0, bit: 0 }
   index = @backlogs[position].blocks.find_where(stored => stored.header == plane.header) else 0
-  Pick { backlog: position, block: index, bit: u8(plane.bit) }
+  Pick { position, block: index, bit: u8(plane.bit) }
 }
 
 // These two say that the waiting picks and the unsent planes match one to one.
@@ -139,7 +139,7 @@ proof fn pick_has_plane(sender: Sender, plan: Pass, pick: Pick) {
   claim sender.value(plane) == plan.value(pick)
   claim plane.packet().size + plan.overhead == plan.cost(pick)
 
-  boosts_agree(sender, plan.boosts, sender.ledger.requests, pick.backlog, plane.header)
+  boosts_agree(sender, plan.boosts, sender.ledger.requests, pick.position, plane.header)
 }
 
 proof fn plane_has_pick(sender: Sender, plan: Pass, plane: Plane) {
@@ -328,9 +328,9 @@ spec fn are_marked(backlogs: [Backlog], before: [Backlog], picks: [Pick]) -> Boo
       backlog.has_blocks_of(before[n]) and identical(backlog.store, before[n].store)
     })
     and every pick: Pick {
-      if pick.backlog < before.size and pick.block < before[pick.backlog].blocks.size {
-        was = before[pick.backlog].blocks[pick.block].delivery.status(pick.bit)
-        now = backlogs[pick.backlog].blocks[pick.block].delivery.status(pick.bit)
+      if pick.position < before.size and pick.block < before[pick.position].blocks.size {
+        was = before[pick.position].blocks[pick.block].delivery.status(pick.bit)
+        now = backlogs[pick.position].blocks[pick.block].delivery.status(pick.bit)
         now == if picks.has(pick) { :sent } else { was }
       }
     }
@@ -385,14 +385,14 @@ proof fn turn_is_true(sender: Sender, order: Order, pick: Pick) {
   require is_order_of(order, sender.ledger, sender.positions),
     shedding.is_held(pick, sender.backlogs)
 
-  spec plane = sender.backlogs[pick.backlog].plane_at(pick.block, pick.bit)
+  spec plane = sender.backlogs[pick.position].plane_at(pick.block, pick.bit)
   spec turn = order.turn(shedding.held_at(pick, sender.backlogs))
   claim order.is_too_large(shedding.held_at(pick, sender.backlogs)) == sender.is_too_large(plane)
   claim turn.is_recent == sender.is_recent(plane.header)
   claim turn.value == sender.value(plane)
   claim turn.serial == sender.serial(plane.header)
 
-  boosts_agree(sender, order.boosts, sender.ledger.requests, pick.backlog, plane.header)
+  boosts_agree(sender, order.boosts, sender.ledger.requests, pick.position, plane.header)
 }
 
 spec fn Sender.has_none_too_large(self) -> Bool {
@@ -417,7 +417,7 @@ proof fn none_is_too_large(sender: Sender) {
   } by {
     if sender.status(plane) != :absent {
       pick = sender.pick_for(plane)
-      backlog = sender.backlogs[pick.backlog]
+      backlog = sender.backlogs[pick.position]
       prove plane.packet().size <= backlog.blocks[pick.block].held_bytes()
       prove backlog.blocks[pick.block].held_bytes() <= backlog.held_bytes <= sender.total_held()
     }
@@ -428,7 +428,7 @@ proof fn first_is_next_to_shed(sender: Sender, order: Order, pick: Pick) {
   require is_order_of(order, sender.ledger, sender.positions),
     order.starts_with(pick, sender.backlogs)
 
-  spec plane = sender.backlogs[pick.backlog].plane_at(pick.block, pick.bit)
+  spec plane = sender.backlogs[pick.position].plane_at(pick.block, pick.bit)
   claim sender.is_next_to_shed(plane)
 
   turn_is_true(sender, order, pick)
@@ -442,7 +442,7 @@ proof fn first_is_next_to_shed(sender: Sender, order: Order, pick: Pick) {
 proof fn next_spares_best(sender: Sender, pick: Pick) {
   require shedding.is_held(pick, sender.backlogs)
 
-  spec plane = sender.backlogs[pick.backlog].plane_at(pick.block, pick.bit)
+  spec plane = sender.backlogs[pick.position].plane_at(pick.block, pick.bit)
 
   require sender.is_next_to_shed(plane)
 

@@ -3,14 +3,14 @@
 part of shedding
 
 spec fn Stretch.has(self, held: Held) -> Bool {
-  @backlog == held.backlog
+  @position == held.position
     and max(@span.start, held.header.first) < min(@span.end, held.header.first + held.header.count)
 }
 
 // The stretch has the weight of each of its blocks, and none of the numbers that are yet to come.
 spec fn Order.fits(self, stretch: Stretch, backlogs: [Backlog]) -> Bool {
-  stretch.backlog < @recent.size
-    and stretch.span.end <= @recent[stretch.backlog].end
+  stretch.position < @recent.size
+    and stretch.span.end <= @recent[stretch.position].end
     and every held: Held {
       if held.is_in(backlogs) and stretch.has(held) { stretch.weight == @weight(held) }
     }
@@ -44,15 +44,15 @@ spec fn Held.pick(self, backlogs: [Backlog]) -> Pick {
   require @is_in(backlogs)
   claim is_held(result, backlogs) and held_at(result, backlogs) == self
 
-  block = backlogs[@backlog].blocks.find_where(stored => stored.header == @header) else 0
-  Pick { backlog: @backlog, block, bit: u8(@bit) }
+  block = backlogs[@position].blocks.find_where(stored => stored.header == @header) else 0
+  Pick { position: @position, block, bit: u8(@bit) }
 }
 
 // Among blocks of one weight and kind, the order goes by rank and then by age.
 proof fn lowest_goes_first(order: Order, backlogs: [Backlog], pick: Pick, other: Pick) {
-  require is_held(pick, backlogs), is_held(other, backlogs), other.backlog == pick.backlog
+  require is_held(pick, backlogs), is_held(other, backlogs), other.position == pick.position
 
-  spec backlog = backlogs[pick.backlog]
+  spec backlog = backlogs[pick.position]
   spec a = held_at(pick, backlogs)
   spec b = held_at(other, backlogs)
 

@@ -83,11 +83,11 @@ fn Sender.shed(edit self) {
 fn Sender.shed_plane(edit self, pick: Pick) -> Int {
   proved require @queue is none, shedding.is_held(pick, @backlogs)
 
-  spec plane = (old @backlogs)[pick.backlog].plane_at(pick.block, pick.bit)
+  spec plane = (old @backlogs)[pick.position].plane_at(pick.block, pick.bit)
 
   // No plane is shed while it's within its capacity, or while it keeps one that comes earlier.
   proved require not @is_within_capacity()
-  proved require @is_next_to_shed(@backlogs[pick.backlog].plane_at(pick.block, pick.bit))
+  proved require @is_next_to_shed(@backlogs[pick.position].plane_at(pick.block, pick.bit))
 
   // Just that plane is lost, and it counts toward its instrument's total.
   claim every other: Plane {
@@ -99,9 +99,9 @@ fn Sender.shed_plane(edit self, pick: Pick) -> Int {
   claim @backlogs.size == old @backlogs.size
     and every n, backlog in @backlogs { backlog.has_blocks_of((old @backlogs)[n]) }
 
-  size = @backlogs[pick.backlog].blocks[pick.block].packet_size
-  @backlogs[pick.backlog].shed(pick.block, pick.bit)
-  @ledger.streams[pick.backlog].shed_bytes += size
+  size = @backlogs[pick.position].blocks[pick.block].packet_size
+  @backlogs[pick.position].shed(pick.block, pick.bit)
+  @ledger.streams[pick.position].shed_bytes += size
   size
 }
 

@@ -44,7 +44,7 @@ fn Sender.mark_sent(edit self, picks: [Pick]) {
     invariant are_marked(@backlogs, old @backlogs, picks[..done])
 
     if done > 0 and picks[done - 1] == pick { continue }  // It's a copy.
-    @backlogs[pick.backlog].mark_sent(pick.block, pick.bit)
+    @backlogs[pick.position].mark_sent(pick.block, pick.bit)
   }
 }
 

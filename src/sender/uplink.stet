@@ -58,8 +58,8 @@ fn Sender.boosts(self) -> List<Boost> {
   claim @are_boosts(result, @ledger.requests)
 
   @ledger.requests.map(request => {
-    backlog = @positions.get(request.instrument) else panic("a request's instrument is known")
-    Boost { backlog, span: request.span, factor: request.boost }
+    position = @positions.get(request.instrument) else panic("a request's instrument is known")
+    Boost { position, span: request.span, factor: request.boost }
   })
 }
 
