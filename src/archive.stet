@@ -12,7 +12,8 @@ import ./wire { PacketError, Plane }
 pub type Archive {
   pub readonly catalog: Catalog,
   pub readonly store: Store = Store.new(),
-  recent: Position = Position {},  // The last plane's block was here, so the next is likely near.
+  // The last plane's block was here, so the next is likely near.
+  last_added: Position = Position {},
 }
   claim every partial: Partial {
     if @catalog.has(partial) { is_stored(partial, @store) }
@@ -178,7 +179,7 @@ pub inline fn Archive.add(edit self, plane: Plane) fails PacketError {
   claim fails == any other: Plane { (old self).has(other) and other.contradicts(plane) }
 
   header = plane.header
-  var at = @catalog.find_near(header.first, @recent)
+  var at = @catalog.find_near(header.first, @last_added)
   proof catalog.none_is_skipped(@catalog, at, header.first)
   if not @catalog.starts_before(at, header.end()) {
     at = @catalog.insert(at, header, @store.add_slots(header.top_bit() + 1))
@@ -213,7 +214,7 @@ pub inline fn Archive.add(edit self, plane: Plane) fails PacketError {
     fail :conflict
   }
 
-  @recent = at
+  @last_added = at
 }
 
 // Drops the blocks that lie wholly inside `span`.
@@ -247,7 +248,7 @@ pub fn Archive.discard(edit self, span: Span) {
   }
 
   @catalog.discard(span)
-  @recent = Position {}
+  @last_added = Position {}
   prove every plane: Plane {
     @has(plane) == ((old self).has(plane) and not plane.header.is_inside(span))
   }

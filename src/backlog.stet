@@ -40,17 +40,17 @@ pub type Backlog {
   pub readonly sample_bits: SampleBits,
   pub readonly priority: Weight,
 
-  // These are in order. One that's finished with has a complete delivery, and stays until `tidy`.
+  // These are in order. One that has gone holds no plane, but stays in the list until `tidy`.
   pub readonly blocks: List<Stored> = [],
   groups: List<Group> = [],
   waiting: List<List<u64>>,  // For each rank and group, the blocks whose plane is unsent.
   lowest_ranks: MinTree = MinTree.new(),  // This has each block's `lowest_rank`.
   pub readonly store: Store = Store.new(),
   pub readonly smallest_packet: u32 = u32.max_value(),
-  pub readonly largest_packet: u32 = 0,  // No unfinished block has a larger one.
-  unfinished: Size = 0,
-  pub readonly stored_bytes: Size = 0,  // It counts all of the planes of each unfinished block.
-  pub readonly held_bytes: Size = 0,    // It counts the packet of each unacknowledged plane.
+  pub readonly largest_packet: u32 = 0,  // No held packet is larger.
+  held_blocks: Size = 0,                 // It counts the blocks that haven't gone.
+  pub readonly stored_bytes: Size = 0,   // It counts all of the planes of each of those.
+  pub readonly held_bytes: Size = 0,     // It counts the packet of each unacknowledged plane.
 }
   claim @groups.size == @blocks.size.ceil_div(64) and @waiting.size == @sample_bits
   claim every words in @waiting { words.size == @groups.size }
@@ -69,22 +69,22 @@ pub type Backlog {
   }
   claim are_flagged(@blocks, @waiting)
   claim are_stored(@blocks, @store)
-  claim @unfinished == @blocks.count(stored => not stored.delivery.is_complete())
+  claim @held_blocks == @blocks.count(stored => not stored.delivery.is_all_gone())
   claim @held_bytes == @blocks.sum(stored => stored.held_bytes())
   claim are_ranked(@blocks, @lowest_ranks.values, @sample_bits)
 
 pub fn Stored.held_bytes(self) -> Int { @delivery.unacknowledged.count_ones() * @packet_size }
 
 pub fn Stored.holds_packet_over(self, size: Int) -> Bool {
-  @packet_size > size and not @delivery.is_complete()
+  @packet_size > size and not @delivery.is_all_gone()
 }
 
-// A finished block has this in place of a rank.
+// A block that has gone has this in place of a rank.
 const no_rank: u8 = 32
 
 // The rank of the lowest plane that a block still holds.
 pub fn Stored.lowest_rank(self, sample_bits: SampleBits) -> u8 {
-  if @delivery.is_complete() { return no_rank }
+  if @delivery.is_all_gone() { return no_rank }
   u8(rank_of(@header, @delivery.unacknowledged.trailing_zeros(), sample_bits))
 }
 
@@ -193,12 +193,12 @@ pub fn Backlog.is_empty(self) -> Bool {
   claim result == every plane: Plane { @status(plane) == :absent }
 
   prove every index, stored in @blocks {
-    if not stored.delivery.is_complete() {
+    if not stored.delivery.is_all_gone() {
       @status(@plane_at(index, stored.delivery.unacknowledged.trailing_zeros())) != :absent
     }
   }
 
-  @unfinished == 0
+  @held_blocks == 0
 }
 
 pub inline fn rank_of(header: Header, bit: Bit, sample_bits: SampleBits) -> Rank {
@@ -208,15 +208,15 @@ pub inline fn rank_of(header: Header, bit: Bit, sample_bits: SampleBits) -> Rank
 // Returns the bit of a block's plane of some rank.
 pub fn Stored.bit_of(self, rank: Rank) -> Bit { min(rank, @header.top_bit()) }
 
-// Adds a block after the others. `plane` gives each of its unacknowledged planes.
-pub fn Backlog.push(
+// Adds a block after the others, and stores each of its unacknowledged planes, which `plane` gives.
+pub fn Backlog.add_with_planes(
   edit self,
   header: Header,
   serial: Size,
   delivery: Delivery,
   plane: fn(Bit) -> [u8],
 ) {
-  require header.top_bit() < @sample_bits, not delivery.is_complete()
+  require header.top_bit() < @sample_bits, not delivery.is_all_gone()
   require delivery.unacknowledged <= header.all_planes()
   require if @blocks.last() is some(last) {
     last.header.end() <= header.first and last.serial < serial
@@ -261,13 +261,19 @@ pub fn Backlog.push(
     @store.put(slot + bit, rank_of(header, bit, @sample_bits), bytes)
   })
 
-  @add(header, serial, delivery, slot)
+  @add_already_stored(header, serial, delivery, slot)
   prove are_intact(old @blocks, @store, old @store)
 }
 
 // Adds a block whose planes are already in the store.
-inline fn Backlog.add(edit self, header: Header, serial: Size, delivery: Delivery, slot: Slot) {
-  proved require header.top_bit() < @sample_bits, not delivery.is_complete()
+inline fn Backlog.add_already_stored(
+  edit self,
+  header: Header,
+  serial: Size,
+  delivery: Delivery,
+  slot: Slot,
+) {
+  proved require header.top_bit() < @sample_bits, not delivery.is_all_gone()
   proved require delivery.unacknowledged <= header.all_planes()
   proved require is_stored(header, delivery, slot, @store)
   proved require if @blocks.last() is some(last) {
@@ -277,7 +283,7 @@ inline fn Backlog.add(edit self, header: Header, serial: Size, delivery: Deliver
   }
 
   claim @sample_bits == old @sample_bits and @priority == old @priority
-  claim identical(@store, old @store) and @unfinished == old @unfinished + 1
+  claim identical(@store, old @store) and @held_blocks == old @held_blocks + 1
   claim @blocks.size == old @blocks.size + 1 and @blocks[..old @blocks.size] == old @blocks
   claim @blocks.last() is some(added)
     and added == Stored { ..added, header, serial, delivery, slot }
@@ -300,7 +306,7 @@ inline fn Backlog.add(edit self, header: Header, serial: Size, delivery: Deliver
   @lowest_ranks.push(@blocks[index].lowest_rank(@sample_bits))
   @smallest_packet = min(@smallest_packet, packet_size)
   @largest_packet = max(@largest_packet, packet_size)
-  @unfinished += 1
+  @held_blocks += 1
   @stored_bytes += header.depth() * header.plane_size()
   @held_bytes += @blocks[index].held_bytes()
 }
@@ -618,7 +624,7 @@ pub fn Backlog.discard(edit self, span: Span) {
     invariant every other, stored in @blocks { other < at or stored.header.first >= span.start }
     invariant every other, stored in @blocks {
       if other < at and stored.header.is_inside(span) {
-        stored.delivery.is_complete()
+        stored.delivery.is_all_gone()
       } else {
         stored == (old @blocks)[other]
       }
@@ -639,11 +645,11 @@ pub fn Backlog.discard(edit self, span: Span) {
 pub fn Backlog.find_lowest(self, start: Size, end: Size) -> Size? {
   require end <= @blocks.size
   claim if result is some(index) {
-    start <= index < end and not @blocks[index].delivery.is_complete()
+    start <= index < end and not @blocks[index].delivery.is_all_gone()
   }
 
   claim every other in start..end {
-    if not @blocks[other].delivery.is_complete() {
+    if not @blocks[other].delivery.is_all_gone() {
       result is some(index) and @is_as_low(index, other)
     }
   }
@@ -694,9 +700,9 @@ pub fn Backlog.shed(edit self, index: Size, bit: Bit) {
   @set_delivery(index, @blocks[index].delivery.without(bit))
 }
 
-// Changes an unfinished block's delivery, and frees the planes that it no longer needs.
+// Changes a held block's delivery, and frees the planes that it no longer needs.
 inline fn Backlog.set_delivery(edit self, index: Size, delivery: Delivery) {
-  proved require index < @blocks.size, not @blocks[index].delivery.is_complete()
+  proved require index < @blocks.size, not @blocks[index].delivery.is_all_gone()
   proved require delivery.unacknowledged & ~@blocks[index].delivery.unacknowledged == 0
   proved require @blocks[index].delivery.is_in_doubt() or not delivery.is_in_doubt()
   claim @sample_bits == old @sample_bits and @priority == old @priority
@@ -718,9 +724,9 @@ inline fn Backlog.set_delivery(edit self, index: Size, delivery: Delivery) {
   @lowest_ranks.set(index, stored.lowest_rank(@sample_bits))
   proof flag_is_alone(@groups[index / 64].in_doubt, index)
   if not delivery.is_in_doubt() { @groups[index / 64].in_doubt &= ~flag_of(index) }
-  if delivery.is_complete() {
+  if delivery.is_all_gone() {
     @store.retire_slots(header.top_bit() + 1)
-    @unfinished -= 1
+    @held_blocks -= 1
     @stored_bytes -= header.depth() * header.plane_size()
   }
 }
@@ -736,18 +742,18 @@ spec fn are_intact(blocks: [Stored], store: Store, before: Store) -> Bool {
   }
 }
 
-// Drops the finished blocks, if they take up most of the memory or are most of the blocks.
+// Drops the blocks that have gone, if they take up most of the memory or are most of the blocks.
 pub fn Backlog.tidy(edit self) {
   claim @is_part_of(old self) and @held_bytes == old @held_bytes
   claim every plane: Plane { @status(plane) == (old self).status(plane) }
 
   // So the memory goes by what's held, and not by how long the mission has lasted.
-  claim @blocks.size <= 2 * @blocks.count(stored => not stored.delivery.is_complete()) + 64
+  claim @blocks.size <= 2 * @blocks.count(stored => not stored.delivery.is_all_gone()) + 64
 
   if @store.is_wasteful() {
-    @repack()
-  } else if @blocks.size > 2 * @unfinished + 64 {
-    @drop_finished()
+    @tidy_by_copying()
+  } else if @blocks.size > 2 * @held_blocks + 64 {
+    @tidy_in_place()
   } else if @largest_packet > @held_bytes {
     @measure_largest_packet()  // That packet must have gone, so `find_larger` needn't look for it.
   }
@@ -759,19 +765,19 @@ fn Backlog.measure_largest_packet(edit self) {
 
   var largest: u32 = 0
   for stored in @blocks {
-    if not stored.delivery.is_complete() { largest = max(largest, stored.packet_size) }
+    if not stored.delivery.is_all_gone() { largest = max(largest, stored.packet_size) }
   }
 
   @largest_packet = largest
 }
 
-// Drops the finished blocks, and copies the others' planes to free the room between them.
-fn Backlog.repack(edit self) {
+// Drops the blocks that have gone, and copies the others' planes to free the room between them.
+fn Backlog.tidy_by_copying(edit self) {
   claim @is_tidied(old self)
 
   var tidied = Backlog.new(@sample_bits, @priority)
   for index, stored in @blocks {
-    invariant tidied.unfinished == tidied.blocks.size
+    invariant tidied.held_blocks == tidied.blocks.size
     invariant tidied.held_bytes == @blocks[..index].sum(done => done.held_bytes())
 
     invariant every plane: Plane {
@@ -783,16 +789,21 @@ fn Backlog.repack(edit self) {
         }
     }
 
-    if stored.delivery.is_complete() { continue }
-    tidied.push(stored.header, stored.serial, stored.delivery, bit => @plane(stored, bit))
+    if stored.delivery.is_all_gone() { continue }
+    tidied.add_with_planes(
+      stored.header,
+      stored.serial,
+      stored.delivery,
+      bit => @plane(stored, bit),
+    )
   }
 
   self = tidied
 }
 
-// Drops the finished blocks, and leaves the others' planes where they are. Copying large ones would
-// take as much memory again.
-fn Backlog.drop_finished(edit self) {
+// Drops the blocks that have gone, and leaves the others' planes where they are. Copying large
+// ones would take as much memory again.
+fn Backlog.tidy_in_place(edit self) {
   claim @is_tidied(old self)
 
   var tidied = Backlog.new(@sample_bits, @priority), slot: Slot = 0
@@ -801,10 +812,10 @@ fn Backlog.drop_finished(edit self) {
     invariant tidied.sample_bits == @sample_bits and tidied.priority == @priority
     invariant tidied.has_kept(old self, index) and tidied.has_slots_of(old self, index, slot)
 
-    if stored.delivery.is_complete() { continue }
+    if stored.delivery.is_all_gone() { continue }
     count = stored.header.top_bit() + 1
     tidied.store.move_slots(stored.slot, slot, count)
-    tidied.add(stored.header, stored.serial, stored.delivery, slot)
+    tidied.add_already_stored(stored.header, stored.serial, stored.delivery, slot)
     slot += count
   }
 

@@ -117,7 +117,8 @@ pub fn Delivery.without(self, bit: Bit) -> Delivery {
   }
 }
 
-pub fn Delivery.is_complete(self) -> Bool { @unacknowledged == 0 }
+// Says whether every plane has been acknowledged, discarded or shed. Some may never have arrived.
+pub fn Delivery.is_all_gone(self) -> Bool { @unacknowledged == 0 }
 
 // Says whether a plane has been sent but not acknowledged. If none has, no receipt changes
 // anything.

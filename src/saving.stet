@@ -73,7 +73,7 @@ pub fn write_satellite(ledger: Ledger, backlogs: [Backlog]) -> List<u8> {
 }
 
 fn size_on_satellite(stored: Stored) -> Size {
-  if stored.delivery.is_complete() { return 0 }
+  if stored.delivery.is_all_gone() { return 0 }
   block_size(stored.header, stored.delivery.unacknowledged) + Progress.size.at
 }
 
@@ -85,7 +85,7 @@ fn write_satellite_part(edit out: [u8], blocks: [Stored], store: Store) {
       store.prefetch_planes(ahead.slot, ahead.delivery.unacknowledged)
     }
 
-    if stored.delivery.is_complete() { continue }
+    if stored.delivery.is_all_gone() { continue }
     held = stored.delivery.unacknowledged
     at += write_block(edit out[at..], stored.header, held, store, stored.slot)
     write_progress(edit out[at..][..Progress.size.at], stored)

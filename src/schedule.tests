@@ -17,7 +17,7 @@ fn Lone.backlog(self) -> Backlog {
   var backlog = Backlog.new(@sample_bits, @priority)
   delivery = Delivery.of(@header.all_planes(), @unsent, @unsent) else panic("it has those planes")
   plane = List.filled(@header.plane_size(), u8(0))
-  backlog.push(@header, @serial, delivery, _ => plane)
+  backlog.add_with_planes(@header, @serial, delivery, _ => plane)
   backlog
 }
 

@@ -35,18 +35,18 @@ pub proof fn overlapped_block_has_run(runs: [Run], header: Header) {
   wire.some_run_covers(runs, start, runs[runs.size - 1].span.end, max(header.first, start))
 }
 
-// It has the same planes, and no finished blocks.
+// It has the same planes, and no blocks that have gone.
 spec fn Backlog.is_tidied(self, before: Backlog) -> Bool {
   @is_part_of(before)
     and @held_bytes == before.held_bytes
-    and @unfinished == @blocks.size
+    and @held_blocks == @blocks.size
     and every plane: Plane { @status(plane) == before.status(plane) }
 }
 
-// It has just the unfinished ones of another backlog's first `count` blocks.
+// It has just the held ones of another backlog's first `count` blocks.
 spec fn Backlog.has_kept(self, before: Backlog, count: Int) -> Bool {
   0 <= count <= before.blocks.size
-    and @unfinished == @blocks.size
+    and @held_blocks == @blocks.size
     and @held_bytes == before.blocks[..count].sum(done => done.held_bytes())
     and (every kept in @blocks {
       any done in 0..count {
@@ -55,7 +55,7 @@ spec fn Backlog.has_kept(self, before: Backlog, count: Int) -> Bool {
     })
     and every done in 0..count {
       was = before.blocks[done]
-      was.delivery.is_complete() or any kept in @blocks { kept.header == was.header }
+      was.delivery.is_all_gone() or any kept in @blocks { kept.header == was.header }
     }
 }
 

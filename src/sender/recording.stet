@@ -76,7 +76,7 @@ fn add_blocks<T: Sample>(
     }
 
     delivery = Delivery.new(header.all_planes())
-    backlog.push(header, serial + done, delivery, bit => planes[bit * size..][..size])
+    backlog.add_with_planes(header, serial + done, delivery, bit => planes[bit * size..][..size])
   }
 }
 

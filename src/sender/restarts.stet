@@ -56,5 +56,5 @@ fn Sender.restore_block(edit self, found: saving.Block, serial: Size, delivery: 
     fail :unreadable
   }
 
-  backlog.push(header, serial, delivery, bit => found.plane(bit))
+  backlog.add_with_planes(header, serial, delivery, bit => found.plane(bit))
 }
