@@ -29,7 +29,13 @@ pub data Stored {
   slot: Slot,
 }
 
-// Describes 64 blocks in a row.
+// The bits in a u64.
+const word_size = 64
+
+// Any set of a group's blocks is one word, so a word's number is also its group's.
+const group_size = word_size
+
+// Describes `group_size` blocks in a row.
 data Group {
   first: SampleNumber,
   smallest_packet: u32,
@@ -52,7 +58,7 @@ pub type Backlog {
   pub readonly stored_bytes: Size = 0,   // It counts all of the planes of each of those.
   pub readonly held_bytes: Size = 0,     // It counts the packet of each unacknowledged plane.
 }
-  claim @groups.size == @blocks.size.ceil_div(64) and @waiting.size == @sample_bits
+  claim @groups.size == @blocks.size.ceil_div(group_size) and @waiting.size == @sample_bits
   claim every words in @waiting { words.size == @groups.size }
   claim every stored in @blocks {
     stored.fits(@sample_bits)
@@ -63,8 +69,8 @@ pub type Backlog {
   claim are_in_order(@blocks)
   claim are_grouped(@blocks, @groups)
   claim every number, group in @groups {
-    every k in 0..64 {
-      if has_bit(group.in_doubt, k) { 64 * number + k < @blocks.size }
+    every k in 0..word_size {
+      if has_bit(group.in_doubt, k) { group_size * number + k < @blocks.size }
     }
   }
   claim are_flagged(@blocks, @waiting)
@@ -117,10 +123,11 @@ pub spec fn are_in_order(blocks: [Stored]) -> Bool {
 // Each block's group is true to it.
 spec fn are_grouped(blocks: [Stored], groups: [Group]) -> Bool {
   every index, stored in blocks {
-    index / 64 < groups.size
-      and (index % 64 != 0 or groups[index / 64].first == stored.header.first)
-      and groups[index / 64].smallest_packet <= stored.packet_size
-      and has_bit(groups[index / 64].in_doubt, index % 64) == stored.delivery.is_in_doubt()
+    index / group_size < groups.size
+      and (index % group_size != 0 or groups[index / group_size].first == stored.header.first)
+      and groups[index / group_size].smallest_packet <= stored.packet_size
+      and has_bit(groups[index / group_size].in_doubt, index % group_size)
+        == stored.delivery.is_in_doubt()
   }
 }
 
@@ -291,12 +298,12 @@ inline fn Backlog.add_already_stored(
 
   index = @blocks.size
   packet_size = u32(wire.plane_packet_size(header))
-  if index % 64 == 0 {
+  if index % group_size == 0 {
     @groups.push(Group { first: header.first, smallest_packet: packet_size })
     for edit words in @waiting { words.push(0) }
   }
 
-  edit group = @groups[index / 64]
+  edit group = @groups[index / group_size]
   group.smallest_packet = min(group.smallest_packet, packet_size)
   proof flag_is_alone(group.in_doubt, index)
   if delivery.is_in_doubt() { group.in_doubt |= flag_of(index) }
@@ -360,11 +367,11 @@ fn Backlog.count_before(self, number: SampleNumber) -> Size {
   claim every index, stored in @blocks { (stored.header.first < number) == (index < result) }
 
   groups = @groups.partition_point(group => group.first < number)
-  prove groups == @groups.size or @blocks[64 * groups].header.first >= number
+  prove groups == @groups.size or @blocks[group_size * groups].header.first >= number
   if groups == 0 { return 0 }
-  start = 64 * (groups - 1)
+  start = group_size * (groups - 1)
   prove @blocks[start].header.first < number
-  blocks = @blocks[start..].first_items(64)
+  blocks = @blocks[start..].first_items(group_size)
   end = @groups.get(groups)?.first else blocks[blocks.size - 1].header.end()
   near = search.guess(number, @groups[groups - 1].first, end, blocks.size)
   start + search.partition_point_near(blocks, near, stored => stored.header.first < number)
@@ -383,6 +390,10 @@ pub fn Backlog.overlapping(self, span: Span) -> (Size, Size) {
   (start - Int(is_cut), @count_before(span.end))
 }
 
+// A pass mostly takes one plane from each block in turn. That's much quicker than a load from
+// memory, so the load has to start this many blocks early.
+const blocks_ahead = 12
+
 // Finds the first block in `start..end` that has an unsent plane of this rank, and whose packets
 // have at most `max_size` bytes.
 pub inline fn Backlog.find_waiting(
@@ -395,21 +406,23 @@ pub inline fn Backlog.find_waiting(
   claim if result is some(index) { start <= index < end and @can_send(index, rank, max_size) }
   claim every index in start..(result else end) { not @can_send(index, rank, max_size) }
 
-  words = @waiting[rank][..end.ceil_div(64)]
+  words = @waiting[rank][..end.ceil_div(word_size)]
   prove every index in 0..end {
-    has_bit(words[index / 64], index % 64)
+    has_bit(words[index / word_size], index % word_size)
       == (index < @blocks.size and @blocks[index].waits_at(rank, @sample_bits))
   }
 
-  var number = start / 64
-  var flags = (try words.get(number)) & (u64.max_value() <<% (start % 64))
+  var number = start / group_size
+  var flags = (try words.get(number)) & (u64.max_value() <<% (start % word_size))
   loop {
-    invariant start / 64 <= number
+    invariant start / group_size <= number
 
     if @groups[number].smallest_packet > max_size { flags = 0 }
     while flags != 0 {
-      invariant every k in 0..64 {
-        if has_bit(flags, k) { has_bit(words[number], k) and start <= 64 * number + k }
+      invariant every k in 0..word_size {
+        if has_bit(flags, k) {
+          has_bit(words[number], k) and start <= group_size * number + k
+        }
       }
 
       invariant every index in start..end {
@@ -417,9 +430,9 @@ pub inline fn Backlog.find_waiting(
       }
 
       proof takes_lowest_flag(flags)
-      index = 64 * number + flags.trailing_zeros()
+      index = group_size * number + flags.trailing_zeros()
       if index >= end { return none }
-      @blocks.prefetch(index + 12)
+      @blocks.prefetch(index + blocks_ahead)
       if @blocks[index].packet_size <= max_size { return index }
       flags &= flags - 1
     }
@@ -459,8 +472,8 @@ pub inline fn Backlog.mark_sent(edit self, index: Size, bit: Bit) {
   edit stored = @blocks[index]
   stored.delivery.mark_sent(bit)
   set_flag(edit @waiting[rank_of(stored.header, bit, @sample_bits)], index, false)
-  proof flag_is_alone(@groups[index / 64].in_doubt, index)
-  @groups[index / 64].in_doubt |= flag_of(index)
+  proof flag_is_alone(@groups[index / group_size].in_doubt, index)
+  @groups[index / group_size].in_doubt |= flag_of(index)
 }
 
 // Applies a receipt's runs to the blocks that they overlap.
@@ -570,20 +583,23 @@ fn Backlog.fetch_doubtful(self, span: Span) -> List<Size> {
   var doubtful = List<Size>()
   doubtful.reserve(128)
   var number = max(@groups.partition_point(group => group.first <= span.start) - 1, 0)
-  spec start = 64 * number
-  prove every n, group in @groups { group.first == @blocks[64 * n].header.first }
+  spec start = group_size * number
+  prove every n, group in @groups { group.first == @blocks[group_size * n].header.first }
   prove every index in 0..start { @blocks[index].header.first < span.start }
   while number < @groups.size and @groups[number].first < span.end {
-    invariant number >= 0 and are_rising(doubtful, min(64 * number, @blocks.size))
-    invariant every index in start..min(64 * number, @blocks.size) {
+    invariant number >= 0 and are_rising(doubtful, min(group_size * number, @blocks.size))
+    invariant every index in start..min(group_size * number, @blocks.size) {
       if @blocks[index].delivery.is_in_doubt() { doubtful.has(index) }
     }
 
     var flags = @groups[number].in_doubt
     while flags != 0 {
-      invariant are_rising(doubtful, min(64 * number + flags.trailing_zeros(), @blocks.size))
-      invariant every k in 0..64 {
-        if has_bit(flags, k) { 64 * number + k < @blocks.size }
+      invariant are_rising(
+        doubtful,
+        min(group_size * number + flags.trailing_zeros(), @blocks.size),
+      )
+      invariant every k in 0..word_size {
+        if has_bit(flags, k) { group_size * number + k < @blocks.size }
       }
 
       invariant every index in start..@blocks.size {
@@ -592,7 +608,7 @@ fn Backlog.fetch_doubtful(self, span: Span) -> List<Size> {
         }
       }
 
-      index = 64 * number + flags.trailing_zeros()
+      index = group_size * number + flags.trailing_zeros()
       @blocks.prefetch(index)
       doubtful.push(index)
       flags &= flags - 1
@@ -691,7 +707,6 @@ pub fn Backlog.shed(edit self, index: Size, bit: Bit) {
   require index < @blocks.size, has_plane(@blocks[index].delivery.unacknowledged, bit)
   claim @has_blocks_of(old self)
   claim @held_bytes == old @held_bytes - (old self).plane_at(index, bit).packet().size
-  claim @held_bytes == old @held_bytes - (old @blocks)[index].packet_size
   claim every plane: Plane {
     @status(plane)
       == if plane == (old self).plane_at(index, bit) { :absent } else { (old self).status(plane) }
@@ -722,8 +737,8 @@ inline fn Backlog.set_delivery(edit self, index: Size, delivery: Delivery) {
   @held_bytes -= freed.count_ones() * stored.packet_size
   stored.delivery = delivery
   @lowest_ranks.set(index, stored.lowest_rank(@sample_bits))
-  proof flag_is_alone(@groups[index / 64].in_doubt, index)
-  if not delivery.is_in_doubt() { @groups[index / 64].in_doubt &= ~flag_of(index) }
+  proof flag_is_alone(@groups[index / group_size].in_doubt, index)
+  if not delivery.is_in_doubt() { @groups[index / group_size].in_doubt &= ~flag_of(index) }
   if delivery.is_all_gone() {
     @store.retire_slots(header.top_bit() + 1)
     @held_blocks -= 1
@@ -742,17 +757,21 @@ spec fn are_intact(blocks: [Stored], store: Store, before: Store) -> Bool {
   }
 }
 
+// This many more blocks may have gone than are held, so that a short backlog isn't tidied at every
+// call.
+const tidy_slack = 64
+
 // Drops the blocks that have gone, if they take up most of the memory or are most of the blocks.
 pub fn Backlog.tidy(edit self) {
   claim @is_part_of(old self) and @held_bytes == old @held_bytes
   claim every plane: Plane { @status(plane) == (old self).status(plane) }
 
   // So the memory goes by what's held, and not by how long the mission has lasted.
-  claim @blocks.size <= 2 * @blocks.count(stored => not stored.delivery.is_all_gone()) + 64
+  claim @blocks.size <= 2 * @blocks.count(stored => not stored.delivery.is_all_gone()) + tidy_slack
 
   if @store.is_wasteful() {
     @tidy_by_copying()
-  } else if @blocks.size > 2 * @held_blocks + 64 {
+  } else if @blocks.size > 2 * @held_blocks + tidy_slack {
     @tidy_in_place()
   } else if @largest_packet > @held_bytes {
     @measure_largest_packet()  // That packet must have gone, so `find_larger` needn't look for it.

@@ -128,13 +128,6 @@ pub proof fn range_narrows(header: Header, offset: u32, missing: PlaneSet, arriv
   claim before.low <= after.low and after.high <= before.high
 }
 
-// A block's planes cover every bit of every offset.
-pub proof fn planes_cover_offset(header: Header, offset: u32) {
-  require offset <= header.spread
-
-  claim offset & ~header.all_planes() == 0
-}
-
 pub fn only_plane(bit: Bit) -> PlaneSet { u32(1) << bit }
 
 pub fn has_plane(planes: PlaneSet, bit: Bit) -> Bool { (planes >> bit) & 1 == 1 }

@@ -138,10 +138,20 @@ pub inline fn Catalog.next(self, at: Position) -> Position {
   }
 }
 
+// A plane is mostly for the block after the last one's, and is stored in far less time than a load
+// from memory takes. So a block starts to load this many blocks early.
+const blocks_ahead = 8
+
+// `find_near` tries this many blocks.
+const near_count = 16
+
+// `find_near` reads that far ahead, so the extents start to load one cache line of 4 further on.
+const extents_ahead = near_count + 4
+
 // Starts to load the blocks some way after this one.
 pub inline fn Catalog.prefetch_after(self, at: Position) {
-  @chunks[at.chunk].extents.prefetch(at.index + 20)
-  @chunks[at.chunk].details.prefetch(at.index + 8)
+  @chunks[at.chunk].extents.prefetch(at.index + extents_ahead)
+  @chunks[at.chunk].details.prefetch(at.index + blocks_ahead)
 }
 
 // Returns the position of the first block that holds this sample or later ones.
@@ -165,7 +175,7 @@ pub inline fn Catalog.find_near(self, number: SampleNumber, near: Position) -> P
 
   if number >= (@ends.last() else 0) { return Position { chunk: @chunks.size } }
   extents = @chunks[near.chunk].extents
-  end = min(near.index + 16, extents.size)
+  end = min(near.index + near_count, extents.size)
   if extents[near.index].first <= number <= extents[end - 1].first {
     for index in near.index..end {
       if number < extents[index].end() { return Position { chunk: near.chunk, index } }
@@ -366,6 +376,7 @@ inline fn Chunk.mark_run_start(edit self, index: Size) {
     if other == index or (old self).is_marked(other) { @is_marked(other) }
   }
 
+  // Lost packets make the first test hard to predict, so `&` does both tests without a branch.
   carries_on = index > 0
     and (@extents[index - 1].missing == @extents[index].missing)
       & (@extents[index - 1].end() == @extents[index].first)

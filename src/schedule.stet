@@ -22,6 +22,10 @@ pub data Lane { position: u8, start: Size, end: Size, weight: u32, rank: Rank, a
 // A lane's next plane.
 data Offer { value: Int, serial: Size, lane: Size }
 
+// Every plane is worth at least 1, so this never goes first. It stands in for the last lane's
+// rival, which spares the inner loop a test for none.
+const no_offer = Offer { value: 0, serial: 0, lane: 0 }
+
 // Repeatedly picks the most valuable plane that fits in what's left of the budget, out of each
 // block's highest unsent one. A packet costs its size plus `overhead`. With `repeat_top`, a top
 // plane is picked again at once, if it still fits.
@@ -70,7 +74,7 @@ pub fn choose(
     proof adds_one_offer(offers.items(), best, all)
 
     // Stay with this lane until another has a better offer.
-    rival = offers.peek() else Offer { value: 0, serial: 0, lane: 0 }
+    rival = offers.peek() else no_offer
     proof heap_root_is_minimum(offers.items(), goes_before)
     var lane = lanes[best.lane]
     backlog = backlogs[lane.position]

@@ -144,8 +144,11 @@ pub inline fn Store.prefetch_planes(self, first: Slot, planes: PlaneSet) {
 // Starts to load where a slot's plane is.
 pub inline fn Store.prefetch_slot(self, slot: Slot) { @places.prefetch(slot) }
 
+// That's 8 blocks of 12-bit samples, which is how far ahead the catalog loads its blocks.
+const slots_ahead = 96
+
 // Starts to load where the planes of a block some way after this one are.
-pub inline fn Store.prefetch_later_slots(self, slot: Slot) { @places.prefetch(slot + 96) }
+pub inline fn Store.prefetch_later_slots(self, slot: Slot) { @places.prefetch(slot + slots_ahead) }
 
 // Empties a slot, whose plane has `size` bytes.
 fn Store.release(edit self, slot: Slot, size: Size) {

@@ -112,7 +112,6 @@ pub spec fn has_checksum(bytes: [u8]) -> Bool {
 }
 
 pub fn write_plane(plane: Plane) -> List<u8> {
-  claim result.size == plane_packet_size(plane.header)
   claim result == plane.packet()
 
   header = plane.header
