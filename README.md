@@ -1,7 +1,12 @@
 # downlink: most important bits first
-A package for a satellite that measures more than it can send in one pass. It slices blocks of samples into bit planes with vector code, and fills each pass with the most valuable planes. The ground gets every sample as a range, which narrows as planes arrive until it's exact. The package only makes and reads packets, so the radio and the storage are yours.
+This Stet package is for a satellite that measures more than it can send in one pass over a ground station. It sends the most important bits of every sample first, and the rest on later passes. The package only makes and reads packets, so the radio and the storage are yours.
 
-Add it with `stet add DIR space/downlink`, where DIR is this folder.
+The satellite cuts its samples into *blocks*, and uses vector code to slice each block into *planes*, which each hold one bit of every sample. It fills each pass with the most valuable planes, one to a packet. The ground gets every sample as a *range*, which narrows as planes arrive until it's exact. It answers with *receipts*, which say what has arrived, and it can send *requests* to have some samples sooner.
+
+A satellite that runs out of room *sheds* its least valuable planes. If different data arrives under the same sample numbers, the ground calls that a *dispute*, and leaves you to decide.
+
+## Run it
+Make a project with `stet new trial tool empty`. In its folder, run `stet add DIR space/downlink`, where DIR is this package's folder. Then replace src/main.stet with this program, and run `stet run`. It sends three samples in passes of 48 bytes, and prints the second one's range after each pass.
 
 ```stet
 import space/downlink { Instrument, Receiver, Sender }
@@ -27,7 +32,58 @@ fn main() {
 2340 to 2347
 2345 to 2345
 ```
-For a mission with three instruments, lost packets and a request, which draws a solar flare as it comes into focus, run `stet build demo/main.stet -o tmp/demo && tmp/demo`.
+For a mission with three instruments, lost packets and a request, which draws a solar flare as it comes into focus, run `stet build demo/main.stet -o tmp/demo && tmp/demo` in this package's folder.
+
+## What's proved, and what's tested
+These rules are proved for every input, provided that the call returns. No proof follows data through `save` and `restore`, and all of them take it that vector instructions and threads do what the plain loops say.
+- **A pass's size and order.** It never exceeds its budget, counting the overhead. It only has planes that were unsent, and none comes ahead of an unsent higher plane from the same block. Apart from the copies, the most valuable plane whose own packet fits goes next, with or without `repeat_top`, and the pass only ends when none fits. Its planes then count as sent, and no other plane changes.
+- **Copies.** With `repeat_top`, a top plane is followed by its copy just if that fits in what's left, with its overhead. No other plane comes twice, and without the option none does.
+- **A recording.** A valid one is accepted, and one that's refused changes nothing. Each new plane has its samples' true bits, and its packet keeps to the size that `block_size` allows. Unless something is shed, no plane is lost, and all of the new planes wait to be sent. That sender never accepts the same numbers again.
+- **A plane's trip.** It's stored unchanged at both ends, and its packet reads back as that plane. The ground accepts it unless it contradicts one that has arrived or has a disputed number, and keeps it until it's discarded.
+- **Ranges.** A sample has a range once any plane of its block has arrived, and `range` and `each_range` give the same one. It never widens as planes arrive. If no sample number is used twice, it holds the true sample, and is exact once all of its block's planes have arrived. That's so however packets are lost, repeated or reordered, and whatever the satellite is sent or sheds.
+- **Receipts.** They fit `max_size`, cover the undisputed numbers of their span, list just the planes that the ground lacks, and read back as they were written. Once a span's receipts have all arrived, each sent plane of its undisputed samples is acknowledged or queued again.
+- **Erasing.** The satellite only gives up a plane if it sheds it, if you discard it, or if it has sent it and a receipt acknowledges it. No receipt erases a plane that the ground lacked when it wrote that receipt, unless the ground had other data under the same sample numbers.
+- **Disputes.** A conflict disputes just the numbers that [Disputes](#disputes) gives, and no other packet disputes any. `disputes` lists them in order, and `discard` ends just those that lie wholly inside its span. No packet changes a disputed sample's range. Once the ground has refused a plane with `conflict`, no receipt that it writes from then on makes the satellite erase or resend any of that block, until a discard ends the dispute. If no sample number is used twice, no dispute arises, however packets are lost, repeated or reordered.
+- **Shedding.** A sender is within its capacity when it's made or restored, and after every call. No plane is shed while the satellite is within its capacity, or while it keeps a plane that comes earlier in [the order](#shedding). So a block never sheds a plane above one that it keeps, and a recent block that isn't too large loses nothing while a block that isn't recent is left. A block that's too large costs no other block a plane. Only `record` and `set_capacity` shed, and each shed plane's packet is added to its instrument's total.
+- **Requests.** The satellite accepts a list just when it knows the list's instruments, and the list is newer than the current one or repeats it. Nothing else changes its requests.
+- **A sender** can be made for any instruments with different ids, and `is_empty` is true just when it holds no plane. Each block's lowest and highest samples fit its instrument, even in a restored sender.
+- **Parsing.** No bytes can make the parsing of a packet panic or hang, and neither end accepts a packet whose checksum is wrong.
+
+The claims are at the top of the calls that they're about, and those about both ends together are in src/proved.stet. Most of their lemmas are in src/proofs/. To check them, run `stet prove --thorough`, and to run all of the tests, run `stet test --thorough --scripts`.
+
+These are only tested:
+- The calls end, don't panic, and are quick. That includes what `receive` does with a packet once it's parsed. Indexes and sums that aren't proved safe are checked at run time, as are the order of the satellite's blocks and the sizes of their planes.
+- Each end comes back from `save` and `restore` with all that it had, older state still opens, and altered state is refused or still works.
+- The checksum catches damage, which the rules for ranges, erasing and disputes rely on. Like any of 32 bits, it misses about one in four billion badly damaged packets.
+- A refused block comes down once its dispute has ended.
+- The satellite reads a list of requests as `request_packet` wrote it.
+- On a tie, the block that was recorded first is sent first, and is shed first.
+- `each_range` hands each range to `visit` just once, and in order.
+- Receipts merge runs where they can.
+- `stored_bytes`, `shed_bytes`, and a range's `has` and `is_exact` return what [Calls](#calls) says.
+- The satellite's memory stays level on a long mission. The figures that this page gives for memory and time are only measured.
+
+Tests also back up the proofs:
+- Generated missions compare every packet, receipt, range, dispute and shed total with those of a plain version of both ends (src/plain.tests).
+- Others lose, damage, reorder and repeat packets, and save and restore. They check the ranges, the budget and the order at every step, and that every sample ends up exact. Some reset the satellite, and reuse its numbers.
+- Two programs in test/ run the real vector instructions and threads. test/vector_code.sh builds them as a user would, with and without AVX-512, and looks for those instructions in their slicing and rebuilding. Only a processor that has the instructions runs them. The programs check the ranges, and that each pass fits its budget, is full, repeats just the top planes that it's asked to, and goes from the top down and most valuable first.
+- Two programs in tests/timed/ run against a deadline. One works through a million blocks and a million disputes, one at a time, and discards over blocks that have already gone. The other records millions of blocks into a full satellite, and checks its peak memory and the size of its saved state.
+- test/level_memory.sh checks that with large blocks, a long mission's peak memory is within a quarter of a short one's.
+
+## Before you use it
+- **Never use a sample number twice,** even after a restart that loses state or restores an older save. [Disputes](#disputes) says how to avoid it, and what happens if you do.
+- **Expect `receive` to refuse some packets,** with `damaged`, `outdated` for requests that come late, `invalid` for a packet that isn't for this end, or `conflict`. Only a `conflict` on the ground changes anything.
+- **Store the ground's state before you send receipts,** since they let the satellite erase its copy.
+- **Send receipts before you discard on the ground,** or leave those samples out of their span. Otherwise the satellite sends again the planes that it still holds.
+- **Choose `block_size` to suit the radio.** A packet has a bit for each sample of a block and at most 28 more bytes, so the default of 1792 fits in 256 bytes. A block is never sent in a pass that's smaller than its packet.
+- **Keep receipts short** on a long mission by passing a span that starts at the oldest sample that you still want. The satellite keeps any unacknowledged blocks before that until you `discard` them there.
+- **The checksum catches damage, and not forgery.** Authenticate the link if others can transmit on it.
+
+These four follow from the rules, but can cost you link time or data:
+- **Receipts that arrive one pass late halve the link, even with no loss.** A receipt queues again every unacknowledged plane of the blocks that its span overlaps, including those that were sent after it was written. So 1000 default blocks of 12-bit noise, in passes of 24,000 bytes, take 239 passes where 120 would do. Get each pass's receipts up before you plan the next.
+- **The gap that `restarts << 40` leaves ends the protection of the recent blocks from before the restart.** That numbering [avoids disputes](#disputes), but the numbers that it skips count as used up. So after the next recording, those blocks are [shed](#shedding) like any other old ones, though they may be just the data that explains the restart.
+- **If the ground discards a block that's partly down, its ranges stay wide.** The satellite has erased the planes that the ground acknowledged, so they never come again. The ground only gets the block's other planes.
+- **One wrong, huge sample number uses up all of that instrument's numbers below it, for good.** Even an empty recording does that. A recording from any lower number then fails with `number_already_used`, and neither a discard nor saving and restoring undoes it.
 
 ## Calls
 | On the satellite | What it does |
@@ -52,15 +108,9 @@ For a mission with three instruments, lost packets and a request, which draws a 
 | `disputes(id)` | Returns the spans that different data has arrived for, in order. |
 | `discard(id, span)` | Drops samples that you've finished with, and ends each dispute that lies wholly inside the span. |
 
-Both ends have `save()`, which returns bytes, and `restore(saved)`. State that any earlier release saved still opens. If it's from before disputes or shedding, it has no disputes, no capacity, and recent counts and shed totals of 0. No earlier release can open what the satellite saves now, with or without a capacity. The first can't open what the ground saves either, and none from before disputes can open state that has one.
+A `Range` includes both its `low` and its `high`. Its `has(value)` says whether a value lies inside it, `is_exact()` says whether its two ends are equal, and `middle()` returns the best single guess, which is halfway between them and rounded down.
 
-- **Never use a sample number twice,** even after a restart that loses state or restores an older save. [Disputes](#disputes) says how to avoid it, and what happens if you do.
-- **Expect `receive` to refuse some packets,** with `damaged`, `outdated` for requests that come late, `invalid` for a packet that isn't for this end, or `conflict`. Only a `conflict` on the ground changes anything.
-- **Store the ground's state before you send receipts,** since they let the satellite erase its copy.
-- **Send receipts before you discard on the ground,** or leave those samples out of their span. Otherwise the satellite sends them again.
-- **Choose `block_size` to suit the radio.** A packet has a bit for each sample of a block and at most 28 more bytes, so the default of 1792 fits in 256 bytes. A block is never sent in a pass that's smaller than its packet.
-- **Keep receipts short** on a long mission by passing a span that starts at the oldest sample that you still want. The satellite keeps any unacknowledged blocks before that until you `discard` them there.
-- **The checksum catches damage, and not forgery.** Authenticate the link if others can transmit on it.
+Both ends have `save()`, which returns bytes, and `restore(saved)`. State that any earlier release saved still opens. If it's from before disputes or shedding, it has no disputes, no capacity, and recent counts and shed totals of 0. No earlier release can open what the satellite saves now, with or without a capacity. The first can't open what the ground saves either, and none from before disputes can open state that has one.
 
 ## Disputes
 If a restart reuses sample numbers, the ground can't know which data you want, so it stops and lets you decide. When it refuses a plane with `conflict`, every number of that plane's block becomes disputed, and so does every number of each held block that the plane contradicts. Spans that overlap or touch are one dispute. While it lasts:
@@ -70,7 +120,7 @@ If a restart reuses sample numbers, the ground can't know which data you want, s
 
 **To clear a dispute,** find its span with `disputes(id)`, and copy out the ranges that you want. If you don't want the satellite's data, `discard` it there first. Then `discard` the whole span on the ground, and send new receipts, which ask for those numbers again. A dispute that's partly outside the discarded span stays whole. Any discard that takes one in ends it, so look at `disputes` before a routine one.
 
-**To avoid disputes,** put the count of restarts in the high bits of the sample numbers, as in `(restarts << 40) + number`. Keep that count where restoring an older save doesn't set it back.
+**To avoid disputes,** put the count of restarts in the high bits of the sample numbers, as in `(restarts << 40) + number`. Keep that count where restoring an older save doesn't set it back. The gap in the numbers has [a cost for recent blocks](#before-you-use-it).
 
 **One limit remains.** Until the ground has refused a plane of the second block, it can't tell that there are two. It may mix them, and a receipt written by then may erase planes, even if it arrives later.
 
@@ -143,38 +193,7 @@ Numbers are LEB128 varints, apart from the first byte and an instrument, which i
 | 32: a receipt | The instrument, a sample number, and then runs that follow on from it. A run is a length, and then 0 if nothing has arrived, or else 1 plus the mask of the missing planes. |
 | 33: requests | The revision, and for each request its instrument, first sample number, length and boost. |
 
-## What's proved, and what's tested
-These rules are proved for every input, provided that the call returns. No proof follows data through `save` and `restore`, and all of them take it that vector instructions and threads do what the plain loops say.
-- **A pass's size and order.** It never exceeds its budget, counting the overhead. It only has planes that were unsent, and none comes ahead of an unsent higher plane from the same block. Apart from the copies, the most valuable plane whose own packet fits goes next, with or without `repeat_top`, and the pass only ends when none fits. Its planes then count as sent, and no other plane changes.
-- **Copies.** With `repeat_top`, a top plane is followed by its copy just if that fits in what's left, with its overhead. No other plane comes twice, and without the option none does.
-- **A recording.** A valid one is accepted, and one that's refused changes nothing. Each new plane has its samples' true bits, and its packet keeps to the size that `block_size` allows. Unless something is shed, no plane is lost, and all of the new planes wait to be sent. That sender never accepts the same numbers again.
-- **A plane's trip.** It's stored unchanged at both ends, and its packet reads back as that plane. The ground accepts it unless it contradicts one that has arrived or has a disputed number, and keeps it until it's discarded.
-- **Ranges.** A sample has a range once any plane of its block has arrived, and `range` and `each_range` give the same one. It never widens as planes arrive. If no sample number is used twice, it holds the true sample, and is exact once all of its block's planes have arrived. That's so however packets are lost, repeated or reordered, and whatever the satellite is sent or sheds.
-- **Receipts.** They fit `max_size`, cover the undisputed numbers of their span, list just the planes that the ground lacks, and read back as they were written. Once a span's receipts have all arrived, each sent plane of its undisputed samples is acknowledged or queued again.
-- **Erasing.** The satellite only gives up a plane if it sheds it, if you discard it, or if it has sent it and a receipt acknowledges it. No receipt erases a plane that the ground lacked when it wrote that receipt, unless the ground had other data under the same sample numbers.
-- **Disputes.** A conflict disputes just the numbers that [Disputes](#disputes) gives, and no other packet disputes any. `disputes` lists them in order, and `discard` ends just those that lie wholly inside its span. No packet changes a disputed sample's range. Once the ground has refused a plane with `conflict`, no receipt that it writes from then on makes the satellite erase or resend any of that block, until a discard ends the dispute. If no sample number is used twice, no dispute arises, however packets are lost, repeated or reordered.
-- **Shedding.** A sender is within its capacity when it's made or restored, and after every call. No plane is shed while the satellite is within its capacity, or while it keeps a plane that comes earlier in [the order](#shedding). So a block never sheds a plane above one that it keeps, and a recent block that isn't too large loses nothing while a block that isn't recent is left. A block that's too large costs no other block a plane. Only `record` and `set_capacity` shed, and each shed plane's packet is added to its instrument's total.
-- **Requests.** The satellite accepts a list just when it knows the list's instruments, and the list is newer than the current one or repeats it. Nothing else changes its requests.
-- **A sender** can be made for any instruments with different ids, and `is_empty` is true just when it holds no plane. Each block's lowest and highest samples fit its instrument, even in a restored sender.
-- **Parsing.** No bytes can make the parsing of a packet panic or hang, and neither end accepts a packet whose checksum is wrong.
-
-The claims are at the top of the calls that they're about, and those about both ends together are in src/proved.stet. Most of their lemmas are in src/proofs/.
-
-Only tested:
-- That the calls end, don't panic, and are quick. That includes what `receive` does with a packet once it's parsed. Indexes and sums that aren't proved safe are checked at run time, as are the order of the satellite's blocks and the sizes of their planes.
-- Saving and restoring: that each end comes back with all that it had, that older state still opens, and that altered state is refused or still works.
-- That the checksum catches damage, which the rules for ranges, erasing and disputes rely on. Like any of 32 bits, it misses about one in four billion badly damaged packets.
-- That a refused block comes down once its dispute has ended.
-- That the satellite reads a list of requests as `request_packet` wrote it.
-- That on a tie, the block that was recorded first is sent first, and is shed first.
-- That `each_range` hands each range to `visit` just once, and in order.
-- That receipts merge runs where they can.
-- What `stored_bytes` and `shed_bytes` return, and how much memory the satellite takes.
-
-Tests also back up the proofs:
-- Generated missions compare every packet, receipt, range, dispute and shed total with those of a plain version of both ends (src/plain.tests).
-- Others lose, damage, reorder and repeat packets, and save and restore. They check the ranges, the budget and the order at every step, and that every sample ends up exact. Some reset the satellite, and reuse its numbers.
-- Two programs in test/ run the real vector instructions and threads. test/vector_code.sh builds them as a user would, with and without AVX-512, and looks for those instructions in their slicing and rebuilding. Only a processor that has the instructions runs them. The programs check the ranges, and that each pass fits its budget, is full, repeats just the top planes that it's asked to, and goes from the top down and most valuable first. Another script works through a million blocks and a million disputes, one at a time, against a deadline, and discards over blocks that have already gone. One more records millions of blocks into a full satellite, and checks its time, its peak memory and the size of its saved state. The last checks that with large blocks, a long mission's peak memory is within a quarter of a short one's.
+The layout of saved state is in src/saving.stet.
 
 ## Speed
 These times are for a mission of 300 short passes and some long ones, which brings down 518 million samples from six instruments. They're from four cores of an EPYC with AVX-512. To repeat them, run `stet build bench/mission.stet -o tmp/mission && tmp/mission 300`. bench/main.stet times one large backlog.
@@ -192,7 +211,7 @@ These times are for a mission of 300 short passes and some long ones, which brin
 It takes 1.2 s with only AVX2, and 1.3 s on one core. It peaks at 1.2 GB, holding both ends and a saved copy of one.
 
 - **`save` and passes of 16,384 packets or more use all cores.** Set `STET_CORES=1` to stop that. Linking the threads adds about 1 MB to a program that had none.
-- **Plan a whole pass in one call.** Where packets differ in size, filling its last bytes can take a look at every unsent plane. For a million blocks, that has taken up to 50 ms with 12 bits, and 160 ms with 32.
+- **Plan a whole pass in one call.** Where packets differ in size, filling its last bytes can take a look at every unsent plane. For a million blocks, that has taken 106 ms with 12 bits, and 177 ms with 32. Those are measurements and not limits, so time it on your own processor before you plan a deadline by it.
 - **Give `each_range` long spans.** It rebuilds all of each block that it touches, so `range` is quicker for a few samples of a large one.
 - **Recording into a full satellite takes time for what's recorded and shed,** which is 0.3 to 0.6 µs for each plane. 400,000 default blocks of noise take 1.5 s. Each block is also compared with every current request, at a few nanoseconds each. Now and then a call moves the planes that are left, to free the room between them, and that one takes time for all that its instrument holds.
 - **A discard takes time for the blocks that it drops,** however many in its span have already gone. On the satellite, it too may then move what's left.
