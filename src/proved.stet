@@ -327,7 +327,7 @@ fn Mission.record_list<T: Sample>(edit self, id: InstrumentId, first: SampleNumb
   }
 
   @satellite.record(id, first, samples)
-  proof sender.planes_agree(@satellite)
+  proof sender.planes_agree(@satellite)  // So the new planes don't contradict one another.
 
   // A new plane is on board, and starts after all the numbers that were used before.
   prove every plane: Plane {

@@ -213,6 +213,7 @@ pub fn lanes_of(backlogs: [Backlog], boosts: [Boost]) -> List<Lane> {
   var sweep = Sweep { covers: covers_of(backlogs, boosts) }, lanes = List<Lane>()
   spec covers = sweep.covers
   for number, backlog in backlogs {
+    // The sweep has passed just the covers of the earlier backlogs.
     invariant every i, cover in covers {
       if i < sweep.next { cover.position < number } else { cover.position >= number }
     }

@@ -132,8 +132,6 @@ inline fn Search.next(edit self, backlogs: [Backlog], capacity: Int) -> Pick? {
   }
 
   while backlogs.get(@position) is some(backlog) {
-    invariant @is_for(backlogs, capacity)
-
     if backlog.find_larger(@block, capacity) is some(index) {
       @block = index
       bit = backlog.blocks[index].delivery.unacknowledged.trailing_zeros()

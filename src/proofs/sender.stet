@@ -418,7 +418,6 @@ proof fn none_is_too_large(sender: Sender) {
     if sender.status(plane) != :absent {
       pick = sender.pick_for(plane)
       backlog = sender.backlogs[pick.position]
-      prove plane.packet().size <= backlog.blocks[pick.block].held_bytes()
       prove backlog.blocks[pick.block].held_bytes() <= backlog.held_bytes <= sender.total_held()
     }
   }

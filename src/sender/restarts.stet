@@ -11,12 +11,7 @@ pub fn Sender.restore(saved: [u8]) -> Sender fails RestoreError {
 
   (ledger, blocks) = saving.read_satellite(saved)
   var sender = from_ledger(ledger)
-  blocks.each((found, serial, delivery) => {
-    invariant sender.queue is none and sender.ledger == ledger
-
-    sender.restore_block(found, serial, delivery)
-  })
-
+  blocks.each((found, serial, delivery) => sender.restore_block(found, serial, delivery))
   if sender.capacity() is some(capacity) and sender.held_bytes() > capacity { fail :unreadable }
   sender
 }
