@@ -4,7 +4,7 @@ part sender/recording, sender/passes, sender/uplink, sender/capacity, sender/res
 part proofs/sender
 
 import bytes { Bytes }
-import ./backlog { Backlog, SampleBits, Stored, obeys }
+import ./backlog { Backlog, SampleBits, obeys }
 import ./block { BlockSize, Header, InstrumentId, SampleNumber, Span, Weight, sample_number_limit }
 import ./delivery { Delivery, Status }
 import ./packets
@@ -12,7 +12,7 @@ import ./pass { Pass, has_no_later_repeats, has_no_repeats, is_copy }
 import ./saving
 import ./schedule { Boost, Pick }
 import ./shedding { Order, Queue, Search }
-import ./transpose { Bit, Sample }
+import ./transpose { Sample }
 import ./wire { PacketError, Plane, Request, RestoreError }
 
 pub data Instrument {
